@@ -1,0 +1,28 @@
+import ./helpers { ann, day, room_with, t1, t2, t3 }
+
+test "a struck line stays in the logbook, but doesn't stand until it's restored" {
+  var room = room_with([(0, :moved(ann, t1)), (1, :net(t1, t2))])
+  room.set_struck(0, true)
+  expect room.lines.size == 2
+  expect room.entries().map(entry => entry.event) == [:net(t1, t2)]
+  room.set_struck(0, false)
+  expect room.entries().map(entry => entry.event) == [:moved(ann, t1), :net(t1, t2)]
+}
+
+test "history goes by day, then by the order of writing, and stops at the day that's asked for" {
+  room =
+    room_with([(2, :moved(ann, t3)), (3, :gone(ann)), (2, :moved(ann, t2)), (1, :moved(ann, t1))])
+  expect logbook.history(room.entries(), day(2)).map(entry => entry.event)
+    == [:moved(ann, t1), :moved(ann, t3), :moved(ann, t2)]
+}
+
+test "a room is read back as it was saved" {
+  var room = room_with([(0, :plumbed(t1, :a)), (1, :plumbed(t1, none)), (1, :net(t1, t2))])
+  room.set_struck(2, true)
+  expect json.try_decode<Room>(json.encode(room)) == room
+}
+
+test "a saved room in which two tanks share an id isn't read" {
+  saved = json.encode(room_with([]))
+  expect json.try_decode<Room>(saved.replace(`"id":6`, `"id":5`)) is none
+}
