@@ -32,9 +32,11 @@ pub type Room {
   // No id is ever used twice.
   claim every group in @groups { Int(group.id) < @next_id }
   claim every tank in @tanks { Int(tank.id) < @next_id }
+  // allow(slow-guard): A room sees a few hundred groups in its life.
   claim every j in 0..@groups.size {
     every i in 0..j { @groups[i].id != @groups[j].id }
   }
+  // allow(slow-guard): A room has a few dozen tanks at most.
   claim every j in 0..@tanks.size {
     every i in 0..j { @tanks[i].id != @tanks[j].id }
   }

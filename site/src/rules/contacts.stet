@@ -1,0 +1,83 @@
+// The ways in which one group could have passed something to another.
+import ./logbook { GroupId }
+import ./scenes { Net, Scene, Time, Water }
+
+pub type Via =
+  | new_water(Water)  // They had been apart when the day began.
+  | same_water(Water)
+  | net(Net)
+
+// A contact has a direction. Shared water gives one each way, and a net gives just one.
+pub data Contact { time: Time, from: GroupId, to: GroupId, via: Via }
+
+// The scene shows this contact. A net touches all the water that's joined to each of its two tanks.
+pub spec fn is_shown_in(scene: Scene, contact: Contact) -> Bool {
+  from = scene.layout.water_of(contact.from)
+  to = scene.layout.water_of(contact.to)
+  were_together = scene.opening.share_water(contact.from, contact.to)
+  contact.time == scene.time and contact.from != contact.to and match contact.via {
+    :new_water(water) => from == water and to == water and not were_together
+    :same_water(water) => from == water and to == water and were_together
+    :net(net) => scene.nets.has(net)
+      and from == scene.layout.water_in(net.from)
+      and to == scene.layout.water_in(net.to)
+  }
+}
+
+pub fn contacts_in(scene: Scene) -> List<Contact> {
+  claim every contact: Contact { result.has(contact) == is_shown_in(scene, contact) }
+
+  var found = List<Contact>()
+  for from, _ in scene.layout.tanks {
+    invariant every contact: Contact {
+      found.has(contact) == (is_shown_in(scene, contact) and not _rest.has(contact.from))
+    }
+
+    found.append(contacts_from(scene, from))
+  }
+
+  found
+}
+
+fn contacts_from(scene: Scene, from: GroupId) -> List<Contact> {
+  claim every contact: Contact {
+    result.has(contact) == (is_shown_in(scene, contact) and contact.from == from)
+  }
+
+  var found = List<Contact>()
+  for to, _ in scene.layout.tanks {
+    invariant every contact: Contact {
+      found.has(contact)
+        == (is_shown_in(scene, contact) and contact.from == from and not _rest.has(contact.to))
+    }
+
+    found.append(contacts_between(scene, from, to))
+  }
+
+  found
+}
+
+fn contacts_between(scene: Scene, from: GroupId, to: GroupId) -> List<Contact> {
+  claim every contact: Contact {
+    result.has(contact)
+      == (is_shown_in(scene, contact) and contact.from == from and contact.to == to)
+  }
+
+  var found = List<Contact>()
+  if from == to { return found }
+  source = scene.layout.water_of(from) else return found
+  target = scene.layout.water_of(to) else return found
+  if source == target {
+    were_together = scene.opening.share_water(from, to)
+    via: Via = if were_together { :same_water(source) } else { :new_water(source) }
+    found.push(Contact { time: scene.time, from, to, via })
+  }
+
+  for net in scene.nets {
+    if scene.layout.water_in(net.from) == source and scene.layout.water_in(net.to) == target {
+      found.push(Contact { time: scene.time, from, to, via: :net(net) })
+    }
+  }
+
+  found
+}
