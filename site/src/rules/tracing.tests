@@ -1,0 +1,44 @@
+import ./helpers { ann, bob, cat, day, dot, room_with, t1, t2 }
+import ./scenes { Net }
+
+fn at(number: Int, turn: Size = 0) -> Time { Time { day: day(number), turn } }
+
+fn net(time: Time, from: GroupId, to: GroupId) -> Contact {
+  Contact { time, from, to, via: :net(Net { from: t1, to: t2 }) }
+}
+
+// What's traced if Ann is sick on day 5, and every quarantine is ten days long.
+fn traced(contacts: [Contact], cause: Cause = :sick) -> List<Exposure> {
+  trace([Exposure { group: ann, time: at(5), cause }], contacts, room_with([]).groups)
+}
+
+fn reached(contacts: [Contact]) -> List<GroupId> { traced(contacts)[1..].map(it => it.group) }
+
+test "illness goes down a chain of contacts, in whatever order they're listed" {
+  found = traced([net(at(9), cat, dot), net(at(7), bob, cat), net(at(5), ann, bob)])
+  expect chain_to(found, found[3]).map(it => (it.group, it.time))
+    == [(ann, at(5)), (bob, at(5)), (cat, at(7)), (dot, at(9))]
+}
+
+test "it doesn't go back in time, even within a day" {
+  expect reached([net(at(4), ann, bob)]) == []
+  expect reached([net(at(6), ann, bob), net(at(5), bob, cat)]) == [bob]
+  expect reached([net(at(5, turn: 2), ann, bob), net(at(5, turn: 1), bob, cat)]) == [bob]
+}
+
+test "it doesn't go against the direction of a net" { expect reached([net(at(6), bob, ann)]) == [] }
+
+test "a group stops being a carrier once its full days have passed" {
+  expect reached([net(at(14), ann, bob), net(at(15), ann, cat)]) == [bob]
+}
+
+test "water that goes on being shared passes an exposure only on the day" {
+  still_shared = Contact { time: at(6), from: ann, to: bob, via: :same_water(:in_tank(t1)) }
+  expect reached([still_shared]) == []
+  expect reached([Contact { ..still_shared, time: at(5, turn: 3) }]) == [bob]
+  expect reached([Contact { ..still_shared, via: :new_water(:in_tank(t1)) }]) == [bob]
+}
+
+test "a healthy newcomer passes nothing along a net" {
+  expect traced([net(at(6), ann, bob)], cause: :entered).size == 1
+}
