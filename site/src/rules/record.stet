@@ -1,0 +1,64 @@
+// Every contact and exposure in the room up to the end of a day.
+import ./contacts { Contact }
+import ./illness { Spell }
+import ./logbook { Day, Entry, GroupId }
+import ./origins
+import ./room { Group }
+import ./scenes { Scene }
+import ./tracing { Exposure }
+
+pub type Record {
+  pub readonly today: Day,
+  pub readonly groups: List<Group>,
+  pub readonly spells: List<Spell>,
+  pub readonly scenes: List<Scene>,
+  pub readonly contacts: List<Contact>,
+  pub readonly exposures: List<Exposure>,
+}
+  // The contacts are just those that the scenes show.
+  claim every contact: Contact {
+    @contacts.has(contact) == any scene in @scenes { contacts.is_shown_in(scene, contact) }
+  }
+  // Apart from those that were caught, the exposures are just the sick days, entrances and mixings.
+  claim every it: Exposure {
+    (@exposures.has(it) and it.cause is not :caught(_, _))
+      == origins.is_origin(it, @spells, @scenes, @contacts, @today)
+  }
+  // Exposure only travels forward in time, along recorded contacts.
+  claim every at in 0..@exposures.size { tracing.is_explained(@exposures, at, @contacts, @groups) }
+  // And it travels along every contact that could carry it.
+  claim every it in @exposures { tracing.is_followed(@exposures, it, @contacts, @groups) }
+
+pub fn Record.new(groups: [Group], history: [Entry], today: Day) -> Record {
+  claim result.today == today and result.groups == groups
+
+  spells = illness.spells_in(history)
+  played = scenes.replay(history, spells, today)
+  found = played.flat_map(scene => contacts.contacts_in(scene))
+  exposures = tracing.trace(origins.find(spells, played, found, today), found, groups)
+  Record { today, groups, spells, scenes: played, contacts: found, exposures }
+}
+
+// The day that a group's clock runs from. It has none until it enters a tank or falls sick.
+pub fn Record.latest_exposure(self, group: GroupId) -> Day? {
+  claim every it in @exposures {
+    if it.group == group { result is some(day) and it.time.day <= day }
+  }
+
+  claim if result is some(day) {
+    any it in @exposures { it.group == group and it.time.day == day }
+  }
+
+  @exposures.filter(it => it.group == group).map(it => it.time.day).max()
+}
+
+// Nobody is exposed to an illness before some group has fallen sick, however long the chain is.
+pub proof fn illness_starts_with_the_sick(record: Record, at: Size) {
+  require at < record.exposures.size and record.exposures[at].is_illness()
+  decreases at
+  claim any spell in record.spells { spell.from <= record.exposures[at].time.day }
+
+  if record.exposures[at].cause is :caught(_, source) {
+    illness_starts_with_the_sick(record, source)
+  }
+}
