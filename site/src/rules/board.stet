@@ -1,0 +1,131 @@
+// Where each group stands. No stage or clock is ever saved: they're all worked out here.
+import ./illness
+import ./logbook { Day, Entry, GroupId, TankId }
+import ./record { Record }
+import ./room { Group, Room }
+import ./scenes { Layout }
+
+pub table Stage | label: Str {
+  arrival       | "Arrival"
+  observation   | "Observation"
+  cleared       | "Cleared"
+}
+
+pub type Standing =
+  | waiting  // They have no tank yet.
+  | observed(tank: TankId)
+  | cleared(on: Day)
+  | recalled(cleared_on: Day)  // They were cleared, but it now turns out that they weren't ready.
+  | gone(on: Day)
+
+// `start` is the day that the group's clock runs from.
+pub data Status { group: Group, standing: Standing, start: Day?, is_sick: Bool }
+
+// The first day on which they can be cleared, if nothing else happens to them.
+pub fn Status.ready_day(self) -> Int? { (try @start) + @group.details.days }
+
+pub fn Status.has_served(self, by: Day) -> Bool { @ready_day() is some(ready) and ready <= by }
+
+pub fn Status.is_in_quarantine(self) -> Bool { @standing is :observed(_) | :recalled(_) }
+
+pub fn Status.can_be_cleared(self, today: Day) -> Bool {
+  @is_in_quarantine() and @has_served(today)
+}
+
+// A group that's gone has no column.
+pub fn Status.stage(self) -> Stage? {
+  claim (result == some(Stage.cleared)) == (@standing is :cleared(_))
+
+  match @standing {
+    :waiting => :arrival
+    :observed(_) | :recalled(_) => :observation
+    :cleared(_) => :cleared
+    :gone(_) => none
+  }
+}
+
+pub type Board {
+  pub readonly record: Record,
+  pub readonly layout: Layout,
+  pub readonly statuses: List<Status>,
+}
+  claim every status in @statuses { status.start == @record.latest_exposure(status.group.id) }
+  // No group is cleared until it has completed its full number of days since its latest exposure.
+  claim every status in @statuses { is_safe(status, @record) }
+
+spec fn is_safe(status: Status, record: Record) -> Bool {
+  :cleared(on) = status.standing else return true
+  on <= record.today and every it in record.exposures {
+    if it.group == status.group.id { on - it.time.day >= status.group.details.days }
+  }
+}
+
+// The board as it stands at the end of a day.
+pub fn Board.new(room: Room, today: Day) -> Board {
+  from_entries(room.groups, room.entries(), today)
+}
+
+fn from_entries(groups: [Group], entries: [Entry], today: Day) -> Board {
+  claim result.record.today == today
+  claim result.statuses.map(status => status.group) == groups
+
+  history = logbook.history(entries, today)
+  record = Record(groups, history, today)
+  statuses = groups.map(group => status_of(group, history, record))
+  Board { record, layout: scenes.layout_after(history), statuses }
+}
+
+fn status_of(group: Group, history: [Entry], record: Record) -> Status {
+  proved require every entry in history { entry.day <= record.today }
+  claim result.group == group and result.start == record.latest_exposure(group.id)
+  claim is_safe(result, record)
+
+  // A clearance is only withdrawn if the days weren't complete.
+  claim if result.standing is :recalled(on) { not result.has_served(on) }
+
+  var status = Status {
+    group,
+    standing: as_written(history, group.id),
+    start: record.latest_exposure(group.id),
+    is_sick: illness.is_still_sick(record.spells, group.id),
+  }
+
+  if status.standing is :cleared(on) and not status.has_served(on) {
+    status.standing = :recalled(on)
+  }
+
+  status
+}
+
+// Where the logbook last put a group, before anyone asks whether it was ready to be cleared.
+fn as_written(history: [Entry], group: GroupId) -> Standing {
+  claim result is not :recalled(_)
+  claim if result is :cleared(on) {
+    any entry in history { entry.day == on }
+  }
+
+  var standing = Standing.waiting
+  for entry in history {
+    if entry.event.group() != group { continue }
+    match entry.event {
+      :moved(_, tank) => standing = :observed(tank)
+      :cleared(_) => if standing is :observed(_) | :cleared(_) { standing = :cleared(entry.day) }
+      :gone(_) => standing = :gone(entry.day)
+      else => {}
+    }
+  }
+
+  standing
+}
+
+pub fn Board.today(self) -> Day { @record.today }
+
+pub fn Board.status(self, id: GroupId) -> Status? { @statuses.first_where(it => it.group.id == id) }
+
+pub fn Board.column(self, stage: Stage) -> List<Status> {
+  @statuses.filter(it => it.stage() == stage)
+}
+
+pub fn Board.in_tank(self, tank: TankId) -> List<Status> {
+  @statuses.filter(it => it.standing == :observed(tank))
+}
