@@ -18,8 +18,14 @@ pub type Standing =
   | recalled(cleared_on: Day)  // They were cleared, but it now turns out that they weren't ready.
   | gone(on: Day)
 
-// `start` is the day that the group's clock runs from.
-pub data Status { group: Group, standing: Standing, start: Day?, is_sick: Bool }
+pub data Status {
+  group: Group,
+  standing: Standing,
+  start: Day?,         // The day that the clock runs from.
+  last_illness: Day?,  // The latest day on which they were sick, or were exposed to an illness.
+  is_sick: Bool,
+  is_held: Bool,  // They share water with a sick group, so their clock restarts every day.
+}
 
 // The first day on which they can be cleared, if nothing else happens to them.
 pub fn Status.ready_day(self) -> Int? { (try @start) + @group.details.days }
@@ -71,11 +77,11 @@ fn from_entries(groups: [Group], entries: [Entry], today: Day) -> Board {
 
   history = logbook.history(entries, today)
   record = Record(groups, history, today)
-  statuses = groups.map(group => status_of(group, history, record))
-  Board { record, layout: scenes.layout_after(history), statuses }
+  layout = scenes.layout_after(history)
+  Board { record, layout, statuses: groups.map(group => status_of(group, history, record, layout)) }
 }
 
-fn status_of(group: Group, history: [Entry], record: Record) -> Status {
+fn status_of(group: Group, history: [Entry], record: Record, layout: Layout) -> Status {
   proved require every entry in history { entry.day <= record.today }
   claim result.group == group and result.start == record.latest_exposure(group.id)
   claim is_safe(result, record)
@@ -87,7 +93,11 @@ fn status_of(group: Group, history: [Entry], record: Record) -> Status {
     group,
     standing: as_written(history, group.id),
     start: record.latest_exposure(group.id),
+    last_illness: record.latest_illness(group.id),
     is_sick: illness.is_still_sick(record.spells, group.id),
+    is_held: record.spells.any(spell => {
+      spell.until is none and spell.group != group.id and layout.share_water(spell.group, group.id)
+    }),
   }
 
   if status.standing is :cleared(on) and not status.has_served(on) {

@@ -141,7 +141,11 @@ test "the board agrees with the model on every day" (drawn: List<(When, Step)>, 
       expected = world.groups[index]
       expect status.start == expected.clock.map(start => day(start))
       expect status.standing == standing_of(expected)
+      expect status.last_illness == expected.infected.map(when => day(when))
       expect status.is_sick == expected.is_sick
+      expect status.is_held == [0, 1, 2, 3].any(
+        other => other != index and world.groups[other].is_sick and world.together(other, index)
+      )
     }
   }
 }

@@ -1,0 +1,87 @@
+// What a change would do. A preview works out the whole board that the change would give, by the
+// same code as the real one, so it can't promise one thing and then do another.
+import ./board { Board, Status }
+import ./logbook { Day, Entry, GroupId }
+import ./room { Room, Tank }
+import ./scenes
+
+// How a group's status would change. `delay` is how many days later it could be cleared.
+pub data Effect { before: Status, after: Status, delay: Int }
+
+pub fn Effect.group(self) -> GroupId { @after.group.id }
+
+pub fn Effect.is_a_change(self) -> Bool { @before != @after }
+
+pub fn Effect.brings_illness(self) -> Bool {
+  (@after.last_illness else 0) > (@before.last_illness else 0)
+    or (@after.is_held and not @before.is_held)
+}
+
+// Days that are already past aren't a delay, so a group that's ready counts as ready today.
+fn delay_between(before: Status, after: Status, today: Day) -> Int {
+  was = before.ready_day() else return 0
+  now = after.ready_day() else return 0
+  if after.standing is :gone(_) { 0 } else { max(now, today) - max(was, today) }
+}
+
+// The two boards have the same groups, in the same order.
+fn compare(before: Board, after: Board) -> List<Effect> {
+  require before.statuses.size == after.statuses.size
+
+  List.filled_by(before.statuses.size, at => {
+    (was, now) = (before.statuses[at], after.statuses[at])
+    Effect { before: was, after: now, delay: delay_between(was, now, after.today()) }
+  })
+}
+
+// The effect on every group. `board` is this room's, and is passed in to save working it out again.
+pub fn of_writing(room: Room, board: Board, entry: Entry) -> List<Effect> {
+  var changed = copy room
+  changed.write(entry)
+  compare(board, Board(changed, board.today()))
+}
+
+pub fn of_striking(room: Room, board: Board, position: Size, is_struck: Bool) -> List<Effect> {
+  var changed = copy room
+  changed.set_struck(position, is_struck)
+  compare(board, Board(changed, board.today()))
+}
+
+// A tank that a group could go into, with its effect on that group and on the others that it
+// changes.
+pub data Choice { tank: Tank, own: Effect, others: List<Effect> }
+
+pub fn Choice.delay_to_others(self) -> Int { @others.sum(effect => effect.delay) }
+
+pub fn Choice.illness_count(self) -> Int {
+  (@others + [@own]).count(effect => effect.brings_illness())
+}
+
+// Every tank but the one that the group was in on that day, with the gentlest first. Spreading an
+// illness counts as worse than any delay, and a tie goes to the emptier tank.
+pub fn tank_choices(room: Room, board: Board, group: GroupId, day: Day) -> List<Choice> {
+  require room.group(group) is not none
+
+  layout = scenes.layout_after(logbook.history(room.entries(), day))
+  var choices = room.tanks
+    .filter(tank => layout.tanks.get(group) != tank.id)
+    .map(tank => choice_of(room, board, group, tank, day))
+  choices.sort_by(
+    choice => (
+      choice.illness_count(),
+      choice.delay_to_others(),
+      choice.own.after.ready_day() else 0,
+      layout.tanks.count((_, tank) => tank == choice.tank.id),
+    )
+  )
+  choices
+}
+
+fn choice_of(room: Room, board: Board, group: GroupId, tank: Tank, day: Day) -> Choice {
+  effects = of_writing(room, board, Entry { day, event: :moved(group, tank.id) })
+  Choice {
+    tank,
+    own: effects.first_where(effect => effect.group() == group) else panic("no such group"),
+    others: effects.filter(effect => effect.group() != group and effect.is_a_change()),
+  }
+}
