@@ -37,6 +37,8 @@ fn compare(before: Board, after: Board) -> List<Effect> {
 // The effect on every group. `board` is this room's, and is passed in to save working it out again.
 pub fn of_writing(room: Room, board: Board, entry: Entry) -> List<Effect> {
   var changed = copy room
+
+  // allow(slow-guard): Checking the entry's ids costs far less than the board that follows.
   changed.write(entry)
   compare(board, Board(changed, board.today()))
 }
@@ -61,6 +63,7 @@ pub fn Choice.illness_count(self) -> Int {
 // illness counts as worse than any delay, and a tie goes to the emptier tank.
 pub fn tank_choices(room: Room, board: Board, group: GroupId, day: Day) -> List<Choice> {
   require room.group(group) is not none
+  claim every choice in result { result[0].illness_count() <= choice.illness_count() }
 
   layout = scenes.layout_after(logbook.history(room.entries(), day))
   var choices = room.tanks

@@ -1,6 +1,6 @@
 // All that's saved about a quarantine room: its animals, its tanks and its logbook.
 import json { Json }
-import ./logbook { Day, Entry, GroupId, Line, TankId }
+import ./logbook { Day, Entry, Event, GroupId, Line, TankId }
 
 pub const max_days = 365
 
@@ -40,8 +40,16 @@ pub type Room {
   claim every j in 0..@tanks.size {
     every i in 0..j { @tanks[i].id != @tanks[j].id }
   }
+  // The logbook only names groups and tanks that are here.
+  // allow(slow-guard): It's a few thousand lines at most, against those few hundred groups.
+  claim every line in @lines { is_known(line.entry.event, @groups, @tanks) }
 
 pub Room is Json
+
+fn is_known(event: Event, groups: [Group], tanks: [Tank]) -> Bool {
+  (event.group() is none or groups.any(group => group.id == event.group()))
+    and event.tanks().all(id => tanks.any(tank => tank.id == id))
+}
 
 pub fn Room.new() -> Room { Room {} }
 
@@ -51,11 +59,39 @@ pub fn Room.tank(self, id: TankId) -> Tank? { @tanks.first_where(tank => tank.id
 
 pub fn Room.entries(self) -> List<Entry> { logbook.standing(@lines) }
 
+pub fn Room.knows(self, event: Event) -> Bool { is_known(event, @groups, @tanks) }
+
+// A group or a tank that the logbook names can't be removed, even if that line is struck out.
+pub fn Room.mentions_group(self, id: GroupId) -> Bool {
+  @lines.any(line => line.entry.event.group() == id)
+}
+
+pub fn Room.mentions_tank(self, id: TankId) -> Bool {
+  @lines.any(line => line.entry.event.tanks().has(id))
+}
+
 pub fn Room.add_group(edit self, take details: Details) -> ignorable GroupId {
   id = GroupId(@next_id)
   @next_id += 1
   @groups.push(Group { id, details })
   id
+}
+
+pub fn Room.set_details(edit self, id: GroupId, take details: Details) {
+  at = @groups.find_where(group => group.id == id) else return
+  @groups[at].details = details
+}
+
+pub fn Room.remove_group(edit self, id: GroupId) {
+  at = @groups.find_where(group => group.id == id) else return
+  if not @mentions_group(id) { @groups.remove(at) }
+}
+
+// Puts a group's card just ahead of another, or else last.
+pub fn Room.reorder(edit self, id: GroupId, before: GroupId?) {
+  from = @groups.find_where(group => group.id == id) else return
+  moved = @groups.remove(from)
+  @groups.insert(@groups.find_where(group => group.id == before) else @groups.size, moved)
 }
 
 pub fn Room.add_tank(edit self, name: Str) -> ignorable TankId {
@@ -65,7 +101,18 @@ pub fn Room.add_tank(edit self, name: Str) -> ignorable TankId {
   id
 }
 
+pub fn Room.rename_tank(edit self, id: TankId, name: Str) {
+  at = @tanks.find_where(tank => tank.id == id) else return
+  @tanks[at].name = name
+}
+
+pub fn Room.remove_tank(edit self, id: TankId) {
+  at = @tanks.find_where(tank => tank.id == id) else return
+  if not @mentions_tank(id) { @tanks.remove(at) }
+}
+
 pub fn Room.write(edit self, take entry: Entry) {
+  require @knows(entry.event)
   claim identical(self, Room { ..old self, lines: old @lines + [Line { entry }] })
 
   @lines.push(Line { entry })

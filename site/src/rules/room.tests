@@ -1,4 +1,4 @@
-import ./helpers { ann, day, room_with, t1, t2, t3 }
+import ./helpers { ann, bob, cat, day, room_with, t1, t2, t3 }
 
 test "a struck line stays in the logbook, but doesn't stand until it's restored" {
   var room = room_with([(0, :moved(ann, t1)), (1, :net(t1, t2))])
@@ -25,4 +25,25 @@ test "a room is read back as it was saved" {
 test "a saved room in which two tanks share an id isn't read" {
   saved = json.encode(room_with([]))
   expect json.try_decode<Room>(saved.replace(`"id":6`, `"id":5`)) is none
+}
+
+test "a saved room whose logbook names a missing tank isn't read" {
+  saved = json.encode(room_with([(0, :net(t1, t2))]))
+  expect json.try_decode<Room>(saved.replace(`"id":6`, `"id":0`)) is none
+}
+
+test "only a group or a tank that the logbook never names can be removed" {
+  var room = room_with([(0, :moved(ann, t1))])
+  room.set_struck(0, true)
+  for id in [ann, bob] { room.remove_group(id) }
+  for id in [t1, t2] { room.remove_tank(id) }
+  expect room.groups.map(group => group.details.name) == ["Ann", "Cat", "Dot"]
+  expect room.tanks.map(tank => tank.name) == ["T1", "T3", "T4"]
+}
+
+test "cards can be put in another order" {
+  var room = room_with([])
+  room.reorder(ann, none)
+  room.reorder(cat, bob)
+  expect room.groups.map(group => group.details.name) == ["Cat", "Bob", "Dot", "Ann"]
 }

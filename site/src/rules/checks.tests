@@ -1,0 +1,38 @@
+import ./helpers { ann, bob, day, room_with, t1, t2 }
+
+// Why an entry is refused on day 12. Ann has been in T1 since day 2, and was sick on days 3 to 5.
+fn refused(on: Int, event: Event, earlier: List<(Int, Event)> = []) -> Refusal? {
+  room = room_with(earlier + [(2, :moved(ann, t1)), (3, :fell_sick(ann)), (5, :recovered(ann))])
+  refusal(room, Entry { day: day(on), event }, day(12))
+}
+
+test "an entry has to fall between a group's arrival and today" {
+  expect refused(13, :net(t1, t2)) == :in_the_future
+  expect refused(-1, :moved(bob, t1)) == :before_arrival(day(0))
+  expect refused(0, :moved(bob, t1)) is none and refused(12, :moved(bob, t1)) is none
+}
+
+test "an entry that says nothing new is refused" {
+  expect refused(2, :moved(ann, t1)) == :changes_nothing and refused(1, :moved(ann, t1)) is none
+  expect refused(4, :plumbed(t1, none)) == :changes_nothing and refused(4, :plumbed(t1, :a)) is none
+  expect refused(4, :net(t1, t1)) == :same_tank
+  expect refused(4, :fell_sick(ann)) == :already_sick and refused(2, :fell_sick(ann)) is none
+  expect refused(6, :recovered(ann)) == :not_sick and refused(4, :recovered(ann)) is none
+}
+
+test "a group can't be cleared early" {
+  expect refused(12, :cleared(ann)) == :not_ready
+  expect refused(12, :cleared(bob), [(3, :moved(bob, t2))]) == :not_ready
+  expect refused(12, :cleared(bob), [(2, :moved(bob, t2))]) is none
+}
+
+test "nothing happens to a group after it's gone, though an illness can be found later" {
+  expect refused(1, :gone(ann)) == :before_last_move(day(2))
+  expect refused(9, :fell_sick(ann), [(8, :gone(ann))]) == :after_leaving(day(8))
+  expect refused(7, :fell_sick(ann), [(8, :gone(ann))]) is none
+}
+
+test "an entry about a group or a tank that isn't there is refused" {
+  expect refused(4, :fell_sick(GroupId(99))) == :not_in_the_room
+  expect refused(4, :net(t1, logbook.TankId(99))) == :not_in_the_room
+}
