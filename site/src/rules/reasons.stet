@@ -1,0 +1,54 @@
+// Why a group stands where it does, for the page to put into words.
+import ./board { Status }
+import ./logbook { Day, GroupId }
+import ./record { Record }
+import ./tracing { Exposure }
+
+// What most needs to be known about a group, with the most urgent first.
+pub table Condition | label: Str {
+  sick              | "Sick"
+  recalled          | "Recalled"
+  held              | "On hold"
+  exposed           | "Exposed"
+  ready             | "Ready"
+}
+
+pub fn condition(status: Status, today: Day) -> Condition? {
+  if status.is_sick { return :sick }
+  if status.standing is :recalled(_) { return :recalled }
+  if status.standing is not :observed(_) { return none }
+  if status.is_held { return :held }
+  if status.has_served(today) { return :ready }
+  if status.last_illness is some(day) and today - day < status.group.details.days {
+    :exposed
+  } else {
+    none
+  }
+}
+
+// How many of its days a group has completed.
+pub fn days_served(status: Status, today: Day) -> Int {
+  min(today - (status.start else today), status.group.details.days)
+}
+
+// The exposure that a group's clock runs from. Of several on that day, it's the most telling.
+pub fn latest_cause(record: Record, group: GroupId) -> Exposure? {
+  day = try record.latest_exposure(group)
+  record.exposures
+    .filter(it => it.group == group and it.time.day == day)
+    .min_by(it => rank(record, it))
+}
+
+fn rank(record: Record, exposure: Exposure) -> Int {
+  match exposure.cause {
+    :sick => 0
+    :caught(_, _) => if is_echo(record, exposure) { 4 } else { 1 }
+    :entered => 2
+    :mixed(_) => 3
+  }
+}
+
+// Shared water hands an exposure straight back to the group that brought it. That's no news.
+pub fn is_echo(record: Record, exposure: Exposure) -> Bool {
+  tracing.chain_to(record.exposures, exposure).count(step => step.group == exposure.group) > 1
+}

@@ -1,0 +1,50 @@
+// The room that a first visit opens on, a few days into an outbreak.
+import ./logbook { Day, Entry, Event, GroupId, Loop }
+import ./room { Count, Details, Kind, Room }
+
+// How far back the sample's logbook goes.
+pub const days_covered = 27
+
+pub fn sample_room(today: Day) -> Room {
+  var room = Room()
+  [q1, q2, q3, q4, q5, q6, q7, q8, hospital] = [
+    "Q1", "Q2", "Q3", "Q4", "Q5", "Q6", "Q7", "Q8", "Hospital",
+  ].map(name => room.add_tank(name)) else panic("there are nine tanks")
+
+  _ = room.add_group(arrival("Day octopus", :octopus, 1, today))
+  _ = room.add_group(arrival("Turban snails", :snail, 30, today - 1))
+  stars = room.add_group(arrival("Bat stars", :star, 8, today - 21))
+  jellies = room.add_group(arrival("Moon jellies", :jelly, 15, today - 16))
+  crabs = room.add_group(arrival("Hermit crabs", :crab, 20, today - 13))
+  seahorses = room.add_group(arrival("Lined seahorses", :seahorse, 6, today - 18))
+  clownfish = room.add_group(arrival("Clownfish", :fish, 12, today - 13))
+  coral = room.add_group(arrival("Staghorn frags", :coral, 24, today - 26))
+
+  story: List<(Int, Event, Str)> = [
+    (days_covered, :plumbed(q1, Loop.a), ""),
+    (days_covered, :plumbed(q2, Loop.a), ""),
+    (days_covered, :plumbed(q3, Loop.a), ""),
+    (days_covered, :plumbed(q4, Loop.b), ""),
+    (days_covered, :plumbed(q5, Loop.b), ""),
+    (26, :moved(coral, q8), ""),
+    (21, :moved(stars, q7), ""),
+    (18, :moved(seahorses, q4), ""),
+    (16, :moved(jellies, q6), ""),
+    (13, :moved(clownfish, q1), ""),
+    (13, :moved(crabs, q2), ""),
+    (9, :net(q4, q6), "Theirs was torn"),
+    (7, :fell_sick(clownfish), "White spots on three fish"),
+    (5, :moved(clownfish, hospital), ""),
+    (4, :cleared(coral), ""),
+    (2, :net(q2, q4), "The small green net"),
+  ]
+  for _, (days_ago, event, note) in story {
+    room.write(Entry { day: today - days_ago, event, note })
+  }
+
+  room
+}
+
+fn arrival(name: Str, kind: Kind, count: Count, arrived: Day) -> Details {
+  Details { name, kind, count, arrived, days: 21 }
+}

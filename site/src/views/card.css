@@ -1,0 +1,28 @@
+.group { display: flex; flex: 1; align-items: start; gap: 0.75rem; min-width: 0 }
+.body { display: grid; flex: 1; gap: 0.25rem; min-width: 0 }
+header { display: flex; flex-wrap: wrap; align-items: center; gap: 0.1rem 0.5rem }
+h3 { margin: 0; font-size: 1rem; overflow-wrap: anywhere }
+.place, .reason, .tally { color: var(--muted-foreground); font-size: 0.8125rem }
+.reason { margin: 0; overflow-wrap: anywhere }
+
+.portrait {
+  display: grid;
+  flex: none;
+  place-items: center;
+  width: 2.75rem;
+  height: 2.75rem;
+  border-radius: 30%;
+  background: var(--water);
+}
+.portrait :global(svg) { width: 74%; height: 74% }
+
+.badge { border: 0; background: var(--tone-soft); color: var(--tone); font-weight: 600 }
+
+.clock { display: flex; flex-wrap: wrap; align-items: center; gap: 0.2rem 0.75rem }
+.bar { flex: 1 1 10rem; height: 0.55rem; border-radius: 2px; background: var(--accent) }
+.bar.notched {
+  mask: linear-gradient(to right, #000 calc(100% - 2px), transparent 0) 0 / calc(100% / var(--days)) 100%;
+}
+.served { height: 100%; background: var(--tone-mark); transition: width 0.6s ease }
+.tally { min-width: 5.4rem; font-variant-numeric: tabular-nums }
+.outlook { min-width: 8.6rem; margin-inline-start: auto; font-size: 0.8125rem; text-align: end }

@@ -1,0 +1,49 @@
+// One group, as it's shown in a column.
+import ../calendar
+import ../rules/board { Status }
+import ../rules/reasons
+import ../rules/room { Kind }
+import ../words
+import ./creature { Creature }
+
+pub view Card(status: Status) {
+  live details = status.group.details
+  live condition = reasons.condition(status, calendar.today)
+
+  <article class="group" data-condition={@condition?.name} aria-label={@details.name}>
+    <Portrait kind={@details.kind}/>
+    <div class="body">
+      <header>
+        <h3>{@details.name}</h3>
+        <Badge status={status}/>
+        <span class="place">"×{@details.count} · {words.place(status)}"</span>
+      </header>
+      <p class="reason">{words.reason(status)}</p>
+      if status.is_in_quarantine() { <Clock status={status}/> }
+    </div>
+  </article>
+}
+
+pub view Portrait(kind: Kind) {
+  <span class="portrait"><Creature kind={kind}/></span>
+}
+
+pub view Badge(status: Status) {
+  if reasons.condition(status, calendar.today) is some(condition) {
+    <span class="badge" data-condition={condition.name}>{condition.label}</span>
+  }
+}
+
+// A bar with a notch for each day of the quarantine.
+pub view Clock(status: Status) {
+  live days = status.group.details.days
+  live served = reasons.days_served(status, calendar.today)
+
+  <div class="clock" data-condition={reasons.condition(status, calendar.today)?.name}>
+    <div class="bar" class.notched={@days <= 45} style.--days="{@days}" aria-hidden="true">
+      <div class="served" style.width="{F64(@served) * 100.0 / F64(@days)}%"></div>
+    </div>
+    <span class="tally">"{@served} of {words.days(@days)}"</span>
+    <strong class="outlook">{words.outlook(status)}</strong>
+  </div>
+}
