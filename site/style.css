@@ -32,7 +32,7 @@
   --tone-mark: #2fab6f;
 }
 
-body { background: var(--page) }
+html, body { background: var(--page) }
 
 .app { display: grid; grid-template-columns: minmax(0, 1fr); gap: 0.9rem; max-width: 84rem; margin: auto; padding: 1rem 1.25rem 3rem }
 
@@ -40,3 +40,23 @@ body { background: var(--page) }
 .masthead hgroup { display: grid; gap: 0; margin-inline-end: auto }
 .masthead h1 { margin: 0; font-size: 1.3rem }
 .masthead p { margin: 0; color: var(--muted-foreground); font-size: 0.875rem }
+.toolbar { display: flex; flex-wrap: wrap; align-items: center; gap: 0.5rem }
+
+/* A form keeps its top edge still while its preview grows and shrinks. */
+.form-dialog { width: min(36rem, 100% - 1.5rem); max-width: none; max-height: 90dvh; margin-top: 5dvh }
+.form-dialog form { display: grid; grid-template-columns: minmax(0, 1fr); gap: 1rem; max-width: none }
+.form-dialog hgroup p { color: var(--muted-foreground) }
+.fields { display: grid; grid-template-columns: repeat(auto-fit, minmax(13rem, 1fr)); gap: 0.75rem 1rem }
+.fields :is(input, select) { width: 100%; min-width: 0 }
+
+.cost {
+  padding: 0.1rem 0.55rem;
+  border-radius: 1rem;
+  background: var(--success-soft);
+  color: var(--success);
+  font-size: 0.8125rem;
+  font-weight: 600;
+  white-space: nowrap;
+}
+.cost[data-weight="delay"] { background: var(--warning-soft); color: var(--warning) }
+.cost[data-weight="illness"] { background: var(--destructive-soft); color: var(--destructive) }

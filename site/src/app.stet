@@ -1,6 +1,9 @@
 // A board that moves sea creatures toward release from quarantine.
+import icons { Icon }
 import locale
+import widgets/toasts
 import ./calendar
+import ./dialogs/dialogs
 import ./views/card { Portrait }
 import ./views/columns { Columns }
 
@@ -12,7 +15,17 @@ view Page() {
         <h1>"Quarantine Board"</h1>
         <p>{locale.date(calendar.date_of(calendar.today), :full)}</p>
       </hgroup>
+      <div class="toolbar">
+        <button on.click={dialogs.open(:net)}>
+          <Icon name={icons.arrow_right_left}/>"Borrowed net"
+        </button>
+        <button on.click={dialogs.open(:illness(none))}>
+          <Icon name={icons.thermometer}/>"Report illness"
+        </button>
+      </div>
     </header>
     <main><Columns/></main>
+    <dialogs.Dialogs/>
+    <toasts.ToastList/>
   </div>
 }

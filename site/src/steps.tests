@@ -10,3 +10,24 @@ pub fn column(tab: BrowserTab, stage: Str) -> List<Text> {
 pub fn on_card(tab: BrowserTab, group: Str, part: Str) -> Text {
   tab.texts(css(".stage [aria-label='{group}'] .{part}")).join(" ")
 }
+
+// Each row of an open form's preview, as "name: outlook: cost".
+pub fn previewed(tab: BrowserTab) -> List<Text> {
+  names = tab.texts(css(".effects li strong"))
+  outlooks = tab.texts(css(".effects li small"))
+  costs = tab.texts(css(".effects li .cost"))
+  List.filled_by(names.size, at => "{names[at]}: {outlooks[at]}: {costs[at]}")
+}
+
+pub fn fill_in_net(tab: BrowserTab, from: Str, to: Str, date: Str) {
+  tab.click("Borrowed net")
+  tab.type("Used first in", from)
+  tab.type("Then used in", to)
+  tab.type("Borrowed on", date)
+}
+
+pub fn fill_in_illness(tab: BrowserTab, group: Str, date: Str) {
+  tab.click("Report illness")
+  tab.type("Group", group)
+  tab.type("Sick since", date)
+}

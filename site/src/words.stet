@@ -1,8 +1,10 @@
 // The sentences that the page says about the room.
 import ./calendar
 import ./rules/board { Status }
+import ./rules/checks { Refusal }
 import ./rules/contacts { Via }
-import ./rules/logbook { GroupId, TankId }
+import ./rules/logbook { Event, GroupId, TankId }
+import ./rules/preview { Effect }
 import ./rules/reasons
 import ./rules/scenes { Water }
 import ./rules/tracing { Exposure }
@@ -70,8 +72,63 @@ fn restart(exposure: Exposure) -> Text {
 
 // When a group can be cleared.
 pub fn outlook(status: Status) -> Text {
+  if status.standing is :cleared(_) { return "Cleared" }
+  if status.standing is :gone(_) { return "Gone" }
   if status.is_sick { return "Waits for recovery" }
   if status.is_held { return "Waits for clean water" }
-  ready = status.ready_day() else return "Clock not started"
+  if status.standing is :waiting { return "Waits for a tank" }
+  ready = status.ready_day() else panic("a group in quarantine has a clock")
   if ready <= calendar.today { "Ready to clear" } else { "Ready {calendar.short(ready)}" }
+}
+
+pub fn change_of_outlook(effect: Effect) -> Text {
+  (before, after) = (outlook(effect.before), outlook(effect.after))
+  if before == after { after } else { "{before} → {after}" }
+}
+
+// What a change costs one group, in a word or two.
+pub fn cost(effect: Effect) -> Text {
+  match (effect.before.standing, effect.after.standing) {
+    (:cleared(_), :recalled(_)) => "Recalled"
+    (:recalled(_), :cleared(_)) => "Cleared again"
+    else => delay(effect.delay, effect.after.is_sick or effect.after.is_held)
+  }
+}
+
+// While an illness goes on, a delay can only be told so far.
+pub fn delay(count: Int, is_open_ended: Bool) -> Text {
+  if count < 0 { return "{days(-count)} sooner" }
+  if count == 0 {
+    return if is_open_ended { "Held" } else { "No delay" }
+  }
+
+  if is_open_ended { "+{days(count)} or more" } else { "+{days(count)}" }
+}
+
+pub fn event(it: Event) -> Text {
+  match it {
+    :moved(id, into) => "{group(id)} went into {tank(into)}"
+    :cleared(id) => "{group(id)} cleared for the research tanks"
+    :gone(id) => "{group(id)} lost or sent away"
+    :plumbed(id, some(shared)) => "{tank(id)} joined {shared.label}"
+    :plumbed(id, none) => "{tank(id)} went onto its own water"
+    :net(from, to) => "A net went from {tank(from)} to {tank(to)}"
+    :fell_sick(id) => "{group(id)} fell sick"
+    :recovered(id) => "{group(id)} recovered"
+  }
+}
+
+pub fn refusal(it: Refusal) -> Text {
+  match it {
+    :in_the_future => "That day hasn't come yet."
+    :not_in_the_room => "That group or tank is no longer in the room."
+    :before_arrival(day) => "They didn't arrive until {calendar.short(day)}."
+    :after_leaving(day) => "They left the room for good on {calendar.short(day)}."
+    :before_last_move(day) => "They were moved later than that, on {calendar.short(day)}."
+    :changes_nothing => "That's how it already was on that day."
+    :same_tank => "Choose two different tanks."
+    :already_sick => "They're already logged as sick on that day."
+    :not_sick => "They aren't logged as sick on that day."
+    :not_ready => "They haven't completed their days."
+  }
 }

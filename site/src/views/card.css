@@ -9,8 +9,8 @@ h3 { margin: 0; font-size: 1rem; overflow-wrap: anywhere }
   display: grid;
   flex: none;
   place-items: center;
-  width: 2.75rem;
-  height: 2.75rem;
+  width: var(--portrait, 2.75rem);
+  height: var(--portrait, 2.75rem);
   border-radius: 30%;
   background: var(--water);
 }
@@ -21,7 +21,8 @@ h3 { margin: 0; font-size: 1rem; overflow-wrap: anywhere }
 .clock { display: flex; flex-wrap: wrap; align-items: center; gap: 0.2rem 0.75rem }
 .bar { flex: 1 1 10rem; height: 0.55rem; border-radius: 2px; background: var(--accent) }
 .bar.notched {
-  mask: linear-gradient(to right, #000 calc(100% - 2px), transparent 0) 0 / calc(100% / var(--days)) 100%;
+  --day: calc(100% / var(--days));
+  mask: repeating-linear-gradient(to right, #000 0 calc(var(--day) - 2px), transparent 0 var(--day));
 }
 .served { height: 100%; background: var(--tone-mark); transition: width 0.6s ease }
 .tally { min-width: 5.4rem; font-variant-numeric: tabular-nums }

@@ -1,0 +1,70 @@
+import test_tabs { css, open_tab }
+import ./steps { column, fill_in_illness, fill_in_net, on_card, previewed }
+
+with test_tabs
+
+const hospital = "Hospital (now Clownfish)"
+const q6 = "Q6 (now Moon jellies)"
+
+test "a net from a sick tank restarts the borrower's clock, just as the preview said" {
+  tab = open_tab("/")
+  fill_in_net(tab, hospital, q6, "2027-02-26")
+  expect previewed(tab) == ["Moon jellies: Ready Mar 6 → Ready Mar 19: +13 days"]
+  expect on_card(tab, "Moon jellies", "outlook") == "Ready Mar 6"
+  tab.click("Log the net")
+  expect on_card(tab, "Moon jellies", "outlook") == "Ready Mar 19"
+  tab.reload()
+  expect on_card(tab, "Moon jellies", "tally") == "3 of 21 days"
+}
+
+test "a net that went the other way, or before the sick group was there, changes nothing" {
+  tab = open_tab("/")
+  fill_in_net(tab, q6, hospital, "2027-02-26")
+  expect tab.is_visible("No clock would change.")
+  tab.click("Cancel")
+  fill_in_net(tab, hospital, q6, "2027-02-23")
+  expect tab.is_visible("No clock would change.")
+}
+
+test "an illness that's dated back is followed along nets that were harmless until then" {
+  tab = open_tab("/")
+  fill_in_illness(tab, "Lined seahorses (arrived Feb 11)", "2027-02-20")
+  expect previewed(tab) == [
+    "Moon jellies: Ready Mar 6 → Ready Mar 13: +7 days",
+    "Lined seahorses: Ready Mar 20 → Waits for recovery: +2 days or more",
+  ]
+  tab.type("Sick since", "2027-02-21")
+  expect previewed(tab).size == 1
+  tab.click("Report and trace")
+  expect on_card(tab, "Lined seahorses", "badge") == "Sick"
+  expect on_card(tab, "Moon jellies", "outlook") == "Ready Mar 6"
+}
+
+test "a contact that comes to light recalls a group that was cleared" {
+  tab = open_tab("/")
+  fill_in_net(tab, "Q1", "Q8", "2027-02-23")
+  expect previewed(tab) == ["Staghorn frags: Cleared → Ready Mar 16: Recalled"]
+  tab.click("Log the net")
+  expect column(tab, "cleared") == []
+  expect on_card(tab, "Staghorn frags", "badge") == "Recalled"
+}
+
+test "a form says what's wrong with it, and can't be sent until that's mended" {
+  tab = open_tab("/")
+  tab.click("Borrowed net")
+  expect tab.is_disabled("Log the net")
+  tab.click("Cancel")
+  for _, (to, date, problem) in [
+    ("Q1", "2027-02-26", "Choose two different tanks."),
+    ("Q3", "2027-03-02", "That day hasn't come yet."),
+    ("Q3", "0027-02-26", "Enter a full date, in the year 2000 or later."),
+    ("Q3", "", "Enter a full date, in the year 2000 or later."),
+  ] {
+    fill_in_net(tab, "Q1", to, date)
+    expect tab.texts(css("dialog .alert")) == [problem] and tab.is_disabled("Log the net")
+    tab.press("escape")
+  }
+
+  tab.click("Borrowed net")
+  expect tab.value("Used first in") == "" and tab.value("Borrowed on") == "2027-03-01"
+}

@@ -1,0 +1,95 @@
+// The forms that write one line in the logbook. Each shows what the line would do before it's
+// saved.
+import time
+import widgets/toasts
+import ../calendar
+import ../rules/checks
+import ../rules/logbook { Entry, Event, GroupId, TankId }
+import ../rules/preview
+import ../store
+import ../views/effects { Effects }
+import ../words
+import ./dialogs
+import ./parts { Buttons, DateField, FormDialog, GroupField, Problem, TankField }
+
+pub view NetForm() {
+  var from: TankId? = none
+  var to: TankId? = none
+
+  <EntryForm
+    title="Log a borrowed net"
+    intro="A net carries illness one way. If it went back unrinsed, log that trip too."
+    accept="Log the net"
+    date_label="Borrowed on"
+    event={if @from is some(from) and @to is some(to) { Event.net(from, to) } else { none }}
+  >
+    <TankField label="Used first in" tank={edit @from}/>
+    <TankField label="Then used in" tank={edit @to}/>
+  </EntryForm>
+}
+
+pub view IllnessForm(suggested: GroupId?) {
+  var group = suggested
+
+  <EntryForm
+    title="Report an illness"
+    intro="Contacts are followed from this day on, so give the earliest day that they could have been infectious."
+    accept="Report and trace"
+    date_label="Sick since"
+    event={@group.map(id => Event.fell_sick(id))}
+  >
+    <GroupField group={edit @group}/>
+  </EntryForm>
+}
+
+// `event` is none until the fields that are passed as children have been filled in.
+view EntryForm(
+  title: Str,
+  intro: Str,
+  accept: Str,
+  date_label: Str,
+  event: Event?,
+  children: view(),
+) {
+  var date: time.Date? = calendar.date_of(calendar.today)
+  var note = ""
+
+  live entry = draft(event, @date)
+  live problem = problem_with(@entry, @date)
+  live effects = if @entry is some(entry) and @problem is none {
+    preview.of_writing(store.room, store.board, entry)
+  } else {
+    none
+  }
+
+  <FormDialog
+    title={title}
+    intro={intro}
+    on.submit={if @entry is some(entry) { save(Entry { ..entry, note: @note.trim() }) }}
+  >
+    <div class="fields">
+      children()
+      <DateField label={date_label} date={edit @date}/>
+      <label>"Note (optional)" <input value={edit @note}/></label>
+    </div>
+    <Problem text={@problem}/>
+    if @effects is some(effects) { <Effects effects={effects}/> }
+    <Buttons accept={accept} is_ready={@effects is not none}/>
+  </FormDialog>
+}
+
+fn draft(event: Event?, date: time.Date?) -> Entry? {
+  Entry { day: try calendar.day_of(date), event: try event }
+}
+
+fn problem_with(entry: Entry?, date: time.Date?) -> Text? {
+  if calendar.day_of(date) is none { return parts.no_date }
+  words.refusal(try checks.refusal(store.room, try entry, calendar.today))
+}
+
+// The entry is checked again as it's written, since another tab may have changed the room.
+pub fn save(entry: Entry) {
+  store.write(entry) catch refusal { return toasts.show(words.refusal(refusal), kind: :error) }
+  dialogs.close()
+  toasts.show("{words.event(entry.event)}.", kind: :success)
+}

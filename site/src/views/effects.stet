@@ -1,0 +1,35 @@
+// What a change would do to each group that it touches.
+import ../rules/preview { Effect }
+import ../words
+import ./card { Portrait }
+
+pub view Effects(effects: [Effect]) {
+  live changes = effects.filter(effect => effect.is_a_change())
+
+  <section class="effects" aria-live="polite">
+    <h3>"What this would do"</h3>
+    if @changes.is_empty() {
+      <p class="muted">"No clock would change."</p>
+    } else {
+      <ul>
+        for effect in @changes key effect.group() {
+          <li>
+            <Portrait kind={effect.after.group.details.kind}/>
+            <div>
+              <strong>{effect.after.group.details.name}</strong>
+              <small>{words.change_of_outlook(effect)}</small>
+            </div>
+            <span class="cost" data-weight={weight(effect).name}>{words.cost(effect)}</span>
+          </li>
+        }
+      </ul>
+    }
+  </section>
+}
+
+// The style sheet colors a cost by its weight.
+pub type Weight = harmless | delay | illness
+
+pub fn weight(effect: Effect) -> Weight {
+  if effect.brings_illness() { :illness } else if effect.delay > 0 { :delay } else { :harmless }
+}
