@@ -43,7 +43,7 @@ html, body { background: var(--page) }
 .toolbar { display: flex; flex-wrap: wrap; align-items: center; gap: 0.5rem }
 
 /* A form keeps its top edge still while its preview grows and shrinks. */
-.form-dialog { width: min(36rem, 100% - 1.5rem); max-width: none; max-height: 90dvh; margin-top: 5dvh }
+.form-dialog { width: min(39rem, 100% - 1.5rem); max-width: none; max-height: 90dvh; margin-top: 5dvh }
 .form-dialog form { display: grid; grid-template-columns: minmax(0, 1fr); gap: 1rem; max-width: none }
 .form-dialog hgroup p { color: var(--muted-foreground) }
 .fields { display: grid; grid-template-columns: repeat(auto-fit, minmax(13rem, 1fr)); gap: 0.75rem 1rem }

@@ -8,10 +8,13 @@ pub var today = read_clock()
 // The board is likely to be left open overnight.
 task follow_the_clock {
   loop {
-    await sleep(10s)
-    @today = read_clock()
+    await sleep(5m)
+    refresh()
   }
 }
+
+// Timers stop while a computer sleeps, so this is also called before anything is given a date.
+pub fn refresh() { @today = read_clock() }
 
 fn read_clock() -> Day {
   day_of(locale.local_date(Clock.now())) else panic("this device's clock is wrong")

@@ -31,3 +31,9 @@ pub fn fill_in_illness(tab: BrowserTab, group: Str, date: Str) {
   tab.type("Group", group)
   tab.type("Sick since", date)
 }
+
+pub fn drag_to_stage(tab: BrowserTab, group: Str, stage: Str) {
+  tab.drag(css(".stage [aria-label='{group}'] .portrait"), css("[data-stage={stage}] .cards"))
+}
+
+pub fn last_toast(tab: BrowserTab) -> Text { tab.texts(css(".toast")).last() else "" }

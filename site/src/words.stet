@@ -4,7 +4,7 @@ import ./rules/board { Status }
 import ./rules/checks { Refusal }
 import ./rules/contacts { Via }
 import ./rules/logbook { Event, GroupId, TankId }
-import ./rules/preview { Effect }
+import ./rules/preview { Choice, Effect }
 import ./rules/reasons
 import ./rules/scenes { Water }
 import ./rules/tracing { Exposure }
@@ -41,6 +41,13 @@ pub fn place(status: Status) -> Text {
     :cleared(_) | :recalled(_) => "Research tanks"
     :gone(_) => "Lost or sent away"
   }
+}
+
+// A tank's water, and who's in the tank now.
+pub fn contents(id: TankId) -> Text {
+  supply = store.board.layout.loops.get(id)?.label else "Own water"
+  names = store.board.in_tank(id).map(status => status.group.details.name)
+  "{supply} · {if names.is_empty() { "empty" } else { names.join(", ") }}"
 }
 
 // One line on why a group stands where it does.
@@ -93,6 +100,32 @@ pub fn cost(effect: Effect) -> Text {
     (:recalled(_), :cleared(_)) => "Cleared again"
     else => delay(effect.delay, effect.after.is_sick or effect.after.is_held)
   }
+}
+
+// What a move does to the group that's moved.
+pub fn own_effect(effect: Effect) -> Text {
+  next = if effect.before.is_in_quarantine() {
+    change_of_outlook(effect)
+  } else {
+    outlook(effect.after)
+  }
+
+  if effect.brings_illness() { "{next}, and exposed" } else { next }
+}
+
+pub fn why_not_cleared(status: Status) -> Text {
+  name = status.group.details.name
+  if status.is_sick { return "{name} can't be cleared while they're sick." }
+  if status.is_held {
+    return "{name} can't be cleared while they share water with a sick group."
+  }
+
+  if status.standing is :waiting {
+    return "{name} can't be cleared before being observed in a tank."
+  }
+
+  ready = status.ready_day() else panic("a group in quarantine has a clock")
+  "{name} can't be cleared until {calendar.short(ready)}, in {days(ready - calendar.today)}."
 }
 
 // While an illness goes on, a delay can only be told so far.

@@ -1,12 +1,17 @@
 // Which form is open. There's never more than one, and each starts afresh when it opens.
-import ../rules/logbook { GroupId }
+import ../calendar
+import ../rules/logbook { GroupId, TankId }
 import ./entry_forms
+import ./tank_chooser { TankChooser }
 
-pub type Form = net | illness(GroupId?)
+pub type Form = net | illness(GroupId?) | choose_tank(GroupId, TankId?)
 
 var shown: Form? = none
 
-pub fn open(form: Form) { @shown = form }
+pub fn open(form: Form) {
+  calendar.refresh()
+  @shown = form
+}
 
 pub fn close() { @shown = none }
 
@@ -15,6 +20,7 @@ pub view Dialogs() {
     match form {
       :net => <entry_forms.NetForm/>
       :illness(group) => <entry_forms.IllnessForm suggested={group}/>
+      :choose_tank(group, tank) => <TankChooser group={group} suggested={tank}/>
     }
   }
 }

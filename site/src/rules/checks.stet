@@ -34,15 +34,17 @@ pub fn refusal(room: Room, entry: Entry, today: Day) -> Refusal? {
 
   if not room.knows(entry.event) { return :not_in_the_room }
   if entry.day > today { return :in_the_future }
-  if entry.event.group() is some(id) and date_refusal(room, id, entry.day) is some(reason) {
+  if entry.event.group() is some(id) and date_refusal(room, id, entry.day, today) is some(reason) {
     return reason
   }
 
   event_refusal(room, entry, today)
 }
 
-fn date_refusal(room: Room, id: GroupId, day: Day) -> Refusal? {
-  arrived = (try room.group(id)).details.arrived
+// Why nothing can be written about this group for this day.
+pub fn date_refusal(room: Room, id: GroupId, day: Day, today: Day) -> Refusal? {
+  arrived = room.group(id)?.details.arrived else return :not_in_the_room
+  if day > today { return :in_the_future }
   if day < arrived { return :before_arrival(arrived) }
   left = try room.entries().first_where(entry => entry.event == :gone(id) and entry.day < day)
   :after_leaving(left.day)

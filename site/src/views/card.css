@@ -27,3 +27,13 @@ h3 { margin: 0; font-size: 1rem; overflow-wrap: anywhere }
 .served { height: 100%; background: var(--tone-mark); transition: width 0.6s ease }
 .tally { min-width: 5.4rem; font-variant-numeric: tabular-nums }
 .outlook { min-width: 8.6rem; margin-inline-start: auto; font-size: 0.8125rem; text-align: end }
+
+.next { display: flex; gap: 0.5rem; margin-top: 0.15rem }
+.next:empty { display: none }
+
+/* On a wide card, the buttons sit beside the name. */
+@media (width >= 40rem) {
+  .body:has(.clock) { grid-template-columns: minmax(0, 1fr) auto }
+  .body:has(.clock) .next { grid-area: 1 / 2 / 3; align-self: start }
+  .body .clock { grid-column: 1 / -1 }
+}

@@ -1,5 +1,8 @@
 // One group, as it's shown in a column.
+import icons { Icon }
 import ../calendar
+import ../dialogs/dialogs
+import ../moves
 import ../rules/board { Status }
 import ../rules/reasons
 import ../rules/room { Kind }
@@ -20,8 +23,32 @@ pub view Card(status: Status) {
       </header>
       <p class="reason">{words.reason(status)}</p>
       if status.is_in_quarantine() { <Clock status={status}/> }
+      <NextStep status={status}/>
     </div>
   </article>
+}
+
+// These do what a drag would, for whoever would rather press a button.
+view NextStep(status: Status) {
+  live name = status.group.details.name
+
+  <div class="next">
+    if status.can_be_cleared(calendar.today) {
+      <button class="small" aria-label="Clear {@name}" on.click={moves.clear(status.group.id)}>
+        <Icon name={icons.check}/>
+        "Clear"
+      </button>
+    }
+    if status.standing is :waiting | :recalled(_) {
+      <button
+        class="small"
+        aria-label="Choose a tank for {@name}"
+        on.click={dialogs.open(:choose_tank(status.group.id, none))}
+      >
+        "Choose a tank"
+      </button>
+    }
+  </div>
 }
 
 pub view Portrait(kind: Kind) {

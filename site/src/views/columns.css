@@ -11,13 +11,14 @@
 
 h2 { margin: 0 0.25rem; font-size: 0.95rem }
 .count { margin-inline-start: 0.25rem; color: var(--muted-foreground); font-weight: 500 }
-.hint { margin: 0 0.25rem; color: var(--muted-foreground); font-size: 0.8125rem }
+.hint { margin: -0.5rem 0.25rem 0; color: var(--muted-foreground); font-size: 0.8125rem }
 
 .cards { display: flex; flex: 1; flex-direction: column; gap: 0.5rem; min-height: 3rem; margin: 0; padding: 0 }
 
 .cards > :global(li) {
   display: flex;
-  padding: 0.7rem 0.8rem;
+  gap: 0.2rem;
+  padding: 0.7rem 0.8rem 0.7rem 0.2rem;
   border: 1px solid var(--border);
   border-radius: 0.75rem;
   background: var(--card);

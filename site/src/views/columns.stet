@@ -1,5 +1,8 @@
 // The three stages, side by side.
+import extra/sortable
+import ../moves
 import ../rules/board { Stage }
+import ../rules/logbook { GroupId }
 import ../store
 import ./card { Card }
 
@@ -10,15 +13,26 @@ table hint(stage: Stage) -> Str {
 }
 
 pub view Columns() {
+  live lists = Stage.all.map(stage => store.board.column(stage))
+  live dragging = sortable.board(
+    @lists,
+    status => Int(status.group.id),
+    status => status.group.details.name,
+    on.move: moves.drop_in_stage(
+      GroupId(value.id),
+      Stage.all[value.to.list],
+      value.before.map(id => GroupId(id)),
+    ),
+  )
+
   <div class="stages">
-    for stage in Stage.all {
-      statuses = store.board.column(stage)
+    for at, stage in Stage.all key stage {
       <section class="stage" data-stage={stage.name}>
-        <h2>{stage.label} " " <span class="count">"{statuses.size}"</span></h2>
-        <ul class="cards">
-          for status in statuses key status.group.id { <li><Card status={status}/></li> }
-        </ul>
+        <h2>{stage.label} " " <span class="count">"{@lists[at].size}"</span></h2>
         <p class="hint">{hint(stage)}</p>
+        <sortable.Column class="cards" board={@dragging} index={at} label={stage.label}>
+          view row(status) { <Card status={status}/> }
+        </sortable.Column>
       </section>
     }
   </div>

@@ -5,3 +5,4 @@ ul { display: grid; gap: 0.5rem; margin: 0; padding: 0 }
 li { --portrait: 2.25rem; display: flex; align-items: center; gap: 0.65rem; margin: 0 }
 li > div { display: grid; flex: 1; min-width: 0; line-height: 1.3; overflow-wrap: anywhere }
 small { color: var(--muted-foreground) }
+.costs { display: grid; justify-items: end; gap: 0.2rem }

@@ -1,5 +1,5 @@
 // What a change would do to each group that it touches.
-import ../rules/preview { Effect }
+import ../rules/preview { Choice, Effect }
 import ../words
 import ./card { Portrait }
 
@@ -27,9 +27,23 @@ pub view Effects(effects: [Effect]) {
   </section>
 }
 
-// The style sheet colors a cost by its weight.
-pub type Weight = harmless | delay | illness
+// What a tank would cost the others, all told.
+pub view ChoiceCost(choice: Choice) {
+  live total = choice.delay_to_others()
+  live is_open_ended = choice.others.any(effect => effect.after.is_held)
+  live tone: Weight = if @total > 0 or @is_open_ended { :delay } else { :harmless }
 
-pub fn weight(effect: Effect) -> Weight {
+  <span class="costs">
+    <span class="cost" data-weight={@tone.name}>{words.delay(@total, @is_open_ended)}</span>
+    if choice.illness_count() > 0 {
+      <span class="cost" data-weight="illness">"Illness risk"</span>
+    }
+  </span>
+}
+
+// The style sheet colors a cost by its weight.
+type Weight = harmless | delay | illness
+
+fn weight(effect: Effect) -> Weight {
   if effect.brings_illness() { :illness } else if effect.delay > 0 { :delay } else { :harmless }
 }

@@ -1,0 +1,82 @@
+// Lays out every tank that a group could go into, with what each would cost the animals there.
+import time
+import ../calendar
+import ../rules/checks
+import ../rules/logbook { Entry, GroupId, TankId }
+import ../rules/preview { Choice }
+import ../store
+import ../views/effects
+import ../words
+import ./entry_forms
+import ./parts { Buttons, DateField, FormDialog, Problem }
+
+pub view TankChooser(group: GroupId, suggested: TankId?) {
+  var date: time.Date? = calendar.date_of(calendar.today)
+  var picked = suggested
+
+  live date_problem = problem_with(group, @date)
+  live choices = if calendar.day_of(@date) is some(day) and @date_problem is none {
+    preview.tank_choices(store.room, store.board, group, day)
+  } else {
+    []
+  }
+
+  live choice = @choices.first_where(it => it.tank.id == @picked)
+
+  fn submit() {
+    day = calendar.day_of(@date) else return
+    tank = @choice?.tank.id else return
+    entry_forms.save(Entry { day, event: :moved(group, tank) })
+  }
+
+  <FormDialog
+    title="Choose a tank for {words.group(group)}"
+    intro="New company restarts the clock of everyone on the same water. The gentlest choices come first."
+    on.submit={submit()}
+  >
+    <div class="fields"><DateField label="Moved on" date={edit @date}/></div>
+    <Problem text={@date_problem}/>
+    <div class="choices" role="radiogroup" aria-label="Tank">
+      for it in @choices key it.tank.id {
+        <Option choice={it} is_picked={it.tank.id == @picked} on.pick={@picked = it.tank.id}/>
+      }
+    </div>
+    if @choices.is_empty() and @date_problem is none {
+      <p class="muted">"There's no tank for them to move to. Add one to the room first."</p>
+    }
+    <Buttons
+      accept={@choice.map(it => "Put them in {it.tank.name}") else "Choose a tank"}
+      is_ready={@choice is not none}
+    />
+  </FormDialog>
+}
+
+fn problem_with(group: GroupId, date: time.Date?) -> Text? {
+  day = calendar.day_of(date) else return parts.no_date
+  words.refusal(try checks.date_refusal(store.room, group, day, calendar.today))
+}
+
+view Option(choice: Choice, is_picked: Bool, on.pick) {
+  <label class="choice" class.picked={is_picked}>
+    <input
+      type="radio"
+      name="tank"
+      aria-label={choice.tank.name}
+      checked={is_picked}
+      autofocus={is_picked}
+      on.change={on.pick()}
+    />
+    <span class="about">
+      <span>
+        <strong>{choice.tank.name}</strong> " " <small>{words.contents(choice.tank.id)}</small>
+      </span>
+      for effect in choice.others key effect.group() {
+        <small class="other">
+          "{words.group(effect.group())}: {words.change_of_outlook(effect)} ({words.cost(effect)})"
+        </small>
+      }
+      <small class="own">"{words.group(choice.own.group())}: {words.own_effect(choice.own)}"</small>
+    </span>
+    <effects.ChoiceCost choice={choice}/>
+  </label>
+}

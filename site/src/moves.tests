@@ -1,0 +1,99 @@
+import test_tabs { css, open_tab, wait }
+import ./steps { column, drag_to_stage, fill_in_net, last_toast, on_card }
+
+with test_tabs
+
+test "each tank shows how much it would delay the animals that are there" {
+  tab = open_tab("/")
+  tab.click("Choose a tank for Day octopus")
+  expect tab.texts(css(".choice strong"))
+    == ["Q8", "Q6", "Q7", "Hospital", "Q5", "Q4", "Q1", "Q3", "Q2"]
+  expect tab.texts(css(".choice .cost:first-child")) == [
+    "No delay", "+16 days", "+21 days", "No delay", "+2 days", "+2 days", "+5 days", "+5 days",
+    "+5 days",
+  ]
+  expect tab.count(css(".choice .cost", text: "Illness risk")) == 6
+  expect tab.texts(css(".choice .other"))[0]
+    == "Moon jellies: Ready Mar 6 → Ready Mar 22 (+16 days)"
+  tab.click("Q6")
+  tab.click("Put them in Q6")
+  expect on_card(tab, "Moon jellies", "outlook") == "Ready Mar 22"
+  expect on_card(tab, "Moon jellies", "reason") == "Restarted Mar 1 by new company: Day octopus"
+  expect on_card(tab, "Day octopus", "tally") == "0 of 21 days"
+}
+
+test "a move can be dated back, but not to before they arrived" {
+  tab = open_tab("/")
+  tab.click("Choose a tank for Turban snails")
+  tab.click("Q8")
+  tab.type("Moved on", "2027-02-27")
+  expect tab.is_visible("They didn't arrive until Feb 28.") and tab.is_disabled("Choose a tank")
+  tab.type("Moved on", "2027-02-28")
+  tab.click("Put them in Q8")
+  expect on_card(tab, "Turban snails", "outlook") == "Ready Mar 21"
+}
+
+test "a group that's put in with the sick is held" {
+  tab = open_tab("/")
+  tab.click("Choose a tank for Day octopus")
+  tab.click("Hospital")
+  tab.click("Put them in Hospital")
+  expect on_card(tab, "Day octopus", "badge") == "On hold"
+  expect on_card(tab, "Day octopus", "outlook") == "Waits for clean water"
+}
+
+test "a drag to Observation asks for a tank, and changes nothing if that's canceled" {
+  tab = open_tab("/")
+  drag_to_stage(tab, "Day octopus", "observation")
+  expect tab.is_visible("Choose a tank for Day octopus")
+  tab.click("Cancel")
+  expect column(tab, "arrival") == ["Day octopus", "Turban snails"]
+}
+
+test "only a group that has completed its days can be dragged to Cleared" {
+  tab = open_tab("/")
+  for _, (group, answer) in [
+    ("Moon jellies", "Moon jellies can't be cleared until Mar 6, in 5 days."),
+    ("Clownfish", "Clownfish can't be cleared while they're sick."),
+    ("Day octopus", "Day octopus can't be cleared before being observed in a tank."),
+    ("Bat stars", "Bat stars cleared for the research tanks."),
+  ] {
+    drag_to_stage(tab, group, "cleared")
+    expect last_toast(tab).contains(answer)
+    wait(10s)
+  }
+
+  expect column(tab, "cleared").sorted() == ["Bat stars", "Staghorn frags"]
+}
+
+test "a group can't be dragged back to Arrival" {
+  tab = open_tab("/")
+  drag_to_stage(tab, "Moon jellies", "arrival")
+  expect last_toast(tab).contains("strike it out") and column(tab, "arrival").size == 2
+}
+
+test "the keys put cards in order, and Escape calls a move off" {
+  tab = open_tab("/")
+  for last in ["escape", "space"] {
+    expect column(tab, "arrival") == ["Day octopus", "Turban snails"]
+    tab.press_in("Move Day octopus", "space")
+    tab.press("down")
+    tab.press(last)
+  }
+
+  tab.reload()
+  expect column(tab, "arrival") == ["Turban snails", "Day octopus"]
+}
+
+test "a board that's left open counts the days" {
+  tab = open_tab("/")
+  fill_in_net(tab, "Q1", "Q3", "2027-03-01")
+  tab.click("Log the net")
+  wait(24h * 4)
+  expect on_card(tab, "Moon jellies", "tally") == "20 of 21 days"
+  expect not tab.is_visible("Clear Moon jellies")
+  wait(24h)
+  tab.click("Clear Moon jellies")
+  expect on_card(tab, "Moon jellies", "reason") == "Cleared Mar 6"
+  expect on_card(tab, "Clownfish", "tally") == "0 of 21 days"
+}
