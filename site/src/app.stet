@@ -22,6 +22,7 @@ view Page() {
         <button on.click={dialogs.open(:illness(none))}>
           <Icon name={icons.thermometer}/>"Report illness"
         </button>
+        <button class="primary" on.click={dialogs.open(:group(none))}><Icon name={icons.plus}/>"New arrival"</button>
       </div>
     </header>
     <main><Columns/></main>

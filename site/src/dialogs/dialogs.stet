@@ -2,9 +2,10 @@
 import ../calendar
 import ../rules/logbook { GroupId, TankId }
 import ./entry_forms
+import ./group_form { GroupForm }
 import ./tank_chooser { TankChooser }
 
-pub type Form = net | illness(GroupId?) | choose_tank(GroupId, TankId?)
+pub type Form = group(GroupId?) | net | illness(GroupId?) | choose_tank(GroupId, TankId?)
 
 var shown: Form? = none
 
@@ -18,6 +19,7 @@ pub fn close() { @shown = none }
 pub view Dialogs() {
   if @shown is some(form) {
     match form {
+      :group(id) => <GroupForm id={id}/>
       :net => <entry_forms.NetForm/>
       :illness(group) => <entry_forms.IllnessForm suggested={group}/>
       :choose_tank(group, tank) => <TankChooser group={group} suggested={tank}/>

@@ -1,0 +1,41 @@
+import test_tabs { css, open_tab }
+import ./steps { column, on_card }
+
+with test_tabs
+
+test "a new group waits in Arrival, and then serves its own number of days" {
+  tab = open_tab("/")
+  tab.click("New arrival")
+  tab.type("Name", "  Cone snails ")
+  tab.type("How many", "4")
+  tab.type("Days of quarantine", "30")
+  tab.click("Snail")
+  tab.click("Add group")
+  expect column(tab, "arrival") == ["Day octopus", "Turban snails", "Cone snails"]
+  expect on_card(tab, "Cone snails", "place") == "×4 · No tank yet"
+  expect tab.attribute(css("[aria-label='Cone snails'] .creature"), "data-kind") == "snail"
+  tab.click("Choose a tank for Cone snails")
+  tab.click("Q8")
+  tab.click("Put them in Q8")
+  expect on_card(tab, "Cone snails", "outlook") == "Ready Mar 31"
+}
+
+test "a new group's mistakes are explained, and nothing is added" {
+  tab = open_tab("/")
+  for _, (field, typed, problem) in [
+    ("Name", " ", "Give the group a name."),
+    ("How many", "0", "There has to be at least one animal."),
+    ("Days of quarantine", "", "A quarantine lasts from 1 to 365 days."),
+    ("Days of quarantine", "366", "A quarantine lasts from 1 to 365 days."),
+    ("Arrived on", "", "Enter a full date, in the year 2000 or later."),
+  ] {
+    tab.click("New arrival")
+    tab.type("Name", "Gobies")
+    tab.type(field, typed)
+    tab.click("Add group")
+    expect tab.texts(css("dialog .alert")) == [problem]
+    tab.click("Cancel")
+  }
+
+  expect column(tab, "arrival").size == 2
+}

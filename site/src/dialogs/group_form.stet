@@ -1,0 +1,80 @@
+// Records a new arrival, or changes a group's details.
+import time
+import unicode
+import ../calendar
+import ../rules/logbook { GroupId }
+import ../rules/room { Count, Days, Details, Kind }
+import ../store
+import ../views/card { Portrait }
+import ./dialogs
+import ./parts { Buttons, DateField, FormDialog, Problem }
+
+const usual_days = 21
+
+// `id` is none for a new group.
+pub view GroupForm(id: GroupId?) {
+  var name = saved_details(id)?.name else ""
+  var kind = saved_details(id)?.kind else Kind.fish
+  var count: Int? = saved_details(id)?.count else 1
+  var days: Int? = saved_details(id)?.days else usual_days
+  var date: time.Date? = calendar.date_of(saved_details(id)?.arrived else calendar.today)
+  var problem: Text? = none
+
+  fn submit() {
+    details = read_fields(id, @name, @kind, @count, @days, @date) catch Mistake { text } {
+      @problem = text
+      return
+    }
+    save(id, details)
+  }
+
+  <FormDialog
+    title={if id is none { "New arrival" } else { "Edit group" }}
+    intro="A group is animals that came together and are kept together. Its clock starts when it goes into a tank."
+    on.submit={submit()}
+  >
+    <div class="fields">
+      <label>"Name" <input placeholder="Such as Banggai cardinals" value={edit @name}/></label>
+      <label>"How many" <input inputmode="numeric" value={edit @count}/></label>
+      <DateField label="Arrived on" date={edit @date}/>
+      <label>"Days of quarantine" <input inputmode="numeric" value={edit @days}/></label>
+    </div>
+    <div class="kinds" role="radiogroup" aria-label="Picture">
+      for choice in Kind.all {
+        <label class.picked={choice == @kind}>
+          <input type="radio" name="kind" checked={choice == @kind} on.change={@kind = choice}/>
+          <Portrait kind={choice}/>
+          {choice.label}
+        </label>
+      }
+    </div>
+    <Problem text={@problem}/>
+    <Buttons accept={if id is none { "Add group" } else { "Save" }} is_ready/>
+  </FormDialog>
+}
+
+fn save(id: GroupId?, details: Details) {
+  store.change(it => if id is some(known) { it.set_details(known, details) } else { it.add_group(details) })
+  dialogs.close()
+}
+
+fn saved_details(id: GroupId?) -> Details? { store.room.group(try id)?.details }
+
+data Mistake { text: Text }
+
+fn read_fields(id: GroupId?, name: Str, kind: Kind, count: Int?, days: Int?, date: time.Date?) -> Details {
+  if unicode.trim(name).is_empty() { fail Mistake { text: "Give the group a name." } }
+  arrived = calendar.day_of(date) else fail Mistake { text: parts.no_date }
+  if arrived > calendar.today { fail Mistake { text: "That day hasn't come yet." } }
+  if store.room.entries().any(entry => id is not none and entry.event.group() == id and entry.day < arrived) {
+    fail Mistake { text: "The logbook has them in the room before that day." }
+  }
+
+  Details {
+    name: unicode.trim(name),
+    kind,
+    count: Count.of(count else 0) else fail Mistake { text: "There has to be at least one animal." },
+    arrived,
+    days: Days.of(days else 0) else fail Mistake { text: "A quarantine lasts from 1 to {room.max_days} days." },
+  }
+}
