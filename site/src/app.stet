@@ -1,11 +1,20 @@
 // A board that moves sea creatures toward release from quarantine.
 import icons { Icon }
 import locale
+import widgets/tabs
 import widgets/toasts
 import ./calendar
 import ./dialogs/dialogs
 import ./views/card { Portrait }
 import ./views/columns { Columns }
+import ./views/log_table { LogTable }
+
+table Screen | label: Str {
+  board      | "Board"
+  logbook    | "Logbook"
+}
+
+var screen = Screen.board
 
 view Page() {
   <div class="app">
@@ -22,10 +31,28 @@ view Page() {
         <button on.click={dialogs.open(:illness(none))}>
           <Icon name={icons.thermometer}/>"Report illness"
         </button>
-        <button class="primary" on.click={dialogs.open(:group(none))}><Icon name={icons.plus}/>"New arrival"</button>
+        <button class="primary" on.click={dialogs.open(:group(none))}>
+          <Icon name={icons.plus}/>"New arrival"
+        </button>
       </div>
     </header>
-    <main><Columns/></main>
+    <main>
+      <tabs.Tabs
+        id="screens"
+        aria-label="Screens"
+        items={Screen.all}
+        selected={@screen}
+        on.select={@screen = value}
+      >
+        view label(it) { {it.label} }
+      </tabs.Tabs>
+      <tabs.Panel id="screens">
+        match @screen {
+          :board => <Columns/>
+          :logbook => <LogTable/>
+        }
+      </tabs.Panel>
+    </main>
     <dialogs.Dialogs/>
     <toasts.ToastList/>
   </div>

@@ -37,3 +37,11 @@ pub fn drag_to_stage(tab: BrowserTab, group: Str, stage: Str) {
 }
 
 pub fn last_toast(tab: BrowserTab) -> Text { tab.texts(css(".toast")).last() else "" }
+
+// Strikes out the line that reads like this, and goes back to the board.
+pub fn strike_out(tab: BrowserTab, line: Str) {
+  tab.click("Logbook")
+  tab.click("Strike out: {line}")
+  tab.click("Strike it out")
+  tab.click("Board")
+}

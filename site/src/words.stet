@@ -3,7 +3,7 @@ import ./calendar
 import ./rules/board { Status }
 import ./rules/checks { Refusal }
 import ./rules/contacts { Via }
-import ./rules/logbook { Event, GroupId, TankId }
+import ./rules/logbook { Entry, Event, GroupId, TankId }
 import ./rules/preview { Choice, Effect }
 import ./rules/reasons
 import ./rules/scenes { Water }
@@ -150,6 +150,8 @@ pub fn event(it: Event) -> Text {
     :recovered(id) => "{group(id)} recovered"
   }
 }
+
+pub fn dated(entry: Entry) -> Text { "{event(entry.event)}, {calendar.short(entry.day)}" }
 
 pub fn refusal(it: Refusal) -> Text {
   match it {

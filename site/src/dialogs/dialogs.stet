@@ -1,11 +1,17 @@
 // Which form is open. There's never more than one, and each starts afresh when it opens.
 import ../calendar
-import ../rules/logbook { GroupId, TankId }
+import ../rules/logbook { GroupId, Line, TankId }
+import ./correction { Correction }
 import ./entry_forms
 import ./group_form { GroupForm }
 import ./tank_chooser { TankChooser }
 
-pub type Form = group(GroupId?) | net | illness(GroupId?) | choose_tank(GroupId, TankId?)
+pub type Form =
+  | group(GroupId?)
+  | net
+  | illness(GroupId?)
+  | choose_tank(GroupId, TankId?)
+  | correct(position: Size, line: Line)
 
 var shown: Form? = none
 
@@ -23,6 +29,7 @@ pub view Dialogs() {
       :net => <entry_forms.NetForm/>
       :illness(group) => <entry_forms.IllnessForm suggested={group}/>
       :choose_tank(group, tank) => <TankChooser group={group} suggested={tank}/>
+      :correct(position, line) => <Correction position={position} line={line}/>
     }
   }
 }

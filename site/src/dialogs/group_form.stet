@@ -25,6 +25,7 @@ pub view GroupForm(id: GroupId?) {
       @problem = text
       return
     }
+
     save(id, details)
   }
 
@@ -54,7 +55,12 @@ pub view GroupForm(id: GroupId?) {
 }
 
 fn save(id: GroupId?, details: Details) {
-  store.change(it => if id is some(known) { it.set_details(known, details) } else { it.add_group(details) })
+  store.change(it => if id is some(known) {
+    it.set_details(known, details)
+  } else {
+    it.add_group(details)
+  })
+
   dialogs.close()
 }
 
@@ -62,19 +68,29 @@ fn saved_details(id: GroupId?) -> Details? { store.room.group(try id)?.details }
 
 data Mistake { text: Text }
 
-fn read_fields(id: GroupId?, name: Str, kind: Kind, count: Int?, days: Int?, date: time.Date?) -> Details {
+fn read_fields(
+  id: GroupId?,
+  name: Str,
+  kind: Kind,
+  count: Int?,
+  days: Int?,
+  date: time.Date?,
+) -> Details {
   if unicode.trim(name).is_empty() { fail Mistake { text: "Give the group a name." } }
   arrived = calendar.day_of(date) else fail Mistake { text: parts.no_date }
   if arrived > calendar.today { fail Mistake { text: "That day hasn't come yet." } }
-  if store.room.entries().any(entry => id is not none and entry.event.group() == id and entry.day < arrived) {
+  if store.room.entries()
+      .any(entry => id is not none and entry.event.group() == id and entry.day < arrived) {
     fail Mistake { text: "The logbook has them in the room before that day." }
   }
 
   Details {
     name: unicode.trim(name),
     kind,
-    count: Count.of(count else 0) else fail Mistake { text: "There has to be at least one animal." },
+    count: Count.of(count else 0)
+      else fail Mistake { text: "There has to be at least one animal." },
     arrived,
-    days: Days.of(days else 0) else fail Mistake { text: "A quarantine lasts from 1 to {room.max_days} days." },
+    days: Days.of(days else 0)
+      else fail Mistake { text: "A quarantine lasts from 1 to {room.max_days} days." },
   }
 }

@@ -1,0 +1,73 @@
+// Every line of the logbook, with the newest first. This is where a mistake is struck out.
+import fields
+import locale
+import time
+import extra/data_table { DataTable }
+import ../calendar
+import ../dialogs/dialogs
+import ../rules/logbook { Event, Line }
+import ../store
+import ../words
+
+data Row { position: Size, day: time.Date, kind: Text, what: Text, note: Text, is_struck: Bool }
+Row is fields.Fields
+
+table kind_of(event: Event) -> Str {
+  :moved(_, _) or :cleared(_) or :gone(_) => "Move"
+  :plumbed(_, _)                          => "Water loop"
+  :net(_, _)                              => "Net"
+  :fell_sick(_) or :recovered(_)          => "Health"
+}
+
+fn row_of(position: Size, line: Line) -> Row {
+  Row {
+    position,
+    day: calendar.date_of(line.entry.day),
+    kind: kind_of(line.entry.event),
+    what: words.event(line.entry.event),
+    note: line.entry.note,
+    is_struck: line.is_struck,
+  }
+}
+
+pub view LogTable() {
+  live rows =
+    List.filled_by(store.room.lines.size, at => row_of(at, store.room.lines[at])).reversed()
+  live columns = [
+    data_table.column("day", "Day"),
+    data_table.column("kind", "Kind", filter: true),
+    data_table.column("what", "What happened", cell_class: "wrap"),
+    data_table.column("note", "Note", sortable: false, cell_class: "wrap"),
+    data_table.actions_column("Correct", width: 120),
+  ]
+  live table = data_table.table(@rows, row => "{row.position}", @columns, default_sort: "-day")
+
+  <section class="panel logbook">
+    <p class="muted">
+      "The whole board is worked out from these lines. Strike out a mistake, and it's as if it had never been entered."
+    </p>
+    <DataTable table={@table} label="Logbook" empty="Nothing has been logged yet.">
+      view cell(row, field) {
+        match field {
+          "day" => "{locale.date(row.day)}"
+          "what" => if row.is_struck { <del>{row.what}</del> } else { {row.what} }
+          "actions" => <CorrectButton position={row.position}/>
+          else => "{@table.cell_text(row, field)}"
+        }
+      }
+    </DataTable>
+  </section>
+}
+
+pub view CorrectButton(position: Size) {
+  line = store.room.lines.get(position) else return
+  verb = if line.is_struck { "Restore" } else { "Strike out" }
+
+  <button
+    class="small ghost"
+    aria-label="{verb}: {words.dated(line.entry)}"
+    on.click={dialogs.open(:correct(position, line))}
+  >
+    {verb}
+  </button>
+}
