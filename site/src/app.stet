@@ -7,6 +7,7 @@ import ./calendar
 import ./dialogs/dialogs
 import ./views/card { Portrait }
 import ./views/columns { Columns }
+import ./views/group_sheet { GroupSheet }
 import ./views/log_table { LogTable }
 
 table Screen | label: Str {
@@ -53,6 +54,7 @@ view Page() {
         }
       </tabs.Panel>
     </main>
+    <GroupSheet/>
     <dialogs.Dialogs/>
     <toasts.ToastList/>
   </div>

@@ -45,3 +45,5 @@ pub fn strike_out(tab: BrowserTab, line: Str) {
   tab.click("Strike it out")
   tab.click("Board")
 }
+
+pub fn open_sheet(tab: BrowserTab, group: Str) { tab.click(css(".stage h3 button", text: group)) }

@@ -7,7 +7,7 @@ import ./rules/logbook { Entry, Event, GroupId, TankId }
 import ./rules/preview { Choice, Effect }
 import ./rules/reasons
 import ./rules/scenes { Water }
-import ./rules/tracing { Exposure }
+import ./rules/tracing { Cause, Exposure }
 import ./store
 
 // A closing dialog may still name something that Undo or another tab has just removed.
@@ -77,6 +77,15 @@ fn restart(exposure: Exposure) -> Text {
   }
 }
 
+pub fn cause(it: Cause) -> Text {
+  match it {
+    :entered => "Went into a quarantine tank"
+    :mixed(contact) => "Began to share {route(contact.via)} with {group(contact.from)}"
+    :sick => "Sick that day"
+    :caught(contact, _) => "Exposed by {route(contact.via)}"
+  }
+}
+
 // When a group can be cleared.
 pub fn outlook(status: Status) -> Text {
   if status.standing is :cleared(_) { return "Cleared" }
@@ -98,6 +107,7 @@ pub fn cost(effect: Effect) -> Text {
   match (effect.before.standing, effect.after.standing) {
     (:cleared(_), :recalled(_)) => "Recalled"
     (:recalled(_), :cleared(_)) => "Cleared again"
+    (_, :gone(_)) => "Off the board"
     else => delay(effect.delay, effect.after.is_sick or effect.after.is_held)
   }
 }

@@ -10,6 +10,8 @@ pub type Form =
   | group(GroupId?)
   | net
   | illness(GroupId?)
+  | recovery(GroupId)
+  | loss(GroupId)
   | choose_tank(GroupId, TankId?)
   | correct(position: Size, line: Line)
 
@@ -28,6 +30,8 @@ pub view Dialogs() {
       :group(id) => <GroupForm id={id}/>
       :net => <entry_forms.NetForm/>
       :illness(group) => <entry_forms.IllnessForm suggested={group}/>
+      :recovery(group) => <entry_forms.RecoveryForm group={group}/>
+      :loss(group) => <entry_forms.LossForm group={group}/>
       :choose_tank(group, tank) => <TankChooser group={group} suggested={tank}/>
       :correct(position, line) => <Correction position={position} line={line}/>
     }

@@ -42,6 +42,26 @@ pub view IllnessForm(suggested: GroupId?) {
   </EntryForm>
 }
 
+pub view RecoveryForm(group: GroupId) {
+  <EntryForm
+    title="{words.group(group)} recovered"
+    intro="Their clock runs from their last sick day, and so do those of the groups on their water."
+    accept="Log the recovery"
+    date_label="Last sick day"
+    event={Event.recovered(group)}
+  ></EntryForm>
+}
+
+pub view LossForm(group: GroupId) {
+  <EntryForm
+    title="{words.group(group)} lost or sent away"
+    intro="They leave the board. Their contacts are kept, in case an illness comes to light."
+    accept="Take them off the board"
+    date_label="Left on"
+    event={Event.gone(group)}
+  ></EntryForm>
+}
+
 // `event` is none until the fields that are passed as children have been filled in.
 view EntryForm(
   title: Str,

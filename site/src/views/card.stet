@@ -8,6 +8,7 @@ import ../rules/reasons
 import ../rules/room { Kind }
 import ../words
 import ./creature { Creature }
+import ./group_sheet
 
 pub view Card(status: Status) {
   live details = status.group.details
@@ -17,7 +18,11 @@ pub view Card(status: Status) {
     <Portrait kind={@details.kind}/>
     <div class="body">
       <header>
-        <h3>{@details.name}</h3>
+        <h3>
+          <button class="link" on.click={group_sheet.inspect(status.group.id)}>
+            {@details.name}
+          </button>
+        </h3>
         <Badge status={status}/>
         <span class="place">"×{@details.count} · {words.place(status)}"</span>
       </header>

@@ -1,0 +1,75 @@
+import test_tabs { css, open_tab }
+import ./steps { column, on_card, open_sheet, previewed }
+
+with test_tabs
+
+test "a group's sheet shows the chain that set its clock, and a net in it can be struck out" {
+  tab = open_tab("/")
+  open_sheet(tab, "Lined seahorses")
+  expect tab.texts(css(".chain strong"))
+    == ["Clownfish, Feb 22", "Hermit crabs, Feb 22", "Lined seahorses, Feb 27"]
+  expect tab.texts(css(".chain small"))
+    == ["Sick that day", "Exposed by the water in Loop A", "Exposed by a net from Q2 to Q4"]
+  tab.click("Strike out: A net went from Q2 to Q4, Feb 27")
+  tab.click("Strike it out")
+  expect tab.texts(css(".chain strong")) == ["Lined seahorses, Feb 11"]
+}
+
+test "a recovery starts the clock from the last sick day" {
+  tab = open_tab("/")
+  open_sheet(tab, "Clownfish")
+  tab.click("They've recovered")
+  tab.type("Last sick day", "2027-02-21")
+  expect tab.is_visible("They aren't logged as sick on that day.")
+  tab.type("Last sick day", "2027-02-23")
+  expect previewed(tab) == [
+    "Hermit crabs: Ready Mar 17 → Ready Mar 16: 1 day sooner",
+    "Clownfish: Waits for recovery → Ready Mar 16: 6 days sooner",
+  ]
+  tab.type("Note (optional)", "Copper worked")
+  tab.click("Log the recovery")
+  expect tab.texts(css(".history li span")) == [
+    "Clownfish went into Q1, Feb 16",
+    "Clownfish fell sick, Feb 22",
+    "Clownfish recovered, Feb 23",
+    "Clownfish went into Hospital, Feb 24",
+  ]
+  expect tab.is_visible("Copper worked")
+  tab.click("Close")
+  expect on_card(tab, "Clownfish", "reason") == "Restarted Feb 23, their last sick day"
+}
+
+test "a group that's lost leaves the board, and those that it exposed still serve their days" {
+  tab = open_tab("/")
+  open_sheet(tab, "Clownfish")
+  tab.click("Lost or sent away")
+  expect previewed(tab) == ["Clownfish: Waits for recovery → Gone: Off the board"]
+  tab.click("Take them off the board")
+  tab.click("Close")
+  expect not column(tab, "observation").has("Clownfish")
+  expect on_card(tab, "Hermit crabs", "outlook") == "Ready Mar 17"
+}
+
+test "lengthening a cleared group's quarantine recalls it" {
+  tab = open_tab("/")
+  open_sheet(tab, "Staghorn frags")
+  tab.click("Edit")
+  expect tab.value("How many") == "24"
+  tab.type("Arrived on", "2027-02-04")
+  tab.click("Save")
+  expect tab.is_visible("The logbook has them in the room before that day.")
+  tab.type("Arrived on", "2027-02-03")
+  tab.type("Days of quarantine", "23")
+  tab.click("Save")
+  tab.click("Close")
+  expect on_card(tab, "Staghorn frags", "badge") == "Recalled"
+  tab.click("Clear Staghorn frags")
+  expect on_card(tab, "Staghorn frags", "reason") == "Cleared Mar 1"
+}
+
+test "a group that was never logged can be removed" {
+  tab = open_tab("/")
+  open_sheet(tab, "Day octopus")
+  tab.click("Remove")
+  expect column(tab, "arrival") == ["Turban snails"] and tab.count(css("dialog")) == 0
+}

@@ -1,0 +1,146 @@
+// All about one group: its clock, the chain of contacts that set it, and its lines in the logbook.
+import icons { Icon }
+import widgets/dialog
+import ../calendar
+import ../dialogs/dialogs
+import ../moves
+import ../rules/board { Status }
+import ../rules/logbook { GroupId, Line }
+import ../rules/reasons
+import ../rules/tracing { Exposure }
+import ../store
+import ../words
+import ./card { Badge, Clock, Portrait }
+import ./log_table { CorrectButton }
+
+var inspected: GroupId? = none
+
+pub fn inspect(id: GroupId) { @inspected = id }
+
+// If its group is removed, the sheet stays shut even when Undo brings the group back.
+task forget_removed_group {
+  run while @inspected is some(id) and store.room.group(id) is none
+
+  @inspected = none
+}
+
+pub view GroupSheet() {
+  status = store.board.status(@inspected else return) else return
+  details = status.group.details
+
+  <dialog.Sheet class="sheet" side={:right} aria-label={details.name} on.close={@inspected = none}>
+    <header>
+      <Portrait kind={details.kind}/>
+      <hgroup>
+        <h2>{details.name} " " <Badge status={status}/></h2>
+        <p>
+          "×{details.count} · {words.place(status)} · arrived {calendar.short(details.arrived)}"
+        </p>
+      </hgroup>
+      <button class="icon ghost" aria-label="Close" on.click={@inspected = none}>
+        <Icon name={icons.x}/>
+      </button>
+    </header>
+    if status.standing is :recalled(on) {
+      <p class="alert danger">
+        "They were cleared on {calendar.short(on)}, but have an exposure that they hadn't served by then. Bring them back, and check the research tanks."
+      </p>
+    }
+    if status.is_in_quarantine() { <Clock status={status}/> }
+    <Actions status={status}/>
+    if reasons.latest_cause(store.board.record, status.group.id) is some(cause) {
+      <Chain last={cause}/>
+    }
+    <History id={status.group.id}/>
+  </dialog.Sheet>
+}
+
+view Actions(status: Status) {
+  live id = status.group.id
+  live is_here = status.standing is not :gone(_)
+
+  <div class="toolbar">
+    if status.can_be_cleared(calendar.today) {
+      <button class="primary" on.click={moves.clear(@id)}>"Clear them"</button>
+    }
+    if @is_here {
+      <button on.click={dialogs.open(:choose_tank(@id, none))}>"Move to a tank"</button>
+    }
+    if status.is_sick {
+      <button on.click={dialogs.open(:recovery(@id))}>"They've recovered"</button>
+    } else {
+      <button on.click={dialogs.open(:illness(@id))}>"They fell sick"</button>
+    }
+    <button class="ghost" on.click={dialogs.open(:group(@id))}>"Edit"</button>
+    if not store.room.mentions_group(@id) {
+      <button class="ghost" on.click={remove(@id)}>"Remove"</button>
+    } else if @is_here {
+      <button class="ghost" on.click={dialogs.open(:loss(@id))}>"Lost or sent away"</button>
+    }
+  </div>
+}
+
+fn remove(id: GroupId) { store.change(room => room.remove_group(id)) }
+
+view Chain(last: Exposure) {
+  <section>
+    <h3>"Why their clock runs from {calendar.short(last.time.day)}"</h3>
+    <ol class="chain">
+      for at, step in tracing.chain_to(store.board.record.exposures, last) key at {
+        <li>
+          if store.room.group(step.group) is some(group) { <Portrait kind={group.details.kind}/> }
+          <div>
+            <strong>"{words.group(step.group)}, {calendar.short(step.time.day)}"</strong>
+            <small>{words.cause(step.cause)}</small>
+          </div>
+          if net_line(step) is some(position) { <CorrectButton position={position}/> }
+        </li>
+      }
+    </ol>
+  </section>
+}
+
+// Where the net that brought this exposure is in the logbook.
+fn net_line(step: Exposure) -> Size? {
+  :caught(contact, _) = step.cause else return none
+  :net(net) = contact.via else return none
+  store.room.lines.find_where(line => {
+    not line.is_struck
+      and line.entry.day == step.time.day
+      and line.entry.event == :net(net.from, net.to)
+  })
+}
+
+view History(id: GroupId) {
+  live positions = lines_about(store.room.lines, id)
+
+  if @positions.is_empty() { return }
+  <section>
+    <h3>"In the logbook"</h3>
+    <ul class="history">
+      for position in @positions {
+        line = store.room.lines[position]
+        <li>
+          <div>
+            if line.is_struck {
+              <del>{words.dated(line.entry)}</del>
+            } else {
+              <span>{words.dated(line.entry)}</span>
+            }
+            if not line.entry.note.is_empty() { <small>{line.entry.note}</small> }
+          </div>
+          <CorrectButton position={position}/>
+        </li>
+      }
+    </ul>
+  </section>
+}
+
+fn lines_about(lines: [Line], id: GroupId) -> List<Size> {
+  var positions = List<Size>()
+  for position, line in lines {
+    if line.entry.event.group() == id { positions.push(position) }
+  }
+
+  positions.sorted_by(position => lines[position].entry.day)
+}
