@@ -64,3 +64,5 @@ html, body { background: var(--page) }
 .panel { display: grid; grid-template-columns: minmax(0, 1fr); gap: 0.75rem; padding: 1rem; border: 1px solid var(--border); border-radius: 1rem; background: var(--card) }
 .panel > p { margin: 0 }
 del { color: var(--muted-foreground) }
+
+[role="tablist"] { margin-bottom: 0.9rem }

@@ -3,12 +3,14 @@ import icons { Icon }
 import locale
 import widgets/tabs
 import widgets/toasts
+import widgets/tooltips
 import ./calendar
 import ./dialogs/dialogs
 import ./views/card { Portrait }
 import ./views/columns { Columns }
 import ./views/group_sheet { GroupSheet }
 import ./views/log_table { LogTable }
+import ./views/rack { Rack }
 
 table Screen | label: Str {
   board      | "Board"
@@ -26,7 +28,10 @@ view Page() {
         <p>{locale.date(calendar.date_of(calendar.today), :full)}</p>
       </hgroup>
       <div class="toolbar">
-        <button on.click={dialogs.open(:net)}>
+        <button on.click={dialogs.open(:plumbing(none))}>
+          <Icon name={icons.droplets}/>"Shared water"
+        </button>
+        <button on.click={dialogs.open(:net(none))}>
           <Icon name={icons.arrow_right_left}/>"Borrowed net"
         </button>
         <button on.click={dialogs.open(:illness(none))}>
@@ -49,7 +54,7 @@ view Page() {
       </tabs.Tabs>
       <tabs.Panel id="screens">
         match @screen {
-          :board => <Columns/>
+          :board => <div class="stack"><Rack/><Columns/></div>
           :logbook => <LogTable/>
         }
       </tabs.Panel>
@@ -57,5 +62,6 @@ view Page() {
     <GroupSheet/>
     <dialogs.Dialogs/>
     <toasts.ToastList/>
+    <tooltips.Tooltips/>
   </div>
 }

@@ -14,6 +14,8 @@ test "a first visit shows the sample room, with each group's clock" {
     == ["21", "16", "5", "2", "0"]
   expect tab.texts(css(".stage .outlook"))
     == ["Ready to clear", "Ready Mar 6", "Ready Mar 17", "Ready Mar 20", "Waits for recovery"]
+  expect tab.count(css("[aria-label='Hermit crabs'] .bar span")) == 21
+  expect tab.count(css("[aria-label='Hermit crabs'] .bar .served")) == 5
   expect tab.texts(css(".stage .badge")) == ["Ready", "Exposed", "Exposed", "Sick"]
 }
 

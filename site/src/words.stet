@@ -3,7 +3,7 @@ import ./calendar
 import ./rules/board { Status }
 import ./rules/checks { Refusal }
 import ./rules/contacts { Via }
-import ./rules/logbook { Entry, Event, GroupId, TankId }
+import ./rules/logbook { Entry, Event, GroupId, Loop, TankId }
 import ./rules/preview { Choice, Effect }
 import ./rules/reasons
 import ./rules/scenes { Water }
@@ -22,6 +22,12 @@ pub fn water(it: Water) -> Text {
     :in_tank(id) => tank(id)
     :on_loop(shared) => shared.label
   }
+}
+
+pub fn loop_with_tanks(shared: Loop) -> Text {
+  names =
+    store.room.tanks.filter(it => store.board.layout.loops.get(it.id) == shared).map(it => it.name)
+  if names.is_empty() { shared.label } else { "{shared.label} (now {names.join(", ")})" }
 }
 
 pub fn route(via: Via) -> Text {

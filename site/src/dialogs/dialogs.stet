@@ -5,10 +5,13 @@ import ./correction { Correction }
 import ./entry_forms
 import ./group_form { GroupForm }
 import ./tank_chooser { TankChooser }
+import ./tank_form { TankForm }
 
 pub type Form =
   | group(GroupId?)
-  | net
+  | tank(TankId?)
+  | plumbing(TankId?)
+  | net(from: TankId?)
   | illness(GroupId?)
   | recovery(GroupId)
   | loss(GroupId)
@@ -28,7 +31,9 @@ pub view Dialogs() {
   if @shown is some(form) {
     match form {
       :group(id) => <GroupForm id={id}/>
-      :net => <entry_forms.NetForm/>
+      :tank(id) => <TankForm id={id}/>
+      :plumbing(tank) => <entry_forms.PlumbingForm suggested={tank}/>
+      :net(from) => <entry_forms.NetForm suggested={from}/>
       :illness(group) => <entry_forms.IllnessForm suggested={group}/>
       :recovery(group) => <entry_forms.RecoveryForm group={group}/>
       :loss(group) => <entry_forms.LossForm group={group}/>

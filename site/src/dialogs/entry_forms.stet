@@ -4,7 +4,7 @@ import time
 import widgets/toasts
 import ../calendar
 import ../rules/checks
-import ../rules/logbook { Entry, Event, GroupId, TankId }
+import ../rules/logbook { Entry, Event, GroupId, Loop, TankId }
 import ../rules/preview
 import ../store
 import ../views/effects { Effects }
@@ -12,8 +12,8 @@ import ../words
 import ./dialogs
 import ./parts { Buttons, DateField, FormDialog, GroupField, Problem, TankField }
 
-pub view NetForm() {
-  var from: TankId? = none
+pub view NetForm(suggested: TankId?) {
+  var from = suggested
   var to: TankId? = none
 
   <EntryForm
@@ -25,6 +25,30 @@ pub view NetForm() {
   >
     <TankField label="Used first in" tank={edit @from}/>
     <TankField label="Then used in" tank={edit @to}/>
+  </EntryForm>
+}
+
+pub view PlumbingForm(suggested: TankId?) {
+  var tank = suggested
+  var supply: Loop? = Loop.a
+
+  <EntryForm
+    title="Log shared water"
+    intro="Tanks on one loop share their water. If you've only just found out, give the day that it began."
+    accept="Log the change"
+    date_label="Since"
+    event={@tank.map(id => Event.plumbed(id, @supply))}
+  >
+    <TankField label="Tank" tank={edit @tank}/>
+    <label>
+      "Water"
+      <select value={edit @supply}>
+        <option value="">"Its own water"</option>
+        for it in Loop.all {
+          <option value={it.name}>{words.loop_with_tanks(it)}</option>
+        }
+      </select>
+    </label>
   </EntryForm>
 }
 

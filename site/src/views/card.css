@@ -2,7 +2,8 @@
 .body { display: grid; flex: 1; gap: 0.25rem; min-width: 0 }
 header { display: flex; flex-wrap: wrap; align-items: center; gap: 0.1rem 0.5rem }
 h3 { margin: 0; font-size: 1rem; overflow-wrap: anywhere }
-h3 button { color: inherit; font: inherit; text-align: start; text-decoration-color: var(--input); white-space: normal }
+h3 button { color: inherit; font: inherit; text-align: start; text-decoration: none; white-space: normal }
+.group:hover h3 button { text-decoration: underline }
 .place, .reason, .tally { color: var(--muted-foreground); font-size: 0.8125rem }
 .reason { margin: 0; overflow-wrap: anywhere }
 
@@ -20,12 +21,11 @@ h3 button { color: inherit; font: inherit; text-align: start; text-decoration-co
 .badge { border: 0; background: var(--tone-soft); color: var(--tone); font-weight: 600 }
 
 .clock { display: flex; flex-wrap: wrap; align-items: center; gap: 0.2rem 0.75rem }
-.bar { flex: 1 1 10rem; height: 0.55rem; border-radius: 2px; background: var(--accent) }
-.bar.notched {
-  --day: calc(100% / var(--days));
-  mask: repeating-linear-gradient(to right, #000 0 calc(var(--day) - 2px), transparent 0 var(--day));
-}
-.served { height: 100%; background: var(--tone-mark); transition: width 0.6s ease }
+.bar { display: flex; flex: 1 1 10rem; height: 0.55rem }
+.bar.notched { gap: 2px }
+.bar span { flex: 1; background: var(--accent); transition: background 0.5s }
+.bar.notched span { border-radius: 2px }
+.bar .served { background: var(--tone-mark) }
 .tally { min-width: 5.4rem; font-variant-numeric: tabular-nums }
 .outlook { min-width: 8.6rem; margin-inline-start: auto; font-size: 0.8125rem; text-align: end }
 
@@ -36,5 +36,6 @@ h3 button { color: inherit; font: inherit; text-align: start; text-decoration-co
 @media (width >= 40rem) {
   .body:has(.clock) { grid-template-columns: minmax(0, 1fr) auto }
   .body:has(.clock) .next { grid-area: 1 / 2 / 3; align-self: start }
+  .reason { grid-column: 1 }
   .body .clock { grid-column: 1 / -1 }
 }

@@ -72,8 +72,8 @@ pub view Clock(status: Status) {
   live served = reasons.days_served(status, calendar.today)
 
   <div class="clock" data-condition={reasons.condition(status, calendar.today)?.name}>
-    <div class="bar" class.notched={@days <= 45} style.--days="{@days}" aria-hidden="true">
-      <div class="served" style.width="{F64(@served) * 100.0 / F64(@days)}%"></div>
+    <div class="bar" class.notched={@days <= 45} aria-hidden="true">
+      for day in 0..@days { <span class.served={day < @served}></span> }
     </div>
     <span class="tally">"{@served} of {words.days(@days)}"</span>
     <strong class="outlook">{words.outlook(status)}</strong>

@@ -1,0 +1,94 @@
+// The room's tanks, with the animals in them and the pipes between them.
+import icons { Icon }
+import widgets/menus
+import ../calendar
+import ../dialogs/dialogs
+import ../rules/board { Status }
+import ../rules/logbook { TankId }
+import ../rules/reasons { Condition }
+import ../rules/room { Tank }
+import ../rules/shelves
+import ../store
+import ../words
+import ./creature { Creature }
+
+pub view Rack() {
+  <section class="rack dark" aria-label="Tanks">
+    for shelf in shelves.arrange(store.room.tanks, store.board.layout) key shelf.supply {
+      <div class="shelf" data-supply={shelf.supply?.name}>
+        <div class="tanks">
+          for tank in shelf.tanks { <TankView tank={tank}/> }
+        </div>
+        <h2>{shelf.supply?.label else "Each on its own water"}</h2>
+      </div>
+    }
+    <button class="add ghost" on.click={dialogs.open(:tank(none))}>
+      <Icon name={icons.plus}/>"Add tank"
+    </button>
+  </section>
+}
+
+view TankView(tank: Tank) {
+  live residents = store.board.in_tank(tank.id)
+  live warning = warning_for(tank.id)
+
+  <div class="tank" data-name={tank.name} data-condition={@warning?.name}>
+    <div
+      class="glass"
+      role="img"
+      aria-label="{tank.name}: {words.contents(tank.id)}"
+      data-tip={words.contents(tank.id)}
+    >
+      for status in @residents key status.group.id {
+        <School status={status} most={if @residents.size > 1 { 2 } else { 3 }}/>
+      }
+      if @warning is some(warning) { <span class="flag">{warning.label}</span> }
+    </div>
+    <TankMenu tank={tank}/>
+  </div>
+}
+
+// An empty tank is as suspect as the rest of its loop.
+fn warning_for(tank: TankId) -> Condition? {
+  layout = store.board.layout
+  conditions = store.board.statuses
+    .filter(status => layout.water_of(status.group.id) == layout.water_in(tank))
+    .filter_map(status => reasons.condition(status, calendar.today))
+  [Condition.sick, :exposed].first_where(it => conditions.has(it))
+}
+
+// A few animals stand for the group. Its id sets their places, so that no two tanks move in step.
+view School(status: Status, most: Int) {
+  details = status.group.details
+
+  for number in 0..min(details.count, most) {
+    shift = Int(status.group.id).floor_mod(7)
+    <span
+      class="animal"
+      data-kind={details.kind.name}
+      style.--across="{(number + shift) % 3}"
+      style.--depth="{(number * 2 + shift / 2) % 3}"
+      style.--phase="{number * 5 + shift}"
+    >
+      <Creature kind={details.kind}/>
+    </span>
+  }
+}
+
+view TankMenu(tank: Tank) {
+  <menus.Menu class="tank-name small ghost" aria-label="Tank {tank.name}">
+    view label() {
+      <span>{tank.name}</span> <Icon name={icons.chevron_down}/>
+    }
+    <menus.MenuItem on.click={dialogs.open(:plumbing(tank.id))}>
+      "Change its water loop"
+    </menus.MenuItem>
+    <menus.MenuItem on.click={dialogs.open(:net(tank.id))}>"Log a net that it lent"</menus.MenuItem>
+    <menus.MenuItem on.click={dialogs.open(:tank(tank.id))}>"Rename"</menus.MenuItem>
+    if not store.room.mentions_tank(tank.id) {
+      <menus.MenuItem on.click={remove(tank.id)}>"Remove"</menus.MenuItem>
+    }
+  </menus.Menu>
+}
+
+fn remove(id: TankId) { store.change(room => room.remove_tank(id)) }
