@@ -66,3 +66,5 @@ html, body { background: var(--page) }
 del { color: var(--muted-foreground) }
 
 [role="tablist"] { margin-bottom: 0.9rem }
+
+.app:has(.landing .sortable-gap) .sortable-row.lifted { opacity: 0 }

@@ -6,11 +6,10 @@ import widgets/toasts
 import widgets/tooltips
 import ./calendar
 import ./dialogs/dialogs
+import ./views/board_screen { BoardScreen }
 import ./views/card { Portrait }
-import ./views/columns { Columns }
 import ./views/group_sheet { GroupSheet }
 import ./views/log_table { LogTable }
-import ./views/rack { Rack }
 
 table Screen | label: Str {
   board      | "Board"
@@ -54,7 +53,7 @@ view Page() {
       </tabs.Tabs>
       <tabs.Panel id="screens">
         match @screen {
-          :board => <div class="stack"><Rack/><Columns/></div>
+          :board => <BoardScreen/>
           :logbook => <LogTable/>
         }
       </tabs.Panel>

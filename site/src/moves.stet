@@ -4,7 +4,7 @@ import ./calendar
 import ./dialogs/dialogs
 import ./dialogs/entry_forms
 import ./rules/board { Stage }
-import ./rules/logbook { Entry, GroupId }
+import ./rules/logbook { Entry, GroupId, TankId }
 import ./store
 import ./words
 
@@ -20,6 +20,11 @@ pub fn drop_in_stage(id: GroupId, stage: Stage, before: GroupId?) {
     :observation => dialogs.open(:choose_tank(id, none))
     :cleared => clear(id)
   }
+}
+
+// The move still has to be confirmed, which is also the chance to date it back.
+pub fn drop_in_tank(id: GroupId, tank: TankId) {
+  if store.board.layout.tanks.get(id) != tank { dialogs.open(:choose_tank(id, tank)) }
 }
 
 pub fn clear(id: GroupId) {

@@ -97,3 +97,19 @@ test "a board that's left open counts the days" {
   expect on_card(tab, "Moon jellies", "reason") == "Cleared Mar 6"
   expect on_card(tab, "Clownfish", "tally") == "0 of 21 days"
 }
+
+test "while a card is held each tank shows its cost, and dropping it there picks that tank" {
+  tab = open_tab("/")
+  tab.resize(1360, 900)
+  tab.press_in("Move Moon jellies", "space")
+  expect tab.texts(css(".forecast .cost:first-child"))
+    == ["+5 days", "+5 days", "+5 days", "+2 days", "+2 days", "+21 days", "No delay", "No delay"]
+  expect tab.count(css("[data-name=Q6] .forecast")) == 0
+  tab.press("escape")
+  expect tab.count(css(".forecast")) == 0
+
+  tab.drag(css("[aria-label='Moon jellies'] .portrait"), css("[data-name=Q8]"))
+  tab.click("Put them in Q8")
+  expect on_card(tab, "Moon jellies", "place") == "×15 · Q8"
+  expect on_card(tab, "Moon jellies", "outlook") == "Ready Mar 6"
+}

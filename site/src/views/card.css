@@ -24,7 +24,7 @@ h3 button { color: inherit; font: inherit; text-align: start; text-decoration: n
 .bar { display: flex; flex: 1 1 10rem; height: 0.55rem }
 .bar.notched { gap: 2px }
 .bar span { flex: 1; background: var(--accent); transition: background 0.5s }
-.bar.notched span { border-radius: 2px }
+.bar.notched span { border-radius: 1.5px }
 .bar .served { background: var(--tone-mark) }
 .tally { min-width: 5.4rem; font-variant-numeric: tabular-nums }
 .outlook { min-width: 8.6rem; margin-inline-start: auto; font-size: 0.8125rem; text-align: end }

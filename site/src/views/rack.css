@@ -85,6 +85,19 @@ h2 { margin: 0.3rem 0 0; color: var(--pipe); font-size: 0.75rem; font-weight: 60
 }
 .animal:is([data-kind="crab"], [data-kind="star"], [data-kind="snail"], [data-kind="coral"]) { top: auto; bottom: 0.2rem }
 
+/* The forecast and the place to drop a card both lie over the glass. */
+.forecast, .landing { position: absolute; inset: auto 0 0.9rem; height: 5.2rem; margin: 0; padding: 0; border-radius: 0.5rem }
+.forecast { display: grid; place-content: center; background: #06172273 }
+.forecast :global(.costs) { justify-items: center }
+.landing { min-height: 0; border: 0; background: none; pointer-events: none }
+.forecast + .landing { pointer-events: auto }
+
+/* Over a tank, the card gives way to its animal, so that it doesn't hide the forecast. */
+.landing:has(:global(li)) { outline: 3px solid #fff; outline-offset: 2px }
+.landing :global(.sortable-gap) { max-height: 100%; visibility: hidden }
+.diver { position: absolute; top: -2.3rem; left: calc(50% - 1.4rem); width: 2.8rem; opacity: 0; transition: opacity 0.15s }
+.tank:has(.landing :global(li)) .diver { opacity: 1 }
+
 .add { align-self: center; color: inherit }
 
 @media (prefers-reduced-motion: no-preference) {

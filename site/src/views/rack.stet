@@ -1,23 +1,36 @@
 // The room's tanks, with the animals in them and the pipes between them.
 import icons { Icon }
+import extra/sortable
 import widgets/menus
 import ../calendar
 import ../dialogs/dialogs
 import ../rules/board { Status }
 import ../rules/logbook { TankId }
+import ../rules/preview { Choice }
 import ../rules/reasons { Condition }
 import ../rules/room { Tank }
 import ../rules/shelves
 import ../store
 import ../words
+import ./board_screen
+import ./card { Portrait }
 import ./creature { Creature }
+import ./effects { ChoiceCost }
 
-pub view Rack() {
+// While a card is held, `choices` has what each tank would cost.
+pub view Rack(dragging: sortable.board<Status, Int>, choices: [Choice]) {
   <section class="rack dark" aria-label="Tanks">
     for shelf in shelves.arrange(store.room.tanks, store.board.layout) key shelf.supply {
       <div class="shelf" data-supply={shelf.supply?.name}>
         <div class="tanks">
-          for tank in shelf.tanks { <TankView tank={tank}/> }
+          for tank in shelf.tanks {
+            <TankView tank={tank}>
+              if choices.first_where(choice => choice.tank.id == tank.id) is some(choice) {
+                <Forecast choice={choice}/>
+              }
+              <DropZone tank={tank} dragging={dragging}/>
+            </TankView>
+          }
         </div>
         <h2>{shelf.supply?.label else "Each on its own water"}</h2>
       </div>
@@ -28,7 +41,22 @@ pub view Rack() {
   </section>
 }
 
-view TankView(tank: Tank) {
+view Forecast(choice: Choice) {
+  <div class="forecast light">
+    <Creature class="diver" kind={choice.own.after.group.details.kind}/>
+    <ChoiceCost choice={choice}/>
+  </div>
+}
+
+view DropZone(tank: Tank, dragging: sortable.board<Status, Int>) {
+  index = board_screen.list_of_tank(tank.id) else return
+
+  <sortable.Column class="landing" board={dragging} index={index} label="Into {tank.name}">
+    view row(status) { <Portrait kind={status.group.details.kind}/> }
+  </sortable.Column>
+}
+
+view TankView(tank: Tank, children: view()) {
   live residents = store.board.in_tank(tank.id)
   live warning = warning_for(tank.id)
 
@@ -45,6 +73,7 @@ view TankView(tank: Tank) {
       if @warning is some(warning) { <span class="flag">{warning.label}</span> }
     </div>
     <TankMenu tank={tank}/>
+    children()
   </div>
 }
 
