@@ -10,9 +10,11 @@ import ./views/board_screen { BoardScreen }
 import ./views/card { Portrait }
 import ./views/group_sheet { GroupSheet }
 import ./views/log_table { LogTable }
+import ./views/timeline_screen { TimelineScreen }
 
 table Screen | label: Str {
   board      | "Board"
+  timeline   | "Timeline"
   logbook    | "Logbook"
 }
 
@@ -54,6 +56,7 @@ view Page() {
       <tabs.Panel id="screens">
         match @screen {
           :board => <BoardScreen/>
+          :timeline => <TimelineScreen/>
           :logbook => <LogTable/>
         }
       </tabs.Panel>

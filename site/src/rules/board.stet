@@ -108,7 +108,7 @@ fn status_of(group: Group, history: [Entry], record: Record, layout: Layout) -> 
 }
 
 // Where the logbook last put a group, before anyone asks whether it was ready to be cleared.
-fn as_written(history: [Entry], group: GroupId) -> Standing {
+pub fn as_written(history: [Entry], group: GroupId) -> Standing {
   claim result is not :recalled(_)
   claim if result is :cleared(on) {
     any entry in history { entry.day == on }

@@ -1,0 +1,57 @@
+import test_tabs { BrowserTab, css, open_tab }
+
+with test_tabs
+
+// How many of a group's days have this mark.
+fn count_marks(tab: BrowserTab, group: Str, mark: Str) -> Int {
+  tab.count(css(".lane[data-name='{group}'] [data-mark={mark}]"))
+}
+
+fn middle_of(tab: BrowserTab, selector: Str) -> F64 {
+  box = tab.bounding_box(css(selector))
+  box.x + box.width / 2.0
+}
+
+test "the timeline shows each group's days, and the contacts between them" {
+  tab = open_tab("/")
+  tab.click("Timeline")
+  expect tab.texts(css(".lane strong")) == [
+    "Staghorn frags", "Bat stars", "Lined seahorses", "Moon jellies", "Hermit crabs", "Clownfish",
+  ]
+  expect ["lost", "exposed", "counted", "remaining"].map(
+    mark => count_marks(tab, "Hermit crabs", mark)
+  ) == [5, 3, 5, 15]
+  expect tab.attribute(css("[data-name='Hermit crabs'] [data-mark=ready]"), "data-tip")
+    == "Mar 17: Ready"
+  expect tab.texts(css("[data-name=Clownfish] .tank")) == ["Q1", "Hospital"]
+  expect ["water", "net", "harmless_net"].map(it => tab.name_of(css(".arrow[data-passage={it}]")))
+    == [
+      "Feb 22, Clownfish to Hermit crabs: Carried by water",
+      "Feb 27, Hermit crabs to Lined seahorses: Carried by a net",
+      "Feb 20, Lined seahorses to Moon jellies: A net that carried nothing",
+    ]
+}
+
+test "an arrow ends at the day that it exposed, and the line for today is over today" {
+  tab = open_tab("/")
+  tab.click("Timeline")
+  exposed = "[data-name='Lined seahorses'] [data-mark=exposed]"
+  expect (middle_of(tab, ".arrow[data-passage=net]") - middle_of(tab, exposed)).abs() < 1.5
+  gap = tab.bounding_box(css(".arrow[data-passage=net]")).y - tab.bounding_box(css(exposed)).y
+  expect 0.0 < gap < 30.0
+  expect (middle_of(tab, ".date.today") - middle_of(tab, "[data-tip='Mar 1: Sick']")).abs() < 1.5
+}
+
+test "earlier weeks can be paged back to" {
+  tab = open_tab("/")
+  tab.click("Timeline")
+  expect tab.texts(css(".panel h2")) == ["Feb 2 to Mar 25"] and tab.is_disabled("Earlier")
+  tab.click("Borrowed net")
+  tab.type("Used first in", "Q1")
+  tab.type("Then used in", "Q3")
+  tab.type("Borrowed on", "2027-01-20")
+  tab.click("Log the net")
+  tab.click("Earlier")
+  expect tab.texts(css(".panel h2")) == ["Jan 5 to Feb 25"]
+  expect count_marks(tab, "Clownfish", "sick") == 4 and tab.count(css(".arrow")) == 2
+}
