@@ -36,10 +36,6 @@ html, body { background: var(--page) }
 
 .app { display: grid; grid-template-columns: minmax(0, 1fr); gap: 0.9rem; max-width: 84rem; margin: auto; padding: 1rem 1.25rem 3rem }
 
-.masthead { display: flex; flex-wrap: wrap; align-items: center; gap: 0.75rem }
-.masthead hgroup { display: grid; gap: 0; margin-inline-end: auto }
-.masthead h1 { margin: 0; font-size: 1.3rem }
-.masthead p { margin: 0; color: var(--muted-foreground); font-size: 0.875rem }
 .toolbar { display: flex; flex-wrap: wrap; align-items: center; gap: 0.5rem }
 
 /* A form keeps its top edge still while its preview grows and shrinks. */

@@ -1,6 +1,7 @@
 // The room, which is kept in this browser, and the board that follows from it.
 import json { Json }
 import storage
+import extra/undo
 import ./calendar
 import ./rules/board { Board }
 import ./rules/checks { Refusal }
@@ -11,14 +12,39 @@ import ./rules/sample
 pub data Saved { room: Room, is_sample: Bool = false }
 pub Saved is Json
 
-live slot = storage.slot("quarantine", sample_saved())
+// After another tab has saved, Undo would erase its work, so the history is dropped.
+live slot = storage.slot("quarantine", sample_saved(), on.outside_change: @history.clear())
+var history = undo.History<Saved>.new(max_steps: 100)
 
 pub live room = @slot.value.room
 pub live board = Board(@room, calendar.today)
+pub live can_undo = @history.can_undo()
+pub live can_redo = @history.can_redo()
 
 // Every change to the room goes through here.
 pub fn change<E>(make_change: pure fn(edit Room) fails E) fails E {
-  @slot.change(saved => make_change(edit saved.room))
+  before = @slot.change(saved => {
+    was = copy saved
+    make_change(edit saved.room)
+    was
+  })
+
+  if before != @slot.value { @history.record(before) }
+}
+
+// These return false if there's no step to take.
+pub fn step_back() -> Bool {
+  var saved = copy @slot.value
+  if not @history.undo(edit saved) { return false }
+  @slot.set(saved)
+  true
+}
+
+pub fn step_forward() -> Bool {
+  var saved = copy @slot.value
+  if not @history.redo(edit saved) { return false }
+  @slot.set(saved)
+  true
 }
 
 pub fn write(entry: Entry) fails Refusal {

@@ -1,0 +1,45 @@
+import test_tabs { open_tab }
+import ./steps { column, fill_in_net, on_card }
+
+with test_tabs
+
+test "a change can be undone and made again, by button or by key" {
+  tab = open_tab("/")
+  expect tab.is_disabled("Undo") and tab.is_disabled("Redo")
+  tab.click("Clear Bat stars")
+  tab.click("Undo")
+  expect column(tab, "cleared") == ["Staghorn frags"] and tab.is_disabled("Undo")
+  tab.press("control+shift+z")
+  expect column(tab, "cleared") == ["Bat stars", "Staghorn frags"]
+  tab.press("control+z")
+  tab.reload()
+  expect column(tab, "cleared") == ["Staghorn frags"]
+}
+
+test "Undo can't erase what another tab has logged" {
+  (one, other) = (open_tab("/"), open_tab("/"))
+  one.click("Clear Bat stars")
+  fill_in_net(other, "Q1", "Q7", "2027-02-23")
+  other.click("Log the net")
+  expect on_card(one, "Bat stars", "badge") == "Recalled"
+  expect one.is_disabled("Undo")
+}
+
+test "a form that's open follows what another tab logs, and neither entry is lost" {
+  (one, other) = (open_tab("/"), open_tab("/"))
+  fill_in_net(one, "Q6 (now Moon jellies)", "Q7 (now Bat stars)", "2027-02-28")
+  expect one.is_visible("No clock would change.")
+  fill_in_net(other, "Q1", "Q6 (now Moon jellies)", "2027-02-23")
+  other.click("Log the net")
+  expect steps.previewed(one) == ["Bat stars: Ready to clear → Ready Mar 21: +20 days"]
+  one.click("Log the net")
+  expect on_card(other, "Moon jellies", "outlook") == "Ready Mar 16"
+  expect on_card(other, "Bat stars", "outlook") == "Ready Mar 21"
+}
+
+test "a letter opens its form, and is just a letter once it's there" {
+  tab = open_tab("/")
+  tab.press("a")
+  tab.press("n")
+  expect tab.value("Name") == "n"
+}

@@ -1,0 +1,20 @@
+.masthead { display: flex; flex-wrap: wrap; align-items: center; gap: 0.75rem }
+hgroup { display: grid; flex: 1; gap: 0; min-width: 9rem }
+h1 { margin: 0; font-size: 1.3rem }
+hgroup p { margin: 0; color: var(--muted-foreground); font-size: 0.875rem }
+
+.tools { display: flex }
+.entries { display: flex; gap: 0.5rem }
+.entries button:not(.primary) { border: 1px solid var(--border); background: var(--card) }
+.entries button:not(.primary):hover { background: var(--selected) }
+
+@media (width < 62rem) {
+  .entries { display: grid; grid-template-columns: repeat(4, 1fr); width: 100% }
+}
+
+@media (width < 40rem) {
+  .masthead { --portrait: 2.25rem; gap: 0.6rem }
+  h1 { font-size: 1.1rem }
+  hgroup p { font-size: 0.75rem }
+  .entries { grid-template-columns: 1fr 1fr }
+}

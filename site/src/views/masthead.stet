@@ -1,0 +1,69 @@
+// The page's title, and the buttons and keys that work on every screen.
+import icons { Icon }
+import locale
+import widgets/shortcuts { Command }
+import widgets/toasts
+import ../calendar
+import ../dialogs/dialogs
+import ../store
+import ./card { Portrait }
+
+pub type Action = arrival | illness | net | water | undo | redo
+
+pub const commands: List<Command<Action>> = [
+  Command { id: :arrival, label: "New arrival", keys: "a" },
+  Command { id: :illness, label: "Report illness", keys: "i" },
+  Command { id: :net, label: "Borrowed net", keys: "n" },
+  Command { id: :water, label: "Shared water", keys: "w" },
+  Command { id: :undo, label: "Undo", keys: "mod+z" },
+  Command { id: :redo, label: "Redo", keys: "mod+shift+z" },
+]
+
+pub fn run(action: Action) {
+  match action {
+    :arrival => dialogs.open(:group(none))
+    :illness => dialogs.open(:illness(none))
+    :net => dialogs.open(:net(none))
+    :water => dialogs.open(:plumbing(none))
+    :undo => if store.step_back() { toasts.show("The last change was undone.") }
+    :redo => if store.step_forward() { toasts.show("The change was made again.") }
+  }
+}
+
+pub view Masthead() {
+  <header class="masthead">
+    <Portrait kind={:fish}/>
+    <hgroup>
+      <h1>"Quarantine Board"</h1>
+      <p>{locale.date(calendar.date_of(calendar.today), :full)}</p>
+    </hgroup>
+    <div class="tools">
+      <button
+        class="icon ghost"
+        aria-label="Undo"
+        data-tip="Undo"
+        disabled={not store.can_undo}
+        on.click={run(:undo)}
+      >
+        <Icon name={icons.undo_2}/>
+      </button>
+      <button
+        class="icon ghost"
+        aria-label="Redo"
+        data-tip="Redo"
+        disabled={not store.can_redo}
+        on.click={run(:redo)}
+      >
+        <Icon name={icons.redo_2}/>
+      </button>
+    </div>
+    <div class="entries">
+      <button on.click={run(:water)}><Icon name={icons.droplets}/>"Shared water"</button>
+      <button on.click={run(:net)}><Icon name={icons.arrow_right_left}/>"Borrowed net"</button>
+      <button on.click={run(:illness)}><Icon name={icons.thermometer}/>"Report illness"</button>
+      <button class="primary" on.click={run(:arrival)}>
+        <Icon name={icons.plus}/>"New arrival"
+      </button>
+    </div>
+  </header>
+}
