@@ -1,4 +1,5 @@
 // A board that moves sea creatures toward release from quarantine.
+import widgets/dialog
 import widgets/shortcuts
 import widgets/tabs
 import widgets/toasts
@@ -26,6 +27,7 @@ view Page() {
     on.keydown={if @keys.press(event, masthead.commands) is some(action) { masthead.run(action) }}
   >
     <masthead.Masthead/>
+    <masthead.Notice/>
     <main>
       <tabs.Tabs
         id="screens"
@@ -46,6 +48,7 @@ view Page() {
     </main>
     <GroupSheet/>
     <dialogs.Dialogs/>
+    <dialog.ConfirmDialog/>
     <toasts.ToastList/>
     <tooltips.Tooltips/>
   </div>

@@ -18,6 +18,9 @@ var history = undo.History<Saved>.new(max_steps: 100)
 
 pub live room = @slot.value.room
 pub live board = Board(@room, calendar.today)
+pub live is_sample = @slot.value.is_sample
+pub live is_unreadable = @slot.is_unreadable
+pub live is_untouched = @slot.found is none and not @slot.is_unreadable
 pub live can_undo = @history.can_undo()
 pub live can_redo = @history.can_redo()
 
@@ -30,6 +33,11 @@ pub fn change<E>(make_change: pure fn(edit Room) fails E) fails E {
   })
 
   if before != @slot.value { @history.record(before) }
+}
+
+pub fn replace_with(saved: Saved) {
+  @history.record(@slot.value)
+  @slot.set(saved)
 }
 
 // These return false if there's no step to take.
@@ -52,6 +60,6 @@ pub fn write(entry: Entry) fails Refusal {
   change(it => checks.write(edit it, entry, today))
 }
 
-fn sample_saved() -> Saved {
+pub fn sample_saved() -> Saved {
   Saved { room: sample.sample_room(calendar.today), is_sample: true }
 }

@@ -1,9 +1,11 @@
 // Which form is open. There's never more than one, and each starts afresh when it opens.
 import ../calendar
 import ../rules/logbook { GroupId, Line, TankId }
+import ./backups
 import ./correction { Correction }
 import ./entry_forms
 import ./group_form { GroupForm }
+import ./help { Help }
 import ./tank_chooser { TankChooser }
 import ./tank_form { TankForm }
 
@@ -17,6 +19,8 @@ pub type Form =
   | loss(GroupId)
   | choose_tank(GroupId, TankId?)
   | correct(position: Size, line: Line)
+  | open_file
+  | help
 
 var shown: Form? = none
 
@@ -39,6 +43,8 @@ pub view Dialogs() {
       :loss(group) => <entry_forms.LossForm group={group}/>
       :choose_tank(group, tank) => <TankChooser group={group} suggested={tank}/>
       :correct(position, line) => <Correction position={position} line={line}/>
+      :open_file => <backups.OpenForm/>
+      :help => <Help/>
     }
   }
 }

@@ -23,11 +23,12 @@ pub data Details { name: Text, kind: Kind, count: Count, arrived: Day, days: Day
 pub data Group { key id: GroupId, details: Details }
 pub data Tank { key id: TankId, name: Text }
 
+// The fields have no defaults, so that a file of some other JSON isn't read as an empty room.
 pub type Room {
-  pub readonly groups: List<Group> = [],
-  pub readonly tanks: List<Tank> = [],
-  pub readonly lines: List<Line> = [],
-  next_id: Int = 1,
+  pub readonly groups: List<Group>,
+  pub readonly tanks: List<Tank>,
+  pub readonly lines: List<Line>,
+  next_id: Int,
 }
   // No id is ever used twice.
   claim every group in @groups { Int(group.id) < @next_id }
@@ -51,7 +52,7 @@ fn is_known(event: Event, groups: [Group], tanks: [Tank]) -> Bool {
     and event.tanks().all(id => tanks.any(tank => tank.id == id))
 }
 
-pub fn Room.new() -> Room { Room {} }
+pub fn Room.new() -> Room { Room { groups: [], tanks: [], lines: [], next_id: 1 } }
 
 pub fn Room.group(self, id: GroupId) -> Group? { @groups.first_where(group => group.id == id) }
 

@@ -3,7 +3,7 @@ import ./logbook { Day, Entry, Event, GroupId, Loop }
 import ./room { Count, Details, Kind, Room }
 
 // How far back the sample's logbook goes.
-pub const days_covered = 27
+const days_covered = 27
 
 pub fn sample_room(today: Day) -> Room {
   var room = Room()
@@ -42,6 +42,12 @@ pub fn sample_room(today: Day) -> Room {
     room.write(Entry { day: today - days_ago, event, note })
   }
 
+  room
+}
+
+pub fn empty_room() -> Room {
+  var room = Room()
+  for number in 1..=4 { room.add_tank("Q{number}") }
   room
 }
 

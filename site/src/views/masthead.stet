@@ -1,9 +1,11 @@
 // The page's title, and the buttons and keys that work on every screen.
 import icons { Icon }
 import locale
+import widgets/menus
 import widgets/shortcuts { Command }
 import widgets/toasts
 import ../calendar
+import ../dialogs/backups
 import ../dialogs/dialogs
 import ../store
 import ./card { Portrait }
@@ -56,6 +58,14 @@ pub view Masthead() {
       >
         <Icon name={icons.redo_2}/>
       </button>
+      <menus.Menu class="icon ghost" aria-label="More">
+        view label() { <Icon name={icons.ellipsis}/> }
+        <menus.MenuItem on.click={dialogs.open(:help)}>"How the clocks work"</menus.MenuItem>
+        <menus.MenuItem on.click={backups.download()}>"Save a copy"</menus.MenuItem>
+        <menus.MenuItem on.click={dialogs.open(:open_file)}>"Open a saved copy"</menus.MenuItem>
+        <menus.MenuItem on.click={backups.start_over(false)}>"Start an empty room"</menus.MenuItem>
+        <menus.MenuItem on.click={backups.start_over(true)}>"Load the sample room"</menus.MenuItem>
+      </menus.Menu>
     </div>
     <div class="entries">
       <button on.click={run(:water)}><Icon name={icons.droplets}/>"Shared water"</button>
@@ -66,4 +76,20 @@ pub view Masthead() {
       </button>
     </div>
   </header>
+}
+
+pub view Notice() {
+  if store.is_unreadable {
+    <p class="alert danger" role="alert">
+      "The room that was saved in this browser can't be read, so this is the sample room. Open a saved copy if you have one."
+    </p>
+  } else if store.is_sample {
+    <p class="sample">
+      "This is a sample room. "
+      <button class="link" on.click={dialogs.open(:help)}>"See how it works"</button>
+      " or "
+      <button class="link" on.click={backups.start_over(false)}>"start your own"</button>
+      "."
+    </p>
+  }
 }

@@ -1,0 +1,76 @@
+import test_tabs { BrowserTab, css, open_tab }
+import ./steps { column }
+
+with test_tabs
+
+fn choose(tab: BrowserTab, item: Str) {
+  tab.click("More")
+  tab.click(item)
+}
+
+fn open_file(tab: BrowserTab, contents: [u8]) {
+  choose(tab, "Open a saved copy")
+  tab.add_file("room.json", "application/json", contents)
+  tab.type("File", "room.json")
+}
+
+test "an empty room has tanks and nothing else, on every screen" {
+  tab = open_tab("/")
+  tab.click("start your own")
+  expect tab.texts(css(".stage .count")) == ["0", "0", "0"] and tab.count(css(".tank")) == 4
+  expect not tab.is_visible("start your own")
+  tab.click("Timeline")
+  expect tab.is_visible("No group was in a tank during these weeks.")
+  tab.click("Logbook")
+  expect tab.is_visible("Nothing has been logged yet.")
+}
+
+test "a room that has been worked on is only replaced after a question, and that can be undone" {
+  tab = open_tab("/")
+  tab.click("Clear Bat stars")
+  choose(tab, "Start an empty room")
+  tab.click("Cancel")
+  expect column(tab, "cleared").size == 2
+  choose(tab, "Start an empty room")
+  tab.click("Replace it")
+  expect column(tab, "cleared") == []
+  tab.click("Undo")
+  expect column(tab, "cleared").size == 2
+}
+
+test "a saved copy gives the same board in another browser" {
+  (one, other) = (open_tab("/"), open_tab("/", browser: "other"))
+  one.click("Clear Bat stars")
+  choose(one, "Save a copy")
+  expect one.downloads().map(file => file.name) == ["quarantine-2027-03-01.json"]
+  open_file(other, one.downloads()[0].body)
+  expect other.is_visible("It has 8 groups, 9 tanks and 17 lines in its logbook.")
+  other.click("Replace this room")
+  expect other.texts(css(".stage")) == one.texts(css(".stage"))
+}
+
+test "a file that isn't a room is turned away" {
+  tab = open_tab("/")
+  for text in ["", "\{}", "[1]"] {
+    open_file(tab, text.bytes)
+    expect tab.is_visible("That file isn't a saved copy of a room.")
+    expect tab.is_disabled("Replace this room")
+    tab.click("Cancel")
+  }
+}
+
+test "the sample is never passed off as a saved room that couldn't be read" {
+  tab = open_tab("/")
+  expect tab.count(css(".alert")) == 0
+  tab.store(:local, "quarantine", "damaged")
+  tab.reload()
+  expect tab.has_text(css(".alert"), "can't be read")
+}
+
+test "the rules can be read from the page" {
+  tab = open_tab("/")
+  tab.click("See how it works")
+  expect tab.is_visible("Illness travels forward.")
+  tab.click("Close")
+  expect not tab.is_visible("Illness travels forward.")
+}

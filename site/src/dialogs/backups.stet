@@ -1,0 +1,70 @@
+// Saves the room to a file, and replaces it with another.
+import browser
+import json
+import widgets/dialog
+import ../calendar
+import ../rules/room { Room }
+import ../rules/sample
+import ../store { Saved }
+import ./dialogs
+import ./parts { Buttons, FormDialog, Problem }
+
+pub fn download() {
+  Files.download(
+    File([json.encode(store.room)], "quarantine-{calendar.date_of(calendar.today)}.json")
+  )
+}
+
+pub action start_over(with_sample: Bool) {
+  skip if running
+
+  if not store.is_untouched {
+    is_sure = await dialog.confirm(
+      "Replace this room?",
+      detail: "Its groups, tanks and logbook will be gone from this browser. Save a copy first if you need them.",
+      accept: "Replace it",
+      is_destructive: true,
+    )
+    if not is_sure { return }
+  }
+
+  store.replace_with(
+    if with_sample { store.sample_saved() } else { Saved { room: sample.empty_room() } }
+  )
+}
+
+pub view OpenForm() {
+  var opened: Room? = none
+  var problem: Text? = none
+
+  action read(file: File) {
+    restart if running
+
+    (@opened, @problem) = (none, none)
+    text = await Files.read_text(file)
+    @opened = json.try_decode<Room>(text else "")
+    if @opened is none { @problem = "That file isn't a saved copy of a room." }
+  }
+
+  fn submit() {
+    store.replace_with(Saved { room: @opened else return })
+    dialogs.close()
+  }
+
+  <FormDialog
+    title="Open a saved copy"
+    intro="It takes the place of the room that's here now."
+    on.submit={submit()}
+  >
+    <label>
+      "File" <input type="file" accept=".json" on.change={for file in event.files { read(file) }}/>
+    </label>
+    <Problem text={@problem}/>
+    if @opened is some(it) {
+      <p role="status">
+        "It has {it.groups.size.with_noun("group", "groups")}, {it.tanks.size.with_noun("tank", "tanks")} and {it.lines.size.with_noun("line", "lines")} in its logbook."
+      </p>
+    }
+    <Buttons accept="Replace this room" is_ready={@opened is not none}/>
+  </FormDialog>
+}

@@ -1,0 +1,48 @@
+// The rules, in a technician's words.
+import widgets/dialog
+import widgets/shortcuts
+import ../views/masthead
+import ./dialogs
+
+const rules: List<(Str, Str)> = [
+  (
+    "A clock starts in a tank.",
+    "A group can be cleared once its full days have passed since its latest exposure. The day of the exposure is day 0.",
+  ),
+  (
+    "New company restarts it.",
+    "When two groups begin to share a tank or a loop, both start again, even if nobody is sick.",
+  ),
+  (
+    "Illness travels forward.",
+    "A sick group exposes everyone on its water each day. Until an exposed group has served its days, it passes that on by any net or new company.",
+  ),
+  (
+    "A net goes one way.",
+    "It links all the water of one tank to all the water of the other, for the whole of that day. Moves on one day count in the order that they were logged.",
+  ),
+  (
+    "Empty water carries nothing.",
+    "The board assumes that you disinfect a tank or a loop when its last animals leave.",
+  ),
+  (
+    "Late news counts.",
+    "Give an entry the day that it really happened. If it shows that a group was cleared too soon, that group is recalled.",
+  ),
+  (
+    "Mistakes leave no trace.",
+    "Strike a line out in the logbook, and the board is as if it had never been entered.",
+  ),
+]
+
+pub view Help() {
+  <dialog.Dialog class="form-dialog" aria-label="How the clocks work" on.close={dialogs.close()}>
+    <form on.submit={dialogs.close()}>
+      <h2 tabindex="-1" autofocus>"How the clocks work"</h2>
+      for _, (rule, detail) in rules key rule { <p><strong>{rule}</strong> " {detail}"</p> }
+      <h3>"Keys"</h3>
+      <shortcuts.Sheet commands={masthead.commands}/>
+      <footer><button class="primary">"Close"</button></footer>
+    </form>
+  </dialog.Dialog>
+}
