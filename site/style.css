@@ -6,6 +6,11 @@
   --radius: 0.6rem;
   --page: light-dark(#f4f9fa, #0b171d);
   --well: light-dark(#e4eff2, #12232b);
+  --card: light-dark(#fff, #182f39);
+  --popover: light-dark(#fff, #182f39);
+  --secondary: light-dark(#e8f0f2, #23404c);
+  --accent: light-dark(#dce7ea, #284754);
+  --border: light-dark(#d9e5e8, #27424e);
   --water: linear-gradient(#1683a3, #0b4766);
 
   /* A condition colors whatever shows it: `tone` is for text, and `tone-mark` for shapes. */
@@ -41,6 +46,7 @@ html, body { background: var(--page) }
 /* A form keeps its top edge still while its preview grows and shrinks. */
 .form-dialog { width: min(39rem, 100% - 1.5rem); max-width: none; max-height: 90dvh; margin-top: 5dvh }
 .form-dialog form { display: grid; grid-template-columns: minmax(0, 1fr); gap: 1rem; max-width: none }
+.form-dialog form > p { margin: 0 }
 .form-dialog hgroup p { color: var(--muted-foreground) }
 .fields { display: grid; grid-template-columns: repeat(auto-fit, minmax(13rem, 1fr)); gap: 0.75rem 1rem }
 .fields :is(input, select) { width: 100%; min-width: 0 }
@@ -61,6 +67,7 @@ html, body { background: var(--page) }
 .panel > p { margin: 0 }
 del { color: var(--muted-foreground) }
 
+main { position: relative }
 [role="tablist"] { margin-bottom: 0.9rem }
 
 .app:has(.landing .sortable-gap) .sortable-row.lifted { opacity: 0 }

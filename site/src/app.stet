@@ -27,8 +27,8 @@ view Page() {
     on.keydown={if @keys.press(event, masthead.commands) is some(action) { masthead.run(action) }}
   >
     <masthead.Masthead/>
-    <masthead.Notice/>
     <main>
+      <masthead.Notice/>
       <tabs.Tabs
         id="screens"
         aria-label="Screens"

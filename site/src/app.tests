@@ -30,3 +30,12 @@ test "each card says where the group is, and why its clock stands there" {
   // The jellies borrowed the seahorses' net too, but before the seahorses were exposed.
   expect on_card(tab, "Moon jellies", "reason") == "In quarantine since Feb 13"
 }
+
+test "every screen fits a phone" {
+  tab = open_tab("/")
+  tab.resize(360, 740)
+  for screen in ["Timeline", "Logbook", "Board"] {
+    tab.click(screen)
+    expect not tab.overflows_horizontally(css("html"))
+  }
+}

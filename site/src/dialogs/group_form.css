@@ -2,8 +2,9 @@
 
 .kinds label {
   position: relative;
-  display: grid;
-  justify-items: center;
+  display: flex;
+  flex-direction: column;
+  align-items: center;
   gap: 0.2rem;
   padding: 0.4rem 0;
   border: 1px solid transparent;

@@ -39,3 +39,8 @@ h3 button { color: inherit; font: inherit; text-align: start; text-decoration: n
   .reason { grid-column: 1 }
   .body .clock { grid-column: 1 / -1 }
 }
+
+@media (width < 40rem) {
+  .bar { flex-basis: 100%; margin-top: 0.2rem }
+  .tally, .outlook { min-width: 0 }
+}

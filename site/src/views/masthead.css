@@ -19,10 +19,11 @@ hgroup p { margin: 0; color: var(--muted-foreground); font-size: 0.875rem }
   .entries { grid-template-columns: 1fr 1fr }
 }
 
+.alert { margin-bottom: 0.75rem }
 .sample { margin: 0; color: var(--muted-foreground); font-size: 0.875rem }
 .sample button { font-size: inherit }
 
 /* Where there's room, the notice sits at the far end of the row of tabs. */
 @media (width >= 48rem) {
-  .sample { z-index: 1; justify-self: end; height: 0; margin-bottom: -0.9rem; translate: 0 0.5rem }
+  .sample { position: absolute; inset: 0.45rem 0 auto auto; z-index: 1 }
 }

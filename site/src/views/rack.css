@@ -1,9 +1,9 @@
 .rack {
-  --tank-width: 6.9rem;
+  --tank-width: 6.7rem;
   display: flex;
   flex-wrap: wrap;
   align-items: start;
-  gap: 0.75rem 1.6rem;
+  gap: 0.75rem 1.4rem;
   padding: 1rem 1.1rem 0.6rem;
   border-radius: 1rem;
   background: radial-gradient(120% 140% at 30% -30%, #14445a, #081c29 70%);
@@ -98,7 +98,7 @@ h2 { margin: 0.3rem 0 0; color: var(--pipe); font-size: 0.75rem; font-weight: 60
 .diver { position: absolute; top: -2.3rem; left: calc(50% - 1.4rem); width: 2.8rem; opacity: 0; transition: opacity 0.15s }
 .tank:has(.landing :global(li)) .diver { opacity: 1 }
 
-.add { align-self: center; color: inherit }
+.add { flex-direction: column; gap: 0.2rem; height: 4.9rem; margin-top: 2.05rem; border: 1px dashed #bfe9f566; color: inherit; font-size: 0.8125rem }
 
 @media (prefers-reduced-motion: no-preference) {
   [data-supply] .tank::after { animation: flow 1.2s linear infinite }

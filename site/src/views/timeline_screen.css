@@ -1,13 +1,11 @@
 h2 { margin: 0 auto 0 0; font-size: 1rem }
-.scroller { overflow-x: auto }
 
 .chart {
   --lane: 3.75rem;
   --portrait: 2.25rem;
   display: grid;
-  grid-template: 1.5rem / 12.5rem repeat(var(--days), minmax(0.95rem, 1fr));
+  grid-template: 1.5rem / 12.5rem repeat(var(--days), minmax(0, 1fr));
   grid-auto-rows: var(--lane);
-  min-width: min-content;
 }
 
 .date { position: relative; display: flex; grid-area: 1 / var(--column); justify-content: center; justify-self: center; width: 0; color: var(--muted-foreground); font-size: 0.75rem; white-space: nowrap }
@@ -15,9 +13,9 @@ h2 { margin: 0 auto 0 0; font-size: 1rem }
 .date.today { color: var(--primary-text); font-weight: 700 }
 .date.today::after { border-left: 2px solid var(--ring) }
 
-.lane { display: grid; grid-area: var(--row) / 1 / auto / -1; grid-template-columns: subgrid; align-items: center }
+.lane { position: relative; display: grid; grid-area: var(--row) / 1 / auto / -1; grid-template-columns: subgrid; align-items: center }
 
-.name { position: sticky; left: 0; z-index: 2; display: flex; align-items: center; justify-content: start; gap: 0.6rem; height: 100%; padding: 0; border-radius: 0; background: var(--card); text-align: start }
+.name { display: flex; align-items: center; justify-content: start; gap: 0.6rem; min-width: 0; padding: 0; text-align: start }
 .name > span:last-child { display: grid; min-width: 0; line-height: 1.3 }
 .name strong { overflow: hidden; text-overflow: ellipsis; white-space: nowrap }
 small { color: var(--muted-foreground); font-size: 0.75rem }
@@ -58,6 +56,13 @@ small { color: var(--muted-foreground); font-size: 0.75rem }
 .swatch { width: 0.9rem; height: 0.9rem; border-radius: 3px }
 .line { width: 1.4rem; border-top: 2px var(--stroke) }
 
-@media (width < 40rem) {
-  .chart { --portrait: 1.75rem; grid-template-columns: 9rem repeat(var(--days), 0.95rem); font-size: 0.8125rem }
+/* On a narrow screen the days take the whole width, with each name above its lane. */
+@media (width < 48rem) {
+  .chart { --lane: 4.25rem; grid-template-columns: 0 repeat(var(--days), minmax(0, 1fr)) }
+  .date { font-size: 0.625rem }
+  .name { align-self: start; width: max-content; max-width: 75vw; min-height: 0; height: 1.45rem; background: var(--card) }
+  .name > :global(.portrait), .name small { display: none }
+  .name strong { font-size: 0.8125rem }
+  .cell { margin-inline: 0.5px; border-radius: 1px }
+  .tank { top: 100%; bottom: auto; font-size: 0.6875rem }
 }

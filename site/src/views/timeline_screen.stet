@@ -52,14 +52,12 @@ pub view TimelineScreen() {
     if @lanes.is_empty() {
       <p class="empty">"No group was in a tank during these weeks."</p>
     } else {
-      <div class="scroller" tabindex="0" role="group" aria-label="Timeline">
-        <div class="chart" style.--days="{@last - @first + 1}" style.--lanes="{@lanes.size}">
-          <Dates first={@first} last={@last}/>
-          for row, lane in @lanes key lane.status.group.id { <LaneView lane={lane} row={row}/> }
-          for at, arrow in @arrows key at {
-            <ArrowView arrow={arrow} lanes={@lanes} first={@first}/>
-          }
-        </div>
+      <div class="chart" style.--days="{@last - @first + 1}" style.--lanes="{@lanes.size}">
+        <Dates first={@first} last={@last}/>
+        for row, lane in @lanes key lane.status.group.id { <LaneView lane={lane} row={row}/> }
+        for at, arrow in @arrows key at {
+          <ArrowView arrow={arrow} lanes={@lanes} first={@first}/>
+        }
       </div>
       <Legend/>
     }
