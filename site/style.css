@@ -64,7 +64,7 @@ html, body { background: var(--page) }
 .cost[data-weight="illness"] { background: var(--destructive-soft); color: var(--destructive) }
 
 .panel { display: grid; grid-template-columns: minmax(0, 1fr); gap: 0.75rem; padding: 1rem; border: 1px solid var(--border); border-radius: 1rem; background: var(--card) }
-.panel > p { margin: 0 }
+.panel > p, .stack > p { margin: 0 }
 del { color: var(--muted-foreground) }
 
 main { position: relative }

@@ -39,3 +39,8 @@ test "every screen fits a phone" {
     expect not tab.overflows_horizontally(css("html"))
   }
 }
+
+test "no run of clicks and keys makes the page panic" {
+  set_time_limit(120s)
+  open_tab("/").run_random_steps(120)
+}

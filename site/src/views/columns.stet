@@ -10,7 +10,8 @@ table hint(stage: Stage) -> Str {
   :cleared     => "Drag here when the days are done."
 }
 
-pub view Columns(dragging: sortable.board<Status, Int>) {
+// `children` goes at the foot of the last column.
+pub view Columns(dragging: sortable.board<Status, Int>, children: view()) {
   <div class="stages">
     for at, stage in Stage.all key stage {
       <section class="stage" data-stage={stage.name}>
@@ -19,6 +20,7 @@ pub view Columns(dragging: sortable.board<Status, Int>) {
         <sortable.Column class="cards" board={dragging} index={at} label={stage.label}>
           view row(status) { <Card status={status}/> }
         </sortable.Column>
+        if stage is :cleared { children() }
       </section>
     }
   </div>

@@ -1,0 +1,75 @@
+// The page after three busy years.
+import json
+import test_tabs { BrowserTab, css, open_blank_tab }
+import ./rules/logbook { Entry, Loop }
+import ./rules/room { Details, Room }
+import ./steps { column, fill_in_illness }
+import ./store { Saved }
+
+with test_tabs
+
+const today = 20_878  // March 1, 2027
+
+// A group arrives every five days and leaves after fifty, and every tenth falls sick for a week. A
+// net is borrowed as each one arrives. Eight of the twelve tanks are on loops, in pairs.
+fn busy_room() -> Room {
+  var room = Room()
+  first = today - 1095
+  tanks = List.filled_by(12, at => room.add_tank("T{at + 1}"))
+  for at in 0..8 {
+    room.write(Entry { day: first, event: :plumbed(tanks[at], Loop.all[at / 2]) })
+  }
+
+  for number in 0..220 {
+    arrived = first + number * 5
+    id = room.add_group(Details {
+      name: "Group {number}",
+      kind: :fish,
+      count: 9,
+      arrived,
+      days: 21,
+    })
+
+    tank = tanks[number % 12]
+    var events: List<(Int, logbook.Event)> = [
+      (0, :moved(id, tank)),
+      (1, :net(tank, tanks[(number + 11) % 12])),
+      (50, :cleared(id)),
+    ]
+    if number % 10 == 0 { events += [(0, :fell_sick(id)), (7, :recovered(id))] }
+    for _, (days_on, event) in events {
+      if arrived + days_on <= today { room.write(Entry { day: arrived + days_on, event }) }
+    }
+  }
+
+  room
+}
+
+fn open_busy_room() -> BrowserTab {
+  tab = open_blank_tab()
+  tab.store(:local, "quarantine", json.encode(Saved { room: busy_room() }))
+  tab.visit("/")
+  tab
+}
+
+test "groups that were cleared long ago are counted, but are only listed when they're asked for" {
+  tab = open_busy_room()
+  expect tab.texts(css(".stage .count")) == ["0", "10", "210"]
+  expect column(tab, "cleared") == List.filled_by(7, at => "Group {203 + at}")
+  tab.click("Show 203 cleared earlier")
+  expect tab.count(css("[data-stage=cleared] .group")) == 210
+}
+
+test "an illness that's found years later still recalls its group" {
+  tab = open_busy_room()
+  fill_in_illness(tab, "Group 3 (arrived Mar 16, 2024)", "2027-03-01")
+  tab.click("Report and trace")
+  expect tab.texts(css("main .alert")) == ["Recall from the research tanks: Group 3"]
+  expect column(tab, "observation")[0] == "Group 3"
+}
+
+test "the tanks can still be compared" {
+  tab = open_busy_room()
+  tab.press_in("Move Group 219", "space")
+  expect tab.count(css(".forecast")) == 11
+}
