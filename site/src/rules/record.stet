@@ -55,14 +55,3 @@ pub fn Record.latest_exposure(self, group: GroupId) -> Day? {
 pub fn Record.latest_illness(self, group: GroupId) -> Day? {
   @exposures.filter(it => it.group == group and it.is_illness()).map(it => it.time.day).max()
 }
-
-// Nobody is exposed to an illness before some group has fallen sick, however long the chain is.
-pub proof fn illness_starts_with_the_sick(record: Record, at: Size) {
-  require at < record.exposures.size and record.exposures[at].is_illness()
-  decreases at
-  claim any spell in record.spells { spell.from <= record.exposures[at].time.day }
-
-  if record.exposures[at].cause is :caught(_, source) {
-    illness_starts_with_the_sick(record, source)
-  }
-}

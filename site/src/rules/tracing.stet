@@ -18,6 +18,10 @@ pub fn Exposure.is_illness(self) -> Bool { @cause is :sick | :caught(_, _) }
 
 // An exposed group counts as a carrier for as long as its quarantine lasts.
 pub fn carrier_days(groups: [Group], id: GroupId) -> Days {
+  claim if groups.any(group => group.id == id) {
+    any group in groups { group.id == id and group.details.days == result }
+  }
+
   groups.first_where(group => group.id == id)?.details.days else room.max_days
 }
 
