@@ -8,9 +8,11 @@
   --well: light-dark(#e4eff2, #12232b);
   --card: light-dark(#fff, #182f39);
   --popover: light-dark(#fff, #182f39);
-  --secondary: light-dark(#e8f0f2, #23404c);
-  --accent: light-dark(#dce7ea, #284754);
+  --secondary: light-dark(#e8f0f2, #203b47);
+  --accent: light-dark(#e1ebee, #264350);
   --border: light-dark(#d9e5e8, #27424e);
+  --input: light-dark(#718287, #7d949e);
+  --muted-foreground: light-dark(#53646a, #a9bec6);
   --water: linear-gradient(#1683a3, #0b4766);
 
   /* A condition colors whatever shows it: `tone` is for text, and `tone-mark` for shapes. */

@@ -27,6 +27,14 @@ pub fn drop_in_tank(id: GroupId, tank: TankId) {
   if store.board.layout.tanks.get(id) != tank { dialogs.open(:choose_tank(id, tank)) }
 }
 
+// The next card moves up under the pointer, where the second half of a double click would clear it.
+pub action clear_by_button(id: GroupId) {
+  skip if running
+
+  clear(id)
+  await sleep(500ms)
+}
+
 pub fn clear(id: GroupId) {
   calendar.refresh()
   status = store.board.status(id) else return

@@ -1,5 +1,5 @@
 import test_tabs { css, open_tab, wait }
-import ./steps { column, drag_to_stage, fill_in_net, last_toast, on_card }
+import ./steps { column, drag_to_stage, fill_in_net, last_toast, on_card, open_sheet }
 
 with test_tabs
 
@@ -31,6 +31,34 @@ test "a move can be dated back, but not to before they arrived" {
   tab.type("Moved on", "2027-02-28")
   tab.click("Put them in Q8")
   expect on_card(tab, "Turban snails", "outlook") == "Ready Mar 21"
+}
+
+test "the tanks are described as they were on the day of the move" {
+  tab = open_tab("/")
+  open_sheet(tab, "Moon jellies")
+  tab.click("Move to a tank")
+  expect tab.is_visible("Own water · empty") and not tab.is_visible("Own water · Staghorn frags")
+  tab.type("Moved on", "2027-02-24")
+  expect tab.is_visible("Own water · Staghorn frags")
+  expect tab.is_visible("Staghorn frags: Cleared → Ready Mar 17 (Recalled)")
+}
+
+test "a double click on Clear doesn't clear the next card too" {
+  tab = open_tab("/")
+  open_sheet(tab, "Moon jellies")
+  tab.click("Edit")
+  tab.type("Days of quarantine", "14")
+  tab.click("Save")
+  tab.click("Close")
+  tab.resize(1360, 900)
+  tab.point_at("Clear Bat stars", 20.0, 10.0)
+  for _ in 0..2 {
+    tab.pointer_down()
+    tab.pointer_up()
+    wait(150ms)
+  }
+
+  expect column(tab, "cleared") == ["Bat stars", "Staghorn frags"]
 }
 
 test "a group that's put in with the sick is held" {

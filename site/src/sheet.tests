@@ -18,7 +18,7 @@ test "a group's sheet shows the chain that set its clock, and a net in it can be
 test "a recovery starts the clock from the last sick day" {
   tab = open_tab("/")
   open_sheet(tab, "Clownfish")
-  tab.click("They've recovered")
+  tab.click("Log a recovery")
   tab.type("Last sick day", "2027-02-21")
   expect tab.is_visible("They aren't logged as sick on that day.")
   tab.type("Last sick day", "2027-02-23")
@@ -37,6 +37,22 @@ test "a recovery starts the clock from the last sick day" {
   expect tab.is_visible("Copper worked")
   tab.click("Close")
   expect on_card(tab, "Clownfish", "reason") == "Restarted Feb 23, their last sick day"
+}
+
+test "an earlier illness that comes to light can be given its own recovery" {
+  tab = open_tab("/")
+  open_sheet(tab, "Clownfish")
+  tab.click("Log a recovery")
+  tab.click("Log the recovery")
+  tab.click("They fell sick")
+  tab.type("Sick since", "2027-02-17")
+  tab.click("Report and trace")
+  tab.click("Log a recovery")
+  tab.type("Last sick day", "2027-02-18")
+  tab.click("Log the recovery")
+  tab.click("Close")
+  tab.click("Timeline")
+  expect tab.count(css("[data-name=Clownfish] [data-mark=sick]")) == 2 + 8
 }
 
 test "a group that's lost leaves the board, and those that it exposed still serve their days" {

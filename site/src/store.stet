@@ -24,7 +24,7 @@ pub live is_untouched = @slot.found is none and not @slot.is_unreadable
 pub live can_undo = @history.can_undo()
 pub live can_redo = @history.can_redo()
 
-// Every change to the room goes through here.
+// Changes the newest saved room, as one step that can be undone.
 pub fn change<E>(make_change: pure fn(edit Room) fails E) fails E {
   before = @slot.change(saved => {
     was = copy saved

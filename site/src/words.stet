@@ -6,7 +6,7 @@ import ./rules/contacts { Via }
 import ./rules/logbook { Entry, Event, GroupId, Loop, TankId }
 import ./rules/preview { Choice, Effect }
 import ./rules/reasons
-import ./rules/scenes { Water }
+import ./rules/scenes { Layout, Water }
 import ./rules/tracing { Cause, Exposure }
 import ./store
 
@@ -49,10 +49,10 @@ pub fn place(status: Status) -> Text {
   }
 }
 
-// A tank's water, and who's in the tank now.
-pub fn contents(id: TankId) -> Text {
-  supply = store.board.layout.loops.get(id)?.label else "Own water"
-  names = store.board.in_tank(id).map(status => status.group.details.name)
+// A tank's water, and who's in the tank.
+pub fn contents(layout: Layout, id: TankId) -> Text {
+  supply = layout.loops.get(id)?.label else "Own water"
+  names = store.room.groups.filter(it => layout.tanks.get(it.id) == id).map(it => it.details.name)
   "{supply} · {if names.is_empty() { "empty" } else { names.join(", ") }}"
 }
 

@@ -60,7 +60,9 @@ pub view GroupField(edit group: GroupId?) {
     "Group"
     <select value={@group.map(id => Int(id))} on.change={@group = value.map(id => GroupId(id))}>
       <option value="">"Choose a group"</option>
-      for it in store.room.groups {
+      for it in store.board.statuses
+          .sorted_by(status => not status.is_in_quarantine())
+          .map(status => status.group) {
         <option value={Int(it.id)}>
           "{it.details.name} (arrived {calendar.short(it.details.arrived)})"
         </option>

@@ -4,6 +4,7 @@ import ../calendar
 import ../rules/checks
 import ../rules/logbook { Entry, GroupId, TankId }
 import ../rules/preview { Choice }
+import ../rules/scenes
 import ../store
 import ../views/effects
 import ../words
@@ -21,6 +22,7 @@ pub view TankChooser(group: GroupId, suggested: TankId?) {
     []
   }
 
+  live layout = scenes.layout_on(store.room.entries(), calendar.day_of(@date) else calendar.today)
   live choice = @choices.first_where(it => it.tank.id == @picked)
 
   fn submit() {
@@ -38,7 +40,12 @@ pub view TankChooser(group: GroupId, suggested: TankId?) {
     <Problem text={@date_problem}/>
     <div class="choices" role="radiogroup" aria-label="Tank">
       for it in @choices key it.tank.id {
-        <Option choice={it} is_picked={it.tank.id == @picked} on.pick={@picked = it.tank.id}/>
+        <Option
+          choice={it}
+          contents={words.contents(@layout, it.tank.id)}
+          is_picked={it.tank.id == @picked}
+          on.pick={@picked = it.tank.id}
+        />
       }
     </div>
     if @choices.is_empty() and @date_problem is none {
@@ -56,7 +63,7 @@ fn problem_with(group: GroupId, date: time.Date?) -> Text? {
   words.refusal(try checks.date_refusal(store.room, group, day, calendar.today))
 }
 
-view Option(choice: Choice, is_picked: Bool, on.pick) {
+view Option(choice: Choice, contents: Str, is_picked: Bool, on.pick) {
   <label class="choice" class.picked={is_picked}>
     <input
       type="radio"
@@ -68,7 +75,7 @@ view Option(choice: Choice, is_picked: Bool, on.pick) {
     />
     <span class="about">
       <span>
-        <strong>{choice.tank.name}</strong> " " <small>{words.contents(choice.tank.id)}</small>
+        <strong>{choice.tank.name}</strong> " " <small>{contents}</small>
       </span>
       for effect in choice.others key effect.group() {
         <small class="other">

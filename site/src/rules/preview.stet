@@ -65,7 +65,7 @@ pub fn tank_choices(room: Room, board: Board, group: GroupId, day: Day) -> List<
   require room.group(group) is not none
   claim every choice in result { result[0].illness_count() <= choice.illness_count() }
 
-  layout = scenes.layout_after(logbook.history(room.entries(), day))
+  layout = scenes.layout_on(room.entries(), day)
   var choices = room.tanks
     .filter(tank => layout.tanks.get(group) != tank.id)
     .map(tank => choice_of(room, board, group, tank, day))

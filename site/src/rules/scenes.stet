@@ -44,6 +44,11 @@ pub fn layout_after(history: [Entry]) -> Layout {
   layout
 }
 
+// The room as a day ended.
+pub fn layout_on(entries: [Entry], day: Day) -> Layout {
+  layout_after(logbook.history(entries, day))
+}
+
 pub data Net { from: TankId, to: TankId }
 
 // The room during one turn. `opening` is the room as that day began. Nobody writes down the hour

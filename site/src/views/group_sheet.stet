@@ -66,10 +66,11 @@ view Actions(status: Status) {
     if @is_here {
       <button on.click={dialogs.open(:choose_tank(@id, none))}>"Move to a tank"</button>
     }
-    if status.is_sick {
-      <button on.click={dialogs.open(:recovery(@id))}>"They've recovered"</button>
-    } else {
+    if not status.is_sick {
       <button on.click={dialogs.open(:illness(@id))}>"They fell sick"</button>
+    }
+    if store.board.record.spells.any(spell => spell.group == @id) {
+      <button on.click={dialogs.open(:recovery(@id))}>"Log a recovery"</button>
     }
     <button class="ghost" on.click={dialogs.open(:group(@id))}>"Edit"</button>
     if not store.room.mentions_group(@id) {

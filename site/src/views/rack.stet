@@ -58,15 +58,11 @@ view DropZone(tank: Tank, dragging: sortable.board<Status, Int>) {
 
 view TankView(tank: Tank, children: view()) {
   live residents = store.board.in_tank(tank.id)
+  live contents = words.contents(store.board.layout, tank.id)
   live warning = warning_for(tank.id)
 
   <div class="tank" data-name={tank.name} data-condition={@warning?.name}>
-    <div
-      class="glass"
-      role="img"
-      aria-label="{tank.name}: {words.contents(tank.id)}"
-      data-tip={words.contents(tank.id)}
-    >
+    <div class="glass" role="img" aria-label="{tank.name}: {@contents}" data-tip={@contents}>
       for status in @residents key status.group.id {
         <School status={status} most={if @residents.size > 1 { 2 } else { 3 }}/>
       }
