@@ -41,16 +41,37 @@
 
 html, body { background: var(--page) }
 
-.app { display: grid; grid-template-columns: minmax(0, 1fr); gap: 0.9rem; max-width: 84rem; margin: auto; padding: 1rem 1.25rem 3rem }
+.app {
+  display: grid;
+  grid-template-columns: minmax(0, 1fr);
+  gap: 0.9rem;
+  max-width: 84rem;
+  margin: auto;
+  padding: 1rem 1.25rem 3rem;
+}
 
 .toolbar { display: flex; flex-wrap: wrap; align-items: center; gap: 0.5rem }
 
 /* A form keeps its top edge still while its preview grows and shrinks. */
-.form-dialog { width: min(39rem, 100% - 1.5rem); max-width: none; max-height: 90dvh; margin-top: 5dvh }
-.form-dialog form { display: grid; grid-template-columns: minmax(0, 1fr); gap: 1rem; max-width: none }
+.form-dialog {
+  width: min(39rem, 100% - 1.5rem);
+  max-width: none;
+  max-height: 90dvh;
+  margin-top: 5dvh;
+}
+.form-dialog form {
+  display: grid;
+  grid-template-columns: minmax(0, 1fr);
+  gap: 1rem;
+  max-width: none;
+}
 .form-dialog form > p { margin: 0 }
 .form-dialog hgroup p { color: var(--muted-foreground) }
-.fields { display: grid; grid-template-columns: repeat(auto-fit, minmax(13rem, 1fr)); gap: 0.75rem 1rem }
+.fields {
+  display: grid;
+  grid-template-columns: repeat(auto-fit, minmax(13rem, 1fr));
+  gap: 0.75rem 1rem;
+}
 .fields :is(input, select) { width: 100%; min-width: 0 }
 
 .cost {
@@ -65,7 +86,15 @@ html, body { background: var(--page) }
 .cost[data-weight="delay"] { background: var(--warning-soft); color: var(--warning) }
 .cost[data-weight="illness"] { background: var(--destructive-soft); color: var(--destructive) }
 
-.panel { display: grid; grid-template-columns: minmax(0, 1fr); gap: 0.75rem; padding: 1rem; border: 1px solid var(--border); border-radius: 1rem; background: var(--card) }
+.panel {
+  display: grid;
+  grid-template-columns: minmax(0, 1fr);
+  gap: 0.75rem;
+  padding: 1rem;
+  border: 1px solid var(--border);
+  border-radius: 1rem;
+  background: var(--card);
+}
 .panel > p, .stack > p { margin: 0 }
 del { color: var(--muted-foreground) }
 

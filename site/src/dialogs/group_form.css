@@ -16,4 +16,12 @@
 .kinds label:has(:focus-visible) { outline: 2px solid var(--ring) }
 
 /* The hidden radio button covers its tile, so that a press anywhere on it counts. */
-.kinds input { position: absolute; inset: 0; width: 100%; height: 100%; margin: 0; opacity: 0; cursor: pointer }
+.kinds input {
+  position: absolute;
+  inset: 0;
+  width: 100%;
+  height: 100%;
+  margin: 0;
+  opacity: 0;
+  cursor: pointer;
+}

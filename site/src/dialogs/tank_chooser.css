@@ -1,4 +1,11 @@
-.choices { display: grid; gap: 0.35rem; max-height: 54dvh; margin: -3px; padding: 3px; overflow-y: auto }
+.choices {
+  display: grid;
+  gap: 0.35rem;
+  max-height: 54dvh;
+  margin: -3px;
+  padding: 3px;
+  overflow-y: auto;
+}
 
 .choice {
   display: flex;

@@ -2,7 +2,13 @@
 .body { display: grid; flex: 1; gap: 0.25rem; min-width: 0 }
 header { display: flex; flex-wrap: wrap; align-items: center; gap: 0.1rem 0.5rem }
 h3 { margin: 0; font-size: 1rem; overflow-wrap: anywhere }
-h3 button { color: inherit; font: inherit; text-align: start; text-decoration: none; white-space: normal }
+h3 button {
+  color: inherit;
+  font: inherit;
+  text-align: start;
+  text-decoration: none;
+  white-space: normal;
+}
 .group:hover h3 button { text-decoration: underline }
 .place, .reason, .tally { color: var(--muted-foreground); font-size: 0.8125rem }
 .reason { margin: 0; overflow-wrap: anywhere }

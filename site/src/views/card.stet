@@ -39,7 +39,11 @@ view NextStep(status: Status) {
 
   <div class="next">
     if status.can_be_cleared(calendar.today) {
-      <button class="small" aria-label="Clear {@name}" on.click={moves.clear_by_button(status.group.id)}>
+      <button
+        class="small"
+        aria-label="Clear {@name}"
+        on.click={moves.clear_by_button(status.group.id)}
+      >
         <Icon name={icons.check}/>
         "Clear"
       </button>

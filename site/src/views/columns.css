@@ -1,4 +1,8 @@
-.stages { display: grid; grid-template-columns: minmax(0, 1fr) minmax(0, 2.1fr) minmax(0, 1fr); gap: 1rem }
+.stages {
+  display: grid;
+  grid-template-columns: minmax(0, 1fr) minmax(0, 2.1fr) minmax(0, 1fr);
+  gap: 1rem;
+}
 
 .stage {
   display: flex;
@@ -13,7 +17,15 @@ h2 { margin: 0 0.25rem; font-size: 0.95rem }
 .count { margin-inline-start: 0.25rem; color: var(--muted-foreground); font-weight: 500 }
 .hint { margin: -0.5rem 0.25rem 0; color: var(--muted-foreground); font-size: 0.8125rem }
 
-.cards { display: flex; flex: 1; flex-direction: column; gap: 0.5rem; min-height: 3rem; margin: 0; padding: 0 }
+.cards {
+  display: flex;
+  flex: 1;
+  flex-direction: column;
+  gap: 0.5rem;
+  min-height: 3rem;
+  margin: 0;
+  padding: 0;
+}
 
 .cards > :global(li) {
   display: flex;

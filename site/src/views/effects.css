@@ -1,4 +1,10 @@
-.effects { display: grid; gap: 0.5rem; padding: 0.75rem 0.9rem; border-radius: 0.75rem; background: var(--well) }
+.effects {
+  display: grid;
+  gap: 0.5rem;
+  padding: 0.75rem 0.9rem;
+  border-radius: 0.75rem;
+  background: var(--well);
+}
 h3 { margin: 0; color: var(--muted-foreground); font-size: 0.8125rem }
 p { margin: 0 }
 ul { display: grid; gap: 0.5rem; margin: 0; padding: 0 }

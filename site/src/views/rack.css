@@ -19,15 +19,41 @@
 [data-supply="f"] { --pipe: #8fb4ff }
 
 .tanks { display: flex; flex-wrap: wrap; gap: 0.5rem }
-h2 { margin: 0.3rem 0 0; color: var(--pipe); font-size: 0.75rem; font-weight: 600; text-align: center }
+h2 {
+  margin: 0.3rem 0 0;
+  color: var(--pipe);
+  font-size: 0.75rem;
+  font-weight: 600;
+  text-align: center;
+}
 
-.tank { position: relative; display: flex; flex-direction: column-reverse; width: var(--tank-width); padding-bottom: 0.9rem }
-.tank > :global(.tank-name) { justify-content: space-between; max-width: 100%; padding-inline: 0.25rem; color: inherit }
+.tank {
+  position: relative;
+  display: flex;
+  flex-direction: column-reverse;
+  width: var(--tank-width);
+  padding-bottom: 0.9rem;
+}
+.tank > :global(.tank-name) {
+  justify-content: space-between;
+  max-width: 100%;
+  padding-inline: 0.25rem;
+  color: inherit;
+}
 .tank > :global(.tank-name) span { overflow: hidden; text-overflow: ellipsis }
 
 /* Each tank of a loop draws its own drain, and its own length of the pipe. */
-[data-supply] .tank::before, [data-supply] .tank::after { content: ""; position: absolute; bottom: 0 }
-[data-supply] .tank::before { left: calc(50% - 2px); width: 4px; height: 0.9rem; background: var(--pipe) }
+[data-supply] .tank::before, [data-supply] .tank::after {
+  content: "";
+  position: absolute;
+  bottom: 0;
+}
+[data-supply] .tank::before {
+  left: calc(50% - 2px);
+  width: 4px;
+  height: 0.9rem;
+  background: var(--pipe);
+}
 [data-supply] .tank::after {
   inset-inline: -0.25rem;
   height: 5px;
@@ -49,7 +75,11 @@ h2 { margin: 0.3rem 0 0; color: var(--pipe); font-size: 0.75rem; font-weight: 60
     linear-gradient(115deg, #fff0 15%, #ffffff1c 16% 28%, #fff0 29%),
     linear-gradient(#0000 0.4rem, #fff8 0 0.5rem, var(--shallow) 0, var(--deep) calc(100% - 0.5rem), #c9b88f 0) padding-box;
 }
-[data-condition] .glass { --shallow: #238c9c; --deep: #124a5e; border-color: #0000 var(--tone-mark) var(--tone-mark) }
+[data-condition] .glass {
+  --shallow: #238c9c;
+  --deep: #124a5e;
+  border-color: #0000 var(--tone-mark) var(--tone-mark);
+}
 [data-condition="sick"] .glass { --shallow: #7c4f86; --deep: #3c2452 }
 
 /* Specks drift in water that may carry something. */
@@ -83,10 +113,20 @@ h2 { margin: 0.3rem 0 0; color: var(--pipe); font-size: 0.75rem; font-weight: 60
   height: 1.9rem;
   filter: drop-shadow(0 1px 1px #0007);
 }
-.animal:is([data-kind="crab"], [data-kind="star"], [data-kind="snail"], [data-kind="coral"]) { top: auto; bottom: 0.2rem }
+.animal:is([data-kind="crab"], [data-kind="star"], [data-kind="snail"], [data-kind="coral"]) {
+  top: auto;
+  bottom: 0.2rem;
+}
 
 /* The forecast and the place to drop a card both lie over the glass. */
-.forecast, .landing { position: absolute; inset: auto 0 0.9rem; height: 5.2rem; margin: 0; padding: 0; border-radius: 0.5rem }
+.forecast, .landing {
+  position: absolute;
+  inset: auto 0 0.9rem;
+  height: 5.2rem;
+  margin: 0;
+  padding: 0;
+  border-radius: 0.5rem;
+}
 .forecast { display: grid; place-content: center; background: #06172273 }
 .forecast :global(.costs) { justify-items: center }
 .landing { min-height: 0; border: 0; background: none; pointer-events: none }
@@ -95,17 +135,38 @@ h2 { margin: 0.3rem 0 0; color: var(--pipe); font-size: 0.75rem; font-weight: 60
 /* Over a tank, the card gives way to its animal, so that it doesn't hide the forecast. */
 .landing:has(:global(li)) { outline: 3px solid #fff; outline-offset: 2px }
 .landing :global(.sortable-gap) { max-height: 100%; visibility: hidden }
-.diver { position: absolute; top: -2.3rem; left: calc(50% - 1.4rem); width: 2.8rem; opacity: 0; transition: opacity 0.15s }
+.diver {
+  position: absolute;
+  top: -2.3rem;
+  left: calc(50% - 1.4rem);
+  width: 2.8rem;
+  opacity: 0;
+  transition: opacity 0.15s;
+}
 .tank:has(.landing :global(li)) .diver { opacity: 1 }
 
-.add { flex-direction: column; gap: 0.2rem; height: 4.9rem; margin-top: 2.05rem; border: 1px dashed #bfe9f566; color: inherit; font-size: 0.8125rem }
+.add {
+  flex-direction: column;
+  gap: 0.2rem;
+  height: 4.9rem;
+  margin-top: 2.05rem;
+  border: 1px dashed #bfe9f566;
+  color: inherit;
+  font-size: 0.8125rem;
+}
 
 @media (prefers-reduced-motion: no-preference) {
   [data-supply] .tank::after { animation: flow 1.2s linear infinite }
   .animal { animation: bob 5s ease-in-out calc(var(--phase) * -0.7s) infinite }
   .animal[data-kind="fish"] { animation-name: swim; animation-duration: 8s }
-  .animal:is([data-kind="crab"], [data-kind="snail"]) { animation-name: scuttle; animation-duration: 9s }
-  .animal:is([data-kind="star"], [data-kind="coral"]) { animation-name: sway; transform-origin: bottom }
+  .animal:is([data-kind="crab"], [data-kind="snail"]) {
+    animation-name: scuttle;
+    animation-duration: 9s;
+  }
+  .animal:is([data-kind="star"], [data-kind="coral"]) {
+    animation-name: sway;
+    transform-origin: bottom;
+  }
 }
 
 @keyframes flow { to { background-position: 14px 0 } }
