@@ -8,8 +8,8 @@
   --well: light-dark(#e4eff2, #12232b);
   --card: light-dark(#fff, #182f39);
   --popover: light-dark(#fff, #182f39);
-  --secondary: light-dark(#e8f0f2, #203b47);
-  --accent: light-dark(#e1ebee, #264350);
+  --secondary: light-dark(#e8f0f2, #10252e);
+  --accent: light-dark(#e1ebee, #0e2129);
   --border: light-dark(#d9e5e8, #27424e);
   --input: light-dark(#718287, #7d949e);
   --muted-foreground: light-dark(#53646a, #a9bec6);
