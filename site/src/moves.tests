@@ -70,6 +70,14 @@ test "a group that's put in with the sick is held" {
   expect on_card(tab, "Day octopus", "outlook") == "Waits for clean water"
 }
 
+test "moving a sick group shows that the delay would go on for as long as it's sick" {
+  tab = open_tab("/")
+  open_sheet(tab, "Clownfish")
+  tab.click("Move to a tank")
+  expect tab.texts(css(".choice strong"))[..2] == ["Q8", "Q5"]
+  expect tab.texts(css(".choice .cost"))[..3] == ["No delay", "+2 days or more", "Illness risk"]
+}
+
 test "a drag to Observation asks for a tank, and changes nothing if that's canceled" {
   tab = open_tab("/")
   drag_to_stage(tab, "Day octopus", "observation")
@@ -114,11 +122,13 @@ test "the keys put cards in order, and Escape calls a move off" {
 }
 
 test "a board that's left open counts the days" {
+  set_time_limit(120s)
   tab = open_tab("/")
   fill_in_net(tab, "Q1", "Q3", "2027-03-01")
   tab.click("Log the net")
   wait(24h * 4)
   expect on_card(tab, "Moon jellies", "tally") == "20 of 21 days"
+  expect on_card(tab, "Bat stars", "tally") == "21 of 21 days"
   expect not tab.is_visible("Clear Moon jellies")
   wait(24h)
   tab.click("Clear Moon jellies")

@@ -1,5 +1,5 @@
 import test_tabs { css, open_tab }
-import ./steps { column, on_card, open_sheet, previewed }
+import ./steps { column, fill_in_net, on_card, open_sheet, previewed, strike_out }
 
 with test_tabs
 
@@ -13,6 +13,15 @@ test "a group's sheet shows the chain that set its clock, and a net in it can be
   tab.click("Strike out: A net went from Q2 to Q4, Feb 27")
   tab.click("Strike it out")
   expect tab.texts(css(".chain strong")) == ["Lined seahorses, Feb 11"]
+}
+
+test "a net that was struck out and then logged again can be struck out from the chain" {
+  tab = open_tab("/")
+  strike_out(tab, "A net went from Q2 to Q4, Feb 27")
+  fill_in_net(tab, "Q2 (now Hermit crabs)", "Q4 (now Lined seahorses)", "2027-02-27")
+  tab.click("Log the net")
+  open_sheet(tab, "Lined seahorses")
+  expect tab.texts(css(".chain button")) == ["Strike out"]
 }
 
 test "a recovery starts the clock from the last sick day" {
