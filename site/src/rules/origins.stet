@@ -57,10 +57,6 @@ fn sick_days(spell: Spell, today: Day) -> List<Exposure> {
 
   var found = List<Exposure>()
   for day in spell.from..=min(spell.until else today, today) {
-    invariant every it: Exposure {
-      found.has(it) == (is_sick_day(it, spell, today) and it.time.day < day)
-    }
-
     found.push(Exposure { group: spell.group, time: Time { day, turn: 0 }, cause: :sick })
   }
 

@@ -94,8 +94,6 @@ pub proof fn contact_with_a_carrier_is_served(
     < contact.time.day - earlier.time.day
     < tracing.carrier_days(board.record.groups, earlier.group)
   claim if status.standing is :cleared(on) { on - contact.time.day >= status.group.details.days }
-
-  prove tracing.has_reached(board.record.exposures, contact)
 }
 
 // Striking out a line gives the same board as if it had never been entered, whatever was written

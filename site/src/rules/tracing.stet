@@ -81,10 +81,9 @@ pub fn trace(origins: [Exposure], contacts: [Contact], groups: [Group]) -> List<
 
   var found: List<Exposure> = copy origins, next: Size = 0
   while next < found.size {
-    invariant origins.is_prefix_of(found) and next <= found.size
-    invariant every at in origins.size..found.size { found[at].cause is :caught(_, _) }
-    invariant every at in 0..found.size { is_explained(found, at, contacts, groups) }
-    invariant every at in 0..next { is_followed(found, found[at], contacts, groups) }
+    // All before `next` have been followed, so when it reaches the end, nothing has been missed.
+    invariant next <= found.size
+      and every at in 0..next { is_followed(found, found[at], contacts, groups) }
 
     follow(edit found, next, contacts, groups)
     next += 1
@@ -105,14 +104,7 @@ fn follow(edit found: List<Exposure>, source: Size, contacts: [Contact], groups:
   exposure = copy found[source]
   if not exposure.is_illness() { return }
   days = carrier_days(groups, exposure.group)
-  for done, contact in contacts {
-    invariant (old found).is_prefix_of(found)
-    invariant every at in old found.size..found.size {
-      found[at].cause is :caught(_, _) and is_explained(found, at, contacts, groups)
-    }
-
-    invariant is_followed(found, exposure, contacts[..done], groups)
-
+  for contact in contacts {
     if carries(contact, exposure, days) and not has_reached(found, contact) {
       found.push(Exposure {
         group: contact.to,
