@@ -18,6 +18,7 @@ test "an empty room has tanks and nothing else, on every screen" {
   tab = open_tab("/")
   tab.click("start your own")
   expect tab.texts(css(".stage .count")) == ["0", "0", "0"] and tab.count(css(".tank")) == 4
+  expect tab.is_visible("Press New arrival when animals come in.")
   expect not tab.is_visible("start your own")
   tab.click("Timeline")
   expect tab.is_visible("No group was in a tank during these weeks.")

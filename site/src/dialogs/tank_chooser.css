@@ -22,3 +22,6 @@
 .about { display: grid; flex: 1; min-width: 0; line-height: 1.35; overflow-wrap: anywhere }
 small { color: var(--muted-foreground); font-weight: 400 }
 .other { color: var(--foreground) }
+
+/* This brings the whole row into view when its button gets the focus. */
+.choice input { scroll-margin-block: 2.5rem }

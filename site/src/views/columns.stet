@@ -4,19 +4,21 @@ import ../rules/board { Stage, Status }
 import ../store
 import ./card { Card }
 
-table hint(stage: Stage) -> Str {
-  :arrival     => "Drag a group up into a tank."
-  :observation => "Each group serves its full days after its latest exposure."
-  :cleared     => "Drag here when the days are done."
+table hint(stage: Stage, is_empty: Bool) -> Str {
+  :arrival | true => "Press New arrival when animals come in."
+  :arrival | false => "Drag a group up into a tank."
+  :observation | _ => "Each group serves its full days after its latest exposure."
+  :cleared | _ => "Drag here when the days are done."
 }
 
 // `children` goes at the foot of the last column.
 pub view Columns(dragging: sortable.board<Status, Int>, children: view()) {
   <div class="stages">
     for at, stage in Stage.all key stage {
+      count = store.board.column(stage).size
       <section class="stage" data-stage={stage.name}>
-        <h2>{stage.label} " " <span class="count">"{store.board.column(stage).size}"</span></h2>
-        <p class="hint">{hint(stage)}</p>
+        <h2>{stage.label} " " <span class="count">"{count}"</span></h2>
+        <p class="hint">{hint(stage, count == 0)}</p>
         <sortable.Column class="cards" board={dragging} index={at} label={stage.label}>
           view row(status) { <Card status={status}/> }
         </sortable.Column>
