@@ -5,10 +5,10 @@ import ../store
 import ./card { Card }
 
 table hint(stage: Stage, is_empty: Bool) -> Str {
-  :arrival | true => "Press New arrival when animals come in."
-  :arrival | false => "Drag a group up into a tank."
-  :observation | _ => "Each group serves its full days after its latest exposure."
-  :cleared | _ => "Drag here when the days are done."
+  :arrival     | true  => "Press New arrival when animals come in."
+  :arrival     | false => "Drag a group up into a tank."
+  :observation | _     => "Each group serves its full days after its latest exposure."
+  :cleared     | _     => "Drag here when the days are done."
 }
 
 // `children` goes at the foot of the last column.
