@@ -121,6 +121,14 @@ test "the keys put cards in order, and Escape calls a move off" {
   expect column(tab, "arrival") == ["Turban snails", "Day octopus"]
 }
 
+test "the keys can carry a card past the stages and into a tank" {
+  tab = open_tab("/")
+  tab.press_in("Move Day octopus", "space")
+  for _ in 0..3 { tab.press("right") }
+  tab.press("space")
+  expect tab.is_visible("Put them in Q1")
+}
+
 test "a board that's left open counts the days" {
   set_time_limit(120s)
   tab = open_tab("/")
