@@ -54,7 +54,8 @@ every board that's worked out. Most are stated in promises.stet.
 
 - The contacts are exactly the shared water and the nets that the replay shows.
 - Whatever a group caught came by one of those contacts, from a group that was sick or exposed no
-  later. Every contact that could carry an exposure has been followed.
+  later. Every contact that could carry an exposure has been followed. That `carries` picks just
+  the contacts that the rules above describe is partly proved below, and otherwise only tested.
 - A clock runs from its group's latest exposure. A group in Cleared had completed its days since
   then by the day that it was cleared, and a clearance is only recalled if it hadn't.
 - A group that's sick today isn't in Cleared, and can't be cleared. A cleared group served its full
