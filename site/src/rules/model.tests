@@ -1,15 +1,18 @@
 // Compares the board with a slow model, which lives through every day in order and keeps a clock
 // for each group. It shares no code with the rules, and has no contacts or exposures.
-import ./board { Board, Standing }
+import random
+import ./board { Board, Standing, Status }
 import ./helpers { day, room_with }
-import ./logbook { Event, GroupId, Loop, TankId }
+import ./logbook { Entry, Event, GroupId, Loop, TankId }
+import ./room { Details, Room }
 
-const days = 4
 const last_day = 12
+const longest_quarantine = 7
 
 // With so few of each, random steps often meet.
 type Index = Int where 0 <= it < 4
 type When = Int where 0 <= it <= last_day
+type Length = Int where 1 <= it <= longest_quarantine
 
 type Step =
   | move(group: Index, tank: Index)
@@ -19,6 +22,36 @@ type Step =
   | lend(from: Index, to: Index)
   | sicken(group: Index)
   | recover(group: Index)
+
+// A room's past. Each group has its own `days`, and in a stocked room each goes into a tank of its
+// own on day 0. A mistake is written in among the steps and struck out, so the model never sees it.
+data Story {
+  days: [Length; 4],
+  is_stocked: Bool,
+  steps: List<(When, Step)>,
+  mistakes: List<(u8, When, Step)>,
+}
+
+fn Story.log(self) -> List<(When, Step)> {
+  stock = if @is_stocked { List.filled_by(4, i => (When(0), Step.move(i, i))) } else { [] }
+  stock + @steps
+}
+
+fn Story.room(self) -> Room {
+  var made = room_with([])
+  for index, group in copy made.groups {
+    made.set_details(group.id, Details { ..group.details, days: @days[index] })
+  }
+
+  var lines = @log().map(((when, step)) => (when, step, false))
+  for _, (place, when, step) in @mistakes {
+    lines.insert(Int(place) % (lines.size + 1), (when, step, true))
+  }
+
+  for _, (when, step, _) in lines { made.write(Entry { day: day(when), event: event_for(step) }) }
+  for position, (_, _, is_mistake) in lines { made.set_struck(position, is_mistake) }
+  made
+}
 
 fn event_for(step: Step) -> Event {
   match step {
@@ -34,6 +67,7 @@ fn event_for(step: Step) -> Event {
 }
 
 data Animals {
+  days: Int,
   tank: Index? = none,
   clock: Int? = none,
   infected: Int? = none,
@@ -89,7 +123,7 @@ fn World.spread(edit self, morning: World, steps: [Step], today: Int) {
             and @water(a) == @waters[from]
             and @water(b) == @waters[to]
         )
-        is_carrier = @groups[a].infected is some(when) and today - when < days
+        is_carrier = @groups[a].infected is some(when) and today - when < @groups[a].days
         if is_new { @groups[b].clock = today }
         if (is_carrier and (is_new or is_netted))
             or (@together(a, b) and @groups[a].infected == today) {
@@ -123,29 +157,100 @@ fn standing_of(group: Animals) -> Standing {
   if group.tank is some(tank) { return :observed(TankId(tank + 5)) }
   if group.gone is some(on) { return :gone(day(on)) }
   on = group.cleared else return :waiting
-  if group.clock is some(start) and on - start >= days {
+  if group.clock is some(start) and on - start >= group.days {
     :cleared(day(on))
   } else {
     :recalled(day(on))
   }
 }
 
-test "the board agrees with the model on every day" (drawn: List<(When, Step)>, is_stocked: Bool) {
-  stock = if is_stocked { List.filled_by(4, i => (When(0), Step.move(i, i))) } else { [] }
-  log = stock + drawn
-  room = room_with(log.map(((when, step)) => (Int(when), event_for(step))), days: days)
-  var world = World { groups: List.filled(4, Animals {}), waters: [0, 1, 2, 3] }
-  for today in 0..=last_day + days {
-    world.live_through(log.filter(it => it.0 == today).map(it => it.1), today)
-    for index, status in Board(room, day(today)).statuses {
-      expected = world.groups[index]
-      expect status.start == expected.clock.map(start => day(start))
-      expect status.standing == standing_of(expected)
-      expect status.last_illness == expected.infected.map(when => day(when))
-      expect status.is_sick == expected.is_sick
-      expect status.is_held == [0, 1, 2, 3].any(
+// What the board should say about a group.
+data Outlook {
+  standing: Standing,
+  start: Int?,
+  ready: Int?,
+  last_illness: Int?,
+  is_sick: Bool,
+  is_held: Bool,
+}
+
+fn outlook_of(status: Status) -> Outlook {
+  Outlook {
+    standing: status.standing,
+    start: status.start.map(it => Int(it)),
+    ready: status.ready_day(),
+    last_illness: status.last_illness.map(it => Int(it)),
+    is_sick: status.is_sick,
+    is_held: status.is_held,
+  }
+}
+
+// The model's answer for each group, at the end of a day.
+fn Story.outlooks(self, today: Int) -> List<Outlook> {
+  var world = World { groups: @days.map(days => Animals { days }), waters: [0, 1, 2, 3] }
+  for when in 0..=today {
+    world.live_through(@log().filter(it => it.0 == when).map(it => it.1), when)
+  }
+
+  List.filled_by(4, index => {
+    group = world.groups[index]
+    Outlook {
+      standing: standing_of(group),
+      start: group.clock.map(start => Int(day(start))),
+      ready: group.clock.map(start => Int(day(start + group.days))),
+      last_illness: group.infected.map(when => Int(day(when))),
+      is_sick: group.is_sick,
+      is_held: [0, 1, 2, 3].any(
         other => other != index and world.groups[other].is_sick and world.together(other, index)
-      )
+      ),
+    }
+  })
+}
+
+// Drawn lists are short, and illness needs many steps to get down a chain. This story has a few
+// dozen, most of them moves and nets, and its illnesses are brief, so that they leave carriers.
+fn long_story(seed: u64) -> Story {
+  var dice = random.new(seed), steps = List<(When, Step)>()
+  span = 1 + dice.below(last_day)
+  for _ in 0..10 + dice.below(25) {
+    (when, one, other) = (dice.below(span + 1), dice.below(4), dice.below(4))
+    step: Step = match dice.below(16) {
+      0..=4 => :move(one, other)
+      5..=9 => :lend(one, other)
+      10 | 11 => :plumb(one, [none, none, some(true), some(false)][other])
+      12 | 13 => :clear(one)
+      14 => if other == 0 { :lose(one) } else { :recover(one) }
+      else => :sicken(one)
+    }
+
+    steps.push((when, step))
+    if step is :sicken(_) and other > 0 {
+      steps.push((min(when + other - 1, last_day), :recover(one)))
     }
   }
+
+  var story = Story { days: [1; 4], is_stocked: true, steps: [], mistakes: [] }
+  for edit days in story.days { days = 1 + dice.below(longest_quarantine) }
+  for _, (when, step) in steps {
+    if dice.below(8) == 0 {
+      story.mistakes.push((u8(dice.below(256)), when, step))
+    } else {
+      story.steps.push((when, step))
+    }
+  }
+
+  story
+}
+
+fn expect_agreement(story: Story) {
+  room = story.room()
+  for today in 0..=last_day + longest_quarantine {
+    expect Board(room, day(today)).statuses.map(it => outlook_of(it)) == story.outlooks(today)
+  }
+}
+
+test "the board agrees with the model on every day" (story: Story) { expect_agreement(story) }
+
+test "the board agrees with the model on every day of a long story" (seed: u64) {
+  expect_agreement(long_story(seed))
 }
