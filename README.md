@@ -34,8 +34,9 @@ anyone relies on the board.
 
 - Each group has its own number of days, which is 21 unless it's changed. The day of an exposure is
   day 0, so a group that's exposed on March 1 can be cleared on March 22, at any hour.
-- A clock starts when its group enters a tank from outside the room. When two groups begin to share
-  a tank or a loop, both start again, even if nobody is sick.
+- A clock starts when its group enters a tank from outside the room, even if it only left that day.
+  When two groups begin to share a tank or a loop, both start again, even if nobody is sick. Two
+  that began the day on the same water, and have stayed in the room, aren't new to each other.
 - A sick group exposes itself and everyone on its water, on each day that it's sick. An exposed
   group is a carrier for its own number of days, and passes that on by any net or new company. It
   doesn't go on exposing the tankmates that it already has, or none of them could ever be cleared.

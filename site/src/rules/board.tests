@@ -42,6 +42,16 @@ test "a group that comes back into the room starts again" {
   expect bob_on(16, room).ready_day() == day(25)
 }
 
+test "even on the day that it left, a group that comes back starts again, and so does its company" {
+  room = room_with([
+    (0, :moved(ann, t1)),
+    (0, :moved(bob, t1)),
+    (10, :cleared(bob)),
+    (10, :moved(bob, t1)),
+  ])
+  expect Board(room, day(10)).statuses[..2].map(it => it.ready_day()) == [day(20), day(20)]
+}
+
 test "a clearance doesn't count for a group that was never in a tank" {
   expect bob_on(12, room_with([(10, :cleared(bob))])).standing == :waiting
 }

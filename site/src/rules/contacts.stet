@@ -3,7 +3,7 @@ import ./logbook { GroupId }
 import ./scenes { Net, Scene, Time, Water }
 
 pub type Via =
-  | new_water(Water)  // They had been apart when the day began.
+  | new_water(Water)  // They were apart when the day began, or one has left the room since.
   | same_water(Water)
   | net(Net)
 

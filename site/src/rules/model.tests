@@ -135,7 +135,7 @@ fn World.spread(edit self, morning: World, steps: [Step], today: Int) {
 }
 
 fn World.live_through(edit self, steps: [Step], today: Int) {
-  morning = copy self
+  var morning = copy self
   for index, edit group in @groups {
     if group.is_sick or steps.any(step => step is :sicken(who) and who == index) {
       (group.clock, group.infected) = (today, today)
@@ -145,6 +145,12 @@ fn World.live_through(edit self, steps: [Step], today: Int) {
   @spread(morning, steps, today)
   for step in steps {
     @take_step(step, today)
+
+    // Whoever is outside the room will be a newcomer, even later today.
+    for index, group in @groups {
+      if group.tank is none { morning.groups[index].tank = none }
+    }
+
     @spread(morning, steps, today)
   }
 

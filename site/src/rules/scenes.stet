@@ -51,7 +51,8 @@ pub fn layout_on(entries: [Entry], day: Day) -> Layout {
 
 pub data Net { from: TankId, to: TankId }
 
-// The room during one turn. `opening` is the room as that day began. Nobody writes down the hour
+// The room during one turn. `opening` is the room as that day began, without the groups that have
+// left it since, so that one which comes straight back is a newcomer. Nobody writes down the hour
 // when they borrow a net, so a day's nets are in every one of its scenes.
 pub data Scene { time: Time, layout: Layout, opening: Layout, nets: List<Net> }
 
@@ -72,10 +73,11 @@ pub fn replay(history: [Entry], spells: [Spell], today: Day) -> List<Scene> {
 }
 
 fn play_day(edit layout: Layout, day: Day, entries: [Entry]) -> List<Scene> {
-  opening = copy layout
+  var opening = copy layout
   nets = entries.filter_map(entry => net_in(entry.event))
   var scenes: List<Scene> = [Scene { time: Time { day, turn: 0 }, layout, opening, nets }]
   for entry in entries {
+    if entry.event is :cleared(_) | :gone(_) { opening.apply(entry.event) }
     if layout.apply(entry.event) {
       scenes.push(Scene { time: Time { day, turn: scenes.size }, layout, opening, nets })
     }
