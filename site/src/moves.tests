@@ -43,6 +43,22 @@ test "the tanks are described as they were on the day of the move" {
   expect tab.is_visible("Staghorn frags: Cleared → Ready Mar 17 (Recalled)")
 }
 
+test "a move that's dated back shows the whole delay, though it gives days back to others" {
+  tab = open_tab("/")
+  open_sheet(tab, "Clownfish")
+  tab.click("Move to a tank")
+  tab.type("Moved on", "2027-02-22")
+  tab.click("Q6")
+  expect tab.texts(css(".picked .cost")) == ["+11 days", "Illness risk"]
+  expect tab.texts(css(".picked .other")) == [
+    "Moon jellies: Ready Mar 6 → Ready Mar 17 (+11 days)",
+    "Hermit crabs: Ready Mar 17 → Ready Mar 15 (2 days sooner)",
+  ]
+  tab.click("Put them in Q6")
+  expect on_card(tab, "Moon jellies", "outlook") == "Ready Mar 17"
+  expect on_card(tab, "Hermit crabs", "outlook") == "Ready Mar 15"
+}
+
 test "a double click on Clear doesn't clear the next card too" {
   tab = open_tab("/")
   open_sheet(tab, "Moon jellies")

@@ -6,15 +6,15 @@ import ./helpers { day, room_with }
 import ./logbook { Entry, Event, GroupId, Loop, TankId }
 import ./room { Details, Room }
 
-const last_day = 12
+pub const last_day = 12
 const longest_quarantine = 7
 
 // With so few of each, random steps often meet.
-type Index = Int where 0 <= it < 4
-type When = Int where 0 <= it <= last_day
+pub type Index = Int where 0 <= it < 4
+pub type When = Int where 0 <= it <= last_day
 type Length = Int where 1 <= it <= longest_quarantine
 
-type Step =
+pub type Step =
   | move(group: Index, tank: Index)
   | clear(group: Index)
   | lose(group: Index)
@@ -25,7 +25,7 @@ type Step =
 
 // A room's past. Each group has its own `days`, and in a stocked room each goes into a tank of its
 // own on day 0. A mistake is written in among the steps and struck out, so the model never sees it.
-data Story {
+pub data Story {
   days: [Length; 4],
   is_stocked: Bool,
   steps: List<(When, Step)>,
@@ -37,7 +37,12 @@ fn Story.log(self) -> List<(When, Step)> {
   stock + @steps
 }
 
-fn Story.room(self) -> Room {
+// The same story, with one more step written at the end of its logbook.
+pub fn Story.followed_by(self, when: When, step: Step) -> Story {
+  Story { ..self, steps: @steps + [(when, step)] }
+}
+
+pub fn Story.room(self) -> Room {
   var made = room_with([])
   for index, group in copy made.groups {
     made.set_details(group.id, Details { ..group.details, days: @days[index] })
@@ -53,7 +58,7 @@ fn Story.room(self) -> Room {
   made
 }
 
-fn event_for(step: Step) -> Event {
+pub fn event_for(step: Step) -> Event {
   match step {
     :move(group, tank) => :moved(GroupId(group + 1), TankId(tank + 5))
     :clear(group) => :cleared(GroupId(group + 1))
@@ -171,7 +176,7 @@ fn standing_of(group: Animals) -> Standing {
 }
 
 // What the board should say about a group.
-data Outlook {
+pub data Outlook {
   standing: Standing,
   start: Int?,
   ready: Int?,
@@ -180,7 +185,7 @@ data Outlook {
   is_held: Bool,
 }
 
-fn outlook_of(status: Status) -> Outlook {
+pub fn outlook_of(status: Status) -> Outlook {
   Outlook {
     standing: status.standing,
     start: status.start.map(it => Int(it)),
@@ -192,7 +197,7 @@ fn outlook_of(status: Status) -> Outlook {
 }
 
 // The model's answer for each group, at the end of a day.
-fn Story.outlooks(self, today: Int) -> List<Outlook> {
+pub fn Story.outlooks(self, today: Int) -> List<Outlook> {
   var world = World { groups: @days.map(days => Animals { days }), waters: [0, 1, 2, 3] }
   for when in 0..=today {
     world.live_through(@log().filter(it => it.0 == when).map(it => it.1), when)
@@ -215,7 +220,7 @@ fn Story.outlooks(self, today: Int) -> List<Outlook> {
 
 // Drawn lists are short, and illness needs many steps to get down a chain. This story has a few
 // dozen, most of them moves and nets, and its illnesses are brief, so that they leave carriers.
-fn long_story(seed: u64) -> Story {
+pub fn long_story(seed: u64) -> Story {
   var dice = random.new(seed), steps = List<(When, Step)>()
   span = 1 + dice.below(last_day)
   for _ in 0..10 + dice.below(25) {

@@ -53,7 +53,14 @@ pub fn of_striking(room: Room, board: Board, position: Size, is_struck: Bool) ->
 // changes.
 pub data Choice { tank: Tank, own: Effect, others: List<Effect> }
 
-pub fn Choice.delay_to_others(self) -> Int { @others.sum(effect => effect.delay) }
+// A move that's dated back can give days back to the groups that it leaves. Those don't make up for
+// the days that it costs the ones it joins.
+pub fn Choice.delay_to_others(self) -> Int {
+  claim every effect in @others { effect.delay <= result }
+  claim (result == 0) == every effect in @others { effect.delay <= 0 }
+
+  @others.sum(effect => max(effect.delay, 0))
+}
 
 pub fn Choice.illness_count(self) -> Int {
   (@others + [@own]).count(effect => effect.brings_illness())

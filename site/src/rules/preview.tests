@@ -1,5 +1,7 @@
 import ./helpers { ann, bob, cat, day, dot, room_with, t1, t2, t3, t4 }
+import ./checks
 import ./logbook { Event, TankId }
+import ./model { Index, Outlook, Story, When, long_story, outlook_of }
 
 // T1 and T2 are on one loop, with Ann since day 2. Bob has been in T3 since day 5.
 const stocked: List<(Int, Event)> = [
@@ -46,4 +48,85 @@ test "sick water comes last, though it delays nobody who's there" {
 test "striking out a net gives back the days that it cost" {
   room = room_with(stocked + [(6, :fell_sick(ann)), (7, :net(t2, t3))])
   expect of_striking(room, Board(room, day(8)), 5, true).map(it => it.delay) == [0, -2, 0, 0]
+}
+
+test "days that are saved in the tank that they leave don't hide the delay in the one they go to" {
+  events: List<(Int, Event)> = [
+    (0, :moved(ann, t1)),
+    (0, :moved(bob, t1)),
+    (0, :moved(cat, t2)),
+    (1, :fell_sick(ann)),
+    (8, :moved(ann, t3)),
+  ]
+  choices = choices_for(ann, events, 9, 4)
+  expect choices[2].others.map(it => (it.group(), it.delay)) == [(bob, -4), (cat, 8)]
+  expect delays(choices) == [(t3, 0), (t4, 0), (t2, 8)]
+}
+
+// How many more days a group has to wait. Only one that has a clock, and is still here, can tell.
+fn extra_wait(before: Outlook, after: Outlook, today: Day) -> Int {
+  (some(was), some(now)) = (before.ready, after.ready) else return 0
+  if after.standing is :gone(_) { 0 } else { max(now - today, 0) - max(was - today, 0) }
+}
+
+// Saves the move into each tank in turn, and compares what was shown for it with the board that
+// follows, and with the model.
+fn expect_true_previews(story: Story, mover: Index, moved_on: When, days_since: When) {
+  (room, today) = (story.room(), moved_on + days_since)
+  id = room.groups[mover].id
+  choices = tank_choices(room, Board(room, day(today)), id, day(moved_on))
+  before = story.outlooks(today)
+  for index, tank in room.tanks {
+    offered = choices.filter(it => it.tank == tank)
+    var saved = copy room
+    checks.write(
+      edit saved,
+      Entry { day: day(moved_on), event: :moved(id, tank.id) },
+      day(today),
+    ) catch reason {
+      // The form offers no tank at all for a day after the group was lost.
+      expect reason is :after_leaving(_) or (reason is :changes_nothing and offered.is_empty())
+      continue
+    }
+
+    expect offered.size == 1
+    choice = offered[0]
+    after = story.followed_by(moved_on, :move(mover, index)).outlooks(today)
+    statuses = Board(saved, day(today)).statuses
+    expect statuses.map(it => outlook_of(it)) == after
+
+    others = [0, 1, 2, 3].filter(it => it != mover and before[it] != after[it])
+    waits = List.filled_by(4, it => extra_wait(before[it], after[it], day(today)))
+    expect (choice.own.after, choice.own.delay) == (statuses[mover], waits[mover])
+    expect choice.others.map(it => (outlook_of(it.before), it.after, it.delay))
+      == others.map(it => (before[it], statuses[it], waits[it]))
+    expect choice.delay_to_others() == others.map(it => waits[it]).filter(it => it > 0).sum()
+    expect choice.illness_count() == [0, 1, 2, 3].count(
+      it => (after[it].last_illness else 0) > (before[it].last_illness else 0)
+        or (after[it].is_held and not before[it].is_held)
+    )
+  }
+
+  costs = choices.map(it => (it.illness_count(), it.delay_to_others()))
+  expect costs == costs.sorted()
+}
+
+test "each tank's delay is the one that the board has once that move is saved" (
+  story: Story,
+  mover: Index,
+  moved_on: When,
+  days_since: When,
+) {
+  expect_true_previews(story, mover, moved_on, 0)
+  expect_true_previews(story, mover, moved_on, days_since)
+}
+
+test "each tank's delay is the one that the board has once that move is saved, after a long story" (
+  seed: u64,
+  mover: Index,
+  moved_on: When,
+  days_since: When,
+) {
+  expect_true_previews(long_story(seed), mover, moved_on, 0)
+  expect_true_previews(long_story(seed), mover, moved_on, days_since)
 }
