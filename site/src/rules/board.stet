@@ -1,4 +1,5 @@
 // Where each group stands. No stage or clock is ever saved: they're all worked out here.
+import ./facts
 import ./illness
 import ./logbook { Day, Entry, GroupId, TankId }
 import ./record { Record }
@@ -68,6 +69,9 @@ spec fn is_safe(status: Status, record: Record) -> Bool {
 
 // The board as it stands at the end of a day.
 pub fn Board.new(room: Room, today: Day) -> Board {
+  claim facts.is_history_of(result.record.history, room.lines, today)
+  claim result.record.today == today and result.record.groups == room.groups
+
   from_entries(room.groups, room.entries(), today)
 }
 

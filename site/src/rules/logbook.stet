@@ -61,6 +61,7 @@ pub fn standing(lines: [Line]) -> List<Entry> {
 pub fn history(entries: [Entry], through: Day) -> List<Entry> {
   claim is_permutation(result, entries.filter(entry => entry.day <= through))
   claim every i in 1..result.size { result[i - 1].day <= result[i].day }
+  claim keeps_ties(result, entries.filter(entry => entry.day <= through), (a, b) => a.day < b.day)
 
   var past = entries.filter(entry => entry.day <= through)
   past.sort_by(entry => entry.day)

@@ -1,5 +1,6 @@
 // Every contact and exposure in the room up to the end of a day.
 import ./contacts { Contact }
+import ./facts
 import ./illness { Spell }
 import ./logbook { Day, Entry, GroupId }
 import ./origins
@@ -9,12 +10,15 @@ import ./tracing { Exposure }
 
 pub type Record {
   pub readonly today: Day,
+  pub readonly history: ProofOnly<List<Entry>>,
   pub readonly groups: List<Group>,
   pub readonly spells: List<Spell>,
   pub readonly scenes: List<Scene>,
   pub readonly contacts: List<Contact>,
   pub readonly exposures: List<Exposure>,
 }
+  // Who was sick, and on which days, is just what the logbook says.
+  claim illness.are_spells_of(@spells, @history)
   // The contacts are just those that the scenes show.
   claim every contact: Contact {
     @contacts.has(contact) == any scene in @scenes { contacts.is_shown_in(scene, contact) }
@@ -30,13 +34,22 @@ pub type Record {
   claim every it in @exposures { tracing.is_followed(@exposures, it, @contacts, @groups) }
 
 pub fn Record.new(groups: [Group], history: [Entry], today: Day) -> Record {
-  claim result.today == today and result.groups == groups
+  proved require facts.is_in_order(history)
+  claim result.today == today and result.groups == groups and result.history == history
 
   spells = illness.spells_in(history)
   played = scenes.replay(history, spells, today)
   found = played.flat_map(scene => contacts.contacts_in(scene))
   exposures = tracing.trace(origins.find(spells, played, found, today), found, groups)
-  Record { today, groups, spells, scenes: played, contacts: found, exposures }
+  Record {
+    today,
+    history: proof_only(history),
+    groups,
+    spells,
+    scenes: played,
+    contacts: found,
+    exposures,
+  }
 }
 
 // The day that a group's clock runs from. It has none until it enters a tank or falls sick.
