@@ -1,6 +1,7 @@
 // What the logbook says, read straight from its lines. The replay is proved against this, so it
 // calls none of the replay's code. Nothing here is run.
-import ./logbook { Day, Entry, GroupId, Line }
+import ./logbook { Day, Entry, GroupId, Line, Loop, TankId }
+import ./scenes { Net, Time }
 
 // A history has the lines up to a day that aren't struck out. The days are in order, and the lines
 // of each are in the order that they were written.
@@ -46,4 +47,57 @@ pub spec fn has_no_end(history: [Entry], onset: Int, group: GroupId) -> Bool {
 pub spec fn ends_illness(history: [Entry], onset: Int, at: Int, group: GroupId) -> Bool {
   (history[at].event == :recovered(group) and at > onset)
     or (history[at].event == :gone(group) and history[at].day >= history[onset].day)
+}
+
+pub spec fn is_netted(history: [Entry], day: Day, net: Net) -> Bool {
+  any entry in history { entry.day == day and entry.event == :net(net.from, net.to) }
+}
+
+// A move is any line that takes a group or a tank to other water, or a group out of the room.
+pub spec fn is_a_move(entry: Entry) -> Bool {
+  entry.event is :moved(_, _) | :cleared(_) | :gone(_) | :plumbed(_, _)
+}
+
+pub spec fn moves_before(history: [Entry], day: Int) -> [Entry] {
+  history.filter(entry => entry.day < day).filter(entry => is_a_move(entry))
+}
+
+pub spec fn moves_on(history: [Entry], day: Int) -> [Entry] {
+  history.filter(entry => entry.day == day).filter(entry => is_a_move(entry))
+}
+
+// Every day has a turn 0, and one more turn for each of its moves.
+pub spec fn is_a_turn(history: [Entry], time: Time) -> Bool {
+  time.turn <= moves_on(history, time.day).size
+}
+
+// A group is in the tank that it was last moved to, unless it has left the room since.
+pub spec fn tank_after(moves: [Entry], group: GroupId) -> TankId? {
+  last = moves.last() else return none
+  match last.event {
+    :moved(who, tank) if who == group => tank
+    :cleared(who) | :gone(who) if who == group => none
+    else => tank_after(moves[..moves.size - 1], group)
+  }
+}
+
+// A tank is on the loop that it was last plumbed to.
+pub spec fn loop_after(moves: [Entry], tank: TankId) -> Loop? {
+  last = moves.last() else return none
+  match last.event {
+    :plumbed(which, to) if which == tank => to
+    else => loop_after(moves[..moves.size - 1], tank)
+  }
+}
+
+pub spec fn has_left(moves: [Entry], group: GroupId) -> Bool {
+  any entry in moves {
+    entry.event == :cleared(group) or entry.event == :gone(group)
+  }
+}
+
+// A line was written about this day, or some group was sick on it.
+pub spec fn is_eventful(history: [Entry], day: Day) -> Bool {
+  (any entry in history { entry.day == day })
+    or any group: GroupId { is_sick_on(history, group, day) }
 }

@@ -5,7 +5,7 @@ import ./illness { Spell }
 import ./logbook { Day, Entry, GroupId }
 import ./origins
 import ./room { Group }
-import ./scenes { Scene }
+import ./scenes { Scene, Time }
 import ./tracing { Exposure }
 
 pub type Record {
@@ -19,6 +19,14 @@ pub type Record {
 }
   // Who was sick, and on which days, is just what the logbook says.
   claim illness.are_spells_of(@spells, @history)
+  // So is who was in which water at each turn, and which nets each day had. Every turn has a scene,
+  // apart from the days on which nothing happened.
+  claim every scene in @scenes { scene.is_true_to(@history) and scene.time.day <= @today }
+  claim every time: Time {
+    if time.day <= @today and scenes.is_played(@history, time) {
+      any scene in @scenes { scene.time == time }
+    }
+  }
   // The contacts are just those that the scenes show.
   claim every contact: Contact {
     @contacts.has(contact) == any scene in @scenes { contacts.is_shown_in(scene, contact) }

@@ -1,4 +1,5 @@
 // Replays the logbook, to find who was in which water at each time.
+import ./facts
 import ./illness { Spell }
 import ./logbook { Day, Entry, Event, GroupId, Loop, TankId }
 
@@ -25,6 +26,12 @@ pub fn Layout.share_water(self, one: GroupId, other: GroupId) -> Bool {
   @water_of(one) is not none and @water_of(one) == @water_of(other)
 }
 
+// Every group and every tank is where these lines last put it.
+pub spec fn Layout.follows(self, moves: [Entry]) -> Bool {
+  (every group: GroupId { @tanks.get(group) == facts.tank_after(moves, group) })
+    and every tank: TankId { @loops.get(tank) == facts.loop_after(moves, tank) }
+}
+
 // Returns false for an event that doesn't rearrange the room.
 fn Layout.apply(edit self, event: Event) -> ignorable Bool {
   match event {
@@ -39,8 +46,15 @@ fn Layout.apply(edit self, event: Event) -> ignorable Bool {
 }
 
 pub fn layout_after(history: [Entry]) -> Layout {
+  claim result.follows(history)
+
   var layout = Layout {}
-  for entry in history { layout.apply(entry.event) }
+  for at, entry in history {
+    invariant layout.follows(history[..at])
+
+    layout.apply(entry.event)
+  }
+
   layout
 }
 
@@ -56,29 +70,113 @@ pub data Net { from: TankId, to: TankId }
 // when they borrow a net, so a day's nets are in every one of its scenes.
 pub data Scene { time: Time, layout: Layout, opening: Layout, nets: List<Net> }
 
+// The scene has the room and the nets just as the logbook has them at its time.
+pub spec fn Scene.is_true_to(self, history: [Entry]) -> Bool {
+  if not facts.is_a_turn(history, @time) { return false }
+  earlier = facts.moves_before(history, @time.day)
+  so_far = facts.moves_on(history, @time.day)[..@time.turn]
+  @layout.follows(earlier + so_far)
+    and is_opening(@opening, earlier, so_far)
+    and every net: Net { @nets.has(net) == facts.is_netted(history, @time.day, net) }
+}
+
+spec fn is_opening(opening: Layout, earlier: [Entry], so_far: [Entry]) -> Bool {
+  (every tank: TankId { opening.loops.get(tank) == facts.loop_after(earlier, tank) })
+    and every group: GroupId {
+      opening.tanks.get(group)
+        == if facts.has_left(so_far, group) { none } else { facts.tank_after(earlier, group) }
+    }
+}
+
 // The scenes up to the end of today, in order. A day with no entries on which nobody was sick has
 // none, since no clock can restart on it.
 pub fn replay(history: [Entry], spells: [Spell], today: Day) -> List<Scene> {
+  proved require facts.is_in_order(history) and illness.are_spells_of(spells, history)
+  claim every scene in result { scene.is_true_to(history) and scene.time.day <= today }
+  claim every time: Time {
+    if time.day <= today and is_played(history, time) {
+      any scene in result { scene.time == time }
+    }
+  }
+
   var scenes = List<Scene>(), layout = Layout {}
   first = history.first() else return scenes
-  for day in first.day..=today {
+  for day in first.day..today + 1 {
+    invariant layout.follows(facts.moves_before(history, day))
+    invariant every scene in scenes { scene.is_true_to(history) and scene.time.day <= today }
+    invariant every time: Time {
+      if time.day < day and is_played(history, time) {
+        any scene in scenes { scene.time == time }
+      }
+    }
+
     start = history.partition_point(entry => entry.day < day)
     end = history.partition_point(entry => entry.day <= day)
+    proof one_day_of(history, day, start, end)
     if start < end or spells.any(spell => spell.covers(day)) {
-      scenes.append(play_day(edit layout, day, history[start..end]))
+      played = play_day(edit layout, day, history[start..end], proof_only(history))
+      prove every time: Time {
+        if time.day == day and facts.is_a_turn(history, time) { played[time.turn].time == time }
+      }
+
+      scenes.append(played)
+    } else {
+      prove not facts.is_eventful(history, day)
     }
   }
 
   scenes
 }
 
-fn play_day(edit layout: Layout, day: Day, entries: [Entry]) -> List<Scene> {
+pub spec fn is_played(history: [Entry], time: Time) -> Bool {
+  facts.is_a_turn(history, time) and facts.is_eventful(history, time.day)
+}
+
+proof fn one_day_of(history: [Entry], day: Day, start: Int, end: Int) {
+  require 0 <= start <= end <= history.size
+  require every at in 0..history.size {
+    (at < start) == (history[at].day < day) and (at < end) == (history[at].day <= day)
+  }
+
+  claim history.filter(entry => entry.day == day) == history[start..end]
+  claim facts.moves_before(history, day + 1)
+    == facts.moves_before(history, day) + facts.moves_on(history, day)
+}
+
+fn play_day(
+  edit layout: Layout,
+  day: Day,
+  entries: [Entry],
+  history: ProofOnly<List<Entry>>,
+) -> List<Scene> {
+  proved require entries == history.filter(entry => entry.day == day)
+  proved require layout.follows(facts.moves_before(history, day))
+  claim layout.follows(facts.moves_before(history, day) + facts.moves_on(history, day))
+  claim result.size == facts.moves_on(history, day).size + 1
+  claim every turn, scene in result {
+    scene.time.day == day and scene.time.turn == turn and scene.is_true_to(history)
+  }
+
   var opening = copy layout
   nets = entries.filter_map(entry => net_in(entry.event))
+  prove every net: Net { nets.has(net) == facts.is_netted(history, day, net) }
   var scenes: List<Scene> = [Scene { time: Time { day, turn: 0 }, layout, opening, nets }]
-  for entry in entries {
+  spec earlier = facts.moves_before(history, day)
+  for at, entry in entries {
+    invariant scenes.size == entries[..at].filter(it => facts.is_a_move(it)).size + 1
+    invariant layout.follows(earlier + entries[..at].filter(it => facts.is_a_move(it)))
+    invariant is_opening(opening, earlier, entries[..at].filter(it => facts.is_a_move(it)))
+    invariant every turn, scene in scenes {
+      scene.time.day == day and scene.time.turn == turn and scene.is_true_to(history)
+    }
+
     if entry.event is :cleared(_) | :gone(_) { opening.apply(entry.event) }
     if layout.apply(entry.event) {
+      prove facts.moves_on(history, day)[..scenes.size]
+          == entries[..at + 1].filter(it => facts.is_a_move(it)) by {
+        filter_join(entries[..at + 1], entries[at + 1..], it => facts.is_a_move(it))
+      }
+
       scenes.push(Scene { time: Time { day, turn: scenes.size }, layout, opening, nets })
     }
   }
