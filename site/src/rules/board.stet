@@ -59,6 +59,9 @@ pub type Board {
   claim every status in @statuses { status.start == @record.latest_exposure(status.group.id) }
   // No group is cleared until it has completed its full number of days since its latest exposure.
   claim every status in @statuses { is_safe(status, @record) }
+  // Each group is shown where the logbook puts it, and as sick or as held just when it says so.
+  claim @layout.follows(@record.history)
+  claim every status in @statuses { is_as_logged(status, @record.history) }
 
 spec fn is_safe(status: Status, record: Record) -> Bool {
   :cleared(on) = status.standing else return true
@@ -67,10 +70,35 @@ spec fn is_safe(status: Status, record: Record) -> Bool {
   }
 }
 
+spec fn is_as_logged(status: Status, history: [Entry]) -> Bool {
+  id = status.group.id
+  is_placed(status.standing, id, history)
+    and status.is_sick == facts.is_still_sick(history, id)
+    and status.is_held == any other: GroupId {
+      other != id and facts.is_still_sick(history, other) and facts.share_water(history, other, id)
+    }
+}
+
+spec fn is_placed(standing: Standing, id: GroupId, history: [Entry]) -> Bool {
+  facts.tank_after(history, id) == (if standing is :observed(tank) { some(tank) } else { none })
+    and match standing {
+      :waiting => every entry in history { not (entry.event is :moved(who, _) and who == id) }
+      :observed(_) => true
+      :cleared(on) | :recalled(on) => facts.is_written(history, on, :cleared(id))
+      :gone(on) => facts.is_written(history, on, :gone(id))
+    }
+}
+
+// The board was worked out from this room's groups, and from the lines that stand in its logbook.
+pub spec fn Board.is_of(self, room: Room) -> Bool {
+  facts.is_history_of(@record.history, room.lines, @record.today)
+    and @record.groups == room.groups
+    and @statuses.map(status => status.group) == room.groups
+}
+
 // The board as it stands at the end of a day.
 pub fn Board.new(room: Room, today: Day) -> Board {
-  claim facts.is_history_of(result.record.history, room.lines, today)
-  claim result.record.today == today and result.record.groups == room.groups
+  claim result.is_of(room) and result.record.today == today
 
   from_entries(room.groups, room.entries(), today)
 }
@@ -87,6 +115,8 @@ fn from_entries(groups: [Group], entries: [Entry], today: Day) -> Board {
 
 fn status_of(group: Group, history: [Entry], record: Record, layout: Layout) -> Status {
   proved require every entry in history { entry.day <= record.today }
+  proved require record.history == history and layout.follows(history)
+  claim is_as_logged(result, history)
   claim result.group == group and result.start == record.latest_exposure(group.id)
   claim is_safe(result, record)
 
@@ -113,13 +143,15 @@ fn status_of(group: Group, history: [Entry], record: Record, layout: Layout) -> 
 
 // Where the logbook last put a group, before anyone asks whether it was ready to be cleared.
 pub fn as_written(history: [Entry], group: GroupId) -> Standing {
-  claim result is not :recalled(_)
+  claim result is not :recalled(_) and is_placed(result, group, history)
   claim if result is :cleared(on) {
     any entry in history { entry.day == on }
   }
 
   var standing = Standing.waiting
-  for entry in history {
+  for at, entry in history {
+    invariant standing is not :recalled(_) and is_placed(standing, group, history[..at])
+
     if entry.event.group() != group { continue }
     match entry.event {
       :moved(_, tank) => standing = :observed(tank)

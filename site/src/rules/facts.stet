@@ -1,7 +1,7 @@
 // What the logbook says, read straight from its lines. The replay is proved against this, so it
 // calls none of the replay's code. Nothing here is run.
-import ./logbook { Day, Entry, GroupId, Line, Loop, TankId }
-import ./scenes { Net, Time }
+import ./logbook { Day, Entry, Event, GroupId, Line, Loop, TankId }
+import ./scenes { Net, Time, Water }
 
 // A history has the lines up to a day that aren't struck out. The days are in order, and the lines
 // of each are in the order that they were written.
@@ -49,8 +49,12 @@ pub spec fn ends_illness(history: [Entry], onset: Int, at: Int, group: GroupId) 
     or (history[at].event == :gone(group) and history[at].day >= history[onset].day)
 }
 
+pub spec fn is_written(history: [Entry], day: Day, event: Event) -> Bool {
+  any entry in history { entry.day == day and entry.event == event }
+}
+
 pub spec fn is_netted(history: [Entry], day: Day, net: Net) -> Bool {
-  any entry in history { entry.day == day and entry.event == :net(net.from, net.to) }
+  is_written(history, day, :net(net.from, net.to))
 }
 
 // A move is any line that takes a group or a tank to other water, or a group out of the room.
@@ -100,4 +104,16 @@ pub spec fn has_left(moves: [Entry], group: GroupId) -> Bool {
 pub spec fn is_eventful(history: [Entry], day: Day) -> Bool {
   (any entry in history { entry.day == day })
     or any group: GroupId { is_sick_on(history, group, day) }
+}
+
+pub spec fn water_in(moves: [Entry], tank: TankId) -> Water {
+  if loop_after(moves, tank) is some(shared) { :on_loop(shared) } else { :in_tank(tank) }
+}
+
+pub spec fn water_of(moves: [Entry], group: GroupId) -> Water? {
+  water_in(moves, try tank_after(moves, group))
+}
+
+pub spec fn share_water(moves: [Entry], one: GroupId, other: GroupId) -> Bool {
+  water_of(moves, one) is not none and water_of(moves, one) == water_of(moves, other)
 }
