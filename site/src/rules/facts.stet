@@ -1,5 +1,6 @@
 // What the logbook says, read straight from its lines. The replay is proved against this, so it
 // calls none of the replay's code. Nothing here is run.
+import ./contacts { Contact }
 import ./logbook { Day, Entry, Event, GroupId, Line, Loop, TankId }
 import ./scenes { Net, Time, Water }
 
@@ -116,4 +117,40 @@ pub spec fn water_of(moves: [Entry], group: GroupId) -> Water? {
 
 pub spec fn share_water(moves: [Entry], one: GroupId, other: GroupId) -> Bool {
   water_of(moves, one) is not none and water_of(moves, one) == water_of(moves, other)
+}
+
+// The moves of the days before this time, and those of its own day up to its turn.
+pub spec fn moves_by(history: [Entry], time: Time) -> [Entry] {
+  moves_before(history, time.day) + moves_on(history, time.day)[..time.turn]
+}
+
+// The group was in a tank when the day began, and hasn't left the room since.
+pub spec fn has_stayed(history: [Entry], time: Time, group: GroupId) -> Bool {
+  tank_after(moves_before(history, time.day), group) is not none
+    and not has_left(moves_on(history, time.day)[..time.turn], group)
+}
+
+pub spec fn has_entered(history: [Entry], time: Time, group: GroupId) -> Bool {
+  is_a_turn(history, time)
+    and tank_after(moves_by(history, time), group) is not none
+    and not has_stayed(history, time, group)
+}
+
+// By the logbook, the two groups had this water in common at that time, or this net went from the
+// first one's water to the second's on that day.
+pub spec fn is_contact(history: [Entry], contact: Contact) -> Bool {
+  Contact { time, from, to, via } = contact
+  if from == to or not is_a_turn(history, time) { return false }
+  moves = moves_by(history, time)
+  (source, target) = (water_of(moves, from), water_of(moves, to))
+  are_old_company = share_water(moves_before(history, time.day), from, to)
+    and has_stayed(history, time, from)
+    and has_stayed(history, time, to)
+  match via {
+    :new_water(water) => source == water and target == water and not are_old_company
+    :same_water(water) => source == water and target == water and are_old_company
+    :net(net) => is_netted(history, time.day, net)
+      and source == water_in(moves, net.from)
+      and target == water_in(moves, net.to)
+  }
 }

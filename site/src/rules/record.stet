@@ -21,7 +21,11 @@ pub type Record {
   claim illness.are_spells_of(@spells, @history)
   // So is who was in which water at each turn, and which nets each day had. Every turn has a scene,
   // apart from the days on which nothing happened.
-  claim every scene in @scenes { scene.is_true_to(@history) and scene.time.day <= @today }
+  claim every scene in @scenes {
+    scene.is_true_to(@history)
+      and scene.time.day <= @today
+      and scenes.is_played(@history, scene.time)
+  }
   claim every time: Time {
     if time.day <= @today and scenes.is_played(@history, time) {
       any scene in @scenes { scene.time == time }

@@ -92,7 +92,10 @@ spec fn is_opening(opening: Layout, earlier: [Entry], so_far: [Entry]) -> Bool {
 // none, since no clock can restart on it.
 pub fn replay(history: [Entry], spells: [Spell], today: Day) -> List<Scene> {
   proved require facts.is_in_order(history) and illness.are_spells_of(spells, history)
-  claim every scene in result { scene.is_true_to(history) and scene.time.day <= today }
+  claim every scene in result {
+    scene.is_true_to(history) and scene.time.day <= today and is_played(history, scene.time)
+  }
+
   claim every time: Time {
     if time.day <= today and is_played(history, time) {
       any scene in result { scene.time == time }
@@ -103,7 +106,10 @@ pub fn replay(history: [Entry], spells: [Spell], today: Day) -> List<Scene> {
   first = history.first() else return scenes
   for day in first.day..today + 1 {
     invariant layout.follows(facts.moves_before(history, day))
-    invariant every scene in scenes { scene.is_true_to(history) and scene.time.day <= today }
+    invariant every scene in scenes {
+      scene.is_true_to(history) and scene.time.day <= today and is_played(history, scene.time)
+    }
+
     invariant every time: Time {
       if time.day < day and is_played(history, time) {
         any scene in scenes { scene.time == time }
@@ -114,6 +120,12 @@ pub fn replay(history: [Entry], spells: [Spell], today: Day) -> List<Scene> {
     end = history.partition_point(entry => entry.day <= day)
     proof one_day_of(history, day, start, end)
     if start < end or spells.any(spell => spell.covers(day)) {
+      prove if start < end { history[start].day == day }
+      prove every spell in spells {
+        if spell.covers(day) { facts.is_sick_on(history, spell.group, day) }
+      }
+
+      prove facts.is_eventful(history, day)
       played = play_day(edit layout, day, history[start..end], proof_only(history))
       prove every time: Time {
         if time.day == day and facts.is_a_turn(history, time) { played[time.turn].time == time }

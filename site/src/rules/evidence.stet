@@ -1,0 +1,57 @@
+// The contacts and the exposures that need no tracing, set against the logbook itself. Nothing
+// here is run.
+import ./contacts { Contact }
+import ./facts
+import ./logbook { Day, Entry, GroupId }
+import ./record { Record }
+import ./scenes { Scene, Time }
+import ./tracing { Exposure }
+
+// The contacts are just those that the logbook gives, on every day when anything happened.
+pub proof fn contacts_are_as_logged(record: Record, contact: Contact) {
+  claim record.contacts.has(contact)
+    == (facts.is_contact(record.history, contact)
+      and contact.time.day <= record.today
+      and facts.is_eventful(record.history, contact.time.day))
+
+  prove every scene in record.scenes {
+    contacts.is_shown_in(scene, contact)
+      == (scene.time == contact.time and facts.is_contact(record.history, contact))
+  } by {
+    scene_shows(scene, record.history, contact)
+  }
+}
+
+proof fn scene_shows(scene: Scene, history: [Entry], contact: Contact) {
+  require scene.is_true_to(history)
+  claim contacts.is_shown_in(scene, contact)
+    == (scene.time == contact.time and facts.is_contact(history, contact))
+}
+
+// A group is listed as sick on just the days that the logbook has it sick.
+pub proof fn sick_days_are_as_logged(record: Record, group: GroupId, time: Time) {
+  claim record.exposures.has(Exposure { group, time, cause: :sick })
+    == (facts.is_sick_on(record.history, group, time.day)
+      and time.day <= record.today
+      and time.turn == 0)
+}
+
+// A clock starts whenever the logbook has its group come in from outside the room.
+pub proof fn entrances_are_as_logged(record: Record, group: GroupId, time: Time) {
+  claim record.exposures.has(Exposure { group, time, cause: :entered })
+    == (facts.has_entered(record.history, time, group) and time.day <= record.today)
+}
+
+// A clock restarts whenever the logbook gives its group new company.
+pub proof fn mixings_are_as_logged(record: Record, contact: Contact) {
+  claim record.exposures.has(Exposure {
+    group: contact.to,
+    time: contact.time,
+    cause: :mixed(contact),
+  })
+    == (facts.is_contact(record.history, contact)
+      and contact.via is :new_water(_)
+      and contact.time.day <= record.today)
+
+  contacts_are_as_logged(record, contact)
+}
