@@ -2,7 +2,7 @@
 // here is run.
 import ./contacts { Contact }
 import ./facts
-import ./logbook { Day, Entry, GroupId }
+import ./logbook { Day, Entry, GroupId, Line }
 import ./record { Record }
 import ./scenes { Scene, Time }
 import ./tracing { Exposure }
@@ -54,4 +54,10 @@ pub proof fn mixings_are_as_logged(record: Record, contact: Contact) {
       and contact.time.day <= record.today)
 
   contacts_are_as_logged(record, contact)
+}
+
+// A line is in the history just if it stands and its day has come.
+pub proof fn history_is_as_written(history: [Entry], lines: [Line], through: Day, entry: Entry) {
+  require facts.is_history_of(history, lines, through)
+  claim history.has(entry) == (entry.day <= through and lines.has(Line { entry, is_struck: false }))
 }

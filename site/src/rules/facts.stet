@@ -78,6 +78,10 @@ pub spec fn is_a_turn(history: [Entry], time: Time) -> Bool {
 
 // A group is in the tank that it was last moved to, unless it has left the room since.
 pub spec fn tank_after(moves: [Entry], group: GroupId) -> TankId? {
+  claim if result is some(tank) {
+    any entry in moves { entry.event == :moved(group, tank) }
+  }
+
   last = moves.last() else return none
   match last.event {
     :moved(who, tank) if who == group => tank

@@ -1,7 +1,7 @@
 // What the people who rely on the board are promised, said from their side. Nothing here is run.
 import ./board { Board, Status }
 import ./contacts { Contact }
-import ./evidence
+import ./chains
 import ./illness { Spell }
 import ./logbook { Day, Line }
 import ./record { Record }

@@ -1,0 +1,153 @@
+// How an illness may travel, in the logbook's own terms, and that the board follows just that. None
+// of this is worded by the tracer's `carries`, so a slip there breaks a proof here. Nothing here is
+// run.
+import ./board { Board, Status }
+import ./contacts { Contact }
+import ./evidence
+import ./facts
+import ./logbook { Day, Entry, GroupId }
+import ./room { Group, Room }
+import ./scenes { Time }
+import ./tracing { Exposure }
+
+// A group that was sick or exposed at some time passes that on from then, even within the day. It
+// does so by a net or new company until its own days are up, and to old company only on that day.
+pub spec fn passes_on(groups: [Group], since: Time, contact: Contact) -> Bool {
+  (since.day, since.turn) <= (contact.time.day, contact.time.turn)
+    and if contact.via is :same_water(_) {
+      contact.time.day == since.day
+    } else {
+      any giver in groups {
+        giver.id == contact.from and contact.time.day < since.day + giver.details.days
+      }
+    }
+}
+
+// Contacts that lead on from a group that was sick on the first day, each from the group that the
+// one before it reached.
+pub spec fn is_chain(history: [Entry], groups: [Group], first_day: Day, chain: [Contact]) -> Bool {
+  contact = chain.last() else return false
+  earlier = chain[..chain.size - 1]
+  facts.is_contact(history, contact)
+    and if earlier.last() is some(previous) {
+      contact.from == previous.to
+        and passes_on(groups, previous.time, contact)
+        and is_chain(history, groups, first_day, earlier)
+    } else {
+      facts.is_sick_on(history, contact.from, first_day)
+        and passes_on(groups, Time { day: first_day, turn: 0 }, contact)
+    }
+}
+
+// No chain is missed, however long it is, and however many of its links are on one day.
+pub proof fn every_chain_is_followed(room: Room, board: Board, first_day: Day, chain: [Contact]) {
+  require board.is_of(room) and is_chain(board.record.history, room.groups, first_day, chain)
+  require chain[chain.size - 1].time.day <= board.today()
+  decreases chain.size
+
+  spec contact = chain[chain.size - 1]
+  claim any it in board.record.exposures {
+    it.group == contact.to and it.time == contact.time and it.cause is :sick | :caught(_, _)
+  }
+
+  spec since = if chain.size > 1 {
+    chain[chain.size - 2].time
+  } else {
+    Time { day: first_day, turn: 0 }
+  }
+
+  if chain.size > 1 {
+    every_chain_is_followed(room, board, first_day, chain[..chain.size - 1])
+  } else {
+    evidence.sick_days_are_as_logged(board.record, contact.from, since)
+  }
+
+  if board.record.exposures.first_where(
+    it => it.group == contact.from and it.time == since and it.is_illness()
+  ) is some(given) {
+    link_is_followed(room, board, given, contact)
+  }
+}
+
+proof fn link_is_followed(room: Room, board: Board, given: Exposure, contact: Contact) {
+  require board.is_of(room) and board.record.exposures.has(given) and given.is_illness()
+  require facts.is_contact(board.record.history, contact) and contact.time.day <= board.today()
+  require contact.from == given.group and passes_on(room.groups, given.time, contact)
+  claim tracing.has_reached(board.record.exposures, contact)
+
+  prove facts.is_eventful(board.record.history, given.time.day) by {
+    if given.cause is :caught(earlier, _) {
+      evidence.contacts_are_as_logged(board.record, earlier)
+    } else {
+      evidence.sick_days_are_as_logged(board.record, given.group, given.time)
+    }
+  }
+
+  prove facts.is_eventful(board.record.history, contact.time.day)
+
+  evidence.contacts_are_as_logged(board.record, contact)
+  prove tracing.carries(contact, given, tracing.carrier_days(room.groups, given.group))
+}
+
+// Nothing is caught in any other way. So an exposure never goes back in time, or along a contact
+// that isn't in the logbook, and a carrier stops passing it on once its days are up.
+pub proof fn only_chains_are_followed(room: Room, board: Board, at: Size) {
+  require board.is_of(room) and at < board.record.exposures.size
+  require board.record.exposures[at].cause is :caught(_, _)
+  decreases at
+
+  spec caught = board.record.exposures[at]
+  spec chain = chain_behind(board.record.exposures, at)
+  claim is_chain(
+    board.record.history,
+    room.groups,
+    first_day_behind(board.record.exposures, at),
+    chain,
+  )
+  claim chain.last() is some(contact) and contact.to == caught.group and contact.time == caught.time
+
+  :caught(contact, source) = caught.cause else return
+  spec given = board.record.exposures[source]
+  evidence.contacts_are_as_logged(board.record, contact)
+  giver_is_known(room, board, contact)
+  prove passes_on(room.groups, given.time, contact)
+  if given.cause is :sick {
+    evidence.sick_days_are_as_logged(board.record, given.group, given.time)
+  } else {
+    only_chains_are_followed(room, board, source)
+  }
+}
+
+spec fn chain_behind(exposures: [Exposure], at: Int) -> [Contact] {
+  decreases max(at, 0)
+
+  if exposures.get(at)?.cause is some(:caught(contact, source)) and source < at {
+    chain_behind(exposures, source) + [contact]
+  } else {
+    []
+  }
+}
+
+spec fn first_day_behind(exposures: [Exposure], at: Int) -> Day {
+  require 0 <= at < exposures.size
+  decreases at
+
+  if exposures[at].cause is :caught(_, source) and source < at {
+    first_day_behind(exposures, source)
+  } else {
+    exposures[at].time.day
+  }
+}
+
+proof fn giver_is_known(room: Room, board: Board, contact: Contact) {
+  require board.is_of(room) and facts.is_contact(board.record.history, contact)
+  claim room.groups.any(group => group.id == contact.from)
+
+  spec moves = facts.moves_by(board.record.history, contact.time)
+  prove facts.tank_after(moves, contact.from) is not none
+  if moves.first_where(it => it.event is :moved(who, _) and who == contact.from) is some(entry) {
+    prove board.record.history.has(entry)
+    evidence.history_is_as_written(board.record.history, room.lines, board.today(), entry)
+    prove room.knows(entry.event)
+  }
+}
