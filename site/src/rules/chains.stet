@@ -118,7 +118,7 @@ pub proof fn only_chains_are_followed(room: Room, board: Board, at: Size) {
   }
 }
 
-spec fn chain_behind(exposures: [Exposure], at: Int) -> [Contact] {
+pub spec fn chain_behind(exposures: [Exposure], at: Int) -> [Contact] {
   decreases max(at, 0)
 
   if exposures.get(at)?.cause is some(:caught(contact, source)) and source < at {
@@ -128,7 +128,7 @@ spec fn chain_behind(exposures: [Exposure], at: Int) -> [Contact] {
   }
 }
 
-spec fn first_day_behind(exposures: [Exposure], at: Int) -> Day {
+pub spec fn first_day_behind(exposures: [Exposure], at: Int) -> Day {
   require 0 <= at < exposures.size
   decreases at
 
@@ -139,7 +139,7 @@ spec fn first_day_behind(exposures: [Exposure], at: Int) -> Day {
   }
 }
 
-proof fn giver_is_known(room: Room, board: Board, contact: Contact) {
+pub proof fn giver_is_known(room: Room, board: Board, contact: Contact) {
   require board.is_of(room) and facts.is_contact(board.record.history, contact)
   claim room.groups.any(group => group.id == contact.from)
 

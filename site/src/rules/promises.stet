@@ -2,11 +2,13 @@
 import ./board { Board, Status }
 import ./contacts { Contact }
 import ./chains
+import ./evidence
+import ./facts
 import ./illness { Spell }
-import ./logbook { Day, Line }
+import ./logbook { Day, Entry, GroupId, Line }
 import ./record { Record }
-import ./room { Room }
-import ./scenes { Time }
+import ./room { Group, Room }
+import ./scenes { Net, Time }
 import ./tracing { Exposure }
 import ./origins
 
@@ -95,6 +97,157 @@ pub proof fn contact_with_a_carrier_is_served(
     < contact.time.day - earlier.time.day
     < tracing.carrier_days(board.record.groups, earlier.group)
   claim if status.standing is :cleared(on) { on - contact.time.day >= status.group.details.days }
+}
+
+// The group's clock runs from this day or a later one. So it isn't in Cleared, and can't be put
+// there, for any day before its full number have passed.
+spec fn serves_from(status: Status, day: Day) -> Bool {
+  ready = day + status.group.details.days
+  status.start is some(start)
+    and start >= day
+    and (if status.standing is :cleared(on) { on >= ready })
+    and every on: Day {
+      if status.can_be_cleared(on) { on >= ready }
+    }
+}
+
+// By the logbook, something happened to the group on this day that restarts a clock. It was sick,
+// came into the room, had new company, or was at the end of a chain of contacts from the sick.
+spec fn is_restarted(history: [Entry], groups: [Group], id: GroupId, day: Day) -> Bool {
+  facts.is_sick_on(history, id, day)
+    or (any time: Time { time.day == day and facts.has_entered(history, time, id) })
+    or (any contact: Contact {
+      contact.to == id
+        and contact.time.day == day
+        and contact.via is :new_water(_)
+        and facts.is_contact(history, contact)
+    })
+    or any route: Route {
+      route.chain.last() is some(contact)
+        and contact.to == id
+        and contact.time.day == day
+        and chains.is_chain(history, groups, route.first_day, route.chain)
+    }
+}
+
+spec data Route { first_day: Day, chain: List<Contact> }
+
+// No group is cleared until it has completed its days since each exposure that the logbook gives.
+pub proof fn every_exposure_is_served(room: Room, board: Board, status: Status, day: Day) {
+  require board.is_of(room) and board.statuses.has(status) and day <= board.today()
+  require is_restarted(board.record.history, room.groups, status.group.id, day)
+  claim serves_from(status, day)
+
+  spec record = board.record
+  spec id = status.group.id
+  spec is_listed = any it in record.exposures { it.group == id and it.time.day == day }
+  evidence.sick_days_are_as_logged(record, id, Time { day, turn: 0 })
+  prove every time: Time {
+    if time.day == day and facts.has_entered(record.history, time, id) { is_listed }
+  } by {
+    evidence.entrances_are_as_logged(record, id, time)
+  }
+
+  prove every contact: Contact {
+    if contact.to == id
+        and contact.time.day == day
+        and contact.via is :new_water(_)
+        and facts.is_contact(record.history, contact) {
+      is_listed
+    }
+  } by {
+    evidence.mixings_are_as_logged(record, contact)
+  }
+
+  prove every route: Route {
+    if route.chain.last() is some(contact)
+        and contact.to == id
+        and contact.time.day == day
+        and chains.is_chain(record.history, room.groups, route.first_day, route.chain) {
+      is_listed
+    }
+  } by {
+    chains.every_chain_is_followed(room, board, route.first_day, route.chain)
+  }
+
+  prove is_listed
+}
+
+// And no group is kept waiting for nothing: the logbook gives an exposure on its clock's day.
+pub proof fn every_clock_has_a_reason(room: Room, board: Board, status: Status) {
+  require board.is_of(room) and board.statuses.has(status)
+  claim if status.start is some(day) {
+    day <= board.today() and is_restarted(board.record.history, room.groups, status.group.id, day)
+  }
+
+  spec record = board.record
+  at = record.exposures.find_where(
+    it => it.group == status.group.id and it.time.day == status.start
+  ) else return
+  spec latest = record.exposures[at]
+  match latest.cause {
+    :sick => evidence.sick_days_are_as_logged(record, latest.group, latest.time)
+    :entered => evidence.entrances_are_as_logged(record, latest.group, latest.time)
+    :mixed(contact) => evidence.mixings_are_as_logged(record, contact)
+    :caught(contact, _) => {
+      chains.only_chains_are_followed(room, board, at)
+      evidence.contacts_are_as_logged(record, contact)
+      spec route = Route {
+        first_day: chains.first_day_behind(record.exposures, at),
+        chain: chains.chain_behind(record.exposures, at),
+      }
+
+      prove chains.is_chain(record.history, room.groups, route.first_day, route.chain)
+    }
+  }
+}
+
+// An illness that's written down always counts, whatever else the logbook says.
+pub proof fn a_logged_illness_is_served(room: Room, board: Board, status: Status, line: Line) {
+  require board.is_of(room) and board.statuses.has(status)
+  require room.lines.has(line) and not line.is_struck and line.entry.day <= board.today()
+  require line.entry.event == :fell_sick(status.group.id)
+  claim serves_from(status, line.entry.day)
+
+  evidence.history_is_as_written(board.record.history, room.lines, board.today(), line.entry)
+  prove facts.is_sick_on(board.record.history, status.group.id, line.entry.day)
+  every_exposure_is_served(room, board, status, line.entry.day)
+}
+
+// So does a net that's written down, if at any turn of its day there was a sick group in the one
+// tank and this group in the other.
+pub proof fn a_logged_net_is_served(
+  room: Room,
+  board: Board,
+  status: Status,
+  line: Line,
+  sick: GroupId,
+  time: Time,
+) {
+  require board.is_of(room) and board.statuses.has(status)
+  require room.lines.has(line) and not line.is_struck and line.entry.day <= board.today()
+  require time.day == line.entry.day and facts.is_a_turn(board.record.history, time)
+  require facts.is_sick_on(board.record.history, sick, time.day)
+
+  spec moves = facts.moves_by(board.record.history, time)
+
+  require line.entry.event is :net(from, to)
+    and facts.tank_after(moves, sick) == from
+    and facts.tank_after(moves, status.group.id) == to
+
+  claim serves_from(status, time.day)
+
+  :net(from, to) = line.entry.event else return
+  evidence.history_is_as_written(board.record.history, room.lines, board.today(), line.entry)
+  if sick != status.group.id {
+    spec contact = Contact { time, from: sick, to: status.group.id, via: :net(Net { from, to }) }
+    prove facts.is_contact(board.record.history, contact)
+    chains.giver_is_known(room, board, contact)
+    spec route = Route { first_day: time.day, chain: [contact] }
+    prove chains.is_chain(board.record.history, room.groups, route.first_day, route.chain)
+  }
+
+  every_exposure_is_served(room, board, status, time.day)
 }
 
 // Striking out a line gives the same board as if it had never been entered, whatever was written
