@@ -5,11 +5,19 @@ import widgets/tabs
 import widgets/toasts
 import widgets/tooltips
 import ./dialogs/dialogs
+import ./rules/checks
+import ./rules/preview
+import ./rules/room { Room }
+import ./rules/sample
 import ./views/board_screen { BoardScreen }
 import ./views/group_sheet { GroupSheet }
 import ./views/log_table { LogTable }
 import ./views/masthead
 import ./views/timeline_screen { TimelineScreen }
+
+// No screen adds a line to the logbook without the checks. A preview only writes in its own copy of
+// the room, and the sample is a fixed story.
+claim never uses Room.write except [checks.write, preview.of_writing, sample.sample_room]
 
 table Screen | label: Str {
   board      | "Board"

@@ -1,5 +1,6 @@
 // Which entries make sense. The board copes with any logbook, so these are here to catch slips.
 import ./board { Board, Standing }
+import ./facts
 import ./logbook { Day, Entry, Event, GroupId }
 import ./room { Room }
 import ./scenes
@@ -19,6 +20,7 @@ pub type Refusal =
 
 // Every entry that the page writes goes through here.
 pub fn write(edit room: Room, entry: Entry, today: Day) fails Refusal {
+  claim if refusal(old room, entry, today) returns reason { succeeds == (reason is none) }
   claim if fails {
     identical(room, old room)
   } else {
@@ -31,6 +33,17 @@ pub fn write(edit room: Room, entry: Entry, today: Day) fails Refusal {
 
 pub fn refusal(room: Room, entry: Entry, today: Day) -> Refusal? {
   claim if result is none { room.knows(entry.event) and entry.day <= today }
+  claim if logbook.history(room.entries(), entry.day) returns history {
+    if entry.event is not :cleared(_) {
+      (result is none) == (is_timely(room, entry, today) and is_news(room, history, entry))
+    }
+  }
+
+  claim if entry.event is :cleared(id) {
+    if Board(room, today) returns board {
+      (result is none) == (is_timely(room, entry, today) and is_due(board, id, entry.day))
+    }
+  }
 
   if not room.knows(entry.event) { return :not_in_the_room }
   if entry.day > today { return :in_the_future }
@@ -41,8 +54,54 @@ pub fn refusal(room: Room, entry: Entry, today: Day) -> Refusal? {
   event_refusal(room, entry, today)
 }
 
+// The entry's day has come, and all that it names was there then.
+pub spec fn is_timely(room: Room, entry: Entry, today: Day) -> Bool {
+  entry.day <= today
+    and room.knows(entry.event)
+    and if entry.event.group() is some(id) { is_here(room, id, entry.day) }
+}
+
+// The group had arrived by this day, and hadn't been lost on an earlier one.
+pub spec fn is_here(room: Room, id: GroupId, day: Day) -> Bool {
+  (any group in room.groups { group.id == id and group.details.arrived <= day })
+    and every line in room.lines {
+      if not line.is_struck and line.entry.event == :gone(id) { day <= line.entry.day }
+    }
+}
+
+// The entry adds something to what had happened by the end of its day.
+pub spec fn is_news(room: Room, history: [Entry], entry: Entry) -> Bool {
+  match entry.event {
+    :moved(group, tank) => facts.tank_after(history, group) != tank
+    :plumbed(tank, to) => facts.loop_after(history, tank) != to
+    :net(from, to) => from != to
+    :fell_sick(group) => not facts.is_still_sick(history, group)
+    :recovered(group) => facts.is_still_sick(history, group)
+    :cleared(_) => true
+    :gone(group) => every line in room.lines {
+      if not line.is_struck
+          and line.entry.event is :moved(who, _) | :cleared(who)
+          and who == group {
+        line.entry.day <= entry.day
+      }
+    }
+  }
+}
+
+// The group is in quarantine, and by this day it has had its full number since its clock began.
+pub spec fn is_due(board: Board, id: GroupId, day: Day) -> Bool {
+  any status in board.statuses {
+    status.group.id == id
+      and status.standing is :observed(_) | :recalled(_)
+      and status.start is some(start)
+      and day - start >= status.group.details.days
+  }
+}
+
 // Why nothing can be written about this group for this day.
 pub fn date_refusal(room: Room, id: GroupId, day: Day, today: Day) -> Refusal? {
+  claim (result is none) == (day <= today and is_here(room, id, day))
+
   arrived = room.group(id)?.details.arrived else return :not_in_the_room
   if day > today { return :in_the_future }
   if day < arrived { return :before_arrival(arrived) }

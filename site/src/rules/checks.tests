@@ -1,4 +1,5 @@
 import ./helpers { ann, bob, day, room_with, t1, t2 }
+import ./model { When, long_story }
 
 // Why an entry is refused on day 12. Ann has been in T1 since day 2, and was sick on days 3 to 5.
 fn refused(on: Int, event: Event, earlier: List<(Int, Event)> = []) -> Refusal? {
@@ -35,4 +36,27 @@ test "nothing happens to a group after it's gone, though an illness can be found
 test "an entry about a group or a tank that isn't there is refused" {
   expect refused(4, :fell_sick(GroupId(99))) == :not_in_the_room
   expect refused(4, :net(t1, logbook.TankId(99))) == :not_in_the_room
+}
+
+test "a clearance is written just when the model has the days complete, and it then stands" (
+  seed: u64,
+  first: When,
+  more: When,
+) {
+  (story, today) = (long_story(seed), first + more)
+  room = story.room()
+  for index, expected in story.outlooks(today) {
+    id = room.groups[index].id
+    was_lost = story.steps.any(it => it.0 < today and it.1 == :lose(index))
+    is_ready = expected.standing is :observed(_) | :recalled(_)
+      and expected.ready is some(ready)
+      and ready <= day(today)
+    var saved = copy room
+    _ = write(edit saved, Entry { day: day(today), event: :cleared(id) }, day(today)) catch _ {}
+    is_written = saved != room
+    expect is_written == (is_ready and not was_lost)
+    if is_written {
+      expect Board(saved, day(today)).statuses[index].standing == :cleared(day(today))
+    }
+  }
 }

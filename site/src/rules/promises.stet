@@ -2,6 +2,7 @@
 import ./board { Board, Status }
 import ./contacts { Contact }
 import ./chains
+import ./checks
 import ./evidence
 import ./facts
 import ./illness { Spell }
@@ -248,6 +249,63 @@ pub proof fn a_logged_net_is_served(
   }
 
   every_exposure_is_served(room, board, status, time.day)
+}
+
+// A clearance is refused until the days are complete since each exposure that the logbook gives.
+pub proof fn an_early_clearance_is_refused(
+  room: Room,
+  board: Board,
+  group: Group,
+  exposed_on: Day,
+  entry: Entry,
+) {
+  require Board(room, board.today()) returns _ and identical(board, Board(room, board.today()))
+  require room.groups.has(group) and entry.event == :cleared(group.id)
+  require is_restarted(board.record.history, room.groups, group.id, exposed_on)
+  require exposed_on <= board.today() and entry.day < exposed_on + group.details.days
+  claim checks.refusal(room, entry, board.today()) is not none
+
+  prove every status in board.statuses {
+    if status.group.id == group.id { status.group == group and serves_from(status, exposed_on) }
+  } by {
+    every_exposure_is_served(room, board, status, exposed_on)
+  }
+}
+
+// A group in a tank can be cleared today if its days are complete since every such exposure.
+pub proof fn a_due_clearance_is_written(room: Room, board: Board, status: Status) {
+  require Board(room, board.today()) returns _ and identical(board, Board(room, board.today()))
+  require board.statuses.has(status) and checks.is_here(room, status.group.id, board.today())
+  require status.is_in_quarantine() and status.start is not none
+  require every day: Day {
+    if day <= board.today()
+        and is_restarted(board.record.history, room.groups, status.group.id, day) {
+      day + status.group.details.days <= board.today()
+    }
+  }
+
+  claim checks.refusal(
+    room,
+    Entry { day: board.today(), event: :cleared(status.group.id) },
+    board.today(),
+  ) is none
+
+  every_clock_has_a_reason(room, board, status)
+}
+
+// Bad news is never turned away, however late it comes. A net between two of the room's tanks can
+// always be written, and so can an illness, unless the logbook has that group sick already.
+pub proof fn bad_news_is_written(room: Room, entry: Entry, today: Day) {
+  require entry.day <= today and room.knows(entry.event)
+  claim if entry.event is :net(from, to) and from != to {
+    checks.refusal(room, entry, today) is none
+  }
+
+  claim if entry.event is :fell_sick(id) and checks.is_here(room, id, entry.day) {
+    if logbook.history(room.entries(), entry.day) returns history {
+      checks.refusal(room, entry, today) is none or facts.is_sick_on(history, id, entry.day)
+    }
+  }
 }
 
 // Striking out a line gives the same board as if it had never been entered, whatever was written
