@@ -24,7 +24,7 @@ pub fn write(edit room: Room, entry: Entry, today: Day) fails Refusal {
   claim if fails {
     identical(room, old room)
   } else {
-    room.lines == old room.lines + [logbook.Line { entry }]
+    room.lines == old room.lines + [logbook.Line { entry }] and room.groups == old room.groups
   }
 
   if refusal(room, entry, today) is some(reason) { fail reason }

@@ -1,7 +1,7 @@
 // What a change would do. A preview works out the whole board that the change would give, by the
 // same code as the real one, so it can't promise one thing and then do another.
 import ./board { Board, Status }
-import ./logbook { Day, Entry, GroupId }
+import ./logbook { Day, Entry, GroupId, Line }
 import ./room { Room, Tank }
 import ./scenes
 
@@ -17,6 +17,22 @@ pub fn Effect.brings_illness(self) -> Bool {
     or (@after.is_held and not @before.is_held)
 }
 
+// The effects have each group as it is on the one board and on the other, and how many more days
+// it has to wait from today.
+pub spec fn foretell(effects: [Effect], before: Board, after: Board) -> Bool {
+  effects.size == before.statuses.size == after.statuses.size and every at, effect in effects {
+    effect.before == before.statuses[at]
+      and effect.after == after.statuses[at]
+      and effect.delay == extra_wait(effect.before, effect.after, after.record.today)
+  }
+}
+
+pub spec fn extra_wait(before: Status, after: Status, today: Day) -> Int {
+  (some(was), some(now)) = (before.start, after.start) else return 0
+  if after.standing is :gone(_) { return 0 }
+  max(now + after.group.details.days - today, 0) - max(was + before.group.details.days - today, 0)
+}
+
 // Days that are already past aren't a delay, so a group that's ready counts as ready today.
 fn delay_between(before: Status, after: Status, today: Day) -> Int {
   was = before.ready_day() else return 0
@@ -27,6 +43,7 @@ fn delay_between(before: Status, after: Status, today: Day) -> Int {
 // The two boards have the same groups, in the same order.
 fn compare(before: Board, after: Board) -> List<Effect> {
   require before.statuses.size == after.statuses.size
+  claim foretell(result, before, after)
 
   List.filled_by(before.statuses.size, at => {
     (was, now) = (before.statuses[at], after.statuses[at])
@@ -36,6 +53,12 @@ fn compare(before: Board, after: Board) -> List<Effect> {
 
 // The effect on every group. `board` is this room's, and is passed in to save working it out again.
 pub fn of_writing(room: Room, board: Board, entry: Entry) -> List<Effect> {
+  claim every saved: Room {
+    if saved.groups == room.groups and saved.lines == room.lines + [Line { entry }] {
+      if Board(saved, board.today()) returns after { foretell(result, board, after) }
+    }
+  }
+
   var changed = copy room
 
   // allow(slow-guard): Checking the entry's ids costs far less than the board that follows.
@@ -44,6 +67,16 @@ pub fn of_writing(room: Room, board: Board, entry: Entry) -> List<Effect> {
 }
 
 pub fn of_striking(room: Room, board: Board, position: Size, is_struck: Bool) -> List<Effect> {
+  claim every saved: Room {
+    if saved.groups == room.groups
+        and saved.lines
+          == room.lines[..position]
+            + [Line { ..room.lines[position], is_struck }]
+            + room.lines[position + 1..] {
+      if Board(saved, board.today()) returns after { foretell(result, board, after) }
+    }
+  }
+
   var changed = copy room
   changed.set_struck(position, is_struck)
   compare(board, Board(changed, board.today()))
@@ -66,10 +99,29 @@ pub fn Choice.illness_count(self) -> Int {
   (@others + [@own]).count(effect => effect.brings_illness())
 }
 
+// Once this move is saved, the board has just the changes that the choice showed.
+pub spec fn is_true(choice: Choice, room: Room, board: Board, group: GroupId, day: Day) -> Bool {
+  line = Line { entry: Entry { day, event: :moved(group, choice.tank.id) } }
+  every saved: Room {
+    if saved.groups == room.groups and saved.lines == room.lines + [line] {
+      if Board(saved, board.today()) returns after {
+        any effects: List<Effect> {
+          foretell(effects, board, after)
+            and effects.has(choice.own)
+            and choice.own.after.group.id == group
+            and choice.others
+              == effects.filter(it => it.after.group.id != group and it.before != it.after)
+        }
+      }
+    }
+  }
+}
+
 // Every tank but the one that the group was in on that day, with the gentlest first. Spreading an
 // illness counts as worse than any delay, and a tie goes to the emptier tank.
 pub fn tank_choices(room: Room, board: Board, group: GroupId, day: Day) -> List<Choice> {
   require room.group(group) is not none
+  claim every choice in result { is_true(choice, room, board, group, day) }
   claim every choice in result { result[0].illness_count() <= choice.illness_count() }
 
   layout = scenes.layout_on(room.entries(), day)
@@ -88,6 +140,8 @@ pub fn tank_choices(room: Room, board: Board, group: GroupId, day: Day) -> List<
 }
 
 fn choice_of(room: Room, board: Board, group: GroupId, tank: Tank, day: Day) -> Choice {
+  claim result.tank == tank and is_true(result, room, board, group, day)
+
   effects = of_writing(room, board, Entry { day, event: :moved(group, tank.id) })
   Choice {
     tank,
