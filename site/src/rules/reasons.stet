@@ -14,6 +14,9 @@ pub table Condition | label: Str {
 }
 
 pub fn condition(status: Status, today: Day) -> Condition? {
+  claim if result == some(Condition.ready) { status.can_be_cleared(today) }
+  claim (result == some(Condition.sick)) == status.is_sick
+
   if status.is_sick { return :sick }
   if status.standing is :recalled(_) { return :recalled }
   if status.standing is not :observed(_) { return none }
@@ -28,6 +31,9 @@ pub fn condition(status: Status, today: Day) -> Condition? {
 
 // How many of its days a group has completed.
 pub fn days_served(status: Status, today: Day) -> Int {
+  // The bar is full just when the days are complete.
+  claim (result == status.group.details.days) == status.has_served(today)
+
   min(today - (status.start else today), status.group.details.days)
 }
 

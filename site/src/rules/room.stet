@@ -44,12 +44,18 @@ pub type Room {
   // The logbook only names groups and tanks that are here.
   // allow(slow-guard): It's a few thousand lines at most, against those few hundred groups.
   claim every line in @lines { is_known(line.entry.event, @groups, @tanks) }
+  // A line can be struck out, but no change to a room erases one, moves it or rewrites it.
+  claim every method { keeps_entries(old @lines, @lines) }
 
 pub Room is Json
 
 fn is_known(event: Event, groups: [Group], tanks: [Tank]) -> Bool {
   (event.group() is none or groups.any(group => group.id == event.group()))
     and event.tanks().all(id => tanks.any(tank => tank.id == id))
+}
+
+spec fn keeps_entries(before: [Line], after: [Line]) -> Bool {
+  before.size <= after.size and every at, line in before { after[at].entry == line.entry }
 }
 
 pub fn Room.new() -> Room { Room { groups: [], tanks: [], lines: [], next_id: 1 } }

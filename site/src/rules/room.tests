@@ -1,4 +1,5 @@
 import ./helpers { ann, bob, cat, day, room_with, t1, t2, t3 }
+import ./model { long_story }
 
 test "a struck line stays in the logbook, but doesn't stand until it's restored" {
   var room = room_with([(0, :moved(ann, t1)), (1, :net(t1, t2))])
@@ -19,6 +20,11 @@ test "history goes by day, then by the order of writing, and stops at the day th
 test "a room is read back as it was saved" {
   var room = room_with([(0, :plumbed(t1, :a)), (1, :plumbed(t1, none)), (1, :net(t1, t2))])
   room.set_struck(2, true)
+  expect json.try_decode<Room>(json.encode(room)) == room
+}
+
+test "a room is read back as it was saved, whatever its logbook holds" (seed: u64) {
+  room = long_story(seed).room()
   expect json.try_decode<Room>(json.encode(room)) == room
 }
 
