@@ -149,9 +149,7 @@ pub fn as_written(history: [Entry], group: GroupId) -> Standing {
   }
 
   var standing = Standing.waiting
-  for at, entry in history {
-    invariant standing is not :recalled(_) and is_placed(standing, group, history[..at])
-
+  for entry in history {
     if entry.event.group() != group { continue }
     match entry.event {
       :moved(_, tank) => standing = :observed(tank)

@@ -118,6 +118,7 @@ pub proof fn only_chains_are_followed(room: Room, board: Board, at: Size) {
   }
 }
 
+// The chain that the record gives for an exposure, and the sick day that it leads back to.
 pub spec fn chain_behind(exposures: [Exposure], at: Int) -> [Contact] {
   decreases max(at, 0)
 
@@ -139,15 +140,14 @@ pub spec fn first_day_behind(exposures: [Exposure], at: Int) -> Day {
   }
 }
 
+// Whoever has a contact is one of the room's groups, and so has its own number of days.
 pub proof fn giver_is_known(room: Room, board: Board, contact: Contact) {
   require board.is_of(room) and facts.is_contact(board.record.history, contact)
   claim room.groups.any(group => group.id == contact.from)
 
   spec moves = facts.moves_by(board.record.history, contact.time)
-  prove facts.tank_after(moves, contact.from) is not none
   if moves.first_where(it => it.event is :moved(who, _) and who == contact.from) is some(entry) {
     prove board.record.history.has(entry)
     evidence.history_is_as_written(board.record.history, room.lines, board.today(), entry)
-    prove room.knows(entry.event)
   }
 }

@@ -33,6 +33,8 @@ pub fn write(edit room: Room, entry: Entry, today: Day) fails Refusal {
 
 pub fn refusal(room: Room, entry: Entry, today: Day) -> Refusal? {
   claim if result is none { room.knows(entry.event) and entry.day <= today }
+
+  // An entry is refused for these reasons, and for no others.
   claim if logbook.history(room.entries(), entry.day) returns history {
     if entry.event is not :cleared(_) {
       (result is none) == (is_timely(room, entry, today) and is_news(room, history, entry))

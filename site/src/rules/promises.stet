@@ -77,7 +77,6 @@ pub proof fn contact_with_the_sick_is_served(
     cause: :sick,
   }
 
-  prove origins.is_sick_day(sick, spell, board.today())
   prove board.record.exposures.has(sick)
   prove tracing.has_reached(board.record.exposures, contact)
 }
@@ -171,6 +170,7 @@ pub proof fn every_exposure_is_served(room: Room, board: Board, status: Status, 
     chains.every_chain_is_followed(room, board, route.first_day, route.chain)
   }
 
+  // Whichever kind it was, the record lists it, and a clock runs from the latest that's listed.
   prove is_listed
 }
 
@@ -193,11 +193,14 @@ pub proof fn every_clock_has_a_reason(room: Room, board: Board, status: Status) 
     :caught(contact, _) => {
       chains.only_chains_are_followed(room, board, at)
       evidence.contacts_are_as_logged(record, contact)
+
+      // The chain is found by following each exposure back to its giver's.
       spec route = Route {
         first_day: chains.first_day_behind(record.exposures, at),
         chain: chains.chain_behind(record.exposures, at),
       }
 
+      // That's the route which `is_restarted` asks for.
       prove chains.is_chain(record.history, room.groups, route.first_day, route.chain)
     }
   }
@@ -211,7 +214,6 @@ pub proof fn a_logged_illness_is_served(room: Room, board: Board, status: Status
   claim serves_from(status, line.entry.day)
 
   evidence.history_is_as_written(board.record.history, room.lines, board.today(), line.entry)
-  prove facts.is_sick_on(board.record.history, status.group.id, line.entry.day)
   every_exposure_is_served(room, board, status, line.entry.day)
 }
 
@@ -242,7 +244,6 @@ pub proof fn a_logged_net_is_served(
   evidence.history_is_as_written(board.record.history, room.lines, board.today(), line.entry)
   if sick != status.group.id {
     spec contact = Contact { time, from: sick, to: status.group.id, via: :net(Net { from, to }) }
-    prove facts.is_contact(board.record.history, contact)
     chains.giver_is_known(room, board, contact)
     spec route = Route { first_day: time.day, chain: [contact] }
     prove chains.is_chain(board.record.history, room.groups, route.first_day, route.chain)

@@ -10,7 +10,7 @@ import ./tracing { Exposure }
 
 pub type Record {
   pub readonly today: Day,
-  pub readonly history: ProofOnly<List<Entry>>,
+  pub readonly history: ProofOnly<List<Entry>>,  // What all the rest was worked out from.
   pub readonly groups: List<Group>,
   pub readonly spells: List<Spell>,
   pub readonly scenes: List<Scene>,

@@ -106,9 +106,6 @@ pub fn replay(history: [Entry], spells: [Spell], today: Day) -> List<Scene> {
   first = history.first() else return scenes
   for day in first.day..today + 1 {
     invariant layout.follows(facts.moves_before(history, day))
-    invariant every scene in scenes {
-      scene.is_true_to(history) and scene.time.day <= today and is_played(history, scene.time)
-    }
 
     invariant every time: Time {
       if time.day < day and is_played(history, time) {
@@ -125,7 +122,6 @@ pub fn replay(history: [Entry], spells: [Spell], today: Day) -> List<Scene> {
         if spell.covers(day) { facts.is_sick_on(history, spell.group, day) }
       }
 
-      prove facts.is_eventful(history, day)
       played = play_day(edit layout, day, history[start..end], proof_only(history))
       prove every time: Time {
         if time.day == day and facts.is_a_turn(history, time) { played[time.turn].time == time }
@@ -140,10 +136,12 @@ pub fn replay(history: [Entry], spells: [Spell], today: Day) -> List<Scene> {
   scenes
 }
 
+// The times that have a scene.
 pub spec fn is_played(history: [Entry], time: Time) -> Bool {
   facts.is_a_turn(history, time) and facts.is_eventful(history, time.day)
 }
 
+// The lines of one day lie together in a history.
 proof fn one_day_of(history: [Entry], day: Day, start: Int, end: Int) {
   require 0 <= start <= end <= history.size
   require every at in 0..history.size {
@@ -155,6 +153,7 @@ proof fn one_day_of(history: [Entry], day: Day, start: Int, end: Int) {
     == facts.moves_before(history, day) + facts.moves_on(history, day)
 }
 
+// `entries` are the lines of this day. The whole history is only here for the claims.
 fn play_day(
   edit layout: Layout,
   day: Day,
