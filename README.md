@@ -45,34 +45,62 @@ anyone relies on the board.
 - Water with no animals in it carries nothing. Nothing is traced inside the research tanks.
 - If late news shows that a group was cleared too soon, or it falls sick afterward, it's recalled to
   Observation. It has to be cleared again by hand.
+- A tank's delay adds up the days that the other groups would lose. A move that's dated back can
+  also give days back to some, and those are listed but aren't taken off.
 
 ## What's proved
 
 Only the groups, the tanks and the logbook are saved. Each board is worked out afresh from them, by
-the code in site/src/rules. That first replays the logbook, to find who was in which water and who
-was sick at each time. **The replay is only tested.** Given what it finds, these are proved for
-every board that's worked out. Most are stated in promises.stet.
+the code in site/src/rules. The proofs run from the lines of the logbook to each group's clock and
+stage. They're about calls that return, and most are stated in promises.stet.
 
-- The contacts are exactly the shared water and the nets that the replay shows.
-- Whatever a group caught came by one of those contacts, from a group that was sick or exposed no
-  later. Every contact that could carry an exposure has been followed. That `carries` picks just
-  the contacts that the rules above describe is partly proved below, and otherwise only tested.
-- A clock runs from its group's latest exposure. A group in Cleared had completed its days since
-  then by the day that it was cleared, and a clearance is only recalled if it hadn't.
-- A group that's sick today isn't in Cleared, and can't be cleared. A cleared group served its full
-  days after any contact from a sick group, and after any net or new company from a group that had
-  been exposed on an earlier day and was still a carrier.
-- A room with a struck line gives the same board as one that never had that line, whatever was
-  written before or since. This doesn't rest on the replay being right.
+They take two things as given, so those are the ones to read against the rules above. facts.stet
+says what the lines mean: who was in which water, who was sick, and what a contact is. chains.stet
+says when a contact passes an illness on. Neither definition calls the code that it judges.
+
+- **The replay** uses just the lines that aren't struck out, by day and then as they were written.
+  It finds the same sick days, water and nets that they give.
+- **Rule 1.** Whatever a group caught came down a chain of logged contacts from a sick group, with
+  no link going back in time, or coming from a carrier whose own days were up. Every such chain is
+  followed, however long it is, and however many of its links are on one day.
+- **Rule 2.** A clock runs from the latest day on which its group was sick, came into the room, had
+  new company or was reached by a chain. A group in Cleared had completed its days since then by
+  the day of a logged clearance, and a clearance is only recalled if it hadn't. A group that's sick
+  today isn't in Cleared, and can't be cleared.
+- **Rule 3.** A room with a struck line gives the same board as one that never had that line,
+  whatever was written before or since.
+- **A group's status** has it in the tank where the logbook last put it, and as sick or held just
+  when the logbook says so. It's only marked Ready if it can be cleared.
+- **Writing a line.** An early clearance is refused. Today's is written for a group in quarantine
+  whose clock has run its days, unless it's logged as lost on an earlier day. A net between two of
+  the room's tanks is never refused for a day that has come. checks.stet says just when each other
+  line is refused, and a refusal changes nothing.
+- **The logbook.** No screen adds a line without those checks, and no edit to a room erases or
+  rewrites one. Undo, a file and the sample replace the whole room, and restoring a line isn't
+  checked, but the three rules hold for any room.
+- **A preview** of a line, a correction or a tank has each group's status and delay as they'll be
+  once that's saved, for a move dated today or earlier. A tank's delay is never less than what any
+  other group would lose by it, and it's 0 just if none would lose a day.
 
 ## What's only tested
 
-- The replay, and the whole board with it, is compared with a separate slow model on generated
-  logbooks (model.tests).
-- The previews work out the board that a change would give, by the same code as the real one. Their
-  delays, the forms' refusals and the timeline are compared with answers worked out by hand.
-- Page tests cover what's drawn and said, dragging, Undo, files, two tabs at once and a phone's
-  width. They've been run in Chromium and in Stet's simulated browser, and in no other.
+- The whole board is compared with a separate slow model on generated logbooks, which have struck
+  lines, and groups with different numbers of days (model.tests). That checks facts.stet and
+  chains.stet a second way. It's also all that checks that a group in a tank always has a clock,
+  the date of its latest illness, and which line wins when it has been both cleared and lost, or
+  cleared twice.
+- On those logbooks, every tank's preview is compared with the model and with the board once the
+  move is saved. That covers which tanks are offered, their totals, their illness risks, and their
+  order by risk and delay. A clearance that's written is seen to stand, and a saved room to read
+  back the same.
+- Which reason a refusal gives, the chain that a group's sheet picks, the other badges and the
+  timeline are compared with answers worked out by hand.
+- Page tests cover what's drawn and said, that a form saves what it previewed, today's date,
+  dragging, Undo, files, two tabs at once and a phone's width. They've been run in Chromium and in
+  Stet's simulated browser, and in no other.
+
+A room that's read from storage or a file is checked as it's read, for ids that repeat or are
+missing. That's a check at run time.
 
 It isn't proved that the page never panics. With three busy years in the logbook (220 groups and 12
 tanks), comparing the tanks took about 0.7 seconds, and that grows with the logbook.
