@@ -70,11 +70,11 @@ says when a contact passes an illness on. Neither definition calls the code that
 - **Rule 3.** A room with a struck line gives the same board as one that never had that line,
   whatever was written before or since.
 - **A group's status** has it in the tank where the logbook last put it, and as sick or held just
-  when the logbook says so. It's only marked Ready if it can be cleared.
+  when the logbook says so. Its badge only says Ready if it can be cleared.
 - **Writing a line.** An early clearance is refused. Today's is written for a group in quarantine
-  whose clock has run its days, unless it's logged as lost on an earlier day. A net between two of
-  the room's tanks is never refused for a day that has come. checks.stet says just when each other
-  line is refused, and a refusal changes nothing.
+  whose clock has run its days, if it has arrived and isn't logged as lost on an earlier day. A net
+  between two of the room's tanks is never refused for a day that has come. checks.stet says just
+  when each other line is refused, and a refusal changes nothing.
 - **The logbook.** No screen adds a line without those checks, and no edit to a room erases or
   rewrites one. Undo, a file and the sample replace the whole room, and restoring a line isn't
   checked, but the three rules hold for any room.

@@ -59,6 +59,12 @@ pub type Board {
   claim every status in @statuses { status.start == @record.latest_exposure(status.group.id) }
   // No group is cleared until it has completed its full number of days since its latest exposure.
   claim every status in @statuses { is_safe(status, @record) }
+  // And no group is recalled if it had completed them.
+  claim every status in @statuses {
+    if status.standing is :recalled(on) and status.start is some(start) {
+      on - start < status.group.details.days
+    }
+  }
   // Each group is shown where the logbook puts it, and as sick or as held just when it says so.
   claim @layout.follows(@record.history)
   claim every status in @statuses { is_as_logged(status, @record.history) }

@@ -297,8 +297,10 @@ pub proof fn a_due_clearance_is_written(room: Room, board: Board, status: Status
 // Bad news is never turned away, however late it comes. A net between two of the room's tanks can
 // always be written, and so can an illness, unless the logbook has that group sick already.
 pub proof fn bad_news_is_written(room: Room, entry: Entry, today: Day) {
-  require entry.day <= today and room.knows(entry.event)
-  claim if entry.event is :net(from, to) and from != to {
+  require entry.day <= today
+
+  spec tanks = room.tanks.map(tank => tank.id)
+  claim if entry.event is :net(from, to) and from != to and tanks.has(from) and tanks.has(to) {
     checks.refusal(room, entry, today) is none
   }
 
