@@ -56,6 +56,17 @@ test "striking out a group's only move sends it back to Arrival" {
   expect column(tab, "arrival") == ["Day octopus", "Turban snails", "Moon jellies"]
 }
 
+test "a correction that leaves a group recalled warns of that, wherever the group was before" {
+  tab = open_tab("/")
+  fill_in_net(tab, "Q1", "Q8", "2027-02-23")
+  tab.click("Log the net")
+  strike_out(tab, "Staghorn frags cleared for the research tanks, Feb 25")
+  tab.click("Logbook")
+  tab.click("Restore: Staghorn frags cleared for the research tanks, Feb 25")
+  expect previewed(tab) == ["Staghorn frags: Ready Mar 16: Recalled"]
+  expect tab.attribute(css(".effects .cost"), "data-weight") == "recall"
+}
+
 test "two tabs that strike out the same line don't undo each other" {
   (one, other) = (open_tab("/"), open_tab("/"))
   one.click("Logbook")

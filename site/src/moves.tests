@@ -59,6 +59,27 @@ test "a move that's dated back shows the whole delay, though it gives days back 
   expect on_card(tab, "Hermit crabs", "outlook") == "Ready Mar 15"
 }
 
+test "a tank that would recall a cleared group says so, though it adds no day to their wait" {
+  tab = open_tab("/")
+  open_sheet(tab, "Bat stars")
+  tab.click("Move to a tank")
+  tab.type("Moved on", "2027-02-08")
+  tab.click("Q8")
+  expect tab.texts(css(".picked .other")) == ["Staghorn frags: Cleared → Ready to clear (Recalled)"]
+  expect tab.texts(css(".picked .cost")) == ["No delay", "Recall"]
+  expect tab.texts(css(".choice strong"))[..2] == ["Q6", "Q8"]
+}
+
+test "a move that would recall the group that's moved says so" {
+  tab = open_tab("/")
+  open_sheet(tab, "Staghorn frags")
+  tab.click("Move to a tank")
+  tab.type("Moved on", "2027-02-04")
+  tab.click("Q7")
+  expect tab.texts(css(".picked .own")) == ["Staghorn frags: Ready to clear, and recalled"]
+  expect tab.texts(css(".picked .cost")) == ["No delay", "Recall"]
+}
+
 test "a double click on Clear doesn't clear the next card too" {
   tab = open_tab("/")
   open_sheet(tab, "Moon jellies")
