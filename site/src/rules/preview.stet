@@ -117,12 +117,28 @@ pub spec fn is_true(choice: Choice, room: Room, board: Board, group: GroupId, da
   }
 }
 
+// No other group loses a day, nobody is exposed, and nobody has to leave the research tanks.
+spec fn is_harmless(choice: Choice) -> Bool {
+  (every effect in choice.others { effect.delay <= 0 })
+    and every effect in choice.others + [choice.own] {
+      not effect.brings_illness()
+        and if effect.after.standing is :recalled(_) { effect.before.standing is :recalled(_) }
+    }
+}
+
 // Every tank but the one that the group was in on that day, with the gentlest first. Spreading an
 // illness counts as worse than any delay, and a tie goes to the emptier tank.
 pub fn tank_choices(room: Room, board: Board, group: GroupId, day: Day) -> List<Choice> {
   require room.group(group) is not none
   claim every choice in result { is_true(choice, room, board, group, day) }
   claim every choice in result { result[0].illness_count() <= choice.illness_count() }
+
+  // A tank that does any harm is never offered ahead of one that does none.
+  claim every later in 0..result.size {
+    if is_harmless(result[later]) {
+      every earlier in 0..later { is_harmless(result[earlier]) }
+    }
+  }
 
   layout = scenes.layout_on(room.entries(), day)
   var choices = room.tanks
