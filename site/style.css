@@ -84,7 +84,10 @@ html, body { background: var(--page) }
   white-space: nowrap;
 }
 .cost[data-weight="delay"] { background: var(--warning-soft); color: var(--warning) }
-.cost[data-weight="illness"] { background: var(--destructive-soft); color: var(--destructive) }
+.cost[data-weight="illness"], .cost[data-weight="recall"] {
+  background: var(--destructive-soft);
+  color: var(--destructive);
+}
 
 .panel {
   display: grid;

@@ -110,8 +110,8 @@ pub fn change_of_outlook(effect: Effect) -> Text {
 
 // What a change costs one group, in a word or two.
 pub fn cost(effect: Effect) -> Text {
+  if effect.brings_recall() { return "Recalled" }
   match (effect.before.standing, effect.after.standing) {
-    (:cleared(_), :recalled(_)) => "Recalled"
     (:recalled(_), :cleared(_)) => "Cleared again"
     (_, :gone(_)) => "Off the board"
     else => delay(effect.delay, effect.after.is_sick or effect.after.is_held)
@@ -126,7 +126,12 @@ pub fn own_effect(effect: Effect) -> Text {
     outlook(effect.after)
   }
 
-  if effect.brings_illness() { "{next}, and exposed" } else { next }
+  match (effect.brings_illness(), effect.brings_recall()) {
+    (true, true) => "{next}, exposed and recalled"
+    (true, false) => "{next}, and exposed"
+    (false, true) => "{next}, and recalled"
+    (false, false) => next
+  }
 }
 
 pub fn why_not_cleared(status: Status) -> Text {

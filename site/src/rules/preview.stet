@@ -17,6 +17,11 @@ pub fn Effect.brings_illness(self) -> Bool {
     or (@after.is_held and not @before.is_held)
 }
 
+// A recall needn't add a day to the wait, since the new ready day may have passed already.
+pub fn Effect.brings_recall(self) -> Bool {
+  @after.standing is :recalled(_) and @before.standing is not :recalled(_)
+}
+
 // The effects have each group as it is on the one board and on the other, and how many more days
 // it has to wait from today.
 pub spec fn foretell(effects: [Effect], before: Board, after: Board) -> Bool {
@@ -96,7 +101,15 @@ pub fn Choice.delay_to_others(self) -> Int {
 }
 
 pub fn Choice.illness_count(self) -> Int {
+  claim (result == 0) == every effect in @others + [@own] { not effect.brings_illness() }
+
   (@others + [@own]).count(effect => effect.brings_illness())
+}
+
+pub fn Choice.recall_count(self) -> Int {
+  claim (result == 0) == every effect in @others + [@own] { not effect.brings_recall() }
+
+  (@others + [@own]).count(effect => effect.brings_recall())
 }
 
 // Once this move is saved, the board has just the changes that the choice showed.
@@ -126,33 +139,49 @@ spec fn is_harmless(choice: Choice) -> Bool {
     }
 }
 
-// Every tank but the one that the group was in on that day, with the gentlest first. Spreading an
-// illness counts as worse than any delay, and a tie goes to the emptier tank.
+// A tank that does any harm is never offered ahead of one that does none.
+spec fn has_harmless_first(choices: [Choice]) -> Bool {
+  every later in 0..choices.size {
+    every earlier in 0..later {
+      if is_harmless(choices[later]) { is_harmless(choices[earlier]) }
+    }
+  }
+}
+
+// Every tank but the one that the group was in on that day, with the gentlest first.
 pub fn tank_choices(room: Room, board: Board, group: GroupId, day: Day) -> List<Choice> {
   require room.group(group) is not none
   claim every choice in result { is_true(choice, room, board, group, day) }
   claim every choice in result { result[0].illness_count() <= choice.illness_count() }
-
-  // A tank that does any harm is never offered ahead of one that does none.
-  claim every later in 0..result.size {
-    if is_harmless(result[later]) {
-      every earlier in 0..later { is_harmless(result[earlier]) }
-    }
-  }
+  claim has_harmless_first(result)
 
   layout = scenes.layout_on(room.entries(), day)
-  var choices = room.tanks
+  choices = room.tanks
     .filter(tank => layout.tanks.get(group) != tank.id)
     .map(tank => choice_of(room, board, group, tank, day))
-  choices.sort_by(
-    choice => (
-      choice.illness_count(),
-      choice.delay_to_others(),
-      choice.own.after.ready_day() else 0,
-      layout.tanks.count((_, tank) => tank == choice.tank.id),
-    )
+  gentlest_first(choices, layout)
+}
+
+fn gentlest_first(choices: [Choice], layout: scenes.Layout) -> List<Choice> {
+  claim every choice: Choice { result.has(choice) == choices.has(choice) }
+  claim every choice in result { result[0].illness_count() <= choice.illness_count() }
+  claim has_harmless_first(result)
+
+  choices.map(choice => (rank(choice, layout), choice)).sorted_by(it => it.0).map(it => it.1)
+}
+
+// Spreading an illness is worst, then a recall, and then any delay. A tie goes to the emptier tank.
+fn rank(choice: Choice, layout: scenes.Layout) -> (Int, Int, Int, Int, Int) {
+  claim is_harmless(choice) == (result.0 == 0 and result.1 == 0 and result.2 == 0)
+  claim result.0 >= 0 and result.1 >= 0 and result.2 >= 0
+
+  (
+    choice.illness_count(),
+    choice.recall_count(),
+    choice.delay_to_others(),
+    choice.own.after.ready_day() else 0,
+    layout.tanks.count((_, tank) => tank == choice.tank.id),
   )
-  choices
 }
 
 fn choice_of(room: Room, board: Board, group: GroupId, tank: Tank, day: Day) -> Choice {

@@ -105,9 +105,12 @@ fn expect_true_previews(story: Story, mover: Index, moved_on: When, days_since: 
       it => (after[it].last_illness else 0) > (before[it].last_illness else 0)
         or (after[it].is_held and not before[it].is_held)
     )
+    expect choice.recall_count() == [0, 1, 2, 3].count(
+      it => after[it].standing is :recalled(_) and before[it].standing is not :recalled(_)
+    )
   }
 
-  costs = choices.map(it => (it.illness_count(), it.delay_to_others()))
+  costs = choices.map(it => (it.illness_count(), it.recall_count(), it.delay_to_others()))
   expect costs == costs.sorted()
 }
 

@@ -38,12 +38,14 @@ pub view ChoiceCost(choice: Choice) {
     if choice.illness_count() > 0 {
       <span class="cost" data-weight="illness">"Illness risk"</span>
     }
+    if choice.recall_count() > 0 { <span class="cost" data-weight="recall">"Recall"</span> }
   </span>
 }
 
 // The style sheet colors a cost by its weight.
-type Weight = harmless | delay | illness
+type Weight = harmless | delay | recall | illness
 
 fn weight(effect: Effect) -> Weight {
+  if effect.brings_recall() { return :recall }
   if effect.brings_illness() { :illness } else if effect.delay > 0 { :delay } else { :harmless }
 }
