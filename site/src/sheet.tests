@@ -1,5 +1,5 @@
 import test_tabs { css, open_tab }
-import ./steps { column, fill_in_net, on_card, open_sheet, previewed, strike_out }
+import ./steps { column, fill_in_illness, fill_in_net, on_card, open_sheet, previewed, strike_out }
 
 with test_tabs
 
@@ -73,6 +73,47 @@ test "a group that's lost leaves the board, and those that it exposed still serv
   tab.click("Close")
   expect not column(tab, "observation").has("Clownfish")
   expect on_card(tab, "Hermit crabs", "outlook") == "Ready Mar 17"
+}
+
+test "a loss can't be dated before an illness, which would then never end" {
+  tab = open_tab("/")
+  fill_in_illness(tab, "Moon jellies (arrived Feb 13)", "2027-02-27")
+  tab.click("Report and trace")
+  open_sheet(tab, "Moon jellies")
+  tab.click("Lost or sent away")
+  tab.type("Left on", "2027-02-25")
+  expect tab.is_disabled("Take them off the board")
+  expect tab.texts(css("dialog .alert")) == ["The logbook has them here after that, on Feb 27."]
+}
+
+test "a loss can't be restored once the group has moved since, even on the same day" {
+  for _, (date, day) in [("2027-02-20", "Feb 20"), ("2027-03-01", "Mar 1")] {
+    tab = open_tab("/", browser: date)
+    open_sheet(tab, "Bat stars")
+    tab.click("Lost or sent away")
+    tab.type("Left on", date)
+    tab.click("Take them off the board")
+    tab.click("Strike out: Bat stars lost or sent away, {day}")
+    tab.click("Strike it out")
+    tab.click("Move to a tank")
+    tab.click("Q8")
+    tab.click("Put them in Q8")
+    tab.click("Restore: Bat stars lost or sent away, {day}")
+    expect tab.is_disabled("Restore it")
+    expect tab.texts(css("dialog .alert")) == ["The logbook has them here after that, on Mar 1."]
+  }
+}
+
+test "a group that another tab has logged as lost today can't be put back in a tank" {
+  (one, other) = (open_tab("/"), open_tab("/"))
+  open_sheet(one, "Clownfish")
+  one.click("Move to a tank")
+  one.click("Q8")
+  open_sheet(other, "Clownfish")
+  other.click("Lost or sent away")
+  other.click("Take them off the board")
+  expect one.texts(css("dialog .alert")) == ["They left the room for good on Mar 1."]
+  expect one.is_disabled("Choose a tank")
 }
 
 test "lengthening a cleared group's quarantine recalls it" {
