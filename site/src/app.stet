@@ -15,9 +15,10 @@ import ./views/log_table { LogTable }
 import ./views/masthead
 import ./views/timeline_screen { TimelineScreen }
 
-// No screen adds a line to the logbook without the checks. A preview only writes in its own copy of
-// the room, and the sample is a fixed story.
+// No screen adds a line to the logbook, or restores one, without the checks. A preview only changes
+// its own copy of the room, and the sample is a fixed story.
 claim never uses Room.write except [checks.write, preview.of_writing, sample.sample_room]
+claim never uses Room.set_struck except [checks.correct, preview.of_striking]
 
 table Screen | label: Str {
   board      | "Board"

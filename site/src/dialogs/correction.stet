@@ -1,5 +1,6 @@
 // Strikes out a line of the logbook or restores it, after showing what that would do.
 import widgets/toasts
+import ../rules/checks
 import ../rules/logbook { Line }
 import ../rules/preview
 import ../store
@@ -39,10 +40,7 @@ pub view Correction(position: Size, line: Line) {
 }
 
 fn correct(position: Size, line: Line) {
-  store.change(room => if room.lines.get(position) == line {
-    room.set_struck(position, not line.is_struck)
-  })
-
+  store.change(room => checks.correct(edit room, position, line))
   dialogs.close()
   toasts.show(if line.is_struck { "The line counts again." } else { "The line is struck out." })
 }

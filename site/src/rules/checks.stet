@@ -1,7 +1,7 @@
 // Which entries make sense. The board copes with any logbook, so these are here to catch slips.
 import ./board { Board, Standing }
 import ./facts
-import ./logbook { Day, Entry, Event, GroupId }
+import ./logbook { Day, Entry, Event, GroupId, Line }
 import ./room { Room }
 import ./scenes
 import ./illness
@@ -18,17 +18,44 @@ pub type Refusal =
   | not_sick
   | not_ready
 
+// A loss is the end of a group. No line that stands has it here on a later day, or puts it back in
+// a tank later that day. Room can't claim this, or a saved room that broke it couldn't be read.
+spec fn stops_at_each_loss(lines: [Line]) -> Bool {
+  every lost_at, loss in lines {
+    every at, line in lines {
+      if not loss.is_struck
+          and not line.is_struck
+          and loss.entry.event is :gone(id)
+          and line.entry.event.group() == id {
+        line.entry.day <= loss.entry.day
+          and if line.entry.event is :moved(_, _) {
+            line.entry.day < loss.entry.day or at < lost_at
+          }
+      }
+    }
+  }
+}
+
 // Every entry that the page writes goes through here.
 pub fn write(edit room: Room, entry: Entry, today: Day) fails Refusal {
   claim if refusal(old room, entry, today) returns reason { succeeds == (reason is none) }
   claim if fails {
     identical(room, old room)
   } else {
-    room.lines == old room.lines + [logbook.Line { entry }] and room.groups == old room.groups
+    room.lines == old room.lines + [Line { entry }] and room.groups == old room.groups
   }
+
+  claim if stops_at_each_loss(old room.lines) { stops_at_each_loss(room.lines) }
 
   if refusal(room, entry, today) is some(reason) { fail reason }
   room.write(entry)
+}
+
+// Strikes out a line, or restores it. `seen` is the line as the person saw it.
+pub fn correct(edit room: Room, position: Size, seen: Line) {
+  claim if stops_at_each_loss(old room.lines) { stops_at_each_loss(room.lines) }
+
+  if room.lines.get(position) == seen { room.set_struck(position, not seen.is_struck) }
 }
 
 pub fn refusal(room: Room, entry: Entry, today: Day) -> Refusal? {

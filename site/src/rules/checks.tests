@@ -1,5 +1,6 @@
+import random
 import ./helpers { ann, bob, day, room_with, t1, t2 }
-import ./model { When, long_story }
+import ./model { When, event_for, last_day, long_story }
 
 // Why an entry is refused on day 12. Ann has been in T1 since day 2, and was sick on days 3 to 5.
 fn refused(on: Int, event: Event, earlier: List<(Int, Event)> = []) -> Refusal? {
@@ -58,5 +59,39 @@ test "a clearance is written just when the model has the days complete, and it t
     if is_written {
       expect Board(saved, day(today)).statuses[index].standing == :cleared(day(today))
     }
+  }
+}
+
+// Tries a long story's lines through the checks, striking out and restoring some along the way.
+// It stays within a few days, and has many losses, so that they often tie with the other lines.
+fn room_as_checked(seed: u64) -> Room {
+  var room = room_with([]), dice = random.new(seed)
+  for _, (when, step) in long_story(seed).steps {
+    event = event_for(if dice.below(4) == 0 { :lose(dice.below(4)) } else { step })
+    _ = write(edit room, Entry { day: day(when % 3), event }, day(last_day)) catch _ {}
+    if not room.lines.is_empty() and dice.below(2) == 0 {
+      position = dice.below(room.lines.size)
+      correct(edit room, position, copy room.lines[position])
+    }
+  }
+
+  room
+}
+
+test "whatever is written and corrected, the living can be logged and the lost aren't sick" (
+  seed: u64,
+) {
+  (room, today) = (room_as_checked(seed), day(last_day))
+  for status in Board(room, today).statuses {
+    id = status.group.id
+    if status.standing is :gone(_) {
+      expect not status.is_sick
+      continue
+    }
+
+    news: Event = if status.is_sick { :recovered(id) } else { :fell_sick(id) }
+    expect refusal(room, Entry { day: today, event: news }, today) is none
+    expect (refusal(room, Entry { day: today, event: :cleared(id) }, today) is none)
+      == status.can_be_cleared(today)
   }
 }
