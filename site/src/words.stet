@@ -178,9 +178,10 @@ pub fn refusal(it: Refusal) -> Text {
   match it {
     :in_the_future => "That day hasn't come yet."
     :not_in_the_room => "That group or tank is no longer in the room."
+    :changed_elsewhere => "Another tab has changed this line."
     :before_arrival(day) => "They didn't arrive until {calendar.short(day)}."
     :after_leaving(day) => "They left the room for good on {calendar.short(day)}."
-    :before_last_move(day) => "They were moved later than that, on {calendar.short(day)}."
+    :before_last_line(day) => "The logbook has them here after that, on {calendar.short(day)}."
     :changes_nothing => "That's how it already was on that day."
     :same_tank => "Choose two different tanks."
     :already_sick => "They're already logged as sick on that day."

@@ -60,7 +60,7 @@ pub view TankChooser(group: GroupId, suggested: TankId?) {
 
 fn problem_with(group: GroupId, date: time.Date?) -> Text? {
   day = calendar.day_of(date) else return parts.no_date
-  words.refusal(try checks.date_refusal(store.room, group, day, calendar.today))
+  words.refusal(try checks.move_refusal(store.room, group, day, calendar.today))
 }
 
 view Option(choice: Choice, contents: Str, is_picked: Bool, on.pick) {

@@ -9,9 +9,10 @@ import ./illness
 pub type Refusal =
   | in_the_future
   | not_in_the_room  // Another tab has removed the group or the tank.
+  | changed_elsewhere
   | before_arrival(arrived: Day)
   | after_leaving(left: Day)
-  | before_last_move(moved: Day)
+  | before_last_line(last: Day)
   | changes_nothing
   | same_tank
   | already_sick
@@ -52,10 +53,31 @@ pub fn write(edit room: Room, entry: Entry, today: Day) fails Refusal {
 }
 
 // Strikes out a line, or restores it. `seen` is the line as the person saw it.
-pub fn correct(edit room: Room, position: Size, seen: Line) {
+pub fn correct(edit room: Room, position: Size, seen: Line, today: Day) fails Refusal {
   claim if stops_at_each_loss(old room.lines) { stops_at_each_loss(room.lines) }
 
-  if room.lines.get(position) == seen { room.set_struck(position, not seen.is_struck) }
+  // A mistake can always be struck out.
+  claim if (old room.lines).get(position) == seen and not seen.is_struck { succeeds }
+  claim if fails {
+    identical(room, old room)
+  } else {
+    room.groups == old room.groups
+      and room.lines
+        == (old room.lines)[..position]
+          + [Line { ..seen, is_struck: not seen.is_struck }]
+          + (old room.lines)[position + 1..]
+  }
+
+  if correction_refusal(room, position, seen, today) is some(reason) { fail reason }
+  room.set_struck(position, not seen.is_struck)
+}
+
+// A line that's restored only has to fall within its group's stay. It may say nothing new by now,
+// and a clearance that has become too early gives a recall.
+pub fn correction_refusal(room: Room, position: Size, seen: Line, today: Day) -> Refusal? {
+  if room.lines.get(position) != seen { return :changed_elsewhere }
+  if not seen.is_struck { return none }
+  stay_refusal(room, position, seen.entry, today)
 }
 
 pub fn refusal(room: Room, entry: Entry, today: Day) -> Refusal? {
@@ -76,10 +98,7 @@ pub fn refusal(room: Room, entry: Entry, today: Day) -> Refusal? {
 
   if not room.knows(entry.event) { return :not_in_the_room }
   if entry.day > today { return :in_the_future }
-  if entry.event.group() is some(id) and date_refusal(room, id, entry.day, today) is some(reason) {
-    return reason
-  }
-
+  if stay_refusal(room, room.lines.size, entry, today) is some(reason) { return reason }
   event_refusal(room, entry, today)
 }
 
@@ -101,19 +120,22 @@ pub spec fn is_here(room: Room, id: GroupId, day: Day) -> Bool {
 // The entry adds something to what had happened by the end of its day.
 pub spec fn is_news(room: Room, history: [Entry], entry: Entry) -> Bool {
   match entry.event {
-    :moved(group, tank) => facts.tank_after(history, group) != tank
+    :moved(group, tank) =>
+      facts.tank_after(history, group) != tank and not is_standing(room, entry.day, :gone(group))
     :plumbed(tank, to) => facts.loop_after(history, tank) != to
     :net(from, to) => from != to
     :fell_sick(group) => not facts.is_still_sick(history, group)
     :recovered(group) => facts.is_still_sick(history, group)
     :cleared(_) => true
     :gone(group) => every line in room.lines {
-      if not line.is_struck
-          and line.entry.event is :moved(who, _) | :cleared(who)
-          and who == group {
-        line.entry.day <= entry.day
-      }
+      if not line.is_struck and line.entry.event.group() == group { line.entry.day <= entry.day }
     }
+  }
+}
+
+spec fn is_standing(room: Room, day: Day, event: Event) -> Bool {
+  any line in room.lines {
+    not line.is_struck and line.entry.day == day and line.entry.event == event
   }
 }
 
@@ -127,8 +149,29 @@ pub spec fn is_due(board: Board, id: GroupId, day: Day) -> Bool {
   }
 }
 
+// Why the entry can't stand at this position in the logbook, between its group's arrival and loss.
+fn stay_refusal(room: Room, position: Size, entry: Entry, today: Day) -> Refusal? {
+  id = try entry.event.group()
+  if date_refusal(room, id, entry.day, today) is some(reason) { return reason }
+  match entry.event {
+    :moved(_, _) if has_loss(room.lines[..position], id, entry.day) => :after_leaving(entry.day)
+    :gone(_) if last_day_of(room, id) is some(last) and last > entry.day => :before_last_line(last)
+    :gone(_) if has_move(room.lines[position..], id, entry.day) => :before_last_line(entry.day)
+    else => none
+  }
+}
+
+// Why a group can't be put in any tank on this day.
+pub fn move_refusal(room: Room, id: GroupId, day: Day, today: Day) -> Refusal? {
+  claim (result is none)
+    == (day <= today and is_here(room, id, day) and not is_standing(room, day, :gone(id)))
+
+  if date_refusal(room, id, day, today) is some(reason) { return reason }
+  if has_loss(room.lines, id, day) { :after_leaving(day) } else { none }
+}
+
 // Why nothing can be written about this group for this day.
-pub fn date_refusal(room: Room, id: GroupId, day: Day, today: Day) -> Refusal? {
+fn date_refusal(room: Room, id: GroupId, day: Day, today: Day) -> Refusal? {
   claim (result is none) == (day <= today and is_here(room, id, day))
 
   arrived = room.group(id)?.details.arrived else return :not_in_the_room
@@ -149,7 +192,6 @@ fn event_refusal(room: Room, entry: Entry, today: Day) -> Refusal? {
     :fell_sick(group) if illness.is_still_sick(spells, group) => :already_sick
     :recovered(group) if not illness.is_still_sick(spells, group) => :not_sick
     :cleared(group) if not is_ready(Board(room, today), group, entry.day) => :not_ready
-    :gone(group) => :before_last_move(try move_after(room, group, entry.day))
     else => none
   }
 }
@@ -158,10 +200,21 @@ fn is_ready(board: Board, group: GroupId, day: Day) -> Bool {
   board.status(group) is some(status) and status.can_be_cleared(day)
 }
 
-fn move_after(room: Room, group: GroupId, day: Day) -> Day? {
-  room.entries()
-    .filter(entry => entry.day > day and entry.event.group() == group)
-    .filter(entry => entry.event is :moved(_, _) | :cleared(_))
-    .map(entry => entry.day)
-    .max()
+fn has_loss(lines: [Line], group: GroupId, day: Day) -> Bool {
+  lines.any(
+    line => not line.is_struck and line.entry.day == day and line.entry.event == :gone(group)
+  )
+}
+
+fn has_move(lines: [Line], group: GroupId, day: Day) -> Bool {
+  lines.any(line => {
+    not line.is_struck
+      and line.entry.day == day
+      and line.entry.event is :moved(who, _)
+      and who == group
+  })
+}
+
+fn last_day_of(room: Room, group: GroupId) -> Day? {
+  room.entries().filter(entry => entry.event.group() == group).map(entry => entry.day).max()
 }

@@ -8,6 +8,19 @@ fn refused(on: Int, event: Event, earlier: List<(Int, Event)> = []) -> Refusal? 
   refusal(room, Entry { day: day(on), event }, day(12))
 }
 
+// A logbook, the line in it that's struck out, and why that one can't be restored.
+const restorations: List<(List<(Int, Event)>, Size, Refusal?)> = [
+  ([(2, :moved(ann, t1)), (2, :gone(ann))], 0, none),
+  ([(2, :moved(ann, t1)), (2, :gone(ann))], 1, none),
+  ([(2, :gone(ann)), (2, :moved(ann, t1))], 0, :before_last_line(day(2))),
+  ([(2, :gone(ann)), (2, :moved(ann, t1))], 1, :after_leaving(day(2))),
+  ([(2, :gone(ann)), (2, :fell_sick(ann))], 1, none),
+  ([(3, :fell_sick(ann)), (2, :gone(ann))], 0, :after_leaving(day(2))),
+  ([(-1, :moved(ann, t1))], 0, :before_arrival(day(0))),
+  ([(2, :moved(ann, t1)), (3, :cleared(ann))], 1, none),
+  ([(2, :net(t1, t2))], 0, none),
+]
+
 test "an entry has to fall between a group's arrival and today" {
   expect refused(13, :net(t1, t2)) == :in_the_future
   expect refused(-1, :moved(bob, t1)) == :before_arrival(day(0))
@@ -29,9 +42,19 @@ test "a group can't be cleared early" {
 }
 
 test "nothing happens to a group after it's gone, though an illness can be found later" {
-  expect refused(1, :gone(ann)) == :before_last_move(day(2))
+  expect refused(1, :gone(ann)) == :before_last_line(day(5))
+  expect refused(4, :gone(ann)) == :before_last_line(day(5)) and refused(5, :gone(ann)) is none
+  expect refused(8, :moved(ann, t2), [(8, :gone(ann))]) == :after_leaving(day(8))
   expect refused(9, :fell_sick(ann), [(8, :gone(ann))]) == :after_leaving(day(8))
   expect refused(7, :fell_sick(ann), [(8, :gone(ann))]) is none
+}
+
+test "a line is only restored where it falls within its group's stay" {
+  for _, (events, position, expected) in restorations {
+    var room = room_with(events)
+    room.set_struck(position, true)
+    expect correction_refusal(room, position, room.lines[position], day(12)) == expected
+  }
 }
 
 test "an entry about a group or a tank that isn't there is refused" {
@@ -71,7 +94,7 @@ fn room_as_checked(seed: u64) -> Room {
     _ = write(edit room, Entry { day: day(when % 3), event }, day(last_day)) catch _ {}
     if not room.lines.is_empty() and dice.below(2) == 0 {
       position = dice.below(room.lines.size)
-      correct(edit room, position, copy room.lines[position])
+      _ = correct(edit room, position, copy room.lines[position], day(last_day)) catch _ {}
     }
   }
 
