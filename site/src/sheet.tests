@@ -75,6 +75,21 @@ test "a group that's lost leaves the board, and those that it exposed still serv
   expect on_card(tab, "Hermit crabs", "outlook") == "Ready Mar 17"
 }
 
+test "a move that comes to light after a group was lost can be logged, and is traced" {
+  tab = open_tab("/")
+  open_sheet(tab, "Clownfish")
+  tab.click("Lost or sent away")
+  tab.click("Take them off the board")
+  tab.click("Move to a tank")
+  expect tab.texts(css("dialog .alert")) == ["They left the room for good on Mar 1."]
+  tab.type("Moved on", "2027-02-27")
+  tab.click("Q7")
+  tab.click("Put them in Q7")
+  tab.click("Close")
+  expect on_card(tab, "Bat stars", "outlook") == "Ready Mar 22"
+  expect not column(tab, "observation").has("Clownfish")
+}
+
 test "a loss can't be dated before an illness, which would then never end" {
   tab = open_tab("/")
   fill_in_illness(tab, "Moon jellies (arrived Feb 13)", "2027-02-27")
