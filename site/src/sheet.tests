@@ -90,6 +90,38 @@ test "a move that comes to light after a group was lost can be logged, and is tr
   expect not column(tab, "observation").has("Clownfish")
 }
 
+test "late news of a move or an illness can be logged for a group, wherever it is now" {
+  tab = open_tab("/")
+  tab.click("Clear Bat stars")
+  fill_in_net(tab, "Q1", "Q8", "2027-02-23")
+  tab.click("Log the net")
+  open_sheet(tab, "Moon jellies")
+  tab.click("Lost or sent away")
+  tab.click("Take them off the board")
+  tab.click("Close")
+
+  // They're waiting, observed, cleared, recalled and lost.
+  for name in ["Turban snails", "Hermit crabs", "Bat stars", "Staghorn frags", "Moon jellies"] {
+    if name == "Moon jellies" {
+      tab.click("Timeline")
+      tab.click(css(".lane[data-name='{name}'] button"))
+    } else {
+      open_sheet(tab, name)
+    }
+
+    tab.click("Move to a tank")
+    tab.type("Moved on", "2027-02-28")
+    tab.click("Q3")
+    expect tab.is_enabled("Put them in Q3")
+    tab.click("Cancel")
+    tab.click("They fell sick")
+    tab.type("Sick since", "2027-02-28")
+    expect tab.is_enabled("Report and trace")
+    tab.click("Cancel")
+    tab.click("Close")
+  }
+}
+
 test "a loss can't be dated before an illness, which would then never end" {
   tab = open_tab("/")
   fill_in_illness(tab, "Moon jellies (arrived Feb 13)", "2027-02-27")
