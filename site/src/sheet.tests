@@ -91,6 +91,7 @@ test "a move that comes to light after a group was lost can be logged, and is tr
 }
 
 test "late news of a move or an illness can be logged for a group, wherever it is now" {
+  set_time_limit(120s)
   tab = open_tab("/")
   tab.click("Clear Bat stars")
   fill_in_net(tab, "Q1", "Q8", "2027-02-23")

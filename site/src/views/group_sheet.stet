@@ -57,15 +57,13 @@ pub view GroupSheet() {
 
 view Actions(status: Status) {
   live id = status.group.id
-  live is_here = status.standing is not :gone(_)
 
   <div class="toolbar">
     if status.can_be_cleared(calendar.today) {
       <button class="primary" on.click={moves.clear(@id)}>"Clear them"</button>
     }
-    if @is_here {
-      <button on.click={dialogs.open(:choose_tank(@id, none))}>"Move to a tank"</button>
-    }
+    // Even a lost group may have an earlier move that comes to light.
+    <button on.click={dialogs.open(:choose_tank(@id, none))}>"Move to a tank"</button>
     if not status.is_sick {
       <button on.click={dialogs.open(:illness(@id))}>"They fell sick"</button>
     }
@@ -75,7 +73,7 @@ view Actions(status: Status) {
     <button class="ghost" on.click={dialogs.open(:group(@id))}>"Edit"</button>
     if not store.room.mentions_group(@id) {
       <button class="ghost" on.click={remove(@id)}>"Remove"</button>
-    } else if @is_here {
+    } else if status.standing is not :gone(_) {
       <button class="ghost" on.click={dialogs.open(:loss(@id))}>"Lost or sent away"</button>
     }
   </div>
