@@ -1,4 +1,4 @@
-import test_tabs { open_tab }
+import test_tabs { BrowserTab, open_tab }
 import ./steps { column, fill_in_net, on_card }
 
 with test_tabs
@@ -23,6 +23,32 @@ test "Undo can't erase what another tab has logged" {
   other.click("Log the net")
   expect on_card(one, "Bat stars", "badge") == "Recalled"
   expect one.is_disabled("Undo")
+}
+
+// Another tab logs a net that exposes the moon jellies, while this one is frozen and hears nothing.
+fn miss_a_net(sleeper: BrowserTab) {
+  other = open_tab("/", browser: "other")
+  other.store(:local, "quarantine", sleeper.stored(:local, "quarantine"))
+  fill_in_net(other, "Q1", "Q6 (now Moon jellies)", "2027-02-23")
+  other.type("Note (optional)", "Logged elsewhere")
+  other.click("Log the net")
+  sleeper.store(:local, "quarantine", other.stored(:local, "quarantine"), is_heard: false)
+}
+
+test "Undo can't erase what was logged while this tab was frozen" {
+  tab = open_tab("/")
+  tab.click("Clear Bat stars")
+  miss_a_net(tab)
+  tab.click("Undo")
+  tab.reload()
+  expect on_card(tab, "Moon jellies", "outlook") == "Ready Mar 16"
+}
+
+test "a frozen tab that still shows the sample asks before it replaces the room" {
+  tab = open_tab("/")
+  miss_a_net(tab)
+  tab.click("start your own")
+  expect tab.is_visible("Replace this room?")
 }
 
 test "a form that's open follows what another tab logs, and neither entry is lost" {
