@@ -44,11 +44,66 @@ test "Undo can't erase what was logged while this tab was frozen" {
   expect on_card(tab, "Moon jellies", "outlook") == "Ready Mar 16"
 }
 
+test "a copy that's saved from a frozen tab has what was logged meanwhile" {
+  tab = open_tab("/")
+  miss_a_net(tab)
+  tab.click("More")
+  tab.click("Save a copy")
+  expect tab.downloads()[0].text().contains("Logged elsewhere")
+}
+
+test "a frozen tab shows what was logged meanwhile when it's looked at again" {
+  tab = open_tab("/")
+  tab.hide()
+  miss_a_net(tab)
+  tab.show()
+  expect on_card(tab, "Moon jellies", "outlook") == "Ready Mar 16"
+}
+
 test "a frozen tab that still shows the sample asks before it replaces the room" {
   tab = open_tab("/")
   miss_a_net(tab)
   tab.click("start your own")
   expect tab.is_visible("Replace this room?")
+}
+
+// Every way in which the page saves the whole room, and for comparison one ordinary change.
+type Command = undo | redo | empty_room | sample_room | open_file | clear
+
+test "no command in a frozen tab loses another's line, unless Undo brings it back" (
+  command: Command,
+) {
+  tab = open_tab("/")
+  tab.click("More")
+  tab.click("Save a copy")
+  tab.add_file("room.json", "application/json", tab.downloads()[0].body)
+  for _ in 0..2 {
+    fill_in_net(tab, "Q1", "Q3", "2027-03-01")
+    tab.click("Log the net")
+  }
+
+  tab.click("Undo")
+  miss_a_net(tab)
+  match command {
+    :undo => tab.click("Undo")
+    :redo => tab.click("Redo")
+    :clear => tab.click("Clear Bat stars")
+    :empty_room | :sample_room => {
+      tab.click("More")
+      tab.click(if command is :empty_room { "Start an empty room" } else { "Load the sample room" })
+      tab.click("Replace it")
+      tab.click("Undo")
+    }
+    :open_file => {
+      tab.click("More")
+      tab.click("Open a saved copy")
+      tab.type("File", "room.json")
+      tab.click("Replace this room")
+      tab.click("Undo")
+    }
+  }
+
+  expect tab.stored(:local, "quarantine") is some(saved) and saved.contains("Logged elsewhere")
 }
 
 test "a form that's open follows what another tab logs, and neither entry is lost" {
