@@ -68,6 +68,20 @@ test "the sample is never passed off as a saved room that couldn't be read" {
   expect tab.has_text(css(".alert"), "can't be read")
 }
 
+test "a change that storage had no room for is reported, and can still be saved in a copy" {
+  tab = open_tab("/")
+  tab.click("Clear Bat stars")
+  tab.set_storage_full(true)
+  steps.fill_in_net(tab, "Q1", "Q7", "2027-02-23")
+  tab.type("Note (optional)", "Not stored")
+  tab.click("Log the net")
+  expect tab.is_visible("Your changes couldn't be saved on this device.")
+  tab.hide()
+  tab.show()
+  choose(tab, "Save a copy")
+  expect tab.downloads()[0].text().contains("Not stored")
+}
+
 test "the rules can be read from the page" {
   tab = open_tab("/")
   tab.click("See how it works")

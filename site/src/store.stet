@@ -24,6 +24,17 @@ pub live is_untouched = @slot.found is none and not @slot.is_unreadable
 pub live can_undo = @history.can_undo()
 pub live can_redo = @history.can_redo()
 
+// A tab that was frozen has missed the other tabs' saves. So this comes before anything that goes by
+// the whole room, apart from `change`, which catches up by itself.
+pub fn catch_up() { @slot.read_again() }
+
+task catch_up_when_shown {
+  loop {
+    await Window.wait_for(["visibilitychange", "pageshow"])
+    catch_up()
+  }
+}
+
 // Changes the newest saved room, as one step that can be undone.
 pub fn change<E>(make_change: pure fn(edit Room) fails E) fails E {
   before = @slot.change(saved => {
@@ -36,12 +47,14 @@ pub fn change<E>(make_change: pure fn(edit Room) fails E) fails E {
 }
 
 pub fn replace_with(saved: Saved) {
+  catch_up()
   @history.record(@slot.value)
   @slot.set(saved)
 }
 
 // These return false if there's no step to take.
 pub fn step_back() -> Bool {
+  catch_up()
   var saved = copy @slot.value
   if not @history.undo(edit saved) { return false }
   @slot.set(saved)
@@ -49,6 +62,7 @@ pub fn step_back() -> Bool {
 }
 
 pub fn step_forward() -> Bool {
+  catch_up()
   var saved = copy @slot.value
   if not @history.redo(edit saved) { return false }
   @slot.set(saved)

@@ -70,9 +70,8 @@ test "a frozen tab that still shows the sample asks before it replaces the room"
 // Every way in which the page saves the whole room, and for comparison one ordinary change.
 type Command = undo | redo | empty_room | sample_room | open_file | clear
 
-test "no command in a frozen tab loses another's line, unless Undo brings it back" (
-  command: Command,
-) {
+test "no command in a frozen tab loses another's line, unless Undo brings it back" {
+  command = each(Command.undo, :redo, :empty_room, :sample_room, :open_file, :clear)
   tab = open_tab("/")
   tab.click("More")
   tab.click("Save a copy")

@@ -10,6 +10,7 @@ import ./dialogs
 import ./parts { Buttons, FormDialog, Problem }
 
 pub fn download() {
+  store.catch_up()
   Files.download(
     File([json.encode(store.room)], "quarantine-{calendar.date_of(calendar.today)}.json")
   )
@@ -18,6 +19,7 @@ pub fn download() {
 pub action start_over(with_sample: Bool) {
   skip if running
 
+  store.catch_up()
   if not store.is_untouched {
     is_sure = await dialog.confirm(
       "Replace this room?",
