@@ -1,5 +1,5 @@
-import test_tabs { BrowserTab, open_tab }
-import ./steps { column, fill_in_net, on_card }
+import test_tabs { BrowserTab, css, open_tab }
+import ./steps { column, fill_in_net, on_card, open_sheet }
 
 with test_tabs
 
@@ -115,6 +115,35 @@ test "a form that's open follows what another tab logs, and neither entry is los
   one.click("Log the net")
   expect on_card(other, "Moon jellies", "outlook") == "Ready Mar 16"
   expect on_card(other, "Bat stars", "outlook") == "Ready Mar 21"
+}
+
+test "an open form doesn't put back the days that another tab has changed" {
+  (one, other) = (open_tab("/"), open_tab("/"))
+  for tab in [one, other] {
+    open_sheet(tab, "Bat stars")
+    tab.click("Edit")
+  }
+
+  other.type("Days of quarantine", "40")
+  other.click("Save")
+  one.type("How many", "7")
+  one.click("Save")
+  expect on_card(other, "Bat stars", "tally") == "21 of 40 days"
+  expect one.texts(css("dialog .alert"))
+    == ["Another tab has changed or removed this group. Cancel to see how it stands now."]
+}
+
+test "renaming a tank that another tab has removed doesn't seem to work" {
+  (one, other) = (open_tab("/"), open_tab("/"))
+  one.click("start your own")
+  one.click("Tank Q1")
+  one.click("Rename")
+  other.click("Tank Q1")
+  other.click("Remove")
+  one.type("Name", "Tub")
+  one.click("Save")
+  expect one.texts(css("dialog .alert"))
+    == ["Another tab has changed or removed this tank. Cancel to see how it stands now."]
 }
 
 test "a letter opens its form, and is just a letter once it's there" {
