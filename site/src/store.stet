@@ -24,8 +24,8 @@ pub live is_untouched = @slot.found is none and not @slot.is_unreadable
 pub live can_undo = @history.can_undo()
 pub live can_redo = @history.can_redo()
 
-// A tab that was frozen has missed the other tabs' saves. So this comes before anything that goes by
-// the whole room, apart from `change`, which catches up by itself.
+// A tab that was frozen has missed the other tabs' saves. So this comes before anything that goes
+// by the whole room, apart from `change`, which catches up by itself.
 pub fn catch_up() { @slot.read_again() }
 
 task catch_up_when_shown {

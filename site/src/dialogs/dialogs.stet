@@ -1,6 +1,7 @@
 // Which form is open. There's never more than one, and each starts afresh when it opens.
 import ../calendar
 import ../rules/logbook { GroupId, Line, TankId }
+import ../rules/room { Group, Tank }
 import ./backups
 import ./correction { Correction }
 import ./entry_forms
@@ -10,8 +11,8 @@ import ./tank_chooser { TankChooser }
 import ./tank_form { TankForm }
 
 pub type Form =
-  | group(GroupId?)
-  | tank(TankId?)
+  | group(Group?)
+  | tank(Tank?)
   | plumbing(TankId?)
   | net(from: TankId?)
   | illness(GroupId?)
@@ -34,8 +35,8 @@ pub fn close() { @shown = none }
 pub view Dialogs() {
   if @shown is some(form) {
     match form {
-      :group(id) => <GroupForm id={id}/>
-      :tank(id) => <TankForm id={id}/>
+      :group(seen) => <GroupForm key={seen?.id} seen={seen}/>
+      :tank(seen) => <TankForm key={seen?.id} seen={seen}/>
       :plumbing(tank) => <entry_forms.PlumbingForm suggested={tank}/>
       :net(from) => <entry_forms.NetForm suggested={from}/>
       :illness(group) => <entry_forms.IllnessForm suggested={group}/>

@@ -3,7 +3,7 @@ import time
 import unicode
 import ../calendar
 import ../rules/logbook { GroupId }
-import ../rules/room { Count, Days, Details, Kind }
+import ../rules/room { Count, Days, Details, Group, Kind }
 import ../store
 import ../views/card { Portrait }
 import ./dialogs
@@ -11,26 +11,26 @@ import ./parts { Buttons, DateField, FormDialog, Problem }
 
 const usual_days = 21
 
-// `id` is none for a new group.
-pub view GroupForm(id: GroupId?) {
-  var name = saved_details(id)?.name else ""
-  var kind = saved_details(id)?.kind else Kind.fish
-  var count: Int? = saved_details(id)?.count else 1
-  var days: Int? = saved_details(id)?.days else usual_days
-  var date: time.Date? = calendar.date_of(saved_details(id)?.arrived else calendar.today)
+// `seen` is the group as it was when this opened, and is none for a new one.
+pub view GroupForm(seen: Group?) {
+  var name = seen?.details.name else ""
+  var kind = seen?.details.kind else Kind.fish
+  var count: Int? = seen?.details.count else 1
+  var days: Int? = seen?.details.days else usual_days
+  var date: time.Date? = calendar.date_of(seen?.details.arrived else calendar.today)
   var problem: Text? = none
 
   fn submit() {
-    details = read_fields(id, @name, @kind, @count, @days, @date) catch Mistake { text } {
+    details = read_fields(seen?.id, @name, @kind, @count, @days, @date) catch Mistake { text } {
       @problem = text
       return
     }
 
-    save(id, details)
+    save(seen, details) catch _ { @problem = parts.overtaken("group") }
   }
 
   <FormDialog
-    title={if id is none { "New arrival" } else { "Edit group" }}
+    title={if seen is none { "New arrival" } else { "Edit group" }}
     intro="A group is animals that came together and are kept together. Its clock starts when it goes into a tank."
     on.submit={submit()}
   >
@@ -50,12 +50,12 @@ pub view GroupForm(id: GroupId?) {
       }
     </div>
     <Problem text={@problem}/>
-    <Buttons accept={if id is none { "Add group" } else { "Save" }} is_ready/>
+    <Buttons accept={if seen is none { "Add group" } else { "Save" }} is_ready/>
   </FormDialog>
 }
 
-fn save(id: GroupId?, details: Details) {
-  store.change(it => if id is some(known) {
+fn save(seen: Group?, details: Details) {
+  store.change(it => if seen is some(known) {
     it.set_details(known, details)
   } else {
     it.add_group(details)
@@ -63,8 +63,6 @@ fn save(id: GroupId?, details: Details) {
 
   dialogs.close()
 }
-
-fn saved_details(id: GroupId?) -> Details? { store.room.group(try id)?.details }
 
 data Mistake { text: Text }
 

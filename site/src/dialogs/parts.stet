@@ -33,6 +33,10 @@ pub view Problem(text: Str?) {
 
 pub const no_date = "Enter a full date, in the year 2000 or later."
 
+pub fn overtaken(thing: Str) -> Text {
+  "Another tab has changed or removed this {thing}. Cancel to see how it stands now."
+}
+
 pub view DateField(label: Str, edit date: time.Date?) {
   <label>
     {label}

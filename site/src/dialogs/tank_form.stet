@@ -1,28 +1,30 @@
 // Adds a tank, or renames one.
 import unicode
 import ../rules/logbook { TankId }
+import ../rules/room { Tank }
 import ../store
 import ./dialogs
 import ./parts { Buttons, FormDialog, Problem }
 
-// `id` is none for a new tank.
-pub view TankForm(id: TankId?) {
-  var name = store.room.tanks.first_where(tank => tank.id == id)?.name else ""
+// `seen` is the tank as it was when this opened, and is none for a new one.
+pub view TankForm(seen: Tank?) {
+  var name = seen?.name else ""
   var problem: Text? = none
 
   fn submit() {
-    @problem = problem_with(id, @name)
-    if @problem is none { save(id, unicode.trim(@name)) }
+    @problem = problem_with(seen?.id, @name)
+    if @problem is not none { return }
+    save(seen, unicode.trim(@name)) catch _ { @problem = parts.overtaken("tank") }
   }
 
   <FormDialog
-    title={if id is none { "Add a tank" } else { "Rename tank" }}
+    title={if seen is none { "Add a tank" } else { "Rename tank" }}
     intro="A tank has its own water until you put it on a loop, from the menu under its name."
     on.submit={submit()}
   >
     <label>"Name" <input value={edit @name}/></label>
     <Problem text={@problem}/>
-    <Buttons accept={if id is none { "Add it" } else { "Save" }} is_ready/>
+    <Buttons accept={if seen is none { "Add it" } else { "Save" }} is_ready/>
   </FormDialog>
 }
 
@@ -35,11 +37,11 @@ fn problem_with(id: TankId?, name: Str) -> Text? {
   "There's already a tank called {twin.name}."
 }
 
-fn save(id: TankId?, name: Str) {
-  store.change(room => if id is some(known) {
-    room.rename_tank(known, name)
+fn save(seen: Tank?, name: Str) {
+  store.change(it => if seen is some(known) {
+    it.rename_tank(known, name)
   } else {
-    room.add_tank(name)
+    it.add_tank(name)
   })
 
   dialogs.close()

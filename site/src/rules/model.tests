@@ -45,7 +45,9 @@ pub fn Story.followed_by(self, when: When, step: Step) -> Story {
 pub fn Story.room(self) -> Room {
   var made = room_with([])
   for index, group in copy made.groups {
-    made.set_details(group.id, Details { ..group.details, days: @days[index] })
+    made.set_details(group, Details { ..group.details, days: @days[index] }) catch _ {
+      panic("nothing else edits this room")
+    }
   }
 
   var lines = @log().map(((when, step)) => (when, step, false))

@@ -84,8 +84,19 @@ pub fn Room.add_group(edit self, take details: Details) -> ignorable GroupId {
   id
 }
 
-pub fn Room.set_details(edit self, id: GroupId, take details: Details) {
-  at = @groups.find_where(group => group.id == id) else return
+// The group or the tank is no longer as it was when someone began to edit it.
+pub data Overtaken {}
+
+// `seen` is the group as the person saw it, so that they can't undo a change that they haven't
+// seen.
+pub fn Room.set_details(edit self, seen: Group, take details: Details) fails Overtaken {
+  claim succeeds == (old @groups).has(seen)
+  claim identical(self, Room { ..old self, groups: @groups }) and @groups.size == old @groups.size
+  claim every at, group in old @groups {
+    @groups[at] == if group == seen { Group { id: seen.id, details } } else { group }
+  }
+
+  at = @groups.find_where(group => group.id == seen.id) else return
   @groups[at].details = details
 }
 
@@ -108,8 +119,15 @@ pub fn Room.add_tank(edit self, name: Str) -> ignorable TankId {
   id
 }
 
-pub fn Room.rename_tank(edit self, id: TankId, name: Str) {
-  at = @tanks.find_where(tank => tank.id == id) else return
+pub fn Room.rename_tank(edit self, seen: Tank, name: Str) fails Overtaken {
+  claim succeeds == (old @tanks).has(seen)
+  claim identical(self, Room { ..old self, tanks: @tanks }) and @tanks.size == old @tanks.size
+  claim every at, tank in old @tanks {
+    @tanks[at].id == tank.id
+      and if tank == seen { @tanks[at].name == name } else { @tanks[at] == tank }
+  }
+
+  at = @tanks.find_where(tank => tank.id == seen.id) else return
   @tanks[at].name = name
 }
 

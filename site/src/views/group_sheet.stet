@@ -70,7 +70,7 @@ view Actions(status: Status) {
     if store.board.record.spells.any(spell => spell.group == @id) {
       <button on.click={dialogs.open(:recovery(@id))}>"Log a recovery"</button>
     }
-    <button class="ghost" on.click={dialogs.open(:group(@id))}>"Edit"</button>
+    <button class="ghost" on.click={dialogs.open(:group(status.group))}>"Edit"</button>
     if not store.room.mentions_group(@id) {
       <button class="ghost" on.click={remove(@id)}>"Remove"</button>
     } else if status.standing is not :gone(_) {

@@ -109,7 +109,7 @@ view TankMenu(tank: Tank) {
       "Change its water loop"
     </menus.MenuItem>
     <menus.MenuItem on.click={dialogs.open(:net(tank.id))}>"Log a net that it lent"</menus.MenuItem>
-    <menus.MenuItem on.click={dialogs.open(:tank(tank.id))}>"Rename"</menus.MenuItem>
+    <menus.MenuItem on.click={dialogs.open(:tank(tank))}>"Rename"</menus.MenuItem>
     if not store.room.mentions_tank(tank.id) {
       <menus.MenuItem on.click={remove(tank.id)}>"Remove"</menus.MenuItem>
     }
