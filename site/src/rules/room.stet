@@ -96,7 +96,7 @@ pub fn Room.set_details(edit self, seen: Group, take details: Details) fails Ove
     @groups[at] == if group == seen { Group { id: seen.id, details } } else { group }
   }
 
-  at = @groups.find_where(group => group.id == seen.id) else return
+  at = @groups.find(seen) else fail Overtaken {}
   @groups[at].details = details
 }
 
@@ -127,7 +127,7 @@ pub fn Room.rename_tank(edit self, seen: Tank, name: Str) fails Overtaken {
       and if tank == seen { @tanks[at].name == name } else { @tanks[at] == tank }
   }
 
-  at = @tanks.find_where(tank => tank.id == seen.id) else return
+  at = @tanks.find(seen) else fail Overtaken {}
   @tanks[at].name = name
 }
 
