@@ -39,3 +39,13 @@ test "a new group's mistakes are explained, and nothing is added" {
 
   expect column(tab, "arrival").size == 2
 }
+
+test "the two halves of a shipment can't have one name" {
+  tab = open_tab("/")
+  tab.click("New arrival")
+  tab.type("Name", "Day octopus")
+  tab.click("Add group")
+  expect column(tab, "arrival") == ["Day octopus", "Turban snails"]
+  expect tab.texts(css("dialog .alert"))
+    == ["A group called Day octopus arrived that day too. Give this one another name."]
+}
