@@ -1,5 +1,5 @@
 import test_tabs { css, open_tab }
-import ./steps { column, on_card }
+import ./steps { column, on_card, open_sheet }
 
 with test_tabs
 
@@ -48,4 +48,26 @@ test "the two halves of a shipment can't have one name" {
   expect column(tab, "arrival") == ["Day octopus", "Turban snails"]
   expect tab.texts(css("dialog .alert"))
     == ["A group called Day octopus arrived that day too. Give this one another name."]
+}
+
+test "however a group is added or edited, no two read alike when an illness is reported" {
+  (is_new, date) = (each(true, false), each("2027-02-28", "2027-03-01"))
+  tab = open_tab("/")
+  if is_new {
+    tab.click("New arrival")
+  } else {
+    open_sheet(tab, "Turban snails")
+    tab.click("Edit")
+  }
+
+  tab.type("Name", " day OCTOPUS ")
+  tab.type("Arrived on", date)
+  tab.click(if is_new { "Add group" } else { "Save" })
+  tab.reload()
+
+  // The name is only refused for the day on which the octopus came.
+  expect column(tab, "arrival").has("day OCTOPUS") == (date == "2027-02-28")
+  tab.click("Report illness")
+  labels = tab.texts(css("dialog option")).map(label => label.lower_ascii())
+  expect labels.size > 8 and Set.of(labels).size == labels.size
 }
