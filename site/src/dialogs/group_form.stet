@@ -82,6 +82,18 @@ fn read_fields(
     fail Mistake { text: "The logbook has them in the room before that day." }
   }
 
+  // An illness that's reported for the wrong group hides an exposure, and a name and a day are all
+  // that tell groups apart there.
+  if store.room.groups.first_where(group => {
+    group.id != id
+      and group.details.arrived == arrived
+      and unicode.name_key(group.details.name) == unicode.name_key(name)
+  }) is some(twin) {
+    fail Mistake {
+      text: "A group called {twin.details.name} arrived that day too. Give this one another name.",
+    }
+  }
+
   Details {
     name: unicode.trim(name),
     kind,
