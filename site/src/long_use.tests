@@ -10,14 +10,14 @@ with test_tabs
 
 const today = 20_878  // March 1, 2027
 
-// A group arrives every five days and leaves after fifty, and every tenth falls sick for a week. A
-// net is borrowed as each one arrives. Eight of the twelve tanks are on loops, in pairs.
-fn busy_room() -> Room {
+// A group arrives every five days and leaves after fifty, and every tenth falls sick. A net is
+// borrowed as each one arrives. The first `plumbed` of the twelve tanks are on loops.
+fn busy_room(sick_days: Int = 7, plumbed: Int = 8, tanks_a_loop: Int = 2) -> Room {
   var room = Room()
   first = today - 1095
   tanks = List.filled_by(12, at => room.add_tank("T{at + 1}"))
-  for at in 0..8 {
-    room.write(Entry { day: first, event: :plumbed(tanks[at], Loop.all[at / 2]) })
+  for at in 0..plumbed {
+    room.write(Entry { day: first, event: :plumbed(tanks[at], Loop.all[at / tanks_a_loop]) })
   }
 
   for number in 0..220 {
@@ -36,7 +36,7 @@ fn busy_room() -> Room {
       (1, :net(tank, tanks[(number + 11) % 12])),
       (50, :cleared(id)),
     ]
-    if number % 10 == 0 { events += [(0, :fell_sick(id)), (7, :recovered(id))] }
+    if number % 10 == 0 { events += [(0, :fell_sick(id)), (sick_days, :recovered(id))] }
     for _, (days_on, event) in events {
       if arrived + days_on <= today { room.write(Entry { day: arrived + days_on, event }) }
     }
@@ -45,9 +45,9 @@ fn busy_room() -> Room {
   room
 }
 
-fn open_busy_room() -> BrowserTab {
+fn open_busy_room(room: Room = busy_room()) -> BrowserTab {
   tab = open_blank_tab()
-  tab.store(:local, "quarantine", json.encode(Saved { room: busy_room() }))
+  tab.store(:local, "quarantine", json.encode(Saved { room }))
   tab.visit("/")
   tab
 }
@@ -70,6 +70,12 @@ test "an illness that's found years later still recalls its group" {
 
 test "the tanks can still be compared" {
   tab = open_busy_room()
+  tab.press_in("Move Group 219", "space")
+  expect tab.count(css(".forecast")) == 11
+}
+
+test "and so they can after years of long illnesses on two large loops" {
+  tab = open_busy_room(room: busy_room(sick_days: 21, plumbed: 12, tanks_a_loop: 6))
   tab.press_in("Move Group 219", "space")
   expect tab.count(css(".forecast")) == 11
 }

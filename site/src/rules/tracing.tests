@@ -42,3 +42,11 @@ test "water that goes on being shared passes an exposure only on the day" {
 test "a healthy newcomer passes nothing along a net" {
   expect traced([net(at(6), ann, bob)], cause: :entered).size == 1
 }
+
+// If each exposure searched all the contacts, or each contact all the exposures, this would run out
+// of time.
+test "the work of tracing doesn't grow with the square of the logbook" {
+  size = 60_000
+  contacts = List.filled_by(size, it => net(at(5 + it), GroupId(1 + it), GroupId(2 + it)))
+  expect traced(contacts).size == size + 1
+}
