@@ -37,7 +37,7 @@ pub fn carries(contact: Contact, exposure: Exposure, days: Days) -> Bool {
 }
 
 // The group that's on the receiving end of this contact is listed as exposed to illness by then.
-pub fn has_reached(exposures: [Exposure], contact: Contact) -> Bool {
+pub spec fn has_reached(exposures: [Exposure], contact: Contact) -> Bool {
   exposures.any(it => it.group == contact.to and it.time == contact.time and it.is_illness())
 }
 
@@ -79,22 +79,45 @@ pub fn trace(origins: [Exposure], contacts: [Contact], groups: [Group]) -> List<
   claim every at in 0..result.size { is_explained(result, at, contacts, groups) }
   claim every exposure in result { is_followed(result, exposure, contacts, groups) }
 
+  // Years of contacts are too many to search again for each exposure.
+  given = contacts.group_by(contact => contact.from)
+  var reached = Set.of(origins.filter(it => it.is_illness()).map(it => (it.group, it.time)))
   var found: List<Exposure> = copy origins, next: Size = 0
   while next < found.size {
     // All before `next` have been followed, so when it reaches the end, nothing has been missed.
     invariant next <= found.size
       and every at in 0..next { is_followed(found, found[at], contacts, groups) }
+    invariant is_index_of(reached, found)
 
-    follow(edit found, next, contacts, groups)
+    if given.get(found[next].group) is some(own) {
+      follow(edit found, edit reached, next, own, groups)
+    }
+
     next += 1
   }
 
   found
 }
 
-fn follow(edit found: List<Exposure>, source: Size, contacts: [Contact], groups: [Group]) {
-  proved require source < found.size
-  claim (old found).is_prefix_of(found)
+// `reached` has each group and time for which an illness is listed.
+spec fn is_index_of(reached: Set<(GroupId, Time)>, exposures: [Exposure]) -> Bool {
+  every group: GroupId {
+    every time: Time {
+      reached.has((group, time))
+        == exposures.any(it => it.group == group and it.time == time and it.is_illness())
+    }
+  }
+}
+
+fn follow(
+  edit found: List<Exposure>,
+  edit reached: Set<(GroupId, Time)>,
+  source: Size,
+  contacts: [Contact],
+  groups: [Group],
+) {
+  proved require source < found.size and is_index_of(reached, found)
+  claim (old found).is_prefix_of(found) and is_index_of(reached, found)
   claim every at in old found.size..found.size {
     found[at].cause is :caught(_, _) and is_explained(found, at, contacts, groups)
   }
@@ -105,7 +128,8 @@ fn follow(edit found: List<Exposure>, source: Size, contacts: [Contact], groups:
   if not exposure.is_illness() { return }
   days = carrier_days(groups, exposure.group)
   for contact in contacts {
-    if carries(contact, exposure, days) and not has_reached(found, contact) {
+    if carries(contact, exposure, days) and not reached.has((contact.to, contact.time)) {
+      reached.add((contact.to, contact.time))
       found.push(Exposure {
         group: contact.to,
         time: contact.time,
