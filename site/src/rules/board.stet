@@ -59,6 +59,10 @@ pub type Board {
   claim every status in @statuses { status.start == @record.latest_exposure(status.group.id) }
   // No group is cleared until it has completed its full number of days since its latest exposure.
   claim every status in @statuses { is_safe(status, @record) }
+  // That would say nothing of a group with no clock, so none is cleared without one.
+  claim every status in @statuses {
+    if status.standing is :cleared(_) { status.start is not none }
+  }
   // And no group is recalled if it had completed them.
   claim every status in @statuses {
     if status.standing is :recalled(on) and status.start is some(start) {
@@ -125,6 +129,7 @@ fn status_of(group: Group, history: [Entry], record: Record, layout: Layout) -> 
   claim is_as_logged(result, history)
   claim result.group == group and result.start == record.latest_exposure(group.id)
   claim is_safe(result, record)
+  claim if result.standing is :cleared(_) { result.start is not none }
 
   // A clearance is only withdrawn if the days weren't complete.
   claim if result.standing is :recalled(on) { not result.has_served(on) }

@@ -1,6 +1,7 @@
 // What a change would do. A preview works out the whole board that the change would give, by the
 // same code as the real one, so it can't promise one thing and then do another.
 import ./board { Board, Status }
+import ./facts
 import ./logbook { Day, Entry, GroupId, Line }
 import ./room { Room, Tank }
 import ./scenes
@@ -154,11 +155,21 @@ pub fn tank_choices(room: Room, board: Board, group: GroupId, day: Day) -> List<
   claim every choice in result { is_true(choice, room, board, group, day) }
   claim every choice in result { result[0].illness_count() <= choice.illness_count() }
   claim has_harmless_first(result)
+  claim if logbook.history(room.entries(), day) returns history {
+    every tank: Tank {
+      result.any(choice => choice.tank == tank)
+        == (room.tanks.has(tank) and facts.tank_after(history, group) != tank.id)
+    }
+  }
 
   layout = scenes.layout_on(room.entries(), day)
   choices = room.tanks
     .filter(tank => layout.tanks.get(group) != tank.id)
     .map(tank => choice_of(room, board, group, tank, day))
+  prove every choice in choices {
+    room.tanks.has(choice.tank) and layout.tanks.get(group) != choice.tank.id
+  }
+
   gentlest_first(choices, layout)
 }
 

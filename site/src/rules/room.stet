@@ -107,6 +107,9 @@ pub fn Room.remove_group(edit self, id: GroupId) {
 
 // Puts a group's card just ahead of another, or else last.
 pub fn Room.reorder(edit self, id: GroupId, before: GroupId?) {
+  claim is_permutation(@groups, old @groups)
+  claim identical(self, Room { ..old self, groups: @groups })
+
   from = @groups.find_where(group => group.id == id) else return
   moved = @groups.remove(from)
   @groups.insert(@groups.find_where(group => group.id == before) else @groups.size, moved)
