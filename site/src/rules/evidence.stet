@@ -61,3 +61,37 @@ pub proof fn history_is_as_written(history: [Entry], lines: [Line], through: Day
   require facts.is_history_of(history, lines, through)
   claim history.has(entry) == (entry.day <= through and lines.has(Line { entry, is_struck: false }))
 }
+
+// A group that's in a tank when a day begins came into the room at some time before that.
+pub proof fn has_an_entrance(history: [Entry], group: GroupId, day: Int) {
+  require facts.is_in_order(history)
+  require facts.tank_after(facts.moves_before(history, day), group) is not none
+  decreases max(day, 0)
+  claim any time: Time { time.day < day and facts.has_entered(history, time, group) }
+
+  spec eve = day - 1
+  days_in_turn(history, eve)
+  if facts.tank_after(facts.moves_before(history, eve), group) is not none {
+    has_an_entrance(history, group, eve)
+  } else if facts.moves_on(history, eve).last() is some(entry) {
+    spec time = Time { day: entry.day, turn: facts.moves_on(history, eve).size }
+    prove facts.has_entered(history, time, group)
+  }
+}
+
+proof fn days_in_turn(history: [Entry], day: Int) {
+  require facts.is_in_order(history)
+  claim facts.moves_before(history, day + 1)
+    == facts.moves_before(history, day) + facts.moves_on(history, day)
+
+  if history.size > 0 { days_in_turn(history[..history.size - 1], day) }
+}
+
+// Only the moves say where a group is.
+pub proof fn moves_place_groups(history: [Entry], group: GroupId, day: Int) {
+  require every entry in history { entry.day < day }
+  claim facts.tank_after(facts.moves_before(history, day), group)
+    == facts.tank_after(history, group)
+
+  if history.size > 0 { moves_place_groups(history[..history.size - 1], group, day) }
+}

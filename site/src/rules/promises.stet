@@ -206,6 +206,27 @@ pub proof fn every_clock_has_a_reason(room: Room, board: Board, status: Status) 
   }
 }
 
+// No group sits in a tank without a clock, which would leave it there for ever.
+pub proof fn a_group_in_a_tank_has_a_clock(room: Room, board: Board, status: Status) {
+  require board.is_of(room) and board.statuses.has(status) and status.standing is :observed(_)
+  claim status.start is not none
+
+  spec (history, id) = (board.record.history, status.group.id)
+  prove every entry in history { entry.day <= board.today() } by {
+    evidence.history_is_as_written(history, room.lines, board.today(), entry)
+  }
+
+  evidence.moves_place_groups(history, id, board.today() + 1)
+  evidence.has_an_entrance(history, id, board.today() + 1)
+  prove every time: Time {
+    if time.day <= board.today() and facts.has_entered(history, time, id) {
+      status.start is not none
+    }
+  } by {
+    evidence.entrances_are_as_logged(board.record, id, time)
+  }
+}
+
 // An illness that's written down always counts, whatever else the logbook says.
 pub proof fn a_logged_illness_is_served(room: Room, board: Board, status: Status, line: Line) {
   require board.is_of(room) and board.statuses.has(status)
