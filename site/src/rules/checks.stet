@@ -216,5 +216,17 @@ fn has_move(lines: [Line], group: GroupId, day: Day) -> Bool {
 }
 
 fn last_day_of(room: Room, group: GroupId) -> Day? {
+  claim every line in room.lines {
+    if not line.is_struck and line.entry.event.group() == group {
+      result is some(last) and line.entry.day <= last
+    }
+  }
+
+  claim if result is some(last) {
+    any line in room.lines {
+      not line.is_struck and line.entry.event.group() == group and line.entry.day == last
+    }
+  }
+
   room.entries().filter(entry => entry.event.group() == group).map(entry => entry.day).max()
 }

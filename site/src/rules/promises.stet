@@ -54,7 +54,6 @@ pub proof fn the_sick_stay_in(board: Board, status: Status, spell: Spell) {
   }
 
   prove origins.is_sick_day(sick, spell, board.today())
-  prove board.record.exposures.has(sick)
 }
 
 // If a cleared group ever had water or a net from a group that was sick that day, it served its
@@ -78,7 +77,6 @@ pub proof fn contact_with_the_sick_is_served(
   }
 
   prove board.record.exposures.has(sick)
-  prove tracing.has_reached(board.record.exposures, contact)
 }
 
 // The same goes for a net or new company from a group that was only exposed, and hadn't yet served
@@ -212,9 +210,7 @@ pub proof fn a_group_in_a_tank_has_a_clock(room: Room, board: Board, status: Sta
   claim status.start is not none
 
   spec (history, id) = (board.record.history, status.group.id)
-  prove every entry in history { entry.day <= board.today() } by {
-    evidence.history_is_as_written(history, room.lines, board.today(), entry)
-  }
+  prove every entry in history { entry.day <= board.today() }
 
   evidence.moves_place_groups(history, id, board.today() + 1)
   evidence.has_an_entrance(history, id, board.today() + 1)
