@@ -9,6 +9,32 @@ room there. It's written in Stet, whose pages are experimental.
     stet prove
     stet release        # writes the site to site/dist
 
+## Open questions for the owner
+
+The brief doesn't settle these. The first six can each let an animal into the research tanks sooner
+than a veterinarian would, so they need answers before anyone relies on the board.
+
+1. **Does an empty tank carry illness?** Here it doesn't. A group that goes into the tank which a
+   sick one left that day keeps its clock, and so does one whose net came from a sick tank by way of
+   an empty one. Water could instead stay suspect until someone logs that it was disinfected.
+2. **Should late news count for its whole day, as a net does?** Here a move or a change of loop
+   comes after all that's already logged for its day. So a tank that turns out to have joined a loop
+   on the day that the sick group there died isn't exposed.
+3. **Should a short quarantine make a group safe sooner for others?** Here a group is a carrier for
+   its own number of days. Editing the sample's hermit crabs to 3 days frees the seahorses 16 days
+   sooner, with no preview and no line in the logbook. The room could have one period for carriers.
+4. **Is a tankmate who comes back the same day new company?** Here it isn't. If it met a healthy
+   newcomer meanwhile, its own clock restarts, and the group that it rejoins can be cleared at once.
+5. **Do days in the research tanks count?** Here they do, so a recalled group can be cleared again
+   without coming back. One that has been lost since its clearance raises no recall at all.
+6. **Is a group infectious before its first sick day?** Here it isn't, so a tankmate that was
+   cleared the day before stays cleared. The form asks for the earliest day that it could have been.
+7. **Should a clearance be dated back?** Here it's always for today, so its date can't be mended,
+   and animals that were really let out early can't be recorded.
+8. **Is this browser's storage enough?** A browser that's killed can lose its last minute of saves.
+   A room that can't be read is kept under the key "quarantine.unread" after the next change, but
+   the page can't give it back, and its warning goes. Only a saved copy covers those now.
+
 ## Using it
 
 A first visit opens on a sample room, a week into an outbreak.
@@ -21,6 +47,7 @@ A first visit opens on a sample room, a week into an outbreak.
 - **Press a group's name** for the chain of contacts that set its clock, and to log a recovery or a
   loss. The **Timeline** draws every group's days, with arrows for how an illness traveled.
 - **Strike out a mistake** in the **Logbook**. To mend a date, strike the line out and log it again.
+  A group that's lost has no card, but its name is still on the Timeline.
 - The ⋯ menu saves a copy to a file, opens one, and starts an empty room.
 
 ## The rules
@@ -46,7 +73,12 @@ anyone relies on the board.
 - If late news shows that a group was cleared too soon, or it falls sick afterward, it's recalled to
   Observation. It has to be cleared again by hand.
 - A tank's delay adds up the days that the other groups would lose. A move that's dated back can
-  also give days back to some, and those are listed but aren't taken off.
+  also give days back to some, and those are listed but aren't taken off. It can recall a group
+  too, which is shown beside the delay. Tanks are ranked by illness, then recalls, then delay.
+- A loss ends a group's story. No line, new or restored, may have the group here on a later day, or
+  put it back in a tank later that day. To log a move on that day, strike the loss out first.
+- Two tanks can't have the same name, and nor can two groups that arrived on the same day.
+- An edit is refused if another tab has changed that group or tank since the form opened.
 
 ## What's proved
 
@@ -70,40 +102,46 @@ says when a contact passes an illness on. Neither definition calls the code that
 - **Rule 3.** A room with a struck line gives the same board as one that never had that line,
   whatever was written before or since.
 - **A group's status** has it in the tank where the logbook last put it, and as sick or held just
-  when the logbook says so. Its badge only says Ready if it can be cleared.
+  when the logbook says so. A group in a tank or in Cleared always has a clock. Its badge only says
+  Ready if it's in quarantine and that clock has run its days.
 - **Writing a line.** An early clearance is refused. Today's is written for a group in quarantine
   whose clock has run its days, if it has arrived and isn't logged as lost on an earlier day. A net
   between two of the room's tanks is never refused for a day that has come. checks.stet says just
   when each other line is refused, and a refusal changes nothing.
-- **The logbook.** No screen adds a line without those checks, and no edit to a room erases or
-  rewrites one. Undo, a file and the sample replace the whole room, and restoring a line isn't
-  checked, but the three rules hold for any room.
+- **The logbook.** No screen adds or restores a line without the checks, and no edit to a room
+  erases or rewrites one. A line can always be struck out. If no line comes after its group's loss,
+  no new or restored line does. Undo, a file and the sample replace the whole room unchecked, but
+  the three rules hold for any room.
+- **An edit** changes just the one group or tank, and only if it's still as the form saw it.
 - **A preview** of a line, a correction or a tank has each group's status and delay as they'll be
   once that's saved, for a move dated today or earlier. A tank's delay is never less than what any
-  other group would lose by it, and it's 0 just if none would lose a day.
+  other group would lose by it, and it's 0 just if none would lose a day. Every tank is offered
+  but the one that the group was in. One that's shown to delay, expose or recall a group never comes
+  ahead of one that isn't.
 
 ## What's only tested
 
 - The whole board is compared with a separate slow model on generated logbooks, which have struck
   lines, and groups with different numbers of days (model.tests). That checks facts.stet and
-  chains.stet a second way. It's also all that checks that a group in a tank always has a clock,
-  the date of its latest illness, and which line wins when it has been both cleared and lost, or
-  cleared twice.
+  chains.stet a second way. It's also all that checks the date of a group's latest illness, and
+  which line wins when it has been both cleared and lost, or cleared twice.
 - On those logbooks, every tank's preview is compared with the model and with the board once the
-  move is saved. That covers which tanks are offered, their totals, their illness risks, and their
-  order by risk and delay. A clearance that's written is seen to stand, and a saved room to read
-  back the same.
-- Which reason a refusal gives, the chain that a group's sheet picks, the other badges and the
-  timeline are compared with answers worked out by hand.
+  move is saved. That covers the tanks' totals, their illness risks and recalls, and their full
+  order. A clearance that's written is seen to stand, and a saved room to read back the same.
+- After generated runs of writing, striking out and restoring, each living group's illness or
+  recovery can be logged, a due clearance is accepted, and no lost group is sick.
+- Which lines can be restored, which reason a refusal gives, the chain that a group's sheet picks,
+  the other badges and the timeline are compared with answers worked out by hand.
 - Page tests cover what's drawn and said, that a form saves what it previewed, today's date,
-  dragging, Undo, files, two tabs at once and a phone's width. They've been run in Chromium and in
-  Stet's simulated browser, and in no other.
+  names, dragging, Undo, files, full storage, two tabs at once, a tab that missed a save, and a
+  phone's width. They've been run in Chromium and in Stet's simulated browser, and in no other.
 
 A room that's read from storage or a file is checked as it's read, for ids that repeat or are
 missing. That's a check at run time.
 
 It isn't proved that the page never panics. With three busy years in the logbook (220 groups and 12
-tanks), comparing the tanks took about 0.7 seconds, and that grows with the logbook.
+tanks), comparing the tanks took about 0.3 seconds, or 0.6 with long illnesses on two large loops.
+That grows with the logbook.
 
 ## Stet's parts
 
