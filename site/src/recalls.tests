@@ -1,0 +1,75 @@
+import json
+import test_tabs { BrowserTab, css, open_blank_tab, open_tab, wait }
+import ./rules/logbook { Entry }
+import ./rules/sample
+import ./steps { column, drag_to_stage, fill_in_net, last_toast, on_card, open_sheet, strike_out }
+import ./store { Saved }
+
+with test_tabs
+
+const march_1 = 20_878
+const frags = "Staghorn frags"
+const the_net = "A net went from Q1 to Q8, Feb 23"
+
+fn log_the_net(tab: BrowserTab) {
+  fill_in_net(tab, "Q1", "Q8", "2027-02-23")
+  tab.click("Log the net")
+}
+
+test "a recalled group waits for a tank however long it's left, and then serves its full days" {
+  earlier = open_tab("/")
+  log_the_net(earlier)
+  expect on_card(earlier, frags, "badge") == "Recalled"
+  expect on_card(earlier, frags, "outlook") == "Waits for a tank"
+  earlier.close()
+  wait(24h * 15)
+
+  tab = open_tab("/")
+  expect ["badge", "tally", "outlook"].map(part => on_card(tab, frags, part))
+    == ["Recalled", "0 of 21 days", "Waits for a tank"]
+  expect tab.is_visible("Clear Bat stars") and not tab.is_visible("Clear {frags}")
+  drag_to_stage(tab, frags, "cleared")
+  expect last_toast(tab).contains("{frags} can't be cleared until they've come back to a tank")
+  expect column(tab, "cleared") == []
+  expect tab.texts(css("main .alert")) == ["Recall from the research tanks: {frags}"]
+  tab.click("Choose a tank for {frags}")
+  tab.click("Q8")
+  expect tab.texts(css(".picked .own")) == ["{frags}: Waits for a tank → Ready Apr 6"]
+  tab.click("Put them in Q8")
+  expect on_card(tab, frags, "outlook") == "Ready Apr 6" and tab.count(css("main .alert")) == 0
+}
+
+test "a recalled group has no ready day and no day that counts, on its sheet or the timeline" {
+  tab = open_tab("/")
+  log_the_net(tab)
+  open_sheet(tab, frags)
+  expect tab.texts(css(".sheet .outlook")) == ["Waits for a tank"]
+  expect tab.texts(css(".sheet h3")) == ["Why they're recalled", "In the logbook"]
+  tab.click("Close")
+  tab.click("Timeline")
+  lane = ".lane[data-name='{frags}']"
+  expect tab.texts(css("{lane} .name small")) == ["Waits for a tank"]
+  expect ["lost", "counted", "remaining", "ready"].map(
+    it => tab.count(css("{lane} [data-mark={it}]"))
+  ) == [24, 0, 0, 0]
+}
+
+test "a group that falls sick in the research tanks waits for a tank too" {
+  tab = open_tab("/")
+  steps.fill_in_illness(tab, "{frags} (arrived Feb 3)", "2027-02-28")
+  tab.click("Report and trace")
+  expect ["badge", "outlook"].map(part => on_card(tab, frags, part)) == ["Sick", "Waits for a tank"]
+}
+
+test "a second clearance in a saved room changes nothing" {
+  var room = sample.sample_room(march_1)
+  room.write(Entry { day: march_1 - 6, event: :net(room.tanks[0].id, room.tanks[7].id) })
+  room.write(Entry { day: march_1 + 15, event: :cleared(room.groups[7].id) })
+  tab = open_blank_tab()
+  wait(24h * 15)
+  tab.store(:local, "quarantine", json.encode(Saved { room }))
+  tab.visit("/")
+  expect tab.is_visible("Tuesday, March 16, 2027") and on_card(tab, frags, "badge") == "Recalled"
+  strike_out(tab, the_net)
+  expect on_card(tab, frags, "reason") == "Cleared Feb 25"
+}
