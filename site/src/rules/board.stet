@@ -95,6 +95,9 @@ spec fn is_placed(standing: Standing, id: GroupId, history: [Entry]) -> Bool {
       :waiting => every entry in history { not (entry.event is :moved(who, _) and who == id) }
       :observed(_) => true
       :cleared(on) | :recalled(on) => facts.is_written(history, on, :cleared(id))
+        and facts.last_exit(history, id) is some(exit)
+        and exit.day == on
+        and exit.event == :cleared(id)
       :gone(on) => facts.is_written(history, on, :gone(id))
     }
 }

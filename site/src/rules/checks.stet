@@ -139,11 +139,11 @@ spec fn is_standing(room: Room, day: Day, event: Event) -> Bool {
   }
 }
 
-// The group is in quarantine, and by this day it has had its full number since its clock began.
+// The group is in a tank, and by this day it has had its full number since its clock began.
 pub spec fn is_due(board: Board, id: GroupId, day: Day) -> Bool {
   any status in board.statuses {
     status.group.id == id
-      and status.standing is :observed(_) | :recalled(_)
+      and status.standing is :observed(_)
       and status.start is some(start)
       and day - start >= status.group.details.days
   }

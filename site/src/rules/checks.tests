@@ -72,9 +72,8 @@ test "a clearance is written just when the model has the days complete, and it t
   for index, expected in story.outlooks(today) {
     id = room.groups[index].id
     was_lost = story.steps.any(it => it.0 < today and it.1 == :lose(index))
-    is_ready = expected.standing is :observed(_) | :recalled(_)
-      and expected.ready is some(ready)
-      and ready <= day(today)
+    is_ready =
+      expected.standing is :observed(_) and expected.ready is some(ready) and ready <= day(today)
     var saved = copy room
     _ = write(edit saved, Entry { day: day(today), event: :cleared(id) }, day(today)) catch _ {}
     is_written = saved != room

@@ -90,6 +90,14 @@ pub spec fn tank_after(moves: [Entry], group: GroupId) -> TankId? {
   }
 }
 
+// The line that last took a group out of a tank, unless it's back in one.
+pub spec fn last_exit(history: [Entry], group: GroupId) -> Entry? {
+  last = history.last() else return none
+  earlier = history[..history.size - 1]
+  if tank_after(history, group) is not none { return none }
+  if tank_after(earlier, group) is not none { last } else { last_exit(earlier, group) }
+}
+
 // A tank is on the loop that it was last plumbed to.
 pub spec fn loop_after(moves: [Entry], tank: TankId) -> Loop? {
   last = moves.last() else return none

@@ -98,7 +98,7 @@ fn World.take_step(edit self, step: Step, today: Int) {
       cleared: none,
       gone: none,
     }
-    :clear(group) => if @groups[group].tank is not none or @groups[group].cleared is not none {
+    :clear(group) => if @groups[group].tank is not none {
       @groups[group] = Animals { ..@groups[group], tank: none, cleared: today }
     }
     :lose(group) => @groups[group] = Animals {
@@ -207,10 +207,15 @@ pub fn Story.outlooks(self, today: Int) -> List<Outlook> {
 
   List.filled_by(4, index => {
     group = world.groups[index]
+    standing = standing_of(group)
     Outlook {
-      standing: standing_of(group),
+      standing,
       start: group.clock.map(start => Int(day(start))),
-      ready: group.clock.map(start => Int(day(start + group.days))),
+      ready: if standing is :recalled(_) {
+        none
+      } else {
+        group.clock.map(start => Int(day(start + group.days)))
+      },
       last_illness: group.infected.map(when => Int(day(when))),
       is_sick: group.is_sick,
       is_held: [0, 1, 2, 3].any(

@@ -36,7 +36,12 @@ pub spec fn foretell(effects: [Effect], before: Board, after: Board) -> Bool {
 pub spec fn extra_wait(before: Status, after: Status, today: Day) -> Int {
   (some(was), some(now)) = (before.start, after.start) else return 0
   if after.standing is :gone(_) { return 0 }
-  max(now + after.group.details.days - today, 0) - max(was + before.group.details.days - today, 0)
+  days_left(after, now, today) - days_left(before, was, today)
+}
+
+spec fn days_left(status: Status, start: Day, today: Day) -> Int {
+  days = status.group.details.days
+  if status.standing is :recalled(_) { days } else { max(start + days - today, 0) }
 }
 
 // Days that are already past aren't a delay, so a group that's ready counts as ready today.

@@ -64,9 +64,13 @@ test "days that are saved in the tank that they leave don't hide the delay in th
 }
 
 // How many more days a group has to wait. Only one that has a clock, and is still here, can tell.
-fn added_wait(before: Outlook, after: Outlook, today: Day) -> Int {
-  (some(was), some(now)) = (before.ready, after.ready) else return 0
-  if after.standing is :gone(_) { 0 } else { max(now - today, 0) - max(was - today, 0) }
+fn added_wait(before: Outlook, after: Outlook, days: Int, today: Day) -> Int {
+  (some(was), some(now)) = (wait_of(before, days, today), wait_of(after, days, today)) else return 0
+  if after.standing is :gone(_) { 0 } else { now - was }
+}
+
+fn wait_of(outlook: Outlook, days: Int, today: Day) -> Int? {
+  if outlook.standing is :recalled(_) { days } else { max((try outlook.ready) - today, 0) }
 }
 
 // Saves the move into each tank in turn, and compares what was shown for it with the board that
@@ -96,7 +100,7 @@ fn expect_true_previews(story: Story, mover: Index, moved_on: When, days_since: 
     expect statuses.map(it => outlook_of(it)) == after
 
     others = [0, 1, 2, 3].filter(it => it != mover and before[it] != after[it])
-    waits = List.filled_by(4, it => added_wait(before[it], after[it], day(today)))
+    waits = List.filled_by(4, it => added_wait(before[it], after[it], story.days[it], day(today)))
     expect (choice.own.after, choice.own.delay) == (statuses[mover], waits[mover])
     expect choice.others.map(it => (outlook_of(it.before), it.after, it.delay))
       == others.map(it => (before[it], statuses[it], waits[it]))

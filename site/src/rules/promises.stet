@@ -172,6 +172,22 @@ pub proof fn every_exposure_is_served(room: Room, board: Board, status: Status, 
   prove is_listed
 }
 
+// Days in the research tanks never count. A group in Cleared had served its days since each
+// exposure by the time that it last left a tank, and only one that's in a tank can be cleared.
+pub proof fn days_are_served_in_a_tank(room: Room, board: Board, status: Status, day: Day) {
+  require board.is_of(room) and board.statuses.has(status) and day <= board.today()
+  require is_restarted(board.record.history, room.groups, status.group.id, day)
+
+  spec (history, id) = (board.record.history, status.group.id)
+  claim if status.standing is :cleared(_) {
+    facts.last_exit(history, id) is some(exit) and exit.day - day >= status.group.details.days
+  }
+
+  claim if status.can_be_cleared(board.today()) { facts.tank_after(history, id) is not none }
+
+  every_exposure_is_served(room, board, status, day)
+}
+
 // And no group is kept waiting for nothing: the logbook gives an exposure on its clock's day.
 pub proof fn every_clock_has_a_reason(room: Room, board: Board, status: Status) {
   require board.is_of(room) and board.statuses.has(status)
@@ -294,7 +310,7 @@ pub proof fn an_early_clearance_is_refused(
 pub proof fn a_due_clearance_is_written(room: Room, board: Board, status: Status) {
   require Board(room, board.today()) returns _ and identical(board, Board(room, board.today()))
   require board.statuses.has(status) and checks.is_here(room, status.group.id, board.today())
-  require status.is_in_quarantine() and status.start is not none
+  require status.standing is :observed(_) and status.start is not none
   require every day: Day {
     if day <= board.today()
         and is_restarted(board.record.history, room.groups, status.group.id, day) {
