@@ -71,7 +71,10 @@ anyone relies on the board.
   its whole day, while the moves of a day count in the order that they were logged.
 - Water with no animals in it carries nothing. Nothing is traced inside the research tanks.
 - If late news shows that a group was cleared too soon, or it falls sick afterward, it's recalled to
-  Observation. It has to be cleared again by hand.
+  Observation. It reads "Waits for a tank", even if it's sick, and can't be cleared. Its clock starts
+  when it enters a tank, and a preview counts its wait as its full days, as if it came back today.
+- A group is judged by the clearance that took it out of its tank. A later one with no move between
+  changes nothing. Correcting the mistake behind a recall lifts it.
 - A tank's delay adds up the days that the other groups would lose. A move that's dated back can
   also give days back to some, and those are listed but aren't taken off. It can recall a group
   too, which is shown beside the delay. Tanks are ranked by illness, then recalls, then delay.

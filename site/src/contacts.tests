@@ -43,7 +43,7 @@ test "an illness that's dated back is followed along nets that were harmless unt
 test "a contact that comes to light recalls a group that was cleared" {
   tab = open_tab("/")
   fill_in_net(tab, "Q1", "Q8", "2027-02-23")
-  expect previewed(tab) == ["Staghorn frags: Cleared → Ready Mar 16: Recalled"]
+  expect previewed(tab) == ["Staghorn frags: Cleared → Waits for a tank: Recalled"]
   tab.click("Log the net")
   expect column(tab, "cleared") == []
   expect on_card(tab, "Staghorn frags", "badge") == "Recalled"

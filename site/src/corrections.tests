@@ -63,7 +63,7 @@ test "a correction that leaves a group recalled warns of that, wherever the grou
   strike_out(tab, "Staghorn frags cleared for the research tanks, Feb 25")
   tab.click("Logbook")
   tab.click("Restore: Staghorn frags cleared for the research tanks, Feb 25")
-  expect previewed(tab) == ["Staghorn frags: Ready Mar 16: Recalled"]
+  expect previewed(tab) == ["Staghorn frags: Ready Mar 16 → Waits for a tank: Recalled"]
   expect tab.attribute(css(".effects .cost"), "data-weight") == "recall"
 }
 

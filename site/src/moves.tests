@@ -40,7 +40,7 @@ test "the tanks are described as they were on the day of the move" {
   expect tab.is_visible("Own water · empty") and not tab.is_visible("Own water · Staghorn frags")
   tab.type("Moved on", "2027-02-24")
   expect tab.is_visible("Own water · Staghorn frags")
-  expect tab.is_visible("Staghorn frags: Cleared → Ready Mar 17 (Recalled)")
+  expect tab.is_visible("Staghorn frags: Cleared → Waits for a tank (Recalled)")
 }
 
 test "a move that's dated back shows the whole delay, though it gives days back to others" {
@@ -59,14 +59,15 @@ test "a move that's dated back shows the whole delay, though it gives days back 
   expect on_card(tab, "Hermit crabs", "outlook") == "Ready Mar 15"
 }
 
-test "a tank that would recall a cleared group says so, though it adds no day to their wait" {
+test "a tank that would recall a cleared group says so, and counts their full days" {
   tab = open_tab("/")
   open_sheet(tab, "Bat stars")
   tab.click("Move to a tank")
   tab.type("Moved on", "2027-02-08")
   tab.click("Q8")
-  expect tab.texts(css(".picked .other")) == ["Staghorn frags: Cleared → Ready to clear (Recalled)"]
-  expect tab.texts(css(".picked .cost")) == ["No delay", "Recall"]
+  expect tab.texts(css(".picked .other"))
+    == ["Staghorn frags: Cleared → Waits for a tank (Recalled)"]
+  expect tab.texts(css(".picked .cost")) == ["+21 days", "Recall"]
   expect tab.texts(css(".choice strong"))[..2] == ["Q6", "Q8"]
 }
 
@@ -76,7 +77,7 @@ test "a move that would recall the group that's moved says so" {
   tab.click("Move to a tank")
   tab.type("Moved on", "2027-02-04")
   tab.click("Q7")
-  expect tab.texts(css(".picked .own")) == ["Staghorn frags: Ready to clear, and recalled"]
+  expect tab.texts(css(".picked .own")) == ["Staghorn frags: Waits for a tank, and recalled"]
   expect tab.texts(css(".picked .cost")) == ["No delay", "Recall"]
 }
 

@@ -177,8 +177,8 @@ test "lengthening a cleared group's quarantine recalls it" {
   tab.click("Save")
   tab.click("Close")
   expect on_card(tab, "Staghorn frags", "badge") == "Recalled"
-  tab.click("Clear Staghorn frags")
-  expect on_card(tab, "Staghorn frags", "reason") == "Cleared Mar 1"
+  expect on_card(tab, "Staghorn frags", "outlook") == "Waits for a tank"
+  expect on_card(tab, "Staghorn frags", "next") == "Choose a tank"
 }
 
 test "a group that was never logged can be removed" {

@@ -96,6 +96,7 @@ pub fn cause(it: Cause) -> Text {
 pub fn outlook(status: Status) -> Text {
   if status.standing is :cleared(_) { return "Cleared" }
   if status.standing is :gone(_) { return "Gone" }
+  if status.standing is :recalled(_) { return "Waits for a tank" }
   if status.is_sick { return "Waits for recovery" }
   if status.is_held { return "Waits for clean water" }
   if status.standing is :waiting { return "Waits for a tank" }
@@ -143,6 +144,10 @@ pub fn why_not_cleared(status: Status) -> Text {
 
   if status.standing is :waiting {
     return "{name} can't be cleared before being observed in a tank."
+  }
+
+  if status.standing is :recalled(_) {
+    return "{name} can't be cleared until they've come back to a tank and served their days."
   }
 
   ready = status.ready_day() else panic("a group in quarantine has a clock")

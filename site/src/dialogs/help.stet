@@ -27,7 +27,7 @@ const rules: List<(Str, Str)> = [
   ),
   (
     "Late news counts.",
-    "Give an entry the day that it really happened. If it shows that a group was cleared too soon, that group is recalled.",
+    "Give an entry the day that it really happened. If it shows that a group was cleared too soon, that group is recalled. Its clock starts again when it's back in a tank.",
   ),
   (
     "Mistakes leave no trace.",

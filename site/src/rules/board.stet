@@ -28,15 +28,18 @@ pub data Status {
   is_held: Bool,  // They share water with a sick group, so their clock restarts every day.
 }
 
-// The first day on which they can be cleared, if nothing else happens to them.
-pub fn Status.ready_day(self) -> Int? { (try @start) + @group.details.days }
+// The first day on which they can be cleared, if nothing else happens to them. A recalled group has
+// none, since its clock will start again when it comes back.
+pub fn Status.ready_day(self) -> Int? {
+  if @standing is :recalled(_) { none } else { (try @start) + @group.details.days }
+}
 
 pub fn Status.has_served(self, by: Day) -> Bool { @ready_day() is some(ready) and ready <= by }
 
 pub fn Status.is_in_quarantine(self) -> Bool { @standing is :observed(_) | :recalled(_) }
 
 pub fn Status.can_be_cleared(self, today: Day) -> Bool {
-  @is_in_quarantine() and @has_served(today)
+  @standing is :observed(_) and @has_served(today)
 }
 
 // A group that's gone has no column.
@@ -135,7 +138,9 @@ fn status_of(group: Group, history: [Entry], record: Record, layout: Layout) -> 
   claim if result.standing is :cleared(_) { result.start is not none }
 
   // A clearance is only withdrawn if the days weren't complete.
-  claim if result.standing is :recalled(on) { not result.has_served(on) }
+  claim if result.standing is :recalled(on) and result.start is some(start) {
+    on - start < group.details.days
+  }
 
   var status = Status {
     group,
@@ -167,7 +172,7 @@ pub fn as_written(history: [Entry], group: GroupId) -> Standing {
     if entry.event.group() != group { continue }
     match entry.event {
       :moved(_, tank) => standing = :observed(tank)
-      :cleared(_) => if standing is :observed(_) | :cleared(_) { standing = :cleared(entry.day) }
+      :cleared(_) => if standing is :observed(_) { standing = :cleared(entry.day) }
       :gone(_) => standing = :gone(entry.day)
       else => {}
     }

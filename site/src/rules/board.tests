@@ -25,10 +25,12 @@ test "a contact that comes to light recalls a cleared group, and striking it out
   expect bob_on(12, room).standing == :cleared(day(10))
 }
 
-test "waiting doesn't mend a clearance that came too soon, but a new one does" {
+test "waiting doesn't mend a clearance that came too soon, and nor does a new one until they've come back" {
   early = apart + [(9, :cleared(bob))]
   expect bob_on(30, room_with(early)).standing == :recalled(day(9))
-  expect bob_on(30, room_with(early + [(30, :cleared(bob))])).standing == :cleared(day(30))
+  expect bob_on(30, room_with(early + [(30, :cleared(bob))])).standing == :recalled(day(9))
+  expect bob_on(30, room_with(early + [(20, :moved(bob, t2)), (30, :cleared(bob))])).standing
+    == :cleared(day(30))
 }
 
 test "a group that falls sick after it was cleared is recalled" {

@@ -18,7 +18,6 @@ pub fn Effect.brings_illness(self) -> Bool {
     or (@after.is_held and not @before.is_held)
 }
 
-// A recall needn't add a day to the wait, since the new ready day may have passed already.
 pub fn Effect.brings_recall(self) -> Bool {
   @after.standing is :recalled(_) and @before.standing is not :recalled(_)
 }
@@ -34,21 +33,29 @@ pub spec fn foretell(effects: [Effect], before: Board, after: Board) -> Bool {
 }
 
 pub spec fn extra_wait(before: Status, after: Status, today: Day) -> Int {
-  (some(was), some(now)) = (before.start, after.start) else return 0
-  if after.standing is :gone(_) { return 0 }
-  days_left(after, now, today) - days_left(before, was, today)
+  (some(was), some(now)) = (days_left(before, today), days_left(after, today)) else return 0
+  if after.standing is :gone(_) { 0 } else { now - was }
 }
 
-spec fn days_left(status: Status, start: Day, today: Day) -> Int {
+spec fn days_left(status: Status, today: Day) -> Int? {
   days = status.group.details.days
-  if status.standing is :recalled(_) { days } else { max(start + days - today, 0) }
+  if status.standing is :recalled(_) { days } else { max((try status.start) + days - today, 0) }
 }
 
 // Days that are already past aren't a delay, so a group that's ready counts as ready today.
 fn delay_between(before: Status, after: Status, today: Day) -> Int {
-  was = before.ready_day() else return 0
-  now = after.ready_day() else return 0
+  was = soonest_day(before, today) else return 0
+  now = soonest_day(after, today) else return 0
   if after.standing is :gone(_) { 0 } else { max(now, today) - max(was, today) }
+}
+
+// A recalled group counts as if it came back today.
+fn soonest_day(status: Status, today: Day) -> Int? {
+  if status.standing is :recalled(_) {
+    today + status.group.details.days
+  } else {
+    status.ready_day()
+  }
 }
 
 // The two boards have the same groups, in the same order.
@@ -175,19 +182,19 @@ pub fn tank_choices(room: Room, board: Board, group: GroupId, day: Day) -> List<
     room.tanks.has(choice.tank) and layout.tanks.get(group) != choice.tank.id
   }
 
-  gentlest_first(choices, layout)
+  gentlest_first(choices, layout, board.today())
 }
 
-fn gentlest_first(choices: [Choice], layout: scenes.Layout) -> List<Choice> {
+fn gentlest_first(choices: [Choice], layout: scenes.Layout, today: Day) -> List<Choice> {
   claim every choice: Choice { result.has(choice) == choices.has(choice) }
   claim every choice in result { result[0].illness_count() <= choice.illness_count() }
   claim has_harmless_first(result)
 
-  choices.map(choice => (rank(choice, layout), choice)).sorted_by(it => it.0).map(it => it.1)
+  choices.map(choice => (rank(choice, layout, today), choice)).sorted_by(it => it.0).map(it => it.1)
 }
 
 // Spreading an illness is worst, then a recall, and then any delay. A tie goes to the emptier tank.
-fn rank(choice: Choice, layout: scenes.Layout) -> (Int, Int, Int, Int, Int) {
+fn rank(choice: Choice, layout: scenes.Layout, today: Day) -> (Int, Int, Int, Int, Int) {
   claim is_harmless(choice) == (result.0 == 0 and result.1 == 0 and result.2 == 0)
   claim result.0 >= 0 and result.1 >= 0 and result.2 >= 0
 
@@ -195,7 +202,7 @@ fn rank(choice: Choice, layout: scenes.Layout) -> (Int, Int, Int, Int, Int) {
     choice.illness_count(),
     choice.recall_count(),
     choice.delay_to_others(),
-    choice.own.after.ready_day() else 0,
+    soonest_day(choice.own.after, today) else 0,
     layout.tanks.count((_, tank) => tank == choice.tank.id),
   )
 }

@@ -34,6 +34,7 @@ pub fn days_served(status: Status, today: Day) -> Int {
   // The bar is full just when the days are complete.
   claim (result == status.group.details.days) == status.has_served(today)
 
+  if status.standing is :recalled(_) { return 0 }
   min(today - (status.start else today), status.group.details.days)
 }
 

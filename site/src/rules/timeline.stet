@@ -67,7 +67,7 @@ fn past_mark(status: Status, standing: board.Standing, exposures: [Exposure], da
   }
 
   if not is_serving { return none }
-  if day < (try status.start) { :lost } else { :counted }
+  if status.standing is :recalled(_) or day < (try status.start) { :lost } else { :counted }
 }
 
 // Nothing can be foreseen for a group whose clock is being held at 0.

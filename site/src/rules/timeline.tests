@@ -43,5 +43,5 @@ test "an outbreak is drawn with the days that were lost, and an arrow for each s
 test "a lane ends when its group is cleared, unless that's recalled" {
   cleared: List<(Int, Event)> = [(0, :moved(ann, t1)), (5, :cleared(ann))]
   expect drawing(cleared).0 == ["[####C      "]
-  expect drawing(cleared + [(3, :fell_sick(ann)), (3, :recovered(ann))]).0 == ["[--S#C##    "]
+  expect drawing(cleared + [(3, :fell_sick(ann)), (3, :recovered(ann))]).0 == ["[--S-C--    "]
 }

@@ -49,7 +49,7 @@ pub view GroupSheet() {
     if status.is_in_quarantine() { <Clock status={status}/> }
     <Actions status={status}/>
     if reasons.latest_cause(store.board.record, status.group.id) is some(cause) {
-      <Chain last={cause}/>
+      <Chain last={cause} is_recalled={status.standing is :recalled(_)}/>
     }
     <History id={status.group.id}/>
   </dialog.Sheet>
@@ -81,9 +81,15 @@ view Actions(status: Status) {
 
 fn remove(id: GroupId) { store.change(room => room.remove_group(id)) }
 
-view Chain(last: Exposure) {
+view Chain(last: Exposure, is_recalled: Bool) {
   <section>
-    <h3>"Why their clock runs from {calendar.short(last.time.day)}"</h3>
+    <h3>
+      if is_recalled {
+        "Why they're recalled"
+      } else {
+        "Why their clock runs from {calendar.short(last.time.day)}"
+      }
+    </h3>
     <ol class="chain">
       for at, step in tracing.chain_to(store.board.record.exposures, last) key at {
         <li>
