@@ -73,3 +73,62 @@ test "a second clearance in a saved room changes nothing" {
   strike_out(tab, the_net)
   expect on_card(tab, frags, "reason") == "Cleared Feb 25"
 }
+
+// Leaves their sheet open.
+fn lose_the_frags(tab: BrowserTab) {
+  open_sheet(tab, frags)
+  tab.click("Lost or sent away")
+  tab.click("Take them off the board")
+}
+
+fn open_lost_frags(tab: BrowserTab) {
+  tab.click("Timeline")
+  tab.click(css(".lane[data-name='{frags}'] button"))
+}
+
+test "a lost group that went into the research tanks exposed is warned of, with no card or banner" {
+  tab = open_tab("/")
+  lose_the_frags(tab)
+  expect tab.count(css(".sheet .alert")) == 0
+  tab.click("Close")
+  fill_in_net(tab, "Q1", "Q8", "2027-02-23")
+  expect steps.previewed(tab) == ["{frags}: Gone: Research tanks at risk"]
+  expect tab.attribute(css(".effects .cost"), "data-weight") == "recall"
+  tab.click("Log the net")
+  expect not tab.texts(css(".stage h3")).has(frags) and tab.count(css("main .alert")) == 0
+  open_lost_frags(tab)
+  expect tab.texts(css(".sheet .alert strong")) == ["Research tanks at risk"]
+  tab.click("Close")
+  tab.click("Logbook")
+  tab.click("Strike out: {the_net}")
+  expect steps.previewed(tab) == ["{frags}: Gone: Warning lifted"]
+  tab.click("Strike it out")
+  open_lost_frags(tab)
+  expect tab.count(css(".sheet .alert")) == 0
+}
+
+test "losing a recalled group says that the research tanks are still at risk" {
+  tab = open_tab("/")
+  log_the_net(tab)
+  open_sheet(tab, frags)
+  tab.click("Lost or sent away")
+  expect steps.previewed(tab) == ["{frags}: Waits for a tank → Gone: Research tanks at risk"]
+}
+
+test "a tank that puts the research tanks at risk ranks as a recall, and adds no days" {
+  tab = open_tab("/")
+  lose_the_frags(tab)
+  tab.click("Move to a tank")
+  tab.type("Moved on", "2027-02-04")
+  tab.click("Q7")
+  expect tab.texts(css(".picked .own")) == ["{frags}: Gone (Research tanks at risk)"]
+  tab.click("Cancel")
+  tab.click("Close")
+  open_sheet(tab, "Bat stars")
+  tab.click("Move to a tank")
+  tab.type("Moved on", "2027-02-08")
+  tab.click("Q8")
+  expect tab.texts(css(".picked .other")) == ["{frags}: Gone (Research tanks at risk)"]
+  expect tab.texts(css(".picked .cost")) == ["No delay", "Recall"]
+  expect tab.texts(css(".choice strong"))[..2] == ["Q6", "Q8"]
+}
