@@ -26,6 +26,8 @@ pub data Status {
   last_illness: Day?,  // The latest day on which they were sick, or were exposed to an illness.
   is_sick: Bool,
   is_held: Bool,  // They share water with a sick group, so their clock restarts every day.
+  // They're lost, and would otherwise stand recalled, so the research tanks are at risk.
+  has_left_a_risk: Bool,
 }
 
 // The first day on which they can be cleared, if nothing else happens to them. A recalled group has
@@ -75,12 +77,26 @@ pub type Board {
   // Each group is shown where the logbook puts it, and as sick or as held just when it says so.
   claim @layout.follows(@record.history)
   claim every status in @statuses { is_as_logged(status, @record.history) }
+  claim every status in @statuses { warns_rightly(status, @record.history) }
 
 spec fn is_safe(status: Status, record: Record) -> Bool {
   :cleared(on) = status.standing else return true
   on <= record.today and every it in record.exposures {
     if it.group == status.group.id { on - it.time.day >= status.group.details.days }
   }
+}
+
+// A group that left its tank for the research tanks is recalled or warned of just if it left too
+// soon, whatever has become of it since. Only one that was cleared and is lost has the warning.
+spec fn warns_rightly(status: Status, history: [Entry]) -> Bool {
+  id = status.group.id
+  (if facts.last_exit(history, id) is some(exit) and exit.event == :cleared(id) {
+    (status.standing is :recalled(_) or status.has_left_a_risk)
+      == not (status.start is some(start) and exit.day - start >= status.group.details.days)
+  })
+    and if status.has_left_a_risk {
+      status.standing is :gone(_) and any entry in history { entry.event == :cleared(id) }
+    }
 }
 
 spec fn is_as_logged(status: Status, history: [Entry]) -> Bool {
@@ -132,7 +148,7 @@ fn from_entries(groups: [Group], entries: [Entry], today: Day) -> Board {
 fn status_of(group: Group, history: [Entry], record: Record, layout: Layout) -> Status {
   proved require every entry in history { entry.day <= record.today }
   proved require record.history == history and layout.follows(history)
-  claim is_as_logged(result, history)
+  claim is_as_logged(result, history) and warns_rightly(result, history)
   claim result.group == group and result.start == record.latest_exposure(group.id)
   claim is_safe(result, record)
   claim if result.standing is :cleared(_) { result.start is not none }
@@ -151,6 +167,7 @@ fn status_of(group: Group, history: [Entry], record: Record, layout: Layout) -> 
     is_held: record.spells.any(spell => {
       spell.until is none and spell.group != group.id and layout.share_water(spell.group, group.id)
     }),
+    has_left_a_risk: false,
   }
 
   if status.standing is :cleared(on) and not status.has_served(on) {

@@ -79,6 +79,7 @@ data Animals {
   clock: Int? = none,
   infected: Int? = none,
   is_sick: Bool = false,
+  has_had_a_tank: Bool = false,
   cleared: Int? = none,
   gone: Int? = none,
 }
@@ -95,18 +96,14 @@ fn World.take_step(edit self, step: Step, today: Int) {
     :move(group, tank) => @groups[group] = Animals {
       ..@groups[group],
       tank,
+      has_had_a_tank: true,
       cleared: none,
       gone: none,
     }
-    :clear(group) => if @groups[group].tank is not none {
+    :clear(group) => if @groups[group].has_had_a_tank and @groups[group].cleared is none {
       @groups[group] = Animals { ..@groups[group], tank: none, cleared: today }
     }
-    :lose(group) => @groups[group] = Animals {
-      ..@groups[group],
-      tank: none,
-      cleared: none,
-      gone: today,
-    }
+    :lose(group) => @groups[group] = Animals { ..@groups[group], tank: none, gone: today }
     :plumb(tank, to) => @waters[tank] = if to is some(is_a) {
       if is_a { 10 } else { 11 }
     } else {
@@ -185,6 +182,7 @@ pub data Outlook {
   last_illness: Int?,
   is_sick: Bool,
   is_held: Bool,
+  has_left_a_risk: Bool,
 }
 
 pub fn outlook_of(status: Status) -> Outlook {
@@ -195,6 +193,7 @@ pub fn outlook_of(status: Status) -> Outlook {
     last_illness: status.last_illness.map(it => Int(it)),
     is_sick: status.is_sick,
     is_held: status.is_held,
+    has_left_a_risk: status.has_left_a_risk,
   }
 }
 
@@ -221,6 +220,8 @@ pub fn Story.outlooks(self, today: Int) -> List<Outlook> {
       is_held: [0, 1, 2, 3].any(
         other => other != index and world.groups[other].is_sick and world.together(other, index)
       ),
+      has_left_a_risk: standing is :gone(_)
+        and standing_of(Animals { ..group, gone: none }) is :recalled(_),
     }
   })
 }

@@ -143,12 +143,13 @@ pub spec fn is_true(choice: Choice, room: Room, board: Board, group: GroupId, da
   }
 }
 
-// No other group loses a day, nobody is exposed, and nobody has to leave the research tanks.
+// No other group loses a day, nobody is exposed, and the research tanks are at no new risk.
 spec fn is_harmless(choice: Choice) -> Bool {
   (every effect in choice.others { effect.delay <= 0 })
     and every effect in choice.others + [choice.own] {
       not effect.brings_illness()
-        and if effect.after.standing is :recalled(_) { effect.before.standing is :recalled(_) }
+        and (if effect.after.standing is :recalled(_) { effect.before.standing is :recalled(_) })
+        and if effect.after.has_left_a_risk { effect.before.has_left_a_risk }
     }
 }
 

@@ -110,7 +110,8 @@ fn expect_true_previews(story: Story, mover: Index, moved_on: When, days_since: 
         or (after[it].is_held and not before[it].is_held)
     )
     expect choice.recall_count() == [0, 1, 2, 3].count(
-      it => after[it].standing is :recalled(_) and before[it].standing is not :recalled(_)
+      it => (after[it].standing is :recalled(_) and before[it].standing is not :recalled(_))
+        or (after[it].has_left_a_risk and not before[it].has_left_a_risk)
     )
   }
 
