@@ -75,6 +75,9 @@ anyone relies on the board.
   when it enters a tank, and a preview counts its wait as its full days, as if it came back today.
 - A group is judged by the clearance that took it out of its tank. A later one with no move between
   changes nothing. Correcting the mistake behind a recall lifts it.
+- A lost group that would otherwise stand recalled has no card or banner, but its sheet says
+  "Research tanks at risk". So does the preview of a change that brings this about, including the
+  loss of a recalled group. That ranks as a recall, and adds no days.
 - A tank's delay adds up the days that the other groups would lose. A move that's dated back can
   also give days back to some, and those are listed but aren't taken off. It can recall a group
   too, which is shown beside the delay. Tanks are ranked by illness, then recalls, then delay.

@@ -10,6 +10,8 @@ import ./rules/scenes { Layout, Water }
 import ./rules/tracing { Cause, Exposure }
 import ./store
 
+pub const at_risk = "Research tanks at risk"
+
 // A closing dialog may still name something that Undo or another tab has just removed.
 pub fn group(id: GroupId) -> Text { store.room.group(id)?.details.name else "a removed group" }
 
@@ -111,9 +113,12 @@ pub fn change_of_outlook(effect: Effect) -> Text {
 
 // What a change costs one group, in a word or two.
 pub fn cost(effect: Effect) -> Text {
+  if effect.leaves_a_risk() { return at_risk }
   if effect.brings_recall() { return "Recalled" }
   match (effect.before.standing, effect.after.standing) {
     (:recalled(_), :cleared(_)) => "Cleared again"
+    (_, :gone(_)) if effect.before.has_left_a_risk and not effect.after.has_left_a_risk =>
+      "Warning lifted"
     (_, :gone(_)) => "Off the board"
     else => delay(effect.delay, effect.after.is_sick or effect.after.is_held)
   }
@@ -125,6 +130,10 @@ pub fn own_effect(effect: Effect) -> Text {
     change_of_outlook(effect)
   } else {
     outlook(effect.after)
+  }
+
+  if effect.leaves_a_risk() {
+    return "{next}{if effect.brings_illness() { ", and exposed" } else { "" }} ({at_risk})"
   }
 
   match (effect.brings_illness(), effect.brings_recall()) {

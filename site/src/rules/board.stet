@@ -174,23 +174,31 @@ fn status_of(group: Group, history: [Entry], record: Record, layout: Layout) -> 
     status.standing = :recalled(on)
   }
 
+  if status.standing is :gone(_)
+      and as_written(history, group.id, counts_losses: false) is :cleared(on) {
+    status.has_left_a_risk = not status.has_served(on)
+  }
+
   status
 }
 
 // Where the logbook last put a group, before anyone asks whether it was ready to be cleared.
-pub fn as_written(history: [Entry], group: GroupId) -> Standing {
-  claim result is not :recalled(_) and is_placed(result, group, history)
-  claim if result is :cleared(on) {
-    any entry in history { entry.day == on }
+pub fn as_written(history: [Entry], group: GroupId, counts_losses: Bool = true) -> Standing {
+  claim result is not :recalled(_) and if counts_losses { is_placed(result, group, history) }
+  claim if result is :cleared(on) { facts.is_written(history, on, :cleared(group)) }
+  claim if facts.last_exit(history, group) is some(exit) and exit.event == :cleared(group) {
+    result == :cleared(exit.day) or (counts_losses and result is :gone(_))
   }
 
   var standing = Standing.waiting
-  for entry in history {
+  for at, entry in history {
+    invariant if facts.tank_after(history[..at], group) is not none { standing is :observed(_) }
+
     if entry.event.group() != group { continue }
     match entry.event {
       :moved(_, tank) => standing = :observed(tank)
       :cleared(_) => if standing is :observed(_) { standing = :cleared(entry.day) }
-      :gone(_) => standing = :gone(entry.day)
+      :gone(_) if counts_losses => standing = :gone(entry.day)
       else => {}
     }
   }

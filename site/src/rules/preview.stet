@@ -18,9 +18,12 @@ pub fn Effect.brings_illness(self) -> Bool {
     or (@after.is_held and not @before.is_held)
 }
 
+// A lost group can't be brought back, but the risk that it leaves ranks as a recall.
 pub fn Effect.brings_recall(self) -> Bool {
-  @after.standing is :recalled(_) and @before.standing is not :recalled(_)
+  (@after.standing is :recalled(_) and @before.standing is not :recalled(_)) or @leaves_a_risk()
 }
+
+pub fn Effect.leaves_a_risk(self) -> Bool { @after.has_left_a_risk and not @before.has_left_a_risk }
 
 // The effects have each group as it is on the one board and on the other, and how many more days
 // it has to wait from today.

@@ -46,6 +46,12 @@ pub view GroupSheet() {
         "They were cleared on {calendar.short(on)}, but have an exposure that they hadn't served by then. Bring them back, and check the research tanks."
       </p>
     }
+    if status.has_left_a_risk {
+      <p class="alert danger">
+        <strong>{words.at_risk}</strong>
+        ". They went there before they were lost, and have an exposure that they hadn't served by then. Check the research tanks."
+      </p>
+    }
     if status.is_in_quarantine() { <Clock status={status}/> }
     <Actions status={status}/>
     if reasons.latest_cause(store.board.record, status.group.id) is some(cause) {
