@@ -1,6 +1,19 @@
 // Steps and questions that the page tests share. In those, today is Monday, March 1, 2027, and the
 // page opens on the sample room.
-import test_tabs { BrowserTab, css }
+import json
+import test_tabs { BrowserTab, css, open_blank_tab }
+import ./rules/room { Room }
+import ./store { Saved }
+
+pub const march_1 = 20_878
+
+// Opens the page in a browser that has this room saved.
+pub fn open_room(room: Room) -> BrowserTab {
+  tab = open_blank_tab()
+  tab.store(:local, "quarantine", json.encode(Saved { room }))
+  tab.visit("/")
+  tab
+}
 
 pub fn column(tab: BrowserTab, stage: Str) -> List<Text> {
   tab.texts(css("[data-stage={stage}] h3"))

@@ -32,3 +32,25 @@ test "a group that's moved in with the sick takes nothing back to its old tankma
   expect clocks_after([(0, :moved(bob, t3)), (4, :fell_sick(ann)), (6, :moved(bob, t1))])
     == [30, 30, 0, 0]
 }
+
+// Ann, Bob and Cat share T1, until Ann visits Dot on day 6.
+const visit: List<(Int, Event)> = [(0, :moved(bob, t1)), (0, :moved(cat, t1)), (6, :moved(ann, t4))]
+
+test "a restart is handed on to each tankmate that's rejoined that day, and only forward in time" {
+  expect clocks_after(visit) == [6, 0, 0, 6]
+  expect clocks_after(visit + [(6, :moved(ann, t1))]) == [6, 6, 6, 6]
+  expect clocks_after(visit + [(6, :moved(bob, t2)), (6, :moved(ann, t2)), (6, :moved(bob, t1))])
+    == [6, 6, 6, 6]
+  expect clocks_after(visit + [(6, :moved(bob, t2)), (6, :moved(bob, t1)), (6, :moved(ann, t2))])
+    == [6, 0, 0, 6]
+}
+
+test "a tank that spends part of a day on another loop restarts the loop that it goes back to" {
+  expect clocks_after([
+    (0, :plumbed(t1, :a)),
+    (0, :plumbed(t2, :a)),
+    (0, :plumbed(t3, :b)),
+    (6, :plumbed(t1, :b)),
+    (6, :plumbed(t1, :a)),
+  ]) == [6, 6, 6, 0]
+}
