@@ -128,7 +128,7 @@ fn World.spread(edit self, morning: World, steps: [Step], today: Int) {
             and @water(b) == @waters[to]
         )
         is_carrier = @groups[a].infected is some(when) and today - when < @groups[a].days
-        if is_new { @groups[b].clock = today }
+        if is_new or (@together(a, b) and @groups[a].clock == today) { @groups[b].clock = today }
         if (is_carrier and (is_new or is_netted))
             or (@together(a, b) and @groups[a].infected == today) {
           @groups[b] = Animals { ..@groups[b], clock: today, infected: today }
@@ -272,4 +272,22 @@ test "the board agrees with the model on every day" (story: Story) { expect_agre
 
 test "the board agrees with the model on every day of a long story" (seed: u64) {
   expect_agreement(long_story(seed))
+}
+
+test "groups that share water have one clock, however they come and go within a day" (seed: u64) {
+  long = long_story(seed)
+  busy = Story { ..long, steps: long.steps.map(((when, step)) => (When(when % 2 * 8), step)) }
+  healthy = Story { ..busy, steps: busy.steps.filter(it => it.1 is :move(_, _) | :plumb(_, _)) }
+  for story in [long, busy, healthy] {
+    shown = Board(story.room(), day(8))
+    for one in shown.statuses {
+      for other in shown.statuses {
+        if shown.layout.share_water(one.group.id, other.group.id) {
+          expect one.start == other.start
+        }
+      }
+    }
+
+    expect shown.statuses.map(it => outlook_of(it)) == story.outlooks(8)
+  }
 }

@@ -239,6 +239,13 @@ pub proof fn a_group_in_a_tank_has_a_clock(room: Room, board: Board, status: Sta
   }
 }
 
+// Groups that share water have clocks that run from the same day.
+pub proof fn shared_water_has_one_clock(room: Room, board: Board, one: Status, other: Status) {
+  require board.is_of(room) and board.statuses.has(one) and board.statuses.has(other)
+  require facts.share_water(board.record.history, one.group.id, other.group.id)
+  claim one.start == other.start
+}
+
 // An illness that's written down always counts, whatever else the logbook says.
 pub proof fn a_logged_illness_is_served(room: Room, board: Board, status: Status, line: Line) {
   require board.is_of(room) and board.statuses.has(status)
