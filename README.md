@@ -64,6 +64,8 @@ anyone relies on the board.
 - A clock starts when its group enters a tank from outside the room, even if it only left that day.
   When two groups begin to share a tank or a loop, both start again, even if nobody is sick. Two
   that began the day on the same water, and have stayed in the room, aren't new to each other.
+- A group whose clock has restarted that day restarts everyone on the water that it rejoins, and they
+  do the same in turn. That alone is no illness risk. A visit to empty water restarts nobody.
 - A sick group exposes itself and everyone on its water, on each day that it's sick. An exposed
   group is a carrier for its own number of days, and passes that on by any net or new company. It
   doesn't go on exposing the tankmates that it already has, or none of them could ever be cleared.

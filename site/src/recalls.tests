@@ -2,7 +2,9 @@ import json
 import test_tabs { BrowserTab, css, open_blank_tab, open_tab, wait }
 import ./rules/logbook { Entry }
 import ./rules/sample
-import ./steps { column, drag_to_stage, fill_in_net, last_toast, march_1, on_card, open_sheet, strike_out }
+import ./steps {
+  column, drag_to_stage, fill_in_net, last_toast, march_1, on_card, open_sheet, strike_out,
+}
 import ./store { Saved }
 
 with test_tabs

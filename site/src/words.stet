@@ -80,6 +80,8 @@ fn restart(exposure: Exposure) -> Text {
   match exposure.cause {
     :entered => "In quarantine since {day}"
     :mixed(contact) => "Restarted {day} by new company: {group(contact.from)}"
+    :rejoined(contact, _) =>
+      "Restarted {day} by sharing water again with {group(contact.from)}, on their day 0"
     :sick => "Restarted {day}, their last sick day"
     :caught(contact, _) => "Exposed {day} to {group(contact.from)}, by {route(contact.via)}"
   }
@@ -89,6 +91,7 @@ pub fn cause(it: Cause) -> Text {
   match it {
     :entered => "Went into a quarantine tank"
     :mixed(contact) => "Began to share {route(contact.via)} with {group(contact.from)}"
+    :rejoined(contact, _) => "Shared {route(contact.via)} again with {group(contact.from)}, whose clock had restarted that day"
     :sick => "Sick that day"
     :caught(contact, _) => "Exposed by {route(contact.via)}"
   }

@@ -11,7 +11,7 @@ const rules: List<(Str, Str)> = [
   ),
   (
     "New company restarts it.",
-    "When two groups begin to share a tank or a loop, both start again, even if nobody is sick.",
+    "When two groups begin to share a tank or a loop, both start again, even if nobody is sick. So do any tankmates that either one rejoins that day.",
   ),
   (
     "Illness travels forward.",

@@ -2,7 +2,7 @@
 // here is run.
 import ./contacts { Contact }
 import ./facts
-import ./logbook { Day, Entry, GroupId, Line }
+import ./logbook { Day, Entry, GroupId, Line, TankId }
 import ./record { Record }
 import ./scenes { Scene, Time }
 import ./tracing { Exposure }
@@ -56,6 +56,19 @@ pub proof fn mixings_are_as_logged(record: Record, contact: Contact) {
   contacts_are_as_logged(record, contact)
 }
 
+// Every exposure is at a time that has a scene.
+pub proof fn exposures_are_in_scenes(record: Record, it: Exposure) {
+  require record.exposures.has(it)
+  claim it.time.day <= record.today and scenes.is_played(record.history, it.time)
+
+  match it.cause {
+    :sick => sick_days_are_as_logged(record, it.group, it.time)
+    :entered => {}
+    :mixed(contact) | :caught(contact, _) | :rejoined(contact, _) =>
+      contacts_are_as_logged(record, contact)
+  }
+}
+
 // A line is in the history just if it stands and its day has come.
 pub proof fn history_is_as_written(history: [Entry], lines: [Line], through: Day, entry: Entry) {
   require facts.is_history_of(history, lines, through)
@@ -79,7 +92,7 @@ pub proof fn has_an_entrance(history: [Entry], group: GroupId, day: Int) {
   }
 }
 
-proof fn days_in_turn(history: [Entry], day: Int) {
+pub proof fn days_in_turn(history: [Entry], day: Int) {
   require facts.is_in_order(history)
   claim facts.moves_before(history, day + 1)
     == facts.moves_before(history, day) + facts.moves_on(history, day)
@@ -94,4 +107,20 @@ pub proof fn moves_place_groups(history: [Entry], group: GroupId, day: Int) {
     == facts.tank_after(history, group)
 
   if history.size > 0 { moves_place_groups(history[..history.size - 1], group, day) }
+}
+
+// And only they say which water it's on.
+pub proof fn moves_give_water(history: [Entry], group: GroupId, day: Int) {
+  require every entry in history { entry.day < day }
+  claim facts.water_of(facts.moves_before(history, day), group) == facts.water_of(history, group)
+
+  moves_place_groups(history, group, day)
+  if facts.tank_after(history, group) is some(tank) { moves_place_tanks(history, tank, day) }
+}
+
+proof fn moves_place_tanks(history: [Entry], tank: TankId, day: Int) {
+  require every entry in history { entry.day < day }
+  claim facts.loop_after(facts.moves_before(history, day), tank) == facts.loop_after(history, tank)
+
+  if history.size > 0 { moves_place_tanks(history[..history.size - 1], tank, day) }
 }

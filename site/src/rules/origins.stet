@@ -16,7 +16,7 @@ pub spec fn is_origin(
     :sick => any spell in spells { is_sick_day(it, spell, today) }
     :entered => any scene in scenes { is_entrance(it, scene) }
     :mixed(contact) => contacts.has(contact) and is_mixing(it, contact)
-    :caught(_, _) => false
+    :caught(_, _) | :rejoined(_, _) => false
   }
 }
 

@@ -8,6 +8,7 @@ import ./facts
 import ./illness { Spell }
 import ./logbook { Day, Entry, GroupId, Line }
 import ./record { Record }
+import ./relays
 import ./room { Group, Room }
 import ./scenes { Net, Time }
 import ./tracing { Exposure }
@@ -110,15 +111,16 @@ spec fn serves_from(status: Status, day: Day) -> Bool {
 }
 
 // By the logbook, something happened to the group on this day that restarts a clock. It was sick,
-// came into the room, had new company, or was at the end of a chain of contacts from the sick.
+// came into the room, had new company or rejoined a group that had, or was at the end of a chain of
+// contacts from the sick.
 spec fn is_restarted(history: [Entry], groups: [Group], id: GroupId, day: Day) -> Bool {
   facts.is_sick_on(history, id, day)
     or (any time: Time { time.day == day and facts.has_entered(history, time, id) })
-    or (any contact: Contact {
-      contact.to == id
+    or (any route: Route {
+      route.chain.last() is some(contact)
+        and contact.to == id
         and contact.time.day == day
-        and contact.via is :new_water(_)
-        and facts.is_contact(history, contact)
+        and relays.is_relay(history, route.chain)
     })
     or any route: Route {
       route.chain.last() is some(contact)
@@ -146,15 +148,15 @@ pub proof fn every_exposure_is_served(room: Room, board: Board, status: Status, 
     evidence.entrances_are_as_logged(record, id, time)
   }
 
-  prove every contact: Contact {
-    if contact.to == id
+  prove every route: Route {
+    if route.chain.last() is some(contact)
+        and contact.to == id
         and contact.time.day == day
-        and contact.via is :new_water(_)
-        and facts.is_contact(record.history, contact) {
+        and relays.is_relay(record.history, route.chain) {
       is_listed
     }
   } by {
-    evidence.mixings_are_as_logged(record, contact)
+    relays.every_relay_is_followed(record, route.chain)
   }
 
   prove every route: Route {
@@ -203,7 +205,16 @@ pub proof fn every_clock_has_a_reason(room: Room, board: Board, status: Status) 
   match latest.cause {
     :sick => evidence.sick_days_are_as_logged(record, latest.group, latest.time)
     :entered => evidence.entrances_are_as_logged(record, latest.group, latest.time)
-    :mixed(contact) => evidence.mixings_are_as_logged(record, contact)
+    :mixed(_) | :rejoined(_, _) => {
+      relays.only_relays_are_followed(record, at)
+      evidence.exposures_are_in_scenes(record, latest)
+      spec route = Route {
+        first_day: latest.time.day,
+        chain: relays.relay_behind(record.exposures, at),
+      }
+
+      prove relays.is_relay(record.history, route.chain)
+    }
     :caught(contact, _) => {
       chains.only_chains_are_followed(room, board, at)
       evidence.contacts_are_as_logged(record, contact)
@@ -244,6 +255,29 @@ pub proof fn shared_water_has_one_clock(room: Room, board: Board, one: Status, o
   require board.is_of(room) and board.statuses.has(one) and board.statuses.has(other)
   require facts.share_water(board.record.history, one.group.id, other.group.id)
   claim one.start == other.start
+
+  clock_is_no_older(room, board, one.group.id, other.group.id)
+  clock_is_no_older(room, board, other.group.id, one.group.id)
+}
+
+proof fn clock_is_no_older(room: Room, board: Board, id: GroupId, mate: GroupId) {
+  require board.is_of(room) and facts.share_water(board.record.history, id, mate)
+
+  spec record = board.record
+  claim if record.latest_exposure(id) is some(day) {
+    record.latest_exposure(mate) is some(other) and other >= day
+  }
+
+  if id == mate { return }
+  given = record.exposures.first_where(
+    it => it.group == id and it.time.day == record.latest_exposure(id)
+  ) else return
+  prove every entry in record.history { entry.day <= record.today }
+
+  evidence.moves_give_water(record.history, id, record.today + 1)
+  evidence.moves_give_water(record.history, mate, record.today + 1)
+  evidence.exposures_are_in_scenes(record, given)
+  relays.tankmate_keeps_up(record, given, mate, record.today + 1)
 }
 
 // An illness that's written down always counts, whatever else the logbook says.

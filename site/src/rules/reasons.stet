@@ -52,6 +52,7 @@ fn rank(record: Record, exposure: Exposure) -> Int {
     :caught(_, _) => if is_echo(record, exposure) { 4 } else { 1 }
     :entered => 2
     :mixed(_) => 3
+    :rejoined(_, _) => 5
   }
 }
 

@@ -4,6 +4,7 @@ import ./facts
 import ./illness { Spell }
 import ./logbook { Day, Entry, GroupId }
 import ./origins
+import ./rejoining
 import ./room { Group }
 import ./scenes { Scene, Time }
 import ./tracing { Exposure }
@@ -17,6 +18,8 @@ pub type Record {
   pub readonly contacts: List<Contact>,
   pub readonly exposures: List<Exposure>,
 }
+  // A proof's lists can be any length, but this one was real, so its turns can be counted.
+  claim @history.size <= 1 << 56
   // Who was sick, and on which days, is just what the logbook says.
   claim illness.are_spells_of(@spells, @history)
   // So is who was in which water at each turn, and which nets each day had. Every turn has a scene,
@@ -35,15 +38,18 @@ pub type Record {
   claim every contact: Contact {
     @contacts.has(contact) == any scene in @scenes { contacts.is_shown_in(scene, contact) }
   }
-  // Apart from those that were caught, the exposures are just the sick days, entrances and mixings.
+  // The exposures that weren't passed on are just the sick days, entrances and mixings.
   claim every it: Exposure {
-    (@exposures.has(it) and it.cause is not :caught(_, _))
+    (@exposures.has(it) and it.cause is not :caught(_, _) | :rejoined(_, _))
       == origins.is_origin(it, @spells, @scenes, @contacts, @today)
   }
   // Exposure only travels forward in time, along recorded contacts.
   claim every at in 0..@exposures.size { tracing.is_explained(@exposures, at, @contacts, @groups) }
   // And it travels along every contact that could carry it.
   claim every it in @exposures { tracing.is_followed(@exposures, it, @contacts, @groups) }
+  // The same goes for a restart that's handed on between tankmates.
+  claim every at in 0..@exposures.size { rejoining.is_explained(@exposures, at, @contacts) }
+  claim every it in @exposures { rejoining.is_followed(@exposures, it, @contacts) }
 
 pub fn Record.new(groups: [Group], history: [Entry], today: Day) -> Record {
   proved require facts.is_in_order(history)
@@ -52,7 +58,8 @@ pub fn Record.new(groups: [Group], history: [Entry], today: Day) -> Record {
   spells = illness.spells_in(history)
   played = scenes.replay(history, spells, today)
   found = played.flat_map(scene => contacts.contacts_in(scene))
-  exposures = tracing.trace(origins.find(spells, played, found, today), found, groups)
+  restarts = rejoining.spread(origins.find(spells, played, found, today), found)
+  exposures = tracing.trace(restarts, found, groups)
   Record {
     today,
     history: proof_only(history),

@@ -10,11 +10,15 @@ pub type Cause =
   | sick
   // `source` is where the giver's exposure is in the list.
   | caught(contact: Contact, source: Size)
+  // They shared water again with a tankmate whose clock had restarted that day.
+  | rejoined(contact: Contact, source: Size)
 
 // Whatever its cause, an exposure restarts the group's clock. Only an illness travels onward.
 pub data Exposure { group: GroupId, time: Time, cause: Cause }
 
 pub fn Exposure.is_illness(self) -> Bool { @cause is :sick | :caught(_, _) }
+
+pub fn Exposure.is_from_company(self) -> Bool { @cause is :mixed(_) | :rejoined(_, _) }
 
 // An exposed group counts as a carrier for as long as its quarantine lasts.
 pub fn carrier_days(groups: [Group], id: GroupId) -> Days {
@@ -139,9 +143,13 @@ fn follow(
   }
 }
 
-// The steps by which an exposure came about, from the group that was sick down to this one.
+// The steps by which an exposure came about, from the group that was sick or had new company down
+// to this one.
 pub fn chain_to(exposures: [Exposure], last: Exposure) -> List<Exposure> {
   var chain: List<Exposure> = [last]
-  while chain[0].cause is :caught(_, source) { chain.insert(0, exposures[source]) }
+  while chain[0].cause is :caught(_, source) | :rejoined(_, source) {
+    chain.insert(0, exposures[source])
+  }
+
   chain
 }
