@@ -1,0 +1,69 @@
+import test_tabs { BrowserTab, css, open_tab }
+import ./steps { on_card, open_sheet, previewed }
+
+with test_tabs
+
+fn type_days(tab: BrowserTab, group: Str, days: Int) {
+  open_sheet(tab, group)
+  tab.click("Edit")
+  tab.type("Days of quarantine", "{days}")
+}
+
+test "the Edit form shows whose clock a change of days would move, and Cancel changes nothing" {
+  tab = open_tab("/")
+  before = tab.texts(css(".stage"))
+  type_days(tab, "Hermit crabs", 3)
+  crabs = "Hermit crabs: Ready Mar 17 → Ready to clear: 16 days sooner"
+  expect previewed(tab) == [crabs, "Lined seahorses: Ready Mar 20 → Ready Mar 4: 16 days sooner"]
+  tab.type("Days of quarantine", "4")
+  expect previewed(tab) == [crabs]
+  tab.type("Days of quarantine", "")
+  expect tab.count(css(".effects")) == 0
+  tab.type("Days of quarantine", "3")
+  tab.click("Cancel")
+  tab.click("Close")
+  expect tab.texts(css(".stage")) == before and tab.stored(:local, "quarantine") is none
+}
+
+test "the Edit form shows a recall, and the end of one" {
+  tab = open_tab("/")
+  type_days(tab, "Staghorn frags", 30)
+  expect previewed(tab) == ["Staghorn frags: Cleared → Waits for a tank: Recalled"]
+  tab.click("Save")
+  tab.click("Edit")
+  tab.type("Days of quarantine", "35")
+  expect previewed(tab) == ["Staghorn frags: Waits for a tank: +5 days"]
+  tab.type("Days of quarantine", "22")
+  expect previewed(tab) == ["Staghorn frags: Waits for a tank → Cleared: Cleared again"]
+}
+
+test "the Edit form shows when a lost group would put the research tanks at risk" {
+  tab = open_tab("/")
+  open_sheet(tab, "Staghorn frags")
+  tab.click("Lost or sent away")
+  tab.click("Take them off the board")
+  tab.click("Edit")
+  tab.type("Days of quarantine", "30")
+  expect previewed(tab) == ["Staghorn frags: Gone: Research tanks at risk"]
+}
+
+test "a new name or count moves no clock, and a new arrival has no preview" {
+  tab = open_tab("/")
+  tab.click("New arrival")
+  tab.type("Name", "Gobies")
+  expect tab.count(css(".effects")) == 0
+  tab.click("Cancel")
+  type_days(tab, "Hermit crabs", 21)
+  tab.type("Name", "Crabs")
+  tab.type("How many", "19")
+  expect tab.is_visible("No clock would change.")
+}
+
+test "an open Edit form follows what another tab logs" {
+  (one, other) = (open_tab("/"), open_tab("/"))
+  type_days(one, "Hermit crabs", 3)
+  steps.strike_out(other, "A net went from Q2 to Q4, Feb 27")
+  expect previewed(one) == ["Hermit crabs: Ready Mar 17 → Ready to clear: 16 days sooner"]
+  one.click("Save")
+  expect on_card(other, "Hermit crabs", "outlook") == "Ready to clear"
+}
