@@ -67,3 +67,30 @@ test "an open Edit form follows what another tab logs" {
   one.click("Save")
   expect on_card(other, "Hermit crabs", "outlook") == "Ready to clear"
 }
+
+// All that a card says about a group's clock, exposure and recall.
+fn card_of(tab: BrowserTab, group: Str) -> List<Text> {
+  ["outlook", "tally", "badge", "reason"].map(part => on_card(tab, group, part))
+}
+
+test "whichever group is edited, the form lists just the cards that change, as they'll then read" {
+  set_time_limit(120s)
+  days = each(1, 20, 365)
+  tab = open_tab("/")
+  names = tab.texts(css(".stage h3"))
+  for edited in names {
+    before = Map.of(names, name => (name, card_of(tab, name)))
+    type_days(tab, edited, days)
+    listed = tab.texts(css(".effects li strong"))
+    outlooks = tab.texts(css(".effects li small"))
+    tab.click("Save")
+    tab.click("Close")
+    expect listed.sorted() == names.filter(name => before.get(name) != card_of(tab, name)).sorted()
+    for at, name in listed {
+      expect outlooks[at].split_text(" → ").list().last() == on_card(tab, name, "outlook")
+    }
+  }
+
+  tab.click("Logbook")
+  expect tab.count(css("tbody tr")) == 16
+}
