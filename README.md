@@ -86,6 +86,8 @@ anyone relies on the board.
 - A loss ends a group's story. No line, new or restored, may have the group here on a later day, or
   put it back in a tank later that day. To log a move on that day, strike the loss out first.
 - Two tanks can't have the same name, and nor can two groups that arrived on the same day.
+- Editing a group's days also changes how long it's a carrier, so the Edit form shows whose clock,
+  exposure or recall would change. An edit writes no line in the logbook.
 - An edit is refused if another tab has changed that group or tank since the form opened.
 
 ## What's proved

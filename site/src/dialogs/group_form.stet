@@ -1,11 +1,13 @@
-// Records a new arrival, or changes a group's details.
+// Records a new arrival, or changes a group's details after showing what that would do.
 import time
 import unicode
 import ../calendar
 import ../rules/logbook { GroupId }
+import ../rules/preview { Effect }
 import ../rules/room { Count, Days, Details, Group, Kind }
 import ../store
 import ../views/card { Portrait }
+import ../views/effects { Effects }
 import ./dialogs
 import ./parts { Buttons, DateField, FormDialog, Problem }
 
@@ -19,6 +21,9 @@ pub view GroupForm(seen: Group?) {
   var days: Int? = seen?.details.days else usual_days
   var date: time.Date? = calendar.date_of(seen?.details.arrived else calendar.today)
   var problem: Text? = none
+
+  live draft: Details? = read_fields(seen?.id, @name, @kind, @count, @days, @date) catch _ { none }
+  live effects = effects_of(seen, @draft)
 
   fn submit() {
     details = read_fields(seen?.id, @name, @kind, @count, @days, @date) catch Mistake { text } {
@@ -50,8 +55,13 @@ pub view GroupForm(seen: Group?) {
       }
     </div>
     <Problem text={@problem}/>
+    if @effects is some(effects) { <Effects effects={effects}/> }
     <Buttons accept={if seen is none { "Add group" } else { "Save" }} is_ready/>
   </FormDialog>
+}
+
+fn effects_of(seen: Group?, draft: Details?) -> List<Effect>? {
+  preview.of_editing(store.room, store.board, try seen, try draft)
 }
 
 fn save(seen: Group?, details: Details) {

@@ -3,7 +3,7 @@
 import ./board { Board, Status }
 import ./facts
 import ./logbook { Day, Entry, GroupId, Line }
-import ./room { Room, Tank }
+import ./room { Details, Group, Room, Tank }
 import ./scenes
 
 // How a group's status would change. `delay` is how many days later it could be cleared.
@@ -11,7 +11,11 @@ pub data Effect { before: Status, after: Status, delay: Int }
 
 pub fn Effect.group(self) -> GroupId { @after.group.id }
 
-pub fn Effect.is_a_change(self) -> Bool { @before != @after }
+// Of a group's details, only its days bear on its clock, and only while it has them to serve.
+pub fn Effect.is_a_change(self) -> Bool {
+  Status { ..@before, group: @after.group } != @after
+    or (@after.is_in_quarantine() and @before.group.details.days != @after.group.details.days)
+}
 
 pub fn Effect.brings_illness(self) -> Bool {
   (@after.last_illness else 0) > (@before.last_illness else 0)
@@ -100,6 +104,23 @@ pub fn of_striking(room: Room, board: Board, position: Size, is_struck: Bool) ->
 
   var changed = copy room
   changed.set_struck(position, is_struck)
+  compare(board, Board(changed, board.today()))
+}
+
+// This is none if the edit would be refused, because the group is no longer as it was seen.
+pub fn of_editing(room: Room, board: Board, seen: Group, details: Details) -> List<Effect>? {
+  claim (result is not none) == room.groups.has(seen)
+  claim every saved: Room {
+    if result is some(effects)
+        and saved.lines == room.lines
+        and saved.groups
+          == room.groups.map(it => if it == seen { Group { id: seen.id, details } } else { it }) {
+      if Board(saved, board.today()) returns after { foretell(effects, board, after) }
+    }
+  }
+
+  var changed = copy room
+  changed.set_details(seen, details) catch _ { return none }
   compare(board, Board(changed, board.today()))
 }
 
@@ -218,6 +239,6 @@ fn choice_of(room: Room, board: Board, group: GroupId, tank: Tank, day: Day) -> 
   Choice {
     tank,
     own: effects.first_where(effect => effect.group() == group) else panic("no such group"),
-    others: effects.filter(effect => effect.group() != group and effect.is_a_change()),
+    others: effects.filter(effect => effect.group() != group and effect.before != effect.after),
   }
 }
