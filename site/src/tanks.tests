@@ -1,4 +1,5 @@
 import test_tabs { BrowserTab, css, open_tab }
+import ./rules/room { Room }
 import ./steps { on_card, previewed }
 
 with test_tabs
@@ -58,4 +59,51 @@ test "a tank can be added, renamed and removed, but can't take another's name" {
   expect tab.count(css(".tank")) == 9
   tab.click("Tank Q1")
   expect tab.is_visible("Rename") and not tab.is_visible("Remove")
+}
+
+// Opens a room with these tanks, and carries a card over each in turn.
+fn expect_whole_names(names: [Str], width: Int) {
+  var made = Room()
+  for name in names { made.add_tank(name) }
+  made.add_group(room.Details {
+    name: "Gobies",
+    kind: :fish,
+    count: 3,
+    arrived: steps.march_1,
+    days: 21,
+  })
+
+  tab = steps.open_room(made)
+  tab.resize(width, 800)
+  expect tab.texts(css(".tank-name")) == names.map(name => Text(name))
+  expect not tab.overflows_horizontally(css("html"))
+  for name in names { expect_whole_name(tab, name) }
+  tab.press_in("Move Gobies", "space")
+  for _ in 0..2 { tab.press("right") }
+  for name in names {
+    tab.press("right")
+    expect tab.count(css("[data-name='{name}'] .landing:has(li)")) == 1
+    expect_whole_name(tab, name)
+  }
+}
+
+// The name isn't cut short, keeps within its own tank, and has nothing drawn over it.
+fn expect_whole_name(tab: BrowserTab, name: Str) {
+  label = css("[data-name='{name}'] .tank-name > span")
+  expect not tab.overflows_horizontally(label)
+  (box, tank) = (tab.bounding_box(label), tab.bounding_box(css("[data-name='{name}']")))
+  expect tank.x <= box.x and box.x + box.width <= tank.x + tank.width and tank.y <= box.y
+  expect not tab.bounding_boxes(css(".glass, .diver, .forecast .cost")).any(it => it.overlaps(box))
+}
+
+test "tanks whose names begin alike can be told apart, even while a card is lifted" {
+  expect_whole_names(
+    [
+      "Quarantine tank 1",
+      "Quarantine tank 2",
+      "Quarantine rack north, shelf 1",
+      "Quarantine rack north, shelf 2",
+    ],
+    each(1280, 375),
+  )
 }
