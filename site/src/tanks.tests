@@ -107,3 +107,9 @@ test "tanks whose names begin alike can be told apart, even while a card is lift
     each(1280, 375),
   )
 }
+
+test "no name is cut or covered, whatever its length, and however many rows the rack has" {
+  set_time_limit(120s)
+  names = List.filled_by(14, at => "{["W", "Tank ", "水槽"][at % 3].repeat(1 + at * 2)}{at}")
+  expect_whole_names(names.map(name => name[..]), each(1280, 700, 375))
+}
