@@ -113,3 +113,15 @@ test "no name is cut or covered, whatever its length, and however many rows the 
   names = List.filled_by(14, at => "{["W", "Tank ", "水槽"][at % 3].repeat(1 + at * 2)}{at}")
   expect_whole_names(names.map(name => name[..]), each(1280, 700, 375))
 }
+
+test "on a phone, the name of the tank that the keys carry a card to is on the screen" {
+  tab = open_tab("/")
+  tab.resize(375, 700)
+  tab.press_in("Move Day octopus", "space")
+  for _ in 0..2 { tab.press("right") }
+  for name in tab.texts(css(".tank-name")) {
+    tab.press("right")
+    box = tab.bounding_box("Tank {name}")
+    expect box.y >= 0.0 and box.x >= 20.0 and box.x + box.width <= 355.0
+  }
+}

@@ -2,7 +2,7 @@
   --tank-width: 6.7rem;
   display: flex;
   flex-wrap: wrap;
-  align-items: start;
+  align-items: end;
   gap: 0.75rem 1.4rem;
   padding: 1rem 1.1rem 0.6rem;
   border-radius: 1rem;
@@ -37,10 +37,17 @@ h2 {
 .tank > :global(.tank-name) {
   justify-content: space-between;
   max-width: 100%;
-  padding-inline: 0.25rem;
+  height: auto;
+  min-height: 1.75rem;
+  padding: 0.2rem 0.25rem;
   color: inherit;
 }
-.tank > :global(.tank-name) span { overflow: hidden; text-overflow: ellipsis }
+.tank > :global(.tank-name) span {
+  line-height: 1.2;
+  overflow-wrap: anywhere;
+  text-align: start;
+  white-space: normal;
+}
 
 /* Each tank of a loop draws its own drain, and its own length of the pipe. */
 [data-supply] .tank::before, [data-supply] .tank::after {
@@ -132,14 +139,18 @@ h2 {
 .landing { min-height: 0; border: 0; background: none; pointer-events: none }
 .forecast + .landing { pointer-events: auto }
 
-/* Over a tank, the card gives way to its animal, so that it doesn't hide the forecast. */
-.landing:has(:global(li)) { outline: 3px solid #fff; outline-offset: 2px }
+/* When the keys carry a card here, this scrolls the tank's name into view too. */
+.landing :global(*) { scroll-margin: 8rem 1rem 1rem }
+
+/* Over a tank, the card gives way to its animal, which keeps clear of the forecast and the names. */
+.landing:has(:global(li)) { outline: 3px solid #fff; outline-offset: 0 }
 .landing :global(.sortable-gap) { max-height: 100%; visibility: hidden }
 .diver {
   position: absolute;
-  top: -2.3rem;
-  left: calc(50% - 1.4rem);
-  width: 2.8rem;
+  z-index: 1;
+  bottom: -1.3rem;
+  left: calc(50% - 1.15rem);
+  width: 2.3rem;
   opacity: 0;
   transition: opacity 0.15s;
 }
@@ -149,7 +160,7 @@ h2 {
   flex-direction: column;
   gap: 0.2rem;
   height: 4.9rem;
-  margin-top: 2.05rem;
+  margin-bottom: 2.3rem;
   border: 1px dashed #bfe9f566;
   color: inherit;
   font-size: 0.8125rem;
