@@ -40,3 +40,75 @@ test "an unreadable room is warned of, and can be saved, until that's dismissed 
   tab.reload()
   expect not is_warned(tab) and column(tab, "cleared") == ["Bat stars", "Staghorn frags"]
 }
+
+type Step = clear | undo | redo | replace | reload | fill_storage | free_storage
+type Steps = List<Step> where it.size <= 6
+
+test "whatever the text, and whatever is done meanwhile, only dismissing loses it" (
+  text: Text,
+  taken: Steps,
+) {
+  tab = open_with(text)
+  for step in taken {
+    match step {
+      :clear => if tab.is_visible("Clear Bat stars") { tab.click("Clear Bat stars") }
+      :undo => tab.press("control+z")
+      :redo => tab.press("control+shift+z")
+      :replace => for label in ["More", "Start an empty room", "Replace it"] { tab.click(label) }
+      :reload => tab.reload()
+      :fill_storage | :free_storage => tab.set_storage_full(step is :fill_storage)
+    }
+
+    expect is_warned(tab)
+  }
+
+  expect is_warned(tab) and saved_by(tab, save_text) == text
+  board = tab.texts(css(".stage"))
+  dismiss(tab)
+  expect not is_warned(tab) and tab.texts(css(".stage")) == board
+  tab.reload()
+  expect not is_warned(tab)
+}
+
+test "a text that's too large for storage to hold twice isn't lost" {
+  test_tabs.browser_only()
+  large = "{broken} é\r\n".repeat(100_000)
+  tab = open_with(large)
+  tab.click("Clear Bat stars")
+  tab.reload()
+  is_exact = saved_by(tab, save_text) == large
+  expect is_exact
+  dismiss(tab)
+  tab.reload()
+  expect not is_warned(tab)
+}
+
+test "a second unreadable room doesn't take the place of the first" {
+  tab = open_with(broken)
+  tab.click("Clear Bat stars")
+  tab.store(:local, "quarantine", "damaged again", is_heard: each(true, false))
+  steps.strike_out(tab, "A net went from Q2 to Q4, Feb 27")
+  tab.reload()
+  expect saved_by(tab, "Save unread text 1") == broken
+  expect saved_by(tab, "Save unread text 2") == "damaged again"
+  dismiss(tab)
+  expect tab.stored_keys(:local) == ["quarantine"]
+}
+
+test "dismissing erases only the text that was on offer when the question was asked" {
+  tab = open_with(broken)
+  tab.click("Clear Bat stars")
+  tab.click("Dismiss the warning")
+  tab.store(:local, "quarantine", "damaged again")
+  tab.click("Dismiss it")
+  expect saved_by(tab, save_text) == "damaged again"
+}
+
+test "every tab has the warning until one dismisses it" {
+  one = open_with(broken)
+  other = open_tab("/")
+  other.click("Clear Bat stars")
+  expect is_warned(one) and is_warned(other)
+  dismiss(one)
+  expect not is_warned(other) and column(other, "cleared").size == 2
+}
