@@ -49,6 +49,8 @@ A first visit opens on a sample room, a week into an outbreak.
 - **Strike out a mistake** in the **Logbook**. To mend a date, strike the line out and log it again.
   A group that's lost has no card, but its name is still on the Timeline.
 - The ⋯ menu saves a copy to a file, opens one, and starts an empty room.
+- If the browser's room can't be read, a warning offers to save its text to a file, exactly as it
+  was. The warning stays until you dismiss it and confirm, which erases that text.
 
 ## The rules
 

@@ -9,6 +9,8 @@ import ./rules/checks
 import ./rules/preview
 import ./rules/room { Room }
 import ./rules/sample
+import ./store
+import ./unread
 import ./views/board_screen { BoardScreen }
 import ./views/group_sheet { GroupSheet }
 import ./views/log_table { LogTable }
@@ -19,6 +21,10 @@ import ./views/timeline_screen { TimelineScreen }
 // its own copy of the room, and the sample is a fixed story.
 claim never uses Room.write except [checks.write, preview.of_writing, sample.sample_room]
 claim never uses Room.set_struck except [checks.correct, preview.of_striking]
+
+// An unread room is only erased once the person has said yes.
+claim before unread.erase(_) { dialog.confirm returned true }
+claim never uses store.save_afresh except [unread.erase]
 
 table Screen | label: Str {
   board      | "Board"

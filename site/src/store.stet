@@ -8,12 +8,15 @@ import ./rules/checks { Refusal }
 import ./rules/logbook { Entry }
 import ./rules/room { Room }
 import ./rules/sample
+import ./unread
+
+pub const key = "quarantine"
 
 pub data Saved { room: Room, is_sample: Bool = false }
 pub Saved is Json
 
 // After another tab has saved, Undo would erase its work, so the history is dropped.
-live slot = storage.slot("quarantine", sample_saved(), on.outside_change: @history.clear())
+live slot = storage.slot(key, sample_saved(), on.outside_change: @history.clear())
 var history = undo.History<Saved>.new(max_steps: 100)
 
 pub live room = @slot.value.room
@@ -25,18 +28,22 @@ pub live can_undo = @history.can_undo()
 pub live can_redo = @history.can_redo()
 
 // A tab that was frozen has missed the other tabs' saves. So this comes before anything that goes
-// by the whole room, apart from `change`, which catches up by itself.
-pub fn catch_up() { @slot.read_again() }
+// by the whole room, or saves it.
+pub fn catch_up() {
+  @slot.read_again()
+  unread.gather()
+}
 
 task catch_up_when_shown {
   loop {
-    await Window.wait_for(["visibilitychange", "pageshow"])
     catch_up()
+    await Window.wait_for(["visibilitychange", "pageshow"])
   }
 }
 
 // Changes the newest saved room, as one step that can be undone.
 pub fn change<E>(make_change: pure fn(edit Room) fails E) fails E {
+  catch_up()
   before = @slot.change(saved => {
     was = copy saved
     make_change(edit saved.room)
@@ -50,6 +57,13 @@ pub fn replace_with(saved: Saved) {
   catch_up()
   @history.record(@slot.value)
   @slot.set(saved)
+}
+
+// Saves the room that's shown, and keeps no copy of what was there.
+pub fn save_afresh() {
+  shown = copy @slot.value
+  _ = Storage.set(:local, key, none)
+  @slot.set(shown)
 }
 
 // These return false if there's no step to take.

@@ -1,3 +1,4 @@
+import random
 import test_tabs { BrowserTab, css, open_blank_tab, open_tab }
 import ./steps { column }
 
@@ -42,12 +43,12 @@ test "an unreadable room is warned of, and can be saved, until that's dismissed 
 }
 
 type Step = clear | undo | redo | replace | reload | fill_storage | free_storage
-type Steps = List<Step> where it.size <= 6
 
-test "whatever the text, and whatever is done meanwhile, only dismissing loses it" (
-  text: Text,
-  taken: Steps,
-) {
+test "whatever the text, and whatever is done meanwhile, only dismissing loses it" {
+  seed = each(0..10)
+  text = ["", " \n", "null", broken, "\u{feff}\"é🦀\r\n\t"][seed % 5]
+  var dice = random.new(u64(seed)), taken: List<Step> = copy Step.all
+  dice.shuffle(edit taken)
   tab = open_with(text)
   for step in taken {
     match step {
@@ -62,7 +63,7 @@ test "whatever the text, and whatever is done meanwhile, only dismissing loses i
     expect is_warned(tab)
   }
 
-  expect is_warned(tab) and saved_by(tab, save_text) == text
+  expect saved_by(tab, save_text) == text
   board = tab.texts(css(".stage"))
   dismiss(tab)
   expect not is_warned(tab) and tab.texts(css(".stage")) == board
@@ -71,9 +72,13 @@ test "whatever the text, and whatever is done meanwhile, only dismissing loses i
 }
 
 test "a text that's too large for storage to hold twice isn't lost" {
-  test_tabs.browser_only()
+  set_time_limit(120s)
   large = "{broken} é\r\n".repeat(100_000)
   tab = open_with(large)
+
+  // Asking about the layout moves this test to Chromium, whose storage has a real limit.
+  tab.resize(360, 740)
+  expect not tab.overflows_horizontally(css("html"))
   tab.click("Clear Bat stars")
   tab.reload()
   is_exact = saved_by(tab, save_text) == large

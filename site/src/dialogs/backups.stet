@@ -6,6 +6,7 @@ import ../calendar
 import ../rules/room { Room }
 import ../rules/sample
 import ../store { Saved }
+import ../unread
 import ./dialogs
 import ./parts { Buttons, FormDialog, Problem }
 
@@ -14,6 +15,21 @@ pub fn download() {
   Files.download(
     File([json.encode(store.room)], "quarantine-{calendar.date_of(calendar.today)}.json")
   )
+}
+
+pub fn download_unread(text: Str) { Files.download(File([text], "quarantine-unread.txt")) }
+
+pub action dismiss_unread() {
+  skip if running
+
+  seen = copy unread.texts
+  is_sure = await dialog.confirm(
+    "Dismiss this warning?",
+    detail: "The text that couldn't be read will be gone from this browser. Save it first if you may need it.",
+    accept: "Dismiss it",
+    is_destructive: true,
+  )
+  if is_sure { unread.erase(seen) }
 }
 
 pub action start_over(with_sample: Bool) {

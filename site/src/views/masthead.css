@@ -19,7 +19,8 @@ hgroup p { margin: 0; color: var(--muted-foreground); font-size: 0.875rem }
   .entries { grid-template-columns: 1fr 1fr }
 }
 
-.alert { margin-bottom: 0.75rem }
+.alert { display: grid; gap: 0.5rem; margin-bottom: 0.75rem }
+.alert p { margin: 0 }
 .sample { margin: 0; color: var(--muted-foreground); font-size: 0.875rem }
 .sample button { font-size: inherit }
 

@@ -8,6 +8,7 @@ import ../calendar
 import ../dialogs/backups
 import ../dialogs/dialogs
 import ../store
+import ../unread
 import ./card { Portrait }
 
 pub type Action = arrival | illness | net | water | undo | redo
@@ -79,10 +80,8 @@ pub view Masthead() {
 }
 
 pub view Notice() {
-  if store.is_unreadable {
-    <p class="alert danger" role="alert">
-      "The room that was saved in this browser can't be read, so this is the sample room. Open a saved copy if you have one."
-    </p>
+  if not unread.texts.is_empty() {
+    <UnreadWarning/>
   } else if store.is_sample {
     <p class="sample">
       "This is a sample room. "
@@ -92,4 +91,24 @@ pub view Notice() {
       "."
     </p>
   }
+}
+
+view UnreadWarning() {
+  <div class="alert danger" role="alert">
+    <p>
+      if store.is_sample {
+        "A room that was saved in this browser can't be read, and this is the sample room. Open a saved copy if you have one."
+      } else {
+        "A room that was saved in this browser before this one can't be read."
+      }
+    </p>
+    <div class="toolbar">
+      for at, text in unread.texts key at {
+        <button class="small" on.click={backups.download_unread(text)}>
+          if unread.texts.size == 1 { "Save the unread text" } else { "Save unread text {at + 1}" }
+        </button>
+      }
+      <button class="small" on.click={backups.dismiss_unread()}>"Dismiss the warning"</button>
+    </div>
+  </div>
 }
