@@ -1,4 +1,6 @@
+import json
 import test_tabs { BrowserTab, css, open_tab }
+import ./rules/sample
 import ./steps { column }
 
 with test_tabs
@@ -88,4 +90,26 @@ test "the rules can be read from the page" {
   expect tab.is_visible("Illness travels forward.")
   tab.click("Close")
   expect not tab.is_visible("Illness travels forward.")
+}
+
+test "a room that runs out of ids refuses another tank or group in words, and still opens" {
+  ids_left = each(0, 1)
+  (form, accept, added) =
+    each(("Add tank", "Add it", ".tank-name"), ("New arrival", "Add group", ".stage h3"))
+  saved = json.encode(sample.empty_room())
+    .replace(`"next_id":5`, "\"next_id\":{Int.max_value() - ids_left}")
+  tab = open_tab("/")
+  tab.store(:local, "quarantine", "\{\"room\":{saved}}")
+  for number in 0..=ids_left {
+    tab.reload()
+    tab.click(form)
+    tab.type("Name", "New {number}")
+    tab.click(accept)
+  }
+
+  expect tab.texts(css("dialog .alert"))
+    == ["This room has run out of numbers for new groups and tanks, so no more can be added."]
+  tab.reload()
+  expect tab.count(css(".alert")) == 0
+  expect tab.texts(css(added)).count(name => name.starts_with("New")) == ids_left
 }
