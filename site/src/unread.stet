@@ -18,7 +18,9 @@ pub fn gather() {
   if unread_in_slot() is some(text) and stored(latest_key) is some(earlier) and earlier != text {
     var number = 1
     while stored("{earlier_prefix}{number}") is not none { number += 1 }
-    if Storage.set(:local, "{earlier_prefix}{number}", earlier) { _ = Storage.set(:local, latest_key, none) }
+    if Storage.set(:local, "{earlier_prefix}{number}", earlier) {
+      _ = Storage.set(:local, latest_key, none)
+    }
   }
 
   found = kept_keys().map(key => stored(key)) + [unread_in_slot()]

@@ -78,6 +78,8 @@ pub fn Room.mentions_tank(self, id: TankId) -> Bool {
 }
 
 pub fn Room.add_group(edit self, take details: Details) -> ignorable GroupId {
+  claim never panics
+
   id = GroupId(@next_id)
   @next_id += 1
   @groups.push(Group { id, details })
@@ -116,6 +118,8 @@ pub fn Room.reorder(edit self, id: GroupId, before: GroupId?) {
 }
 
 pub fn Room.add_tank(edit self, name: Str) -> ignorable TankId {
+  claim never panics
+
   id = TankId(@next_id)
   @next_id += 1
   @tanks.push(Tank { id, name })
