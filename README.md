@@ -87,6 +87,7 @@ anyone relies on the board.
   too, which is shown beside the delay. Tanks are ranked by illness, then recalls, then delay.
 - A loss ends a group's story. No line, new or restored, may have the group here on a later day, or
   put it back in a tank later that day. To log a move on that day, strike the loss out first.
+- A room that was edited by hand so that it has no ids left still opens, but refuses additions.
 - Two tanks can't have the same name, and nor can two groups that arrived on the same day.
 - Editing a group's days also changes how long it's a carrier, so the Edit form shows whose clock,
   exposure or recall would change. An edit writes no line in the logbook.

@@ -31,7 +31,12 @@ pub view GroupForm(seen: Group?) {
       return
     }
 
-    save(seen, details) catch _ { @problem = parts.overtaken("group") }
+    save(seen, details) catch failure {
+      @problem = match failure {
+        room.Overtaken(_) => parts.overtaken("group")
+        room.OutOfIds(_) => parts.out_of_ids
+      }
+    }
   }
 
   <FormDialog

@@ -33,6 +33,9 @@ pub view Problem(text: Str?) {
 
 pub const no_date = "Enter a full date, in the year 2000 or later."
 
+pub const out_of_ids =
+  "This room has run out of numbers for new groups and tanks, so no more can be added."
+
 pub fn overtaken(thing: Str) -> Text {
   "Another tab has changed or removed this {thing}. Cancel to see how it stands now."
 }

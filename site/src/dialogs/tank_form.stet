@@ -14,7 +14,12 @@ pub view TankForm(seen: Tank?) {
   fn submit() {
     @problem = problem_with(seen?.id, @name)
     if @problem is not none { return }
-    save(seen, unicode.trim(@name)) catch _ { @problem = parts.overtaken("tank") }
+    save(seen, unicode.trim(@name)) catch failure {
+      @problem = match failure {
+        room.Overtaken(_) => parts.overtaken("tank")
+        room.OutOfIds(_) => parts.out_of_ids
+      }
+    }
   }
 
   <FormDialog

@@ -77,11 +77,15 @@ pub fn Room.mentions_tank(self, id: TankId) -> Bool {
   @lines.any(line => line.entry.event.tanks().has(id))
 }
 
-pub fn Room.add_group(edit self, take details: Details) -> ignorable GroupId {
+// A room that was edited by hand may have no id left to give.
+pub data OutOfIds {}
+
+pub fn Room.add_group(edit self, take details: Details) -> ignorable GroupId fails OutOfIds {
   claim never panics
+  claim fails == (old @next_id == Int.max_value()) and if fails { identical(self, old self) }
 
   id = GroupId(@next_id)
-  @next_id += 1
+  @next_id = @next_id.checked_add(1) else fail OutOfIds {}
   @groups.push(Group { id, details })
   id
 }
@@ -117,11 +121,12 @@ pub fn Room.reorder(edit self, id: GroupId, before: GroupId?) {
   @groups.insert(@groups.find_where(group => group.id == before) else @groups.size, moved)
 }
 
-pub fn Room.add_tank(edit self, name: Str) -> ignorable TankId {
+pub fn Room.add_tank(edit self, name: Str) -> ignorable TankId fails OutOfIds {
   claim never panics
+  claim fails == (old @next_id == Int.max_value()) and if fails { identical(self, old self) }
 
   id = TankId(@next_id)
-  @next_id += 1
+  @next_id = @next_id.checked_add(1) else fail OutOfIds {}
   @tanks.push(Tank { id, name })
   id
 }

@@ -1,5 +1,5 @@
 // The room that a first visit opens on, a few days into an outbreak.
-import ./logbook { Day, Entry, Event, GroupId, Loop }
+import ./logbook { Day, Entry, Event, GroupId, Loop, TankId }
 import ./room { Count, Details, Kind, Room }
 
 // How far back the sample's logbook goes.
@@ -9,16 +9,16 @@ pub fn sample_room(today: Day) -> Room {
   var room = Room()
   [q1, q2, q3, q4, q5, q6, q7, q8, hospital] = [
     "Q1", "Q2", "Q3", "Q4", "Q5", "Q6", "Q7", "Q8", "Hospital",
-  ].map(name => room.add_tank(name)) else panic("there are nine tanks")
+  ].map(name => add_tank(edit room, name)) else panic("there are nine tanks")
 
-  _ = room.add_group(arrival("Day octopus", :octopus, 1, today))
-  _ = room.add_group(arrival("Turban snails", :snail, 30, today - 1))
-  stars = room.add_group(arrival("Bat stars", :star, 8, today - 21))
-  jellies = room.add_group(arrival("Moon jellies", :jelly, 15, today - 16))
-  crabs = room.add_group(arrival("Hermit crabs", :crab, 20, today - 13))
-  seahorses = room.add_group(arrival("Lined seahorses", :seahorse, 6, today - 18))
-  clownfish = room.add_group(arrival("Clownfish", :fish, 12, today - 13))
-  coral = room.add_group(arrival("Staghorn frags", :coral, 24, today - 26))
+  _ = add_arrival(edit room, "Day octopus", :octopus, 1, today)
+  _ = add_arrival(edit room, "Turban snails", :snail, 30, today - 1)
+  stars = add_arrival(edit room, "Bat stars", :star, 8, today - 21)
+  jellies = add_arrival(edit room, "Moon jellies", :jelly, 15, today - 16)
+  crabs = add_arrival(edit room, "Hermit crabs", :crab, 20, today - 13)
+  seahorses = add_arrival(edit room, "Lined seahorses", :seahorse, 6, today - 18)
+  clownfish = add_arrival(edit room, "Clownfish", :fish, 12, today - 13)
+  coral = add_arrival(edit room, "Staghorn frags", :coral, 24, today - 26)
 
   story: List<(Int, Event, Str)> = [
     (days_covered, :plumbed(q1, Loop.a), ""),
@@ -47,10 +47,15 @@ pub fn sample_room(today: Day) -> Room {
 
 pub fn empty_room() -> Room {
   var room = Room()
-  for number in 1..=4 { room.add_tank("Q{number}") }
+  for number in 1..=4 { add_tank(edit room, "Q{number}") }
   room
 }
 
-fn arrival(name: Str, kind: Kind, count: Count, arrived: Day) -> Details {
-  Details { name, kind, count, arrived, days: 21 }
+fn add_tank(edit room: Room, name: Str) -> ignorable TankId {
+  room.add_tank(name) catch _ { panic("a new room has ids to spare") }
+}
+
+fn add_arrival(edit room: Room, name: Str, kind: Kind, count: Count, arrived: Day) -> GroupId {
+  details = Details { name, kind, count, arrived, days: 21 }
+  room.add_group(details) catch _ { panic("a new room has ids to spare") }
 }
