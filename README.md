@@ -9,31 +9,16 @@ room there. It's written in Stet, whose pages are experimental.
     stet prove
     stet release        # writes the site to site/dist
 
-## Open questions for the owner
+## Limits
 
-The brief doesn't settle these. The first six can each let an animal into the research tanks sooner
-than a veterinarian would, so they need answers before anyone relies on the board.
-
-1. **Does an empty tank carry illness?** Here it doesn't. A group that goes into the tank which a
-   sick one left that day keeps its clock, and so does one whose net came from a sick tank by way of
-   an empty one. Water could instead stay suspect until someone logs that it was disinfected.
-2. **Should late news count for its whole day, as a net does?** Here a move or a change of loop
-   comes after all that's already logged for its day. So a tank that turns out to have joined a loop
-   on the day that the sick group there died isn't exposed.
-3. **Should a short quarantine make a group safe sooner for others?** Here a group is a carrier for
-   its own number of days. Editing the sample's hermit crabs to 3 days frees the seahorses 16 days
-   sooner, with no preview and no line in the logbook. The room could have one period for carriers.
-4. **Is a tankmate who comes back the same day new company?** Here it isn't. If it met a healthy
-   newcomer meanwhile, its own clock restarts, and the group that it rejoins can be cleared at once.
-5. **Do days in the research tanks count?** Here they do, so a recalled group can be cleared again
-   without coming back. One that has been lost since its clearance raises no recall at all.
-6. **Is a group infectious before its first sick day?** Here it isn't, so a tankmate that was
-   cleared the day before stays cleared. The form asks for the earliest day that it could have been.
-7. **Should a clearance be dated back?** Here it's always for today, so its date can't be mended,
-   and animals that were really let out early can't be recorded.
-8. **Is this browser's storage enough?** A browser that's killed can lose its last minute of saves.
-   A room that can't be read is kept under the key "quarantine.unread" after the next change, but
-   the page can't give it back, and its warning goes. Only a saved copy covers those now.
+- Empty water carries nothing. A group that goes into the tank which a sick one left that day keeps
+  its clock, and so does one whose net came from a sick tank by way of an empty one.
+- A day's moves and changes of loop count in the order that they were logged. So a tank that turns
+  out to have joined a loop on the day that the sick group there died isn't exposed.
+- Nobody is infectious before their first sick day. The form asks for the earliest day that they
+  could have been.
+- A clearance is for today. It can't be dated back, so its date can't be mended.
+- A browser that's killed can lose its last saves. Only a saved copy covers that.
 
 ## Using it
 
@@ -99,9 +84,10 @@ Only the groups, the tanks and the logbook are saved. Each board is worked out a
 the code in site/src/rules. The proofs run from the lines of the logbook to each group's clock and
 stage. They're about calls that return, and most are stated in promises.stet.
 
-They take two things as given, so those are the ones to read against the rules above. facts.stet
+They take three things as given, so those are the ones to read against the rules above. facts.stet
 says what the lines mean: who was in which water, who was sick, and what a contact is. chains.stet
-says when a contact passes an illness on. Neither definition calls the code that it judges.
+says when a contact passes an illness on, and relays.stet when it hands a restart on to a tankmate.
+None of those definitions calls the code that it judges.
 
 - **The replay** uses just the lines that aren't struck out, by day and then as they were written.
   It finds the same sick days, water and nets that they give.
@@ -109,15 +95,19 @@ says when a contact passes an illness on. Neither definition calls the code that
   no link going back in time, or coming from a carrier whose own days were up. Every such chain is
   followed, however long it is, and however many of its links are on one day.
 - **Rule 2.** A clock runs from the latest day on which its group was sick, came into the room, had
-  new company or was reached by a chain. A group in Cleared had completed its days since then by
-  the day of a logged clearance, and a clearance is only recalled if it hadn't. A group that's sick
-  today isn't in Cleared, and can't be cleared.
+  new company, had a restart handed on to it or was reached by a chain. A group in Cleared had
+  completed its days since then by the clearance that last took it out of a tank, and it's only
+  recalled if it hadn't. Only a group in a tank can be cleared. A group that's sick today isn't in
+  Cleared, and can't be cleared.
+- **Groups that share water** have clocks that run from the same day.
+- **A lost group** that last left its tank by a clearance is marked as a risk to the research tanks
+  just if that clearance came too soon. One that was never cleared never is.
 - **Rule 3.** A room with a struck line gives the same board as one that never had that line,
   whatever was written before or since.
 - **A group's status** has it in the tank where the logbook last put it, and as sick or held just
   when the logbook says so. A group in a tank or in Cleared always has a clock. Its badge only says
   Ready if it's in quarantine and that clock has run its days.
-- **Writing a line.** An early clearance is refused. Today's is written for a group in quarantine
+- **Writing a line.** An early clearance is refused. Today's is written for a group in a tank
   whose clock has run its days, if it has arrived and isn't logged as lost on an earlier day. A net
   between two of the room's tanks is never refused for a day that has come. checks.stet says just
   when each other line is refused, and a refusal changes nothing.
@@ -126,18 +116,20 @@ says when a contact passes an illness on. Neither definition calls the code that
   no new or restored line does. Undo, a file and the sample replace the whole room unchecked, but
   the three rules hold for any room.
 - **An edit** changes just the one group or tank, and only if it's still as the form saw it.
-- **A preview** of a line, a correction or a tank has each group's status and delay as they'll be
-  once that's saved, for a move dated today or earlier. A tank's delay is never less than what any
-  other group would lose by it, and it's 0 just if none would lose a day. Every tank is offered
-  but the one that the group was in. One that's shown to delay, expose or recall a group never comes
-  ahead of one that isn't.
+- **Adding** a group or a tank to a room never panics, and fails just if the room has no id left.
+- **A preview** of a line, a correction, an edit or a tank has each group's status and delay as
+  they'll be once that's saved, for a move dated today or earlier. A tank's delay is never less than
+  what any other group would lose by it, and it's 0 just if none would lose a day. Every tank is
+  offered but the one that the group was in. One that's shown to delay, expose or recall a group, or
+  to put the research tanks at risk, never comes ahead of one that isn't.
+- **Dismissing** an unread room only erases it after a yes. That nothing else loses it is only tested.
 
 ## What's only tested
 
 - The whole board is compared with a separate slow model on generated logbooks, which have struck
   lines, and groups with different numbers of days (model.tests). That checks facts.stet and
   chains.stet a second way. It's also all that checks the date of a group's latest illness, and
-  which line wins when it has been both cleared and lost, or cleared twice.
+  which line wins when it has been both cleared and lost.
 - On those logbooks, every tank's preview is compared with the model and with the board once the
   move is saved. That covers the tanks' totals, their illness risks and recalls, and their full
   order. A clearance that's written is seen to stand, and a saved room to read back the same.
@@ -145,9 +137,10 @@ says when a contact passes an illness on. Neither definition calls the code that
   recovery can be logged, a due clearance is accepted, and no lost group is sick.
 - Which lines can be restored, which reason a refusal gives, the chain that a group's sheet picks,
   the other badges and the timeline are compared with answers worked out by hand.
-- Page tests cover what's drawn and said, that a form saves what it previewed, today's date,
-  names, dragging, Undo, files, full storage, two tabs at once, a tab that missed a save, and a
-  phone's width. They've been run in Chromium and in Stet's simulated browser, and in no other.
+- Page tests cover what's drawn and said, which groups a form lists, that it saves what it
+  previewed, today's date, names, dragging, Undo, files, unreadable rooms, full storage, two tabs at
+  once, a tab that missed a save, and a phone's width. They've been run in Chromium and in Stet's
+  simulated browser, and in no other.
 
 A room that's read from storage or a file is checked as it's read, for ids that repeat or are
 missing. That's a check at run time.
