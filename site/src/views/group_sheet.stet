@@ -48,8 +48,10 @@ pub view GroupSheet() {
     }
     if status.has_left_a_risk {
       <p class="alert danger">
-        <strong>{words.at_risk}</strong>
-        ". They went there before they were lost, and have an exposure that they hadn't served by then. Check the research tanks."
+        <span>
+          <strong>{words.at_risk}</strong>
+          ". They went there before they were lost, and have an exposure that they hadn't served by then. Check the research tanks."
+        </span>
       </p>
     }
     if status.is_in_quarantine() { <Clock status={status}/> }
