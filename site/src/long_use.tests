@@ -1,10 +1,8 @@
 // The page after three busy years.
-import json
-import test_tabs { BrowserTab, css, open_blank_tab }
+import test_tabs { BrowserTab, css }
 import ./rules/logbook { Entry, Loop }
 import ./rules/room { Details, Room }
 import ./steps { column, fill_in_illness }
-import ./store { Saved }
 
 with test_tabs
 
@@ -45,12 +43,7 @@ fn busy_room(sick_days: Int = 7, plumbed: Int = 8, tanks_a_loop: Int = 2) -> Roo
   room
 }
 
-fn open_busy_room(room: Room = busy_room()) -> BrowserTab {
-  tab = open_blank_tab()
-  tab.store(:local, "quarantine", json.encode(Saved { room }))
-  tab.visit("/")
-  tab
-}
+fn open_busy_room(room: Room = busy_room()) -> BrowserTab { steps.open_room(room) }
 
 test "groups that were cleared long ago are counted, but are only listed when they're asked for" {
   tab = open_busy_room()
@@ -78,4 +71,12 @@ test "and so they can after years of long illnesses on two large loops" {
   tab = open_busy_room(room: busy_room(sick_days: 21, plumbed: 12, tanks_a_loop: 6))
   tab.press_in("Move Group 219", "space")
   expect tab.count(css(".forecast")) == 11
+}
+
+test "an edit can still be previewed" {
+  tab = open_busy_room(room: busy_room(sick_days: 21, plumbed: 12, tanks_a_loop: 6))
+  steps.open_sheet(tab, "Group 219")
+  tab.click("Edit")
+  tab.type("Days of quarantine", "365")
+  expect tab.texts(css(".effects .cost")) == ["+344 days"]
 }
