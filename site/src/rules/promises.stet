@@ -272,8 +272,8 @@ proof fn clock_is_no_older(room: Room, board: Board, id: GroupId, mate: GroupId)
   given = record.exposures.first_where(
     it => it.group == id and it.time.day == record.latest_exposure(id)
   ) else return
-  prove every entry in record.history { entry.day <= record.today }
 
+  // To share water now is to share it as tomorrow begins.
   evidence.moves_give_water(record.history, id, record.today + 1)
   evidence.moves_give_water(record.history, mate, record.today + 1)
   evidence.exposures_are_in_scenes(record, given)

@@ -41,7 +41,6 @@ pub proof fn every_relay_is_followed(record: Record, relay: [Contact]) {
     ) is some(given) {
       evidence.exposures_are_in_scenes(record, given)
       evidence.contacts_are_as_logged(record, contact)
-      prove rejoining.hands_on(contact, given)
     }
   } else {
     evidence.mixings_are_as_logged(record, contact)
@@ -92,9 +91,7 @@ pub proof fn tankmate_keeps_up(record: Record, given: Exposure, mate: GroupId, d
     tankmate_keeps_up(record, given, mate, eve)
   } else {
     evidence.days_in_turn(record.history, eve)
-    prove facts.moves_on(record.history, eve).size <= record.history.size
     spec dusk = Time { day: eve, turn: facts.moves_on(record.history, eve).size }
-    prove facts.moves_by(record.history, dusk) == facts.moves_before(record.history, day)
     evidence.exposures_are_in_scenes(record, given)
     sharing_restarts(record, given, mate, dusk)
   }
@@ -121,6 +118,8 @@ proof fn sharing_restarts(record: Record, given: Exposure, mate: GroupId, time: 
     // A group that entered the room that day has no old company.
     evidence.entrances_are_as_logged(record, given.group, given.time)
     prove given.cause is not :entered
+
+    // So its restart is either handed on, or passed on as an illness.
     prove rejoining.hands_on(as_old, given)
       or tracing.carries(as_old, given, tracing.carrier_days(record.groups, given.group))
   }
