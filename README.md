@@ -11,10 +11,13 @@ room there. It's written in Stet, whose pages are experimental.
 
 ## Limits
 
-- Empty water carries nothing. A group that goes into the tank which a sick one left that day keeps
-  its clock, and so does one whose net came from a sick tank by way of an empty one.
-- A day's moves and changes of loop count in the order that they were logged. So a tank that turns
-  out to have joined a loop on the day that the sick group there died isn't exposed.
+- Water stays suspect for one number of days, whatever the illness. Changing that number judges the
+  room's whole past again.
+- A day's moves, changes of loop and disinfections count in the order that they were logged. So a
+  disinfection that's logged after that day's newcomer is refused, even if it was done first. Strike
+  the move out, and log the two again in their order.
+- A move is of one group. If two carriers go to the same clean tank, the second comes onto water
+  that the first has made suspect, so both start again.
 - Nobody is infectious before their first sick day. The form asks for the earliest day that they
   could have been.
 - A clearance is for today. It can't be dated back, so its date can't be mended.
@@ -42,6 +45,10 @@ A first visit opens on a sample room, a week into an outbreak.
 1. Exposure only travels forward in time, along recorded contacts.
 2. No group is cleared until it has completed its full number of days since its latest exposure.
 3. Striking out a mistaken contact gives the same board as if it had never been entered.
+4. A suspect tank only turns clean when its full days are up, or by a disinfection while no animals
+   were on its water.
+
+Rules 1 and 3 hold for water as they do for groups, and no exposure of either is missed.
 
 The brief leaves the rest open, so these were decided here. A veterinarian should read them before
 anyone relies on the board.
@@ -57,8 +64,26 @@ anyone relies on the board.
   group is a carrier for its own number of days, and passes that on by any net or new company. It
   doesn't go on exposing the tankmates that it already has, or none of them could ever be cleared.
 - A net goes one way, from all the water of one tank to all the water of the other. It counts for
-  its whole day, while the moves of a day count in the order that they were logged.
-- Water with no animals in it carries nothing. Nothing is traced inside the research tanks.
+  its whole day, while the moves of a day count in the order that they were logged. It carries
+  nothing while its two tanks share water.
+- A water is a loop with all its tanks, or a tank on its own. Empty or not, it turns suspect when a
+  group on it is sick or is exposed, when a carrier comes to share it, when a net comes from other
+  water that's suspect or has a carrier, and when it's joined to suspect water, which starts one
+  count for both. That day is its day 0. It's clean on day 21, or on the room's own number, from 1
+  to 365.
+- A tank that leaves a loop keeps the loop's count. A loop with no tanks carries nothing, so the
+  first tank to go onto one keeps its own count too.
+- A group is exposed when it comes onto water that's already suspect, even water that it left that
+  day, or when its water is joined to such water or gets a net from it. Suspect water doesn't go on
+  exposing the groups that stay on it, and they can be cleared. A carrier that moves to clean, empty
+  water keeps its clock, and a move within one loop exposes nobody.
+- A disinfection cleans a whole loop, or a tank on its own water, and undoes no earlier exposure. It
+  takes its place among its day's moves, so a net can still carry illness in or out on that day.
+  It's refused for one tank of a loop, for water with animals on it, and for a future day.
+- If another line or a correction shows animals there, or that tank on a loop, the disinfection
+  cleans nothing and the Logbook marks it "Doesn't count". No line is refused for its sake, and a
+  struck one can always be restored.
+- Nothing is traced inside the research tanks.
 - If late news shows that a group was cleared too soon, or it falls sick afterward, it's recalled to
   Observation. It reads "Waits for a tank", even if it's sick, and can't be cleared. Its clock starts
   when it enters a tank, and a preview counts its wait as its full days, as if it came back today.
@@ -70,13 +95,17 @@ anyone relies on the board.
 - A tank's delay adds up the days that the other groups would lose. A move that's dated back can
   also give days back to some, and those are listed but aren't taken off. It can recall a group
   too, which is shown beside the delay. Tanks are ranked by illness, then recalls, then delay.
+- Suspect water is an illness risk to a group that would come onto it, even one that's sick or has
+  been exposed since. Only turning water suspect is no risk, and adds no days.
 - A loss ends a group's story. No line, new or restored, may have the group here on a later day, or
   put it back in a tank later that day. To log a move on that day, strike the loss out first.
 - A room that was edited by hand so that it has no ids left still opens, but refuses additions.
 - Two tanks can't have the same name, and nor can two groups that arrived on the same day.
 - Editing a group's days also changes how long it's a carrier, so the Edit form shows whose clock,
   exposure or recall would change. An edit writes no line in the logbook.
-- An edit is refused if another tab has changed that group or tank since the form opened.
+- The days that water stays suspect are edited in the same way. A room that was saved without that
+  number opens with 21.
+- An edit is refused if another tab has changed that group, tank or number since the form opened.
 
 ## What's proved
 
