@@ -10,7 +10,8 @@ pub type Via =
 // A contact has a direction. Shared water gives one each way, and a net gives just one.
 pub data Contact { time: Time, from: GroupId, to: GroupId, via: Via }
 
-// The scene shows this contact. A net touches all the water that's joined to each of its two tanks.
+// The scene shows this contact. A net touches all the water that's joined to each of its two tanks,
+// and carries nothing while that's the same water.
 pub spec fn is_shown_in(scene: Scene, contact: Contact) -> Bool {
   from = scene.layout.water_of(contact.from)
   to = scene.layout.water_of(contact.to)
@@ -21,6 +22,7 @@ pub spec fn is_shown_in(scene: Scene, contact: Contact) -> Bool {
     :net(net) => scene.nets.has(net)
       and from == scene.layout.water_in(net.from)
       and to == scene.layout.water_in(net.to)
+      and from != to
   }
 }
 
@@ -70,7 +72,7 @@ fn contacts_between(scene: Scene, from: GroupId, to: GroupId) -> List<Contact> {
   if source == target {
     were_together = scene.opening.share_water(from, to)
     via: Via = if were_together { :same_water(source) } else { :new_water(source) }
-    found.push(Contact { time: scene.time, from, to, via })
+    return [Contact { time: scene.time, from, to, via }]
   }
 
   for net in scene.nets {

@@ -149,7 +149,7 @@ pub spec fn has_entered(history: [Entry], time: Time, group: GroupId) -> Bool {
 }
 
 // By the logbook, the two groups had this water in common at that time, or this net went from the
-// first one's water to the second's on that day.
+// first one's water to the second's, which was other water, on that day.
 pub spec fn is_contact(history: [Entry], contact: Contact) -> Bool {
   Contact { time, from, to, via } = contact
   if from == to or not is_a_turn(history, time) { return false }
@@ -164,5 +164,6 @@ pub spec fn is_contact(history: [Entry], contact: Contact) -> Bool {
     :net(net) => is_netted(history, time.day, net)
       and source == water_in(moves, net.from)
       and target == water_in(moves, net.to)
+      and source != target
   }
 }

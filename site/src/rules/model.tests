@@ -126,6 +126,7 @@ fn World.spread(edit self, morning: World, steps: [Step], today: Int) {
           step => step is :lend(from, to)
             and @water(a) == @waters[from]
             and @water(b) == @waters[to]
+            and @waters[from] != @waters[to]
         )
         is_carrier = @groups[a].infected is some(when) and today - when < @groups[a].days
         if is_new or (@together(a, b) and @groups[a].clock == today) { @groups[b].clock = today }

@@ -54,3 +54,15 @@ test "a tank that spends part of a day on another loop restarts the loop that it
     (6, :plumbed(t1, :a)),
   ]) == [6, 6, 6, 0]
 }
+
+test "a net carries nothing while its two tanks share water" {
+  shared: List<(Int, Event)> = [
+    (0, :plumbed(t1, :a)),
+    (0, :plumbed(t2, :a)),
+    (2, :fell_sick(ann)),
+    (2, :recovered(ann)),
+    (6, :net(t1, t2)),
+  ]
+  expect clocks_after(shared) == [2, 2, 0, 0]
+  expect clocks_after(shared + [(6, :plumbed(t2, none))]) == [2, 6, 0, 0]
+}

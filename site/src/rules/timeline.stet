@@ -4,6 +4,7 @@ import ./contacts { Contact }
 import ./logbook { Entry, GroupId, TankId }
 import ./reasons
 import ./record { Record }
+import ./scenes { Scene }
 import ./tracing { Exposure }
 
 // What one day was for one group.
@@ -105,7 +106,17 @@ fn passages(record: Record, first: Int, last: Int) -> List<(Contact, Passage)> {
   waters = record.exposures
     .filter(it => first <= it.time.day <= last)
     .filter_map(it => (try water_that_began(record, it), Passage.water))
-  (nets + waters).sorted_by(it => it.1 == :harmless_net)
+  idle_nets = record.scenes
+    .filter(scene => first <= scene.time.day <= last and not scene.nets.is_empty())
+    .flat_map(scene => contacts.contacts_in(scene).filter(it => has_idle_net(scene, it)))
+    .map(contact => (contact, Passage.harmless_net))
+  (nets + waters + idle_nets).sorted_by(it => it.1 == :harmless_net)
+}
+
+// A net that stays within the water that two groups share is no contact, but it's still drawn.
+fn has_idle_net(scene: Scene, contact: Contact) -> Bool {
+  (:new_water(water) | :same_water(water)) = contact.via else return false
+  scene.nets.any(net => scene.layout.water_in(net.from) == water == scene.layout.water_in(net.to))
 }
 
 fn has_carried(record: Record, contact: Contact) -> Bool {

@@ -45,3 +45,16 @@ test "a lane ends when its group is cleared, unless that's recalled" {
   expect drawing(cleared).0 == ["[####C      "]
   expect drawing(cleared + [(3, :fell_sick(ann)), (3, :recovered(ann))]).0 == ["[--S-C--    "]
 }
+
+test "a net within one loop is drawn as one that carried nothing" {
+  (_, steps) = drawing([
+    (0, :plumbed(t1, :a)),
+    (0, :plumbed(t2, :a)),
+    (0, :moved(ann, t1)),
+    (0, :moved(bob, t2)),
+    (1, :fell_sick(ann)),
+    (1, :recovered(ann)),
+    (3, :net(t1, t2)),
+  ])
+  expect steps == [(1, 0, 1, :water), (3, 0, 1, :harmless_net), (3, 1, 0, :harmless_net)]
+}
