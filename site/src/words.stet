@@ -6,7 +6,7 @@ import ./rules/contacts { Via }
 import ./rules/logbook { Entry, Event, GroupId, Loop, TankId }
 import ./rules/preview { Choice, Effect }
 import ./rules/reasons
-import ./rules/scenes { Layout, Water }
+import ./rules/scenes { Host, Layout, Water }
 import ./rules/tracing { Cause, Exposure }
 import ./store
 
@@ -16,6 +16,13 @@ pub const at_risk = "Research tanks at risk"
 pub fn group(id: GroupId) -> Text { store.room.group(id)?.details.name else "a removed group" }
 
 pub fn tank(id: TankId) -> Text { store.room.tank(id)?.name else "a removed tank" }
+
+pub fn host(it: Host) -> Text {
+  match it {
+    :group(id) => group(id)
+    :tank(id) => "Water in {tank(id)}"
+  }
+}
 
 pub fn days(count: Int) -> Text { count.with_noun("day", "days") }
 
@@ -79,19 +86,19 @@ fn restart(exposure: Exposure) -> Text {
   day = calendar.short(exposure.time.day)
   match exposure.cause {
     :entered => "In quarantine since {day}"
-    :mixed(contact) => "Restarted {day} by new company: {group(contact.from)}"
+    :mixed(contact) => "Restarted {day} by new company: {host(contact.from)}"
     :rejoined(contact, _) =>
-      "Restarted {day} by sharing water again with {group(contact.from)}, on their day 0"
+      "Restarted {day} by sharing water again with {host(contact.from)}, on their day 0"
     :sick => "Restarted {day}, their last sick day"
-    :caught(contact, _) => "Exposed {day} to {group(contact.from)}, by {route(contact.via)}"
+    :caught(contact, _) => "Exposed {day} to {host(contact.from)}, by {route(contact.via)}"
   }
 }
 
 pub fn cause(it: Cause) -> Text {
   match it {
     :entered => "Went into a quarantine tank"
-    :mixed(contact) => "Began to share {route(contact.via)} with {group(contact.from)}"
-    :rejoined(contact, _) => "Shared {route(contact.via)} again with {group(contact.from)}, whose clock had restarted that day"
+    :mixed(contact) => "Began to share {route(contact.via)} with {host(contact.from)}"
+    :rejoined(contact, _) => "Shared {route(contact.via)} again with {host(contact.from)}, whose clock had restarted that day"
     :sick => "Sick that day"
     :caught(contact, _) => "Exposed by {route(contact.via)}"
   }

@@ -82,7 +82,7 @@ pub type Board {
 spec fn is_safe(status: Status, record: Record) -> Bool {
   :cleared(on) = status.standing else return true
   on <= record.today and every it in record.exposures {
-    if it.group == status.group.id { on - it.time.day >= status.group.details.days }
+    if it.host == :group(status.group.id) { on - it.time.day >= status.group.details.days }
   }
 }
 

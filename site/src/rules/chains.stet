@@ -18,7 +18,7 @@ pub spec fn passes_on(groups: [Group], since: Time, contact: Contact) -> Bool {
       contact.time.day == since.day
     } else {
       any giver in groups {
-        giver.id == contact.from and contact.time.day < since.day + giver.details.days
+        contact.from == :group(giver.id) and contact.time.day < since.day + giver.details.days
       }
     }
 }
@@ -34,7 +34,8 @@ pub spec fn is_chain(history: [Entry], groups: [Group], first_day: Day, chain: [
         and passes_on(groups, previous.time, contact)
         and is_chain(history, groups, first_day, earlier)
     } else {
-      facts.is_sick_on(history, contact.from, first_day)
+      contact.from is :group(sick)
+        and facts.is_sick_on(history, sick, first_day)
         and passes_on(groups, Time { day: first_day, turn: 0 }, contact)
     }
 }
@@ -47,7 +48,7 @@ pub proof fn every_chain_is_followed(room: Room, board: Board, first_day: Day, c
 
   spec contact = chain[chain.size - 1]
   claim any it in board.record.exposures {
-    it.group == contact.to and it.time == contact.time and it.cause is :sick | :caught(_, _)
+    it.host == contact.to and it.time == contact.time and it.cause is :sick | :caught(_, _)
   }
 
   spec since = if chain.size > 1 {
@@ -58,12 +59,12 @@ pub proof fn every_chain_is_followed(room: Room, board: Board, first_day: Day, c
 
   if chain.size > 1 {
     every_chain_is_followed(room, board, first_day, chain[..chain.size - 1])
-  } else {
-    evidence.sick_days_are_as_logged(board.record, contact.from, since)
+  } else if contact.from is :group(sick) {
+    evidence.sick_days_are_as_logged(board.record, sick, since)
   }
 
   if board.record.exposures.first_where(
-    it => it.group == contact.from and it.time == since and it.is_illness()
+    it => it.host == contact.from and it.time == since and it.is_illness()
   ) is some(given) {
     link_is_followed(room, board, given, contact)
   }
@@ -72,21 +73,21 @@ pub proof fn every_chain_is_followed(room: Room, board: Board, first_day: Day, c
 proof fn link_is_followed(room: Room, board: Board, given: Exposure, contact: Contact) {
   require board.is_of(room) and board.record.exposures.has(given) and given.is_illness()
   require facts.is_contact(board.record.history, contact) and contact.time.day <= board.today()
-  require contact.from == given.group and passes_on(room.groups, given.time, contact)
+  require contact.from == given.host and passes_on(room.groups, given.time, contact)
   claim tracing.has_reached(board.record.exposures, contact)
 
   prove facts.is_eventful(board.record.history, given.time.day) by {
     if given.cause is :caught(earlier, _) {
       evidence.contacts_are_as_logged(board.record, earlier)
-    } else {
-      evidence.sick_days_are_as_logged(board.record, given.group, given.time)
+    } else if given.host is :group(sick) {
+      evidence.sick_days_are_as_logged(board.record, sick, given.time)
     }
   }
 
   prove facts.is_eventful(board.record.history, contact.time.day)
 
   evidence.contacts_are_as_logged(board.record, contact)
-  prove tracing.carries(contact, given, tracing.carrier_days(room.groups, given.group))
+  prove tracing.carries(contact, given, tracing.carrier_days(room.groups, given.host))
 }
 
 // Nothing is caught in any other way. So an exposure never goes back in time, or along a contact
@@ -104,15 +105,15 @@ pub proof fn only_chains_are_followed(room: Room, board: Board, at: Size) {
     first_day_behind(board.record.exposures, at),
     chain,
   )
-  claim chain.last() is some(contact) and contact.to == caught.group and contact.time == caught.time
+  claim chain.last() is some(contact) and contact.to == caught.host and contact.time == caught.time
 
   :caught(contact, source) = caught.cause else return
   spec given = board.record.exposures[source]
   evidence.contacts_are_as_logged(board.record, contact)
   giver_is_known(room, board, contact)
   prove passes_on(room.groups, given.time, contact)
-  if given.cause is :sick {
-    evidence.sick_days_are_as_logged(board.record, given.group, given.time)
+  if given.cause is :sick and given.host is :group(sick) {
+    evidence.sick_days_are_as_logged(board.record, sick, given.time)
   } else {
     only_chains_are_followed(room, board, source)
   }
@@ -143,10 +144,10 @@ pub spec fn first_day_behind(exposures: [Exposure], at: Int) -> Day {
 // Whoever has a contact is one of the room's groups, and so has its own number of days.
 pub proof fn giver_is_known(room: Room, board: Board, contact: Contact) {
   require board.is_of(room) and facts.is_contact(board.record.history, contact)
-  claim room.groups.any(group => group.id == contact.from)
+  claim room.groups.any(group => contact.from == :group(group.id))
 
   spec moves = facts.moves_by(board.record.history, contact.time)
-  if moves.first_where(it => it.event is :moved(who, _) and who == contact.from) is some(entry) {
+  if moves.first_where(it => it.event is :moved(who, _) and contact.from == :group(who)) is some(entry) {
     prove board.record.history.has(entry)
     evidence.history_is_as_written(board.record.history, room.lines, board.today(), entry)
   }

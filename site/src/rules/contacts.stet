@@ -1,6 +1,6 @@
 // The ways in which one group could have passed something to another.
 import ./logbook { GroupId }
-import ./scenes { Net, Scene, Time, Water }
+import ./scenes { Host, Net, Scene, Time, Water }
 
 pub type Via =
   | new_water(Water)  // They were apart when the day began, or one has left the room since.
@@ -8,14 +8,15 @@ pub type Via =
   | net(Net)
 
 // A contact has a direction. Shared water gives one each way, and a net gives just one.
-pub data Contact { time: Time, from: GroupId, to: GroupId, via: Via }
+pub data Contact { time: Time, from: Host, to: Host, via: Via }
 
 // The scene shows this contact. A net touches all the water that's joined to each of its two tanks,
 // and carries nothing while that's the same water.
 pub spec fn is_shown_in(scene: Scene, contact: Contact) -> Bool {
-  from = scene.layout.water_of(contact.from)
-  to = scene.layout.water_of(contact.to)
-  were_together = scene.opening.share_water(contact.from, contact.to)
+  from = scene.layout.water_at(contact.from)
+  to = scene.layout.water_at(contact.to)
+  (:group(one), :group(other)) = (contact.from, contact.to) else return false
+  were_together = scene.opening.share_water(one, other)
   contact.time == scene.time and contact.from != contact.to and match contact.via {
     :new_water(water) => from == water and to == water and not were_together
     :same_water(water) => from == water and to == water and were_together
@@ -32,7 +33,8 @@ pub fn contacts_in(scene: Scene) -> List<Contact> {
   var found = List<Contact>()
   for from, _ in scene.layout.tanks {
     invariant every contact: Contact {
-      found.has(contact) == (is_shown_in(scene, contact) and not _rest.has(contact.from))
+      found.has(contact)
+        == (is_shown_in(scene, contact) and contact.from is :group(id) and not _rest.has(id))
     }
 
     found.append(contacts_from(scene, from))
@@ -43,14 +45,17 @@ pub fn contacts_in(scene: Scene) -> List<Contact> {
 
 fn contacts_from(scene: Scene, from: GroupId) -> List<Contact> {
   claim every contact: Contact {
-    result.has(contact) == (is_shown_in(scene, contact) and contact.from == from)
+    result.has(contact) == (is_shown_in(scene, contact) and contact.from == :group(from))
   }
 
   var found = List<Contact>()
   for to, _ in scene.layout.tanks {
     invariant every contact: Contact {
       found.has(contact)
-        == (is_shown_in(scene, contact) and contact.from == from and not _rest.has(contact.to))
+        == (is_shown_in(scene, contact)
+          and contact.from == :group(from)
+          and contact.to is :group(id)
+          and not _rest.has(id))
     }
 
     found.append(contacts_between(scene, from, to))
@@ -62,7 +67,7 @@ fn contacts_from(scene: Scene, from: GroupId) -> List<Contact> {
 fn contacts_between(scene: Scene, from: GroupId, to: GroupId) -> List<Contact> {
   claim every contact: Contact {
     result.has(contact)
-      == (is_shown_in(scene, contact) and contact.from == from and contact.to == to)
+      == (is_shown_in(scene, contact) and contact.from == :group(from) and contact.to == :group(to))
   }
 
   var found = List<Contact>()
@@ -72,12 +77,12 @@ fn contacts_between(scene: Scene, from: GroupId, to: GroupId) -> List<Contact> {
   if source == target {
     were_together = scene.opening.share_water(from, to)
     via: Via = if were_together { :same_water(source) } else { :new_water(source) }
-    return [Contact { time: scene.time, from, to, via }]
+    return [Contact { time: scene.time, from: :group(from), to: :group(to), via }]
   }
 
   for net in scene.nets {
     if scene.layout.water_in(net.from) == source and scene.layout.water_in(net.to) == target {
-      found.push(Contact { time: scene.time, from, to, via: :net(net) })
+      found.push(Contact { time: scene.time, from: :group(from), to: :group(to), via: :net(net) })
     }
   }
 

@@ -7,7 +7,7 @@ fn on_day_five(events: [(Int, Event)]) -> List<(Size, GroupId, GroupId, Via)> {
   scenes.replay(history, [], day(5))
     .filter(scene => scene.time.day == day(5))
     .flat_map(scene => contacts_in(scene))
-    .map(contact => (contact.time.turn, contact.from, contact.to, contact.via))
+    .filter_map(it => (it.time.turn, try it.from.group_id(), try it.to.group_id(), it.via))
 }
 
 test "tanks share water from the turn when they're joined by a loop" {

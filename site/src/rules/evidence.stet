@@ -30,7 +30,7 @@ proof fn scene_shows(scene: Scene, history: [Entry], contact: Contact) {
 
 // A group is listed as sick on just the days that the logbook has it sick.
 pub proof fn sick_days_are_as_logged(record: Record, group: GroupId, time: Time) {
-  claim record.exposures.has(Exposure { group, time, cause: :sick })
+  claim record.exposures.has(Exposure { host: :group(group), time, cause: :sick })
     == (facts.is_sick_on(record.history, group, time.day)
       and time.day <= record.today
       and time.turn == 0)
@@ -38,14 +38,14 @@ pub proof fn sick_days_are_as_logged(record: Record, group: GroupId, time: Time)
 
 // A clock starts whenever the logbook has its group come in from outside the room.
 pub proof fn entrances_are_as_logged(record: Record, group: GroupId, time: Time) {
-  claim record.exposures.has(Exposure { group, time, cause: :entered })
+  claim record.exposures.has(Exposure { host: :group(group), time, cause: :entered })
     == (facts.has_entered(record.history, time, group) and time.day <= record.today)
 }
 
 // A clock restarts whenever the logbook gives its group new company.
 pub proof fn mixings_are_as_logged(record: Record, contact: Contact) {
   claim record.exposures.has(Exposure {
-    group: contact.to,
+    host: contact.to,
     time: contact.time,
     cause: :mixed(contact),
   })
@@ -62,7 +62,7 @@ pub proof fn exposures_are_in_scenes(record: Record, it: Exposure) {
   claim it.time.day <= record.today and scenes.is_played(record.history, it.time)
 
   match it.cause {
-    :sick => sick_days_are_as_logged(record, it.group, it.time)
+    :sick => if it.host is :group(id) { sick_days_are_as_logged(record, id, it.time) }
     :entered => {}
     :mixed(contact) | :caught(contact, _) | :rejoined(contact, _) =>
       contacts_are_as_logged(record, contact)

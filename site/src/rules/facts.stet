@@ -2,7 +2,7 @@
 // calls none of the replay's code. Nothing here is run.
 import ./contacts { Contact }
 import ./logbook { Day, Entry, Event, GroupId, Line, Loop, TankId }
-import ./scenes { Net, Time, Water }
+import ./scenes { Host, Net, Time, Water }
 
 // A history has the lines up to a day that aren't struck out. The days are in order, and the lines
 // of each are in the order that they were written.
@@ -127,6 +127,13 @@ pub spec fn water_of(moves: [Entry], group: GroupId) -> Water? {
   water_in(moves, try tank_after(moves, group))
 }
 
+pub spec fn water_at(moves: [Entry], host: Host) -> Water? {
+  match host {
+    :group(id) => water_of(moves, id)
+    :tank(id) => water_in(moves, id)
+  }
+}
+
 pub spec fn share_water(moves: [Entry], one: GroupId, other: GroupId) -> Bool {
   water_of(moves, one) is not none and water_of(moves, one) == water_of(moves, other)
 }
@@ -148,19 +155,23 @@ pub spec fn has_entered(history: [Entry], time: Time, group: GroupId) -> Bool {
     and not has_stayed(history, time, group)
 }
 
+spec fn are_old_company(history: [Entry], time: Time, one: GroupId, other: GroupId) -> Bool {
+  share_water(moves_before(history, time.day), one, other)
+    and has_stayed(history, time, one)
+    and has_stayed(history, time, other)
+}
+
 // By the logbook, the two groups had this water in common at that time, or this net went from the
 // first one's water to the second's, which was other water, on that day.
 pub spec fn is_contact(history: [Entry], contact: Contact) -> Bool {
   Contact { time, from, to, via } = contact
   if from == to or not is_a_turn(history, time) { return false }
   moves = moves_by(history, time)
-  (source, target) = (water_of(moves, from), water_of(moves, to))
-  are_old_company = share_water(moves_before(history, time.day), from, to)
-    and has_stayed(history, time, from)
-    and has_stayed(history, time, to)
+  (source, target) = (water_at(moves, from), water_at(moves, to))
+  (:group(one), :group(other)) = (from, to) else return false
   match via {
-    :new_water(water) => source == water and target == water and not are_old_company
-    :same_water(water) => source == water and target == water and are_old_company
+    :new_water(water) => source == water and target == water and not are_old_company(history, time, one, other)
+    :same_water(water) => source == water and target == water and are_old_company(history, time, one, other)
     :net(net) => is_netted(history, time.day, net)
       and source == water_in(moves, net.from)
       and target == water_in(moves, net.to)

@@ -23,7 +23,7 @@ pub spec fn is_origin(
 // A group is exposed afresh as each of its sick days opens.
 pub spec fn is_sick_day(it: Exposure, spell: Spell, today: Day) -> Bool {
   it.cause is :sick
-    and it.group == spell.group
+    and it.host == :group(spell.group)
     and it.time.turn == 0
     and spell.covers(it.time.day)
     and it.time.day <= today
@@ -32,14 +32,15 @@ pub spec fn is_sick_day(it: Exposure, spell: Spell, today: Day) -> Bool {
 pub spec fn is_entrance(it: Exposure, scene: Scene) -> Bool {
   it.cause is :entered
     and it.time == scene.time
-    and scene.layout.tanks.has(it.group)
-    and not scene.opening.tanks.has(it.group)
+    and it.host is :group(id)
+    and scene.layout.tanks.has(id)
+    and not scene.opening.tanks.has(id)
 }
 
 // Quarantine is time spent apart, so new company restarts a clock even if nobody is sick.
 pub spec fn is_mixing(it: Exposure, contact: Contact) -> Bool {
   contact.via is :new_water(_)
-    and it == Exposure { group: contact.to, time: contact.time, cause: :mixed(contact) }
+    and it == Exposure { host: contact.to, time: contact.time, cause: :mixed(contact) }
 }
 
 pub fn find(spells: [Spell], scenes: [Scene], contacts: [Contact], today: Day) -> List<Exposure> {
@@ -57,7 +58,7 @@ fn sick_days(spell: Spell, today: Day) -> List<Exposure> {
 
   var found = List<Exposure>()
   for day in spell.from..=min(spell.until else today, today) {
-    found.push(Exposure { group: spell.group, time: Time { day, turn: 0 }, cause: :sick })
+    found.push(Exposure { host: :group(spell.group), time: Time { day, turn: 0 }, cause: :sick })
   }
 
   found
@@ -69,11 +70,11 @@ fn entrances(scene: Scene) -> List<Exposure> {
   var found = List<Exposure>()
   for group, _ in scene.layout.tanks {
     invariant every it: Exposure {
-      found.has(it) == (is_entrance(it, scene) and not _rest.has(it.group))
+      found.has(it) == (is_entrance(it, scene) and it.host is :group(id) and not _rest.has(id))
     }
 
     if not scene.opening.tanks.has(group) {
-      found.push(Exposure { group, time: scene.time, cause: :entered })
+      found.push(Exposure { host: :group(group), time: scene.time, cause: :entered })
     }
   }
 
@@ -88,5 +89,5 @@ fn mixings(contacts: [Contact]) -> List<Exposure> {
 
   contacts
     .filter(contact => contact.via is :new_water(_))
-    .map(contact => Exposure { group: contact.to, time: contact.time, cause: :mixed(contact) })
+    .map(contact => Exposure { host: contact.to, time: contact.time, cause: :mixed(contact) })
 }

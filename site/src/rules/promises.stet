@@ -25,7 +25,7 @@ pub proof fn exposure_only_goes_forward(record: Record, at: Size) {
     source < at
       and giver.cause is :sick | :caught(_, _)
       and (giver.time.day, giver.time.turn) <= (caught.time.day, caught.time.turn)
-      and (contact.from, contact.to, contact.time) == (giver.group, caught.group, caught.time)
+      and (contact.from, contact.to, contact.time) == (giver.host, caught.host, caught.time)
       and any scene in record.scenes { contacts.is_shown_in(scene, contact) }
   }
 }
@@ -49,7 +49,7 @@ pub proof fn the_sick_stay_in(board: Board, status: Status, spell: Spell) {
   claim not status.can_be_cleared(board.today())
 
   spec sick = Exposure {
-    group: spell.group,
+    host: :group(spell.group),
     time: Time { day: board.today(), turn: 0 },
     cause: :sick,
   }
@@ -67,12 +67,12 @@ pub proof fn contact_with_the_sick_is_served(
 ) {
   require board.statuses.has(status) and board.record.spells.has(spell)
   require board.record.contacts.has(contact) and contact.time.day <= board.today()
-  require contact.from == spell.group and contact.to == status.group.id
+  require contact.from == :group(spell.group) and contact.to == :group(status.group.id)
   require spell.covers(contact.time.day)
   claim if status.standing is :cleared(on) { on - contact.time.day >= status.group.details.days }
 
   spec sick = Exposure {
-    group: spell.group,
+    host: :group(spell.group),
     time: Time { day: contact.time.day, turn: 0 },
     cause: :sick,
   }
@@ -91,10 +91,10 @@ pub proof fn contact_with_a_carrier_is_served(
   require board.statuses.has(status) and board.record.exposures.has(earlier)
   require board.record.contacts.has(contact) and contact.via is not :same_water(_)
   require earlier.cause is :sick | :caught(_, _)
-  require contact.from == earlier.group and contact.to == status.group.id
+  require contact.from == earlier.host and contact.to == :group(status.group.id)
   require 0
     < contact.time.day - earlier.time.day
-    < tracing.carrier_days(board.record.groups, earlier.group)
+    < tracing.carrier_days(board.record.groups, earlier.host)
   claim if status.standing is :cleared(on) { on - contact.time.day >= status.group.details.days }
 }
 
@@ -118,13 +118,13 @@ spec fn is_restarted(history: [Entry], groups: [Group], id: GroupId, day: Day) -
     or (any time: Time { time.day == day and facts.has_entered(history, time, id) })
     or (any route: Route {
       route.chain.last() is some(contact)
-        and contact.to == id
+        and contact.to == :group(id)
         and contact.time.day == day
         and relays.is_relay(history, route.chain)
     })
     or any route: Route {
       route.chain.last() is some(contact)
-        and contact.to == id
+        and contact.to == :group(id)
         and contact.time.day == day
         and chains.is_chain(history, groups, route.first_day, route.chain)
     }
@@ -140,7 +140,7 @@ pub proof fn every_exposure_is_served(room: Room, board: Board, status: Status, 
 
   spec record = board.record
   spec id = status.group.id
-  spec is_listed = any it in record.exposures { it.group == id and it.time.day == day }
+  spec is_listed = any it in record.exposures { it.host == :group(id) and it.time.day == day }
   evidence.sick_days_are_as_logged(record, id, Time { day, turn: 0 })
   prove every time: Time {
     if time.day == day and facts.has_entered(record.history, time, id) { is_listed }
@@ -150,7 +150,7 @@ pub proof fn every_exposure_is_served(room: Room, board: Board, status: Status, 
 
   prove every route: Route {
     if route.chain.last() is some(contact)
-        and contact.to == id
+        and contact.to == :group(id)
         and contact.time.day == day
         and relays.is_relay(record.history, route.chain) {
       is_listed
@@ -161,7 +161,7 @@ pub proof fn every_exposure_is_served(room: Room, board: Board, status: Status, 
 
   prove every route: Route {
     if route.chain.last() is some(contact)
-        and contact.to == id
+        and contact.to == :group(id)
         and contact.time.day == day
         and chains.is_chain(record.history, room.groups, route.first_day, route.chain) {
       is_listed
@@ -199,12 +199,12 @@ pub proof fn every_clock_has_a_reason(room: Room, board: Board, status: Status) 
 
   spec record = board.record
   at = record.exposures.find_where(
-    it => it.group == status.group.id and it.time.day == status.start
+    it => it.host == :group(status.group.id) and it.time.day == status.start
   ) else return
   spec latest = record.exposures[at]
   match latest.cause {
-    :sick => evidence.sick_days_are_as_logged(record, latest.group, latest.time)
-    :entered => evidence.entrances_are_as_logged(record, latest.group, latest.time)
+    :sick => evidence.sick_days_are_as_logged(record, status.group.id, latest.time)
+    :entered => evidence.entrances_are_as_logged(record, status.group.id, latest.time)
     :mixed(_) | :rejoined(_, _) => {
       relays.only_relays_are_followed(record, at)
       evidence.exposures_are_in_scenes(record, latest)
@@ -270,14 +270,14 @@ proof fn clock_is_no_older(room: Room, board: Board, id: GroupId, mate: GroupId)
 
   if id == mate { return }
   given = record.exposures.first_where(
-    it => it.group == id and it.time.day == record.latest_exposure(id)
+    it => it.host == :group(id) and it.time.day == record.latest_exposure(id)
   ) else return
 
   // To share water now is to share it as tomorrow begins.
   evidence.moves_give_water(record.history, id, record.today + 1)
   evidence.moves_give_water(record.history, mate, record.today + 1)
   evidence.exposures_are_in_scenes(record, given)
-  relays.tankmate_keeps_up(record, given, mate, record.today + 1)
+  relays.tankmate_keeps_up(record, given, id, mate, record.today + 1)
 }
 
 // An illness that's written down always counts, whatever else the logbook says.
@@ -317,7 +317,7 @@ pub proof fn a_logged_net_is_served(
   :net(from, to) = line.entry.event else return
   evidence.history_is_as_written(board.record.history, room.lines, board.today(), line.entry)
   if sick != status.group.id {
-    spec contact = Contact { time, from: sick, to: status.group.id, via: :net(Net { from, to }) }
+    spec contact = Contact { time, from: :group(sick), to: :group(status.group.id), via: :net(Net { from, to }) }
     chains.giver_is_known(room, board, contact)
     spec route = Route { first_day: time.day, chain: [contact] }
     prove chains.is_chain(board.record.history, room.groups, route.first_day, route.chain)

@@ -42,7 +42,7 @@ pub fn days_served(status: Status, today: Day) -> Int {
 pub fn latest_cause(record: Record, group: GroupId) -> Exposure? {
   day = try record.latest_exposure(group)
   record.exposures
-    .filter(it => it.group == group and it.time.day == day)
+    .filter(it => it.host == :group(group) and it.time.day == day)
     .min_by(it => rank(record, it))
 }
 
@@ -58,5 +58,5 @@ fn rank(record: Record, exposure: Exposure) -> Int {
 
 // Shared water hands an exposure straight back to the group that brought it. That's no news.
 pub fn is_echo(record: Record, exposure: Exposure) -> Bool {
-  tracing.chain_to(record.exposures, exposure).count(step => step.group == exposure.group) > 1
+  tracing.chain_to(record.exposures, exposure).count(step => step.host == exposure.host) > 1
 }

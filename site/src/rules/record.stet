@@ -74,16 +74,16 @@ pub fn Record.new(groups: [Group], history: [Entry], today: Day) -> Record {
 // The day that a group's clock runs from. It has none until it enters a tank or falls sick.
 pub fn Record.latest_exposure(self, group: GroupId) -> Day? {
   claim every it in @exposures {
-    if it.group == group { result is some(day) and it.time.day <= day }
+    if it.host == :group(group) { result is some(day) and it.time.day <= day }
   }
 
   claim if result is some(day) {
-    any it in @exposures { it.group == group and it.time.day == day }
+    any it in @exposures { it.host == :group(group) and it.time.day == day }
   }
 
-  @exposures.filter(it => it.group == group).map(it => it.time.day).max()
+  @exposures.filter(it => it.host == :group(group)).map(it => it.time.day).max()
 }
 
 pub fn Record.latest_illness(self, group: GroupId) -> Day? {
-  @exposures.filter(it => it.group == group and it.is_illness()).map(it => it.time.day).max()
+  @exposures.filter(it => it.host == :group(group) and it.is_illness()).map(it => it.time.day).max()
 }

@@ -2,21 +2,20 @@
 // No other restart has to be handed on here. An illness travels by itself, and a group that has
 // just entered the room is new company to everyone.
 import ./contacts { Contact }
-import ./logbook { GroupId }
-import ./scenes { Time }
+import ./scenes { Host, Time }
 import ./tracing { Exposure }
 
 // Whether this contact hands its giver's restart on.
 pub fn hands_on(contact: Contact, exposure: Exposure) -> Bool {
-  contact.from == exposure.group
+  contact.from == exposure.host
     and exposure.is_from_company()
     and contact.via is :same_water(_)
     and contact.time.day == exposure.time.day
     and contact.time.turn >= exposure.time.turn
 }
 
-pub spec fn is_listed(exposures: [Exposure], group: GroupId, time: Time) -> Bool {
-  exposures.any(it => it.group == group and it.time == time and it.is_from_company())
+pub spec fn is_listed(exposures: [Exposure], host: Host, time: Time) -> Bool {
+  exposures.any(it => it.host == host and it.time == time and it.is_from_company())
 }
 
 // If this restart was handed on, it came along one of these contacts, from one earlier in the list.
@@ -24,7 +23,7 @@ pub spec fn is_explained(exposures: [Exposure], at: Int, contacts: [Contact]) ->
   exposure = exposures[at]
   :rejoined(contact, source) = exposure.cause else return true
   contacts.has(contact)
-    and contact.to == exposure.group
+    and contact.to == exposure.host
     and contact.time == exposure.time
     and source < at
     and hands_on(contact, exposures[source])
@@ -45,13 +44,13 @@ pub fn spread(origins: [Exposure], contacts: [Contact]) -> List<Exposure> {
   claim every exposure in result { is_followed(result, exposure, contacts) }
 
   given = contacts.filter(it => it.via is :same_water(_)).group_by(it => (it.from, it.time.day))
-  var reached = Set.of(origins.filter(it => it.is_from_company()).map(it => (it.group, it.time)))
+  var reached = Set.of(origins.filter(it => it.is_from_company()).map(it => (it.host, it.time)))
   var found: List<Exposure> = copy origins, next: Size = 0
   while next < found.size {
     invariant next <= found.size and every at in 0..next { is_followed(found, found[at], contacts) }
     invariant is_index_of(reached, found)
 
-    if given.get((found[next].group, found[next].time.day)) is some(own) {
+    if given.get((found[next].host, found[next].time.day)) is some(own) {
       follow(edit found, edit reached, next, own)
     }
 
@@ -61,17 +60,17 @@ pub fn spread(origins: [Exposure], contacts: [Contact]) -> List<Exposure> {
   found
 }
 
-spec fn is_index_of(reached: Set<(GroupId, Time)>, exposures: [Exposure]) -> Bool {
-  every group: GroupId {
+spec fn is_index_of(reached: Set<(Host, Time)>, exposures: [Exposure]) -> Bool {
+  every host: Host {
     every time: Time {
-      reached.has((group, time)) == is_listed(exposures, group, time)
+      reached.has((host, time)) == is_listed(exposures, host, time)
     }
   }
 }
 
 fn follow(
   edit found: List<Exposure>,
-  edit reached: Set<(GroupId, Time)>,
+  edit reached: Set<(Host, Time)>,
   source: Size,
   contacts: [Contact],
 ) {
@@ -89,7 +88,7 @@ fn follow(
     if hands_on(contact, exposure) and not reached.has((contact.to, contact.time)) {
       reached.add((contact.to, contact.time))
       found.push(Exposure {
-        group: contact.to,
+        host: contact.to,
         time: contact.time,
         cause: :rejoined(contact, source),
       })

@@ -37,7 +37,7 @@ pub proof fn every_relay_is_followed(record: Record, relay: [Contact]) {
     every_relay_is_followed(record, relay[..relay.size - 1])
     spec previous = relay[relay.size - 2]
     if record.exposures.first_where(
-      it => it.group == previous.to and it.time == previous.time and it.is_from_company()
+      it => it.host == previous.to and it.time == previous.time and it.is_from_company()
     ) is some(given) {
       evidence.exposures_are_in_scenes(record, given)
       evidence.contacts_are_as_logged(record, contact)
@@ -55,7 +55,7 @@ pub proof fn only_relays_are_followed(record: Record, at: Size) {
   spec relay = relay_behind(record.exposures, at)
   claim is_relay(record.history, relay)
   claim relay.last() is some(contact)
-    and contact.to == restart.group
+    and contact.to == restart.host
     and contact.time == restart.time
 
   if restart.cause is :mixed(contact) { evidence.contacts_are_as_logged(record, contact) }
@@ -78,35 +78,35 @@ pub spec fn relay_behind(exposures: [Exposure], at: Int) -> [Contact] {
 
 // Whoever is on a group's water as a day begins has been restarted since each of that group's
 // earlier exposures. They either came together later, or were together as its day ended.
-pub proof fn tankmate_keeps_up(record: Record, given: Exposure, mate: GroupId, day: Int) {
+pub proof fn tankmate_keeps_up(record: Record, given: Exposure, id: GroupId, mate: GroupId, day: Int) {
   require facts.is_in_order(record.history) and record.exposures.has(given)
-  require mate != given.group and given.time.day < day <= record.today + 1
-  require facts.share_water(facts.moves_before(record.history, day), given.group, mate)
+  require given.host == :group(id) and mate != id and given.time.day < day <= record.today + 1
+  require facts.share_water(facts.moves_before(record.history, day), id, mate)
   decreases day
-  claim any it in record.exposures { it.group == mate and it.time.day >= given.time.day }
+  claim any it in record.exposures { it.host == :group(mate) and it.time.day >= given.time.day }
 
   spec eve = Day(day - 1)
   if given.time.day < eve
-      and facts.share_water(facts.moves_before(record.history, eve), given.group, mate) {
-    tankmate_keeps_up(record, given, mate, eve)
+      and facts.share_water(facts.moves_before(record.history, eve), id, mate) {
+    tankmate_keeps_up(record, given, id, mate, eve)
   } else {
     evidence.days_in_turn(record.history, eve)
     spec dusk = Time { day: eve, turn: facts.moves_on(record.history, eve).size }
     evidence.exposures_are_in_scenes(record, given)
-    sharing_restarts(record, given, mate, dusk)
+    sharing_restarts(record, given, id, mate, dusk)
   }
 }
 
-proof fn sharing_restarts(record: Record, given: Exposure, mate: GroupId, time: Time) {
-  require record.exposures.has(given) and mate != given.group
+proof fn sharing_restarts(record: Record, given: Exposure, id: GroupId, mate: GroupId, time: Time) {
+  require record.exposures.has(given) and given.host == :group(id) and mate != id
   require time.day <= record.today and facts.is_a_turn(record.history, time)
-  require facts.share_water(facts.moves_by(record.history, time), given.group, mate)
+  require facts.share_water(facts.moves_by(record.history, time), id, mate)
   require (given.time.day == time.day and given.time.turn <= time.turn)
-    or not facts.share_water(facts.moves_before(record.history, time.day), given.group, mate)
-  claim any it in record.exposures { it.group == mate and it.time == time }
+    or not facts.share_water(facts.moves_before(record.history, time.day), id, mate)
+  claim any it in record.exposures { it.host == :group(mate) and it.time == time }
 
   water = facts.water_of(facts.moves_by(record.history, time), mate) else return
-  spec as_new = Contact { time, from: given.group, to: mate, via: :new_water(water) }
+  spec as_new = Contact { time, from: given.host, to: :group(mate), via: :new_water(water) }
   spec as_old = Contact { ..as_new, via: :same_water(water) }
   if facts.is_contact(record.history, as_new) {
     evidence.mixings_are_as_logged(record, as_new)
@@ -116,11 +116,11 @@ proof fn sharing_restarts(record: Record, given: Exposure, mate: GroupId, time: 
     evidence.contacts_are_as_logged(record, as_old)
 
     // A group that entered the room that day has no old company.
-    evidence.entrances_are_as_logged(record, given.group, given.time)
+    evidence.entrances_are_as_logged(record, id, given.time)
     prove given.cause is not :entered
 
     // So its restart is either handed on, or passed on as an illness.
     prove rejoining.hands_on(as_old, given)
-      or tracing.carries(as_old, given, tracing.carrier_days(record.groups, given.group))
+      or tracing.carries(as_old, given, tracing.carrier_days(record.groups, given.host))
   }
 }

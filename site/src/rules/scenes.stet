@@ -13,6 +13,11 @@ pub fn Time.is_no_later_than(self, other: Time) -> Bool {
 
 pub type Water = in_tank(TankId) | on_loop(Loop)
 
+// What an illness can be in: a group's animals, or the water in one tank.
+pub type Host = group(GroupId) | tank(TankId)
+
+pub fn Host.group_id(self) -> GroupId? { if self is :group(id) { id } else { none } }
+
 // The groups that are in the room's tanks, and the tanks that are on loops.
 pub data Layout { tanks: Map<GroupId, TankId> = Map(), loops: Map<TankId, Loop> = Map() }
 
@@ -21,6 +26,13 @@ pub fn Layout.water_in(self, tank: TankId) -> Water {
 }
 
 pub fn Layout.water_of(self, group: GroupId) -> Water? { @water_in(try @tanks.get(group)) }
+
+pub fn Layout.water_at(self, host: Host) -> Water? {
+  match host {
+    :group(id) => @water_of(id)
+    :tank(id) => @water_in(id)
+  }
+}
 
 pub fn Layout.share_water(self, one: GroupId, other: GroupId) -> Bool {
   @water_of(one) is not none and @water_of(one) == @water_of(other)

@@ -1,10 +1,10 @@
 // Lays out a stretch of days for drawing, with a lane for each group and arrows between the lanes.
 import ./board { Board, Status }
 import ./contacts { Contact }
-import ./logbook { Entry, GroupId, TankId }
+import ./logbook { Entry, TankId }
 import ./reasons
 import ./record { Record }
-import ./scenes { Scene }
+import ./scenes { Host, Scene }
 import ./tracing { Exposure }
 
 // What one day was for one group.
@@ -39,7 +39,7 @@ pub fn lanes(board: Board, entries: [Entry], first: Int, last: Int) -> List<Lane
 
 fn lane_of(status: Status, record: Record, history: [Entry], first: Int, last: Int) -> Lane {
   own_history = history.filter(entry => entry.event.group() == status.group.id)
-  exposures = record.exposures.filter(it => it.group == status.group.id)
+  exposures = record.exposures.filter(it => it.host == :group(status.group.id))
   var cells = List<Cell>(), tank_before: TankId? = none
   for day in first..=min(last, record.today) {
     standing = board.as_written(own_history.filter(entry => entry.day <= day), status.group.id)
@@ -91,8 +91,8 @@ pub fn arrows(record: Record, drawn: [Lane], first: Int, last: Int) -> List<Arro
   found
 }
 
-fn lane_with(drawn: [Lane], group: GroupId) -> Size? {
-  drawn.find_where(lane => lane.status.group.id == group)
+fn lane_with(drawn: [Lane], host: Host) -> Size? {
+  drawn.find_where(lane => host == :group(lane.status.group.id))
 }
 
 // Those that carried something come first, since only the first between two groups on a day is

@@ -1,8 +1,7 @@
 // Follows an illness from group to group, forward in time.
 import ./contacts { Contact }
-import ./logbook { GroupId }
 import ./room { Days, Group }
-import ./scenes { Time }
+import ./scenes { Host, Time }
 
 pub type Cause =
   | entered         // They went into a quarantine tank from outside.
@@ -14,19 +13,19 @@ pub type Cause =
   | rejoined(contact: Contact, source: Size)
 
 // Whatever its cause, an exposure restarts the group's clock. Only an illness travels onward.
-pub data Exposure { group: GroupId, time: Time, cause: Cause }
+pub data Exposure { host: Host, time: Time, cause: Cause }
 
 pub fn Exposure.is_illness(self) -> Bool { @cause is :sick | :caught(_, _) }
 
 pub fn Exposure.is_from_company(self) -> Bool { @cause is :mixed(_) | :rejoined(_, _) }
 
 // An exposed group counts as a carrier for as long as its quarantine lasts.
-pub fn carrier_days(groups: [Group], id: GroupId) -> Days {
-  claim if groups.any(group => group.id == id) {
-    any group in groups { group.id == id and group.details.days == result }
+pub fn carrier_days(groups: [Group], host: Host) -> Days {
+  claim if groups.any(group => host == :group(group.id)) {
+    any group in groups { host == :group(group.id) and group.details.days == result }
   }
 
-  groups.first_where(group => group.id == id)?.details.days else room.max_days
+  groups.first_where(group => host == :group(group.id))?.details.days else room.max_days
 }
 
 // Whether this contact passes on what its giver was exposed to. Water that two groups simply go on
@@ -34,7 +33,7 @@ pub fn carrier_days(groups: [Group], id: GroupId) -> Days {
 // clocks forever.
 pub fn carries(contact: Contact, exposure: Exposure, days: Days) -> Bool {
   days_later = contact.time.day - exposure.time.day
-  contact.from == exposure.group
+  contact.from == exposure.host
     and exposure.is_illness()
     and exposure.time.is_no_later_than(contact.time)
     and days_later < if contact.via is :same_water(_) { 1 } else { days }
@@ -42,7 +41,7 @@ pub fn carries(contact: Contact, exposure: Exposure, days: Days) -> Bool {
 
 // The group that's on the receiving end of this contact is listed as exposed to illness by then.
 pub spec fn has_reached(exposures: [Exposure], contact: Contact) -> Bool {
-  exposures.any(it => it.group == contact.to and it.time == contact.time and it.is_illness())
+  exposures.any(it => it.host == contact.to and it.time == contact.time and it.is_illness())
 }
 
 // If this exposure was caught, it came along one of these contacts, from a group whose own exposure
@@ -56,10 +55,10 @@ pub spec fn is_explained(
   exposure = exposures[at]
   :caught(contact, source) = exposure.cause else return true
   contacts.has(contact)
-    and contact.to == exposure.group
+    and contact.to == exposure.host
     and contact.time == exposure.time
     and source < at
-    and carries(contact, exposures[source], carrier_days(groups, exposures[source].group))
+    and carries(contact, exposures[source], carrier_days(groups, exposures[source].host))
 }
 
 // Every contact that could carry this exposure onward has been followed.
@@ -70,7 +69,7 @@ pub spec fn is_followed(
   groups: [Group],
 ) -> Bool {
   every contact in contacts {
-    if carries(contact, from, carrier_days(groups, from.group)) { has_reached(exposures, contact) }
+    if carries(contact, from, carrier_days(groups, from.host)) { has_reached(exposures, contact) }
   }
 }
 
@@ -85,7 +84,7 @@ pub fn trace(origins: [Exposure], contacts: [Contact], groups: [Group]) -> List<
 
   // Years of contacts are too many to search again for each exposure.
   given = contacts.group_by(contact => contact.from)
-  var reached = Set.of(origins.filter(it => it.is_illness()).map(it => (it.group, it.time)))
+  var reached = Set.of(origins.filter(it => it.is_illness()).map(it => (it.host, it.time)))
   var found: List<Exposure> = copy origins, next: Size = 0
   while next < found.size {
     // All before `next` have been followed, so when it reaches the end, nothing has been missed.
@@ -93,7 +92,7 @@ pub fn trace(origins: [Exposure], contacts: [Contact], groups: [Group]) -> List<
       and every at in 0..next { is_followed(found, found[at], contacts, groups) }
     invariant is_index_of(reached, found)
 
-    if given.get(found[next].group) is some(own) {
+    if given.get(found[next].host) is some(own) {
       follow(edit found, edit reached, next, own, groups)
     }
 
@@ -104,18 +103,18 @@ pub fn trace(origins: [Exposure], contacts: [Contact], groups: [Group]) -> List<
 }
 
 // `reached` has each group and time for which an illness is listed.
-spec fn is_index_of(reached: Set<(GroupId, Time)>, exposures: [Exposure]) -> Bool {
-  every group: GroupId {
+spec fn is_index_of(reached: Set<(Host, Time)>, exposures: [Exposure]) -> Bool {
+  every host: Host {
     every time: Time {
-      reached.has((group, time))
-        == exposures.any(it => it.group == group and it.time == time and it.is_illness())
+      reached.has((host, time))
+        == exposures.any(it => it.host == host and it.time == time and it.is_illness())
     }
   }
 }
 
 fn follow(
   edit found: List<Exposure>,
-  edit reached: Set<(GroupId, Time)>,
+  edit reached: Set<(Host, Time)>,
   source: Size,
   contacts: [Contact],
   groups: [Group],
@@ -130,15 +129,11 @@ fn follow(
 
   exposure = copy found[source]
   if not exposure.is_illness() { return }
-  days = carrier_days(groups, exposure.group)
+  days = carrier_days(groups, exposure.host)
   for contact in contacts {
     if carries(contact, exposure, days) and not reached.has((contact.to, contact.time)) {
       reached.add((contact.to, contact.time))
-      found.push(Exposure {
-        group: contact.to,
-        time: contact.time,
-        cause: :caught(contact, source),
-      })
+      found.push(Exposure { host: contact.to, time: contact.time, cause: :caught(contact, source) })
     }
   }
 }

@@ -1,22 +1,25 @@
 import ./helpers { ann, bob, cat, day, dot, room_with, t1, t2 }
+import ./logbook { GroupId }
 import ./scenes { Net }
 
 fn at(number: Int, turn: Size = 0) -> Time { Time { day: day(number), turn } }
 
 fn net(time: Time, from: GroupId, to: GroupId) -> Contact {
-  Contact { time, from, to, via: :net(Net { from: t1, to: t2 }) }
+  Contact { time, from: :group(from), to: :group(to), via: :net(Net { from: t1, to: t2 }) }
 }
 
 // What's traced if Ann is sick on day 5, and every quarantine is ten days long.
 fn traced(contacts: [Contact], cause: Cause = :sick) -> List<Exposure> {
-  trace([Exposure { group: ann, time: at(5), cause }], contacts, room_with([]).groups)
+  trace([Exposure { host: :group(ann), time: at(5), cause }], contacts, room_with([]).groups)
 }
 
-fn reached(contacts: [Contact]) -> List<GroupId> { traced(contacts)[1..].map(it => it.group) }
+fn reached(contacts: [Contact]) -> List<GroupId> {
+  traced(contacts)[1..].filter_map(it => it.host.group_id())
+}
 
 test "illness goes down a chain of contacts, in whatever order they're listed" {
   found = traced([net(at(9), cat, dot), net(at(7), bob, cat), net(at(5), ann, bob)])
-  expect chain_to(found, found[3]).map(it => (it.group, it.time))
+  expect chain_to(found, found[3]).filter_map(it => (try it.host.group_id(), it.time))
     == [(ann, at(5)), (bob, at(5)), (cat, at(7)), (dot, at(9))]
 }
 
@@ -33,7 +36,13 @@ test "a group stops being a carrier once its full days have passed" {
 }
 
 test "water that goes on being shared passes an exposure only on the day" {
-  still_shared = Contact { time: at(6), from: ann, to: bob, via: :same_water(:in_tank(t1)) }
+  still_shared = Contact {
+    time: at(6),
+    from: :group(ann),
+    to: :group(bob),
+    via: :same_water(:in_tank(t1)),
+  }
+
   expect reached([still_shared]) == []
   expect reached([Contact { ..still_shared, time: at(5, turn: 3) }]) == [bob]
   expect reached([Contact { ..still_shared, via: :new_water(:in_tank(t1)) }]) == [bob]

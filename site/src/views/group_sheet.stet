@@ -101,9 +101,9 @@ view Chain(last: Exposure, is_recalled: Bool) {
     <ol class="chain">
       for at, step in tracing.chain_to(store.board.record.exposures, last) key at {
         <li>
-          if store.room.group(step.group) is some(group) { <Portrait kind={group.details.kind}/> }
+          if step.host is :group(id) and store.room.group(id) is some(group) { <Portrait kind={group.details.kind}/> }
           <div>
-            <strong>"{words.group(step.group)}, {calendar.short(step.time.day)}"</strong>
+            <strong>"{words.host(step.host)}, {calendar.short(step.time.day)}"</strong>
             <small>{words.cause(step.cause)}</small>
           </div>
           if net_line(step) is some(position) { <CorrectButton position={position}/> }
