@@ -10,8 +10,8 @@ fn type_days(tab: BrowserTab, group: Str, days: Int) {
 }
 
 test "the Edit form shows whose clock a change of days would move, and Cancel changes nothing" {
-  tab = open_tab("/")
-  before = tab.texts(css(".stage"))
+  tab = steps.open_sample_with(3)
+  (before, saved) = (tab.texts(css(".stage")), tab.stored(:local, "quarantine"))
   type_days(tab, "Hermit crabs", 3)
   crabs = "Hermit crabs: Ready Mar 17 → Ready to clear: 16 days sooner"
   expect previewed(tab) == [crabs, "Lined seahorses: Ready Mar 20 → Ready Mar 4: 16 days sooner"]
@@ -22,7 +22,18 @@ test "the Edit form shows whose clock a change of days would move, and Cancel ch
   tab.type("Days of quarantine", "3")
   tab.click("Cancel")
   tab.click("Close")
-  expect tab.texts(css(".stage")) == before and tab.stored(:local, "quarantine") is none
+  expect tab.texts(css(".stage")) == before and tab.stored(:local, "quarantine") == saved
+}
+
+test "cutting a carrier's days doesn't free a group whose net came from its suspect water" {
+  tab = open_tab("/")
+  type_days(tab, "Hermit crabs", 3)
+  expect previewed(tab) == ["Hermit crabs: Ready Mar 17 → Ready to clear: 16 days sooner"]
+  expect tab.stored(:local, "quarantine") is none
+  tab.click("Save")
+  tab.click("Close")
+  expect on_card(tab, "Lined seahorses", "reason")
+    == "Exposed Feb 27 to suspect water in Loop A, by a net from Q2 to Q4"
 }
 
 test "the Edit form shows a recall, and the end of one" {
@@ -68,9 +79,13 @@ test "an open Edit form follows what another tab logs" {
   expect on_card(other, "Hermit crabs", "outlook") == "Ready to clear"
 }
 
-// All that a card says about a group's clock, exposure and recall.
+// All that a card says about a group's clock, exposure and recall, apart from the giver. A net that
+// came from a carrier and from its suspect water is the same exposure, whichever the card names.
 fn card_of(tab: BrowserTab, group: Str) -> List<Text> {
-  ["outlook", "tally", "badge", "reason"].map(part => on_card(tab, group, part))
+  reason = on_card(tab, group, "reason")
+  (start, giver) = reason.cut_text(" to ")
+  route = (giver else "").cut_text(", by ").1 else ""
+  ["outlook", "tally", "badge"].map(part => on_card(tab, group, part)) + ["{start} {route}"]
 }
 
 test "whichever group is edited, the form lists just the cards that change, as they'll then read" {

@@ -2,7 +2,8 @@
 // page opens on the sample room.
 import json
 import test_tabs { BrowserTab, css, open_blank_tab }
-import ./rules/room { Room }
+import ./rules/room { Days, Room }
+import ./rules/sample
 import ./store { Saved }
 
 pub const march_1 = 20_878
@@ -13,6 +14,16 @@ pub fn open_room(room: Room) -> BrowserTab {
   tab.store(:local, "quarantine", json.encode(Saved { room }))
   tab.visit("/")
   tab
+}
+
+// The sample room, with another number of days for which water stays suspect.
+pub fn open_sample_with(suspect_days: Days) -> BrowserTab {
+  var room = sample.sample_room(march_1)
+  room.set_suspect_days(room.suspect_days, suspect_days) catch _ {
+    panic("nothing else edits this room")
+  }
+
+  open_room(room)
 }
 
 pub fn column(tab: BrowserTab, stage: Str) -> List<Text> {

@@ -2,7 +2,7 @@
 import ./calendar
 import ./rules/board { Status }
 import ./rules/checks { Refusal }
-import ./rules/contacts { Via }
+import ./rules/contacts { Contact, Via }
 import ./rules/logbook { Entry, Event, GroupId, Loop, TankId }
 import ./rules/preview { Choice, Effect }
 import ./rules/reasons
@@ -41,7 +41,7 @@ pub fn loop_with_tanks(shared: Loop) -> Text {
 
 pub fn route(via: Via) -> Text {
   match via {
-    :new_water(it) | :same_water(it) => "the water in {water(it)}"
+    :new_water(it) | :same_water(it) | :stay(it) | :meeting(it) => "the water in {water(it)}"
     :net(net) => "a net from {tank(net.from)} to {tank(net.to)}"
   }
 }
@@ -90,7 +90,30 @@ fn restart(exposure: Exposure) -> Text {
     :rejoined(contact, _) =>
       "Restarted {day} by sharing water again with {host(contact.from)}, on their day 0"
     :sick => "Restarted {day}, their last sick day"
-    :caught(contact, _) => "Exposed {day} to {host(contact.from)}, by {route(contact.via)}"
+    :caught(contact, _) if is_plain_water(contact) => "Exposed {day} to {giver(contact)}"
+    :caught(contact, _) => "Exposed {day} to {giver(contact)}, by {route(contact.via)}"
+  }
+}
+
+fn giver(contact: Contact) -> Text {
+  if contact.from is :group(id) { return group(id) }
+  source = reasons.source_water(store.board.record, contact) else return "suspect water"
+  "suspect water in {water(source)}"
+}
+
+// The suspect water is the very one that was shared, so there's no route to add.
+fn is_plain_water(contact: Contact) -> Bool {
+  contact.from is :tank(_)
+    and contact.via is :meeting(shared)
+    and reasons.source_water(store.board.record, contact) == shared
+}
+
+// Who or what was exposed at one step of a chain.
+pub fn exposed(step: Exposure) -> Text {
+  if step.host is :tank(_) and reasons.water_of(store.board.record, step) is some(it) {
+    "Water in {water(it)}"
+  } else {
+    host(step.host)
   }
 }
 
@@ -100,7 +123,18 @@ pub fn cause(it: Cause) -> Text {
     :mixed(contact) => "Began to share {route(contact.via)} with {host(contact.from)}"
     :rejoined(contact, _) => "Shared {route(contact.via)} again with {host(contact.from)}, whose clock had restarted that day"
     :sick => "Sick that day"
-    :caught(contact, _) => "Exposed by {route(contact.via)}"
+    :caught(contact, _) => catching(contact)
+  }
+}
+
+fn catching(contact: Contact) -> Text {
+  match (contact.to, contact.via) {
+    (:group(_), :meeting(_)) => "Exposed by {giver(contact)}"
+    (:group(_), via) => "Exposed by {route(via)}"
+    (:tank(_), :net(_)) => "Made suspect by {route(contact.via)}"
+    (:tank(_), :meeting(_)) if contact.from is :tank(_) => "Joined to {giver(contact)}"
+    (:tank(_), :meeting(_)) => "Made suspect when {giver(contact)} came to share it"
+    (:tank(_), _) => "Made suspect by {giver(contact)}, who were on it"
   }
 }
 

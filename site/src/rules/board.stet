@@ -3,7 +3,7 @@ import ./facts
 import ./illness
 import ./logbook { Day, Entry, GroupId, TankId }
 import ./record { Record }
-import ./room { Group, Room }
+import ./room { Days, Group, Room }
 import ./scenes { Layout }
 
 pub table Stage | label: Str {
@@ -124,7 +124,8 @@ spec fn is_placed(standing: Standing, id: GroupId, history: [Entry]) -> Bool {
 // The board was worked out from this room's groups, and from the lines that stand in its logbook.
 pub spec fn Board.is_of(self, room: Room) -> Bool {
   facts.is_history_of(@record.history, room.lines, @record.today)
-    and @record.groups == room.groups
+    and @record.limits.groups == room.groups
+    and @record.limits.suspect_days == room.suspect_days
     and @statuses.map(status => status.group) == room.groups
 }
 
@@ -132,15 +133,15 @@ pub spec fn Board.is_of(self, room: Room) -> Bool {
 pub fn Board.new(room: Room, today: Day) -> Board {
   claim result.is_of(room) and result.record.today == today
 
-  from_entries(room.groups, room.entries(), today)
+  from_entries(room.groups, room.suspect_days, room.entries(), today)
 }
 
-fn from_entries(groups: [Group], entries: [Entry], today: Day) -> Board {
+fn from_entries(groups: [Group], suspect_days: Days, entries: [Entry], today: Day) -> Board {
   claim result.record.today == today
   claim result.statuses.map(status => status.group) == groups
 
   history = logbook.history(entries, today)
-  record = Record(groups, history, today)
+  record = Record(groups, suspect_days, history, today)
   layout = scenes.layout_after(history)
   Board { record, layout, statuses: groups.map(group => status_of(group, history, record, layout)) }
 }
@@ -207,6 +208,9 @@ pub fn as_written(history: [Entry], group: GroupId, counts_losses: Bool = true) 
 }
 
 pub fn Board.today(self) -> Day { @record.today }
+
+// This is none for a tank that's clean today.
+pub fn Board.clean_day(self, tank: TankId) -> Int? { @record.clean_day(tank, @record.today) }
 
 pub fn Board.status(self, id: GroupId) -> Status? { @statuses.first_where(it => it.group.id == id) }
 

@@ -87,7 +87,7 @@ proof fn link_is_followed(room: Room, board: Board, given: Exposure, contact: Co
   prove facts.is_eventful(board.record.history, contact.time.day)
 
   evidence.contacts_are_as_logged(board.record, contact)
-  prove tracing.carries(contact, given, tracing.carrier_days(room.groups, given.host))
+  prove tracing.carries(contact, given, board.record.limits.days(given.host))
 }
 
 // Nothing is caught in any other way. So an exposure never goes back in time, or along a contact
@@ -147,7 +147,8 @@ pub proof fn giver_is_known(room: Room, board: Board, contact: Contact) {
   claim room.groups.any(group => contact.from == :group(group.id))
 
   spec moves = facts.moves_by(board.record.history, contact.time)
-  if moves.first_where(it => it.event is :moved(who, _) and contact.from == :group(who)) is some(entry) {
+  if moves.first_where(it => it.event is :moved(who, _) and contact.from == :group(who))
+      is some(entry) {
     prove board.record.history.has(entry)
     evidence.history_is_as_written(board.record.history, room.lines, board.today(), entry)
   }

@@ -1,90 +1,106 @@
-// The ways in which one group could have passed something to another.
-import ./logbook { GroupId }
+// The ways in which a group, or a tank's water, could have passed something to another.
+import ./logbook { TankId }
 import ./scenes { Host, Net, Scene, Time, Water }
 
 pub type Via =
-  | new_water(Water)  // They were apart when the day began, or one has left the room since.
+  | new_water(Water)  // Two groups were apart when the day began, or one has left the room since.
   | same_water(Water)
+  | stay(Water)     // From a group to each tank of the water that it's on.
+  | meeting(Water)  // A tank and another host were apart until the move that began this turn.
   | net(Net)
 
-// A contact has a direction. Shared water gives one each way, and a net gives just one.
+// A contact has a direction. Shared water gives one each way, and a stay or a net gives just one.
 pub data Contact { time: Time, from: Host, to: Host, via: Via }
 
 // The scene shows this contact. A net touches all the water that's joined to each of its two tanks,
 // and carries nothing while that's the same water.
 pub spec fn is_shown_in(scene: Scene, contact: Contact) -> Bool {
-  from = scene.layout.water_at(contact.from)
-  to = scene.layout.water_at(contact.to)
-  (:group(one), :group(other)) = (contact.from, contact.to) else return false
-  were_together = scene.opening.share_water(one, other)
-  contact.time == scene.time and contact.from != contact.to and match contact.via {
-    :new_water(water) => from == water and to == water and not were_together
-    :same_water(water) => from == water and to == water and were_together
+  Contact { time, from, to, via } = contact
+  (source, target) = (scene.layout.water_at(from), scene.layout.water_at(to))
+  time == scene.time and from != to and match via {
+    :new_water(water) => source == water
+      and target == water
+      and (from, to) is (:group(one), :group(other))
+      and not scene.opening.share_water(one, other)
+    :same_water(water) => source == water
+      and target == water
+      and (from, to) is (:group(one), :group(other))
+      and scene.opening.share_water(one, other)
+    :stay(water) => source == water and target == water and from is :group(_) and to is :tank(_)
+    :meeting(water) => source == water
+      and target == water
+      and (from is :tank(_) or to is :tank(_))
+      and scene.before.water_at(from) != scene.before.water_at(to)
     :net(net) => scene.nets.has(net)
-      and from == scene.layout.water_in(net.from)
-      and to == scene.layout.water_in(net.to)
-      and from != to
+      and source == scene.layout.water_in(net.from)
+      and target == scene.layout.water_in(net.to)
+      and source != target
   }
+}
+
+// A host with its water in a scene, and just before it. They're looked up once, and not for each
+// pair.
+data Place { host: Host, water: Water?, before: Water? }
+
+fn place_of(scene: Scene, host: Host) -> Place {
+  Place { host, water: scene.layout.water_at(host), before: scene.before.water_at(host) }
 }
 
 pub fn contacts_in(scene: Scene) -> List<Contact> {
   claim every contact: Contact { result.has(contact) == is_shown_in(scene, contact) }
 
+  places = hosts_in(scene).map(host => place_of(scene, host))
   var found = List<Contact>()
-  for from, _ in scene.layout.tanks {
-    invariant every contact: Contact {
-      found.has(contact)
-        == (is_shown_in(scene, contact) and contact.from is :group(id) and not _rest.has(id))
-    }
-
-    found.append(contacts_from(scene, from))
+  for from in places {
+    for to in places { add_contacts(edit found, scene, from, to) }
   }
 
   found
 }
 
-fn contacts_from(scene: Scene, from: GroupId) -> List<Contact> {
+// An empty tank on its own water touches nothing, unless a net was used in it.
+fn hosts_in(scene: Scene) -> List<Host> {
   claim every contact: Contact {
-    result.has(contact) == (is_shown_in(scene, contact) and contact.from == :group(from))
+    if is_shown_in(scene, contact) { result.has(contact.from) and result.has(contact.to) }
   }
 
-  var found = List<Contact>()
-  for to, _ in scene.layout.tanks {
-    invariant every contact: Contact {
-      found.has(contact)
-        == (is_shown_in(scene, contact)
-          and contact.from == :group(from)
-          and contact.to is :group(id)
-          and not _rest.has(id))
-    }
-
-    found.append(contacts_between(scene, from, to))
-  }
-
-  found
-}
-
-fn contacts_between(scene: Scene, from: GroupId, to: GroupId) -> List<Contact> {
-  claim every contact: Contact {
-    result.has(contact)
-      == (is_shown_in(scene, contact) and contact.from == :group(from) and contact.to == :group(to))
-  }
-
-  var found = List<Contact>()
-  if from == to { return found }
-  source = scene.layout.water_of(from) else return found
-  target = scene.layout.water_of(to) else return found
-  if source == target {
-    were_together = scene.opening.share_water(from, to)
-    via: Via = if were_together { :same_water(source) } else { :new_water(source) }
-    return [Contact { time: scene.time, from: :group(from), to: :group(to), via }]
-  }
-
+  var tanks = Set.of(scene.layout.loops.keys() + scene.layout.tanks.values())
   for net in scene.nets {
-    if scene.layout.water_in(net.from) == source and scene.layout.water_in(net.to) == target {
-      found.push(Contact { time: scene.time, from: :group(from), to: :group(to), via: :net(net) })
-    }
+    tanks.add(net.from)
+    tanks.add(net.to)
   }
 
-  found
+  scene.layout.tanks.keys().map(id => Host.group(id)) + tanks.map(id => Host.tank(id))
+}
+
+fn add_contacts(edit found: List<Contact>, scene: Scene, giver: Place, taker: Place) {
+  proved require giver == place_of(scene, giver.host) and taker == place_of(scene, taker.host)
+  claim every contact: Contact {
+    found.has(contact)
+      == ((old found).has(contact)
+        or (is_shown_in(scene, contact)
+          and contact.from == giver.host
+          and contact.to == taker.host))
+  }
+
+  (time, from, to) = (scene.time, giver.host, taker.host)
+  if from == to { return }
+  (some(source), some(target)) = (giver.water, taker.water) else return
+  if source != target {
+    for net in scene.nets {
+      if scene.layout.water_in(net.from) == source and scene.layout.water_in(net.to) == target {
+        found.push(Contact { time, from, to, via: :net(net) })
+      }
+    }
+  } else if (from, to) is (:group(one), :group(other)) {
+    were_together = scene.opening.share_water(one, other)
+    via: Via = if were_together { :same_water(source) } else { :new_water(source) }
+    found.push(Contact { time, from, to, via })
+  } else {
+    if giver.before != taker.before {
+      found.push(Contact { time, from, to, via: :meeting(source) })
+    }
+
+    if from is :group(_) { found.push(Contact { time, from, to, via: :stay(source) }) }
+  }
 }

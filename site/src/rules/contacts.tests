@@ -1,5 +1,5 @@
 import ./helpers { ann, bob, cat, day, room_with, t1, t2, t3 }
-import ./logbook { Event }
+import ./logbook { Event, GroupId }
 
 // The contacts on day 5, each as its turn, its two groups and its route.
 fn on_day_five(events: [(Int, Event)]) -> List<(Size, GroupId, GroupId, Via)> {

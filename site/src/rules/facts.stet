@@ -143,6 +143,11 @@ pub spec fn moves_by(history: [Entry], time: Time) -> [Entry] {
   moves_before(history, time.day) + moves_on(history, time.day)[..time.turn]
 }
 
+// The same, without the move that began this turn.
+pub spec fn moves_until(history: [Entry], time: Time) -> [Entry] {
+  moves_before(history, time.day) + moves_on(history, time.day)[..max(time.turn - 1, 0)]
+}
+
 // The group was in a tank when the day began, and hasn't left the room since.
 pub spec fn has_stayed(history: [Entry], time: Time, group: GroupId) -> Bool {
   tank_after(moves_before(history, time.day), group) is not none
@@ -161,17 +166,27 @@ spec fn are_old_company(history: [Entry], time: Time, one: GroupId, other: Group
     and has_stayed(history, time, other)
 }
 
-// By the logbook, the two groups had this water in common at that time, or this net went from the
+// By the logbook, the two hosts had this water in common at that time, or this net went from the
 // first one's water to the second's, which was other water, on that day.
 pub spec fn is_contact(history: [Entry], contact: Contact) -> Bool {
   Contact { time, from, to, via } = contact
   if from == to or not is_a_turn(history, time) { return false }
   moves = moves_by(history, time)
   (source, target) = (water_at(moves, from), water_at(moves, to))
-  (:group(one), :group(other)) = (from, to) else return false
   match via {
-    :new_water(water) => source == water and target == water and not are_old_company(history, time, one, other)
-    :same_water(water) => source == water and target == water and are_old_company(history, time, one, other)
+    :new_water(water) => source == water
+      and target == water
+      and (from, to) is (:group(one), :group(other))
+      and not are_old_company(history, time, one, other)
+    :same_water(water) => source == water
+      and target == water
+      and (from, to) is (:group(one), :group(other))
+      and are_old_company(history, time, one, other)
+    :stay(water) => source == water and target == water and from is :group(_) and to is :tank(_)
+    :meeting(water) => source == water
+      and target == water
+      and (from is :tank(_) or to is :tank(_))
+      and water_at(moves_until(history, time), from) != water_at(moves_until(history, time), to)
     :net(net) => is_netted(history, time.day, net)
       and source == water_in(moves, net.from)
       and target == water_in(moves, net.to)

@@ -1,5 +1,6 @@
 // Compares the board with a slow model, which lives through every day in order and keeps a clock
-// for each group. It shares no code with the rules, and has no contacts or exposures.
+// for each group and a count for each water. It shares no code with the rules, and has no contacts
+// or exposures.
 import random
 import ./board { Board, Standing, Status }
 import ./helpers { day, room_with }
@@ -27,6 +28,7 @@ pub type Step =
 // own on day 0. A mistake is written in among the steps and struck out, so the model never sees it.
 pub data Story {
   days: [Length; 4],
+  suspect_days: Length,
   is_stocked: Bool,
   steps: List<(When, Step)>,
   mistakes: List<(u8, When, Step)>,
@@ -48,6 +50,10 @@ pub fn Story.room(self) -> Room {
     made.set_details(group, Details { ..group.details, days: @days[index] }) catch _ {
       panic("nothing else edits this room")
     }
+  }
+
+  made.set_suspect_days(made.suspect_days, @suspect_days) catch _ {
+    panic("nothing else edits this room")
   }
 
   var lines = @log().map(((when, step)) => (when, step, false))
@@ -84,58 +90,111 @@ data Animals {
   gone: Int? = none,
 }
 
-// A tank's water is its own index, or else 10 or 11 for a loop.
-data World { groups: List<Animals>, waters: List<Int> }
+// A tank's water is its own index, or else 10 or 11 for a loop. `counts` has each water's day 0.
+data World { groups: List<Animals>, waters: List<Int>, counts: List<Int?>, suspect_days: Int }
 
 fn World.water(self, group: Int) -> Int? { @waters[try @groups[group].tank] }
 
 fn World.together(self, a: Int, b: Int) -> Bool { @water(a) is some(water) and @water(b) == water }
 
+fn World.is_carrier(self, group: Int, today: Int) -> Bool {
+  @groups[group].infected is some(when) and today - when < @groups[group].days
+}
+
+fn World.groups_on(self, water: Int) -> List<Int> { [0, 1, 2, 3].filter(it => @water(it) == water) }
+
+fn World.is_suspect(self, water: Int, today: Int) -> Bool {
+  @counts[water] is some(start) and today - start < @suspect_days
+}
+
+fn World.expose(edit self, groups: [Int], today: Int) {
+  for it in groups {
+    @groups[it] = Animals { ..@groups[it], clock: today, infected: today }
+  }
+}
+
+fn World.move(edit self, group: Int, tank: Index, today: Int) {
+  water = @waters[tank]
+  if @water(group) != water {
+    if @is_suspect(water, today) { @expose([group], today) }
+    if @is_carrier(group, today) { @counts[water] = today }
+  }
+
+  @groups[group] = Animals {
+    ..@groups[group],
+    tank,
+    has_had_a_tank: true,
+    cleared: none,
+    gone: none,
+  }
+}
+
+fn World.plumb(edit self, tank: Index, to: Int, today: Int) {
+  from = @waters[tank]
+  if from == to { return }
+  if @waters.has(to) {
+    (in_tank, on_loop) = ([0, 1, 2, 3].filter(it => @groups[it].tank == tank), @groups_on(to))
+    (is_tank_suspect, is_loop_suspect) = (@is_suspect(from, today), @is_suspect(to, today))
+    if is_tank_suspect { @expose(on_loop, today) }
+    if is_loop_suspect { @expose(in_tank, today) }
+    has_carrier = (in_tank + on_loop).any(it => @is_carrier(it, today))
+    if is_tank_suspect or is_loop_suspect or has_carrier { @counts[to] = today }
+  } else {
+    @counts[to] = @counts[from]
+  }
+
+  @waters[tank] = to
+}
+
+fn World.lend(edit self, from: Int, to: Int, today: Int) {
+  if from == to { return }
+  if @is_suspect(from, today) or @groups_on(from).any(it => @is_carrier(it, today)) {
+    @counts[to] = today
+    @expose(@groups_on(to), today)
+  }
+}
+
 fn World.take_step(edit self, step: Step, today: Int) {
   match step {
-    :move(group, tank) => @groups[group] = Animals {
-      ..@groups[group],
-      tank,
-      has_had_a_tank: true,
-      cleared: none,
-      gone: none,
-    }
+    :move(group, tank) => @move(group, tank, today)
     :clear(group) => if @groups[group].has_had_a_tank and @groups[group].cleared is none {
       @groups[group] = Animals { ..@groups[group], tank: none, cleared: today }
     }
     :lose(group) => @groups[group] = Animals { ..@groups[group], tank: none, gone: today }
-    :plumb(tank, to) => @waters[tank] = if to is some(is_a) {
-      if is_a { 10 } else { 11 }
-    } else {
-      tank
-    }
+    :plumb(tank, to) => @plumb(tank, water_for(tank, to), today)
     :lend(_, _) => {}
     :sicken(group) => @groups[group].is_sick = true
     :recover(group) => @groups[group].is_sick = false
   }
 }
 
+fn water_for(tank: Index, loop_is_a: Bool?) -> Int {
+  is_a = loop_is_a else return tank
+  if is_a { 10 } else { 11 }
+}
+
 fn World.spread(edit self, morning: World, steps: [Step], today: Int) {
-  for _ in 0..4 {
+  loop {
+    before = copy self
+    for step in steps {
+      if step is :lend(from, to) { @lend(@waters[from], @waters[to], today) }
+    }
+
     for a in 0..4 {
+      if @groups[a].infected == today and @water(a) is some(water) { @counts[water] = today }
       if @groups[a].tank is not none and morning.groups[a].tank is none { @groups[a].clock = today }
       for b in 0..4 {
         if a == b { continue }
         is_new = @together(a, b) and not morning.together(a, b)
-        is_netted = steps.any(
-          step => step is :lend(from, to)
-            and @water(a) == @waters[from]
-            and @water(b) == @waters[to]
-            and @waters[from] != @waters[to]
-        )
-        is_carrier = @groups[a].infected is some(when) and today - when < @groups[a].days
         if is_new or (@together(a, b) and @groups[a].clock == today) { @groups[b].clock = today }
-        if (is_carrier and (is_new or is_netted))
+        if (is_new and @is_carrier(a, today))
             or (@together(a, b) and @groups[a].infected == today) {
-          @groups[b] = Animals { ..@groups[b], clock: today, infected: today }
+          @expose([b], today)
         }
       }
     }
+
+    if self == before { return }
   }
 }
 
@@ -198,13 +257,32 @@ pub fn outlook_of(status: Status) -> Outlook {
   }
 }
 
-// The model's answer for each group, at the end of a day.
-pub fn Story.outlooks(self, today: Int) -> List<Outlook> {
-  var world = World { groups: @days.map(days => Animals { days }), waters: [0, 1, 2, 3] }
+fn Story.world(self, today: Int) -> World {
+  var world = World {
+    groups: @days.map(days => Animals { days }),
+    waters: [0, 1, 2, 3],
+    counts: List.filled(12, none),
+    suspect_days: @suspect_days,
+  }
+
   for when in 0..=today {
     world.live_through(@log().filter(it => it.0 == when).map(it => it.1), when)
   }
 
+  world
+}
+
+// The model's clean day for each tank that's suspect at the end of a day.
+pub fn Story.clean_days(self, today: Int) -> List<Int?> {
+  world = @world(today)
+  world.waters.map(water => {
+    if world.is_suspect(water, today) { day(try world.counts[water]) + @suspect_days } else { none }
+  })
+}
+
+// The model's answer for each group, at the end of a day.
+pub fn Story.outlooks(self, today: Int) -> List<Outlook> {
+  world = @world(today)
   List.filled_by(4, index => {
     group = world.groups[index]
     standing = standing_of(group)
@@ -249,7 +327,14 @@ pub fn long_story(seed: u64) -> Story {
     }
   }
 
-  var story = Story { days: [1; 4], is_stocked: true, steps: [], mistakes: [] }
+  var story = Story {
+    days: [1; 4],
+    suspect_days: 1 + dice.below(longest_quarantine),
+    is_stocked: true,
+    steps: [],
+    mistakes: [],
+  }
+
   for edit days in story.days { days = 1 + dice.below(longest_quarantine) }
   for _, (when, step) in steps {
     if dice.below(8) == 0 {
@@ -265,7 +350,9 @@ pub fn long_story(seed: u64) -> Story {
 fn expect_agreement(story: Story) {
   room = story.room()
   for today in 0..=last_day + longest_quarantine {
-    expect Board(room, day(today)).statuses.map(it => outlook_of(it)) == story.outlooks(today)
+    shown = Board(room, day(today))
+    expect shown.statuses.map(it => outlook_of(it)) == story.outlooks(today)
+    expect room.tanks.map(tank => shown.clean_day(tank.id)) == story.clean_days(today)
   }
 }
 
@@ -290,5 +377,6 @@ test "groups that share water have one clock, however they come and go within a 
     }
 
     expect shown.statuses.map(it => outlook_of(it)) == story.outlooks(8)
+    expect story.room().tanks.map(tank => shown.clean_day(tank.id)) == story.clean_days(8)
   }
 }

@@ -92,9 +92,7 @@ pub proof fn contact_with_a_carrier_is_served(
   require board.record.contacts.has(contact) and contact.via is not :same_water(_)
   require earlier.cause is :sick | :caught(_, _)
   require contact.from == earlier.host and contact.to == :group(status.group.id)
-  require 0
-    < contact.time.day - earlier.time.day
-    < tracing.carrier_days(board.record.groups, earlier.host)
+  require 0 < contact.time.day - earlier.time.day < board.record.limits.days(earlier.host)
   claim if status.standing is :cleared(on) { on - contact.time.day >= status.group.details.days }
 }
 
@@ -317,7 +315,13 @@ pub proof fn a_logged_net_is_served(
   :net(from, to) = line.entry.event else return
   evidence.history_is_as_written(board.record.history, room.lines, board.today(), line.entry)
   if sick != status.group.id {
-    spec contact = Contact { time, from: :group(sick), to: :group(status.group.id), via: :net(Net { from, to }) }
+    spec contact = Contact {
+      time,
+      from: :group(sick),
+      to: :group(status.group.id),
+      via: :net(Net { from, to }),
+    }
+
     chains.giver_is_known(room, board, contact)
     spec route = Route { first_day: time.day, chain: [contact] }
     prove chains.is_chain(board.record.history, room.groups, route.first_day, route.chain)

@@ -1,7 +1,9 @@
 // Why a group stands where it does, for the page to put into words.
 import ./board { Status }
+import ./contacts { Contact }
 import ./logbook { Day, GroupId }
 import ./record { Record }
+import ./scenes { Water }
 import ./tracing { Exposure }
 
 // What most needs to be known about a group, with the most urgent first.
@@ -56,7 +58,36 @@ fn rank(record: Record, exposure: Exposure) -> Int {
   }
 }
 
-// Shared water hands an exposure straight back to the group that brought it. That's no news.
+// Shared water hands an exposure straight back to the group that brought it. That's no news, unless
+// it came back by way of suspect water.
 pub fn is_echo(record: Record, exposure: Exposure) -> Bool {
-  tracing.chain_to(record.exposures, exposure).count(step => step.host == exposure.host) > 1
+  chain = tracing.chain_to(record.exposures, exposure)
+  since_water = chain[chain.find_last_where(step => step.host is :tank(_)) else 0..]
+  since_water.count(step => step.host == exposure.host) > 1
+}
+
+// The water that a contact came from. Two waters that have just been joined are still told apart.
+pub fn source_water(record: Record, contact: Contact) -> Water? {
+  scene = try record.scene_at(contact.time)
+  if contact.via is :meeting(_) {
+    scene.before.water_at(contact.from)
+  } else {
+    scene.layout.water_at(contact.from)
+  }
+}
+
+// The water that was exposed, or that the group was on.
+pub fn water_of(record: Record, exposure: Exposure) -> Water? {
+  (try record.scene_at(exposure.time)).layout.water_at(exposure.host)
+}
+
+// The chain that led to an exposure. When two waters are joined, the tanks of each expose those of
+// the other, which is shown as one step.
+pub fn steps_to(record: Record, last: Exposure) -> List<Exposure> {
+  tracing.chain_to(record.exposures, last).filter(step => {
+    :caught(contact, source) = step.cause else return true
+    not (contact.via is :meeting(_)
+      and contact.from is :tank(_)
+      and record.exposures[source].time == step.time)
+  })
 }

@@ -2,17 +2,17 @@
 import ./contacts { Contact }
 import ./facts
 import ./illness { Spell }
-import ./logbook { Day, Entry, GroupId }
+import ./logbook { Day, Entry, GroupId, TankId }
 import ./origins
 import ./rejoining
-import ./room { Group }
+import ./room { Days, Group }
 import ./scenes { Scene, Time }
-import ./tracing { Exposure }
+import ./tracing { Exposure, Limits }
 
 pub type Record {
   pub readonly today: Day,
   pub readonly history: ProofOnly<List<Entry>>,  // What all the rest was worked out from.
-  pub readonly groups: List<Group>,
+  pub readonly limits: Limits,
   pub readonly spells: List<Spell>,
   pub readonly scenes: List<Scene>,
   pub readonly contacts: List<Contact>,
@@ -44,26 +44,28 @@ pub type Record {
       == origins.is_origin(it, @spells, @scenes, @contacts, @today)
   }
   // Exposure only travels forward in time, along recorded contacts.
-  claim every at in 0..@exposures.size { tracing.is_explained(@exposures, at, @contacts, @groups) }
+  claim every at in 0..@exposures.size { tracing.is_explained(@exposures, at, @contacts, @limits) }
   // And it travels along every contact that could carry it.
-  claim every it in @exposures { tracing.is_followed(@exposures, it, @contacts, @groups) }
+  claim every it in @exposures { tracing.is_followed(@exposures, it, @contacts, @limits) }
   // The same goes for a restart that's handed on between tankmates.
   claim every at in 0..@exposures.size { rejoining.is_explained(@exposures, at, @contacts) }
   claim every it in @exposures { rejoining.is_followed(@exposures, it, @contacts) }
 
-pub fn Record.new(groups: [Group], history: [Entry], today: Day) -> Record {
+pub fn Record.new(groups: [Group], suspect_days: Days, history: [Entry], today: Day) -> Record {
   proved require facts.is_in_order(history)
-  claim result.today == today and result.groups == groups and result.history == history
+  claim result.today == today and result.history == history
+  claim result.limits.groups == groups and result.limits.suspect_days == suspect_days
 
   spells = illness.spells_in(history)
   played = scenes.replay(history, spells, today)
   found = played.flat_map(scene => contacts.contacts_in(scene))
   restarts = rejoining.spread(origins.find(spells, played, found, today), found)
-  exposures = tracing.trace(restarts, found, groups)
+  limits = Limits { groups, suspect_days }
+  exposures = tracing.trace(restarts, found, limits)
   Record {
     today,
     history: proof_only(history),
-    groups,
+    limits,
     spells,
     scenes: played,
     contacts: found,
@@ -87,3 +89,30 @@ pub fn Record.latest_exposure(self, group: GroupId) -> Day? {
 pub fn Record.latest_illness(self, group: GroupId) -> Day? {
   @exposures.filter(it => it.host == :group(group) and it.is_illness()).map(it => it.time.day).max()
 }
+
+// Whether this exposure has the tank suspect as that day ends.
+pub fn Record.is_kept_suspect(self, tank: TankId, day: Day, it: Exposure) -> Bool {
+  it.time.day <= day < it.time.day + @limits.suspect_days and it.host == :tank(tank)
+}
+
+// The day on which a tank will be clean, going by all that had happened when this day ended. It's
+// none for a tank that was clean by then.
+pub fn Record.clean_day(self, tank: TankId, day: Day) -> Int? {
+  claim every it in @exposures {
+    if @is_kept_suspect(tank, day, it) {
+      result is some(clean) and it.time.day + @limits.suspect_days <= clean
+    }
+  }
+
+  claim if result is some(clean) {
+    any it in @exposures {
+      @is_kept_suspect(tank, day, it) and it.time.day + @limits.suspect_days == clean
+    }
+  }
+
+  start = try @exposures.filter(it => @is_kept_suspect(tank, day, it)).map(it => it.time.day).max()
+  start + @limits.suspect_days
+}
+
+// Every contact and exposure is at a time that has a scene.
+pub fn Record.scene_at(self, time: Time) -> Scene? { @scenes.first_where(it => it.time == time) }

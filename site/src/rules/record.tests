@@ -8,7 +8,7 @@ fn clocks_after(events: List<(Int, Event)>) -> List<Int> {
     ((group, tank)) => (0, Event.moved(group, tank))
   )
   room = room_with(start + events)
-  record = Record(room.groups, logbook.history(room.entries(), day(30)), day(30))
+  record = Record(room.groups, room.suspect_days, logbook.history(room.entries(), day(30)), day(30))
   room.groups.filter_map(group => record.latest_exposure(group.id)).map(latest => latest - day(0))
 }
 

@@ -78,7 +78,13 @@ pub spec fn relay_behind(exposures: [Exposure], at: Int) -> [Contact] {
 
 // Whoever is on a group's water as a day begins has been restarted since each of that group's
 // earlier exposures. They either came together later, or were together as its day ended.
-pub proof fn tankmate_keeps_up(record: Record, given: Exposure, id: GroupId, mate: GroupId, day: Int) {
+pub proof fn tankmate_keeps_up(
+  record: Record,
+  given: Exposure,
+  id: GroupId,
+  mate: GroupId,
+  day: Int,
+) {
   require facts.is_in_order(record.history) and record.exposures.has(given)
   require given.host == :group(id) and mate != id and given.time.day < day <= record.today + 1
   require facts.share_water(facts.moves_before(record.history, day), id, mate)
@@ -86,8 +92,7 @@ pub proof fn tankmate_keeps_up(record: Record, given: Exposure, id: GroupId, mat
   claim any it in record.exposures { it.host == :group(mate) and it.time.day >= given.time.day }
 
   spec eve = Day(day - 1)
-  if given.time.day < eve
-      and facts.share_water(facts.moves_before(record.history, eve), id, mate) {
+  if given.time.day < eve and facts.share_water(facts.moves_before(record.history, eve), id, mate) {
     tankmate_keeps_up(record, given, id, mate, eve)
   } else {
     evidence.days_in_turn(record.history, eve)
@@ -121,6 +126,6 @@ proof fn sharing_restarts(record: Record, given: Exposure, id: GroupId, mate: Gr
 
     // So its restart is either handed on, or passed on as an illness.
     prove rejoining.hands_on(as_old, given)
-      or tracing.carries(as_old, given, tracing.carrier_days(record.groups, given.host))
+      or tracing.carries(as_old, given, record.limits.days(given.host))
   }
 }

@@ -3,6 +3,7 @@ import json { Json }
 import ./logbook { Day, Entry, Event, GroupId, Line, TankId }
 
 pub const max_days = 365
+pub const usual_suspect_days = 21
 
 pub type Days = Int where 1 <= it <= max_days, "Enter from 1 to 365 days."
 pub type Count = Int where it >= 1, "Enter a whole number, 1 or more."
@@ -23,12 +24,13 @@ pub data Details { name: Text, kind: Kind, count: Count, arrived: Day, days: Day
 pub data Group { key id: GroupId, details: Details }
 pub data Tank { key id: TankId, name: Text }
 
-// The fields have no defaults, so that a file of some other JSON isn't read as an empty room.
+// The lists have no defaults, so that a file of some other JSON isn't read as an empty room.
 pub type Room {
   pub readonly groups: List<Group>,
   pub readonly tanks: List<Tank>,
   pub readonly lines: List<Line>,
   next_id: Int,
+  pub readonly suspect_days: Days = usual_suspect_days,  // How long water stays suspect.
 }
   // No id is ever used twice.
   claim every group in @groups { Int(group.id) < @next_id }
@@ -90,7 +92,7 @@ pub fn Room.add_group(edit self, take details: Details) -> ignorable GroupId fai
   id
 }
 
-// The group or the tank is no longer as it was when someone began to edit it.
+// What's being edited is no longer as it was when someone began to edit it.
 pub data Overtaken {}
 
 // `seen` is the group as the person saw it, so that they can't undo a change that they haven't
@@ -146,6 +148,17 @@ pub fn Room.rename_tank(edit self, seen: Tank, name: Str) fails Overtaken {
 pub fn Room.remove_tank(edit self, id: TankId) {
   at = @tanks.find_where(tank => tank.id == id) else return
   if not @mentions_tank(id) { @tanks.remove(at) }
+}
+
+pub fn Room.set_suspect_days(edit self, seen: Days, days: Days) fails Overtaken {
+  claim succeeds == (old @suspect_days == seen)
+  claim identical(self, Room {
+    ..old self,
+    suspect_days: if fails { old @suspect_days } else { days },
+  })
+
+  if @suspect_days != seen { fail Overtaken {} }
+  @suspect_days = days
 }
 
 pub fn Room.write(edit self, take entry: Entry) {

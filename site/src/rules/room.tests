@@ -53,3 +53,13 @@ test "cards can be put in another order" {
   room.reorder(cat, bob)
   expect room.groups.map(group => group.details.name) == ["Cat", "Bob", "Dot", "Ann"]
 }
+
+test "a room that was saved without its suspect days opens with 21, and any others are kept" {
+  expect json.try_decode<Room>(`{"groups":[],"tanks":[],"lines":[],"next_id":1}`)?.suspect_days
+    == 21
+  var room = room_with([])
+  room.set_suspect_days(21, 365)
+  expect json.try_decode<Room>(json.encode(room))?.suspect_days == 365
+  expect json.try_decode<Room>(json.encode(room).replace("365", "366")) is none
+  expect room.set_suspect_days(21, 2) fails Overtaken {}
+}

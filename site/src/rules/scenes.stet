@@ -11,12 +11,16 @@ pub fn Time.is_no_later_than(self, other: Time) -> Bool {
   @day < other.day or (@day == other.day and @turn <= other.turn)
 }
 
+pub fn Time.end_of(day: Day) -> Time { Time { day, turn: 1 << 56 } }
+
 pub type Water = in_tank(TankId) | on_loop(Loop)
 
 // What an illness can be in: a group's animals, or the water in one tank.
 pub type Host = group(GroupId) | tank(TankId)
 
-pub fn Host.group_id(self) -> GroupId? { if self is :group(id) { id } else { none } }
+pub fn Host.group_id(self) -> GroupId? {
+  if self is :group(id) { id } else { none }
+}
 
 // The groups that are in the room's tanks, and the tanks that are on loops.
 pub data Layout { tanks: Map<GroupId, TankId> = Map(), loops: Map<TankId, Loop> = Map() }
@@ -77,10 +81,11 @@ pub fn layout_on(entries: [Entry], day: Day) -> Layout {
 
 pub data Net { from: TankId, to: TankId }
 
-// The room during one turn. `opening` is the room as that day began, without the groups that have
-// left it since, so that one which comes straight back is a newcomer. Nobody writes down the hour
-// when they borrow a net, so a day's nets are in every one of its scenes.
-pub data Scene { time: Time, layout: Layout, opening: Layout, nets: List<Net> }
+// The room during one turn. `before` is the room until the move that began it. `opening` is the
+// room as that day began, without the groups that have left it since, so that one which comes
+// straight back is a newcomer. Nobody writes down the hour when they borrow a net, so a day's nets
+// are in every one of its scenes.
+pub data Scene { time: Time, layout: Layout, before: Layout, opening: Layout, nets: List<Net> }
 
 // The scene has the room and the nets just as the logbook has them at its time.
 pub spec fn Scene.is_true_to(self, history: [Entry]) -> Bool {
@@ -88,6 +93,7 @@ pub spec fn Scene.is_true_to(self, history: [Entry]) -> Bool {
   earlier = facts.moves_before(history, @time.day)
   so_far = facts.moves_on(history, @time.day)[..@time.turn]
   @layout.follows(earlier + so_far)
+    and @before.follows(facts.moves_until(history, @time))
     and is_opening(@opening, earlier, so_far)
     and every net: Net { @nets.has(net) == facts.is_netted(history, @time.day, net) }
 }
@@ -101,7 +107,7 @@ spec fn is_opening(opening: Layout, earlier: [Entry], so_far: [Entry]) -> Bool {
 }
 
 // The scenes up to the end of today, in order. A day with no entries on which nobody was sick has
-// none, since no clock can restart on it.
+// none, since no clock or count can restart on it.
 pub fn replay(history: [Entry], spells: [Spell], today: Day) -> List<Scene> {
   proved require facts.is_in_order(history) and illness.are_spells_of(spells, history)
   claim every scene in result {
@@ -183,7 +189,9 @@ fn play_day(
   var opening = copy layout
   nets = entries.filter_map(entry => net_in(entry.event))
   prove every net: Net { nets.has(net) == facts.is_netted(history, day, net) }
-  var scenes: List<Scene> = [Scene { time: Time { day, turn: 0 }, layout, opening, nets }]
+  var scenes: List<Scene> = [
+    Scene { time: Time { day, turn: 0 }, layout, before: layout, opening, nets },
+  ]
   spec earlier = facts.moves_before(history, day)
   for at, entry in entries {
     invariant scenes.size == entries[..at].filter(it => facts.is_a_move(it)).size + 1
@@ -194,13 +202,14 @@ fn play_day(
     }
 
     if entry.event is :cleared(_) | :gone(_) { opening.apply(entry.event) }
+    before = copy layout
     if layout.apply(entry.event) {
       prove facts.moves_on(history, day)[..scenes.size]
           == entries[..at + 1].filter(it => facts.is_a_move(it)) by {
         filter_join(entries[..at + 1], entries[at + 1..], it => facts.is_a_move(it))
       }
 
-      scenes.push(Scene { time: Time { day, turn: scenes.size }, layout, opening, nets })
+      scenes.push(Scene { time: Time { day, turn: scenes.size }, layout, before, opening, nets })
     }
   }
 

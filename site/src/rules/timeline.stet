@@ -100,6 +100,7 @@ fn lane_with(drawn: [Lane], host: Host) -> Size? {
 fn passages(record: Record, first: Int, last: Int) -> List<(Contact, Passage)> {
   nets = record.contacts
     .filter(contact => first <= contact.time.day <= last and contact.via is :net(_))
+    .filter(contact => contact.from is :group(_) and contact.to is :group(_))
     .map(
       contact => (contact, if has_carried(record, contact) { Passage.net } else { :harmless_net })
     )
@@ -120,7 +121,7 @@ fn has_idle_net(scene: Scene, contact: Contact) -> Bool {
 }
 
 fn has_carried(record: Record, contact: Contact) -> Bool {
-  days = tracing.carrier_days(record.groups, contact.from)
+  days = record.limits.days(contact.from)
   record.exposures.any(exposure => tracing.carries(contact, exposure, days))
 }
 
@@ -128,7 +129,10 @@ fn has_carried(record: Record, contact: Contact) -> Bool {
 // arrow.
 fn water_that_began(record: Record, exposure: Exposure) -> Contact? {
   :caught(contact, _) = exposure.cause else return none
-  if contact.via is :net(_) or reasons.is_echo(record, exposure) { return none }
+  if contact.via is :net(_) | :stay(_) | :meeting(_) or reasons.is_echo(record, exposure) {
+    return none
+  }
+
   is_repeat = record.exposures.any(it => {
     it.time.day == exposure.time.day - 1
       and it.cause is :caught(earlier, _)

@@ -1,4 +1,4 @@
-// Follows an illness from group to group, forward in time.
+// Follows an illness from host to host, forward in time.
 import ./contacts { Contact }
 import ./room { Days, Group }
 import ./scenes { Host, Time }
@@ -12,45 +12,56 @@ pub type Cause =
   // They shared water again with a tankmate whose clock had restarted that day.
   | rejoined(contact: Contact, source: Size)
 
-// Whatever its cause, an exposure restarts the group's clock. Only an illness travels onward.
+// Whatever its cause, an exposure restarts a group's clock, or a tank's count. Only an illness
+// travels onward.
 pub data Exposure { host: Host, time: Time, cause: Cause }
 
 pub fn Exposure.is_illness(self) -> Bool { @cause is :sick | :caught(_, _) }
 
 pub fn Exposure.is_from_company(self) -> Bool { @cause is :mixed(_) | :rejoined(_, _) }
 
-// An exposed group counts as a carrier for as long as its quarantine lasts.
-pub fn carrier_days(groups: [Group], host: Host) -> Days {
-  claim if groups.any(group => host == :group(group.id)) {
-    any group in groups { host == :group(group.id) and group.details.days == result }
+// What ends an exposure.
+pub data Limits { groups: List<Group>, suspect_days: Days }
+
+// An exposed group counts as a carrier for as long as its quarantine lasts, and water for as long
+// as it's suspect.
+pub fn Limits.days(self, host: Host) -> Days {
+  claim if host is :tank(_) { result == @suspect_days }
+  claim if @groups.any(group => host == :group(group.id)) {
+    any group in @groups { host == :group(group.id) and group.details.days == result }
   }
 
-  groups.first_where(group => host == :group(group.id))?.details.days else room.max_days
+  :group(id) = host else return @suspect_days
+  @groups.first_where(group => group.id == id)?.details.days else room.max_days
 }
 
-// Whether this contact passes on what its giver was exposed to. Water that two groups simply go on
-// sharing passes it only that day. Otherwise two healthy tankmates would restart each other's
-// clocks forever.
+// Whether this contact passes on what its giver was exposed to. Water that's simply gone on being
+// shared passes it only that day. Otherwise two healthy tankmates would restart each other's clocks
+// forever. And water has to be suspect already to expose a group that meets it, or a carrier would
+// be exposed by the clean tank that it goes into.
 pub fn carries(contact: Contact, exposure: Exposure, days: Days) -> Bool {
   days_later = contact.time.day - exposure.time.day
   contact.from == exposure.host
     and exposure.is_illness()
     and exposure.time.is_no_later_than(contact.time)
-    and days_later < if contact.via is :same_water(_) { 1 } else { days }
+    and days_later < (if contact.via is :same_water(_) | :stay(_) { 1 } else { days })
+    and not (contact.via is :meeting(_)
+      and contact.to is :group(_)
+      and exposure.time == contact.time)
 }
 
-// The group that's on the receiving end of this contact is listed as exposed to illness by then.
+// The host that's on the receiving end of this contact is listed as exposed to illness by then.
 pub spec fn has_reached(exposures: [Exposure], contact: Contact) -> Bool {
   exposures.any(it => it.host == contact.to and it.time == contact.time and it.is_illness())
 }
 
-// If this exposure was caught, it came along one of these contacts, from a group whose own exposure
+// If this exposure was caught, it came along one of these contacts, from a host whose own exposure
 // is earlier in the list and no later in time.
 pub spec fn is_explained(
   exposures: [Exposure],
   at: Int,
   contacts: [Contact],
-  groups: [Group],
+  limits: Limits,
 ) -> Bool {
   exposure = exposures[at]
   :caught(contact, source) = exposure.cause else return true
@@ -58,7 +69,7 @@ pub spec fn is_explained(
     and contact.to == exposure.host
     and contact.time == exposure.time
     and source < at
-    and carries(contact, exposures[source], carrier_days(groups, exposures[source].host))
+    and carries(contact, exposures[source], limits.days(exposures[source].host))
 }
 
 // Every contact that could carry this exposure onward has been followed.
@@ -66,43 +77,52 @@ pub spec fn is_followed(
   exposures: [Exposure],
   from: Exposure,
   contacts: [Contact],
-  groups: [Group],
+  limits: Limits,
 ) -> Bool {
   every contact in contacts {
-    if carries(contact, from, carrier_days(groups, from.host)) { has_reached(exposures, contact) }
+    if carries(contact, from, limits.days(from.host)) { has_reached(exposures, contact) }
   }
 }
 
-// Adds all that's caught to the exposures that need no tracing. The search is breadth first, so
-// each is explained by its shortest chain.
-pub fn trace(origins: [Exposure], contacts: [Contact], groups: [Group]) -> List<Exposure> {
+// Adds all that's caught to the exposures that need no tracing. The search is breadth first, and
+// only turns to a tank when every group so far has been followed. So each is explained by a short
+// chain, which only leads through water if it has to.
+pub fn trace(origins: [Exposure], contacts: [Contact], limits: Limits) -> List<Exposure> {
   proved require every origin in origins { origin.cause is not :caught(_, _) }
   claim origins.is_prefix_of(result)
   claim every at in origins.size..result.size { result[at].cause is :caught(_, _) }
-  claim every at in 0..result.size { is_explained(result, at, contacts, groups) }
-  claim every exposure in result { is_followed(result, exposure, contacts, groups) }
+  claim every at in 0..result.size { is_explained(result, at, contacts, limits) }
+  claim every exposure in result { is_followed(result, exposure, contacts, limits) }
 
   // Years of contacts are too many to search again for each exposure.
   given = contacts.group_by(contact => contact.from)
   var reached = Set.of(origins.filter(it => it.is_illness()).map(it => (it.host, it.time)))
-  var found: List<Exposure> = copy origins, next: Size = 0
-  while next < found.size {
-    // All before `next` have been followed, so when it reaches the end, nothing has been missed.
-    invariant next <= found.size
-      and every at in 0..next { is_followed(found, found[at], contacts, groups) }
-    invariant is_index_of(reached, found)
-
-    if given.get(found[next].host) is some(own) {
-      follow(edit found, edit reached, next, own, groups)
+  var found: List<Exposure> = copy origins, next_group: Size = 0, next_tank: Size = 0
+  while next_tank < found.size {
+    // Each of the two has followed all of its kind before it, so when they both reach the end,
+    // nothing has been missed.
+    invariant next_tank <= next_group <= found.size and every at in 0..next_group {
+      if at < next_tank or found[at].host is :group(_) {
+        is_followed(found, found[at], contacts, limits)
+      }
     }
 
-    next += 1
+    invariant is_index_of(reached, found)
+
+    is_for_groups = next_group < found.size
+    next = if is_for_groups { next_group } else { next_tank }
+    if (found[next].host is :group(_)) == is_for_groups
+        and given.get(found[next].host) is some(own) {
+      follow(edit found, edit reached, next, own, limits)
+    }
+
+    if is_for_groups { next_group += 1 } else { next_tank += 1 }
   }
 
   found
 }
 
-// `reached` has each group and time for which an illness is listed.
+// `reached` has each host and time for which an illness is listed.
 spec fn is_index_of(reached: Set<(Host, Time)>, exposures: [Exposure]) -> Bool {
   every host: Host {
     every time: Time {
@@ -117,19 +137,19 @@ fn follow(
   edit reached: Set<(Host, Time)>,
   source: Size,
   contacts: [Contact],
-  groups: [Group],
+  limits: Limits,
 ) {
   proved require source < found.size and is_index_of(reached, found)
   claim (old found).is_prefix_of(found) and is_index_of(reached, found)
   claim every at in old found.size..found.size {
-    found[at].cause is :caught(_, _) and is_explained(found, at, contacts, groups)
+    found[at].cause is :caught(_, _) and is_explained(found, at, contacts, limits)
   }
 
-  claim is_followed(found, found[source], contacts, groups)
+  claim is_followed(found, found[source], contacts, limits)
 
   exposure = copy found[source]
   if not exposure.is_illness() { return }
-  days = carrier_days(groups, exposure.host)
+  days = limits.days(exposure.host)
   for contact in contacts {
     if carries(contact, exposure, days) and not reached.has((contact.to, contact.time)) {
       reached.add((contact.to, contact.time))

@@ -10,7 +10,10 @@ fn net(time: Time, from: GroupId, to: GroupId) -> Contact {
 
 // What's traced if Ann is sick on day 5, and every quarantine is ten days long.
 fn traced(contacts: [Contact], cause: Cause = :sick) -> List<Exposure> {
-  trace([Exposure { host: :group(ann), time: at(5), cause }], contacts, room_with([]).groups)
+  trace([Exposure { host: :group(ann), time: at(5), cause }], contacts, Limits {
+    groups: room_with([]).groups,
+    suspect_days: 21,
+  })
 }
 
 fn reached(contacts: [Contact]) -> List<GroupId> {

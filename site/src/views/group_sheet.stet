@@ -99,11 +99,13 @@ view Chain(last: Exposure, is_recalled: Bool) {
       }
     </h3>
     <ol class="chain">
-      for at, step in tracing.chain_to(store.board.record.exposures, last) key at {
+      for at, step in reasons.steps_to(store.board.record, last) key at {
         <li>
-          if step.host is :group(id) and store.room.group(id) is some(group) { <Portrait kind={group.details.kind}/> }
+          if step.host is :group(id) and store.room.group(id) is some(group) {
+            <Portrait kind={group.details.kind}/>
+          }
           <div>
-            <strong>"{words.host(step.host)}, {calendar.short(step.time.day)}"</strong>
+            <strong>"{words.exposed(step)}, {calendar.short(step.time.day)}"</strong>
             <small>{words.cause(step.cause)}</small>
           </div>
           if net_line(step) is some(position) { <CorrectButton position={position}/> }
