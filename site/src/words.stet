@@ -3,10 +3,10 @@ import ./calendar
 import ./rules/board { Status }
 import ./rules/checks { Refusal }
 import ./rules/contacts { Contact, Via }
-import ./rules/logbook { Entry, Event, GroupId, Loop, TankId }
+import ./rules/logbook { Entry, Event, GroupId, Loop, TankId, Water }
 import ./rules/preview { Choice, Effect }
 import ./rules/reasons
-import ./rules/scenes { Host, Layout, Water }
+import ./rules/scenes { Host, Layout }
 import ./rules/tracing { Cause, Exposure }
 import ./store
 
@@ -227,6 +227,7 @@ pub fn event(it: Event) -> Text {
     :net(from, to) => "A net went from {tank(from)} to {tank(to)}"
     :fell_sick(id) => "{group(id)} fell sick"
     :recovered(id) => "{group(id)} recovered"
+    :disinfected(cleaned) => "{water(cleaned)} was disinfected"
   }
 }
 
@@ -245,5 +246,7 @@ pub fn refusal(it: Refusal) -> Text {
     :already_sick => "They're already logged as sick on that day."
     :not_sick => "They aren't logged as sick on that day."
     :not_ready => "They haven't completed their days."
+    :on_a_loop(shared) => "That tank shared {shared.label}'s water then. Disinfect the whole loop, or take the tank off it first."
+    :has_animals => "There were animals on that water then. Log their move or their loss first."
   }
 }

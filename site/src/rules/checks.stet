@@ -1,7 +1,7 @@
 // Which entries make sense. The board copes with any logbook, so these are here to catch slips.
 import ./board { Board, Standing }
 import ./facts
-import ./logbook { Day, Entry, Event, GroupId, Line }
+import ./logbook { Day, Entry, Event, GroupId, Line, Loop }
 import ./room { Room }
 import ./scenes
 import ./illness
@@ -18,6 +18,8 @@ pub type Refusal =
   | already_sick
   | not_sick
   | not_ready
+  | on_a_loop(Loop)
+  | has_animals
 
 // A loss is the end of a group. No line that stands has it here on a later day, or puts it back in
 // a tank later that day. Room can't claim this, or a saved room that broke it couldn't be read.
@@ -73,7 +75,7 @@ pub fn correct(edit room: Room, position: Size, seen: Line, today: Day) fails Re
 }
 
 // A line that's restored only has to fall within its group's stay. It may say nothing new by now,
-// and a clearance that has become too early gives a recall.
+// a clearance that has become too early gives a recall, and a disinfection may not count.
 pub fn correction_refusal(room: Room, position: Size, seen: Line, today: Day) -> Refusal? {
   if room.lines.get(position) != seen { return :changed_elsewhere }
   if not seen.is_struck { return none }
@@ -117,7 +119,8 @@ pub spec fn is_here(room: Room, id: GroupId, day: Day) -> Bool {
     }
 }
 
-// The entry adds something to what had happened by the end of its day.
+// The entry adds something to what had happened by the end of its day. A disinfection does so even
+// for clean water, since bad news comes late, but it has to be of a whole water with no animals.
 pub spec fn is_news(room: Room, history: [Entry], entry: Entry) -> Bool {
   match entry.event {
     :moved(group, tank) =>
@@ -126,6 +129,8 @@ pub spec fn is_news(room: Room, history: [Entry], entry: Entry) -> Bool {
     :net(from, to) => from != to
     :fell_sick(group) => not facts.is_still_sick(history, group)
     :recovered(group) => facts.is_still_sick(history, group)
+    :disinfected(water) => facts.has_no_animals(history, water)
+      and if water is :in_tank(tank) { facts.loop_after(history, tank) is none }
     :cleared(_) => true
     :gone(group) => every line in room.lines {
       if not line.is_struck and line.entry.event.group() == group { line.entry.day <= entry.day }
@@ -192,6 +197,8 @@ fn event_refusal(room: Room, entry: Entry, today: Day) -> Refusal? {
     :fell_sick(group) if illness.is_still_sick(spells, group) => :already_sick
     :recovered(group) if not illness.is_still_sick(spells, group) => :not_sick
     :cleared(group) if not is_ready(Board(room, today), group, entry.day) => :not_ready
+    :disinfected(:in_tank(tank)) if layout.loops.get(tank) is some(shared) => :on_a_loop(shared)
+    :disinfected(water) if layout.has_animals(water) => :has_animals
     else => none
   }
 }

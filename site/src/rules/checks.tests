@@ -19,6 +19,7 @@ const restorations: List<(List<(Int, Event)>, Size, Refusal?)> = [
   ([(-1, :moved(ann, t1))], 0, :before_arrival(day(0))),
   ([(2, :moved(ann, t1)), (3, :cleared(ann))], 1, none),
   ([(2, :net(t1, t2))], 0, none),
+  ([(2, :moved(ann, t1)), (3, :disinfected(:in_tank(t1)))], 1, none),
 ]
 
 test "an entry has to fall between a group's arrival and today" {
@@ -33,6 +34,23 @@ test "an entry that says nothing new is refused" {
   expect refused(4, :net(t1, t1)) == :same_tank
   expect refused(4, :fell_sick(ann)) == :already_sick and refused(2, :fell_sick(ann)) is none
   expect refused(6, :recovered(ann)) == :not_sick and refused(4, :recovered(ann)) is none
+}
+
+test "a disinfection has to be of a whole water, with no animals on it at that point" {
+  (tank, shared) = (Event.disinfected(:in_tank(t2)), Event.disinfected(:on_loop(:a)))
+  expect refused(4, tank) is none and refused(4, shared) is none
+  expect refused(13, tank) == :in_the_future
+  expect refused(4, tank, [(4, :plumbed(t2, :a))]) == :on_a_loop(:a)
+  expect refused(4, tank, [(4, :moved(bob, t2))]) == :has_animals
+  expect refused(4, tank, [(4, :moved(bob, t2)), (4, :gone(bob))]) is none
+  expect refused(2, shared, [(0, :plumbed(t1, :a))]) == :has_animals
+  expect refused(1, shared, [(0, :plumbed(t1, :a))]) is none
+}
+
+test "news that undoes a disinfection isn't refused for its sake" {
+  cleaned: List<(Int, Event)> = [(6, :disinfected(:in_tank(t2)))]
+  expect refused(5, :moved(bob, t2), cleaned) is none
+  expect refused(5, :plumbed(t2, :a), cleaned) is none
 }
 
 test "a group can't be cleared early" {

@@ -1,6 +1,6 @@
 // The ways in which a group, or a tank's water, could have passed something to another.
-import ./logbook { TankId }
-import ./scenes { Host, Net, Scene, Time, Water }
+import ./logbook { TankId, Water }
+import ./scenes { Host, Net, Scene, Time }
 
 pub type Via =
   | new_water(Water)  // Two groups were apart when the day began, or one has left the room since.

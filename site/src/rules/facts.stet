@@ -1,8 +1,8 @@
 // What the logbook says, read straight from its lines. The replay is proved against this, so it
 // calls none of the replay's code. Nothing here is run.
 import ./contacts { Contact }
-import ./logbook { Day, Entry, Event, GroupId, Line, Loop, TankId }
-import ./scenes { Host, Net, Time, Water }
+import ./logbook { Day, Entry, Event, GroupId, Line, Loop, TankId, Water }
+import ./scenes { Host, Net, Time }
 
 // A history has the lines up to a day that aren't struck out. The days are in order, and the lines
 // of each are in the order that they were written.
@@ -58,9 +58,10 @@ pub spec fn is_netted(history: [Entry], day: Day, net: Net) -> Bool {
   is_written(history, day, :net(net.from, net.to))
 }
 
-// A move is any line that takes a group or a tank to other water, or a group out of the room.
+// A move is any line that takes a group or a tank to other water, or a group out of the room. A
+// disinfection takes its place among them.
 pub spec fn is_a_move(entry: Entry) -> Bool {
-  entry.event is :moved(_, _) | :cleared(_) | :gone(_) | :plumbed(_, _)
+  entry.event is :moved(_, _) | :cleared(_) | :gone(_) | :plumbed(_, _) | :disinfected(_)
 }
 
 pub spec fn moves_before(history: [Entry], day: Int) -> [Entry] {
@@ -146,6 +147,36 @@ pub spec fn moves_by(history: [Entry], time: Time) -> [Entry] {
 // The same, without the move that began this turn.
 pub spec fn moves_until(history: [Entry], time: Time) -> [Entry] {
   moves_before(history, time.day) + moves_on(history, time.day)[..max(time.turn - 1, 0)]
+}
+
+// The water that's logged as disinfected by the line which began this turn.
+pub spec fn disinfected_at(history: [Entry], time: Time) -> Water? {
+  if moves_on(history, time.day).get(time.turn - 1)?.event is some(:disinfected(water)) {
+    water
+  } else {
+    none
+  }
+}
+
+pub spec fn has_no_animals(moves: [Entry], water: Water) -> Bool {
+  every group: GroupId { water_of(moves, group) != water }
+}
+
+// All of the tank's water was disinfected at this time, while no animals were on it.
+pub spec fn is_cleaned_at(history: [Entry], tank: TankId, time: Time) -> Bool {
+  disinfected_at(history, time) is some(water)
+    and is_a_turn(history, time)
+    and water_in(moves_by(history, time), tank) == water
+    and has_no_animals(moves_by(history, time), water)
+}
+
+// A net counts for its whole day, so what it brings at a disinfection's own turn comes after it.
+pub spec fn is_cleaned_between(history: [Entry], tank: TankId, since: Time, until: Time) -> Bool {
+  any time: Time {
+    (since.day, since.turn) < (time.day, time.turn)
+      and (time.day, time.turn) <= (until.day, until.turn)
+      and is_cleaned_at(history, tank, time)
+  }
 }
 
 // The group was in a tank when the day began, and hasn't left the room since.

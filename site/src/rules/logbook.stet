@@ -19,6 +19,9 @@ pub table Loop | label: Str {
   f            | "Loop F"
 }
 
+// A loop with all its tanks, or a tank on its own.
+pub type Water = in_tank(TankId) | on_loop(Loop)
+
 pub type Event =
   | moved(group: GroupId, tank: TankId)
   | cleared(group: GroupId)           // They left for the research tanks.
@@ -27,6 +30,7 @@ pub type Event =
   | net(from: TankId, to: TankId)
   | fell_sick(group: GroupId)
   | recovered(group: GroupId)
+  | disinfected(water: Water)
 
 pub data Entry { day: Day, event: Event, note: Text = "" }
 
@@ -39,13 +43,13 @@ pub fn Event.group(self) -> GroupId? {
   match self {
     :moved(group, _) | :cleared(group) | :gone(group) => group
     :fell_sick(group) | :recovered(group) => group
-    :plumbed(_, _) | :net(_, _) => none
+    :plumbed(_, _) | :net(_, _) | :disinfected(_) => none
   }
 }
 
 pub fn Event.tanks(self) -> List<TankId> {
   match self {
-    :moved(_, tank) | :plumbed(tank, _) => [tank]
+    :moved(_, tank) | :plumbed(tank, _) | :disinfected(:in_tank(tank)) => [tank]
     :net(from, to) => [from, to]
     else => []
   }

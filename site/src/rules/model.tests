@@ -4,7 +4,8 @@
 import random
 import ./board { Board, Standing, Status }
 import ./helpers { day, room_with }
-import ./logbook { Entry, Event, GroupId, Loop, TankId }
+import ./logbook { Entry, Event, GroupId, Line, Loop, TankId }
+import ./reasons
 import ./room { Details, Room }
 
 pub const last_day = 12
@@ -23,6 +24,8 @@ pub type Step =
   | lend(from: Index, to: Index)
   | sicken(group: Index)
   | recover(group: Index)
+  // It's of the loop if one is given, and else of the tank.
+  | disinfect(tank: Index, supply: Bool?)
 
 // A room's past. Each group has its own `days`, and in a stocked room each goes into a tank of its
 // own on day 0. A mistake is written in among the steps and struck out, so the model never sees it.
@@ -76,6 +79,8 @@ pub fn event_for(step: Step) -> Event {
     :lend(from, to) => :net(TankId(from + 5), TankId(to + 5))
     :sicken(group) => :fell_sick(GroupId(group + 1))
     :recover(group) => :recovered(GroupId(group + 1))
+    :disinfect(tank, none) => :disinfected(:in_tank(TankId(tank + 5)))
+    :disinfect(_, some(is_a)) => :disinfected(:on_loop(if is_a { Loop.a } else { Loop.b }))
   }
 }
 
@@ -90,8 +95,15 @@ data Animals {
   gone: Int? = none,
 }
 
-// A tank's water is its own index, or else 10 or 11 for a loop. `counts` has each water's day 0.
-data World { groups: List<Animals>, waters: List<Int>, counts: List<Int?>, suspect_days: Int }
+// A tank's water is its own index, or else 10 or 11 for a loop. `counts` has each water's day 0,
+// and `voids` says of each disinfection so far whether it didn't count.
+data World {
+  groups: List<Animals>,
+  waters: List<Int>,
+  counts: List<Int?>,
+  suspect_days: Int,
+  voids: List<Bool> = [],
+}
 
 fn World.water(self, group: Int) -> Int? { @waters[try @groups[group].tank] }
 
@@ -162,6 +174,12 @@ fn World.take_step(edit self, step: Step, today: Int) {
     }
     :lose(group) => @groups[group] = Animals { ..@groups[group], tank: none, gone: today }
     :plumb(tank, to) => @plumb(tank, water_for(tank, to), today)
+    :disinfect(tank, supply) => {
+      water = water_for(tank, supply)
+      is_void = not @groups_on(water).is_empty() or (supply is none and @waters[tank] != water)
+      @voids.push(is_void)
+      if not is_void { @counts[water] = none }
+    }
     :lend(_, _) => {}
     :sicken(group) => @groups[group].is_sick = true
     :recover(group) => @groups[group].is_sick = false
@@ -312,12 +330,13 @@ pub fn long_story(seed: u64) -> Story {
   span = 1 + dice.below(last_day)
   for _ in 0..10 + dice.below(25) {
     (when, one, other) = (dice.below(span + 1), dice.below(4), dice.below(4))
-    step: Step = match dice.below(16) {
+    step: Step = match dice.below(19) {
       0..=4 => :move(one, other)
       5..=9 => :lend(one, other)
       10 | 11 => :plumb(one, [none, none, some(true), some(false)][other])
       12 | 13 => :clear(one)
       14 => if other == 0 { :lose(one) } else { :recover(one) }
+      15..=17 => :disinfect(one, [none, none, some(true), some(false)][other])
       else => :sicken(one)
     }
 
@@ -347,12 +366,24 @@ pub fn long_story(seed: u64) -> Story {
   story
 }
 
+fn voids_in(room: Room, shown: Board) -> List<Bool> {
+  List
+    .filled_by(room.lines.size, at => at)
+    .filter(at => {
+      Line { entry, is_struck } = room.lines[at]
+      not is_struck and entry.day <= shown.today() and entry.event is :disinfected(_)
+    })
+    .sorted_by(at => room.lines[at].entry.day)
+    .map(at => reasons.is_void(shown.record, room.lines, at))
+}
+
 fn expect_agreement(story: Story) {
   room = story.room()
   for today in 0..=last_day + longest_quarantine {
     shown = Board(room, day(today))
     expect shown.statuses.map(it => outlook_of(it)) == story.outlooks(today)
     expect room.tanks.map(tank => shown.clean_day(tank.id)) == story.clean_days(today)
+    expect voids_in(room, shown) == story.world(today).voids
   }
 }
 
@@ -379,4 +410,19 @@ test "groups that share water have one clock, however they come and go within a 
     expect shown.statuses.map(it => outlook_of(it)) == story.outlooks(8)
     expect story.room().tanks.map(tank => shown.clean_day(tank.id)) == story.clean_days(8)
   }
+}
+
+// With at most two groups in the tanks, water is often empty, so that disinfections count and
+// suspect water has to carry an illness by itself. Each step is on one of a few days.
+fn sparse_story(seed: u64) -> Story {
+  long = long_story(seed)
+  steps = long.steps
+    .filter(it => not (it.1 is :move(group, _) and group > 1))
+    .map(((when, step)) => (When(when / 3 * 3), step))
+  opening: List<(When, Step)> = [(0, :move(2, 0)), (0, :sicken(2)), (0, :lose(2))]
+  Story { ..long, is_stocked: false, steps: opening + steps }
+}
+
+test "the board agrees with the model in a room that's mostly empty" (seed: u64) {
+  expect_agreement(sparse_story(seed))
 }

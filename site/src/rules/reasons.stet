@@ -1,9 +1,8 @@
 // Why a group stands where it does, for the page to put into words.
 import ./board { Status }
 import ./contacts { Contact }
-import ./logbook { Day, GroupId }
+import ./logbook { Day, GroupId, Line, Water }
 import ./record { Record }
-import ./scenes { Water }
 import ./tracing { Exposure }
 
 // What most needs to be known about a group, with the most urgent first.
@@ -90,4 +89,20 @@ pub fn steps_to(record: Record, last: Exposure) -> List<Exposure> {
       and contact.from is :tank(_)
       and record.exposures[source].time == step.time)
   })
+}
+
+// Whether this line is a disinfection that stands but cleans nothing, because the logbook now shows
+// animals on that water, or that tank on a loop.
+pub fn is_void(record: Record, lines: [Line], position: Size) -> Bool {
+  Line { entry, is_struck } = lines[position]
+  :disinfected(water) = entry.event else return false
+  if is_struck { return false }
+
+  // The same water may be disinfected more than once in a day.
+  earlier = lines[..position].count(
+    it => not it.is_struck and it.entry.day == entry.day and it.entry.event == entry.event
+  )
+  own = record.scenes.filter(it => it.time.day == entry.day and it.disinfected == water)
+  scene = own.get(earlier) else return false
+  scene.layout.has_animals(water) or (water is :in_tank(tank) and scene.layout.loops.has(tank))
 }

@@ -6,7 +6,7 @@ import ./logbook { Day, Entry, GroupId, TankId }
 import ./origins
 import ./rejoining
 import ./room { Days, Group }
-import ./scenes { Scene, Time }
+import ./scenes { Cleaning, Scene, Time }
 import ./tracing { Exposure, Limits }
 
 pub type Record {
@@ -38,6 +38,11 @@ pub type Record {
   claim every contact: Contact {
     @contacts.has(contact) == any scene in @scenes { contacts.is_shown_in(scene, contact) }
   }
+  // So are the cleanings.
+  claim every it: Cleaning {
+    @limits.cleanings.has(it)
+      == any scene in @scenes { it.time == scene.time and scene.cleans(it.tank) }
+  }
   // The exposures that weren't passed on are just the sick days, entrances and mixings.
   claim every it: Exposure {
     (@exposures.has(it) and it.cause is not :caught(_, _) | :rejoined(_, _))
@@ -60,7 +65,7 @@ pub fn Record.new(groups: [Group], suspect_days: Days, history: [Entry], today: 
   played = scenes.replay(history, spells, today)
   found = played.flat_map(scene => contacts.contacts_in(scene))
   restarts = rejoining.spread(origins.find(spells, played, found, today), found)
-  limits = Limits { groups, suspect_days }
+  limits = Limits { groups, suspect_days, cleanings: played.flat_map(scene => scene.cleanings()) }
   exposures = tracing.trace(restarts, found, limits)
   Record {
     today,
@@ -92,7 +97,9 @@ pub fn Record.latest_illness(self, group: GroupId) -> Day? {
 
 // Whether this exposure has the tank suspect as that day ends.
 pub fn Record.is_kept_suspect(self, tank: TankId, day: Day, it: Exposure) -> Bool {
-  it.time.day <= day < it.time.day + @limits.suspect_days and it.host == :tank(tank)
+  it.time.day <= day < it.time.day + @limits.suspect_days
+    and it.host == :tank(tank)
+    and not @limits.has_cleaned(it, Time.end_of(day))
 }
 
 // The day on which a tank will be clean, going by all that had happened when this day ended. It's

@@ -39,10 +39,10 @@ test "a saved room whose logbook names a missing tank isn't read" {
 }
 
 test "only a group or a tank that the logbook never names can be removed" {
-  var room = room_with([(0, :moved(ann, t1))])
+  var room = room_with([(0, :moved(ann, t1)), (0, :disinfected(:in_tank(t3)))])
   room.set_struck(0, true)
   for id in [ann, bob] { room.remove_group(id) }
-  for id in [t1, t2] { room.remove_tank(id) }
+  for id in [t1, t2, t3] { room.remove_tank(id) }
   expect room.groups.map(group => group.details.name) == ["Ann", "Cat", "Dot"]
   expect room.tanks.map(tank => tank.name) == ["T1", "T3", "T4"]
 }

@@ -1,10 +1,11 @@
 // Replays the logbook, to find who was in which water at each time.
 import ./facts
 import ./illness { Spell }
-import ./logbook { Day, Entry, Event, GroupId, Loop, TankId }
+import ./logbook { Day, Entry, Event, GroupId, Loop, TankId, Water }
 
-// A day opens at turn 0, and each move or change of plumbing on that day begins another turn. So a
-// group that's carried from one tank to another can't take anything back to the tank that it left.
+// A day opens at turn 0, and each move, change of plumbing or disinfection on that day begins
+// another turn. So a group that's carried from one tank to another can't take anything back to the
+// tank that it left.
 pub data Time { day: Day, turn: Size }
 
 pub fn Time.is_no_later_than(self, other: Time) -> Bool {
@@ -12,8 +13,6 @@ pub fn Time.is_no_later_than(self, other: Time) -> Bool {
 }
 
 pub fn Time.end_of(day: Day) -> Time { Time { day, turn: 1 << 56 } }
-
-pub type Water = in_tank(TankId) | on_loop(Loop)
 
 // What an illness can be in: a group's animals, or the water in one tank.
 pub type Host = group(GroupId) | tank(TankId)
@@ -42,19 +41,36 @@ pub fn Layout.share_water(self, one: GroupId, other: GroupId) -> Bool {
   @water_of(one) is not none and @water_of(one) == @water_of(other)
 }
 
+// A tank that's on a loop has no water of its own, so this is empty for it.
+pub fn Layout.tanks_on(self, water: Water) -> List<TankId> {
+  claim every tank: TankId { result.has(tank) == (@water_in(tank) == water) }
+
+  match water {
+    :in_tank(tank) => if @loops.has(tank) { [] } else { [tank] }
+    :on_loop(shared) => @loops.keys().filter(tank => @loops.get(tank) == shared)
+  }
+}
+
+pub fn Layout.has_animals(self, water: Water) -> Bool {
+  claim result == any group: GroupId { @water_of(group) == water }
+
+  @tanks.keys().any(group => @water_of(group) == water)
+}
+
 // Every group and every tank is where these lines last put it.
 pub spec fn Layout.follows(self, moves: [Entry]) -> Bool {
   (every group: GroupId { @tanks.get(group) == facts.tank_after(moves, group) })
     and every tank: TankId { @loops.get(tank) == facts.loop_after(moves, tank) }
 }
 
-// Returns false for an event that doesn't rearrange the room.
+// Returns false for an event that doesn't begin a turn.
 fn Layout.apply(edit self, event: Event) -> ignorable Bool {
   match event {
     :moved(group, tank) => @tanks[group] = tank
     :cleared(group) | :gone(group) => @tanks.retain((other, _) => other != group)
     :plumbed(tank, some(shared)) => @loops[tank] = shared
     :plumbed(tank, none) => @loops.retain((other, _) => other != tank)
+    :disinfected(_) => {}
     :net(_, _) | :fell_sick(_) | :recovered(_) => return false
   }
 
@@ -85,7 +101,14 @@ pub data Net { from: TankId, to: TankId }
 // room as that day began, without the groups that have left it since, so that one which comes
 // straight back is a newcomer. Nobody writes down the hour when they borrow a net, so a day's nets
 // are in every one of its scenes.
-pub data Scene { time: Time, layout: Layout, before: Layout, opening: Layout, nets: List<Net> }
+pub data Scene {
+  time: Time,
+  layout: Layout,
+  before: Layout,
+  opening: Layout,
+  nets: List<Net>,
+  disinfected: Water?,  // What the line that began this turn says, whether or not it counts.
+}
 
 // The scene has the room and the nets just as the logbook has them at its time.
 pub spec fn Scene.is_true_to(self, history: [Entry]) -> Bool {
@@ -94,8 +117,24 @@ pub spec fn Scene.is_true_to(self, history: [Entry]) -> Bool {
   so_far = facts.moves_on(history, @time.day)[..@time.turn]
   @layout.follows(earlier + so_far)
     and @before.follows(facts.moves_until(history, @time))
+    and @disinfected == facts.disinfected_at(history, @time)
     and is_opening(@opening, earlier, so_far)
     and every net: Net { @nets.has(net) == facts.is_netted(history, @time.day, net) }
+}
+
+// A disinfection that counted made this tank clean at this time.
+pub data Cleaning { tank: TankId, time: Time }
+
+pub spec fn Scene.cleans(self, tank: TankId) -> Bool {
+  @disinfected == @layout.water_in(tank) and not @layout.has_animals(@layout.water_in(tank))
+}
+
+pub fn Scene.cleanings(self) -> List<Cleaning> {
+  claim every it: Cleaning { result.has(it) == (it.time == @time and @cleans(it.tank)) }
+
+  water = @disinfected else return []
+  if @layout.has_animals(water) { return [] }
+  @layout.tanks_on(water).map(tank => Cleaning { tank, time: @time })
 }
 
 spec fn is_opening(opening: Layout, earlier: [Entry], so_far: [Entry]) -> Bool {
@@ -190,7 +229,7 @@ fn play_day(
   nets = entries.filter_map(entry => net_in(entry.event))
   prove every net: Net { nets.has(net) == facts.is_netted(history, day, net) }
   var scenes: List<Scene> = [
-    Scene { time: Time { day, turn: 0 }, layout, before: layout, opening, nets },
+    Scene { time: Time { day, turn: 0 }, layout, before: layout, opening, nets, disinfected: none },
   ]
   spec earlier = facts.moves_before(history, day)
   for at, entry in entries {
@@ -209,7 +248,9 @@ fn play_day(
         filter_join(entries[..at + 1], entries[at + 1..], it => facts.is_a_move(it))
       }
 
-      scenes.push(Scene { time: Time { day, turn: scenes.size }, layout, before, opening, nets })
+      time = Time { day, turn: scenes.size }
+      disinfected = if entry.event is :disinfected(water) { some(water) } else { none }
+      scenes.push(Scene { time, layout, before, opening, nets, disinfected })
     }
   }
 

@@ -122,7 +122,10 @@ fn has_idle_net(scene: Scene, contact: Contact) -> Bool {
 
 fn has_carried(record: Record, contact: Contact) -> Bool {
   days = record.limits.days(contact.from)
-  record.exposures.any(exposure => tracing.carries(contact, exposure, days))
+  record.exposures.any(exposure => {
+    tracing.carries(contact, exposure, days)
+      and not record.limits.has_cleaned(exposure, contact.time)
+  })
 }
 
 // Water exposes a sick group's neighbors again each day, but only the first of those days gets an

@@ -1,7 +1,7 @@
 // Follows an illness from host to host, forward in time.
 import ./contacts { Contact }
 import ./room { Days, Group }
-import ./scenes { Host, Time }
+import ./scenes { Cleaning, Host, Time }
 
 pub type Cause =
   | entered         // They went into a quarantine tank from outside.
@@ -21,7 +21,7 @@ pub fn Exposure.is_illness(self) -> Bool { @cause is :sick | :caught(_, _) }
 pub fn Exposure.is_from_company(self) -> Bool { @cause is :mixed(_) | :rejoined(_, _) }
 
 // What ends an exposure.
-pub data Limits { groups: List<Group>, suspect_days: Days }
+pub data Limits { groups: List<Group>, suspect_days: Days, cleanings: List<Cleaning> }
 
 // An exposed group counts as a carrier for as long as its quarantine lasts, and water for as long
 // as it's suspect.
@@ -33,6 +33,21 @@ pub fn Limits.days(self, host: Host) -> Days {
 
   :group(id) = host else return @suspect_days
   @groups.first_where(group => group.id == id)?.details.days else room.max_days
+}
+
+// Whether this exposure is of a tank that had been cleaned again by that time.
+pub fn Limits.has_cleaned(self, exposure: Exposure, by: Time) -> Bool {
+  :tank(tank) = exposure.host else return false
+  @cleanings.any(
+    it => it.tank == tank
+      and not it.time.is_no_later_than(exposure.time)
+      and it.time.is_no_later_than(by)
+  )
+}
+
+// The contact carries this exposure, within both of its limits.
+pub fn Limits.lets_through(self, contact: Contact, exposure: Exposure) -> Bool {
+  carries(contact, exposure, @days(exposure.host)) and not @has_cleaned(exposure, contact.time)
 }
 
 // Whether this contact passes on what its giver was exposed to. Water that's simply gone on being
@@ -69,7 +84,7 @@ pub spec fn is_explained(
     and contact.to == exposure.host
     and contact.time == exposure.time
     and source < at
-    and carries(contact, exposures[source], limits.days(exposures[source].host))
+    and limits.lets_through(contact, exposures[source])
 }
 
 // Every contact that could carry this exposure onward has been followed.
@@ -80,7 +95,7 @@ pub spec fn is_followed(
   limits: Limits,
 ) -> Bool {
   every contact in contacts {
-    if carries(contact, from, limits.days(from.host)) { has_reached(exposures, contact) }
+    if limits.lets_through(contact, from) { has_reached(exposures, contact) }
   }
 }
 
@@ -151,7 +166,9 @@ fn follow(
   if not exposure.is_illness() { return }
   days = limits.days(exposure.host)
   for contact in contacts {
-    if carries(contact, exposure, days) and not reached.has((contact.to, contact.time)) {
+    if carries(contact, exposure, days)
+        and not reached.has((contact.to, contact.time))
+        and not limits.has_cleaned(exposure, contact.time) {
       reached.add((contact.to, contact.time))
       found.push(Exposure { host: contact.to, time: contact.time, cause: :caught(contact, source) })
     }

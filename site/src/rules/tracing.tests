@@ -13,6 +13,7 @@ fn traced(contacts: [Contact], cause: Cause = :sick) -> List<Exposure> {
   trace([Exposure { host: :group(ann), time: at(5), cause }], contacts, Limits {
     groups: room_with([]).groups,
     suspect_days: 21,
+    cleanings: [],
   })
 }
 

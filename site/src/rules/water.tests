@@ -68,3 +68,24 @@ test "a move within one loop exposes nobody, and restarts no count" {
     (5, :moved(bob, t3)),
   ]) == ([8, 9, 9, none], [3, none])
 }
+
+test "a disinfection cleans the water from its place among the day's moves" {
+  (disinfection, arrival) = (Event.disinfected(:in_tank(t1)), Event.moved(cat, t1))
+  expect on_day(5, [(4, disinfection), (4, arrival)]) == ([none, none, none, none], [none, none])
+  expect on_day(5, [(4, arrival), (4, disinfection)]) == ([10, none, none, none], [none, 4])
+  expect on_day(5, [(1, disinfection)]) == ([8, none, none, none], [none, none])
+}
+
+test "a net carries illness in or out on the day of a disinfection, whichever was logged first" {
+  expect on_day(5, [(4, :net(t1, t3)), (4, :disinfected(:in_tank(t3)))])
+    == ([8, none, 10, none], [none, none])
+  expect on_day(5, [(4, :disinfected(:in_tank(t1))), (4, :net(t1, t2))])
+    == ([none, 10, none, none], [4, none])
+}
+
+test "a loop is only cleaned whole, and not the tanks that have left it" {
+  shared: List<(Int, Event)> = [(0, :plumbed(t1, :a)), (0, :plumbed(t3, :a)), (0, :plumbed(t4, :a))]
+  expect on_day(5, shared + [(4, :disinfected(:in_tank(t1)))]).0 == [8, none, 8, 8]
+  expect on_day(5, shared + [(3, :plumbed(t4, none)), (4, :disinfected(:on_loop(:a)))]).0
+    == [none, none, none, 8]
+}

@@ -17,6 +17,7 @@ table kind_of(event: Event) -> Str {
   :plumbed(_, _)                          => "Water loop"
   :net(_, _)                              => "Net"
   :fell_sick(_) or :recovered(_)          => "Health"
+  :disinfected(_)                         => "Disinfection"
 }
 
 fn row_of(position: Size, line: Line) -> Row {
