@@ -33,6 +33,8 @@
   --tone-mark: #eda01f;
 }
 
+[data-condition="suspect"] { --tone-mark: #e3d26f }
+
 [data-condition="ready"] {
   --tone: var(--success);
   --tone-soft: var(--success-soft);

@@ -71,3 +71,54 @@ pub fn strike_out(tab: BrowserTab, line: Str) {
 }
 
 pub fn open_sheet(tab: BrowserTab, group: Str) { tab.click(css(".stage h3 button", text: group)) }
+
+// What the rack says on a tank's glass.
+pub fn on_tank(tab: BrowserTab, tank: Str) -> List<Text> {
+  tab.texts(css(".tank[data-name='{tank}'] :is(.flag, .clean-day)"))
+}
+
+// What a tank's own dialog says about when it will be clean.
+pub fn water_outlook(tab: BrowserTab, tank: Str) -> Text {
+  tab.click("Tank {tank}")
+  tab.click("Why it's suspect")
+  outlook = tab.texts(css("dialog .outlook")).join("")
+  tab.click("Close")
+  outlook
+}
+
+pub fn lose(tab: BrowserTab, group: Str) {
+  open_sheet(tab, group)
+  tab.click("Lost or sent away")
+  tab.click("Take them off the board")
+  tab.click("Close")
+}
+
+pub fn put_in_tank(tab: BrowserTab, group: Str, tank: Str) {
+  open_sheet(tab, group)
+  tab.click("Move to a tank")
+  tab.click(tank)
+  tab.click("Put them in {tank}")
+  tab.click("Close")
+}
+
+pub fn log_net(tab: BrowserTab, from: Str, to: Str, date: Str) {
+  fill_in_net(tab, from, to, date)
+  tab.click("Log the net")
+}
+
+pub fn fill_in_plumbing(tab: BrowserTab, tank: Str, water: Str) {
+  tab.click("Tank {tank}")
+  tab.click("Change its water loop")
+  tab.type("Water", water)
+}
+
+pub fn plumb(tab: BrowserTab, tank: Str, water: Str) {
+  fill_in_plumbing(tab, tank, water)
+  tab.click("Log the change")
+}
+
+// Each step of the chain that's showing, as "who and when: how".
+pub fn chain(tab: BrowserTab) -> List<Text> {
+  (names, causes) = (tab.texts(css(".chain strong")), tab.texts(css(".chain small")))
+  List.filled_by(names.size, at => "{names[at]}: {causes[at]}")
+}

@@ -58,6 +58,8 @@ pub fn place(status: Status) -> Text {
   }
 }
 
+pub fn clean_on(day: Int) -> Text { "Clean {calendar.short(day)}" }
+
 // A tank's water, and who's in the tank.
 pub fn contents(layout: Layout, id: TankId) -> Text {
   supply = layout.loops.get(id)?.label else "Own water"

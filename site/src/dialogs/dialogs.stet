@@ -7,6 +7,7 @@ import ./correction { Correction }
 import ./entry_forms
 import ./group_form { GroupForm }
 import ./help { Help }
+import ./suspicion { Suspicion }
 import ./tank_chooser { TankChooser }
 import ./tank_form { TankForm }
 
@@ -18,6 +19,7 @@ pub type Form =
   | illness(GroupId?)
   | recovery(GroupId)
   | loss(GroupId)
+  | suspicion(TankId)
   | choose_tank(GroupId, TankId?)
   | correct(position: Size, line: Line)
   | open_file
@@ -42,6 +44,7 @@ pub view Dialogs() {
       :illness(group) => <entry_forms.IllnessForm suggested={group}/>
       :recovery(group) => <entry_forms.RecoveryForm group={group}/>
       :loss(group) => <entry_forms.LossForm group={group}/>
+      :suspicion(tank) => <Suspicion tank={tank}/>
       :choose_tank(group, tank) => <TankChooser group={group} suggested={tank}/>
       :correct(position, line) => <Correction position={position} line={line}/>
       :open_file => <backups.OpenForm/>

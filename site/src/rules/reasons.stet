@@ -1,7 +1,7 @@
 // Why a group stands where it does, for the page to put into words.
 import ./board { Status }
 import ./contacts { Contact }
-import ./logbook { Day, GroupId, Line, Water }
+import ./logbook { Day, GroupId, Line, TankId, Water }
 import ./record { Record }
 import ./tracing { Exposure }
 
@@ -45,6 +45,14 @@ pub fn latest_cause(record: Record, group: GroupId) -> Exposure? {
   record.exposures
     .filter(it => it.host == :group(group) and it.time.day == day)
     .min_by(it => rank(record, it))
+}
+
+// The exposure that a suspect tank's count runs from. Of several on that day, it's the first found.
+pub fn suspicion(record: Record, tank: TankId) -> Exposure? {
+  start = (try record.clean_day(tank, record.today)) - record.limits.suspect_days
+  record.exposures.first_where(
+    it => it.time.day == start and record.is_kept_suspect(tank, record.today, it)
+  )
 }
 
 fn rank(record: Record, exposure: Exposure) -> Int {

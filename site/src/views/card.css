@@ -50,3 +50,4 @@ h3 button {
   .bar { flex-basis: 100%; margin-top: 0.2rem }
   .tally, .outlook { min-width: 0 }
 }
+.water { display: grid; place-content: center; color: #e3d26f }

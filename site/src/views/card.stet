@@ -64,6 +64,10 @@ pub view Portrait(kind: Kind) {
   <span class="portrait"><Creature kind={kind}/></span>
 }
 
+pub view WaterPortrait() {
+  <span class="portrait water"><Icon name={icons.droplets}/></span>
+}
+
 pub view Badge(status: Status) {
   if reasons.condition(status, calendar.today) is some(condition) {
     <span class="badge" data-condition={condition.name}>{condition.label}</span>

@@ -10,7 +10,7 @@ import ../rules/reasons
 import ../rules/tracing { Exposure }
 import ../store
 import ../words
-import ./card { Badge, Clock, Portrait }
+import ./card { Badge, Clock, Portrait, WaterPortrait }
 import ./log_table { CorrectButton }
 
 var inspected: GroupId? = none
@@ -57,7 +57,13 @@ pub view GroupSheet() {
     if status.is_in_quarantine() { <Clock status={status}/> }
     <Actions status={status}/>
     if reasons.latest_cause(store.board.record, status.group.id) is some(cause) {
-      <Chain last={cause} is_recalled={status.standing is :recalled(_)}/>
+      <Chain last={cause}>
+        if status.standing is :recalled(_) {
+          "Why they're recalled"
+        } else {
+          "Why their clock runs from {calendar.short(cause.time.day)}"
+        }
+      </Chain>
     }
     <History id={status.group.id}/>
   </dialog.Sheet>
@@ -89,18 +95,14 @@ view Actions(status: Status) {
 
 fn remove(id: GroupId) { store.change(room => room.remove_group(id)) }
 
-view Chain(last: Exposure, is_recalled: Bool) {
+// The children are its heading.
+pub view Chain(last: Exposure, children: view()) {
   <section>
-    <h3>
-      if is_recalled {
-        "Why they're recalled"
-      } else {
-        "Why their clock runs from {calendar.short(last.time.day)}"
-      }
-    </h3>
+    <h3>children()</h3>
     <ol class="chain">
       for at, step in reasons.steps_to(store.board.record, last) key at {
         <li>
+          if step.host is :tank(_) { <WaterPortrait/> }
           if step.host is :group(id) and store.room.group(id) is some(group) {
             <Portrait kind={group.details.kind}/>
           }

@@ -65,6 +65,7 @@ pub view CorrectButton(position: Size) {
   verb = if line.is_struck { "Restore" } else { "Strike out" }
 
   <button
+    type="button"
     class="small ghost"
     aria-label="{verb}: {words.dated(line.entry)}"
     on.click={dialogs.open(:correct(position, line))}

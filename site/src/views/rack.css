@@ -112,6 +112,18 @@ h2 {
   font-weight: 700;
 }
 
+.clean-day {
+  position: absolute;
+  inset: auto 0 0;
+  background: var(--tone-mark);
+  color: #170d00;
+  font-size: 0.6875rem;
+  font-weight: 700;
+  line-height: 1.25;
+  text-align: center;
+}
+[data-condition="suspect"] .animal { margin-bottom: 0.6rem }
+
 .animal {
   position: absolute;
   top: calc(0.9rem + var(--depth) * 0.75rem);

@@ -60,20 +60,37 @@ view TankView(tank: Tank, children: view()) {
   live residents = store.board.in_tank(tank.id)
   live contents = words.contents(store.board.layout, tank.id)
   live warning = warning_for(tank.id)
+  live clean_day = store.board.clean_day(tank.id)
 
-  <div class="tank" data-name={tank.name} data-condition={@warning?.name}>
-    <div class="glass" role="img" aria-label="{tank.name}: {@contents}" data-tip={@contents}>
+  // A Sick or an Exposed flag says more, so it takes this one's place.
+  live suspicion = if @warning is none { @clean_day.map(day => words.clean_on(day)) } else { none }
+
+  <div
+    class="tank"
+    data-name={tank.name}
+    data-condition={if @suspicion is none { @warning?.name } else { "suspect" }}
+  >
+    <div
+      class="glass"
+      role="img"
+      aria-label="{tank.name}: {@contents}{@suspicion.map(it => " · Suspect · {it}") else ""}"
+      data-tip={@contents}
+    >
       for status in @residents key status.group.id {
         <School status={status} most={if @residents.size > 1 { 2 } else { 3 }}/>
       }
       if @warning is some(warning) { <span class="flag">{warning.label}</span> }
+      if @suspicion is some(suspicion) {
+        <span class="flag">"Suspect"</span>
+        <span class="clean-day">{suspicion}</span>
+      }
     </div>
-    <TankMenu tank={tank}/>
+    <TankMenu tank={tank} is_suspect={@clean_day is not none}/>
     children()
   </div>
 }
 
-// An empty tank is as suspect as the rest of its loop.
+// An empty tank has the same flag as the rest of its loop.
 fn warning_for(tank: TankId) -> Condition? {
   layout = store.board.layout
   conditions = store.board.statuses
@@ -100,10 +117,15 @@ view School(status: Status, most: Int) {
   }
 }
 
-view TankMenu(tank: Tank) {
+view TankMenu(tank: Tank, is_suspect: Bool) {
   <menus.Menu class="tank-name small ghost" aria-label="Tank {tank.name}">
     view label() {
       <span>{tank.name}</span> <Icon name={icons.chevron_down}/>
+    }
+    if is_suspect {
+      <menus.MenuItem on.click={dialogs.open(:suspicion(tank.id))}>
+        "Why it's suspect"
+      </menus.MenuItem>
     }
     <menus.MenuItem on.click={dialogs.open(:plumbing(tank.id))}>
       "Change its water loop"

@@ -1,0 +1,42 @@
+// Shows until when a tank's water is suspect, and the chain of contacts that made it so.
+import widgets/dialog
+import ../calendar
+import ../rules/logbook { TankId }
+import ../rules/reasons
+import ../store
+import ../views/group_sheet { Chain }
+import ../words
+import ./dialogs
+
+pub view Suspicion(tank: TankId) {
+  live water = store.board.layout.water_in(tank)
+  live title = "Water in {words.water(@water)}"
+  live is_held = store.board.statuses.any(
+    it => it.is_sick and store.board.layout.water_of(it.group.id) == @water
+  )
+
+  <dialog.Dialog class="form-dialog" aria-label={@title} on.close={dialogs.close()}>
+    <form on.submit={dialogs.close()}>
+      <hgroup>
+        <h2 tabindex="-1" autofocus>{@title}</h2>
+        <p class="outlook">
+          match store.board.clean_day(tank) {
+            none => "It's clean."
+            some(day)
+              if @is_held => "Suspect. {words.clean_on(day)} at the earliest, since a sick group restarts its count each day."
+            some(
+              day
+            ) => "Suspect. {words.clean_on(day)}, or once it's disinfected with no animals on it."
+          }
+        </p>
+      </hgroup>
+      if reasons.suspicion(store.board.record, tank) is some(cause) {
+        <Chain last={cause}>"Why its count runs from {calendar.short(cause.time.day)}"</Chain>
+        if reasons.water_of(store.board.record, cause) is some(then) and then != @water {
+          <p class="muted">"{words.tank(tank)} kept that count when its plumbing changed."</p>
+        }
+      }
+      <footer><button>"Close"</button></footer>
+    </form>
+  </dialog.Dialog>
+}
