@@ -122,3 +122,6 @@ pub fn chain(tab: BrowserTab) -> List<Text> {
   (names, causes) = (tab.texts(css(".chain strong")), tab.texts(css(".chain small")))
   List.filled_by(names.size, at => "{names[at]}: {causes[at]}")
 }
+
+// Each water that an open form's preview lists.
+pub fn previewed_water(tab: BrowserTab) -> List<Text> { tab.texts(css(".effects .water-change")) }

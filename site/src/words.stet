@@ -4,7 +4,7 @@ import ./rules/board { Status }
 import ./rules/checks { Refusal }
 import ./rules/contacts { Contact, Via }
 import ./rules/logbook { Entry, Event, GroupId, Loop, TankId, Water }
-import ./rules/preview { Choice, Effect }
+import ./rules/preview { Choice, Effect, TankEffect }
 import ./rules/reasons
 import ./rules/scenes { Host, Layout }
 import ./rules/tracing { Cause, Exposure }
@@ -157,6 +157,21 @@ pub fn change_of_outlook(effect: Effect) -> Text {
   if before == after { after } else { "{before} → {after}" }
 }
 
+// A line for each water that a change makes suspect or clean, or whose clean day it moves. The
+// tanks of a loop that fare alike are named together.
+pub fn water_changes(changes: [TankEffect]) -> List<Text> {
+  changes.group_by(it => (it.water, it.before, it.after)).map(((supply, before, after), alike) => {
+    names = alike.map(it => tank(it.tank)).join(", ")
+    name = if supply is :on_loop(shared) { "{shared.label} ({names})" } else { names }
+    match (before, after) {
+      (_, none) => "{name}: Suspect → Clean"
+      (none, some(now)) => "{name}: Clean → Suspect, clean {calendar.short(now)}"
+      (some(was), some(now)) =>
+        "{name}: Suspect, clean {calendar.short(was)} → {calendar.short(now)}"
+    }
+  })
+}
+
 // What a change costs one group, in a word or two.
 pub fn cost(effect: Effect) -> Text {
   if effect.leaves_a_risk() { return at_risk }
@@ -171,7 +186,8 @@ pub fn cost(effect: Effect) -> Text {
 }
 
 // What a move does to the group that's moved.
-pub fn own_effect(effect: Effect) -> Text {
+pub fn own_effect(choice: Choice) -> Text {
+  effect = choice.own
   next = if effect.before.is_in_quarantine() {
     change_of_outlook(effect)
   } else {
@@ -179,10 +195,10 @@ pub fn own_effect(effect: Effect) -> Text {
   }
 
   if effect.leaves_a_risk() {
-    return "{next}{if effect.brings_illness() { ", and exposed" } else { "" }} ({at_risk})"
+    return "{next}{if choice.exposes_mover() { ", and exposed" } else { "" }} ({at_risk})"
   }
 
-  match (effect.brings_illness(), effect.brings_recall()) {
+  match (choice.exposes_mover(), effect.brings_recall()) {
     (true, true) => "{next}, exposed and recalled"
     (true, false) => "{next}, and exposed"
     (false, true) => "{next}, and recalled"

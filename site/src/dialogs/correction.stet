@@ -30,7 +30,7 @@ pub view Correction(position: Size, line: Line) {
       <Problem text={words.refusal(refusal)}/>
     } else {
       <Effects
-        effects={preview.of_striking(store.room, store.board, position, not line.is_struck)}
+        preview={preview.of_striking(store.room, store.board, position, not line.is_struck)}
       />
     }
     <Buttons

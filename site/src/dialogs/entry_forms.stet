@@ -117,7 +117,7 @@ view EntryForm(
       <label>"Note (optional)" <input value={edit @note}/></label>
     </div>
     <Problem text={@problem}/>
-    if @effects is some(effects) { <Effects effects={effects}/> }
+    if @effects is some(effects) { <Effects preview={effects}/> }
     <Buttons accept={accept} is_ready={@effects is not none}/>
   </FormDialog>
 }

@@ -3,7 +3,7 @@ import time
 import unicode
 import ../calendar
 import ../rules/logbook { GroupId }
-import ../rules/preview { Effect }
+import ../rules/preview { Preview }
 import ../rules/room { Count, Days, Details, Group, Kind }
 import ../store
 import ../views/card { Portrait }
@@ -60,12 +60,12 @@ pub view GroupForm(seen: Group?) {
       }
     </div>
     <Problem text={@problem}/>
-    if @effects is some(effects) { <Effects effects={effects}/> }
+    if @effects is some(effects) { <Effects preview={effects}/> }
     <Buttons accept={if seen is none { "Add group" } else { "Save" }} is_ready/>
   </FormDialog>
 }
 
-fn effects_of(seen: Group?, draft: Details?) -> List<Effect>? {
+fn effects_of(seen: Group?, draft: Details?) -> Preview? {
   preview.of_editing(store.room, store.board, try seen, try draft)
 }
 

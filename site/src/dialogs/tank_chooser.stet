@@ -82,7 +82,10 @@ view Option(choice: Choice, contents: Str, is_picked: Bool, on.pick) {
           "{words.group(effect.group())}: {words.change_of_outlook(effect)} ({words.cost(effect)})"
         </small>
       }
-      <small class="own">"{words.group(choice.own.group())}: {words.own_effect(choice.own)}"</small>
+      <small class="own">"{words.group(choice.own.group())}: {words.own_effect(choice)}"</small>
+      for at, change in words.water_changes(choice.tanks) key at {
+        <small class="water-change">{change}</small>
+      }
     </span>
     <effects.ChoiceCost choice={choice}/>
   </label>

@@ -298,6 +298,12 @@ pub fn Story.clean_days(self, today: Int) -> List<Int?> {
   })
 }
 
+// Whether a move at the end of this day would bring the group onto suspect water.
+pub fn Story.is_suspect_to(self, group: Index, tank: Index, today: Int) -> Bool {
+  world = @world(today)
+  world.water(group) != world.waters[tank] and world.is_suspect(world.waters[tank], today)
+}
+
 // The model's answer for each group, at the end of a day.
 pub fn Story.outlooks(self, today: Int) -> List<Outlook> {
   world = @world(today)

@@ -2,7 +2,7 @@
 // same code as the real one, so it can't promise one thing and then do another.
 import ./board { Board, Status }
 import ./facts
-import ./logbook { Day, Entry, GroupId, Line }
+import ./logbook { Day, Entry, GroupId, Line, TankId, Water }
 import ./room { Details, Group, Room, Tank }
 import ./scenes
 
@@ -28,6 +28,29 @@ pub fn Effect.brings_recall(self) -> Bool {
 }
 
 pub fn Effect.leaves_a_risk(self) -> Bool { @after.has_left_a_risk and not @before.has_left_a_risk }
+
+// A tank whose clean day would change, with the water that it would be on. A tank that's clean has
+// no such day.
+pub data TankEffect { tank: TankId, water: Water, before: Int?, after: Int? }
+
+// The effect on every group, and on just those tanks that change.
+pub data Preview { effects: List<Effect>, tanks: List<TankEffect> }
+
+pub spec fn Preview.is_of(self, room: Room, before: Board, after: Board) -> Bool {
+  foretell(@effects, before, after) and list_changes(@tanks, room, before, after)
+}
+
+// Each of the room's tanks is listed just if it turns suspect or clean, or its clean day moves.
+pub spec fn list_changes(tanks: [TankEffect], room: Room, before: Board, after: Board) -> Bool {
+  every it: TankEffect {
+    tanks.has(it)
+      == (room.tanks.any(tank => tank.id == it.tank)
+        and it.water == after.layout.water_in(it.tank)
+        and it.before == before.clean_day(it.tank)
+        and it.after == after.clean_day(it.tank)
+        and it.before != it.after)
+  }
+}
 
 // The effects have each group as it is on the one board and on the other, and how many more days
 // it has to wait from today.
@@ -65,8 +88,24 @@ fn soonest_day(status: Status, today: Day) -> Int? {
   }
 }
 
+fn compare(room: Room, before: Board, after: Board) -> Preview {
+  claim result.is_of(room, before, after)
+
+  tanks = room.tanks.map(tank => TankEffect {
+    tank: tank.id,
+    water: after.layout.water_in(tank.id),
+    before: before.clean_day(tank.id),
+    after: after.clean_day(tank.id),
+  })
+
+  Preview {
+    effects: compare_groups(before, after),
+    tanks: tanks.filter(it => it.before != it.after),
+  }
+}
+
 // The two boards have the same groups, in the same order.
-fn compare(before: Board, after: Board) -> List<Effect> {
+fn compare_groups(before: Board, after: Board) -> List<Effect> {
   require before.statuses.size == after.statuses.size
   claim foretell(result, before, after)
 
@@ -76,11 +115,13 @@ fn compare(before: Board, after: Board) -> List<Effect> {
   })
 }
 
-// The effect on every group. `board` is this room's, and is passed in to save working it out again.
-pub fn of_writing(room: Room, board: Board, entry: Entry) -> List<Effect> {
+// `board` is this room's, and is passed in to save working it out again.
+pub fn of_writing(room: Room, board: Board, entry: Entry) -> Preview {
   claim every saved: Room {
-    if saved.groups == room.groups and saved.lines == room.lines + [Line { entry }] {
-      if Board(saved, board.today()) returns after { foretell(result, board, after) }
+    if saved.groups == room.groups
+        and saved.suspect_days == room.suspect_days
+        and saved.lines == room.lines + [Line { entry }] {
+      if Board(saved, board.today()) returns after { result.is_of(room, board, after) }
     }
   }
 
@@ -88,45 +129,57 @@ pub fn of_writing(room: Room, board: Board, entry: Entry) -> List<Effect> {
 
   // allow(slow-guard): Checking the entry's ids costs far less than the board that follows.
   changed.write(entry)
-  compare(board, Board(changed, board.today()))
+  compare(room, board, Board(changed, board.today()))
 }
 
-pub fn of_striking(room: Room, board: Board, position: Size, is_struck: Bool) -> List<Effect> {
+pub fn of_striking(room: Room, board: Board, position: Size, is_struck: Bool) -> Preview {
   claim every saved: Room {
     if saved.groups == room.groups
+        and saved.suspect_days == room.suspect_days
         and saved.lines
           == room.lines[..position]
             + [Line { ..room.lines[position], is_struck }]
             + room.lines[position + 1..] {
-      if Board(saved, board.today()) returns after { foretell(result, board, after) }
+      if Board(saved, board.today()) returns after { result.is_of(room, board, after) }
     }
   }
 
   var changed = copy room
   changed.set_struck(position, is_struck)
-  compare(board, Board(changed, board.today()))
+  compare(room, board, Board(changed, board.today()))
 }
 
 // This is none if the edit would be refused, because the group is no longer as it was seen.
-pub fn of_editing(room: Room, board: Board, seen: Group, details: Details) -> List<Effect>? {
+pub fn of_editing(room: Room, board: Board, seen: Group, details: Details) -> Preview? {
   claim (result is not none) == room.groups.has(seen)
   claim every saved: Room {
-    if result is some(effects)
+    if result is some(shown)
         and saved.lines == room.lines
+        and saved.suspect_days == room.suspect_days
         and saved.groups
           == room.groups.map(it => if it == seen { Group { id: seen.id, details } } else { it }) {
-      if Board(saved, board.today()) returns after { foretell(effects, board, after) }
+      if Board(saved, board.today()) returns after { shown.is_of(room, board, after) }
     }
   }
 
   var changed = copy room
   changed.set_details(seen, details) catch _ { return none }
-  compare(board, Board(changed, board.today()))
+  compare(room, board, Board(changed, board.today()))
 }
 
-// A tank that a group could go into, with its effect on that group and on the others that it
-// changes.
-pub data Choice { tank: Tank, own: Effect, others: List<Effect> }
+// A tank that a group could go into, with its effect on that group and on the others and the
+// tanks that it changes.
+pub data Choice {
+  tank: Tank,
+  own: Effect,
+  others: List<Effect>,
+  tanks: List<TankEffect>,
+  is_suspect: Bool,  // The move would bring the group onto water that's already suspect.
+}
+
+// Suspect water exposes even a group whose clock it can't set back, because that group is sick or
+// has been exposed since.
+pub fn Choice.exposes_mover(self) -> Bool { @is_suspect or @own.brings_illness() }
 
 // A move that's dated back can give days back to the groups that it leaves. Those don't make up for
 // the days that it costs the ones it joins.
@@ -138,9 +191,11 @@ pub fn Choice.delay_to_others(self) -> Int {
 }
 
 pub fn Choice.illness_count(self) -> Int {
-  claim (result == 0) == every effect in @others + [@own] { not effect.brings_illness() }
+  claim (result == 0)
+    == (not @is_suspect and every effect in @others + [@own] { not effect.brings_illness() })
 
-  (@others + [@own]).count(effect => effect.brings_illness())
+  count = (@others + [@own]).count(effect => effect.brings_illness())
+  if count == 0 and @is_suspect { 1 } else { count }
 }
 
 pub fn Choice.recall_count(self) -> Int {
@@ -153,9 +208,11 @@ pub fn Choice.recall_count(self) -> Int {
 pub spec fn is_true(choice: Choice, room: Room, board: Board, group: GroupId, day: Day) -> Bool {
   line = Line { entry: Entry { day, event: :moved(group, choice.tank.id) } }
   every saved: Room {
-    if saved.groups == room.groups and saved.lines == room.lines + [line] {
+    if saved.groups == room.groups
+        and saved.suspect_days == room.suspect_days
+        and saved.lines == room.lines + [line] {
       if Board(saved, board.today()) returns after {
-        any effects: List<Effect> {
+        list_changes(choice.tanks, room, board, after) and any effects: List<Effect> {
           foretell(effects, board, after)
             and effects.has(choice.own)
             and choice.own.after.group.id == group
@@ -169,7 +226,8 @@ pub spec fn is_true(choice: Choice, room: Room, board: Board, group: GroupId, da
 
 // No other group loses a day, nobody is exposed, and the research tanks are at no new risk.
 spec fn is_harmless(choice: Choice) -> Bool {
-  (every effect in choice.others { effect.delay <= 0 })
+  not choice.is_suspect
+    and (every effect in choice.others { effect.delay <= 0 })
     and every effect in choice.others + [choice.own] {
       not effect.brings_illness()
         and (if effect.after.standing is :recalled(_) { effect.before.standing is :recalled(_) })
@@ -202,7 +260,7 @@ pub fn tank_choices(room: Room, board: Board, group: GroupId, day: Day) -> List<
   layout = scenes.layout_on(room.entries(), day)
   choices = room.tanks
     .filter(tank => layout.tanks.get(group) != tank.id)
-    .map(tank => choice_of(room, board, group, tank, day))
+    .map(tank => choice_of(room, board, layout, group, tank, day))
   prove every choice in choices {
     room.tanks.has(choice.tank) and layout.tanks.get(group) != choice.tank.id
   }
@@ -232,13 +290,24 @@ fn rank(choice: Choice, layout: scenes.Layout, today: Day) -> (Int, Int, Int, In
   )
 }
 
-fn choice_of(room: Room, board: Board, group: GroupId, tank: Tank, day: Day) -> Choice {
+// `layout` is the room as that day ended, which is just before this move would come.
+fn choice_of(
+  room: Room,
+  board: Board,
+  layout: scenes.Layout,
+  group: GroupId,
+  tank: Tank,
+  day: Day,
+) -> Choice {
   claim result.tank == tank and is_true(result, room, board, group, day)
 
-  effects = of_writing(room, board, Entry { day, event: :moved(group, tank.id) })
+  Preview { effects, tanks } = of_writing(room, board, Entry { day, event: :moved(group, tank.id) })
   Choice {
     tank,
     own: effects.first_where(effect => effect.group() == group) else panic("no such group"),
     others: effects.filter(effect => effect.group() != group and effect.before != effect.after),
+    tanks,
+    is_suspect: layout.water_of(group) != layout.water_in(tank.id)
+      and board.record.clean_day(tank.id, day) is not none,
   }
 }

@@ -45,9 +45,16 @@ test "sick water comes last, though it delays nobody who's there" {
   expect choices.map(choice => choice.illness_count()) == [0, 0, 0, 1]
 }
 
+test "suspect water is a risk even to a group that was exposed today, unless it's on it already" {
+  events = stocked + [(6, :fell_sick(bob)), (7, :gone(bob)), (8, :net(t3, t1))]
+  expect choices_for(ann, events, 8, 8).map(it => (it.tank.id, it.illness_count()))
+    == [(t2, 0), (t4, 0), (t3, 1)]
+}
+
 test "striking out a net gives back the days that it cost" {
   room = room_with(stocked + [(6, :fell_sick(ann)), (7, :net(t2, t3))])
-  expect of_striking(room, Board(room, day(8)), 5, true).map(it => it.delay) == [0, -2, 0, 0]
+  expect of_striking(room, Board(room, day(8)), 5, true).effects.map(it => it.delay)
+    == [0, -2, 0, 0]
 }
 
 test "days that are saved in the tank that they leave don't hide the delay in the one they go to" {
@@ -105,10 +112,18 @@ fn expect_true_previews(story: Story, mover: Index, moved_on: When, days_since: 
     expect choice.others.map(it => (outlook_of(it.before), it.after, it.delay))
       == others.map(it => (before[it], statuses[it], waits[it]))
     expect choice.delay_to_others() == others.map(it => waits[it]).filter(it => it > 0).sum()
-    expect choice.illness_count() == [0, 1, 2, 3].count(
+    sickened = [0, 1, 2, 3].count(
       it => (after[it].last_illness else 0) > (before[it].last_illness else 0)
         or (after[it].is_held and not before[it].is_held)
     )
+    is_suspect = story.is_suspect_to(mover, index, moved_on)
+    expect choice.illness_count() == max(sickened, if is_suspect { 1 } else { 0 })
+    (was, now) =
+      (story.clean_days(today), story.followed_by(moved_on, :move(mover, index)).clean_days(today))
+    expect choice.tanks.map(it => (it.tank, it.before, it.after))
+      == [0, 1, 2, 3]
+        .filter(it => was[it] != now[it])
+        .map(it => (room.tanks[it].id, was[it], now[it]))
     expect choice.recall_count() == [0, 1, 2, 3].count(
       it => (after[it].standing is :recalled(_) and before[it].standing is not :recalled(_))
         or (after[it].has_left_a_risk and not before[it].has_left_a_risk)

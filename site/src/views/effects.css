@@ -20,3 +20,11 @@ li {
 li > div { display: grid; flex: 1 7rem; min-width: 0; line-height: 1.3; overflow-wrap: anywhere }
 small { color: var(--muted-foreground) }
 .costs { display: grid; justify-items: end; gap: 0.2rem }
+.water-change {
+  --portrait: 2.25rem;
+  display: flex;
+  align-items: center;
+  gap: 0.65rem;
+  line-height: 1.3;
+  overflow-wrap: anywhere;
+}

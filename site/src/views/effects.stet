@@ -1,10 +1,10 @@
-// What a change would do to each group that it touches.
-import ../rules/preview { Choice, Effect }
+// What a change would do to each group and each water that it touches.
+import ../rules/preview { Choice, Effect, Preview }
 import ../words
-import ./card { Portrait }
+import ./card { Portrait, WaterPortrait }
 
-pub view Effects(effects: [Effect]) {
-  live changes = effects.filter(effect => effect.is_a_change())
+pub view Effects(preview: Preview) {
+  live changes = preview.effects.filter(effect => effect.is_a_change())
 
   <section class="effects" aria-live="polite">
     <h3>"What this would do"</h3>
@@ -23,6 +23,9 @@ pub view Effects(effects: [Effect]) {
           </li>
         }
       </ul>
+    }
+    for at, change in words.water_changes(preview.tanks) key at {
+      <p class="water-change"><WaterPortrait/> {change}</p>
     }
   </section>
 }
