@@ -125,3 +125,21 @@ pub fn chain(tab: BrowserTab) -> List<Text> {
 
 // Each water that an open form's preview lists.
 pub fn previewed_water(tab: BrowserTab) -> List<Text> { tab.texts(css(".effects .water-change")) }
+
+// This starts from a tank's menu, which suggests that tank's water.
+pub fn fill_in_disinfection(tab: BrowserTab, tank: Str, date: Str = "2027-03-01") {
+  tab.click("Tank {tank}")
+  tab.click("Disinfect its water")
+  tab.type("Disinfected on", date)
+}
+
+pub fn disinfect(tab: BrowserTab, tank: Str, date: Str = "2027-03-01") {
+  fill_in_disinfection(tab, tank, date: date)
+  tab.click("Log the disinfection")
+}
+
+// Q8 is empty when it gets Hospital's net, and then lends one to the Bat stars.
+pub fn log_nets_through_q8(tab: BrowserTab) {
+  log_net(tab, "Hospital (now Clownfish)", "Q8", "2027-02-26")
+  log_net(tab, "Q8", "Q7 (now Bat stars)", "2027-02-28")
+}

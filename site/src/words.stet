@@ -39,6 +39,11 @@ pub fn loop_with_tanks(shared: Loop) -> Text {
   if names.is_empty() { shared.label } else { "{shared.label} (now {names.join(", ")})" }
 }
 
+pub fn tank_with_groups(id: TankId) -> Text {
+  names = store.board.in_tank(id).map(status => status.group.details.name).join(", ")
+  if names.is_empty() { tank(id) } else { "{tank(id)} (now {names})" }
+}
+
 pub fn route(via: Via) -> Text {
   match via {
     :new_water(it) | :same_water(it) | :stay(it) | :meeting(it) => "the water in {water(it)}"

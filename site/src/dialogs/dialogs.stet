@@ -1,6 +1,6 @@
 // Which form is open. There's never more than one, and each starts afresh when it opens.
 import ../calendar
-import ../rules/logbook { GroupId, Line, TankId }
+import ../rules/logbook { GroupId, Line, TankId, Water }
 import ../rules/room { Group, Tank }
 import ./backups
 import ./correction { Correction }
@@ -16,6 +16,7 @@ pub type Form =
   | tank(Tank?)
   | plumbing(TankId?)
   | net(from: TankId?)
+  | disinfection(Water?)
   | illness(GroupId?)
   | recovery(GroupId)
   | loss(GroupId)
@@ -41,6 +42,7 @@ pub view Dialogs() {
       :tank(seen) => <TankForm key={seen?.id} seen={seen}/>
       :plumbing(tank) => <entry_forms.PlumbingForm suggested={tank}/>
       :net(from) => <entry_forms.NetForm suggested={from}/>
+      :disinfection(water) => <entry_forms.DisinfectionForm suggested={water}/>
       :illness(group) => <entry_forms.IllnessForm suggested={group}/>
       :recovery(group) => <entry_forms.RecoveryForm group={group}/>
       :loss(group) => <entry_forms.LossForm group={group}/>

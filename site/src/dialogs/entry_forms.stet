@@ -4,7 +4,7 @@ import time
 import widgets/toasts
 import ../calendar
 import ../rules/checks
-import ../rules/logbook { Entry, Event, GroupId, Loop, TankId }
+import ../rules/logbook { Entry, Event, GroupId, Loop, TankId, Water }
 import ../rules/preview
 import ../store
 import ../views/effects { Effects }
@@ -46,6 +46,40 @@ pub view PlumbingForm(suggested: TankId?) {
         <option value="">"Its own water"</option>
         for it in Loop.all {
           <option value={it.name}>{words.loop_with_tanks(it)}</option>
+        }
+      </select>
+    </label>
+  </EntryForm>
+}
+
+pub view DisinfectionForm(suggested: Water?) {
+  var water = suggested
+
+  // A tank that's on a loop today may have had its own water on the day that's entered.
+  live waters =
+    Loop.all.map(it => Water.on_loop(it)) + store.room.tanks.map(it => Water.in_tank(it.id))
+
+  <EntryForm
+    title="Log a disinfection"
+    intro="It cleans a whole loop, or a tank on its own water, while no animals are on it. It undoes no earlier exposure."
+    accept="Log the disinfection"
+    date_label="Disinfected on"
+    event={@water.map(it => Event.disinfected(it))}
+  >
+    <label>
+      "Water"
+      <select
+        value={@waters.find_where(it => it == @water)}
+        on.change={@water = if value is some(at) { @waters.get(at) } else { none }}
+      >
+        <option value="">"Choose a loop or a tank"</option>
+        for at, it in @waters key at {
+          <option value={at}>
+            match it {
+              :on_loop(shared) => "{words.loop_with_tanks(shared)}"
+              :in_tank(id) => "{words.tank_with_groups(id)}"
+            }
+          </option>
         }
       </select>
     </label>

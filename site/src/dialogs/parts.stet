@@ -4,6 +4,7 @@ import widgets/dialog
 import ../calendar
 import ../rules/logbook { GroupId, TankId }
 import ../store
+import ../words
 import ./dialogs
 
 // A stray click outside doesn't close it, so that a half-filled form isn't lost.
@@ -53,10 +54,7 @@ pub view TankField(label: Str, edit tank: TankId?) {
     <select value={@tank.map(id => Int(id))} on.change={@tank = value.map(id => TankId(id))}>
       <option value="">"Choose a tank"</option>
       for it in store.room.tanks {
-        names = store.board.in_tank(it.id).map(status => status.group.details.name).join(", ")
-        <option value={Int(it.id)}>
-          {if names.is_empty() { it.name } else { "{it.name} (now {names})" }}
-        </option>
+        <option value={Int(it.id)}>{words.tank_with_groups(it.id)}</option>
       }
     </select>
   </label>

@@ -16,7 +16,7 @@ pub view Suspicion(tank: TankId) {
   )
 
   <dialog.Dialog class="form-dialog" aria-label={@title} on.close={dialogs.close()}>
-    <form on.submit={dialogs.close()}>
+    <form on.submit={dialogs.open(:disinfection(@water))}>
       <hgroup>
         <h2 tabindex="-1" autofocus>{@title}</h2>
         <p class="outlook">
@@ -36,7 +36,10 @@ pub view Suspicion(tank: TankId) {
           <p class="muted">"{words.tank(tank)} kept that count when its plumbing changed."</p>
         }
       }
-      <footer><button>"Close"</button></footer>
+      <footer>
+        <button type="button" on.click={dialogs.close()}>"Close"</button>
+        <button class="primary">"Log a disinfection"</button>
+      </footer>
     </form>
   </dialog.Dialog>
 }

@@ -6,10 +6,20 @@ import extra/data_table { DataTable }
 import ../calendar
 import ../dialogs/dialogs
 import ../rules/logbook { Event, Line }
+import ../rules/reasons
 import ../store
 import ../words
 
-data Row { position: Size, day: time.Date, kind: Text, what: Text, note: Text, is_struck: Bool }
+data Row {
+  position: Size,
+  day: time.Date,
+  kind: Text,
+  what: Text,
+  note: Text,
+  is_struck: Bool,
+  is_void: Bool,
+}
+
 Row is fields.Fields
 
 table kind_of(event: Event) -> Str {
@@ -28,6 +38,7 @@ fn row_of(position: Size, line: Line) -> Row {
     what: words.event(line.entry.event),
     note: line.entry.note,
     is_struck: line.is_struck,
+    is_void: reasons.is_void(store.board.record, store.room.lines, position),
   }
 }
 
@@ -51,7 +62,12 @@ pub view LogTable() {
       view cell(row, field) {
         match field {
           "day" => "{locale.date(row.day)}"
-          "what" => if row.is_struck { <del>{row.what}</del> } else { {row.what} }
+          "what" => {
+            if row.is_struck { <del>{row.what}</del> } else { {row.what} }
+            if row.is_void {
+              " " <span class="cost" data-weight="delay">"Doesn't count"</span>
+            }
+          }
           "actions" => <CorrectButton position={row.position}/>
           else => "{@table.cell_text(row, field)}"
         }

@@ -131,6 +131,9 @@ view TankMenu(tank: Tank, is_suspect: Bool) {
       "Change its water loop"
     </menus.MenuItem>
     <menus.MenuItem on.click={dialogs.open(:net(tank.id))}>"Log a net that it lent"</menus.MenuItem>
+    <menus.MenuItem on.click={dialogs.open(:disinfection(store.board.layout.water_in(tank.id)))}>
+      "Disinfect its water"
+    </menus.MenuItem>
     <menus.MenuItem on.click={dialogs.open(:tank(tank))}>"Rename"</menus.MenuItem>
     if not store.room.mentions_tank(tank.id) {
       <menus.MenuItem on.click={remove(tank.id)}>"Remove"</menus.MenuItem>
