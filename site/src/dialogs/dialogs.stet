@@ -1,12 +1,13 @@
 // Which form is open. There's never more than one, and each starts afresh when it opens.
 import ../calendar
 import ../rules/logbook { GroupId, Line, TankId, Water }
-import ../rules/room { Group, Tank }
+import ../rules/room { Days, Group, Tank }
 import ./backups
 import ./correction { Correction }
 import ./entry_forms
 import ./group_form { GroupForm }
 import ./help { Help }
+import ./suspect_days_form { SuspectDaysForm }
 import ./suspicion { Suspicion }
 import ./tank_chooser { TankChooser }
 import ./tank_form { TankForm }
@@ -14,6 +15,7 @@ import ./tank_form { TankForm }
 pub type Form =
   | group(Group?)
   | tank(Tank?)
+  | suspect_days(Days)
   | plumbing(TankId?)
   | net(from: TankId?)
   | disinfection(Water?)
@@ -40,6 +42,7 @@ pub view Dialogs() {
     match form {
       :group(seen) => <GroupForm key={seen?.id} seen={seen}/>
       :tank(seen) => <TankForm key={seen?.id} seen={seen}/>
+      :suspect_days(seen) => <SuspectDaysForm seen={seen}/>
       :plumbing(tank) => <entry_forms.PlumbingForm suggested={tank}/>
       :net(from) => <entry_forms.NetForm suggested={from}/>
       :disinfection(water) => <entry_forms.DisinfectionForm suggested={water}/>

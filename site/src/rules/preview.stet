@@ -3,7 +3,7 @@
 import ./board { Board, Status }
 import ./facts
 import ./logbook { Day, Entry, GroupId, Line, TankId, Water }
-import ./room { Details, Group, Room, Tank }
+import ./room { Days, Details, Group, Room, Tank }
 import ./scenes
 
 // How a group's status would change. `delay` is how many days later it could be cleared.
@@ -164,6 +164,23 @@ pub fn of_editing(room: Room, board: Board, seen: Group, details: Details) -> Pr
 
   var changed = copy room
   changed.set_details(seen, details) catch _ { return none }
+  compare(room, board, Board(changed, board.today()))
+}
+
+// This is none if the change would be refused, because the number is no longer as it was seen.
+pub fn of_suspect_days(room: Room, board: Board, seen: Days, days: Days) -> Preview? {
+  claim (result is not none) == (room.suspect_days == seen)
+  claim every saved: Room {
+    if result is some(shown)
+        and saved.lines == room.lines
+        and saved.groups == room.groups
+        and saved.suspect_days == days {
+      if Board(saved, board.today()) returns after { shown.is_of(room, board, after) }
+    }
+  }
+
+  var changed = copy room
+  changed.set_suspect_days(seen, days) catch _ { return none }
   compare(room, board, Board(changed, board.today()))
 }
 

@@ -62,6 +62,9 @@ pub view Masthead() {
       <menus.Menu class="icon ghost" aria-label="More">
         view label() { <Icon name={icons.ellipsis}/> }
         <menus.MenuItem on.click={dialogs.open(:help)}>"How the clocks work"</menus.MenuItem>
+        <menus.MenuItem on.click={dialogs.open(:suspect_days(store.room.suspect_days))}>
+          "How long water stays suspect"
+        </menus.MenuItem>
         <menus.MenuItem on.click={backups.download()}>"Save a copy"</menus.MenuItem>
         <menus.MenuItem on.click={dialogs.open(:open_file)}>"Open a saved copy"</menus.MenuItem>
         <menus.MenuItem on.click={backups.start_over(false)}>"Start an empty room"</menus.MenuItem>

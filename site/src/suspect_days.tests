@@ -1,0 +1,103 @@
+import test_tabs { BrowserTab, css, open_blank_tab, open_tab }
+import ./steps { log_nets_through_q8, on_card, on_tank, previewed, previewed_water }
+
+with test_tabs
+
+const field = "Days that water stays suspect"
+
+fn open_form(tab: BrowserTab) {
+  tab.click("More")
+  tab.click("How long water stays suspect")
+}
+
+fn save_days(tab: BrowserTab, days: Int) {
+  open_form(tab)
+  tab.type(field, "{days}")
+  tab.click("Save")
+}
+
+test "the form shows whose clock and which water a number would change" {
+  tab = open_tab("/")
+  log_nets_through_q8(tab)
+  open_form(tab)
+  expect tab.value(field) == "21"
+  tab.type(field, "3")
+  expect tab.is_visible("No clock would change.")
+  expect previewed_water(tab) == [
+    "Loop A (Q1, Q2, Q3): Suspect → Clean",
+    "Loop B (Q4, Q5): Suspect, clean Mar 20 → Mar 2",
+    "Q7: Suspect, clean Mar 21 → Mar 3",
+    "Q8: Suspect → Clean",
+    "Hospital: Suspect, clean Mar 22 → Mar 4",
+  ]
+  tab.type(field, "2")
+  expect previewed(tab) == ["Bat stars: Ready Mar 21 → Ready to clear: 20 days sooner"]
+  tab.click("Save")
+  expect on_card(tab, "Bat stars", "outlook") == "Ready to clear"
+  expect on_card(tab, "Lined seahorses", "outlook") == "Ready Mar 20"
+  tab.click("Undo")
+  expect on_card(tab, "Bat stars", "outlook") == "Ready Mar 21"
+}
+
+test "only a number from 1 to 365 can be saved" {
+  tab = open_tab("/")
+  open_form(tab)
+  for typed in ["0", "366", "", "-1", "2.5"] {
+    tab.type(field, typed)
+    expect tab.texts(css("dialog .alert")) == ["Water stays suspect for 1 to 365 days."]
+    expect tab.is_disabled("Save")
+  }
+
+  for typed in ["1", "365"] {
+    tab.type(field, typed)
+    expect tab.is_enabled("Save")
+  }
+}
+
+test "the number is kept through a reload and in a saved copy, and writes no line" {
+  (one, other) = (open_tab("/"), open_tab("/", browser: "other"))
+  save_days(one, 2)
+  one.reload()
+  one.click("More")
+  one.click("Save a copy")
+  other.click("More")
+  other.click("Open a saved copy")
+  other.add_file("room.json", "application/json", one.downloads()[0].body)
+  other.type("File", "room.json")
+  expect other.is_visible("It has 8 groups, 9 tanks and 16 lines in its logbook.")
+  other.click("Replace this room")
+  for tab in [one, other] {
+    open_form(tab)
+    expect tab.value(field) == "2"
+  }
+}
+
+test "a number that another tab has changed isn't overwritten, even if its save was missed" {
+  is_heard = each(true, false)
+  (one, other) = (open_tab("/"), open_tab("/", browser: "other"))
+  save_days(other, 5)
+  open_form(one)
+  one.type(field, "30")
+  one.store(:local, "quarantine", other.stored(:local, "quarantine"), is_heard: is_heard)
+  if not is_heard { one.click("Save") }
+  expect one.texts(css("dialog .alert"))
+    == ["Another tab has changed this number. Cancel to see how it stands now."]
+  expect one.stored(:local, "quarantine") == other.stored(:local, "quarantine")
+}
+
+test "a room that was saved before water was tracked opens with 21 days, and is judged by them" {
+  tab = open_blank_tab()
+  tab.store(
+    :local,
+    "quarantine",
+    """
+      \{"room":\{"groups":[\{"id":1,"details":\{"name":"Gobies","kind":"fish","count":3,"arrived":20870,"days":21}}],
+      "tanks":[\{"id":2,"name":"Q1"}],"next_id":3,"lines":[
+      \{"entry":\{"day":20870,"event":\{"moved":[1,2]}}},
+      \{"entry":\{"day":20872,"event":\{"fell_sick":1}}},
+      \{"entry":\{"day":20873,"event":\{"gone":1}}}]}}
+      """,
+  )
+  tab.visit("/")
+  expect tab.count(css(".alert")) == 0 and on_tank(tab, "Q1") == ["Suspect", "Clean Mar 17"]
+}
