@@ -1,4 +1,5 @@
 import test_tabs { BrowserTab, css, open_tab }
+import ./steps
 
 with test_tabs
 
@@ -54,4 +55,26 @@ test "earlier weeks can be paged back to" {
   tab.click("Earlier")
   expect tab.texts(css(".panel h2")) == ["Jan 5 to Feb 25"]
   expect count_marks(tab, "Clownfish", "sick") == 4 and tab.count(css(".arrow")) == 2
+}
+
+test "the arrows lead back through suspect water to the sick group" {
+  tab = open_tab("/")
+  steps.log_nets_through_q8(tab)
+  steps.lose(tab, "Clownfish")
+  steps.put_in_tank(tab, "Day octopus", "Hospital")
+  tab.click("Timeline")
+  expect tab.texts(css(".lane strong"))[7..] == ["Water in Hospital", "Water in Q8"]
+  for label in [
+    "Feb 24, Clownfish to Water in Hospital: Carried by water",
+    "Mar 1, Water in Hospital to Day octopus: Carried by water",
+    "Feb 26, Clownfish to Water in Q8: Carried by a net",
+    "Feb 28, Water in Q8 to Bat stars: Carried by a net",
+  ] {
+    expect tab.count(css(".arrow[aria-label='{label}']")) == 1
+  }
+
+  expect tab.count(css(".arrow")) == 3 + 4
+  expect ["exposed", "suspect"].map(mark => count_marks(tab, "Water in Q8", mark)) == [1, 20]
+  tab.click(css(".lane[data-name='Water in Q8'] button"))
+  expect steps.chain(tab).size == 2
 }

@@ -1,16 +1,18 @@
-import ./helpers { ann, bob, cat, day, room_with, t1, t2, t3 }
+import ./helpers { ann, bob, cat, day, room_with, t1, t2, t3, t4 }
 import ./logbook { Event }
 
 table letter(mark: Mark?) -> Str {
-  none             => " "
-  some(:started)   => "["
-  some(:counted)   => "#"
-  some(:lost)      => "-"
-  some(:exposed)   => "e"
-  some(:sick)      => "S"
-  some(:remaining) => "."
-  some(:ready)     => "]"
-  some(:cleared)   => "C"
+  none               => " "
+  some(:started)     => "["
+  some(:counted)     => "#"
+  some(:lost)        => "-"
+  some(:exposed)     => "e"
+  some(:sick)        => "S"
+  some(:remaining)   => "."
+  some(:ready)       => "]"
+  some(:cleared)     => "C"
+  some(:suspect)     => "~"
+  some(:disinfected) => "D"
 }
 
 // The lanes and the arrows for days 0 to 11, as seen on day 7. A quarantine lasts four days.
@@ -57,4 +59,30 @@ test "a net within one loop is drawn as one that carried nothing" {
     (3, :net(t1, t2)),
   ])
   expect steps == [(1, 0, 1, :water), (3, 0, 1, :harmless_net), (3, 1, 0, :harmless_net)]
+}
+
+test "water that passed an illness on has a lane, and the arrows go through it" {
+  (rows, steps) = drawing([
+    (0, :moved(ann, t1)),
+    (0, :moved(bob, t2)),
+    (1, :fell_sick(ann)),
+    (1, :gone(ann)),
+    (2, :net(t1, t4)),
+    (3, :net(t1, t3)),
+    (5, :net(t3, t2)),
+    (6, :disinfected(:in_tank(t1))),
+  ])
+  expect rows == ["[S          ", "[----e##.]  ", " e~~~~D     ", "   e~~~~~~~~"]
+  expect steps == [(1, 0, 2, :water), (3, 2, 3, :net), (5, 3, 1, :net)]
+}
+
+test "a net from a group that has served its days isn't harmless while its water is suspect" {
+  (_, steps) = drawing([
+    (0, :moved(ann, t1)),
+    (0, :moved(bob, t2)),
+    (1, :fell_sick(ann)),
+    (1, :recovered(ann)),
+    (6, :net(t1, t2)),
+  ])
+  expect steps == [(1, 0, 2, :water), (6, 2, 1, :net)]
 }

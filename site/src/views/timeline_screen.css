@@ -72,6 +72,8 @@ small { color: var(--muted-foreground); font-size: 0.75rem }
 [data-mark="remaining"] { background: var(--card); box-shadow: inset 0 0 0 1px var(--tone-mark) }
 [data-mark="ready"] { background: var(--card); box-shadow: inset 0 0 0 3px #2fab6f }
 [data-mark="cleared"] { background: #2fab6f }
+[data-mark="suspect"] { background: #e3d26f }
+[data-mark="disinfected"] { background: #8a6fe0 }
 
 [data-passage] { --stroke: solid; color: light-dark(#a3152b, #ff9a9e) }
 [data-passage="net"] { --stroke: dashed }

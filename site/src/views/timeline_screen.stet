@@ -1,10 +1,12 @@
 // Some seven weeks of the room, day by day, with arrows that show how an illness traveled.
 import icons { Icon }
 import ../calendar
+import ../dialogs/dialogs
+import ../rules/logbook { GroupId, TankId }
 import ../rules/timeline { Arrow, Lane, Mark, Passage }
 import ../store
 import ../words
-import ./card { Portrait }
+import ./card { Portrait, WaterPortrait }
 import ./group_sheet
 
 const days_before = 27
@@ -54,7 +56,7 @@ pub view TimelineScreen() {
     } else {
       <div class="chart" style.--days="{@last - @first + 1}" style.--lanes="{@lanes.size}">
         <Dates first={@first} last={@last}/>
-        for row, lane in @lanes key lane.status.group.id { <LaneView lane={lane} row={row}/> }
+        for row, lane in @lanes key lane.host { <LaneView lane={lane} row={row}/> }
         for at, arrow in @arrows key at {
           <ArrowView arrow={arrow} lanes={@lanes} first={@first}/>
         }
@@ -76,28 +78,45 @@ view Dates(first: Int, last: Int) {
 }
 
 view LaneView(lane: Lane, row: Size) {
-  group = lane.status.group
-
-  <div class="lane" data-name={group.details.name} style.--row="{row + 2}">
-    <button class="plain name" on.click={group_sheet.inspect(group.id)}>
-      <Portrait kind={group.details.kind}/>
-      <span><strong>{group.details.name}</strong> <small>{words.outlook(lane.status)}</small></span>
-    </button>
+  <div class="lane" data-name={words.host(lane.host)} style.--row="{row + 2}">
+    match lane.host {
+      :group(id) => <GroupName id={id}/>
+      :tank(id) => <TankName id={id}/>
+    }
     for cell in lane.cells key cell.day {
       <div
         class="cell"
         data-mark={cell.mark?.name}
         data-tip={cell.mark.map(mark => "{calendar.short(cell.day)}: {mark.label}")}
       >
-        if cell.tank is some(tank) { <small class="tank">{words.tank(tank)}</small> }
+        if cell.place is some(place) { <small class="tank">{words.water(place)}</small> }
       </div>
     }
   </div>
 }
 
+view GroupName(id: GroupId) {
+  status = store.board.status(id) else return
+
+  <button class="plain name" on.click={group_sheet.inspect(id)}>
+    <Portrait kind={status.group.details.kind}/>
+    <span><strong>{words.group(id)}</strong> <small>{words.outlook(status)}</small></span>
+  </button>
+}
+
+view TankName(id: TankId) {
+  <button class="plain name" on.click={dialogs.open(:suspicion(id))}>
+    <WaterPortrait/>
+    <span>
+      <strong>{words.host(:tank(id))}</strong>
+      <small>{store.board.clean_day(id).map(day => words.clean_on(day)) else "Clean now"}</small>
+    </span>
+  </button>
+}
+
 view ArrowView(arrow: Arrow, lanes: [Lane], first: Int) {
-  from = lanes.get(arrow.from)?.status.group.details.name else return
-  to = lanes.get(arrow.to)?.status.group.details.name else return
+  from = words.host(lanes.get(arrow.from)?.host else return)
+  to = words.host(lanes.get(arrow.to)?.host else return)
 
   <div
     class="arrow"
