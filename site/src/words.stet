@@ -20,7 +20,7 @@ pub fn tank(id: TankId) -> Text { store.room.tank(id)?.name else "a removed tank
 pub fn host(it: Host) -> Text {
   match it {
     :group(id) => group(id)
-    :tank(id) => "Water in {tank(id)}"
+    :tank(id) => "Water in {water(store.board.layout.water_in(id))}"
   }
 }
 

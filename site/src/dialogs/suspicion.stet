@@ -10,7 +10,7 @@ import ./dialogs
 
 pub view Suspicion(tank: TankId) {
   live water = store.board.layout.water_in(tank)
-  live title = "Water in {words.water(@water)}"
+  live title = words.host(:tank(tank))
   live is_held = store.board.statuses.any(
     it => it.is_sick and store.board.layout.water_of(it.group.id) == @water
   )

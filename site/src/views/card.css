@@ -50,4 +50,5 @@ h3 button {
   .bar { flex-basis: 100%; margin-top: 0.2rem }
   .tally, .outlook { min-width: 0 }
 }
-.water { display: grid; place-content: center; color: #e3d26f }
+.water { color: #e3d26f }
+.water :global(svg) { width: 58%; height: 58% }

@@ -62,6 +62,9 @@ small { color: var(--muted-foreground); font-size: 0.75rem }
   white-space: nowrap;
 }
 
+/* Water's arrows come down from the groups, so its labels go underneath. */
+.water .tank { top: 100%; bottom: auto }
+
 [data-mark="started"] { background: light-dark(#12465c, #cdeefa) }
 [data-mark="counted"] { background: var(--tone-mark) }
 [data-mark="lost"] {

@@ -78,7 +78,12 @@ view Dates(first: Int, last: Int) {
 }
 
 view LaneView(lane: Lane, row: Size) {
-  <div class="lane" data-name={words.host(lane.host)} style.--row="{row + 2}">
+  <div
+    class="lane"
+    class.water={lane.host is :tank(_)}
+    data-name={words.host(lane.host)}
+    style.--row="{row + 2}"
+  >
     match lane.host {
       :group(id) => <GroupName id={id}/>
       :tank(id) => <TankName id={id}/>
