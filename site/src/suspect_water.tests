@@ -129,6 +129,15 @@ test "a carrier keeps its clock in clean water, but not if it goes back to the w
   expect on_card(tab, "Hermit crabs", "reason") == "Exposed Mar 1 to suspect water in Loop A"
 }
 
+test "a carrier that joins others on suspect water is told of that water" {
+  tab = open_tab("/")
+  put_in_tank(tab, "Hermit crabs", "Q5")
+  expect on_card(tab, "Hermit crabs", "reason") == "Exposed Mar 1 to suspect water in Loop B"
+  tab.click("Timeline")
+  label = "Mar 1, Water in Loop B to Hermit crabs: Carried by water"
+  expect tab.count(css(".arrow[aria-label='{label}']")) == 1
+}
+
 test "a suspect tank's flag and its clean day can be read whole on a phone, with a year too" {
   (days, clean_day) = each((21, "Clean Mar 22"), (365, "Clean Feb 29, 2028"))
   tab = steps.open_sample_with(days)

@@ -44,7 +44,27 @@ pub fn latest_cause(record: Record, group: GroupId) -> Exposure? {
   day = try record.latest_exposure(group)
   record.exposures
     .filter(it => it.host == :group(group) and it.time.day == day)
+    .map(it => retold(record, it, record.contacts))
     .min_by(it => rank(record, it))
+}
+
+// The record lists one way in which a group caught an illness at each time. If that's only an echo,
+// and suspect water exposed the group too by one of these contacts, then the water is what's told.
+pub fn retold(record: Record, exposure: Exposure, contacts: [Contact]) -> Exposure {
+  :caught(listed, _) = exposure.cause else return exposure
+  if listed.via is :net(_) or not is_echo(record, exposure) { return exposure }
+  for contact in contacts {
+    if contact.from is :tank(_)
+        and contact.to == exposure.host
+        and contact.time == exposure.time
+        and record.exposures.find_where(
+          it => it.host == contact.from and record.limits.lets_through(contact, it)
+        ) is some(source) {
+      return Exposure { ..exposure, cause: :caught(contact, source) }
+    }
+  }
+
+  exposure
 }
 
 // The exposure that a suspect tank's count runs from. Of several on that day, it's the first found.

@@ -48,10 +48,13 @@ pub fn lanes(board: Board, entries: [Entry], first: Int, last: Int) -> List<Lane
 // The contacts on these days by which an illness went into water, on through it, and out to a
 // group. Water that has exposed no group has none.
 fn water_links(record: Record, first: Int, last: Int) -> List<Contact> {
+  from_water = record.contacts
+    .filter(it => it.from is :tank(_) and it.to is :group(_))
+    .group_by(it => (it.to, it.time))
   var links = Set<Contact>()
   for exposure in record.exposures {
-    if exposure.host is :tank(_) { continue }
-    var cause = exposure.cause
+    candidates = from_water.get((exposure.host, exposure.time)) else continue
+    var cause = reasons.retold(record, exposure, candidates).cause
     while cause is :caught(contact, source)
         and (contact.from is :tank(_) or contact.to is :tank(_)) {
       if first <= contact.time.day <= last { links.add(contact) }
