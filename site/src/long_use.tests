@@ -80,3 +80,36 @@ test "an edit can still be previewed" {
   tab.type("Days of quarantine", "365")
   expect tab.texts(css(".effects .cost")) == ["+344 days"]
 }
+
+// Water stays suspect for a year, and each tank is logged as disinfected as its group leaves. That
+// only counts for the four that are on their own water.
+fn room_with_disinfections() -> Room {
+  var room = busy_room()
+  room.set_suspect_days(room.suspect_days, 365) catch _ { panic("nothing else edits this room") }
+  for number in 0..210 {
+    event = logbook.Event.disinfected(:in_tank(room.tanks[number % 12].id))
+    room.write(Entry { day: today - 1095 + number * 5 + 50, event })
+  }
+
+  room
+}
+
+test "every screen still works when water stays suspect for a year" {
+  set_time_limit(120s)
+  tab = open_busy_room(room: room_with_disinfections())
+  tab.press_in("Move Group 219", "space")
+  expect tab.count(css(".forecast")) == 11
+  tab.press("escape")
+  tab.click("Tank T1")
+  tab.click("Why it's suspect")
+  expect steps.chain(tab)[0].ends_with("Sick that day")
+  tab.click("Close")
+  tab.click("Timeline")
+  expect tab.count(css(".lane.water")) > 0
+  tab.click("Logbook")
+  expect tab.count(css("td .cost", text: "Doesn't count")) > 0
+  tab.click("More")
+  tab.click("How long water stays suspect")
+  tab.type("Days that water stays suspect", "1")
+  expect not steps.previewed_water(tab).is_empty()
+}

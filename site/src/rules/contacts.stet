@@ -13,7 +13,8 @@ pub type Via =
 pub data Contact { time: Time, from: Host, to: Host, via: Via }
 
 // The scene shows this contact. A net touches all the water that's joined to each of its two tanks,
-// and carries nothing while that's the same water.
+// and carries nothing while that's the same water. The tanks of a water have one count, so the tank
+// that lent the net stands for them all.
 pub spec fn is_shown_in(scene: Scene, contact: Contact) -> Bool {
   Contact { time, from, to, via } = contact
   (source, target) = (scene.layout.water_at(from), scene.layout.water_at(to))
@@ -35,15 +36,21 @@ pub spec fn is_shown_in(scene: Scene, contact: Contact) -> Bool {
       and source == scene.layout.water_in(net.from)
       and target == scene.layout.water_in(net.to)
       and source != target
+      and (from is :group(_) or from == :tank(net.from))
   }
 }
 
-// A host with its water in a scene, and just before it. They're looked up once, and not for each
+// A host with its water in each of a scene's layouts. They're looked up once, and not for each
 // pair.
-data Place { host: Host, water: Water?, before: Water? }
+data Place { host: Host, water: Water?, before: Water?, opening: Water? }
 
 fn place_of(scene: Scene, host: Host) -> Place {
-  Place { host, water: scene.layout.water_at(host), before: scene.before.water_at(host) }
+  Place {
+    host,
+    water: scene.layout.water_at(host),
+    before: scene.before.water_at(host),
+    opening: if host is :group(id) { scene.opening.water_of(id) } else { none },
+  }
 }
 
 pub fn contacts_in(scene: Scene) -> List<Contact> {
@@ -52,7 +59,10 @@ pub fn contacts_in(scene: Scene) -> List<Contact> {
   places = hosts_in(scene).map(host => place_of(scene, host))
   var found = List<Contact>()
   for from in places {
-    for to in places { add_contacts(edit found, scene, from, to) }
+    has_lent = scene.nets.any(net => scene.layout.water_in(net.from) == from.water)
+    for to in places {
+      if has_lent or from.water == to.water { add_contacts(edit found, scene, from, to) }
+    }
   }
 
   found
@@ -88,12 +98,14 @@ fn add_contacts(edit found: List<Contact>, scene: Scene, giver: Place, taker: Pl
   (some(source), some(target)) = (giver.water, taker.water) else return
   if source != target {
     for net in scene.nets {
-      if scene.layout.water_in(net.from) == source and scene.layout.water_in(net.to) == target {
+      if (from is :group(_) or from == :tank(net.from))
+          and scene.layout.water_in(net.from) == source
+          and scene.layout.water_in(net.to) == target {
         found.push(Contact { time, from, to, via: :net(net) })
       }
     }
-  } else if (from, to) is (:group(one), :group(other)) {
-    were_together = scene.opening.share_water(one, other)
+  } else if from is :group(_) and to is :group(_) {
+    were_together = giver.opening is not none and giver.opening == taker.opening
     via: Via = if were_together { :same_water(source) } else { :new_water(source) }
     found.push(Contact { time, from, to, via })
   } else {

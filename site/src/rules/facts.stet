@@ -222,5 +222,6 @@ pub spec fn is_contact(history: [Entry], contact: Contact) -> Bool {
       and source == water_in(moves, net.from)
       and target == water_in(moves, net.to)
       and source != target
+      and (from is :group(_) or from == :tank(net.from))
   }
 }

@@ -6,7 +6,7 @@ import ./logbook { Day, Entry, GroupId, TankId }
 import ./origins
 import ./rejoining
 import ./room { Days, Group }
-import ./scenes { Cleaning, Scene, Time }
+import ./scenes { Cleaning, Host, Scene, Time }
 import ./tracing { Exposure, Limits }
 
 pub type Record {
@@ -17,7 +17,13 @@ pub type Record {
   pub readonly scenes: List<Scene>,
   pub readonly contacts: List<Contact>,
   pub readonly exposures: List<Exposure>,
+  by_host: Map<Host, List<Exposure>>,  // So that each clock needn't search them all.
 }
+  claim every it: Exposure {
+    every host: Host {
+      (@by_host.get(host) is some(own) and own.has(it)) == (@exposures.has(it) and it.host == host)
+    }
+  }
   // A proof's lists can be any length, but this one was real, so its turns can be counted.
   claim @history.size <= 1 << 56
   // Who was sick, and on which days, is just what the logbook says.
@@ -74,8 +80,15 @@ pub fn Record.new(groups: [Group], suspect_days: Days, history: [Entry], today: 
     spells,
     scenes: played,
     contacts: found,
+    by_host: exposures.group_by(it => it.host),
     exposures,
   }
+}
+
+pub fn Record.exposures_of(self, host: Host) -> [Exposure] {
+  claim every it: Exposure { result.has(it) == (@exposures.has(it) and it.host == host) }
+
+  if @by_host.get(host) is some(own) { own } else { [] }
 }
 
 // The day that a group's clock runs from. It has none until it enters a tank or falls sick.
@@ -88,11 +101,11 @@ pub fn Record.latest_exposure(self, group: GroupId) -> Day? {
     any it in @exposures { it.host == :group(group) and it.time.day == day }
   }
 
-  @exposures.filter(it => it.host == :group(group)).map(it => it.time.day).max()
+  @exposures_of(:group(group)).map(it => it.time.day).max()
 }
 
 pub fn Record.latest_illness(self, group: GroupId) -> Day? {
-  @exposures.filter(it => it.host == :group(group) and it.is_illness()).map(it => it.time.day).max()
+  @exposures_of(:group(group)).filter(it => it.is_illness()).map(it => it.time.day).max()
 }
 
 // Whether this exposure has the tank suspect as that day ends.
@@ -117,7 +130,10 @@ pub fn Record.clean_day(self, tank: TankId, day: Day) -> Int? {
     }
   }
 
-  start = try @exposures.filter(it => @is_kept_suspect(tank, day, it)).map(it => it.time.day).max()
+  start = try @exposures_of(:tank(tank))
+    .filter(it => @is_kept_suspect(tank, day, it))
+    .map(it => it.time.day)
+    .max()
   start + @limits.suspect_days
 }
 

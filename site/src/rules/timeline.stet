@@ -91,13 +91,13 @@ fn water_mark(record: Record, tank: TankId, day: Int) -> Mark? {
     return :disinfected
   }
 
-  if record.exposures.any(it => it.time.day == day and it.host == :tank(tank)) { return :exposed }
+  if record.exposures_of(:tank(tank)).any(it => it.time.day == day) { return :exposed }
   if day < try clean_day { :suspect } else { none }
 }
 
 fn lane_of(status: Status, record: Record, history: [Entry], first: Int, last: Int) -> Lane {
   own_history = history.filter(entry => entry.event.group() == status.group.id)
-  exposures = record.exposures.filter(it => it.host == :group(status.group.id))
+  exposures = record.exposures_of(:group(status.group.id))
   var cells = List<Cell>(), tank_before: Water? = none
   for day in first..=min(last, record.today) {
     standing = board.as_written(own_history.filter(entry => entry.day <= day), status.group.id)
@@ -158,9 +158,7 @@ fn passages(record: Record, first: Int, last: Int) -> List<(Contact, Passage)> {
   netted = record.contacts.filter(
     it => first <= it.time.day <= last and it.via is :net(_) and it.to is :group(_)
   )
-  from_suspect_water = netted.filter(
-    it => it.via is :net(net) and it.from == :tank(net.from) and has_carried(record, it)
-  )
+  from_suspect_water = netted.filter(it => it.from is :tank(_) and has_carried(record, it))
   nets = netted.filter(it => it.from is :group(_)).filter_map(contact => {
     if has_carried(record, contact) { return (contact, Passage.net) }
 
@@ -191,7 +189,7 @@ fn has_idle_net(scene: Scene, contact: Contact) -> Bool {
 
 fn has_carried(record: Record, contact: Contact) -> Bool {
   days = record.limits.days(contact.from)
-  record.exposures.any(exposure => {
+  record.exposures_of(contact.from).any(exposure => {
     tracing.carries(contact, exposure, days)
       and not record.limits.has_cleaned(exposure, contact.time)
   })
@@ -205,7 +203,7 @@ fn water_that_began(record: Record, exposure: Exposure) -> Contact? {
     return none
   }
 
-  is_repeat = record.exposures.any(it => {
+  is_repeat = record.exposures_of(exposure.host).any(it => {
     it.time.day == exposure.time.day - 1
       and it.cause is :caught(earlier, _)
       and earlier.via is not :net(_)

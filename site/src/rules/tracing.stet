@@ -56,10 +56,10 @@ pub fn Limits.lets_through(self, contact: Contact, exposure: Exposure) -> Bool {
 // be exposed by the clean tank that it goes into.
 pub fn carries(contact: Contact, exposure: Exposure, days: Days) -> Bool {
   days_later = contact.time.day - exposure.time.day
-  contact.from == exposure.host
+  0 <= days_later < (if contact.via is :same_water(_) | :stay(_) { 1 } else { days })
+    and contact.from == exposure.host
     and exposure.is_illness()
     and exposure.time.is_no_later_than(contact.time)
-    and days_later < (if contact.via is :same_water(_) | :stay(_) { 1 } else { days })
     and not (contact.via is :meeting(_)
       and contact.to is :group(_)
       and exposure.time == contact.time)
