@@ -5,44 +5,66 @@ import ./board { Board, Status }
 import ./contacts { Contact }
 import ./evidence
 import ./facts
-import ./logbook { Day, Entry, GroupId }
-import ./room { Group, Room }
+import ./logbook { Day, Entry, GroupId, TankId }
+import ./room { Room }
 import ./scenes { Time }
 import ./tracing { Exposure }
 
+// A tank that turned suspect at some time stays so until its days are up, or it's cleaned.
+pub spec fn stays_suspect(
+  history: [Entry],
+  room: Room,
+  tank: TankId,
+  since: Time,
+  until: Time,
+) -> Bool {
+  (since.day, since.turn) <= (until.day, until.turn)
+    and until.day < since.day + room.suspect_days
+    and not facts.is_cleaned_between(history, tank, since, until)
+}
+
 // A group that was sick or exposed at some time passes that on from then, even within the day. It
-// does so by a net or new company until its own days are up, and to old company only on that day.
-pub spec fn passes_on(groups: [Group], since: Time, contact: Contact) -> Bool {
+// does so by a net, new company or new water until its own days are up, and to old company and the
+// water that it stays on only on that day. A tank passes it on while it's suspect, but only exposes
+// a group that meets it if it was suspect already.
+pub spec fn passes_on(history: [Entry], room: Room, since: Time, contact: Contact) -> Bool {
+  if contact.from is :tank(tank) {
+    return stays_suspect(history, room, tank, since, contact.time)
+      and if contact.via is :meeting(_) and contact.to is :group(_) { since != contact.time }
+  }
+
   (since.day, since.turn) <= (contact.time.day, contact.time.turn)
-    and if contact.via is :same_water(_) {
+    and if contact.via is :same_water(_) | :stay(_) {
       contact.time.day == since.day
     } else {
-      any giver in groups {
+      any giver in room.groups {
         contact.from == :group(giver.id) and contact.time.day < since.day + giver.details.days
       }
     }
 }
 
-// Contacts that lead on from a group that was sick on the first day, each from the group that the
+// Contacts that lead on from a group that was sick on the first day, each from the host that the
 // one before it reached.
-pub spec fn is_chain(history: [Entry], groups: [Group], first_day: Day, chain: [Contact]) -> Bool {
+pub spec fn is_chain(history: [Entry], room: Room, first_day: Day, chain: [Contact]) -> Bool {
   contact = chain.last() else return false
   earlier = chain[..chain.size - 1]
   facts.is_contact(history, contact)
     and if earlier.last() is some(previous) {
       contact.from == previous.to
-        and passes_on(groups, previous.time, contact)
-        and is_chain(history, groups, first_day, earlier)
+        and passes_on(history, room, previous.time, contact)
+        and is_chain(history, room, first_day, earlier)
     } else {
       contact.from is :group(sick)
         and facts.is_sick_on(history, sick, first_day)
-        and passes_on(groups, Time { day: first_day, turn: 0 }, contact)
+        and passes_on(history, room, Time { day: first_day, turn: 0 }, contact)
     }
 }
 
+pub spec data Route { first_day: Day, chain: List<Contact> }
+
 // No chain is missed, however long it is, and however many of its links are on one day.
 pub proof fn every_chain_is_followed(room: Room, board: Board, first_day: Day, chain: [Contact]) {
-  require board.is_of(room) and is_chain(board.record.history, room.groups, first_day, chain)
+  require board.is_of(room) and is_chain(board.record.history, room, first_day, chain)
   require chain[chain.size - 1].time.day <= board.today()
   decreases chain.size
 
@@ -73,7 +95,7 @@ pub proof fn every_chain_is_followed(room: Room, board: Board, first_day: Day, c
 proof fn link_is_followed(room: Room, board: Board, given: Exposure, contact: Contact) {
   require board.is_of(room) and board.record.exposures.has(given) and given.is_illness()
   require facts.is_contact(board.record.history, contact) and contact.time.day <= board.today()
-  require contact.from == given.host and passes_on(room.groups, given.time, contact)
+  require contact.from == given.host and passes_on(board.record.history, room, given.time, contact)
   claim tracing.has_reached(board.record.exposures, contact)
 
   prove facts.is_eventful(board.record.history, given.time.day) by {
@@ -87,11 +109,13 @@ proof fn link_is_followed(room: Room, board: Board, given: Exposure, contact: Co
   prove facts.is_eventful(board.record.history, contact.time.day)
 
   evidence.contacts_are_as_logged(board.record, contact)
+  evidence.cleanings_are_as_logged(board.record, given, contact.time)
   prove tracing.carries(contact, given, board.record.limits.days(given.host))
 }
 
 // Nothing is caught in any other way. So an exposure never goes back in time, or along a contact
-// that isn't in the logbook, and a carrier stops passing it on once its days are up.
+// that isn't in the logbook, a carrier stops passing it on once its days are up, and so does water
+// once it's clean.
 pub proof fn only_chains_are_followed(room: Room, board: Board, at: Size) {
   require board.is_of(room) and at < board.record.exposures.size
   require board.record.exposures[at].cause is :caught(_, _)
@@ -99,19 +123,15 @@ pub proof fn only_chains_are_followed(room: Room, board: Board, at: Size) {
 
   spec caught = board.record.exposures[at]
   spec chain = chain_behind(board.record.exposures, at)
-  claim is_chain(
-    board.record.history,
-    room.groups,
-    first_day_behind(board.record.exposures, at),
-    chain,
-  )
+  claim is_chain(board.record.history, room, first_day_behind(board.record.exposures, at), chain)
   claim chain.last() is some(contact) and contact.to == caught.host and contact.time == caught.time
 
   :caught(contact, source) = caught.cause else return
   spec given = board.record.exposures[source]
   evidence.contacts_are_as_logged(board.record, contact)
-  giver_is_known(room, board, contact)
-  prove passes_on(room.groups, given.time, contact)
+  evidence.cleanings_are_as_logged(board.record, given, contact.time)
+  if contact.from is :group(_) { giver_is_known(room, board, contact) }
+  prove passes_on(board.record.history, room, given.time, contact)
   if given.cause is :sick and given.host is :group(sick) {
     evidence.sick_days_are_as_logged(board.record, sick, given.time)
   } else {
@@ -141,9 +161,10 @@ pub spec fn first_day_behind(exposures: [Exposure], at: Int) -> Day {
   }
 }
 
-// Whoever has a contact is one of the room's groups, and so has its own number of days.
+// A group that has a contact is one of the room's groups, and so has its own number of days.
 pub proof fn giver_is_known(room: Room, board: Board, contact: Contact) {
   require board.is_of(room) and facts.is_contact(board.record.history, contact)
+  require contact.from is :group(_)
   claim room.groups.any(group => contact.from == :group(group.id))
 
   spec moves = facts.moves_by(board.record.history, contact.time)

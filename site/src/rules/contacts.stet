@@ -58,11 +58,13 @@ pub fn contacts_in(scene: Scene) -> List<Contact> {
 
   places = hosts_in(scene).map(host => place_of(scene, host))
   var found = List<Contact>()
-  for from in places {
-    has_lent = scene.nets.any(net => scene.layout.water_in(net.from) == from.water)
-    for to in places {
-      if has_lent or from.water == to.water { add_contacts(edit found, scene, from, to) }
+  for at, giver in places {
+    invariant every contact: Contact {
+      found.has(contact)
+        == (is_shown_in(scene, contact) and places[..at].any(it => it.host == contact.from))
     }
+
+    add_contacts_from(edit found, scene, giver, places)
   }
 
   found
@@ -74,13 +76,34 @@ fn hosts_in(scene: Scene) -> List<Host> {
     if is_shown_in(scene, contact) { result.has(contact.from) and result.has(contact.to) }
   }
 
-  var tanks = Set.of(scene.layout.loops.keys() + scene.layout.tanks.values())
-  for net in scene.nets {
-    tanks.add(net.from)
-    tanks.add(net.to)
+  netted = scene.nets.map(net => net.from) + scene.nets.map(net => net.to)
+  tanks = Set.of(scene.layout.loops.keys() + scene.layout.tanks.values() + netted)
+  scene.layout.tanks.keys().map(id => Host.group(id)) + tanks.map(id => Host.tank(id))
+}
+
+fn add_contacts_from(edit found: List<Contact>, scene: Scene, giver: Place, takers: [Place]) {
+  proved require giver == place_of(scene, giver.host)
+  proved require every taker in takers { taker == place_of(scene, taker.host) }
+  claim every contact: Contact {
+    found.has(contact)
+      == ((old found).has(contact)
+        or (is_shown_in(scene, contact)
+          and contact.from == giver.host
+          and takers.any(it => it.host == contact.to)))
   }
 
-  scene.layout.tanks.keys().map(id => Host.group(id)) + tanks.map(id => Host.tank(id))
+  has_lent = scene.nets.any(net => scene.layout.water_in(net.from) == giver.water)
+  for at, taker in takers {
+    invariant every contact: Contact {
+      found.has(contact)
+        == ((old found).has(contact)
+          or (is_shown_in(scene, contact)
+            and contact.from == giver.host
+            and takers[..at].any(it => it.host == contact.to)))
+    }
+
+    if has_lent or giver.water == taker.water { add_contacts(edit found, scene, giver, taker) }
+  }
 }
 
 fn add_contacts(edit found: List<Contact>, scene: Scene, giver: Place, taker: Place) {
@@ -97,7 +120,16 @@ fn add_contacts(edit found: List<Contact>, scene: Scene, giver: Place, taker: Pl
   if from == to { return }
   (some(source), some(target)) = (giver.water, taker.water) else return
   if source != target {
-    for net in scene.nets {
+    for at, net in scene.nets {
+      invariant every contact: Contact {
+        found.has(contact)
+          == ((old found).has(contact)
+            or (is_shown_in(scene, contact)
+              and (contact.from, contact.to) == (from, to)
+              and contact.via is :net(used)
+              and scene.nets[..at].has(used)))
+      }
+
       if (from is :group(_) or from == :tank(net.from))
           and scene.layout.water_in(net.from) == source
           and scene.layout.water_in(net.to) == target {

@@ -4,7 +4,7 @@ import ./contacts { Contact }
 import ./facts
 import ./logbook { Day, Entry, GroupId, Line, TankId }
 import ./record { Record }
-import ./scenes { Scene, Time }
+import ./scenes { Cleaning, Scene, Time }
 import ./tracing { Exposure }
 
 // The contacts are just those that the logbook gives, on every day when anything happened.
@@ -26,6 +26,30 @@ proof fn scene_shows(scene: Scene, history: [Entry], contact: Contact) {
   require scene.is_true_to(history)
   claim contacts.is_shown_in(scene, contact)
     == (scene.time == contact.time and facts.is_contact(history, contact))
+}
+
+// A tank's exposure is taken to be over just if the logbook has a disinfection that counts since.
+pub proof fn cleanings_are_as_logged(record: Record, given: Exposure, by: Time) {
+  require by.day <= record.today
+  claim record.limits.has_cleaned(given, by)
+    == (given.host is :tank(tank)
+      and facts.is_cleaned_between(record.history, tank, given.time, by))
+
+  prove every it: Cleaning {
+    record.limits.cleanings.has(it)
+      == (facts.is_cleaned_at(record.history, it.tank, it.time) and it.time.day <= record.today)
+  } by {
+    cleaning_is_as_logged(record, it)
+  }
+}
+
+proof fn cleaning_is_as_logged(record: Record, it: Cleaning) {
+  claim record.limits.cleanings.has(it)
+    == (facts.is_cleaned_at(record.history, it.tank, it.time) and it.time.day <= record.today)
+
+  prove every scene in record.scenes {
+    scene.cleans(it.tank) == facts.is_cleaned_at(record.history, it.tank, scene.time)
+  }
 }
 
 // A group is listed as sick on just the days that the logbook has it sick.

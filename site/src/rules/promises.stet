@@ -1,7 +1,7 @@
 // What the people who rely on the board are promised, said from their side. Nothing here is run.
 import ./board { Board, Status }
 import ./contacts { Contact }
-import ./chains
+import ./chains { Route }
 import ./checks
 import ./evidence
 import ./facts
@@ -14,8 +14,9 @@ import ./scenes { Net, Time }
 import ./tracing { Exposure }
 import ./origins
 
-// Whatever was caught came from a group that had been exposed to illness no later, by a contact
-// that the room's scenes show. This is spelled out, so as not to lean on the tracer's own tests.
+// Whatever was caught came from a group or a tank that had been exposed to illness no later, by a
+// contact that the room's scenes show. This is spelled out, so as not to lean on the tracer's own
+// tests.
 pub proof fn exposure_only_goes_forward(record: Record, at: Size) {
   require at < record.exposures.size
 
@@ -90,6 +91,7 @@ pub proof fn contact_with_a_carrier_is_served(
 ) {
   require board.statuses.has(status) and board.record.exposures.has(earlier)
   require board.record.contacts.has(contact) and contact.via is not :same_water(_)
+  require earlier.host is :group(_)
   require earlier.cause is :sick | :caught(_, _)
   require contact.from == earlier.host and contact.to == :group(status.group.id)
   require 0 < contact.time.day - earlier.time.day < board.record.limits.days(earlier.host)
@@ -111,7 +113,7 @@ spec fn serves_from(status: Status, day: Day) -> Bool {
 // By the logbook, something happened to the group on this day that restarts a clock. It was sick,
 // came into the room, had new company or rejoined a group that had, or was at the end of a chain of
 // contacts from the sick.
-spec fn is_restarted(history: [Entry], groups: [Group], id: GroupId, day: Day) -> Bool {
+spec fn is_restarted(history: [Entry], room: Room, id: GroupId, day: Day) -> Bool {
   facts.is_sick_on(history, id, day)
     or (any time: Time { time.day == day and facts.has_entered(history, time, id) })
     or (any route: Route {
@@ -124,16 +126,14 @@ spec fn is_restarted(history: [Entry], groups: [Group], id: GroupId, day: Day) -
       route.chain.last() is some(contact)
         and contact.to == :group(id)
         and contact.time.day == day
-        and chains.is_chain(history, groups, route.first_day, route.chain)
+        and chains.is_chain(history, room, route.first_day, route.chain)
     }
 }
-
-spec data Route { first_day: Day, chain: List<Contact> }
 
 // No group is cleared until it has completed its days since each exposure that the logbook gives.
 pub proof fn every_exposure_is_served(room: Room, board: Board, status: Status, day: Day) {
   require board.is_of(room) and board.statuses.has(status) and day <= board.today()
-  require is_restarted(board.record.history, room.groups, status.group.id, day)
+  require is_restarted(board.record.history, room, status.group.id, day)
   claim serves_from(status, day)
 
   spec record = board.record
@@ -161,7 +161,7 @@ pub proof fn every_exposure_is_served(room: Room, board: Board, status: Status, 
     if route.chain.last() is some(contact)
         and contact.to == :group(id)
         and contact.time.day == day
-        and chains.is_chain(record.history, room.groups, route.first_day, route.chain) {
+        and chains.is_chain(record.history, room, route.first_day, route.chain) {
       is_listed
     }
   } by {
@@ -176,7 +176,7 @@ pub proof fn every_exposure_is_served(room: Room, board: Board, status: Status, 
 // exposure by the time that it last left a tank, and only one that's in a tank can be cleared.
 pub proof fn days_are_served_in_a_tank(room: Room, board: Board, status: Status, day: Day) {
   require board.is_of(room) and board.statuses.has(status) and day <= board.today()
-  require is_restarted(board.record.history, room.groups, status.group.id, day)
+  require is_restarted(board.record.history, room, status.group.id, day)
 
   spec (history, id) = (board.record.history, status.group.id)
   claim if status.standing is :cleared(_) {
@@ -192,7 +192,7 @@ pub proof fn days_are_served_in_a_tank(room: Room, board: Board, status: Status,
 pub proof fn every_clock_has_a_reason(room: Room, board: Board, status: Status) {
   require board.is_of(room) and board.statuses.has(status)
   claim if status.start is some(day) {
-    day <= board.today() and is_restarted(board.record.history, room.groups, status.group.id, day)
+    day <= board.today() and is_restarted(board.record.history, room, status.group.id, day)
   }
 
   spec record = board.record
@@ -224,7 +224,7 @@ pub proof fn every_clock_has_a_reason(room: Room, board: Board, status: Status) 
       }
 
       // That's the route which `is_restarted` asks for.
-      prove chains.is_chain(record.history, room.groups, route.first_day, route.chain)
+      prove chains.is_chain(record.history, room, route.first_day, route.chain)
     }
   }
 }
@@ -315,16 +315,27 @@ pub proof fn a_logged_net_is_served(
   :net(from, to) = line.entry.event else return
   evidence.history_is_as_written(board.record.history, room.lines, board.today(), line.entry)
   if sick != status.group.id {
-    spec contact = Contact {
+    // A net within one water carries nothing, but then the two groups share that water.
+    spec water = facts.water_in(moves, to)
+    spec by_net = Contact {
       time,
       from: :group(sick),
       to: :group(status.group.id),
       via: :net(Net { from, to }),
     }
 
+    spec as_new = Contact { ..by_net, via: :new_water(water) }
+    spec contact = if facts.water_in(moves, from) != water {
+      by_net
+    } else if facts.is_contact(board.record.history, as_new) {
+      as_new
+    } else {
+      Contact { ..by_net, via: :same_water(water) }
+    }
+
     chains.giver_is_known(room, board, contact)
     spec route = Route { first_day: time.day, chain: [contact] }
-    prove chains.is_chain(board.record.history, room.groups, route.first_day, route.chain)
+    prove chains.is_chain(board.record.history, room, route.first_day, route.chain)
   }
 
   every_exposure_is_served(room, board, status, time.day)
@@ -340,7 +351,7 @@ pub proof fn an_early_clearance_is_refused(
 ) {
   require Board(room, board.today()) returns _ and identical(board, Board(room, board.today()))
   require room.groups.has(group) and entry.event == :cleared(group.id)
-  require is_restarted(board.record.history, room.groups, group.id, exposed_on)
+  require is_restarted(board.record.history, room, group.id, exposed_on)
   require exposed_on <= board.today() and entry.day < exposed_on + group.details.days
   claim checks.refusal(room, entry, board.today()) is not none
 
@@ -357,8 +368,7 @@ pub proof fn a_due_clearance_is_written(room: Room, board: Board, status: Status
   require board.statuses.has(status) and checks.is_here(room, status.group.id, board.today())
   require status.standing is :observed(_) and status.start is not none
   require every day: Day {
-    if day <= board.today()
-        and is_restarted(board.record.history, room.groups, status.group.id, day) {
+    if day <= board.today() and is_restarted(board.record.history, room, status.group.id, day) {
       day + status.group.details.days <= board.today()
     }
   }
@@ -400,6 +410,7 @@ pub proof fn a_struck_line_leaves_no_trace(
   require position < corrected.lines.size and corrected.lines[position].is_struck
   require never_entered.lines == corrected.lines[..position] + corrected.lines[position + 1..]
   require never_entered.groups == corrected.groups
+  require never_entered.suspect_days == corrected.suspect_days
   claim if Board(corrected, today) returns shown {
     if Board(never_entered, today) returns expected { identical(shown, expected) }
   }
