@@ -142,7 +142,7 @@ pub proof fn moves_give_water(history: [Entry], group: GroupId, day: Int) {
   if facts.tank_after(history, group) is some(tank) { moves_place_tanks(history, tank, day) }
 }
 
-proof fn moves_place_tanks(history: [Entry], tank: TankId, day: Int) {
+pub proof fn moves_place_tanks(history: [Entry], tank: TankId, day: Int) {
   require every entry in history { entry.day < day }
   claim facts.loop_after(facts.moves_before(history, day), tank) == facts.loop_after(history, tank)
 

@@ -432,3 +432,26 @@ fn sparse_story(seed: u64) -> Story {
 test "the board agrees with the model in a room that's mostly empty" (seed: u64) {
   expect_agreement(sparse_story(seed))
 }
+
+// This compares each day's board with the next, which no claim does, and doesn't use the model.
+test "from one day to the next, a tank only turns clean on its day or by a disinfection" (
+  seed: u64,
+) {
+  for story in [long_story(seed), sparse_story(seed)] {
+    room = story.room()
+    for today in 1..=last_day + longest_quarantine {
+      (eve, shown) = (Board(room, day(today - 1)), Board(room, day(today)))
+      for tank in room.tanks {
+        promised = eve.clean_day(tank.id) else continue
+        was_disinfected = shown.record.scenes.any(scene => {
+          water = scene.layout.water_in(tank.id)
+          scene.time.day == day(today)
+            and scene.disinfected == water
+            and room.groups.all(group => scene.layout.water_of(group.id) != water)
+        })
+
+        expect was_disinfected or (shown.clean_day(tank.id) else day(today)) >= promised
+      }
+    }
+  }
+}

@@ -100,7 +100,7 @@ pub proof fn contact_with_a_carrier_is_served(
 
 // The group's clock runs from this day or a later one. So it isn't in Cleared, and can't be put
 // there, for any day before its full number have passed.
-spec fn serves_from(status: Status, day: Day) -> Bool {
+pub spec fn serves_from(status: Status, day: Day) -> Bool {
   ready = day + status.group.details.days
   status.start is some(start)
     and start >= day
