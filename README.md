@@ -20,6 +20,9 @@ room there. It's written in Stet, whose pages are experimental.
   that the first has made suspect, so both start again.
 - Nobody is infectious before their first sick day. The form asks for the earliest day that they
   could have been.
+- The chain for a group or a tank is one way that it was exposed, where there may be several. It only
+  goes through water if no carrier accounts for the exposure.
+- An earlier version of the page can't read a room that has a disinfection in it.
 - A clearance is for today. It can't be dated back, so its date can't be mended.
 - A browser that's killed can lose its last saves. Only a saved copy covers that.
 
@@ -31,12 +34,15 @@ A first visit opens on a sample room, a week into an outbreak.
   Drop it in a tank to start its clock, and in Cleared when its days are done. The keys work too,
   and so do the buttons.
 - **Log shared water, a borrowed net or an illness,** dated back to when it happened. Each form
-  shows whose clock would change before you save it.
+  shows whose clock and which water would change before you save it.
 - **Press a group's name** for the chain of contacts that set its clock, and to log a recovery or a
   loss. The **Timeline** draws every group's days, with arrows for how an illness traveled.
+- **A tank's menu** says why its water is suspect, and logs a disinfection. Water that has exposed a
+  group gets its own lane on the Timeline, in the weeks when the illness went through it.
 - **Strike out a mistake** in the **Logbook**. To mend a date, strike the line out and log it again.
   A group that's lost has no card, but its name is still on the Timeline.
-- The ⋯ menu saves a copy to a file, opens one, and starts an empty room.
+- The ⋯ menu sets how long water stays suspect, saves a copy to a file, opens one, and starts an
+  empty room.
 - If the browser's room can't be read, a warning offers to save its text to a file, exactly as it
   was. The warning stays until you dismiss it and confirm, which erases that text.
 
@@ -109,26 +115,33 @@ anyone relies on the board.
 
 ## What's proved
 
-Only the groups, the tanks and the logbook are saved. Each board is worked out afresh from them, by
-the code in site/src/rules. The proofs run from the lines of the logbook to each group's clock and
-stage. They're about calls that return, and most are stated in promises.stet.
+Only the groups, the tanks, the logbook and the days that water stays suspect are saved. Each board
+is worked out afresh from them, by the code in site/src/rules. The proofs run from the lines of the
+logbook to each group's clock and stage, and each tank's clean day. They're about calls that return,
+and most are stated in promises.stet and water_promises.stet.
 
 They take three things as given, so those are the ones to read against the rules above. facts.stet
-says what the lines mean: who was in which water, who was sick, and what a contact is. chains.stet
-says when a contact passes an illness on, and relays.stet when it hands a restart on to a tankmate.
-None of those definitions calls the code that it judges.
+says what the lines mean: who was in which water, who was sick, what a contact is, and which
+disinfections count. chains.stet says when a contact passes an illness on, and relays.stet when it
+hands a restart on to a tankmate. None of those definitions calls the code that it judges.
 
 - **The replay** uses just the lines that aren't struck out, by day and then as they were written.
-  It finds the same sick days, water and nets that they give.
-- **Rule 1.** Whatever a group caught came down a chain of logged contacts from a sick group, with
-  no link going back in time, or coming from a carrier whose own days were up. Every such chain is
-  followed, however long it is, and however many of its links are on one day.
+  It finds the same sick days, water, nets and disinfections that they give.
+- **Rule 1.** Whatever a group or a tank caught came down a chain of logged contacts from a sick
+  group, with no link going back in time, or coming from a carrier whose own days were up, or from
+  water that was clean again. Every such chain is followed, however long it is, and however many of
+  its links are on one day.
 - **Rule 2.** A clock runs from the latest day on which its group was sick, came into the room, had
   new company, had a restart handed on to it or was reached by a chain. A group in Cleared had
   completed its days since then by the clearance that last took it out of a tank, and it's only
   recalled if it hadn't. Only a group in a tank can be cleared. A group that's sick today isn't in
   Cleared, and can't be cleared.
-- **Groups that share water** have clocks that run from the same day.
+- **Rule 4.** A tank that a chain reached is suspect for its full days from then, unless its whole
+  water has been disinfected since with no animals on it. That includes every tank of the water that
+  a sick group was on. No other tank is suspect, and none for longer. A group that comes onto such
+  water serves its full days from then.
+- **Groups that share water** have clocks that run from the same day, and tanks that share it are all
+  clean or have the same clean day.
 - **A lost group** that last left its tank by a clearance is marked as a risk to the research tanks
   just if that clearance came too soon. One that was never cleared never is.
 - **Rule 3.** A room with a struck line gives the same board as one that never had that line,
@@ -143,29 +156,31 @@ None of those definitions calls the code that it judges.
 - **The logbook.** No screen adds or restores a line without the checks, and no edit to a room
   erases or rewrites one. A line can always be struck out. If no line comes after its group's loss,
   no new or restored line does. Undo, a file and the sample replace the whole room unchecked, but
-  the three rules hold for any room.
-- **An edit** changes just the one group or tank, and only if it's still as the form saw it.
+  the four rules hold for any room.
+- **An edit** changes just the one group, tank or number, and only if it's still as the form saw it.
 - **Adding** a group or a tank to a room never panics, and fails just if the room has no id left.
 - **A preview** of a line, a correction, an edit or a tank has each group's status and delay as
-  they'll be once that's saved, for a move dated today or earlier. A tank's delay is never less than
-  what any other group would lose by it, and it's 0 just if none would lose a day. Every tank is
-  offered but the one that the group was in. One that's shown to delay, expose or recall a group, or
-  to put the research tanks at risk, never comes ahead of one that isn't.
+  they'll be once that's saved, for a move dated today or earlier. It has just the tanks whose clean
+  day would change, with that day. A tank's delay is never less than what any other group would lose
+  by it, and it's 0 just if none would lose a day. Every tank is offered but the one that the group
+  was in. One that's shown to delay, expose or recall a group, or to put the research tanks at risk,
+  never comes ahead of one that isn't.
 - **Dismissing** an unread room only erases it after a yes. That nothing else loses it is only tested.
 
 ## What's only tested
 
 - The whole board is compared with a separate slow model on generated logbooks, which have struck
-  lines, and groups with different numbers of days (model.tests). That checks facts.stet and
-  chains.stet a second way. It's also all that checks the date of a group's latest illness, and
-  which line wins when it has been both cleared and lost.
+  lines, disinfections, and different numbers of days for each group and for water (model.tests).
+  That checks facts.stet and chains.stet a second way. It's also all that checks the date of a
+  group's latest illness, which line wins when it has been both cleared and lost, and which
+  disinfections are marked "Doesn't count". Each day's clean days are compared with the next day's.
 - On those logbooks, every tank's preview is compared with the model and with the board once the
   move is saved. That covers the tanks' totals, their illness risks and recalls, and their full
   order. A clearance that's written is seen to stand, and a saved room to read back the same.
 - After generated runs of writing, striking out and restoring, each living group's illness or
   recovery can be logged, a due clearance is accepted, and no lost group is sick.
-- Which lines can be restored, which reason a refusal gives, the chain that a group's sheet picks,
-  the other badges and the timeline are compared with answers worked out by hand.
+- Which lines can be restored, which reason a refusal gives, the chain that's picked for a group or
+  a tank, the other badges and the timeline are compared with answers worked out by hand.
 - Page tests cover what's drawn and said, which groups a form lists, that it saves what it
   previewed, today's date, names, dragging, Undo, files, unreadable rooms, full storage, two tabs at
   once, a tab that missed a save, and a phone's width. They've been run in Chromium and in Stet's
@@ -175,7 +190,7 @@ A room that's read from storage or a file is checked as it's read, for ids that 
 missing. That's a check at run time.
 
 It isn't proved that the page never panics. With three busy years in the logbook (220 groups and 12
-tanks), comparing the tanks took about 0.3 seconds, or 0.6 with long illnesses on two large loops.
+tanks), comparing the tanks took about 0.4 seconds, or 1 with long illnesses on two large loops.
 That grows with the logbook.
 
 ## Stet's parts

@@ -19,11 +19,19 @@ const rules: List<(Str, Str)> = [
   ),
   (
     "A net goes one way.",
-    "It links all the water of one tank to all the water of the other, for the whole of that day. Moves on one day count in the order that they were logged.",
+    "It links all the water of one tank to all the water of the other, for the whole of that day, and carries nothing while they share water. Moves and disinfections on one day count in the order that they were logged.",
   ),
   (
-    "Empty water carries nothing.",
-    "The board assumes that you disinfect a tank or a loop when its last animals leave.",
+    "Illness outlasts its animals.",
+    "A loop, or a tank on its own, turns suspect when a group on it is sick or exposed, a carrier comes to it, a net comes from suspect water or a carrier, or it's joined to suspect water. That's its day 0. It's clean on day 21, or on the day that you set in the ⋯ menu. A tank that leaves a loop keeps the loop's count.",
+  ),
+  (
+    "Suspect water exposes whoever meets it.",
+    "That's a group that comes onto it, or whose water is joined to it or gets a net from it. Groups that stay on it aren't exposed again, and can be cleared. A move within one loop exposes nobody.",
+  ),
+  (
+    "Disinfecting makes it clean.",
+    "Log that from the menu under a tank's name, for a whole loop or a tank on its own water, with no animals on it. It undoes no earlier exposure. If later news shows animals there, or that tank on a loop, it doesn't count.",
   ),
   (
     "Late news counts.",
