@@ -20,8 +20,8 @@ room there. It's written in Stet, whose pages are experimental.
   that the first has made suspect, so both start again.
 - Nobody is infectious before their first sick day. The form asks for the earliest day that they
   could have been.
-- The chain for a group or a tank is one way that it was exposed, where there may be several. It only
-  goes through water if no carrier accounts for the exposure.
+- The chain for a group or a tank shows one way that it was exposed, where there may be several. So
+  striking out a net in it may only bring up another chain.
 - An earlier version of the page can't read a room that has a disinfection in it.
 - A clearance is for today. It can't be dated back, so its date can't be mended.
 - A browser that's killed can lose its last saves. Only a saved copy covers that.

@@ -72,7 +72,9 @@ pub proof fn suspect_water_has_a_reason(room: Room, board: Board, tank: TankId) 
   }) else return
 
   spec latest = record.exposures[at]
-  tanks_only_catch(record, latest)
+
+  // A tank is never sick, and has no clock to restart.
+  prove latest.cause is :caught(_, _)
   chains.only_chains_are_followed(room, board, at)
   evidence.cleanings_are_as_logged(record, latest, Time.end_of(record.today))
   spec route = Route {
@@ -81,15 +83,6 @@ pub proof fn suspect_water_has_a_reason(room: Room, board: Board, tank: TankId) 
   }
 
   prove is_reached(history, room, tank, latest.time, route)
-}
-
-proof fn tanks_only_catch(record: Record, it: Exposure) {
-  require record.exposures.has(it) and it.host is :tank(_)
-  claim it.cause is :caught(_, _)
-
-  if it.cause is :mixed(contact) | :rejoined(contact, _) {
-    evidence.contacts_are_as_logged(record, contact)
-  }
 }
 
 // Illness outlasts its animals. Every tank of the water that a sick group was on is counted from
@@ -222,7 +215,6 @@ pub proof fn tank_keeps_up(
   decreases (time.day, time.turn)
   claim any own in record.exposures { has_kept_up(record, given, own, mate, time) }
 
-  tanks_only_catch(record, given)
   if given.time == time {
     whole_water_is_reached(record, given, tank, mate)
     return
@@ -241,11 +233,10 @@ pub proof fn tank_keeps_up(
     tank_keeps_up(record, given, tank, mate, previous)
     if record.exposures.first_where(it => has_kept_up(record, given, it, mate, previous))
         is some(own) {
+      // A disinfection that cleaned the mate just now would have cleaned this tank too.
       prove not facts.is_cleaned_at(record.history, tank, time)
-      prove not facts.is_cleaned_at(record.history, mate, time)
       evidence.cleanings_are_as_logged(record, own, previous)
       evidence.cleanings_are_as_logged(record, own, time)
-      prove has_kept_up(record, given, own, mate, time)
     }
   } else {
     spec water = facts.water_in(facts.moves_by(record.history, time), tank)
