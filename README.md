@@ -140,8 +140,8 @@ hands a restart on to a tankmate. None of those definitions calls the code that 
   water has been disinfected since with no animals on it. That includes every tank of the water that
   a sick group was on. No other tank is suspect, and none for longer. A group that comes onto such
   water serves its full days from then.
-- **Groups that share water** have clocks that run from the same day, and tanks that share it are all
-  clean or have the same clean day.
+- **Groups that share water** have clocks that run from the same day, and tanks that share it are
+  all clean or have the same clean day.
 - **A lost group** that last left its tank by a clearance is marked as a risk to the research tanks
   just if that clearance came too soon. One that was never cleared never is.
 - **Rule 3.** A room with a struck line gives the same board as one that never had that line,

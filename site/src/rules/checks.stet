@@ -45,7 +45,9 @@ pub fn write(edit room: Room, entry: Entry, today: Day) fails Refusal {
   claim if fails {
     identical(room, old room)
   } else {
-    room.lines == old room.lines + [Line { entry }] and room.groups == old room.groups
+    room.lines == old room.lines + [Line { entry }]
+      and room.groups == old room.groups
+      and room.suspect_days == old room.suspect_days
   }
 
   claim if stops_at_each_loss(old room.lines) { stops_at_each_loss(room.lines) }
@@ -64,6 +66,7 @@ pub fn correct(edit room: Room, position: Size, seen: Line, today: Day) fails Re
     identical(room, old room)
   } else {
     room.groups == old room.groups
+      and room.suspect_days == old room.suspect_days
       and room.lines
         == (old room.lines)[..position]
           + [Line { ..seen, is_struck: not seen.is_struck }]

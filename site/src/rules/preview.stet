@@ -282,12 +282,14 @@ pub fn tank_choices(room: Room, board: Board, group: GroupId, day: Day) -> List<
     room.tanks.has(choice.tank) and layout.tanks.get(group) != choice.tank.id
   }
 
+  ranked = gentlest_first(choices, layout, board.today())
+
   // No other tank is left out.
   prove every tank in room.tanks {
-    if layout.tanks.get(group) != tank.id { choices.any(choice => choice.tank == tank) }
+    if layout.tanks.get(group) != tank.id { ranked.any(choice => choice.tank == tank) }
   }
 
-  gentlest_first(choices, layout, board.today())
+  ranked
 }
 
 fn gentlest_first(choices: [Choice], layout: scenes.Layout, today: Day) -> List<Choice> {
