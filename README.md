@@ -23,7 +23,10 @@ room there. It's written in Stet, whose pages are experimental.
 - The chain for a group or a tank shows one way that it was exposed, where there may be several. So
   striking out a net in it may only bring up another chain.
 - An earlier version of the page can't read a room that has a disinfection in it.
-- A clearance is for today. It can't be dated back, so its date can't be mended.
+- A clearance comes after the moves that are already logged for its day. So if a newcomer took the
+  tank that day and was logged first, the two have met, and the clearance is refused. Strike the
+  move out, and log the two again in their order.
+- A group that really left before its days were complete can't be logged as cleared on that day.
 - A browser that's killed can lose its last saves. Only a saved copy covers that.
 
 ## Using it
@@ -89,6 +92,12 @@ anyone relies on the board.
 - If another line or a correction shows animals there, or that tank on a loop, the disinfection
   cleans nothing and the Logbook marks it "Doesn't count". No line is refused for its sake, and a
   struck one can always be restored.
+- A clearance can be logged for an earlier day, and gives the same board as if it had been logged
+  last thing on that day. The group has to have been in a tank as that day ended, with its days
+  complete. What reached the tank since doesn't count against it. Its own illness since then doesn't
+  refuse the clearance either, but recalls the group.
+- An earlier clearance is refused if the group has a move on a later day that isn't struck out.
+  Another clearance or a loss is a move too. One for today is judged just as the Clear button's is.
 - Nothing is traced inside the research tanks.
 - If late news shows that a group was cleared too soon, or it falls sick afterward, it's recalled to
   Observation. It reads "Waits for a tank", even if it's sick, and can't be cleared. Its clock starts
