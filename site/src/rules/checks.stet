@@ -18,6 +18,9 @@ pub type Refusal =
   | already_sick
   | not_sick
   | not_ready
+  | was_not_ready
+  | not_in_a_tank
+  | moved_since(last: Day)
   | on_a_loop(Loop)
   | has_animals
 
@@ -96,8 +99,11 @@ pub fn refusal(room: Room, entry: Entry, today: Day) -> Refusal? {
   }
 
   claim if entry.event is :cleared(id) {
-    if Board(room, today) returns board {
-      (result is none) == (is_timely(room, entry, today) and is_due(board, id, entry.day))
+    if Board(room, entry.day) returns board {
+      (result is none)
+        == (is_timely(room, entry, today)
+          and is_due(board, id, entry.day)
+          and (entry.day == today or stays_put_after(room, id, entry.day)))
     }
   }
 
@@ -157,6 +163,15 @@ pub spec fn is_due(board: Board, id: GroupId, day: Day) -> Bool {
   }
 }
 
+// No line that stands moves the group on a later day, whether to a tank or out of the room.
+pub spec fn stays_put_after(room: Room, id: GroupId, day: Day) -> Bool {
+  every line in room.lines {
+    if not line.is_struck and line.entry.event.group() == id and facts.is_a_move(line.entry) {
+      line.entry.day <= day
+    }
+  }
+}
+
 // Why the entry can't stand at this position in the logbook, between its group's arrival and loss.
 fn stay_refusal(room: Room, position: Size, entry: Entry, today: Day) -> Refusal? {
   id = try entry.event.group()
@@ -199,15 +214,30 @@ fn event_refusal(room: Room, entry: Entry, today: Day) -> Refusal? {
     :net(from, to) if from == to => :same_tank
     :fell_sick(group) if illness.is_still_sick(spells, group) => :already_sick
     :recovered(group) if not illness.is_still_sick(spells, group) => :not_sick
-    :cleared(group) if not is_ready(Board(room, today), group, entry.day) => :not_ready
+    :cleared(group) if not layout.tanks.has(group) => :not_in_a_tank
+    :cleared(group) => clearance_refusal(room, group, entry.day, today)
     :disinfected(:in_tank(tank)) if layout.loops.get(tank) is some(shared) => :on_a_loop(shared)
     :disinfected(water) if layout.has_animals(water) => :has_animals
     else => none
   }
 }
 
-fn is_ready(board: Board, group: GroupId, day: Day) -> Bool {
-  board.status(group) is some(status) and status.can_be_cleared(day)
+// A clearance is judged by the board as its own day ended, since what reached the tank afterward
+// never reached the group.
+fn clearance_refusal(room: Room, group: GroupId, day: Day, today: Day) -> Refusal? {
+  if day < today and last_move_of(room, group) is some(last) and last > day {
+    return :moved_since(last)
+  }
+
+  if Board(room, day).status(group) is some(status) and status.can_be_cleared(day) { return none }
+  if day < today { :was_not_ready } else { :not_ready }
+}
+
+fn last_move_of(room: Room, group: GroupId) -> Day? {
+  room.entries()
+    .filter(entry => entry.event is :moved(who, _) | :cleared(who) | :gone(who) and who == group)
+    .map(entry => entry.day)
+    .max()
 }
 
 fn has_loss(lines: [Line], group: GroupId, day: Day) -> Bool {

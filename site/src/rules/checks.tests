@@ -1,6 +1,7 @@
 import random
-import ./helpers { ann, bob, day, room_with, t1, t2 }
-import ./model { When, event_for, last_day, long_story }
+import ./helpers { ann, bob, day, room_with, t1, t2, t3 }
+import ./model { Story, When, event_for, last_day, long_story, outlook_of }
+import ./preview
 
 // Why an entry is refused on day 12. Ann has been in T1 since day 2, and was sick on days 3 to 5.
 fn refused(on: Int, event: Event, earlier: List<(Int, Event)> = []) -> Refusal? {
@@ -59,6 +60,41 @@ test "a group can't be cleared early" {
   expect refused(12, :cleared(bob), [(2, :moved(bob, t2))]) is none
 }
 
+test "an earlier clearance is judged as its own day ended" {
+  stay = (0, Event.moved(bob, t2))
+  cleared = Event.cleared(bob)
+  expect refused(9, cleared, [stay]) == :was_not_ready and refused(10, cleared, [stay]) is none
+  expect refused(13, cleared, [stay]) == :in_the_future
+  expect refused(-1, cleared, [stay]) == :before_arrival(day(0))
+  for event in [Event.net(t1, t2), :moved(ann, t2), :fell_sick(bob)] {
+    expect refused(10, cleared, [stay, (10, event)]) == :was_not_ready
+    expect refused(10, cleared, [stay, (11, event)]) is none
+  }
+}
+
+test "a clearance needs its group in a tank as that day ends" {
+  expect refused(11, :cleared(bob)) == :not_in_a_tank
+  expect refused(1, :cleared(ann)) == :not_in_a_tank
+  for exit in [Event.cleared(bob), :gone(bob)] {
+    expect refused(11, :cleared(bob), [(0, :moved(bob, t2)), (11, exit)]) == :not_in_a_tank
+  }
+}
+
+test "an earlier clearance can't come before its group's move, clearance or loss" {
+  stay = (0, Event.moved(bob, t2))
+  cleared = Event.cleared(bob)
+  for later in [Event.moved(bob, t3), cleared, :gone(bob)] {
+    expect refused(10, cleared, [(11, later), stay]) == :moved_since(day(11))
+  }
+
+  expect refused(11, cleared, [stay, (11, :moved(bob, t3))]) is none
+  expect refused(10, cleared, [stay, (11, :plumbed(t2, :a))]) is none
+
+  // A room from another time zone can have a line for tomorrow.
+  expect refused(11, cleared, [stay, (13, :moved(bob, t3))]) == :moved_since(day(13))
+  expect refused(12, cleared, [stay, (13, :moved(bob, t3))]) is none
+}
+
 test "nothing happens to a group after it's gone, though an illness can be found later" {
   expect refused(1, :gone(ann)) == :before_last_line(day(5))
   expect refused(4, :gone(ann)) == :before_last_line(day(5)) and refused(5, :gone(ann)) is none
@@ -98,6 +134,46 @@ test "a clearance is written just when the model has the days complete, and it t
     expect is_written == (is_ready and not was_lost)
     if is_written {
       expect Board(saved, day(today)).statuses[index].standing == :cleared(day(today))
+    }
+  }
+}
+
+// The story as it would have been written, had the clearance been logged last thing on its day.
+fn cleared_on_time(story: Story, group: model.Index, on: When) -> Story {
+  (so_far, since) = (story.steps.filter(it => it.0 <= on), story.steps.filter(it => it.0 > on))
+  Story { ..story, steps: so_far + [(on, :clear(group))] + since }
+}
+
+test "a late clearance is written just if it was due, and gives the board of one logged on time" (
+  seed: u64,
+) {
+  (story, today) = (long_story(seed), last_day + 1)
+  room = story.room()
+  before = Board(room, day(today))
+  for on in 0..=last_day {
+    for index, then in story.outlooks(on) {
+      entry = Entry { day: day(on), event: event_for(:clear(index)) }
+      is_due = then.standing is :observed(_) and then.ready is some(ready) and ready <= day(on)
+      is_barred = story.steps.any(((when, step)) => {
+        (when < on and step == :lose(index))
+          or (when > on and step is :move(who, _) | :clear(who) | :lose(who) and who == index)
+      })
+
+      var saved = copy room
+      _ = write(edit saved, entry, day(today)) catch _ {}
+      expect (saved != room) == (is_due and not is_barred)
+      if saved == room { continue }
+
+      (after, on_time) = (Board(saved, day(today)), cleared_on_time(story, index, on))
+      expect after.statuses == Board(on_time.room(), day(today)).statuses
+      expect after.statuses.map(it => outlook_of(it)) == on_time.outlooks(today)
+      expect room.tanks.map(tank => after.clean_day(tank.id)) == on_time.clean_days(today)
+      expect preview.of_writing(room, before, entry).effects.map(it => it.after) == after.statuses
+
+      // Nothing but their own illness can reach them once they've left.
+      fell_sick = story.steps.any(it => it.0 > on and it.1 == :sicken(index))
+      expect after.statuses[index].standing
+        == if fell_sick { :recalled(day(on)) } else { :cleared(day(on)) }
     }
   }
 }

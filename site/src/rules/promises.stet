@@ -341,19 +341,21 @@ pub proof fn a_logged_net_is_served(
   every_exposure_is_served(room, board, status, time.day)
 }
 
-// A clearance is refused until the days are complete since each exposure that the logbook gives.
+// A clearance is refused until the days are complete since each exposure that the logbook gives up
+// to its day, however late it's logged. `board` is the room as that day ended.
 pub proof fn an_early_clearance_is_refused(
   room: Room,
   board: Board,
   group: Group,
   exposed_on: Day,
   entry: Entry,
+  today: Day,
 ) {
-  require Board(room, board.today()) returns _ and identical(board, Board(room, board.today()))
+  require Board(room, entry.day) returns _ and identical(board, Board(room, entry.day))
   require room.groups.has(group) and entry.event == :cleared(group.id)
   require is_restarted(board.record.history, room, group.id, exposed_on)
-  require exposed_on <= board.today() and entry.day < exposed_on + group.details.days
-  claim checks.refusal(room, entry, board.today()) is not none
+  require exposed_on <= entry.day < exposed_on + group.details.days
+  claim checks.refusal(room, entry, today) is not none
 
   prove every status in board.statuses {
     if status.group.id == group.id { status.group == group and serves_from(status, exposed_on) }
@@ -362,8 +364,9 @@ pub proof fn an_early_clearance_is_refused(
   }
 }
 
-// A group in a tank can be cleared today if its days are complete since every such exposure.
-pub proof fn a_due_clearance_is_written(room: Room, board: Board, status: Status) {
+// A group that was in a tank as a day ended can be cleared for that day if its days were complete
+// since every such exposure. That's still so on any later day, as long as it hasn't moved since.
+pub proof fn a_due_clearance_is_written(room: Room, board: Board, status: Status, today: Day) {
   require Board(room, board.today()) returns _ and identical(board, Board(room, board.today()))
   require board.statuses.has(status) and checks.is_here(room, status.group.id, board.today())
   require status.standing is :observed(_) and status.start is not none
@@ -373,11 +376,11 @@ pub proof fn a_due_clearance_is_written(room: Room, board: Board, status: Status
     }
   }
 
-  claim checks.refusal(
-    room,
-    Entry { day: board.today(), event: :cleared(status.group.id) },
-    board.today(),
-  ) is none
+  require today == board.today()
+    or (today > board.today() and checks.stays_put_after(room, status.group.id, board.today()))
+
+  claim checks.refusal(room, Entry { day: board.today(), event: :cleared(status.group.id) }, today)
+    is none
 
   every_clock_has_a_reason(room, board, status)
 }
