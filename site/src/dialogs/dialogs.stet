@@ -21,6 +21,7 @@ pub type Form =
   | disinfection(Water?)
   | illness(GroupId?)
   | recovery(GroupId)
+  | clearance(GroupId)
   | loss(GroupId)
   | suspicion(TankId)
   | choose_tank(GroupId, TankId?)
@@ -48,6 +49,7 @@ pub view Dialogs() {
       :disinfection(water) => <entry_forms.DisinfectionForm suggested={water}/>
       :illness(group) => <entry_forms.IllnessForm suggested={group}/>
       :recovery(group) => <entry_forms.RecoveryForm group={group}/>
+      :clearance(group) => <entry_forms.ClearanceForm group={group}/>
       :loss(group) => <entry_forms.LossForm group={group}/>
       :suspicion(tank) => <Suspicion tank={tank}/>
       :choose_tank(group, tank) => <TankChooser group={group} suggested={tank}/>

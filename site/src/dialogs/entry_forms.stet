@@ -110,6 +110,17 @@ pub view RecoveryForm(group: GroupId) {
   ></EntryForm>
 }
 
+pub view ClearanceForm(group: GroupId) {
+  <EntryForm
+    title="Log an earlier clearance for {words.group(group)}"
+    intro="They leave their tank on that day, after the moves that are already logged for it."
+    accept="Log the clearance"
+    date_label="Cleared on"
+    days_ago={1}
+    event={Event.cleared(group)}
+  ></EntryForm>
+}
+
 pub view LossForm(group: GroupId) {
   <EntryForm
     title="{words.group(group)} lost or sent away"
@@ -120,16 +131,18 @@ pub view LossForm(group: GroupId) {
   ></EntryForm>
 }
 
-// `event` is none until the fields that are passed as children have been filled in.
+// `event` is none until the fields that are passed as children have been filled in. The date
+// starts at `days_ago` before today.
 view EntryForm(
   title: Str,
   intro: Str,
   accept: Str,
   date_label: Str,
   event: Event?,
+  days_ago: Int = 0,
   children: view(),
 ) {
-  var date: time.Date? = calendar.date_of(calendar.today)
+  var date: time.Date? = calendar.date_of(calendar.today - days_ago)
   var note = ""
 
   live entry = draft(event, @date)

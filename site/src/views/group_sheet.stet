@@ -76,6 +76,9 @@ view Actions(status: Status) {
     if status.can_be_cleared(calendar.today) {
       <button class="primary" on.click={moves.clear(@id)}>"Clear them"</button>
     }
+    if status.standing is :observed(_) {
+      <button on.click={dialogs.open(:clearance(@id))}>"Log an earlier clearance"</button>
+    }
     // Even a lost group may have an earlier move that comes to light.
     <button on.click={dialogs.open(:choose_tank(@id, none))}>"Move to a tank"</button>
     if not status.is_sick {

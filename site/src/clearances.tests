@@ -1,0 +1,255 @@
+// Clearances that are logged late. In these tests, today is March 4.
+import json
+import test_tabs { BrowserTab, css, open_blank_tab, open_tab, wait }
+import ./rules/sample
+import ./steps {
+  disinfect, drag_to_stage, fill_in_disinfection, fill_in_illness, log_net, march_1, on_card,
+  on_tank, open_sheet, previewed, previewed_water, strike_out,
+}
+import ./store { Saved }
+
+with test_tabs
+
+const stars = "Bat stars"
+const frags = "Staghorn frags"
+const offer = "Log an earlier clearance"
+const accept = "Log the clearance"
+
+// The sample of March 1, three days after it was saved.
+fn open_on_march_4() -> BrowserTab {
+  tab = open_blank_tab()
+  wait(24h * 3)
+  tab.store(:local, "quarantine", json.encode(Saved { room: sample.sample_room(march_1) }))
+  tab.visit("/")
+  expect tab.is_visible("Thursday, March 4, 2027")
+  tab
+}
+
+fn fill_in_clearance(tab: BrowserTab, group: Str, date: Str) {
+  open_sheet(tab, group)
+  tab.click(offer)
+  tab.type("Cleared on", date)
+}
+
+fn save_clearance(tab: BrowserTab) {
+  tab.click(accept)
+  tab.click("Close")
+}
+
+fn log_clearance(tab: BrowserTab, group: Str, date: Str) {
+  fill_in_clearance(tab, group, date)
+  save_clearance(tab)
+}
+
+fn move_on_march_3(tab: BrowserTab, group: Str, tank: Str) {
+  open_sheet(tab, group)
+  tab.click("Move to a tank")
+  tab.type("Moved on", "2027-03-03")
+  tab.click(tank)
+  tab.click("Put them in {tank}")
+  tab.click("Close")
+}
+
+fn log_net_from_hospital(tab: BrowserTab) {
+  log_net(tab, "Hospital (now Clownfish)", "Q7 (now Bat stars)", "2027-03-03")
+}
+
+// Whether the rack shows this tank with no animals in it.
+fn is_empty(tab: BrowserTab, tank: Str) -> Bool {
+  tab.count(css(".tank[data-name='{tank}'] .animal")) == 0
+}
+
+fn expect_refusal(tab: BrowserTab, date: Str, problem: Str) {
+  before = tab.stored(:local, "quarantine")
+  tab.type("Cleared on", date)
+  expect tab.texts(css(".form-dialog .alert")) == [problem] and tab.is_disabled(accept)
+  expect tab.count(css(".effects")) == 0
+  tab.press_in("Note (optional)", "enter")
+  expect tab.stored(:local, "quarantine") == before
+}
+
+test "a clearance for an earlier day gives that date everywhere, and can be undone" {
+  tab = open_on_march_4()
+  expect not is_empty(tab, "Q7")
+  open_sheet(tab, stars)
+  tab.click(offer)
+  expect tab.value("Cleared on") == "2027-03-03"
+  tab.type("Cleared on", "2027-03-02")
+  tab.type("Note (optional)", "To bay 3")
+  expect previewed(tab) == ["{stars}: Ready to clear → Cleared: No delay"]
+  tab.click(accept)
+  expect tab.texts(css(".history li span")).last()
+    == "{stars} cleared for the research tanks, Mar 2"
+  tab.click("Close")
+  expect on_card(tab, stars, "reason") == "Cleared Mar 2" and is_empty(tab, "Q7")
+  tab.click("Logbook")
+  expect tab.texts(css("tbody td"))[..4]
+    == ["Mar 2, 2027", "Move", "{stars} cleared for the research tanks", "To bay 3"]
+  tab.click("Timeline")
+  lane = ".lane[data-name='{stars}']"
+  expect tab.attribute(css("{lane} [data-mark=cleared]"), "data-tip") == "Mar 2: Cleared"
+  expect tab.count(css("{lane} [data-mark=cleared] ~ [data-mark]")) == 0
+  tab.click("Board")
+
+  tab.click("Undo")
+  expect ["place", "outlook"].map(it => on_card(tab, stars, it)) == ["×8 · Q7", "Ready to clear"]
+  tab.click("Redo")
+  tab.reload()
+  expect on_card(tab, stars, "reason") == "Cleared Mar 2"
+}
+
+test "a net that came after the group left reaches only its tank" {
+  tab = open_on_march_4()
+  log_net_from_hospital(tab)
+  expect ["badge", "outlook"].map(it => on_card(tab, stars, it)) == ["Exposed", "Ready Mar 24"]
+  log_clearance(tab, stars, "2027-03-02")
+  expect on_card(tab, stars, "reason") == "Cleared Mar 2" and tab.count(css("main .alert")) == 0
+  expect on_tank(tab, "Q7") == ["Suspect", "Clean Mar 24"]
+
+  line = "{stars} cleared for the research tanks, Mar 2"
+  strike_out(tab, line)
+  expect on_card(tab, stars, "outlook") == "Ready Mar 24"
+  open_sheet(tab, stars)
+  tab.click("Restore: {line}")
+  tab.click("Restore it")
+  tab.click("Close")
+  expect on_card(tab, stars, "reason") == "Cleared Mar 2"
+}
+
+test "the group that took the tank afterward gets its days back, as the preview shows" {
+  tab = open_on_march_4()
+  move_on_march_3(tab, "Moon jellies", "Q7")
+  expect [stars, "Moon jellies"].all(it => on_card(tab, it, "outlook") == "Ready Mar 24")
+  fill_in_clearance(tab, stars, "2027-03-02")
+  expect previewed(tab) == [
+    "{stars}: Ready Mar 24 → Cleared: 20 days sooner",
+    "Moon jellies: Ready Mar 24 → Ready Mar 6: 18 days sooner",
+  ]
+  save_clearance(tab)
+  expect on_card(tab, "Moon jellies", "outlook") == "Ready Mar 6"
+}
+
+test "the tank can be disinfected once the clearance is logged" {
+  tab = open_on_march_4()
+  log_net_from_hospital(tab)
+  fill_in_disinfection(tab, "Q7", date: "2027-03-04")
+  expect tab.is_disabled("Log the disinfection")
+  tab.click("Cancel")
+  log_clearance(tab, stars, "2027-03-02")
+  disinfect(tab, "Q7", date: "2027-03-04")
+  expect on_tank(tab, "Q7") == []
+}
+
+test "only a group in a tank is offered the form" {
+  tab = open_on_march_4()
+  fill_in_illness(tab, "Turban snails (arrived Feb 28)", "2027-03-03")
+  tab.click("Report and trace")
+  for _, (group, is_offered) in [
+    ("Day octopus", false),
+    ("Turban snails", false),
+    (frags, false),
+    ("Moon jellies", true),
+    ("Clownfish", true),
+  ] {
+    open_sheet(tab, group)
+    expect tab.is_visible(offer) == is_offered
+    tab.click("Close")
+  }
+}
+
+test "a clearance's date is mended by striking it out and logging it again" {
+  tab = open_on_march_4()
+  before = tab.texts(css(".stage .group"))
+  strike_out(tab, "{frags} cleared for the research tanks, Feb 25")
+  log_clearance(tab, frags, "2027-02-26")
+  expect on_card(tab, frags, "reason") == "Cleared Feb 26"
+  expect tab.texts(css(".stage .group"))
+    == before.map(it => it.replace("Cleared Feb 25", "Cleared Feb 26"))
+}
+
+test "a clearance can't come before a move of its group, but can follow one on its day" {
+  tab = open_on_march_4()
+  move_on_march_3(tab, stars, "Q8")
+  open_sheet(tab, stars)
+  tab.click(offer)
+  expect_refusal(
+    tab,
+    "2027-03-02",
+    "The logbook has them moving after that, on Mar 3. If that's a mistake, strike it out first.",
+  )
+  expect_refusal(tab, "2027-03-05", "That day hasn't come yet.")
+  tab.type("Cleared on", "2027-03-03")
+  save_clearance(tab)
+  expect on_card(tab, stars, "reason") == "Cleared Mar 3"
+  expect is_empty(tab, "Q7") and is_empty(tab, "Q8")
+}
+
+test "a move that's struck out doesn't stand in its way" {
+  tab = open_on_march_4()
+  move_on_march_3(tab, stars, "Q8")
+  strike_out(tab, "{stars} went into Q8, Mar 3")
+  log_clearance(tab, stars, "2027-03-02")
+  expect on_card(tab, stars, "reason") == "Cleared Mar 2"
+}
+
+test "the buttons and dragging still clear for today, with no form" {
+  way = each("card", "sheet", "drag")
+  tab = open_on_march_4()
+  match way {
+    "card" => tab.click("Clear {stars}")
+    "sheet" => {
+      open_sheet(tab, stars)
+      tab.click("Clear them")
+    }
+    else => drag_to_stage(tab, stars, "cleared")
+  }
+
+  expect tab.count(css(".form-dialog")) == 0 and on_card(tab, stars, "reason") == "Cleared Mar 4"
+}
+
+test "a day that's too soon is refused, and today is allowed" {
+  tab = open_on_march_4()
+  open_sheet(tab, stars)
+  tab.click(offer)
+  expect_refusal(tab, "2027-02-28", "They hadn't completed their days by then.")
+  expect_refusal(tab, "2027-02-07", "They didn't arrive until Feb 8.")
+  expect_refusal(tab, "", "Enter a full date, in the year 2000 or later.")
+  tab.type("Cleared on", "2027-03-04")
+  save_clearance(tab)
+  expect on_card(tab, stars, "reason") == "Cleared Mar 4"
+}
+
+test "so is a day when the group was still waiting for a tank" {
+  tab = open_on_march_4()
+  move_on_march_3(tab, "Day octopus", "Q8")
+  open_sheet(tab, "Day octopus")
+  tab.click(offer)
+  expect_refusal(tab, "2027-03-02", "They weren't in a tank at the end of that day.")
+  expect_refusal(tab, "2027-03-04", "They haven't completed their days.")
+}
+
+test "a group that fell sick after it left is recalled, and its tank is clean" {
+  tab = open_on_march_4()
+  fill_in_illness(tab, "{stars} (arrived Feb 8)", "2027-03-03")
+  tab.click("Report and trace")
+  fill_in_clearance(tab, stars, "2027-03-02")
+  expect previewed(tab) == ["{stars}: Waits for recovery → Waits for a tank: Recalled"]
+  expect previewed_water(tab) == ["Q7: Suspect → Clean"]
+  tab.click(accept)
+  expect not tab.is_visible(offer)
+  tab.click("Close")
+  expect tab.texts(css("main .alert")) == ["Recall from the research tanks: {stars}"]
+  expect on_tank(tab, "Q7") == []
+}
+
+test "an open form refuses a clearance once another tab has cleared the group" {
+  one = open_on_march_4()
+  other = open_tab("/")
+  fill_in_clearance(one, stars, "2027-03-02")
+  other.click("Clear {stars}")
+  expect_refusal(
+    one,
+    "2027-03-02",
+    "The logbook has them moving after that, on Mar 4. If that's a mistake, strike it out first.",
+  )
+}
