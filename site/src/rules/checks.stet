@@ -234,6 +234,10 @@ fn clearance_refusal(room: Room, group: GroupId, day: Day, today: Day) -> Refusa
 }
 
 fn last_move_of(room: Room, group: GroupId) -> Day? {
+  claim every day: Day {
+    stays_put_after(room, group, day) == ((result else day) <= day)
+  }
+
   room.entries()
     .filter(entry => entry.event is :moved(who, _) | :cleared(who) | :gone(who) and who == group)
     .map(entry => entry.day)

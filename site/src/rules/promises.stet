@@ -6,6 +6,7 @@ import ./checks
 import ./evidence
 import ./facts
 import ./illness { Spell }
+import ./lateness
 import ./logbook { Day, Entry, GroupId, Line }
 import ./record { Record }
 import ./relays
@@ -419,4 +420,30 @@ pub proof fn a_struck_line_leaves_no_trace(
   }
 
   prove corrected.entries() == never_entered.entries()
+}
+
+// A clearance that's logged late gives the same board as if it had been logged last thing on its
+// own day, and so does any other line. `since` has the lines that were written in between.
+pub proof fn a_late_line_gives_the_same_board(
+  late: Room,
+  on_time: Room,
+  before: [Line],
+  since: [Line],
+  line: Line,
+  today: Day,
+) {
+  require late.lines == before + since + [line] and on_time.lines == before + [line] + since
+  require every it in since { it.is_struck or it.entry.day != line.entry.day }
+  require late.groups == on_time.groups and late.suspect_days == on_time.suspect_days
+  claim if Board(late, today) returns shown {
+    if Board(on_time, today) returns expected { identical(shown, expected) }
+  }
+
+  if Board(late, today) returns shown {
+    if Board(on_time, today) returns expected {
+      lateness.history_is_the_same(
+        shown.record.history, expected.record.history, before, since, line, today,
+      )
+    }
+  }
 }
