@@ -35,7 +35,6 @@ proof fn counted_in_parts(first: [Line], second: [Line], third: [Line], today: D
     == counted(first, today) + counted(second, today) + counted(third, today)
 
   counted_in_two(first + second, third, today)
-  counted_in_two(first, second, today)
 }
 
 proof fn counted_in_two(first: [Line], second: [Line], today: Day) {
@@ -59,6 +58,8 @@ proof fn sorts_the_same(
   spec (written, timely) = (before + since + [entry], before + [entry] + since)
   spec order = order_of(written)
   spec moved = order.map(it => moved_up(it, from, to))
+
+  // The new positions pick out the same entries, and each of them once.
   prove every at in 0..written.size { timely[moved_up(at, from, to)] == written[at] }
   prove every at in 0..timely.size { moved.count_of(at) == 1 } by {
     counts_move_up(order, from, to, if at == to { from } else if at > to { at - 1 } else { at })
