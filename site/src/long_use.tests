@@ -81,6 +81,16 @@ test "an edit can still be previewed" {
   expect tab.texts(css(".effects .cost")) == ["+344 days"]
 }
 
+test "a clearance's date can still be mended" {
+  tab = open_busy_room()
+  steps.open_sheet(tab, "Group 209")
+  tab.click("Strike out: Group 209 cleared for the research tanks, Mar 1")
+  tab.click("Strike it out")
+  tab.click("Log an earlier clearance")
+  tab.click("Log the clearance")
+  expect steps.on_card(tab, "Group 209", "reason") == "Cleared Feb 28"
+}
+
 // Water stays suspect for a year, and each tank is logged as disinfected as its group leaves. That
 // only counts for the four that are on their own water.
 fn room_with_disinfections() -> Room {
