@@ -38,8 +38,11 @@ A first visit opens on a sample room, a week into an outbreak.
   and so do the buttons.
 - **Log shared water, a borrowed net or an illness,** dated back to when it happened. Each form
   shows whose clock and which water would change before you save it.
-- **Press a group's name** for the chain of contacts that set its clock, and to log a recovery or a
-  loss. The **Timeline** draws every group's days, with arrows for how an illness traveled.
+- **Press a group's name** for its sheet, which has the chain of contacts that set its clock, and
+  logs a recovery or a loss. The **Timeline** draws every group's days, with arrows for how an
+  illness traveled.
+- **Log an earlier clearance** from the sheet of a group that's in a tank, if it left while nobody
+  was at the board. The Clear buttons and dragging to Cleared are for today, and have no form.
 - **A tank's menu** says why its water is suspect, and logs a disinfection. Water that has exposed a
   group gets its own lane on the Timeline, in the weeks when the illness went through it.
 - **Strike out a mistake** in the **Logbook**. To mend a date, strike the line out and log it again.
@@ -155,13 +158,16 @@ hands a restart on to a tankmate. None of those definitions calls the code that 
   just if that clearance came too soon. One that was never cleared never is.
 - **Rule 3.** A room with a struck line gives the same board as one that never had that line,
   whatever was written before or since.
+- **A line that's logged late,** such as a clearance, gives the same board as if it had been logged
+  straight after the other lines of its own day.
 - **A group's status** has it in the tank where the logbook last put it, and as sick or held just
   when the logbook says so. A group in a tank or in Cleared always has a clock. Its badge only says
   Ready if it's in quarantine and that clock has run its days.
-- **Writing a line.** An early clearance is refused. Today's is written for a group in a tank
-  whose clock has run its days, if it has arrived and isn't logged as lost on an earlier day. A net
-  between two of the room's tanks is never refused for a day that has come. checks.stet says just
-  when each other line is refused, and a refusal changes nothing.
+- **Writing a line.** A clearance is written just if its day has come, and its group was in a tank
+  as that day ended, with its days complete since each exposure up to then. The group also has to
+  have arrived, and not be logged as lost on an earlier day. If the day is before today, it can have
+  no move on a later one. A net between two of the room's tanks is never refused for a day that has
+  come. checks.stet says just when each other line is refused, and a refusal changes nothing.
 - **The logbook.** No screen adds or restores a line without the checks, and no edit to a room
   erases or rewrites one. A line can always be struck out. If no line comes after its group's loss,
   no new or restored line does. Undo, a file and the sample replace the whole room unchecked, but
@@ -185,7 +191,8 @@ hands a restart on to a tankmate. None of those definitions calls the code that 
   disinfections are marked "Doesn't count". Each day's clean days are compared with the next day's.
 - On those logbooks, every tank's preview is compared with the model and with the board once the
   move is saved. That covers the tanks' totals, their illness risks and recalls, and their full
-  order. A clearance that's written is seen to stand, and a saved room to read back the same.
+  order. A clearance that's written is seen to stand, with its own date, unless its group has
+  fallen sick since. A saved room is seen to read back the same.
 - After generated runs of writing, striking out and restoring, each living group's illness or
   recovery can be logged, a due clearance is accepted, and no lost group is sick.
 - Which lines can be restored, which reason a refusal gives, the chain that's picked for a group or

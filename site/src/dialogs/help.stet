@@ -38,6 +38,10 @@ const rules: List<(Str, Str)> = [
     "Give an entry the day that it really happened. If it shows that a group was cleared too soon, that group is recalled. Its clock starts again when it's back in a tank.",
   ),
   (
+    "A clearance can be logged late.",
+    "Press the group's name, and then Log an earlier clearance. They leave their tank after that day's other moves, so nothing that reached it since counts against them. They must have completed their days by then, and have no later move. To mend the date, strike the line out and log it again.",
+  ),
+  (
     "Mistakes leave no trace.",
     "Strike a line out in the logbook, and the board is as if it had never been entered.",
   ),
