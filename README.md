@@ -129,58 +129,63 @@ anyone relies on the board.
 
 Only the groups, the tanks, the logbook and the days that water stays suspect are saved. Each board
 is worked out afresh from them, by the code in site/src/rules. The proofs run from the lines of the
-logbook to each group's clock and stage, and each tank's clean day. They're about calls that return,
-and most are stated in promises.stet and water_promises.stet.
+logbook to each group's clock and stage, and each tank's clean day. Reading today's date, saving the
+room, and what the page draws and says are only tested. Nor is it proved that the page never panics.
 
-They take three things as given, so those are the ones to read against the rules above. facts.stet
-says what the lines mean: who was in which water, who was sick, what a contact is, and which
-disinfections count. chains.stet says when a contact passes an illness on, and relays.stet when it
-hands a restart on to a tankmate. None of those definitions calls the code that it judges.
+Below, a *chain* is a run of logged contacts that leads from a sick group to a group or a tank.
 
-- **The replay** uses just the lines that aren't struck out, by day and then as they were written.
-  It finds the same sick days, water, nets and disinfections that they give.
-- **Rule 1.** Whatever a group or a tank caught came down a chain of logged contacts from a sick
-  group, with no link going back in time, or coming from a carrier whose own days were up, or from
-  water that was clean again. Every such chain is followed, however long it is, and however many of
-  its links are on one day.
-- **Rule 2.** A clock runs from the latest day on which its group was sick, came into the room, had
-  new company, had a restart handed on to it or was reached by a chain. A group in Cleared had
-  completed its days since then by the clearance that last took it out of a tank, and it's only
-  recalled if it hadn't. Only a group in a tank can be cleared. A group that's sick today isn't in
-  Cleared, and can't be cleared.
+- **The lines that count** are those up to today that aren't struck out. They're taken by day, and
+  then in the order that they were logged.
+- **Rule 1.** Whatever a group or a tank caught came down a chain. No link goes back in time, or
+  comes from a carrier whose days were up, or from water that was clean again. No chain is missed,
+  however long it is.
+- **Rule 2.** A clock runs from the latest day on which its group was sick, came into a tank from
+  outside, had new company, was restarted by a tankmate or was reached by a chain. A group in
+  Cleared had completed its days since then by the time that it left its tank. Only a group in a
+  tank can be cleared. One that's sick today isn't in Cleared, and can't be cleared.
+- **Rule 3.** A room with a struck line gives the same board as one that never had that line,
+  whatever was logged before or since.
 - **Rule 4.** A tank that a chain reached is suspect for its full days from then, unless its whole
   water has been disinfected since with no animals on it. That includes every tank of the water that
   a sick group was on. No other tank is suspect, and none for longer. A group that comes onto such
   water serves its full days from then.
-- **Groups that share water** have clocks that run from the same day, and tanks that share it are
-  all clean or have the same clean day.
-- **A lost group** that last left its tank by a clearance is marked as a risk to the research tanks
-  just if that clearance came too soon. One that was never cleared never is.
-- **Rule 3.** A room with a struck line gives the same board as one that never had that line,
-  whatever was written before or since.
-- **A line that's logged late,** such as a clearance, gives the same board as if it had been logged
-  straight after the other lines of its own day.
-- **A group's status** has it in the tank where the logbook last put it, and as sick or held just
+- **Groups that share water** have clocks that run from the same day. Tanks that share it are all
+  clean, or have the same clean day.
+- **The research tanks.** If a group last left its tank by a clearance, it's recalled just if that
+  came too soon or it has fallen sick since. If it's lost, it's marked as a risk instead, and a
+  group that was never cleared never is. Only that last clearance is judged: once a group is back in
+  a tank, nothing warns that it had left too soon.
+- **A group's status** has it in the tank where the logbook last put it, and as sick or on hold just
   when the logbook says so. A group in a tank or in Cleared always has a clock. Its badge only says
-  Ready if it's in quarantine and that clock has run its days.
-- **Writing a line.** A clearance is written just if its day has come, and its group was in a tank
-  as that day ended, with its days complete since each exposure up to then. The group also has to
-  have arrived, and not be logged as lost on an earlier day. If the day is before today, it can have
-  no move on a later one. A net between two of the room's tanks is never refused for a day that has
-  come. checks.stet says just when each other line is refused, and a refusal changes nothing.
-- **The logbook.** No screen adds or restores a line without the checks, and no edit to a room
-  erases or rewrites one. A line can always be struck out. If no line comes after its group's loss,
-  no new or restored line does. Undo, a file and the sample replace the whole room unchecked, but
-  the four rules hold for any room.
-- **An edit** changes just the one group, tank or number, and only if it's still as the form saw it.
-- **Adding** a group or a tank to a room never panics, and fails just if the room has no id left.
-- **A preview** of a line, a correction, an edit or a tank has each group's status and delay as
-  they'll be once that's saved, for a move dated today or earlier. It has just the tanks whose clean
-  day would change, with that day. A tank's delay is never less than what any other group would lose
-  by it, and it's 0 just if none would lose a day. Every tank is offered but the one that the group
-  was in. One that's shown to delay, expose or recall a group, or to put the research tanks at risk,
-  never comes ahead of one that isn't.
+  Ready if it's in a tank with its days complete.
+- **A clearance is accepted** just if its day has come, and the group was in a tank as that day
+  ended, with its days complete. The group has to have arrived by then, and not been lost earlier.
+  For a day before today, it can have no later move.
+- **A line that's logged late,** once it's accepted, gives the same board as if it had been logged
+  last thing on its own day. But a late clearance is refused if news logged in the meantime shows
+  that it came too soon, and then there's no recall. Logged on time, it would have led to one.
+- **Refusals.** A refused line changes nothing. A net between two of the room's tanks is never
+  refused for a day that has come. checks.stet says just when each other line is refused.
+- **The logbook.** A line can always be struck out, and is never erased or rewritten. Every new or
+  restored line is checked, and none can have a group here on a day after its loss. Undo, Redo,
+  opening a copy and starting over replace the whole room without those checks, but the four rules
+  hold for any room.
+- **An edit** changes just the one group, tank or number, and only if that hasn't changed since its
+  form opened.
+- **Adding** a group or a tank never panics. Once its form has accepted it, it only fails if the
+  room has no id left.
+- **A preview** of a line, a correction, an edit or a move has each group's status and delay as
+  they'll be once that's saved. It lists just the tanks whose clean day would change, with that day.
+- **Choosing a tank.** Every tank is offered but the one that the group was in. A tank's delay is at
+  least what any one other group would lose, and is 0 just if none would lose a day. A tank that
+  shows a delay, an illness risk or a recall never comes ahead of one that shows none. The exact
+  total, which tanks show an illness risk, and the rest of the order are only tested.
 - **Dismissing** an unread room only erases it after a yes. That nothing else loses it is only tested.
+
+Most of these are stated in promises.stet and water_promises.stet. They take three files as given,
+so read those against the rules above. facts.stet says who was in which water, who was sick, what a
+contact is, and which disinfections count. chains.stet says when a contact passes an illness on, and
+relays.stet when a group restarts a tankmate. None of those definitions calls the code that it judges.
 
 ## What's only tested
 
@@ -205,9 +210,9 @@ hands a restart on to a tankmate. None of those definitions calls the code that 
 A room that's read from storage or a file is checked as it's read, for ids that repeat or are
 missing. That's a check at run time.
 
-It isn't proved that the page never panics. With three busy years in the logbook (220 groups and 12
-tanks), comparing the tanks took about 0.4 seconds, or 1 with long illnesses on two large loops.
-That grows with the logbook.
+With three busy years in the logbook (220 groups and 12 tanks), comparing the tanks took about 0.4
+seconds, or 1 with long illnesses on two large loops. That grows with the logbook and the tanks: it
+took 10 to 13 seconds with 961 groups and 36 tanks.
 
 ## Stet's parts
 
