@@ -1,12 +1,9 @@
 // Clearances that are logged late. In these tests, today is March 4.
-import json
-import test_tabs { BrowserTab, css, open_blank_tab, open_tab, wait }
-import ./rules/sample
+import test_tabs { BrowserTab, css, open_tab }
 import ./steps {
-  disinfect, drag_to_stage, fill_in_disinfection, fill_in_illness, log_net, march_1, on_card,
-  on_tank, open_sheet, previewed, previewed_water, strike_out,
+  disinfect, drag_to_stage, fill_in_disinfection, fill_in_illness, log_net, on_card, on_tank,
+  open_sample_on, open_sheet, previewed, previewed_water, strike_out,
 }
-import ./store { Saved }
 
 with test_tabs
 
@@ -14,16 +11,6 @@ const stars = "Bat stars"
 const frags = "Staghorn frags"
 const offer = "Log an earlier clearance"
 const accept = "Log the clearance"
-
-// The sample of March 1, three days after it was saved.
-fn open_on_march_4() -> BrowserTab {
-  tab = open_blank_tab()
-  wait(24h * 3)
-  tab.store(:local, "quarantine", json.encode(Saved { room: sample.sample_room(march_1) }))
-  tab.visit("/")
-  expect tab.is_visible("Thursday, March 4, 2027")
-  tab
-}
 
 fn fill_in_clearance(tab: BrowserTab, group: Str, date: Str) {
   open_sheet(tab, group)
@@ -69,7 +56,7 @@ fn expect_refusal(tab: BrowserTab, date: Str, problem: Str) {
 }
 
 test "a clearance for an earlier day gives that date everywhere, and can be undone" {
-  tab = open_on_march_4()
+  tab = open_sample_on(4)
   expect not is_empty(tab, "Q7")
   open_sheet(tab, stars)
   tab.click(offer)
@@ -99,7 +86,7 @@ test "a clearance for an earlier day gives that date everywhere, and can be undo
 }
 
 test "a net that came after the group left reaches only its tank" {
-  tab = open_on_march_4()
+  tab = open_sample_on(4)
   log_net_from_hospital(tab)
   expect ["badge", "outlook"].map(it => on_card(tab, stars, it)) == ["Exposed", "Ready Mar 24"]
   log_clearance(tab, stars, "2027-03-02")
@@ -117,7 +104,7 @@ test "a net that came after the group left reaches only its tank" {
 }
 
 test "the group that took the tank afterward gets its days back, as the preview shows" {
-  tab = open_on_march_4()
+  tab = open_sample_on(4)
   move_on_march_3(tab, "Moon jellies", "Q7")
   expect [stars, "Moon jellies"].all(it => on_card(tab, it, "outlook") == "Ready Mar 24")
   fill_in_clearance(tab, stars, "2027-03-02")
@@ -130,7 +117,7 @@ test "the group that took the tank afterward gets its days back, as the preview 
 }
 
 test "the tank can be disinfected once the clearance is logged" {
-  tab = open_on_march_4()
+  tab = open_sample_on(4)
   log_net_from_hospital(tab)
   fill_in_disinfection(tab, "Q7", date: "2027-03-04")
   expect tab.is_disabled("Log the disinfection")
@@ -141,7 +128,7 @@ test "the tank can be disinfected once the clearance is logged" {
 }
 
 test "only a group in a tank is offered the form" {
-  tab = open_on_march_4()
+  tab = open_sample_on(4)
   fill_in_illness(tab, "Turban snails (arrived Feb 28)", "2027-03-03")
   tab.click("Report and trace")
   for _, (group, is_offered) in [
@@ -158,7 +145,7 @@ test "only a group in a tank is offered the form" {
 }
 
 test "a clearance's date is mended by striking it out and logging it again" {
-  tab = open_on_march_4()
+  tab = open_sample_on(4)
   before = tab.texts(css(".stage .group"))
   strike_out(tab, "{frags} cleared for the research tanks, Feb 25")
   log_clearance(tab, frags, "2027-02-26")
@@ -168,7 +155,7 @@ test "a clearance's date is mended by striking it out and logging it again" {
 }
 
 test "a clearance can't come before a move of its group, but can follow one on its day" {
-  tab = open_on_march_4()
+  tab = open_sample_on(4)
   move_on_march_3(tab, stars, "Q8")
   open_sheet(tab, stars)
   tab.click(offer)
@@ -185,7 +172,7 @@ test "a clearance can't come before a move of its group, but can follow one on i
 }
 
 test "a move that's struck out doesn't stand in its way" {
-  tab = open_on_march_4()
+  tab = open_sample_on(4)
   move_on_march_3(tab, stars, "Q8")
   strike_out(tab, "{stars} went into Q8, Mar 3")
   log_clearance(tab, stars, "2027-03-02")
@@ -194,7 +181,7 @@ test "a move that's struck out doesn't stand in its way" {
 
 test "the buttons and dragging still clear for today, with no form" {
   way = each("card", "sheet", "drag")
-  tab = open_on_march_4()
+  tab = open_sample_on(4)
   match way {
     "card" => tab.click("Clear {stars}")
     "sheet" => {
@@ -208,7 +195,7 @@ test "the buttons and dragging still clear for today, with no form" {
 }
 
 test "a day that's too soon is refused, and today is allowed" {
-  tab = open_on_march_4()
+  tab = open_sample_on(4)
   open_sheet(tab, stars)
   tab.click(offer)
   expect_refusal(tab, "2027-02-28", "They hadn't completed their days by then.")
@@ -220,7 +207,7 @@ test "a day that's too soon is refused, and today is allowed" {
 }
 
 test "so is a day when the group was still waiting for a tank" {
-  tab = open_on_march_4()
+  tab = open_sample_on(4)
   move_on_march_3(tab, "Day octopus", "Q8")
   open_sheet(tab, "Day octopus")
   tab.click(offer)
@@ -229,7 +216,7 @@ test "so is a day when the group was still waiting for a tank" {
 }
 
 test "a group that fell sick after it left is recalled, and its tank is clean" {
-  tab = open_on_march_4()
+  tab = open_sample_on(4)
   fill_in_illness(tab, "{stars} (arrived Feb 8)", "2027-03-03")
   tab.click("Report and trace")
   fill_in_clearance(tab, stars, "2027-03-02")
@@ -243,7 +230,7 @@ test "a group that fell sick after it left is recalled, and its tank is clean" {
 }
 
 test "an open form refuses a clearance once another tab has cleared the group" {
-  one = open_on_march_4()
+  one = open_sample_on(4)
   other = open_tab("/")
   fill_in_clearance(one, stars, "2027-03-02")
   other.click("Clear {stars}")

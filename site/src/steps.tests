@@ -1,7 +1,7 @@
 // Steps and questions that the page tests share. In those, today is Monday, March 1, 2027, and the
 // page opens on the sample room.
 import json
-import test_tabs { BrowserTab, css, open_blank_tab }
+import test_tabs { BrowserTab, css, open_blank_tab, wait }
 import ./rules/room { Days, Room }
 import ./rules/sample
 import ./store { Saved }
@@ -9,10 +9,18 @@ import ./store { Saved }
 pub const march_1 = 20_878
 
 // Opens the page in a browser that has this room saved.
-pub fn open_room(room: Room) -> BrowserTab {
+pub fn open_room(room: Room, days_later: Int = 0) -> BrowserTab {
   tab = open_blank_tab()
+  wait(24h * days_later)
   tab.store(:local, "quarantine", json.encode(Saved { room }))
   tab.visit("/")
+  tab
+}
+
+// The sample room of March 1, opened on this day of March.
+pub fn open_sample_on(day: Int) -> BrowserTab {
+  tab = open_room(sample.sample_room(march_1), days_later: day - 1)
+  expect tab.has_text(css(".masthead"), "March {day}, 2027")
   tab
 }
 
