@@ -1,7 +1,8 @@
 // The keyboard stays in a form's field until the person moves it. In these tests, today is
 // March 16.
-import test_tabs { BrowserTab, css }
-import ./steps { on_card, open_sample_on }
+import random
+import test_tabs { BrowserTab, css, open_tab }
+import ./steps { on_card, open_sample_on, open_sheet }
 
 with test_tabs
 
@@ -37,4 +38,57 @@ test "the arrow keys change a move's day, and not its tank" {
   tab = begin_move()
   press_in_date(tab, ["up", "down", "down"])
   expect tab.value("Moved on") == "2027-03-15" and tab.is_enabled("Put them in Q8")
+}
+
+// What's pressed to reach each form that has something to type in.
+const forms: List<List<Str>> = [
+  ["New arrival"],
+  ["Report illness"],
+  ["Borrowed net"],
+  ["Shared water"],
+  ["Add tank"],
+  ["More", "How long water stays suspect"],
+  ["Tank Q8", "Disinfect its water"],
+  ["Choose a tank for {octopus}", "Q8"],
+  ["Clownfish", "Edit"],
+  ["Clownfish", "Log a recovery"],
+  ["Clownfish", "Lost or sent away"],
+  ["Bat stars", "Log an earlier clearance"],
+]
+
+// The first keys take a date from allowed to refused and to incomplete, and back each time.
+const first_keys: List<Str> = ["up", "down", "backspace", "3"]
+const other_keys: List<Str> = ["backspace", "up", "down", "left", "right", "0", "1", "2", "7"]
+
+test "whatever is typed in any field of any form, the keyboard stays there" {
+  set_time_limit(120s)
+  form = each(0..forms.size)
+  var dice = random.new(u64(form))
+  tab = open_sample_on(16)
+  for button in forms[form] { tab.click(button) }
+  control = ":is(input:not([type=radio]), select)"
+  count = tab.count(css(".form-dialog {control}"))
+  expect count > 0
+  for number in 1..=count {
+    field = css(".form-dialog label:nth-of-type({number}) > {control}")
+    tab.focus(field)
+    for key in first_keys + List.filled_by(6, _ => other_keys[dice.below(other_keys.size)]) {
+      tab.press(key)
+      expect tab.is_focused(field)
+    }
+  }
+}
+
+test "nor does the keyboard move when another tab changes which tanks are offered" {
+  (one, other) = (open_tab("/"), open_tab("/"))
+  open_sheet(one, "Moon jellies")
+  one.click("Move to a tank")
+  one.click("Q8")
+  steps.log_net(other, "Hospital (now Clownfish)", "Q8", "2027-03-01")
+  expect one.texts(css(".choice strong"))[0] != "Q8" and one.is_focused("Q8")
+  one.focus("Moved on")
+  steps.lose(other, "Moon jellies")
+  expect one.count(css(".choice")) == 0
+  other.click("Undo")
+  expect one.is_enabled("Put them in Q8") and one.is_focused("Moved on")
 }
