@@ -164,7 +164,7 @@ test "the keys can carry a card past the stages and into a tank" {
   tab.press_in("Move Day octopus", "space")
   for _ in 0..3 { tab.press("right") }
   tab.press("space")
-  expect tab.is_visible("Put them in Q1")
+  expect tab.is_visible("Put them in Q1") and tab.is_focused("Q1")
 }
 
 test "a board that's left open counts the days" {

@@ -25,6 +25,11 @@ pub view TankChooser(group: GroupId, suggested: TankId?) {
   live layout = scenes.layout_on(store.room.entries(), calendar.day_of(@date) else calendar.today)
   live choice = @choices.first_where(it => it.tank.id == @picked)
 
+  // The choices come and go as a date is typed, so `autofocus` would take the keyboard from it.
+  task start_at_suggested_tank {
+    if suggested is some(id) { Window.focus("choice-{Int(id)}") }
+  }
+
   fn submit() {
     day = calendar.day_of(@date) else return
     tank = @choice?.tank.id else return
@@ -67,10 +72,10 @@ view Option(choice: Choice, contents: Str, is_picked: Bool, on.pick) {
   <label class="choice" class.picked={is_picked}>
     <input
       type="radio"
+      id="choice-{Int(choice.tank.id)}"
       name="tank"
       aria-label={choice.tank.name}
       checked={is_picked}
-      autofocus={is_picked}
       on.change={on.pick()}
     />
     <span class="about">
