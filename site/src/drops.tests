@@ -1,6 +1,10 @@
 // Where a card is let go decides what's written. The Bat stars are in Q7, and are ready to clear.
-import test_tabs { BrowserTab, css, open_tab }
+import json
+import random
+import test_tabs { BrowserTab, css, wait }
+import ./rules/sample
 import ./steps { on_card }
+import ./store { Saved }
 
 with test_tabs
 
@@ -8,9 +12,10 @@ const stars = "Bat stars"
 const portrait = ".stage [aria-label='Bat stars'] .portrait"
 const cleared = "[data-stage=cleared]"
 
+// The window is tall enough that a drag never scrolls it.
 fn open_at(width: Int) -> BrowserTab {
-  tab = open_tab("/")
-  tab.resize(width, 900)
+  tab = steps.open_sample_on(1)
+  tab.resize(width, 2000)
   tab
 }
 
@@ -49,4 +54,72 @@ test "one that's let go on the Cleared column's heading, or low in its empty par
   tab = open_at(1280)
   drag_stars_to(tab, css(cleared), 50.0, y)
   expect on_card(tab, stars, "reason") == "Cleared Mar 1"
+}
+
+// Three pixels to either side of each edge of the Cleared column, and a few drawn from anywhere.
+fn places_to_try(tab: BrowserTab, seed: u64) -> List<(F64, F64)> {
+  (page, box) = (tab.bounding_box(css(".app")), tab.bounding_box(css(cleared)))
+  var dice = random.new(seed), places = List<(F64, F64)>()
+  for step in [-3.0, 3.0] {
+    (x, y) = (box.x + box.width * dice.float(), box.y + box.height * dice.float())
+    places += [(box.x + step, y), (box.x + box.width + step, y)]
+    places += [(x, box.y + step), (x, box.y + box.height + step)]
+  }
+
+  places + List.filled_by(4, _ => (page.x + page.width * dice.float(), page.height * dice.float()))
+}
+
+test "wherever a card is let go, a line is written just if that's over the Cleared column" {
+  set_time_limit(120s)
+  (width, is_finger) = each((360, true), (820, false), (1024, true), (1280, false), (1920, false))
+  tab = open_at(width)
+  for _, (x, y) in places_to_try(tab, u64(width)) {
+    if is_finger {
+      tab.finger_down(css(portrait), 10.0, 10.0)
+      wait(1s)
+      tab.finger_move(css("html"), x, y)
+    } else {
+      tab.point_at(css(portrait), 10.0, 10.0)
+      tab.pointer_down()
+      tab.point_at(css("html"), x, y)
+    }
+
+    // The column may have moved, now that the card has left a gap.
+    box = tab.bounding_box(css(cleared))
+    is_over = box.x <= x <= box.x + box.width and box.y <= y <= box.y + box.height
+    if is_finger { tab.finger_up() } else { tab.pointer_up() }
+    saved = json.decode<Saved>(tab.stored(:local, store.key) else "")
+    expect (x, y, saved.room.lines.size) == (x, y, if is_over { 17 } else { 16 })
+    expect on_card(tab, stars, "place") == if is_over { "×8 · Research tanks" } else { "×8 · Q7" }
+    tab.store(:local, store.key, json.encode(Saved { room: sample.sample_room(steps.march_1) }))
+    tab.reload()
+  }
+}
+
+test "the keys still clear a card, wherever the last drag ended" {
+  is_called_off = each(false, true)
+  tab = open_at(1280)
+  tab.point_at(css(portrait), 10.0, 10.0)
+  tab.pointer_down()
+  tab.point_at("Add tank", 20.0, 20.0)
+  if is_called_off { tab.press("escape") }
+  tab.pointer_up()
+  expect on_card(tab, stars, "place") == "×8 · Q7"
+  tab.press_in("Move {stars}", "space")
+  tab.press("right")
+  tab.point_at("New arrival", 20.0, 20.0)
+  tab.press("space")
+  expect on_card(tab, stars, "reason") == "Cleared Mar 1"
+}
+
+test "so does a tap on its handle and then on Cleared, and a tap beside a tank does nothing" {
+  (target, place) = each(
+    (css("{cleared} .cards"), "Research tanks"),
+    (css("{cleared} .reason"), "Research tanks"),
+    (css(".rack .shelf:last-of-type h2"), "Q7"),
+  )
+  tab = open_at(1280)
+  tab.tap("Move {stars}")
+  tab.tap(target)
+  expect on_card(tab, stars, "place") == "×8 · {place}"
 }
