@@ -39,6 +39,7 @@ test "a ready card that just misses a tank stays where it was" {
   tab = open_at(width)
   drag_stars_to(tab, target, x, 20.0)
   expect on_card(tab, stars, "place") == "×8 · Q7" and tab.count(css("dialog")) == 0
+  expect steps.last_toast(tab).contains("Nothing was moved.")
   tab.click("Logbook")
   expect tab.count(css("tbody tr")) == 16
 }
@@ -73,6 +74,7 @@ test "wherever a card is let go, a line is written just if that's over the Clear
   set_time_limit(120s)
   (width, is_finger) = each((360, true), (820, false), (1024, true), (1280, false), (1920, false))
   tab = open_at(width)
+  at_rest = tab.bounding_box(css(cleared))
   for _, (x, y) in places_to_try(tab, u64(width)) {
     if is_finger {
       tab.finger_down(css(portrait), 10.0, 10.0)
@@ -84,9 +86,10 @@ test "wherever a card is let go, a line is written just if that's over the Clear
       tab.point_at(css("html"), x, y)
     }
 
-    // The column may have moved, now that the card has left a gap.
-    box = tab.bounding_box(css(cleared))
-    is_over = box.x <= x <= box.x + box.width and box.y <= y <= box.y + box.height
+    // The column may grow to make room for the card, but still covers all that it did.
+    is_over = [at_rest, tab.bounding_box(css(cleared))].any(
+      box => box.x <= x <= box.x + box.width and box.y <= y <= box.y + box.height
+    )
     if is_finger { tab.finger_up() } else { tab.pointer_up() }
     saved = json.decode<Saved>(tab.stored(:local, store.key) else "")
     expect (x, y, saved.room.lines.size) == (x, y, if is_over { 17 } else { 16 })
@@ -122,4 +125,15 @@ test "so does a tap on its handle and then on Cleared, and a tap beside a tank d
   tab.tap("Move {stars}")
   tab.tap(target)
   expect on_card(tab, stars, "place") == "×8 · {place}"
+}
+
+test "a second finger that rests on Cleared doesn't count" {
+  tab = open_at(1280)
+  tab.finger_down(css(portrait), 10.0, 10.0)
+  wait(1s)
+  tab.finger_move("Add tank", 20.0, 20.0)
+  tab.finger_down(css(cleared), 50.0, 400.0, finger: 2)
+  tab.finger_move(css(cleared), 52.0, 402.0, finger: 2)
+  tab.finger_up()
+  expect on_card(tab, stars, "place") == "×8 · Q7"
 }

@@ -1,6 +1,8 @@
 // The rack and the three stages, between which a card can be dragged.
 import locale
+import page
 import extra/sortable
+import widgets/toasts
 import ../calendar
 import ../moves
 import ../rules/board { Stage, Status }
@@ -13,8 +15,15 @@ import ./rack { Rack }
 // A group that was cleared longer ago than this is kept out of the way until it's asked for.
 const recent_days = 30
 
+// The mouse or finger that's holding a card, with its place in the window once it has moved.
+type Pointer = unused | pressed | moved(id: Int, x: F64, y: F64)
+
 pub view BoardScreen() {
   var shows_all = false
+  var pointer = Pointer.unused
+
+  // The columns shrink when a card leaves the longest, but Cleared mustn't slip from under it.
+  var least_height = 0.0
 
   // Each tank is an empty list, after the stages' lists, so that a card can be dropped in it too.
   live lists = Stage.all.map(
@@ -24,7 +33,7 @@ pub view BoardScreen() {
     @lists,
     status => Int(status.group.id),
     status => status.group.details.name,
-    on.move: drop(value),
+    on.move: drop(value, @pointer),
   )
   live held = @dragging.planned.map(move => GroupId(move.id))
   live choices = if @held is some(id) {
@@ -35,10 +44,24 @@ pub view BoardScreen() {
 
   live old_count = store.board.statuses.count(it => is_old(it))
 
-  <div class="stack">
+  task follow_presses {
+    restart on @dragging.is_pressed
+
+    @pointer = if @dragging.is_pressed { :pressed } else { :unused }
+    @least_height = if @dragging.is_pressed { cleared_box().height } else { 0.0 }
+  }
+
+  fn follow_move(event: PointerEvent) {
+    is_another_finger = @pointer is :moved(id, _, _) and id != event.id
+    if @dragging.is_pressed and not is_another_finger {
+      @pointer = :moved(event.id, event.client_x, event.client_y)
+    }
+  }
+
+  <div class="stack" on.pointermove={follow_move(event)}>
     <Recalls/>
     <Rack dragging={@dragging} choices={@choices}/>
-    <Columns dragging={@dragging}>
+    <Columns dragging={@dragging} cleared_height={@least_height}>
       if @old_count > 0 {
         <button class="small ghost" on.click={@shows_all = not @shows_all}>
           "{if @shows_all { "Hide" } else { "Show" }} {@old_count} cleared earlier"
@@ -66,11 +89,27 @@ pub fn list_of_tank(id: TankId) -> Size? {
   Stage.all.size + try store.room.tanks.find_where(tank => tank.id == id)
 }
 
-fn drop(move: sortable.Move<Int>) {
+fn drop(move: sortable.Move<Int>, pointer: Pointer) {
   id = GroupId(move.id)
   if Stage.all.get(move.to.list) is some(stage) {
+    if stage is :cleared and move.from.list != move.to.list and misses_cleared(pointer) {
+      return toasts.show("Nothing was moved. Let go over a tank or a column.")
+    }
+
     moves.drop_in_stage(id, stage, move.before.map(other => GroupId(other)))
   } else {
     moves.drop_in_tank(id, store.room.tanks[move.to.list - Stage.all.size].id)
   }
+}
+
+// A dragged card goes to the nearest list, however far off that is. Only Cleared has no form to
+// stop a slip.
+fn misses_cleared(pointer: Pointer) -> Bool {
+  :moved(_, x, y) = pointer else return pointer is :pressed
+  box = cleared_box()
+  not (box.x <= x <= box.x + box.width and box.y <= y <= box.y + box.height)
+}
+
+fn cleared_box() -> page.Rect {
+  page.rect("[data-stage=cleared]") else panic("the board has a Cleared column")
 }

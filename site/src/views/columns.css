@@ -27,6 +27,14 @@ h2 { margin: 0 0.25rem; font-size: 0.95rem }
   padding: 0;
 }
 
+/* Cleared's list reaches to the column's edges, so it's the nearest to a card anywhere over it. */
+[data-stage="cleared"] .cards {
+  box-sizing: content-box;
+  margin: -3.9rem -0.85rem -0.85rem;
+  padding: 3.9rem 0.85rem 0.85rem;
+}
+[data-stage="cleared"] > :is(h2, .hint) { position: relative }
+
 .cards > :global(li) {
   display: flex;
   gap: 0.2rem;

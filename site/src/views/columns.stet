@@ -11,12 +11,16 @@ table hint(stage: Stage, is_empty: Bool) -> Str {
   :cleared     | _     => "Drag here when the days are done."
 }
 
-// `children` goes at the foot of the last column.
-pub view Columns(dragging: sortable.board<Status, Int>, children: view()) {
+// `children` goes at the foot of the last column, which is at least `cleared_height` pixels high.
+pub view Columns(dragging: sortable.board<Status, Int>, cleared_height: F64, children: view()) {
   <div class="stages">
     for at, stage in Stage.all key stage {
       count = store.board.column(stage).size
-      <section class="stage" data-stage={stage.name}>
+      <section
+        class="stage"
+        data-stage={stage.name}
+        style.min-height="{if stage is :cleared { cleared_height } else { 0.0 }}px"
+      >
         <h2>{stage.label} " " <span class="count">"{count}"</span></h2>
         <p class="hint">{hint(stage, count == 0)}</p>
         <sortable.Column class="cards" board={dragging} index={at} label={stage.label}>
