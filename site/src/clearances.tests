@@ -1,5 +1,5 @@
 // Clearances that are logged late. In these tests, today is March 4.
-import test_tabs { BrowserTab, css, open_tab }
+import test_tabs { BrowserTab, css, open_tab, wait }
 import ./steps {
   disinfect, drag_to_stage, fill_in_disinfection, fill_in_illness, log_net, on_card, on_tank,
   open_sample_on, open_sheet, previewed, previewed_water, strike_out,
@@ -8,6 +8,7 @@ import ./steps {
 with test_tabs
 
 const stars = "Bat stars"
+const jellies = "Moon jellies"
 const frags = "Staghorn frags"
 const offer = "Log an earlier clearance"
 const accept = "Log the clearance"
@@ -37,8 +38,8 @@ fn move_on_march_3(tab: BrowserTab, group: Str, tank: Str) {
   tab.click("Close")
 }
 
-fn log_net_from_hospital(tab: BrowserTab) {
-  log_net(tab, "Hospital (now Clownfish)", "Q7 (now Bat stars)", "2027-03-03")
+fn log_net_from_hospital(tab: BrowserTab, date: Str = "2027-03-03") {
+  log_net(tab, "Hospital (now Clownfish)", "Q7 (now Bat stars)", date)
 }
 
 // Whether the rack shows this tank with no animals in it.
@@ -105,15 +106,15 @@ test "a net that came after the group left reaches only its tank" {
 
 test "the group that took the tank afterward gets its days back, as the preview shows" {
   tab = open_sample_on(4)
-  move_on_march_3(tab, "Moon jellies", "Q7")
-  expect [stars, "Moon jellies"].all(it => on_card(tab, it, "outlook") == "Ready Mar 24")
+  move_on_march_3(tab, jellies, "Q7")
+  expect [stars, jellies].all(it => on_card(tab, it, "outlook") == "Ready Mar 24")
   fill_in_clearance(tab, stars, "2027-03-02")
   expect previewed(tab) == [
     "{stars}: Ready Mar 24 → Cleared: 20 days sooner",
     "Moon jellies: Ready Mar 24 → Ready Mar 6: 18 days sooner",
   ]
   save_clearance(tab)
-  expect on_card(tab, "Moon jellies", "outlook") == "Ready Mar 6"
+  expect on_card(tab, jellies, "outlook") == "Ready Mar 6"
 }
 
 test "the tank can be disinfected once the clearance is logged" {
@@ -135,7 +136,7 @@ test "only a group in a tank is offered the form" {
     ("Day octopus", false),
     ("Turban snails", false),
     (frags, false),
-    ("Moon jellies", true),
+    (jellies, true),
     ("Clownfish", true),
   ] {
     open_sheet(tab, group)
@@ -239,4 +240,59 @@ test "an open form refuses a clearance once another tab has cleared the group" {
     "2027-03-02",
     "The logbook has them moving after that, on Mar 4. If that's a mistake, strike it out first.",
   )
+}
+
+test "a group that left too soon is recalled, whichever news is typed first" {
+  tab = open_sample_on(4)
+  log_net_from_hospital(tab, date: "2027-03-01")
+  fill_in_clearance(tab, stars, "2027-03-02")
+  expect previewed(tab) == ["{stars}: Ready Mar 22 → Waits for a tank: Recalled"]
+  save_clearance(tab)
+  expect tab.texts(css("main .alert")) == ["Recall from the research tanks: {stars}"]
+  expect is_empty(tab, "Q7") and on_tank(tab, "Q7") == ["Suspect", "Clean Mar 22"]
+  shown = tab.texts(css(".stage .group, .tank"))
+
+  for _ in 0..2 { tab.click("Undo") }
+  log_clearance(tab, stars, "2027-03-02")
+  expect on_card(tab, stars, "reason") == "Cleared Mar 2"
+  log_net(tab, "Hospital (now Clownfish)", "Q7", "2027-03-01")
+  expect tab.texts(css(".stage .group, .tank")) == shown
+}
+
+test "their days in the research tanks don't count, and striking out the net clears them" {
+  earlier = open_sample_on(4)
+  log_net_from_hospital(earlier, date: "2027-03-01")
+  log_clearance(earlier, stars, "2027-03-02")
+  strike_out(earlier, "A net went from Hospital to Q7, Mar 1")
+  expect on_card(earlier, stars, "reason") == "Cleared Mar 2"
+  earlier.click("Undo")
+  earlier.close()
+  wait(24h * 18)
+
+  tab = open_tab("/")
+  expect tab.is_visible("Monday, March 22, 2027")
+  expect on_card(tab, stars, "outlook") == "Waits for a tank"
+}
+
+test "a group that's short of its days can't be cleared today, but can be logged as having left" {
+  earlier = open_sample_on(4)
+  drag_to_stage(earlier, jellies, "cleared")
+  expect on_card(earlier, jellies, "place") == "×15 · Q6"
+  open_sheet(earlier, jellies)
+  earlier.click(offer)
+  expect_refusal(earlier, "2027-03-04", "They haven't completed their days.")
+  expect_refusal(earlier, "2027-03-05", "That day hasn't come yet.")
+  expect_refusal(earlier, "2027-02-12", "They didn't arrive until Feb 13.")
+  earlier.type("Cleared on", "2027-03-02")
+  expect previewed(earlier) == ["{jellies}: Ready Mar 6 → Waits for a tank: Recalled"]
+  save_clearance(earlier)
+  expect on_card(earlier, jellies, "badge") == "Recalled"
+  earlier.close()
+  wait(24h * 6)
+
+  tab = open_tab("/")
+  expect tab.is_visible("Wednesday, March 10, 2027")
+  expect on_card(tab, jellies, "badge") == "Recalled"
+  strike_out(tab, "{jellies} cleared for the research tanks, Mar 2")
+  expect on_card(tab, jellies, "place") == "×15 · Q6"
 }
