@@ -178,6 +178,30 @@ test "a late clearance is written just if it was due, and gives the board of one
   }
 }
 
+// Each group's status and each tank's clean day, once the checks have had this news in this order.
+fn board_after(room: Room, news: [Entry], today: Day) -> (List<board.Status>, List<Int?>) {
+  var saved = copy room
+  for entry in news {
+    _ = write(edit saved, entry, today) catch _ {}
+  }
+
+  shown = Board(saved, today)
+  (shown.statuses, room.tanks.map(tank => shown.clean_day(tank.id)))
+}
+
+test "late news of a net and a clearance gives the same board in either order" (seed: u64) {
+  (room, today) = (long_story(seed).room(), day(last_day + 1))
+  var dice = random.new(seed)
+  for on in 0..=last_day {
+    clearance = Entry { day: day(on), event: event_for(:clear(dice.below(4))) }
+    for lent_on in [on, dice.below(last_day + 1)] {
+      net = Entry { day: day(lent_on), event: event_for(:lend(dice.below(4), dice.below(4))) }
+      expect board_after(room, [net, clearance], today)
+        == board_after(room, [clearance, net], today)
+    }
+  }
+}
+
 // Tries a long story's lines through the checks, striking out and restoring some along the way.
 // It stays within a few days, and has many losses, so that they often tie with the other lines.
 fn room_as_checked(seed: u64) -> Room {

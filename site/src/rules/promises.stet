@@ -387,7 +387,8 @@ pub proof fn a_due_clearance_is_written(room: Room, board: Board, status: Status
 }
 
 // Bad news is never turned away, however late it comes. A net between two of the room's tanks can
-// always be written, and so can an illness, unless the logbook has that group sick already.
+// always be written, and so can an illness, unless the logbook has that group sick already. So can
+// the news that a group left its tank on an earlier day, however few of its days it had served.
 pub proof fn bad_news_is_written(room: Room, entry: Entry, today: Day) {
   require entry.day <= today
 
@@ -399,6 +400,15 @@ pub proof fn bad_news_is_written(room: Room, entry: Entry, today: Day) {
   claim if entry.event is :fell_sick(id) and checks.is_here(room, id, entry.day) {
     if logbook.history(room.entries(), entry.day) returns history {
       checks.refusal(room, entry, today) is none or facts.is_sick_on(history, id, entry.day)
+    }
+  }
+
+  claim if entry.event is :cleared(id)
+      and entry.day < today
+      and checks.is_here(room, id, entry.day)
+      and checks.stays_put_after(room, id, entry.day) {
+    if logbook.history(room.entries(), entry.day) returns history {
+      checks.refusal(room, entry, today) is none or facts.tank_after(history, id) is none
     }
   }
 }
