@@ -195,11 +195,12 @@ test "the buttons and dragging still clear for today, with no form" {
   expect tab.count(css(".form-dialog")) == 0 and on_card(tab, stars, "reason") == "Cleared Mar 4"
 }
 
-test "a day that's too soon is refused, and today is allowed" {
+test "a day that's too soon is a recall, one before they came is refused, and today is allowed" {
   tab = open_sample_on(4)
   open_sheet(tab, stars)
   tab.click(offer)
-  expect_refusal(tab, "2027-02-28", "They hadn't completed their days by then.")
+  tab.type("Cleared on", "2027-02-28")
+  expect previewed(tab) == ["{stars}: Ready to clear → Waits for a tank: Recalled"]
   expect_refusal(tab, "2027-02-07", "They didn't arrive until Feb 8.")
   expect_refusal(tab, "", "Enter a full date, in the year 2000 or later.")
   tab.type("Cleared on", "2027-03-04")

@@ -269,7 +269,6 @@ pub fn refusal(it: Refusal) -> Text {
     :already_sick => "They're already logged as sick on that day."
     :not_sick => "They aren't logged as sick on that day."
     :not_ready => "They haven't completed their days."
-    :was_not_ready => "They hadn't completed their days by then."
     :not_in_a_tank => "They weren't in a tank at the end of that day."
     :moved_since(day) => "The logbook has them moving after that, on {calendar.short(day)}. If that's a mistake, strike it out first."
     :on_a_loop(shared) => "That tank shared {shared.label}'s water then. Disinfect the whole loop, or take the tank off it first."

@@ -113,7 +113,7 @@ pub view RecoveryForm(group: GroupId) {
 pub view ClearanceForm(group: GroupId) {
   <EntryForm
     title="Log an earlier clearance for {words.group(group)}"
-    intro="They leave their tank on that day, after the moves that are already logged for it."
+    intro="They leave their tank on that day, after the moves that are already logged for it. If that was too soon, they're recalled."
     accept="Log the clearance"
     date_label="Cleared on"
     days_ago={1}

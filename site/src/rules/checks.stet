@@ -18,7 +18,6 @@ pub type Refusal =
   | already_sick
   | not_sick
   | not_ready
-  | was_not_ready
   | not_in_a_tank
   | moved_since(last: Day)
   | on_a_loop(Loop)
@@ -93,17 +92,14 @@ pub fn refusal(room: Room, entry: Entry, today: Day) -> Refusal? {
 
   // An entry is refused for these reasons, and for no others.
   claim if logbook.history(room.entries(), entry.day) returns history {
-    if entry.event is not :cleared(_) {
+    if entry.event is not :cleared(_) or entry.day != today {
       (result is none) == (is_timely(room, entry, today) and is_news(room, history, entry))
     }
   }
 
-  claim if entry.event is :cleared(id) {
-    if Board(room, entry.day) returns board {
-      (result is none)
-        == (is_timely(room, entry, today)
-          and is_due(board, id, entry.day)
-          and (entry.day == today or stays_put_after(room, id, entry.day)))
+  claim if entry.event is :cleared(id) and entry.day == today {
+    if Board(room, today) returns board {
+      (result is none) == (is_timely(room, entry, today) and is_due(board, id, today))
     }
   }
 
@@ -140,7 +136,8 @@ pub spec fn is_news(room: Room, history: [Entry], entry: Entry) -> Bool {
     :recovered(group) => facts.is_still_sick(history, group)
     :disinfected(water) => facts.has_no_animals(history, water)
       and if water is :in_tank(tank) { facts.loop_after(history, tank) is none }
-    :cleared(_) => true
+    :cleared(group) =>
+      facts.tank_after(history, group) is not none and stays_put_after(room, group, entry.day)
     :gone(group) => every line in room.lines {
       if not line.is_struck and line.entry.event.group() == group { line.entry.day <= entry.day }
     }
@@ -222,15 +219,22 @@ fn event_refusal(room: Room, entry: Entry, today: Day) -> Refusal? {
   }
 }
 
-// A clearance is judged by the board as its own day ended, since what reached the tank afterward
-// never reached the group.
+// Today's clearance lets a group go, so it needs the days complete. An earlier one only says that
+// the group went, and if that was too soon then the board recalls it.
 fn clearance_refusal(room: Room, group: GroupId, day: Day, today: Day) -> Refusal? {
-  if day < today and last_move_of(room, group) is some(last) and last > day {
-    return :moved_since(last)
+  claim if day < today {
+    (result is none) == stays_put_after(room, group, day)
+  } else {
+    if Board(room, day) returns board { (result is none) == is_due(board, group, day) }
+  }
+
+  if day < today {
+    last = try last_move_of(room, group)
+    return if last > day { :moved_since(last) } else { none }
   }
 
   if Board(room, day).status(group) is some(status) and status.can_be_cleared(day) { return none }
-  if day < today { :was_not_ready } else { :not_ready }
+  :not_ready
 }
 
 fn last_move_of(room: Room, group: GroupId) -> Day? {

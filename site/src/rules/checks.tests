@@ -60,15 +60,16 @@ test "a group can't be cleared early" {
   expect refused(12, :cleared(bob), [(2, :moved(bob, t2))]) is none
 }
 
-test "an earlier clearance is judged as its own day ended" {
+test "an earlier clearance isn't refused for its days, though today's is" {
   stay = (0, Event.moved(bob, t2))
   cleared = Event.cleared(bob)
-  expect refused(9, cleared, [stay]) == :was_not_ready and refused(10, cleared, [stay]) is none
+  expect refused(9, cleared, [stay]) is none and refused(10, cleared, [stay]) is none
   expect refused(13, cleared, [stay]) == :in_the_future
   expect refused(-1, cleared, [stay]) == :before_arrival(day(0))
   for event in [Event.net(t1, t2), :moved(ann, t2), :fell_sick(bob)] {
-    expect refused(10, cleared, [stay, (10, event)]) == :was_not_ready
+    expect refused(10, cleared, [stay, (10, event)]) is none
     expect refused(10, cleared, [stay, (11, event)]) is none
+    expect refused(12, cleared, [stay, (10, event)]) == :not_ready
   }
 }
 
@@ -144,7 +145,7 @@ fn cleared_on_time(story: Story, group: model.Index, on: When) -> Story {
   Story { ..story, steps: so_far + [(on, :clear(group))] + since }
 }
 
-test "a late clearance is written just if it was due, and gives the board of one logged on time" (
+test "a late clearance is written for a group in a tank, and gives the board of one logged on time" (
   seed: u64,
 ) {
   (story, today) = (long_story(seed), last_day + 1)
@@ -161,19 +162,22 @@ test "a late clearance is written just if it was due, and gives the board of one
 
       var saved = copy room
       _ = write(edit saved, entry, day(today)) catch _ {}
-      expect (saved != room) == (is_due and not is_barred)
+      expect (saved != room) == (then.standing is :observed(_) and not is_barred)
       if saved == room { continue }
 
       (after, on_time) = (Board(saved, day(today)), cleared_on_time(story, index, on))
       expect after.statuses == Board(on_time.room(), day(today)).statuses
       expect after.statuses.map(it => outlook_of(it)) == on_time.outlooks(today)
       expect room.tanks.map(tank => after.clean_day(tank.id)) == on_time.clean_days(today)
-      expect preview.of_writing(room, before, entry).effects.map(it => it.after) == after.statuses
+      effects = preview.of_writing(room, before, entry).effects
+      expect effects.map(it => it.after) == after.statuses
 
       // Nothing but their own illness can reach them once they've left.
       fell_sick = story.steps.any(it => it.0 > on and it.1 == :sicken(index))
+      is_recalled = fell_sick or not is_due
       expect after.statuses[index].standing
-        == if fell_sick { :recalled(day(on)) } else { :cleared(day(on)) }
+        == if is_recalled { :recalled(day(on)) } else { :cleared(day(on)) }
+      expect effects[index].is_a_change() and effects[index].brings_recall() == is_recalled
     }
   }
 }

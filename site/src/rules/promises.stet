@@ -342,21 +342,20 @@ pub proof fn a_logged_net_is_served(
   every_exposure_is_served(room, board, status, time.day)
 }
 
-// A clearance is refused until the days are complete since each exposure that the logbook gives up
-// to its day, however late it's logged. `board` is the room as that day ended.
+// A clearance for today is refused until the days are complete since each exposure that the logbook
+// gives. `board` is the room today.
 pub proof fn an_early_clearance_is_refused(
   room: Room,
   board: Board,
   group: Group,
   exposed_on: Day,
   entry: Entry,
-  today: Day,
 ) {
   require Board(room, entry.day) returns _ and identical(board, Board(room, entry.day))
   require room.groups.has(group) and entry.event == :cleared(group.id)
   require is_restarted(board.record.history, room, group.id, exposed_on)
   require exposed_on <= entry.day < exposed_on + group.details.days
-  claim checks.refusal(room, entry, today) is not none
+  claim checks.refusal(room, entry, entry.day) is not none
 
   prove every status in board.statuses {
     if status.group.id == group.id { status.group == group and serves_from(status, exposed_on) }
