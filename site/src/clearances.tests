@@ -287,7 +287,8 @@ test "a group that's short of its days can't be cleared today, but can be logged
   earlier.type("Cleared on", "2027-03-02")
   expect previewed(earlier) == ["{jellies}: Ready Mar 6 → Waits for a tank: Recalled"]
   save_clearance(earlier)
-  expect on_card(earlier, jellies, "badge") == "Recalled"
+  expect ["badge", "reason"].map(it => on_card(earlier, jellies, it))
+    == ["Recalled", "Left Mar 2, after 17 of 21 days"]
   earlier.close()
   wait(24h * 6)
 

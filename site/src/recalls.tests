@@ -133,3 +133,22 @@ test "a tank that puts the research tanks at risk ranks as a recall, and adds no
   expect tab.texts(css(".picked .cost")) == ["No delay", "Recall"]
   expect tab.texts(css(".choice strong"))[..2] == ["Q6", "Q8"]
 }
+
+fn set_days_of_frags(tab: BrowserTab, days: Int) {
+  tab.click("Edit")
+  tab.type("Days of quarantine", "{days}")
+  tab.click("Save")
+}
+
+test "a group that's recalled only for its days is told how many it had served" {
+  tab = open_tab("/")
+  open_sheet(tab, frags)
+  set_days_of_frags(tab, 30)
+  expect ["badge", "reason"].map(part => on_card(tab, frags, part))
+    == ["Recalled", "Left Feb 25, after 22 of 30 days"]
+  expect tab.texts(css(".sheet .alert"))
+    == ["Left Feb 25, after 22 of 30 days. Bring them back, and check the research tanks."]
+  expect not tab.has_text(css(".sheet"), "xpos")
+  set_days_of_frags(tab, 22)
+  expect on_card(tab, frags, "reason") == "Cleared Feb 25"
+}
