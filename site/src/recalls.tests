@@ -1,6 +1,7 @@
 import json
 import test_tabs { BrowserTab, css, open_blank_tab, open_tab, wait }
-import ./rules/logbook { Entry }
+import ./rules/helpers { ann, bob, t1, t2 }
+import ./rules/logbook { Entry, Event }
 import ./rules/sample
 import ./steps {
   column, drag_to_stage, fill_in_net, last_toast, march_1, on_card, open_sheet, strike_out,
@@ -151,4 +152,48 @@ test "a group that's recalled only for its days is told how many it had served" 
   expect not tab.has_text(css(".sheet"), "xpos")
   set_days_of_frags(tab, 22)
   expect on_card(tab, frags, "reason") == "Cleared Feb 25"
+}
+
+// Each thing that can have set a clock, as the lines that Ann has before she's cleared on Feb 25,
+// with her card's reason and whether she was exposed. Days are counted back from March 1.
+const pasts: List<(List<(Int, Event)>, Str, Bool)> = [
+  ([(9, :moved(ann, t1))], "Left Feb 25, after 5 of 10 days", false),
+  ([(4, :moved(ann, t1))], "Left Feb 25, after 0 of 10 days", false),
+  ([(9, :moved(ann, t1)), (6, :moved(ann, t2))], "Left Feb 25, after 5 of 10 days", false),
+  ([(9, :moved(bob, t1)), (9, :moved(ann, t1))], "Left Feb 25, after 5 of 10 days", false),
+  (
+    [(30, :moved(ann, t1)), (20, :cleared(ann)), (13, :moved(ann, t1))],
+    "Left Feb 25, after 9 of 10 days",
+    false,
+  ),
+  ([(30, :moved(ann, t1)), (6, :moved(bob, t1))], "Restarted Feb 23 by new company: Bob", true),
+  ([(30, :moved(ann, t1)), (6, :fell_sick(ann))], "Sick since Feb 23", true),
+  (
+    [(9, :moved(ann, t1)), (9, :fell_sick(ann)), (9, :recovered(ann))],
+    "Restarted Feb 20, their last sick day",
+    true,
+  ),
+  (
+    [(9, :moved(ann, t1)), (9, :moved(bob, t2)), (9, :fell_sick(bob)), (9, :net(t2, t1))],
+    "Exposed Feb 20 to Bob, by a net from T2 to T1",
+    true,
+  ),
+]
+
+test "whatever set its clock, a group that left too soon is only told of an exposure that it had" {
+  (past, reason, was_exposed) = pasts[each(0..pasts.size)]
+  var room = helpers.room_with([])
+  for _, (days_ago, event) in past + [(4, :cleared(ann))] {
+    room.write(Entry { day: march_1 - days_ago, event })
+  }
+
+  tab = steps.open_room(room)
+  open_sheet(tab, "Ann")
+  expect on_card(tab, "Ann", "reason") == reason
+  expect tab.has_text(css(".sheet .alert"), "exposure") == was_exposed
+  expect tab.has_text(css(".sheet .alert"), reason) == not was_exposed
+  tab.click("Lost or sent away")
+  tab.click("Take them off the board")
+  expect tab.texts(css(".sheet .alert strong")) == ["Research tanks at risk"]
+  expect tab.has_text(css(".sheet .alert"), "exposure") == was_exposed
 }
