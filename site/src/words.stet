@@ -3,7 +3,7 @@ import ./calendar
 import ./rules/board { Status }
 import ./rules/checks { Refusal }
 import ./rules/contacts { Contact, Via }
-import ./rules/logbook { Entry, Event, GroupId, Loop, TankId, Water }
+import ./rules/logbook { Day, Entry, Event, GroupId, Loop, TankId, Water }
 import ./rules/preview { Choice, Effect, TankEffect }
 import ./rules/reasons
 import ./rules/scenes { Host, Layout }
@@ -84,8 +84,30 @@ pub fn reason(status: Status) -> Text {
     :waiting => "Arrived {calendar.short(status.group.details.arrived)}"
     :cleared(on) => "Cleared {calendar.short(on)}"
     :gone(on) => "Left {calendar.short(on)}"
+    :recalled(on) if entry_day(status) is some(since) =>
+      "Left {calendar.short(on)}, after {on - since} of {days(status.group.details.days)}"
     :observed(_) | :recalled(_) =>
       reasons.latest_cause(store.board.record, id).map(it => restart(it)) else ""
+  }
+}
+
+// The day that a group went into a tank, if its clock runs from that and not from an exposure.
+fn entry_day(status: Status) -> Day? {
+  latest = try reasons.latest_cause(store.board.record, status.group.id)
+  if latest.cause is :entered { latest.time.day } else { none }
+}
+
+// `on` is the day that they were cleared.
+pub fn why_recalled(status: Status, on: Day) -> Text {
+  if entry_day(status) is not none { return reason(status) }
+  "They were cleared on {calendar.short(on)}, but have an exposure that they hadn't served by then"
+}
+
+pub fn why_at_risk(status: Status) -> Text {
+  if entry_day(status) is not none {
+    "They went there before they were lost, and hadn't completed their days by then"
+  } else {
+    "They went there before they were lost, and have an exposure that they hadn't served by then"
   }
 }
 

@@ -43,14 +43,14 @@ pub view GroupSheet() {
     </header>
     if status.standing is :recalled(on) {
       <p class="alert danger">
-        "They were cleared on {calendar.short(on)}, but have an exposure that they hadn't served by then. Bring them back, and check the research tanks."
+        "{words.why_recalled(status, on)}. Bring them back, and check the research tanks."
       </p>
     }
     if status.has_left_a_risk {
       <p class="alert danger">
         <span>
           <strong>{words.at_risk}</strong>
-          ". They went there before they were lost, and have an exposure that they hadn't served by then. Check the research tanks."
+          ". {words.why_at_risk(status)}. Check the research tanks."
         </span>
       </p>
     }
