@@ -4,6 +4,7 @@ import time
 import widgets/toasts
 import ../calendar
 import ../rules/checks
+import ../rules/illness
 import ../rules/logbook { Entry, Event, GroupId, Loop, TankId, Water }
 import ../rules/preview
 import ../store
@@ -164,6 +165,7 @@ view EntryForm(
       <label>"Note (optional)" <input value={edit @note}/></label>
     </div>
     <Problem text={@problem}/>
+    if warning_about(@entry) is some(warning) { <p class="alert warning" role="alert">{warning}</p> }
     if @effects is some(effects) { <Effects preview={effects}/> }
     <Buttons accept={accept} is_ready={@effects is not none}/>
   </FormDialog>
@@ -176,6 +178,14 @@ fn draft(event: Event?, date: time.Date?) -> Entry? {
 fn problem_with(entry: Entry?, date: time.Date?) -> Text? {
   if calendar.day_of(date) is none { return parts.no_date }
   words.refusal(try checks.refusal(store.room, try entry, calendar.today))
+}
+
+// The page can't know whether an illness from before a recovery is the old one or a new one.
+fn warning_about(drafted: Entry?) -> Text? {
+  entry = try drafted
+  :fell_sick(group) = entry.event else return none
+  day = calendar.short(try illness.next_recovery(store.room.lines, group, entry.day))
+  "Their recovery of {day} ends this illness. If it's a new one, report it from {day} on."
 }
 
 // The entry is checked again as it's written, since another tab may have changed the room.

@@ -1,6 +1,6 @@
 // Who was sick, and on which days.
 import ./facts
-import ./logbook { Day, Entry, GroupId }
+import ./logbook { Day, Entry, GroupId, Line }
 
 // A stretch of illness. It includes both its first day and its last, and has no last day yet if the
 // group is still sick.
@@ -71,4 +71,25 @@ fn end_of_spell(history: [Entry], onset: Size, group: GroupId) -> Day? {
 
 pub fn is_still_sick(spells: [Spell], group: GroupId) -> Bool {
   spells.any(spell => spell.group == group and spell.until is none)
+}
+
+// The day of the recovery that would end an illness which is reported now, since this day. One on
+// that very day wouldn't, because the new line comes after it.
+pub fn next_recovery(lines: [Line], group: GroupId, since: Day) -> Day? {
+  claim every line in lines {
+    if not line.is_struck and line.entry.event == :recovered(group) and line.entry.day > since {
+      result is some(first) and first <= line.entry.day
+    }
+  }
+
+  claim if result is some(first) {
+    first > since and any line in lines {
+      not line.is_struck and line.entry.event == :recovered(group) and line.entry.day == first
+    }
+  }
+
+  logbook.standing(lines)
+    .filter(entry => entry.event == :recovered(group) and entry.day > since)
+    .map(entry => entry.day)
+    .min()
 }
