@@ -2,7 +2,7 @@
 import fields
 import locale
 import time
-import extra/data_table { DataTable }
+import extra/data_table { DataTable, Query, Sort }
 import ../calendar
 import ../dialogs/dialogs
 import ../rules/logbook { Event, Line }
@@ -43,8 +43,13 @@ fn row_of(position: Size, line: Line) -> Row {
 }
 
 pub view LogTable() {
-  live rows =
-    List.filled_by(store.room.lines.size, at => row_of(at, store.room.lines[at])).reversed()
+  var query = Query {}
+
+  // Whichever way the table is sorted, it leaves a day's lines in the order that it's given them.
+  live logged = List.filled_by(store.room.lines.size, at => row_of(at, store.room.lines[at]))
+  live is_oldest_first =
+    data_table.read_sorts(@query.sort).has(Sort { field: "day", is_descending: false })
+  live rows = if @is_oldest_first { @logged } else { @logged.reversed() }
   live columns = [
     data_table.column("day", "Day"),
     data_table.column("kind", "Kind", filter: true),
@@ -52,7 +57,7 @@ pub view LogTable() {
     data_table.column("note", "Note", sortable: false, cell_class: "wrap"),
     data_table.actions_column("Correct", width: 120),
   ]
-  live table = data_table.table(@rows, row => "{row.position}", @columns, default_sort: "-day")
+  live table = data_table.table(@rows, row => "{row.position}", @columns, @query, default_sort: "-day", on.query: @query = value)
 
   <section class="panel logbook">
     <p class="muted">
