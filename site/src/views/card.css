@@ -38,15 +38,15 @@ h3 button {
 .next { display: flex; gap: 0.5rem; margin-top: 0.15rem }
 .next:empty { display: none }
 
-/* On a wide card, the buttons sit beside the name. */
-@media (width >= 40rem) {
+/* On a wide card, the buttons sit beside the name. From 56rem, the columns share the window. */
+@media (40rem <= width < 56rem) or (width >= 64rem) {
   .body:has(.clock) { grid-template-columns: minmax(0, 1fr) auto }
   .body:has(.clock) .next { grid-area: 1 / 2 / 3; align-self: start }
   .reason { grid-column: 1 }
   .body .clock { grid-column: 1 / -1 }
 }
 
-@media (width < 40rem) {
+@media (width < 40rem) or (56rem <= width < 64rem) {
   .bar { flex-basis: 100%; margin-top: 0.2rem }
   .tally, .outlook { min-width: 0 }
 }

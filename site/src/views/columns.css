@@ -1,6 +1,7 @@
+/* A side column always has room for a portrait with "Choose a tank" beside it. */
 .stages {
   display: grid;
-  grid-template-columns: minmax(0, 1fr) minmax(0, 2.1fr) minmax(0, 1fr);
+  grid-template-columns: minmax(15.5rem, 1fr) minmax(0, 2.1fr) minmax(15.5rem, 1fr);
   gap: 1rem;
 }
 
