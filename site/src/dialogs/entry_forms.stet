@@ -165,7 +165,9 @@ view EntryForm(
       <label>"Note (optional)" <input value={edit @note}/></label>
     </div>
     <Problem text={@problem}/>
-    if warning_about(@entry) is some(warning) { <p class="alert warning" role="alert">{warning}</p> }
+    if warning_about(@entry) is some(warning) {
+      <p class="alert warning" role="alert">{warning}</p>
+    }
     if @effects is some(effects) { <Effects preview={effects}/> }
     <Buttons accept={accept} is_ready={@effects is not none}/>
   </FormDialog>

@@ -1,6 +1,6 @@
 // Why a line has the same place in the history, however late it's written. Nothing here is run.
 import ./facts
-import ./logbook { Day, Entry, Line }
+import ./logbook { Day, Entry, GroupId, Line }
 
 // A line can be written before or after those of other days, and the history is the same.
 pub proof fn history_is_the_same(
@@ -112,4 +112,134 @@ proof fn counts_move_up(order: [Int], from: Int, to: Int, at: Int) {
   require to <= from
   claim order.map(it => moved_up(it, from, to)).count_of(moved_up(at, from, to))
     == order.count_of(at)
+}
+
+// A line that's written last goes after those of its own day, and ahead of all the later ones.
+pub proof fn goes_last_in_its_day(
+  history: [Entry],
+  extended: [Entry],
+  lines: [Line],
+  entry: Entry,
+  through: Day,
+) {
+  require facts.is_history_of(history, lines, through)
+  require facts.is_history_of(extended, lines + [Line { entry }], through)
+  claim extended == if entry.day <= through { with_entry(history, entry) } else { history }
+
+  counted_in_two(lines, [Line { entry }], through)
+  is_by_day(history, counted(lines, through))
+  is_by_day(extended, counted(lines + [Line { entry }], through))
+}
+
+// An earlier day's history is the start of a later one's.
+pub proof fn begins_with_the_earlier(
+  earlier: [Entry],
+  later: [Entry],
+  lines: [Line],
+  day: Day,
+  today: Day,
+) {
+  require facts.is_history_of(earlier, lines, day) and facts.is_history_of(later, lines, today)
+  require day <= today
+  claim earlier == later.filter(it => it.day <= day)
+
+  is_by_day(earlier, counted(lines, day))
+  is_by_day(later, counted(lines, today))
+  cuts_the_same(counted(lines, today), day)
+  cuts_twice(lines.filter(line => not line.is_struck).map(line => line.entry), day, today)
+}
+
+pub spec fn with_entry(history: [Entry], entry: Entry) -> [Entry] {
+  history.filter(it => it.day <= entry.day) + [entry] + history.filter(it => it.day > entry.day)
+}
+
+spec fn by_day(entries: [Entry]) -> [Entry] {
+  last = entries.last() else return []
+  with_entry(by_day(entries[..entries.size - 1]), last)
+}
+
+proof fn is_by_day(history: [Entry], entries: [Entry]) {
+  require is_sorted_from(history, entries)
+  claim history == by_day(entries)
+
+  follows_order(history, entries, order_of(entries))
+  order_is_by_day(entries)
+}
+
+proof fn order_is_by_day(entries: [Entry]) {
+  claim order_of(entries).map(at => entries[at]) == by_day(entries)
+
+  last = entries.last() else return
+  spec earlier = entries[..entries.size - 1]
+  order_is_by_day(earlier)
+  spec order = order_of(earlier)
+  spec place = order.find_where(at => entries[at].day > last.day) else order.size
+  splits_at(by_day(earlier), last.day, place)
+}
+
+proof fn splits_at(history: [Entry], day: Day, place: Int) {
+  require 0 <= place <= history.size
+  require every at, it in history { (it.day <= day) == (at < place) }
+  claim history.filter(it => it.day <= day) == history[..place]
+  claim history.filter(it => it.day > day) == history[place..]
+
+  if history.size > 0 {
+    splits_at(history[..history.size - 1], day, min(place, history.size - 1))
+  }
+}
+
+proof fn cuts_the_same(entries: [Entry], day: Day) {
+  claim by_day(entries).filter(it => it.day <= day) == by_day(entries.filter(it => it.day <= day))
+
+  last = entries.last() else return
+  spec earlier = entries[..entries.size - 1]
+  cuts_the_same(earlier, day)
+  cuts_around(by_day(earlier), last, day)
+  prove entries.filter(it => it.day <= day)
+    == earlier.filter(it => it.day <= day) + if last.day <= day { [last] } else { [] }
+}
+
+proof fn cuts_around(history: [Entry], entry: Entry, day: Day) {
+  spec kept = history.filter(it => it.day <= day)
+  claim with_entry(history, entry).filter(it => it.day <= day)
+    == if entry.day <= day { with_entry(kept, entry) } else { kept }
+
+  if entry.day <= day {
+    cuts_twice(history, entry.day, day)
+  } else {
+    cuts_twice(history, day, entry.day)
+  }
+}
+
+proof fn cuts_twice(entries: [Entry], first: Day, second: Day) {
+  require first <= second
+
+  spec (shorter, longer) =
+    (entries.filter(it => it.day <= first), entries.filter(it => it.day <= second))
+  claim longer.filter(it => it.day <= first) == shorter
+  claim shorter.filter(it => it.day <= second) == shorter
+  claim longer.filter(it => it.day > first)
+    == entries.filter(it => it.day > first).filter(it => it.day <= second)
+
+  if entries.size > 0 { cuts_twice(entries[..entries.size - 1], first, second) }
+}
+
+// A net leaves every group where it was.
+pub proof fn a_net_moves_nobody(history: [Entry], net: Entry, group: GroupId) {
+  require facts.is_in_order(history) and net.event is :net(_, _)
+  claim facts.tank_after(with_entry(history, net), group) == facts.tank_after(history, group)
+
+  if history.size > 0 { a_net_moves_nobody(history[..history.size - 1], net, group) }
+}
+
+// A clearance that takes a group out of its tank is its last exit, until it moves again.
+pub proof fn stays_the_last_exit(before: [Entry], entry: Entry, since: [Entry], group: GroupId) {
+  require entry.event == :cleared(group) and facts.tank_after(before, group) is not none
+  require every it in since { not (facts.is_a_move(it) and it.event.group() == group) }
+  claim facts.tank_after(before + [entry] + since, group) is none
+  claim facts.last_exit(before + [entry] + since, group) == entry
+
+  if since.size > 0 {
+    stays_the_last_exit(before, entry, since[..since.size - 1], group)
+  }
 }

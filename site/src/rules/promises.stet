@@ -1,5 +1,5 @@
 // What the people who rely on the board are promised, said from their side. Nothing here is run.
-import ./board { Board, Status }
+import ./board { Board, Standing, Status }
 import ./contacts { Contact }
 import ./chains { Route }
 import ./checks
@@ -455,4 +455,101 @@ pub proof fn a_late_line_gives_the_same_board(
       )
     }
   }
+}
+
+// Whether late news of a net or a clearance is accepted doesn't depend on which is typed first.
+pub proof fn late_news_is_taken_in_either_order(
+  room: Room,
+  with_net: Room,
+  with_clearance: Room,
+  net: Entry,
+  clearance: Entry,
+  today: Day,
+) {
+  require net.event is :net(_, _) and clearance.event is :cleared(_) and clearance.day < today
+  require has_one_more_line(with_net, room, net)
+  require has_one_more_line(with_clearance, room, clearance)
+  require logbook.history(room.entries(), clearance.day) returns _
+  require logbook.history(with_net.entries(), clearance.day) returns _
+  claim (checks.refusal(with_net, clearance, today) is none)
+    == (checks.refusal(room, clearance, today) is none)
+  claim (checks.refusal(with_clearance, net, today) is none)
+    == (checks.refusal(room, net, today) is none)
+
+  :cleared(id) = clearance.event else return
+  spec history = logbook.history(room.entries(), clearance.day)
+  spec extended = logbook.history(with_net.entries(), clearance.day)
+  lateness.goes_last_in_its_day(history, extended, room.lines, net, clearance.day)
+  lateness.a_net_moves_nobody(history, net, id)
+}
+
+spec fn has_one_more_line(saved: Room, room: Room, entry: Entry) -> Bool {
+  saved.lines == room.lines + [Line { entry }]
+    and saved.groups == room.groups
+    and saved.tanks == room.tanks
+}
+
+// Once an earlier clearance is accepted, it's what took its group out of the room. So the group is
+// recalled from that day just if its days weren't complete, and is otherwise in Cleared.
+pub proof fn leaving_too_soon_is_a_recall(
+  room: Room,
+  saved: Room,
+  board: Board,
+  status: Status,
+  entry: Entry,
+) {
+  spec (id, today) = (status.group.id, board.today())
+
+  require entry.event == :cleared(id) and entry.day < today
+  require checks.refusal(room, entry, today) is none and has_one_more_line(saved, room, entry)
+  require board.is_of(saved) and board.statuses.has(status)
+  require every line in room.lines { line.is_struck or line.entry.event != :gone(id) }
+  require logbook.history(room.entries(), entry.day) returns _
+  require logbook.history(room.entries(), today) returns _
+
+  claim status.standing
+    == if status.start is some(start) and entry.day - start >= status.group.details.days {
+      Standing.cleared(entry.day)
+    } else {
+      Standing.recalled(entry.day)
+    }
+
+  spec then = logbook.history(room.entries(), entry.day)
+  spec now = logbook.history(room.entries(), today)
+  lateness.goes_last_in_its_day(now, board.record.history, room.lines, entry, today)
+  lateness.begins_with_the_earlier(then, now, room.lines, entry.day, today)
+  spec since = now.filter(it => it.day > entry.day)
+  prove every it in now { room.lines.has(Line { entry: it }) } by {
+    evidence.history_is_as_written(now, room.lines, today, it)
+  }
+
+  lateness.stays_the_last_exit(then, entry, since, id)
+  prove board.record.history == then + [entry] + since
+  prove facts.last_exit(board.record.history, id) == entry
+  prove every it in board.record.history { it.event != :gone(id) }
+  is_judged_by_its_exit(board, status, entry)
+}
+
+proof fn is_judged_by_its_exit(board: Board, status: Status, exit: Entry) {
+  spec (history, id) = (board.record.history, status.group.id)
+
+  require board.statuses.has(status) and every it in history { it.event != :gone(id) }
+  require facts.last_exit(history, id) == exit and exit.event == :cleared(id)
+
+  claim status.standing
+    == if status.start is some(start) and exit.day - start >= status.group.details.days {
+      Standing.cleared(exit.day)
+    } else {
+      Standing.recalled(exit.day)
+    }
+
+  an_exit_follows_a_move(history, id)
+}
+
+proof fn an_exit_follows_a_move(history: [Entry], id: GroupId) {
+  require facts.last_exit(history, id) is not none
+  claim any it in history { it.event is :moved(who, _) and who == id }
+
+  spec earlier = history[..history.size - 1]
+  if facts.tank_after(earlier, id) is none { an_exit_follows_a_move(earlier, id) }
 }

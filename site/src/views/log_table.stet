@@ -57,7 +57,14 @@ pub view LogTable() {
     data_table.column("note", "Note", sortable: false, cell_class: "wrap"),
     data_table.actions_column("Correct", width: 120),
   ]
-  live table = data_table.table(@rows, row => "{row.position}", @columns, @query, default_sort: "-day", on.query: @query = value)
+  live table = data_table.table(
+    @rows,
+    row => "{row.position}",
+    @columns,
+    @query,
+    default_sort: "-day",
+    on.query: @query = value,
+  )
 
   <section class="panel logbook">
     <p class="muted">
