@@ -148,3 +148,12 @@ pub proof fn moves_place_tanks(history: [Entry], tank: TankId, day: Int) {
 
   if history.size > 0 { moves_place_tanks(history[..history.size - 1], tank, day) }
 }
+
+// A group that has left a tank was once moved into one.
+pub proof fn an_exit_follows_a_move(history: [Entry], id: GroupId) {
+  require facts.last_exit(history, id) is not none
+  claim any it in history { it.event is :moved(who, _) and who == id }
+
+  spec earlier = history[..history.size - 1]
+  if facts.tank_after(earlier, id) is none { an_exit_follows_a_move(earlier, id) }
+}

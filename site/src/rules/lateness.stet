@@ -1,4 +1,5 @@
-// Why a line has the same place in the history, however late it's written. Nothing here is run.
+// Where a line goes in the history, which is the same however late it's written. Nothing here is
+// run.
 import ./facts
 import ./logbook { Day, Entry, GroupId, Line }
 
@@ -153,6 +154,7 @@ pub spec fn with_entry(history: [Entry], entry: Entry) -> [Entry] {
   history.filter(it => it.day <= entry.day) + [entry] + history.filter(it => it.day > entry.day)
 }
 
+// The history, built up a line at a time.
 spec fn by_day(entries: [Entry]) -> [Entry] {
   last = entries.last() else return []
   with_entry(by_day(entries[..entries.size - 1]), last)
@@ -188,6 +190,7 @@ proof fn splits_at(history: [Entry], day: Day, place: Int) {
   }
 }
 
+// The later days can be cut off before the lines are sorted, or after.
 proof fn cuts_the_same(entries: [Entry], day: Day) {
   claim by_day(entries).filter(it => it.day <= day) == by_day(entries.filter(it => it.day <= day))
 
@@ -195,8 +198,6 @@ proof fn cuts_the_same(entries: [Entry], day: Day) {
   spec earlier = entries[..entries.size - 1]
   cuts_the_same(earlier, day)
   cuts_around(by_day(earlier), last, day)
-  prove entries.filter(it => it.day <= day)
-    == earlier.filter(it => it.day <= day) + if last.day <= day { [last] } else { [] }
 }
 
 proof fn cuts_around(history: [Entry], entry: Entry, day: Day) {
@@ -242,4 +243,11 @@ pub proof fn stays_the_last_exit(before: [Entry], entry: Entry, since: [Entry], 
   if since.size > 0 {
     stays_the_last_exit(before, entry, since[..since.size - 1], group)
   }
+}
+
+// A recovery that comes before an illness doesn't end it.
+pub proof fn stays_sick(before: [Entry], entry: Entry, since: [Entry], id: GroupId) {
+  require entry.event == :fell_sick(id) and every it in before { it.event != :gone(id) }
+  require every it in since { it.event != :gone(id) and it.event != :recovered(id) }
+  claim facts.is_still_sick(before + [entry] + since, id)
 }

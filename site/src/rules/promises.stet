@@ -543,15 +543,7 @@ proof fn is_judged_by_its_exit(board: Board, status: Status, exit: Entry) {
       Standing.recalled(exit.day)
     }
 
-  an_exit_follows_a_move(history, id)
-}
-
-proof fn an_exit_follows_a_move(history: [Entry], id: GroupId) {
-  require facts.last_exit(history, id) is not none
-  claim any it in history { it.event is :moved(who, _) and who == id }
-
-  spec earlier = history[..history.size - 1]
-  if facts.tank_after(earlier, id) is none { an_exit_follows_a_move(earlier, id) }
+  evidence.an_exit_follows_a_move(history, id)
 }
 
 // An illness never ends unannounced as it's reported. If the form has no recovery to warn of, then
@@ -581,13 +573,10 @@ pub proof fn an_illness_shows_or_is_warned_of(
     evidence.history_is_as_written(now, room.lines, today, it)
   }
 
-  stays_sick(now.filter(it => it.day <= entry.day), entry, now.filter(it => it.day > entry.day), id)
-}
-
-proof fn stays_sick(before: [Entry], entry: Entry, since: [Entry], id: GroupId) {
-  require entry.event == :fell_sick(id) and every it in before { it.event != :gone(id) }
-  require every it in since { it.event != :gone(id) and it.event != :recovered(id) }
-  claim facts.is_still_sick(before + [entry] + since, id)
-
-  prove facts.has_no_end(before + [entry] + since, before.size, id)
+  lateness.stays_sick(
+    now.filter(it => it.day <= entry.day),
+    entry,
+    now.filter(it => it.day > entry.day),
+    id,
+  )
 }
