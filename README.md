@@ -24,9 +24,12 @@ room there. It's written in Stet, whose pages are experimental.
   striking out a net in it may only bring up another chain.
 - An earlier version of the page can't read a room that has a disinfection in it.
 - A clearance comes after the moves that are already logged for its day. So if a newcomer took the
-  tank that day and was logged first, the two have met, and the clearance is refused. Strike the
-  move out, and log the two again in their order.
-- A group that really left before its days were complete can't be logged as cleared on that day.
+  tank that day and was logged first, the two have met, and the group that left is recalled. Strike
+  the move out, and log it again after the clearance.
+- A group that left today before its days were complete can't be logged as cleared until tomorrow.
+- The page can't know whether an illness that's dated before a recovery is the old one or a new one.
+  It's accepted, and the first later recovery ends it, so the group may not show as Sick. The form
+  warns of that and gives the day. Report a new illness from that day on.
 - A browser that's killed can lose its last saves. Only a saved copy covers that.
 
 ## Using it
@@ -34,19 +37,23 @@ room there. It's written in Stet, whose pages are experimental.
 A first visit opens on a sample room, a week into an outbreak.
 
 - **Lift a card,** and every tank shows how much that choice would delay the animals already there.
-  Drop it in a tank to start its clock, and in Cleared when its days are done. The keys work too,
-  and so do the buttons.
+  Drop it in a tank to start its clock, and in Cleared when its days are done. It's only cleared if
+  you let go over that column, heading included, and anywhere else nothing is logged without a form.
+  The keys work too, and so do the buttons.
 - **Log shared water, a borrowed net or an illness,** dated back to when it happened. Each form
-  shows whose clock and which water would change before you save it.
+  shows whose clock and which water would change before you save it. In every form, the keyboard
+  stays in its field until you move it.
 - **Press a group's name** for its sheet, which has the chain of contacts that set its clock, and
   logs a recovery or a loss. The **Timeline** draws every group's days, with arrows for how an
   illness traveled.
 - **Log an earlier clearance** from the sheet of a group that's in a tank, if it left while nobody
-  was at the board. The Clear buttons and dragging to Cleared are for today, and have no form.
+  was at the board. If that was too soon, the preview shows a recall. The Clear buttons and dragging
+  to Cleared are for today, and have no form.
 - **A tank's menu** says why its water is suspect, and logs a disinfection. Water that has exposed a
   group gets its own lane on the Timeline, in the weeks when the illness went through it.
 - **Strike out a mistake** in the **Logbook**. To mend a date, strike the line out and log it again.
-  A group that's lost has no card, but its name is still on the Timeline.
+  Oldest first, a day's lines are in the order that they were logged, and newest first is the exact
+  reverse. A group that's lost has no card, but its name is still on the Timeline.
 - The ⋯ menu sets how long water stays suspect, saves a copy to a file, opens one, and starts an
   empty room.
 - If the browser's room can't be read, a warning offers to save its text to a file, exactly as it
@@ -70,8 +77,8 @@ anyone relies on the board.
 - A clock starts when its group enters a tank from outside the room, even if it only left that day.
   When two groups begin to share a tank or a loop, both start again, even if nobody is sick. Two
   that began the day on the same water, and have stayed in the room, aren't new to each other.
-- A group whose clock has restarted that day restarts everyone on the water that it rejoins, and they
-  do the same in turn. That alone is no illness risk. A visit to empty water restarts nobody.
+- A group whose clock has restarted that day restarts everyone on the water that it rejoins, and
+  they do the same in turn. That alone is no illness risk. A visit to empty water restarts nobody.
 - A sick group exposes itself and everyone on its water, on each day that it's sick. An exposed
   group is a carrier for its own number of days, and passes that on by any net or new company. It
   doesn't go on exposing the tankmates that it already has, or none of them could ever be cleared.
@@ -96,15 +103,21 @@ anyone relies on the board.
   cleans nothing and the Logbook marks it "Doesn't count". No line is refused for its sake, and a
   struck one can always be restored.
 - A clearance can be logged for an earlier day, and gives the same board as if it had been logged
-  last thing on that day. The group has to have been in a tank as that day ended, with its days
-  complete. What reached the tank since doesn't count against it. Its own illness since then doesn't
-  refuse the clearance either, but recalls the group.
+  last thing on that day. The group has to have been in a tank as that day ended. What reached the
+  tank since doesn't count against it. If its days weren't complete, or it has fallen sick since,
+  the clearance is accepted and the group is recalled. So late news of a net and a clearance gives
+  the same board in either order.
 - An earlier clearance is refused if the group has a move on a later day that isn't struck out.
-  Another clearance or a loss is a move too. One for today is judged just as the Clear button's is.
+  Another clearance or a loss is a move too. One for today needs the days complete, whether it's
+  made by a button, a drag or the form.
 - Nothing is traced inside the research tanks.
 - If late news shows that a group was cleared too soon, or it falls sick afterward, it's recalled to
-  Observation. It reads "Waits for a tank", even if it's sick, and can't be cleared. Its clock starts
-  when it enters a tank, and a preview counts its wait as its full days, as if it came back today.
+  Observation. It reads "Waits for a tank", even if it's sick, and can't be cleared. Its clock
+  starts when it enters a tank, and a preview counts its wait as its full days, as if it came back
+  today.
+- If a recalled group's clock ran from the day that it went into a tank, its card and its sheet say
+  how far it got, as in "Left Feb 25, after 22 of 30 days". Otherwise the card names what restarted
+  it.
 - A group is judged by the clearance that took it out of its tank. A later one with no move between
   changes nothing. Correcting the mistake behind a recall lifts it.
 - A lost group that would otherwise stand recalled has no card or banner, but its sheet says
@@ -159,11 +172,17 @@ Below, a *chain* is a run of logged contacts that leads from a sick group to a g
   when the logbook says so. A group in a tank or in Cleared always has a clock. Its badge only says
   Ready if it's in a tank with its days complete.
 - **A clearance is accepted** just if its day has come, and the group was in a tank as that day
-  ended, with its days complete. The group has to have arrived by then, and not been lost earlier.
-  For a day before today, it can have no later move.
+  ended. The group has to have arrived by then, and not been lost earlier. For today, its days have
+  to be complete, and for an earlier day, it can have no later move.
+- **An earlier clearance,** once it's written for a group that isn't lost, has that group in Cleared
+  from that day if its days were complete, and recalled if they weren't or it has fallen sick since.
 - **A line that's logged late,** once it's accepted, gives the same board as if it had been logged
-  last thing on its own day. But a late clearance is refused if news logged in the meantime shows
-  that it came too soon, and then there's no recall. Logged on time, it would have led to one.
+  last thing on its own day. A net and an earlier clearance are each accepted or refused alike,
+  whichever is logged first. So if they're for different days, either order gives the same board.
+  That it does when they're for the same day is only tested.
+- **A reported illness** has its group sick once it's written, unless the group is lost or has a
+  recovery on a later day that isn't struck out. The day that's found for the form's warning is that
+  of the first such recovery, and none is found if there's none.
 - **Refusals.** A refused line changes nothing. A net between two of the room's tanks is never
   refused for a day that has come. checks.stet says just when each other line is refused.
 - **The logbook.** A line can always be struck out, and is never erased or rewritten. Every new or
@@ -180,7 +199,8 @@ Below, a *chain* is a run of logged contacts that leads from a sick group to a g
   least what any one other group would lose, and is 0 just if none would lose a day. A tank that
   shows a delay, an illness risk or a recall never comes ahead of one that shows none. The exact
   total, which tanks show an illness risk, and the rest of the order are only tested.
-- **Dismissing** an unread room only erases it after a yes. That nothing else loses it is only tested.
+- **Dismissing** an unread room only erases it after a yes. That nothing else loses it is only
+  tested.
 
 Most of these are stated in promises.stet and water_promises.stet. They take three files as given,
 so read those against the rules above. facts.stet says who was in which water, who was sick, what a
@@ -196,16 +216,18 @@ relays.stet when a group restarts a tankmate. None of those definitions calls th
   disinfections are marked "Doesn't count". Each day's clean days are compared with the next day's.
 - On those logbooks, every tank's preview is compared with the model and with the board once the
   move is saved. That covers the tanks' totals, their illness risks and recalls, and their full
-  order. A clearance that's written is seen to stand, with its own date, unless its group has
-  fallen sick since. A saved room is seen to read back the same.
+  order. A clearance that's written is seen to stand, with its own date, unless it came too soon
+  or its group has fallen sick since. A saved room is seen to read back the same.
 - After generated runs of writing, striking out and restoring, each living group's illness or
   recovery can be logged, a due clearance is accepted, and no lost group is sick.
 - Which lines can be restored, which reason a refusal gives, the chain that's picked for a group or
   a tank, the other badges and the timeline are compared with answers worked out by hand.
 - Page tests cover what's drawn and said, which groups a form lists, that it saves what it
   previewed, today's date, names, dragging, Undo, files, unreadable rooms, full storage, two tabs at
-  once, a tab that missed a save, and a phone's width. They've been run in Chromium and in Stet's
-  simulated browser, and in no other.
+  once, a tab that missed a save, and a phone's width. They're all that checks that the keyboard
+  stays in each field, where a card has to be let go, the days that a recalled group is said to have
+  served, the Logbook's order, and that the cards fit at each width. They've been run in Chromium
+  and in Stet's simulated browser, and in no other.
 
 A room that's read from storage or a file is checked as it's read, for ids that repeat or are
 missing. That's a check at run time.

@@ -39,7 +39,15 @@ const rules: List<(Str, Str)> = [
   ),
   (
     "A clearance can be logged late.",
-    "Press the group's name, and then Log an earlier clearance. They leave their tank after that day's other moves, so nothing that reached it since counts against them. They must have completed their days by then, and have no later move. To mend the date, strike the line out and log it again.",
+    "Press the group's name, and then Log an earlier clearance. They leave their tank after that day's other moves, so nothing that reached it since counts against them. They must have no later move. If their days weren't complete by then, they're recalled, and the form says so first. To mend the date, strike the line out and log it again.",
+  ),
+  (
+    "Clearing today needs the days complete.",
+    "That goes for the buttons, the form and dragging. A dragged card is only cleared if you let go over the Cleared column.",
+  ),
+  (
+    "A recovery ends any illness dated before it.",
+    "The form warns you if one would. Report a new illness from the day of that recovery on.",
   ),
   (
     "Mistakes leave no trace.",
