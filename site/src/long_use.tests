@@ -91,6 +91,22 @@ test "a clearance's date can still be mended" {
   expect steps.on_card(tab, "Group 209", "reason") == "Cleared Feb 28"
 }
 
+test "leaving too soon and an old recovery are still warned of, and the Logbook still sorts" {
+  set_time_limit(120s)
+  tab = open_busy_room()
+  steps.open_sheet(tab, "Group 218")
+  tab.click("Log an earlier clearance")
+  tab.click("Log the clearance")
+  tab.click("Close")
+  expect tab.texts(css("main .alert")) == ["Recall from the research tanks: Group 218"]
+  fill_in_illness(tab, "Group 10 (arrived Apr 20, 2024)", "2024-04-22")
+  expect tab.has_text(css(".alert.warning"), "Their recovery of Apr 27, 2024 ends this illness.")
+  tab.click("Cancel")
+  tab.click("Logbook")
+  tab.click("Day")
+  expect tab.texts(css("tbody td:nth-child(3)"))[..2] == ["T1 joined Loop A", "T2 joined Loop A"]
+}
+
 // Water stays suspect for a year, and each tank is logged as disinfected as its group leaves. That
 // only counts for the four that are on their own water.
 fn room_with_disinfections() -> Room {
