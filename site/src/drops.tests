@@ -74,7 +74,9 @@ test "wherever a card is let go, a line is written just if that's over the Clear
   set_time_limit(120s)
   (width, is_finger) = each((360, true), (820, false), (1024, true), (1280, false), (1920, false))
   tab = open_at(width)
-  at_rest = tab.bounding_box(css(cleared))
+
+  // This is the column that the person aimed at, before the drag could move anything.
+  box = tab.bounding_box(css(cleared))
   for _, (x, y) in places_to_try(tab, u64(width)) {
     if is_finger {
       tab.finger_down(css(portrait), 10.0, 10.0)
@@ -86,10 +88,7 @@ test "wherever a card is let go, a line is written just if that's over the Clear
       tab.point_at(css("html"), x, y)
     }
 
-    // The column may grow to make room for the card, but still covers all that it did.
-    is_over = [at_rest, tab.bounding_box(css(cleared))].any(
-      box => box.x <= x <= box.x + box.width and box.y <= y <= box.y + box.height
-    )
+    is_over = box.x <= x <= box.x + box.width and box.y <= y <= box.y + box.height
     if is_finger { tab.finger_up() } else { tab.pointer_up() }
     saved = json.decode<Saved>(tab.stored(:local, store.key) else "")
     expect (x, y, saved.room.lines.size) == (x, y, if is_over { 17 } else { 16 })

@@ -28,11 +28,12 @@ h2 { margin: 0 0.25rem; font-size: 0.95rem }
   padding: 0;
 }
 
-/* Cleared's list reaches to the column's edges, so it's the nearest to a card anywhere over it. */
+/* Cleared's list reaches out, so that it's the nearest to a card anywhere over the column. It stops
+   short of the top, so that just above that, a stacked Observation's list is the nearer. */
 [data-stage="cleared"] .cards {
   box-sizing: content-box;
-  margin: -3.9rem -0.85rem -0.85rem;
-  padding: 3.9rem 0.85rem 0.85rem;
+  margin: -2.25rem -0.85rem -0.85rem;
+  padding: 2.25rem 0.85rem 0.85rem;
 }
 [data-stage="cleared"] > :is(h2, .hint) { position: relative }
 
