@@ -1,5 +1,5 @@
 import test_tabs { css, open_tab }
-import ./steps { column, on_card, open_sheet }
+import ./steps { add_group, column, on_card, press_on_sheet }
 
 with test_tabs
 
@@ -42,9 +42,7 @@ test "a new group's mistakes are explained, and nothing is added" {
 
 test "the two halves of a shipment can't have one name" {
   tab = open_tab("/")
-  tab.click("New arrival")
-  tab.type("Name", "Day octopus")
-  tab.click("Add group")
+  add_group(tab, "Day octopus")
   expect column(tab, "arrival") == ["Day octopus", "Turban snails"]
   expect tab.texts(css("dialog .alert"))
     == ["A group called Day octopus arrived that day too. Give this one another name."]
@@ -53,12 +51,7 @@ test "the two halves of a shipment can't have one name" {
 test "however a group is added or edited, no two read alike when an illness is reported" {
   (is_new, date) = (each(true, false), each("2027-02-28", "2027-03-01"))
   tab = open_tab("/")
-  if is_new {
-    tab.click("New arrival")
-  } else {
-    open_sheet(tab, "Turban snails")
-    tab.click("Edit")
-  }
+  if is_new { tab.click("New arrival") } else { press_on_sheet(tab, "Turban snails", "Edit") }
 
   tab.type("Name", " day OCTOPUS ")
   tab.type("Arrived on", date)

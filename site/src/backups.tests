@@ -1,20 +1,9 @@
 import json
-import test_tabs { BrowserTab, css, open_tab }
+import test_tabs { css, open_tab }
 import ./rules/sample
-import ./steps { column }
+import ./steps { column, fill_in_copy, fill_in_net, pick_from_more, save_copy, set_stored }
 
 with test_tabs
-
-fn choose(tab: BrowserTab, item: Str) {
-  tab.click("More")
-  tab.click(item)
-}
-
-fn open_file(tab: BrowserTab, contents: [u8]) {
-  choose(tab, "Open a saved copy")
-  tab.add_file("room.json", "application/json", contents)
-  tab.type("File", "room.json")
-}
 
 test "an empty room has tanks and nothing else, on every screen" {
   tab = open_tab("/")
@@ -31,10 +20,10 @@ test "an empty room has tanks and nothing else, on every screen" {
 test "a room that has been worked on is only replaced after a question, and that can be undone" {
   tab = open_tab("/")
   tab.click("Clear Bat stars")
-  choose(tab, "Start an empty room")
+  pick_from_more(tab, "Start an empty room")
   tab.click("Cancel")
   expect column(tab, "cleared").size == 2
-  choose(tab, "Start an empty room")
+  pick_from_more(tab, "Start an empty room")
   tab.click("Replace it")
   expect column(tab, "cleared") == []
   tab.click("Undo")
@@ -44,9 +33,8 @@ test "a room that has been worked on is only replaced after a question, and that
 test "a saved copy gives the same board in another browser" {
   (one, other) = (open_tab("/"), open_tab("/", browser: "other"))
   one.click("Clear Bat stars")
-  choose(one, "Save a copy")
+  fill_in_copy(other, save_copy(one))
   expect one.downloads().map(file => file.name) == ["quarantine-2027-03-01.json"]
-  open_file(other, one.downloads()[0].body)
   expect other.is_visible("It has 8 groups, 9 tanks and 17 lines in its logbook.")
   other.click("Replace this room")
   expect other.texts(css(".stage")) == one.texts(css(".stage"))
@@ -55,7 +43,7 @@ test "a saved copy gives the same board in another browser" {
 test "a file that isn't a room is turned away" {
   tab = open_tab("/")
   for text in ["", "\{}", "[1]"] {
-    open_file(tab, text.bytes)
+    fill_in_copy(tab, text)
     expect tab.is_visible("That file isn't a saved copy of a room.")
     expect tab.is_disabled("Replace this room")
     tab.click("Cancel")
@@ -65,7 +53,7 @@ test "a file that isn't a room is turned away" {
 test "the sample is never passed off as a saved room that couldn't be read" {
   tab = open_tab("/")
   expect tab.count(css(".alert")) == 0
-  tab.store(:local, "quarantine", "damaged")
+  set_stored(tab, "damaged")
   tab.reload()
   expect tab.has_text(css(".alert"), "can't be read")
 }
@@ -74,14 +62,13 @@ test "a change that storage had no room for is reported, and can still be saved 
   tab = open_tab("/")
   tab.click("Clear Bat stars")
   tab.set_storage_full(true)
-  steps.fill_in_net(tab, "Q1", "Q7", "2027-02-23")
+  fill_in_net(tab, "Q1", "Q7", "2027-02-23")
   tab.type("Note (optional)", "Not stored")
   tab.click("Log the net")
   expect tab.is_visible("Your changes couldn't be saved on this device.")
   tab.hide()
   tab.show()
-  choose(tab, "Save a copy")
-  expect tab.downloads()[0].text().contains("Not stored")
+  expect save_copy(tab).contains("Not stored")
 }
 
 test "the rules can be read from the page" {
@@ -100,7 +87,7 @@ test "a room that runs out of ids refuses another tank or group in words, and st
   saved = json.encode(sample.empty_room())
     .replace(`"next_id":5`, "\"next_id\":{Int.max_value() - ids_left}")
   tab = open_tab("/")
-  tab.store(:local, "quarantine", "\{\"room\":{saved}}")
+  set_stored(tab, "\{\"room\":{saved}}")
   for number in 0..=ids_left {
     tab.reload()
     tab.click(form)

@@ -1,45 +1,19 @@
 // Clearances that are logged late. In these tests, today is March 4.
-import test_tabs { BrowserTab, css, open_tab, wait }
+import test_tabs { BrowserTab, css, open_tab }
 import ./steps {
-  disinfect, drag_to_stage, fill_in_disinfection, fill_in_illness, log_net, on_card, on_tank,
-  open_sample_on, open_sheet, previewed, previewed_water, strike_out,
+  disinfect, drag_to_stage, fill_in_clearance, fill_in_disinfection, frags, hospital, jellies,
+  log_clearance, log_net, on_card, on_tank, open_sample_on, open_sheet, press_on_sheet, previewed,
+  previewed_water, put_in_tank, reopen, report_illness, save_clearance, stars, stored, strike_out,
 }
 
 with test_tabs
 
-const stars = "Bat stars"
-const jellies = "Moon jellies"
-const frags = "Staghorn frags"
 const offer = "Log an earlier clearance"
 const accept = "Log the clearance"
 
-fn fill_in_clearance(tab: BrowserTab, group: Str, date: Str) {
-  open_sheet(tab, group)
-  tab.click(offer)
-  tab.type("Cleared on", date)
-}
-
-fn save_clearance(tab: BrowserTab) {
-  tab.click(accept)
-  tab.click("Close")
-}
-
-fn log_clearance(tab: BrowserTab, group: Str, date: Str) {
-  fill_in_clearance(tab, group, date)
-  save_clearance(tab)
-}
-
-fn move_on_march_3(tab: BrowserTab, group: Str, tank: Str) {
-  open_sheet(tab, group)
-  tab.click("Move to a tank")
-  tab.type("Moved on", "2027-03-03")
-  tab.click(tank)
-  tab.click("Put them in {tank}")
-  tab.click("Close")
-}
-
-fn log_net_from_hospital(tab: BrowserTab, date: Str = "2027-03-03") {
-  log_net(tab, "Hospital (now Clownfish)", "Q7 (now Bat stars)", date)
+// It comes from the sick Clownfish.
+fn lend_stars_a_net(tab: BrowserTab, date: Str = "2027-03-03") {
+  log_net(tab, hospital, "Q7 (now Bat stars)", date)
 }
 
 // Whether the rack shows this tank with no animals in it.
@@ -48,19 +22,18 @@ fn is_empty(tab: BrowserTab, tank: Str) -> Bool {
 }
 
 fn expect_refusal(tab: BrowserTab, date: Str, problem: Str) {
-  before = tab.stored(:local, "quarantine")
+  before = stored(tab)
   tab.type("Cleared on", date)
   expect tab.texts(css(".form-dialog .alert")) == [problem] and tab.is_disabled(accept)
   expect tab.count(css(".effects")) == 0
   tab.press_in("Note (optional)", "enter")
-  expect tab.stored(:local, "quarantine") == before
+  expect stored(tab) == before
 }
 
 test "a clearance for an earlier day gives that date everywhere, and can be undone" {
   tab = open_sample_on(4)
   expect not is_empty(tab, "Q7")
-  open_sheet(tab, stars)
-  tab.click(offer)
+  fill_in_clearance(tab, stars)
   expect tab.value("Cleared on") == "2027-03-03"
   tab.type("Cleared on", "2027-03-02")
   tab.type("Note (optional)", "To bay 3")
@@ -88,17 +61,16 @@ test "a clearance for an earlier day gives that date everywhere, and can be undo
 
 test "a net that came after the group left reaches only its tank" {
   tab = open_sample_on(4)
-  log_net_from_hospital(tab)
+  lend_stars_a_net(tab)
   expect ["badge", "outlook"].map(it => on_card(tab, stars, it)) == ["Exposed", "Ready Mar 24"]
-  log_clearance(tab, stars, "2027-03-02")
+  log_clearance(tab, stars, date: "2027-03-02")
   expect on_card(tab, stars, "reason") == "Cleared Mar 2" and tab.count(css("main .alert")) == 0
   expect on_tank(tab, "Q7") == ["Suspect", "Clean Mar 24"]
 
   line = "{stars} cleared for the research tanks, Mar 2"
   strike_out(tab, line)
   expect on_card(tab, stars, "outlook") == "Ready Mar 24"
-  open_sheet(tab, stars)
-  tab.click("Restore: {line}")
+  press_on_sheet(tab, stars, "Restore: {line}")
   tab.click("Restore it")
   tab.click("Close")
   expect on_card(tab, stars, "reason") == "Cleared Mar 2"
@@ -106,9 +78,9 @@ test "a net that came after the group left reaches only its tank" {
 
 test "the group that took the tank afterward gets its days back, as the preview shows" {
   tab = open_sample_on(4)
-  move_on_march_3(tab, jellies, "Q7")
+  put_in_tank(tab, jellies, "Q7", date: "2027-03-03")
   expect [stars, jellies].all(it => on_card(tab, it, "outlook") == "Ready Mar 24")
-  fill_in_clearance(tab, stars, "2027-03-02")
+  fill_in_clearance(tab, stars, date: "2027-03-02")
   expect previewed(tab) == [
     "{stars}: Ready Mar 24 → Cleared: 20 days sooner",
     "Moon jellies: Ready Mar 24 → Ready Mar 6: 18 days sooner",
@@ -119,19 +91,18 @@ test "the group that took the tank afterward gets its days back, as the preview 
 
 test "the tank can be disinfected once the clearance is logged" {
   tab = open_sample_on(4)
-  log_net_from_hospital(tab)
+  lend_stars_a_net(tab)
   fill_in_disinfection(tab, "Q7", date: "2027-03-04")
   expect tab.is_disabled("Log the disinfection")
   tab.click("Cancel")
-  log_clearance(tab, stars, "2027-03-02")
+  log_clearance(tab, stars, date: "2027-03-02")
   disinfect(tab, "Q7", date: "2027-03-04")
   expect on_tank(tab, "Q7") == []
 }
 
 test "only a group in a tank is offered the form" {
   tab = open_sample_on(4)
-  fill_in_illness(tab, "Turban snails (arrived Feb 28)", "2027-03-03")
-  tab.click("Report and trace")
+  report_illness(tab, "Turban snails (arrived Feb 28)", "2027-03-03")
   for _, (group, is_offered) in [
     ("Day octopus", false),
     ("Turban snails", false),
@@ -149,7 +120,7 @@ test "a clearance's date is mended by striking it out and logging it again" {
   tab = open_sample_on(4)
   before = tab.texts(css(".stage .group"))
   strike_out(tab, "{frags} cleared for the research tanks, Feb 25")
-  log_clearance(tab, frags, "2027-02-26")
+  log_clearance(tab, frags, date: "2027-02-26")
   expect on_card(tab, frags, "reason") == "Cleared Feb 26"
   expect tab.texts(css(".stage .group"))
     == before.map(it => it.replace("Cleared Feb 25", "Cleared Feb 26"))
@@ -157,9 +128,8 @@ test "a clearance's date is mended by striking it out and logging it again" {
 
 test "a clearance can't come before a move of its group, but can follow one on its day" {
   tab = open_sample_on(4)
-  move_on_march_3(tab, stars, "Q8")
-  open_sheet(tab, stars)
-  tab.click(offer)
+  put_in_tank(tab, stars, "Q8", date: "2027-03-03")
+  fill_in_clearance(tab, stars)
   expect_refusal(
     tab,
     "2027-03-02",
@@ -174,9 +144,9 @@ test "a clearance can't come before a move of its group, but can follow one on i
 
 test "a move that's struck out doesn't stand in its way" {
   tab = open_sample_on(4)
-  move_on_march_3(tab, stars, "Q8")
+  put_in_tank(tab, stars, "Q8", date: "2027-03-03")
   strike_out(tab, "{stars} went into Q8, Mar 3")
-  log_clearance(tab, stars, "2027-03-02")
+  log_clearance(tab, stars, date: "2027-03-02")
   expect on_card(tab, stars, "reason") == "Cleared Mar 2"
 }
 
@@ -185,10 +155,7 @@ test "the buttons and dragging still clear for today, with no form" {
   tab = open_sample_on(4)
   match way {
     "card" => tab.click("Clear {stars}")
-    "sheet" => {
-      open_sheet(tab, stars)
-      tab.click("Clear them")
-    }
+    "sheet" => press_on_sheet(tab, stars, "Clear them")
     else => drag_to_stage(tab, stars, "cleared")
   }
 
@@ -197,9 +164,7 @@ test "the buttons and dragging still clear for today, with no form" {
 
 test "a day that's too soon is a recall, one before they came is refused, and today is allowed" {
   tab = open_sample_on(4)
-  open_sheet(tab, stars)
-  tab.click(offer)
-  tab.type("Cleared on", "2027-02-28")
+  fill_in_clearance(tab, stars, date: "2027-02-28")
   expect previewed(tab) == ["{stars}: Ready to clear → Waits for a tank: Recalled"]
   expect_refusal(tab, "2027-02-07", "They didn't arrive until Feb 8.")
   expect_refusal(tab, "", "Enter a full date, in the year 2000 or later.")
@@ -210,18 +175,16 @@ test "a day that's too soon is a recall, one before they came is refused, and to
 
 test "so is a day when the group was still waiting for a tank" {
   tab = open_sample_on(4)
-  move_on_march_3(tab, "Day octopus", "Q8")
-  open_sheet(tab, "Day octopus")
-  tab.click(offer)
+  put_in_tank(tab, "Day octopus", "Q8", date: "2027-03-03")
+  fill_in_clearance(tab, "Day octopus")
   expect_refusal(tab, "2027-03-02", "They weren't in a tank at the end of that day.")
   expect_refusal(tab, "2027-03-04", "They haven't completed their days.")
 }
 
 test "a group that fell sick after it left is recalled, and its tank is clean" {
   tab = open_sample_on(4)
-  fill_in_illness(tab, "{stars} (arrived Feb 8)", "2027-03-03")
-  tab.click("Report and trace")
-  fill_in_clearance(tab, stars, "2027-03-02")
+  report_illness(tab, "{stars} (arrived Feb 8)", "2027-03-03")
+  fill_in_clearance(tab, stars, date: "2027-03-02")
   expect previewed(tab) == ["{stars}: Waits for recovery → Waits for a tank: Recalled"]
   expect previewed_water(tab) == ["Q7: Suspect → Clean"]
   tab.click(accept)
@@ -234,7 +197,7 @@ test "a group that fell sick after it left is recalled, and its tank is clean" {
 test "an open form refuses a clearance once another tab has cleared the group" {
   one = open_sample_on(4)
   other = open_tab("/")
-  fill_in_clearance(one, stars, "2027-03-02")
+  fill_in_clearance(one, stars, date: "2027-03-02")
   other.click("Clear {stars}")
   expect_refusal(
     one,
@@ -245,8 +208,8 @@ test "an open form refuses a clearance once another tab has cleared the group" {
 
 test "a group that left too soon is recalled, whichever news is typed first" {
   tab = open_sample_on(4)
-  log_net_from_hospital(tab, date: "2027-03-01")
-  fill_in_clearance(tab, stars, "2027-03-02")
+  lend_stars_a_net(tab, date: "2027-03-01")
+  fill_in_clearance(tab, stars, date: "2027-03-02")
   expect previewed(tab) == ["{stars}: Ready Mar 22 → Waits for a tank: Recalled"]
   save_clearance(tab)
   expect tab.texts(css("main .alert")) == ["Recall from the research tanks: {stars}"]
@@ -254,23 +217,21 @@ test "a group that left too soon is recalled, whichever news is typed first" {
   shown = tab.texts(css(".stage .group, .tank"))
 
   for _ in 0..2 { tab.click("Undo") }
-  log_clearance(tab, stars, "2027-03-02")
+  log_clearance(tab, stars, date: "2027-03-02")
   expect on_card(tab, stars, "reason") == "Cleared Mar 2"
-  log_net(tab, "Hospital (now Clownfish)", "Q7", "2027-03-01")
+  log_net(tab, hospital, "Q7", "2027-03-01")
   expect tab.texts(css(".stage .group, .tank")) == shown
 }
 
 test "their days in the research tanks don't count, and striking out the net clears them" {
   earlier = open_sample_on(4)
-  log_net_from_hospital(earlier, date: "2027-03-01")
-  log_clearance(earlier, stars, "2027-03-02")
+  lend_stars_a_net(earlier, date: "2027-03-01")
+  log_clearance(earlier, stars, date: "2027-03-02")
   strike_out(earlier, "A net went from Hospital to Q7, Mar 1")
   expect on_card(earlier, stars, "reason") == "Cleared Mar 2"
   earlier.click("Undo")
-  earlier.close()
-  wait(24h * 18)
 
-  tab = open_tab("/")
+  tab = reopen(earlier, 18)
   expect tab.is_visible("Monday, March 22, 2027")
   expect on_card(tab, stars, "outlook") == "Waits for a tank"
 }
@@ -279,8 +240,7 @@ test "a group that's short of its days can't be cleared today, but can be logged
   earlier = open_sample_on(4)
   drag_to_stage(earlier, jellies, "cleared")
   expect on_card(earlier, jellies, "place") == "×15 · Q6"
-  open_sheet(earlier, jellies)
-  earlier.click(offer)
+  fill_in_clearance(earlier, jellies)
   expect_refusal(earlier, "2027-03-04", "They haven't completed their days.")
   expect_refusal(earlier, "2027-03-05", "That day hasn't come yet.")
   expect_refusal(earlier, "2027-02-12", "They didn't arrive until Feb 13.")
@@ -289,10 +249,8 @@ test "a group that's short of its days can't be cleared today, but can be logged
   save_clearance(earlier)
   expect ["badge", "reason"].map(it => on_card(earlier, jellies, it))
     == ["Recalled", "Left Mar 2, after 17 of 21 days"]
-  earlier.close()
-  wait(24h * 6)
 
-  tab = open_tab("/")
+  tab = reopen(earlier, 6)
   expect tab.is_visible("Wednesday, March 10, 2027")
   expect on_card(tab, jellies, "badge") == "Recalled"
   strike_out(tab, "{jellies} cleared for the research tanks, Mar 2")

@@ -1,10 +1,7 @@
 import test_tabs { css, open_tab }
-import ./steps { column, fill_in_illness, fill_in_net, on_card, previewed }
+import ./steps { column, fill_in_illness, fill_in_net, hospital, on_card, previewed, q6 }
 
 with test_tabs
-
-const hospital = "Hospital (now Clownfish)"
-const q6 = "Q6 (now Moon jellies)"
 
 test "a net from a sick tank restarts the borrower's clock, just as the preview said" {
   tab = open_tab("/")

@@ -1,8 +1,5 @@
 import test_tabs { BrowserTab, css, open_tab }
-import ./steps {
-  disinfect, fill_in_disinfection, log_net, log_nets_through_q8, lose, on_card, on_tank, previewed,
-  previewed_water, put_in_tank, strike_out,
-}
+import ./steps { add_tank, disinfect, fill_in_correction, fill_in_disinfection, hospital, log_net, log_nets_through_q8, lose, on_card, on_tank, pick_for_tank, plumb, previewed, previewed_water, put_in_tank, strike_out }
 
 with test_tabs
 
@@ -17,8 +14,7 @@ fn void_lines(tab: BrowserTab) -> List<Text> {
 test "a tank that's disinfected after a loss is no risk to the next group" {
   tab = open_tab("/")
   lose(tab, "Clownfish")
-  tab.click("Tank Hospital")
-  tab.click("Why it's suspect")
+  pick_for_tank(tab, "Hospital", "Why it's suspect")
   tab.click("Log a disinfection")
   tab.type("Note (optional)", "Bleach overnight")
   expect previewed_water(tab) == ["Hospital: Suspect → Clean"]
@@ -55,7 +51,7 @@ test "a disinfection is refused for animals, for one tank of a loop and for a fu
   tab = open_tab("/")
   animals = "There were animals on that water then. Log their move or their loss first."
   for _, (water, date, problem) in [
-    ("Hospital (now Clownfish)", "2027-03-01", animals),
+    (hospital, "2027-03-01", animals),
     ("Loop A (now Q1, Q2, Q3)", "2027-03-01", animals),
     (
       "Q1",
@@ -92,8 +88,7 @@ test "a disinfection doesn't count while a correction shows animals on its water
     expect ["badge", "outlook"].map(part => on_card(tab, name, part)) == ["Exposed", "Ready Mar 22"]
   }
 
-  tab.click("Logbook")
-  tab.click("Restore: Hermit crabs went into Q8, Mar 1")
+  fill_in_correction(tab, "Restore", "Hermit crabs went into Q8, Mar 1")
   tab.click("Restore it")
   expect void_lines(tab) == [] and tab.texts(css(".stage, .tank")) == before
 }
@@ -101,9 +96,7 @@ test "a disinfection doesn't count while a correction shows animals on its water
 test "nor does it once its tank turns out to have been on a loop" {
   tab = open_tab("/")
   disinfect(tab, "Q8")
-  steps.fill_in_plumbing(tab, "Q8", "Loop C")
-  tab.type("Since", "2027-02-28")
-  tab.click("Log the change")
+  plumb(tab, "Q8", "Loop C", date: "2027-02-28")
   expect void_lines(tab) == ["Q8 was disinfected Doesn't count"]
   strike_out(tab, "Q8 was disinfected, Mar 1")
   expect void_lines(tab) == []
@@ -111,9 +104,7 @@ test "nor does it once its tank turns out to have been on a loop" {
 
 test "a disinfection that's dated back lifts a recall, until it's struck out" {
   tab = open_tab("/")
-  tab.click("Add tank")
-  tab.type("Name", "Q9")
-  tab.click("Add it")
+  add_tank(tab, "Q9")
   log_net(tab, "Q1", "Q9", "2027-02-22")
   log_net(tab, "Q9", "Q8", "2027-02-24")
   fill_in_disinfection(tab, "Q9", date: "2027-02-23")

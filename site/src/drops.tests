@@ -3,35 +3,33 @@ import json
 import random
 import test_tabs { BrowserTab, css, wait }
 import ./rules/sample
-import ./steps { on_card }
+import ./steps { last_toast, march_1, on_card, open_sample_on, portrait_of, set_stored, stars, stored }
 import ./store { Saved }
 
 with test_tabs
 
-const stars = "Bat stars"
-const portrait = ".stage [aria-label='Bat stars'] .portrait"
 const cleared = "[data-stage=cleared]"
 
 // The window is tall enough that a drag never scrolls it.
 fn open_at(width: Int) -> BrowserTab {
-  tab = steps.open_sample_on(1)
+  tab = open_sample_on(1)
   tab.resize(width, 2000)
   tab
 }
 
 // `x` and `y` are pixels from the target's top left corner.
 fn drag_stars_to(tab: BrowserTab, target: Str, x: F64, y: F64) {
-  tab.point_at(css(portrait), 10.0, 10.0)
+  tab.point_at(portrait_of(stars), 10.0, 10.0)
   tab.pointer_down()
   tab.point_at(target, x, y)
   tab.pointer_up()
 }
 
 test "a ready card that just misses a tank stays where it was" {
-  hospital = css("[data-name=Hospital] .glass")
+  glass = css("[data-name=Hospital] .glass")
   (width, target, x) = each(
-    (1280, hospital, -4.0),
-    (1280, hospital, 110.0),
+    (1280, glass, -4.0),
+    (1280, glass, 110.0),
     (1280, "Add tank", 20.0),
     (1280, "New arrival", 20.0),
     (1920, "Add tank", 20.0),
@@ -39,7 +37,7 @@ test "a ready card that just misses a tank stays where it was" {
   tab = open_at(width)
   drag_stars_to(tab, target, x, 20.0)
   expect on_card(tab, stars, "place") == "×8 · Q7" and tab.count(css("dialog")) == 0
-  expect steps.last_toast(tab).contains("Nothing was moved.")
+  expect last_toast(tab).contains("Nothing was moved.")
   tab.click("Logbook")
   expect tab.count(css("tbody tr")) == 16
 }
@@ -79,21 +77,21 @@ test "wherever a card is let go, a line is written just if that's over the Clear
   box = tab.bounding_box(css(cleared))
   for _, (x, y) in places_to_try(tab, u64(width)) {
     if is_finger {
-      tab.finger_down(css(portrait), 10.0, 10.0)
+      tab.finger_down(portrait_of(stars), 10.0, 10.0)
       wait(1s)
       tab.finger_move(css("html"), x, y)
     } else {
-      tab.point_at(css(portrait), 10.0, 10.0)
+      tab.point_at(portrait_of(stars), 10.0, 10.0)
       tab.pointer_down()
       tab.point_at(css("html"), x, y)
     }
 
     is_over = box.x <= x <= box.x + box.width and box.y <= y <= box.y + box.height
     if is_finger { tab.finger_up() } else { tab.pointer_up() }
-    saved = json.decode<Saved>(tab.stored(:local, store.key) else "")
+    saved = json.decode<Saved>(stored(tab) else "")
     expect (x, y, saved.room.lines.size) == (x, y, if is_over { 17 } else { 16 })
     expect on_card(tab, stars, "place") == if is_over { "×8 · Research tanks" } else { "×8 · Q7" }
-    tab.store(:local, store.key, json.encode(Saved { room: sample.sample_room(steps.march_1) }))
+    set_stored(tab, json.encode(Saved { room: sample.sample_room(march_1) }))
     tab.reload()
   }
 }
@@ -101,7 +99,7 @@ test "wherever a card is let go, a line is written just if that's over the Clear
 test "the keys still clear a card, wherever the last drag ended" {
   is_called_off = each(false, true)
   tab = open_at(1280)
-  tab.point_at(css(portrait), 10.0, 10.0)
+  tab.point_at(portrait_of(stars), 10.0, 10.0)
   tab.pointer_down()
   tab.point_at("Add tank", 20.0, 20.0)
   if is_called_off { tab.press("escape") }
@@ -128,7 +126,7 @@ test "so does a tap on its handle and then on Cleared, and a tap beside a tank d
 
 test "a second finger that rests on Cleared doesn't count" {
   tab = open_at(1280)
-  tab.finger_down(css(portrait), 10.0, 10.0)
+  tab.finger_down(portrait_of(stars), 10.0, 10.0)
   wait(1s)
   tab.finger_move("Add tank", 20.0, 20.0)
   tab.finger_down(css(cleared), 50.0, 400.0, finger: 2)

@@ -1,18 +1,12 @@
 import test_tabs { BrowserTab, css, open_tab }
-import ./steps { on_card, open_sheet, previewed }
+import ./steps { fill_in_days, fill_in_loss, green_net, on_card, open_sample_with, previewed, stored, strike_out }
 
 with test_tabs
 
-fn type_days(tab: BrowserTab, group: Str, days: Int) {
-  open_sheet(tab, group)
-  tab.click("Edit")
-  tab.type("Days of quarantine", "{days}")
-}
-
 test "the Edit form shows whose clock a change of days would move, and Cancel changes nothing" {
-  tab = steps.open_sample_with(3)
-  (before, saved) = (tab.texts(css(".stage")), tab.stored(:local, "quarantine"))
-  type_days(tab, "Hermit crabs", 3)
+  tab = open_sample_with(3)
+  (before, saved) = (tab.texts(css(".stage")), stored(tab))
+  fill_in_days(tab, "Hermit crabs", 3)
   crabs = "Hermit crabs: Ready Mar 17 → Ready to clear: 16 days sooner"
   expect previewed(tab) == [crabs, "Lined seahorses: Ready Mar 20 → Ready Mar 4: 16 days sooner"]
   tab.type("Days of quarantine", "4")
@@ -22,14 +16,14 @@ test "the Edit form shows whose clock a change of days would move, and Cancel ch
   tab.type("Days of quarantine", "3")
   tab.click("Cancel")
   tab.click("Close")
-  expect tab.texts(css(".stage")) == before and tab.stored(:local, "quarantine") == saved
+  expect tab.texts(css(".stage")) == before and stored(tab) == saved
 }
 
 test "cutting a carrier's days doesn't free a group whose net came from its suspect water" {
   tab = open_tab("/")
-  type_days(tab, "Hermit crabs", 3)
+  fill_in_days(tab, "Hermit crabs", 3)
   expect previewed(tab) == ["Hermit crabs: Ready Mar 17 → Ready to clear: 16 days sooner"]
-  expect tab.stored(:local, "quarantine") is none
+  expect stored(tab) is none
   tab.click("Save")
   tab.click("Close")
   expect on_card(tab, "Lined seahorses", "reason")
@@ -38,7 +32,7 @@ test "cutting a carrier's days doesn't free a group whose net came from its susp
 
 test "the Edit form shows a recall, and the end of one" {
   tab = open_tab("/")
-  type_days(tab, "Staghorn frags", 30)
+  fill_in_days(tab, "Staghorn frags", 30)
   expect previewed(tab) == ["Staghorn frags: Cleared → Waits for a tank: Recalled"]
   tab.click("Save")
   tab.click("Edit")
@@ -50,8 +44,7 @@ test "the Edit form shows a recall, and the end of one" {
 
 test "the Edit form shows when a lost group would put the research tanks at risk" {
   tab = open_tab("/")
-  open_sheet(tab, "Staghorn frags")
-  tab.click("Lost or sent away")
+  fill_in_loss(tab, "Staghorn frags")
   tab.click("Take them off the board")
   tab.click("Edit")
   tab.type("Days of quarantine", "30")
@@ -64,7 +57,7 @@ test "a new name or count moves no clock, and a new arrival has no preview" {
   tab.type("Name", "Gobies")
   expect tab.count(css(".effects")) == 0
   tab.click("Cancel")
-  type_days(tab, "Hermit crabs", 21)
+  fill_in_days(tab, "Hermit crabs", 21)
   tab.type("Name", "Crabs")
   tab.type("How many", "19")
   expect tab.is_visible("No clock would change.")
@@ -72,8 +65,8 @@ test "a new name or count moves no clock, and a new arrival has no preview" {
 
 test "an open Edit form follows what another tab logs" {
   (one, other) = (open_tab("/"), open_tab("/"))
-  type_days(one, "Hermit crabs", 3)
-  steps.strike_out(other, "A net went from Q2 to Q4, Feb 27")
+  fill_in_days(one, "Hermit crabs", 3)
+  strike_out(other, green_net)
   expect previewed(one) == ["Hermit crabs: Ready Mar 17 → Ready to clear: 16 days sooner"]
   one.click("Save")
   expect on_card(other, "Hermit crabs", "outlook") == "Ready to clear"
@@ -95,7 +88,7 @@ test "whichever group is edited, the form lists just the cards that change, as t
   names = tab.texts(css(".stage h3"))
   for edited in names {
     before = Map.of(names, name => (name, card_of(tab, name)))
-    type_days(tab, edited, days)
+    fill_in_days(tab, edited, days)
     listed = tab.texts(css(".effects li strong"))
     outlooks = tab.texts(css(".effects li small"))
     tab.click("Save")

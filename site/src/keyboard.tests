@@ -2,7 +2,7 @@
 // March 16.
 import random
 import test_tabs { BrowserTab, css, open_tab }
-import ./steps { on_card, open_sample_on, open_sheet }
+import ./steps { drag_to_tank, fill_in_move, hospital, log_net, lose, on_card, open_sample_on }
 
 with test_tabs
 
@@ -11,7 +11,7 @@ const octopus = "Day octopus"
 // Drags the octopus into Q8, and clicks the day in the form's date.
 fn begin_move() -> BrowserTab {
   tab = open_sample_on(16)
-  tab.drag(css(".stage [aria-label='{octopus}'] .portrait"), css("[data-name=Q8]"))
+  drag_to_tank(tab, octopus, "Q8")
   expect tab.is_focused("Q8")
   tab.point_at("Moved on", 42.0, 18.0)
   tab.pointer_down()
@@ -81,13 +81,11 @@ test "whatever is typed in any field of any form, the keyboard stays there" {
 
 test "nor does the keyboard move when another tab changes which tanks are offered" {
   (one, other) = (open_tab("/"), open_tab("/"))
-  open_sheet(one, "Moon jellies")
-  one.click("Move to a tank")
-  one.click("Q8")
-  steps.log_net(other, "Hospital (now Clownfish)", "Q8", "2027-03-01")
+  fill_in_move(one, "Moon jellies", "Q8")
+  log_net(other, hospital, "Q8", "2027-03-01")
   expect one.texts(css(".choice strong"))[0] != "Q8" and one.is_focused("Q8")
   one.focus("Moved on")
-  steps.lose(other, "Moon jellies")
+  lose(other, "Moon jellies")
   expect one.count(css(".choice")) == 0
   other.click("Undo")
   expect one.is_enabled("Put them in Q8") and one.is_focused("Moved on")

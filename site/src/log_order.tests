@@ -4,20 +4,18 @@ import test_tabs { BrowserTab, css, open_tab }
 import ./rules/helpers { ann, room_with, t1, t2 }
 import ./rules/logbook { Entry, Event }
 import ./rules/room { Room }
-import ./steps { put_in_tank }
+import ./steps { logbook_lines, march_1, open_room, put_in_tank }
 
 with test_tabs
-
-fn listed(tab: BrowserTab) -> List<Text> { tab.texts(css("tbody td:nth-child(3)")) }
 
 test "sorted oldest first, a day's lines come in the order that they were logged" {
   tab = open_tab("/")
   for tank in ["Q8", "Q6"] { put_in_tank(tab, "Day octopus", tank) }
   tab.click("Logbook")
-  expect listed(tab)[0] == "Day octopus went into Q6"
+  expect logbook_lines(tab)[0] == "Day octopus went into Q6"
   tab.click("Day")
-  expect listed(tab)[..3] == ["Q1 joined Loop A", "Q2 joined Loop A", "Q3 joined Loop A"]
-  expect listed(tab)[16..] == ["Day octopus went into Q8", "Day octopus went into Q6"]
+  expect logbook_lines(tab)[..3] == ["Q1 joined Loop A", "Q2 joined Loop A", "Q3 joined Loop A"]
+  expect logbook_lines(tab)[16..] == ["Day octopus went into Q8", "Day octopus went into Q6"]
 }
 
 // Two pages of lines about a few days, written in no order. Each line's note is its position.
@@ -25,7 +23,7 @@ fn room_with_late_lines(seed: u64) -> Room {
   var room = room_with([]), dice = random.new(seed)
   events: List<Event> = [:moved(ann, t1), :moved(ann, t2), :net(t1, t2), :plumbed(t1, :a)]
   for position in 0..40 {
-    day = steps.march_1 - dice.below(4)
+    day = march_1 - dice.below(4)
     room.write(Entry { day, event: events[dice.below(4)], note: "{position}" })
     room.set_struck(position, dice.below(5) == 0)
   }
@@ -44,9 +42,8 @@ test "oldest first is the order in which lines count, and newest first is its ex
   set_time_limit(120s)
   (seed, is_phone) = each((1, false), (2, false), (3, true))
   room = room_with_late_lines(u64(seed))
-  as_counted =
-    logbook.history(room.lines.map(it => it.entry), steps.march_1).map(entry => entry.note)
-  tab = steps.open_room(room)
+  as_counted = logbook.history(room.lines.map(it => it.entry), march_1).map(entry => entry.note)
+  tab = open_room(room)
   if is_phone { tab.resize(360, 740) }
   tab.click("Logbook")
   expect notes_on_both_pages(tab) == as_counted.reversed()

@@ -1,18 +1,16 @@
 // The page after three busy years.
-import test_tabs { BrowserTab, css }
+import test_tabs { css }
 import ./rules/logbook { Entry, Loop }
 import ./rules/room { Details, Room }
-import ./steps { column, fill_in_illness }
+import ./steps { chain, column, fill_in_days, fill_in_illness, fill_in_suspect_days, log_clearance, logbook_lines, march_1, on_card, open_room, pick_for_tank, press_on_sheet, previewed_water, report_illness }
 
 with test_tabs
-
-const today = 20_878  // March 1, 2027
 
 // A group arrives every five days and leaves after fifty, and every tenth falls sick. A net is
 // borrowed as each one arrives. The first `plumbed` of the twelve tanks are on loops.
 fn busy_room(sick_days: Int = 7, plumbed: Int = 8, tanks_a_loop: Int = 2) -> Room {
   var room = Room()
-  first = today - 1095
+  first = march_1 - 1095
   tanks = List.filled_by(12, at => room.add_tank("T{at + 1}"))
   for at in 0..plumbed {
     room.write(Entry { day: first, event: :plumbed(tanks[at], Loop.all[at / tanks_a_loop]) })
@@ -36,17 +34,15 @@ fn busy_room(sick_days: Int = 7, plumbed: Int = 8, tanks_a_loop: Int = 2) -> Roo
     ]
     if number % 10 == 0 { events += [(0, :fell_sick(id)), (sick_days, :recovered(id))] }
     for _, (days_on, event) in events {
-      if arrived + days_on <= today { room.write(Entry { day: arrived + days_on, event }) }
+      if arrived + days_on <= march_1 { room.write(Entry { day: arrived + days_on, event }) }
     }
   }
 
   room
 }
 
-fn open_busy_room(room: Room = busy_room()) -> BrowserTab { steps.open_room(room) }
-
 test "groups that were cleared long ago are counted, but are only listed when they're asked for" {
-  tab = open_busy_room()
+  tab = open_room(busy_room())
   expect tab.texts(css(".stage .count")) == ["0", "10", "210"]
   expect column(tab, "cleared") == List.filled_by(7, at => "Group {203 + at}")
   tab.click("Show 203 cleared earlier")
@@ -54,57 +50,50 @@ test "groups that were cleared long ago are counted, but are only listed when th
 }
 
 test "an illness that's found years later still recalls its group" {
-  tab = open_busy_room()
-  fill_in_illness(tab, "Group 3 (arrived Mar 16, 2024)", "2027-03-01")
-  tab.click("Report and trace")
+  tab = open_room(busy_room())
+  report_illness(tab, "Group 3 (arrived Mar 16, 2024)", "2027-03-01")
   expect tab.texts(css("main .alert")) == ["Recall from the research tanks: Group 3"]
   expect column(tab, "observation")[0] == "Group 3"
 }
 
 test "the tanks can still be compared" {
-  tab = open_busy_room()
+  tab = open_room(busy_room())
   tab.press_in("Move Group 219", "space")
   expect tab.count(css(".forecast")) == 11
 }
 
 test "and so they can after years of long illnesses on two large loops" {
-  tab = open_busy_room(room: busy_room(sick_days: 21, plumbed: 12, tanks_a_loop: 6))
+  tab = open_room(busy_room(sick_days: 21, plumbed: 12, tanks_a_loop: 6))
   tab.press_in("Move Group 219", "space")
   expect tab.count(css(".forecast")) == 11
 }
 
 test "an edit can still be previewed" {
-  tab = open_busy_room(room: busy_room(sick_days: 21, plumbed: 12, tanks_a_loop: 6))
-  steps.open_sheet(tab, "Group 219")
-  tab.click("Edit")
-  tab.type("Days of quarantine", "365")
+  tab = open_room(busy_room(sick_days: 21, plumbed: 12, tanks_a_loop: 6))
+  fill_in_days(tab, "Group 219", 365)
   expect tab.texts(css(".effects .cost")) == ["+344 days"]
 }
 
 test "a clearance's date can still be mended" {
-  tab = open_busy_room()
-  steps.open_sheet(tab, "Group 209")
-  tab.click("Strike out: Group 209 cleared for the research tanks, Mar 1")
+  tab = open_room(busy_room())
+  press_on_sheet(tab, "Group 209", "Strike out: Group 209 cleared for the research tanks, Mar 1")
   tab.click("Strike it out")
   tab.click("Log an earlier clearance")
   tab.click("Log the clearance")
-  expect steps.on_card(tab, "Group 209", "reason") == "Cleared Feb 28"
+  expect on_card(tab, "Group 209", "reason") == "Cleared Feb 28"
 }
 
 test "leaving too soon and an old recovery are still warned of, and the Logbook still sorts" {
   set_time_limit(120s)
-  tab = open_busy_room()
-  steps.open_sheet(tab, "Group 218")
-  tab.click("Log an earlier clearance")
-  tab.click("Log the clearance")
-  tab.click("Close")
+  tab = open_room(busy_room())
+  log_clearance(tab, "Group 218")
   expect tab.texts(css("main .alert")) == ["Recall from the research tanks: Group 218"]
   fill_in_illness(tab, "Group 10 (arrived Apr 20, 2024)", "2024-04-22")
   expect tab.has_text(css(".alert.warning"), "Their recovery of Apr 27, 2024 ends this illness.")
   tab.click("Cancel")
   tab.click("Logbook")
   tab.click("Day")
-  expect tab.texts(css("tbody td:nth-child(3)"))[..2] == ["T1 joined Loop A", "T2 joined Loop A"]
+  expect logbook_lines(tab)[..2] == ["T1 joined Loop A", "T2 joined Loop A"]
 }
 
 // Water stays suspect for a year, and each tank is logged as disinfected as its group leaves. That
@@ -114,7 +103,7 @@ fn room_with_disinfections() -> Room {
   room.set_suspect_days(room.suspect_days, 365) catch _ { panic("nothing else edits this room") }
   for number in 0..210 {
     event = logbook.Event.disinfected(:in_tank(room.tanks[number % 12].id))
-    room.write(Entry { day: today - 1095 + number * 5 + 50, event })
+    room.write(Entry { day: march_1 - 1095 + number * 5 + 50, event })
   }
 
   room
@@ -122,20 +111,17 @@ fn room_with_disinfections() -> Room {
 
 test "every screen still works when water stays suspect for a year" {
   set_time_limit(120s)
-  tab = open_busy_room(room: room_with_disinfections())
+  tab = open_room(room_with_disinfections())
   tab.press_in("Move Group 219", "space")
   expect tab.count(css(".forecast")) == 11
   tab.press("escape")
-  tab.click("Tank T1")
-  tab.click("Why it's suspect")
-  expect steps.chain(tab)[0].ends_with("Sick that day")
+  pick_for_tank(tab, "T1", "Why it's suspect")
+  expect chain(tab)[0].ends_with("Sick that day")
   tab.click("Close")
   tab.click("Timeline")
   expect tab.count(css(".lane.water")) > 0
   tab.click("Logbook")
   expect tab.count(css("td .cost", text: "Doesn't count")) > 0
-  tab.click("More")
-  tab.click("How long water stays suspect")
-  tab.type("Days that water stays suspect", "1")
-  expect not steps.previewed_water(tab).is_empty()
+  fill_in_suspect_days(tab, 1)
+  expect not previewed_water(tab).is_empty()
 }

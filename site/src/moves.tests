@@ -1,5 +1,5 @@
 import test_tabs { css, open_tab, wait }
-import ./steps { column, drag_to_stage, fill_in_net, last_toast, on_card, open_sheet }
+import ./steps { column, drag_to_stage, drag_to_tank, fill_in_move, last_toast, log_net, on_card, press_on_sheet, set_days }
 
 with test_tabs
 
@@ -35,8 +35,7 @@ test "a move can be dated back, but not to before they arrived" {
 
 test "the tanks are described as they were on the day of the move" {
   tab = open_tab("/")
-  open_sheet(tab, "Moon jellies")
-  tab.click("Move to a tank")
+  press_on_sheet(tab, "Moon jellies", "Move to a tank")
   expect tab.is_visible("Own water · empty") and not tab.is_visible("Own water · Staghorn frags")
   tab.type("Moved on", "2027-02-24")
   expect tab.is_visible("Own water · Staghorn frags")
@@ -45,10 +44,7 @@ test "the tanks are described as they were on the day of the move" {
 
 test "a move that's dated back shows the whole delay, though it gives days back to others" {
   tab = open_tab("/")
-  open_sheet(tab, "Clownfish")
-  tab.click("Move to a tank")
-  tab.type("Moved on", "2027-02-22")
-  tab.click("Q6")
+  fill_in_move(tab, "Clownfish", "Q6", date: "2027-02-22")
   expect tab.texts(css(".picked .cost")) == ["+11 days", "Illness risk"]
   expect tab.texts(css(".picked .other")) == [
     "Moon jellies: Ready Mar 6 → Ready Mar 17 (+11 days)",
@@ -61,10 +57,7 @@ test "a move that's dated back shows the whole delay, though it gives days back 
 
 test "a tank that would recall a cleared group says so, and counts their full days" {
   tab = open_tab("/")
-  open_sheet(tab, "Bat stars")
-  tab.click("Move to a tank")
-  tab.type("Moved on", "2027-02-08")
-  tab.click("Q8")
+  fill_in_move(tab, "Bat stars", "Q8", date: "2027-02-08")
   expect tab.texts(css(".picked .other"))
     == ["Staghorn frags: Cleared → Waits for a tank (Recalled)"]
   expect tab.texts(css(".picked .cost")) == ["+21 days", "Recall"]
@@ -73,21 +66,14 @@ test "a tank that would recall a cleared group says so, and counts their full da
 
 test "a move that would recall the group that's moved says so" {
   tab = open_tab("/")
-  open_sheet(tab, "Staghorn frags")
-  tab.click("Move to a tank")
-  tab.type("Moved on", "2027-02-04")
-  tab.click("Q7")
+  fill_in_move(tab, "Staghorn frags", "Q7", date: "2027-02-04")
   expect tab.texts(css(".picked .own")) == ["Staghorn frags: Waits for a tank, and recalled"]
   expect tab.texts(css(".picked .cost")) == ["No delay", "Recall"]
 }
 
 test "a double click on Clear doesn't clear the next card too" {
   tab = open_tab("/")
-  open_sheet(tab, "Moon jellies")
-  tab.click("Edit")
-  tab.type("Days of quarantine", "14")
-  tab.click("Save")
-  tab.click("Close")
+  set_days(tab, "Moon jellies", 14)
   tab.resize(1360, 900)
   tab.point_at("Clear Bat stars", 20.0, 10.0)
   for _ in 0..2 {
@@ -110,8 +96,7 @@ test "a group that's put in with the sick is held" {
 
 test "moving a sick group shows that the delay would go on for as long as it's sick" {
   tab = open_tab("/")
-  open_sheet(tab, "Clownfish")
-  tab.click("Move to a tank")
+  press_on_sheet(tab, "Clownfish", "Move to a tank")
   expect tab.texts(css(".choice strong"))[..2] == ["Q8", "Q5"]
   expect tab.texts(css(".choice .cost"))[..3] == ["No delay", "+2 days or more", "Illness risk"]
 }
@@ -170,8 +155,7 @@ test "the keys can carry a card past the stages and into a tank" {
 test "a board that's left open counts the days" {
   set_time_limit(120s)
   tab = open_tab("/")
-  fill_in_net(tab, "Q1", "Q3", "2027-03-01")
-  tab.click("Log the net")
+  log_net(tab, "Q1", "Q3", "2027-03-01")
   wait(24h * 4)
   expect on_card(tab, "Moon jellies", "tally") == "20 of 21 days"
   expect on_card(tab, "Bat stars", "tally") == "21 of 21 days"
@@ -192,7 +176,7 @@ test "while a card is held each tank shows its cost, and dropping it there picks
   tab.press("escape")
   expect tab.count(css(".forecast")) == 0
 
-  tab.drag(css("[aria-label='Moon jellies'] .portrait"), css("[data-name=Q8]"))
+  drag_to_tank(tab, "Moon jellies", "Q8")
   tab.click("Put them in Q8")
   expect on_card(tab, "Moon jellies", "place") == "×15 · Q8"
   expect on_card(tab, "Moon jellies", "outlook") == "Ready Mar 6"

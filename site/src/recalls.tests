@@ -1,32 +1,20 @@
-import json
-import test_tabs { BrowserTab, css, open_blank_tab, open_tab, wait }
-import ./rules/helpers { ann, bob, t1, t2 }
+import test_tabs { css, open_tab }
+import ./rules/helpers { ann, bob, room_with, t1, t2 }
 import ./rules/logbook { Entry, Event }
 import ./rules/sample
-import ./steps {
-  column, drag_to_stage, fill_in_net, last_toast, march_1, on_card, open_sheet, strike_out,
-}
-import ./store { Saved }
+import ./steps { column, drag_to_stage, fill_in_correction, fill_in_days, fill_in_loss, fill_in_move, fill_in_net, frags, last_toast, march_1, on_card, open_lane, open_room, open_sheet, previewed, recall_frags, reopen, report_illness, set_days, strike_out }
 
 with test_tabs
 
-const frags = "Staghorn frags"
 const the_net = "A net went from Q1 to Q8, Feb 23"
-
-fn log_the_net(tab: BrowserTab) {
-  fill_in_net(tab, "Q1", "Q8", "2027-02-23")
-  tab.click("Log the net")
-}
 
 test "a recalled group waits for a tank however long it's left, and then serves its full days" {
   earlier = open_tab("/")
-  log_the_net(earlier)
+  recall_frags(earlier)
   expect on_card(earlier, frags, "badge") == "Recalled"
   expect on_card(earlier, frags, "outlook") == "Waits for a tank"
-  earlier.close()
-  wait(24h * 15)
 
-  tab = open_tab("/")
+  tab = reopen(earlier, 15)
   expect ["badge", "tally", "outlook"].map(part => on_card(tab, frags, part))
     == ["Recalled", "0 of 21 days", "Waits for a tank"]
   expect tab.is_visible("Clear Bat stars") and not tab.is_visible("Clear {frags}")
@@ -43,7 +31,7 @@ test "a recalled group waits for a tank however long it's left, and then serves 
 
 test "a recalled group has no ready day and no day that counts, on its sheet or the timeline" {
   tab = open_tab("/")
-  log_the_net(tab)
+  recall_frags(tab)
   open_sheet(tab, frags)
   expect tab.texts(css(".sheet .outlook")) == ["Waits for a tank"]
   expect tab.texts(css(".sheet h3")) == ["Why they're recalled", "In the logbook"]
@@ -58,8 +46,7 @@ test "a recalled group has no ready day and no day that counts, on its sheet or 
 
 test "a group that falls sick in the research tanks waits for a tank too" {
   tab = open_tab("/")
-  steps.fill_in_illness(tab, "{frags} (arrived Feb 3)", "2027-02-28")
-  tab.click("Report and trace")
+  report_illness(tab, "{frags} (arrived Feb 3)", "2027-02-28")
   expect ["badge", "outlook"].map(part => on_card(tab, frags, part)) == ["Sick", "Waits for a tank"]
 }
 
@@ -67,90 +54,67 @@ test "a second clearance in a saved room changes nothing" {
   var room = sample.sample_room(march_1)
   room.write(Entry { day: march_1 - 6, event: :net(room.tanks[0].id, room.tanks[7].id) })
   room.write(Entry { day: march_1 + 15, event: :cleared(room.groups[7].id) })
-  tab = open_blank_tab()
-  wait(24h * 15)
-  tab.store(:local, "quarantine", json.encode(Saved { room }))
-  tab.visit("/")
+  tab = open_room(room, days_later: 15)
   expect tab.is_visible("Tuesday, March 16, 2027") and on_card(tab, frags, "badge") == "Recalled"
   strike_out(tab, the_net)
   expect on_card(tab, frags, "reason") == "Cleared Feb 25"
 }
 
-// Leaves their sheet open.
-fn lose_the_frags(tab: BrowserTab) {
-  open_sheet(tab, frags)
-  tab.click("Lost or sent away")
-  tab.click("Take them off the board")
-}
-
-fn open_lost_frags(tab: BrowserTab) {
-  tab.click("Timeline")
-  tab.click(css(".lane[data-name='{frags}'] button"))
-}
-
 test "a lost group that went into the research tanks exposed is warned of, with no card or banner" {
   tab = open_tab("/")
-  lose_the_frags(tab)
+  fill_in_loss(tab, frags)
+  tab.click("Take them off the board")
   expect tab.count(css(".sheet .alert")) == 0
   tab.click("Close")
   fill_in_net(tab, "Q1", "Q8", "2027-02-23")
-  expect steps.previewed(tab) == ["{frags}: Gone: Research tanks at risk"]
+  expect previewed(tab) == ["{frags}: Gone: Research tanks at risk"]
   expect tab.attribute(css(".effects .cost"), "data-weight") == "recall"
   tab.click("Log the net")
   expect not tab.texts(css(".stage h3")).has(frags) and tab.count(css("main .alert")) == 0
-  open_lost_frags(tab)
+  open_lane(tab, frags)
   expect tab.texts(css(".sheet .alert strong")) == ["Research tanks at risk"]
   tab.click("Close")
-  tab.click("Logbook")
-  tab.click("Strike out: {the_net}")
-  expect steps.previewed(tab) == ["{frags}: Gone: Warning lifted"]
+  fill_in_correction(tab, "Strike out", the_net)
+  expect previewed(tab) == ["{frags}: Gone: Warning lifted"]
   tab.click("Strike it out")
-  open_lost_frags(tab)
+  open_lane(tab, frags)
   expect tab.count(css(".sheet .alert")) == 0
 }
 
 test "losing a recalled group says that the research tanks are still at risk" {
   tab = open_tab("/")
-  log_the_net(tab)
-  open_sheet(tab, frags)
-  tab.click("Lost or sent away")
-  expect steps.previewed(tab) == ["{frags}: Waits for a tank → Gone: Research tanks at risk"]
+  recall_frags(tab)
+  fill_in_loss(tab, frags)
+  expect previewed(tab) == ["{frags}: Waits for a tank → Gone: Research tanks at risk"]
 }
 
 test "a tank that puts the research tanks at risk ranks as a recall, and adds no days" {
   tab = open_tab("/")
-  lose_the_frags(tab)
+  fill_in_loss(tab, frags)
+  tab.click("Take them off the board")
   tab.click("Move to a tank")
   tab.type("Moved on", "2027-02-04")
   tab.click("Q7")
   expect tab.texts(css(".picked .own")) == ["{frags}: Gone (Research tanks at risk)"]
   tab.click("Cancel")
   tab.click("Close")
-  open_sheet(tab, "Bat stars")
-  tab.click("Move to a tank")
-  tab.type("Moved on", "2027-02-08")
-  tab.click("Q8")
+  fill_in_move(tab, "Bat stars", "Q8", date: "2027-02-08")
   expect tab.texts(css(".picked .other")) == ["{frags}: Gone (Research tanks at risk)"]
   expect tab.texts(css(".picked .cost")) == ["No delay", "Recall"]
   expect tab.texts(css(".choice strong"))[..2] == ["Q6", "Q8"]
 }
 
-fn set_days_of_frags(tab: BrowserTab, days: Int) {
-  tab.click("Edit")
-  tab.type("Days of quarantine", "{days}")
-  tab.click("Save")
-}
-
 test "a group that's recalled only for its days is told how many it had served" {
   tab = open_tab("/")
-  open_sheet(tab, frags)
-  set_days_of_frags(tab, 30)
+  fill_in_days(tab, frags, 30)
+  tab.click("Save")
   expect ["badge", "reason"].map(part => on_card(tab, frags, part))
     == ["Recalled", "Left Feb 25, after 22 of 30 days"]
   expect tab.texts(css(".sheet .alert"))
     == ["Left Feb 25, after 22 of 30 days. Bring them back, and check the research tanks."]
   expect not tab.has_text(css(".sheet"), "xpos")
-  set_days_of_frags(tab, 22)
+  tab.click("Close")
+  set_days(tab, frags, 22)
   expect on_card(tab, frags, "reason") == "Cleared Feb 25"
 }
 
@@ -182,12 +146,12 @@ const pasts: List<(List<(Int, Event)>, Str, Bool)> = [
 
 test "whatever set its clock, a group that left too soon is only told of an exposure that it had" {
   (past, reason, was_exposed) = pasts[each(0..pasts.size)]
-  var room = helpers.room_with([])
+  var room = room_with([])
   for _, (days_ago, event) in past + [(4, :cleared(ann))] {
     room.write(Entry { day: march_1 - days_ago, event })
   }
 
-  tab = steps.open_room(room)
+  tab = open_room(room)
   open_sheet(tab, "Ann")
   expect on_card(tab, "Ann", "reason") == reason
   expect tab.has_text(css(".sheet .alert"), "exposure") == was_exposed

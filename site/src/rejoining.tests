@@ -2,7 +2,7 @@ import test_tabs { BrowserTab, css }
 import ./rules/logbook { Entry }
 import ./rules/room { Details }
 import ./rules/sample
-import ./steps { march_1, on_card, open_room, open_sheet }
+import ./steps { drag_to_tank, march_1, on_card, open_room, open_sheet }
 
 with test_tabs
 
@@ -19,7 +19,7 @@ fn open_tankmates() -> BrowserTab {
 }
 
 fn move_stars(tab: BrowserTab, tank: Str) {
-  tab.drag(css("[aria-label=Stars] .portrait"), css("[data-name={tank}]"))
+  drag_to_tank(tab, "Stars", tank)
   tab.click("Put them in {tank}")
 }
 

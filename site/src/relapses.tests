@@ -1,27 +1,23 @@
 // Illnesses that are reported for a day before a recovery.
 import random
 import test_tabs { BrowserTab, css, open_tab }
-import ./rules/helpers { ann, bob }
+import ./rules/helpers { ann, bob, room_with }
 import ./rules/logbook { Entry, Event }
 import ./rules/room { Room }
-import ./steps { fill_in_illness, on_card, open_sheet, strike_out }
+import ./steps {
+  fill_in_illness, fill_in_recovery, jellies, march_1, on_card, open_room, report_illness,
+  strike_out,
+}
 
 with test_tabs
 
-const jellies = "Moon jellies"
-
-fn report_jellies(tab: BrowserTab, date: Str) {
-  fill_in_illness(tab, "{jellies} (arrived Feb 13)", date)
-}
+const jellies_option = "Moon jellies (arrived Feb 13)"
 
 // The jellies were sick from Feb 20 to Feb 21.
 fn open_after_recovery() -> BrowserTab {
   tab = open_tab("/")
-  report_jellies(tab, "2027-02-20")
-  tab.click("Report and trace")
-  open_sheet(tab, jellies)
-  tab.click("Log a recovery")
-  tab.type("Last sick day", "2027-02-21")
+  report_illness(tab, jellies_option, "2027-02-20")
+  fill_in_recovery(tab, jellies, date: "2027-02-21")
   tab.click("Log the recovery")
   tab.click("Close")
   tab
@@ -35,7 +31,7 @@ fn warning_of(day: Str) -> Text {
 
 test "the form warns that an old recovery ends an illness, and still accepts it" {
   tab = open_after_recovery()
-  report_jellies(tab, "2027-02-18")
+  fill_in_illness(tab, jellies_option, "2027-02-18")
   expect warnings(tab) == [warning_of("Feb 21")]
   tab.click("Report and trace")
   expect on_card(tab, jellies, "outlook") == "Ready Mar 14"
@@ -43,7 +39,7 @@ test "the form warns that an old recovery ends an illness, and still accepts it"
 
 test "an illness from the day of the recovery is a new one, and has no warning" {
   tab = open_after_recovery()
-  report_jellies(tab, "2027-02-21")
+  fill_in_illness(tab, jellies_option, "2027-02-21")
   expect warnings(tab) == []
   tab.click("Report and trace")
   expect on_card(tab, jellies, "badge") == "Sick"
@@ -52,18 +48,18 @@ test "an illness from the day of the recovery is a new one, and has no warning" 
 test "nor is there one for a recovery that's struck out" {
   tab = open_after_recovery()
   strike_out(tab, "{jellies} recovered, Feb 21")
-  report_jellies(tab, "2027-02-18")
+  fill_in_illness(tab, jellies_option, "2027-02-18")
   expect warnings(tab) == [] and tab.is_enabled("Report and trace")
 }
 
 // Ann and Bob have a few illnesses and recoveries from Feb 20 to Feb 27, in no order, and some of
 // those are struck out.
 fn room_with_illnesses(seed: u64) -> Room {
-  var room = helpers.room_with([]), dice = random.new(seed)
+  var room = room_with([]), dice = random.new(seed)
   for position in 0..9 {
     id = [ann, ann, bob][dice.below(3)]
     event: Event = if dice.below(4) == 0 { :fell_sick(id) } else { :recovered(id) }
-    room.write(Entry { day: steps.march_1 - 9 + dice.below(8), event })
+    room.write(Entry { day: march_1 - 9 + dice.below(8), event })
     room.set_struck(position, dice.below(3) == 0)
   }
 
@@ -73,11 +69,11 @@ fn room_with_illnesses(seed: u64) -> Room {
 test "a group that's reported ill is Sick, unless the form said which recovery would end that" {
   set_time_limit(120s)
   room = room_with_illnesses(u64(each(0..6)))
-  tab = steps.open_room(room)
+  tab = open_room(room)
   for date in 19..=28 {
     later = room.lines
       .filter(line => not line.is_struck and line.entry.event == :recovered(ann))
-      .map(line => 29 - (steps.march_1 - line.entry.day))
+      .map(line => 29 - (march_1 - line.entry.day))
       .filter(it => it > date)
     fill_in_illness(tab, "Ann (arrived Oct 4, 2024)", "2027-02-{date}")
     shown = warnings(tab)

@@ -1,5 +1,5 @@
 import test_tabs { css, open_tab }
-import ./steps { column, fill_in_illness, fill_in_net, on_card, open_sheet, previewed, strike_out }
+import ./steps { column, fill_in_loss, fill_in_move, fill_in_recovery, green_net, log_net, lose, on_card, open_lane, open_sheet, press_on_sheet, previewed, recall_frags, report_illness, strike_out }
 
 with test_tabs
 
@@ -10,25 +10,22 @@ test "a group's sheet shows the chain that set its clock, and a net in it can be
     == ["Clownfish, Feb 22", "Hermit crabs, Feb 22", "Lined seahorses, Feb 27"]
   expect tab.texts(css(".chain small"))
     == ["Sick that day", "Exposed by the water in Loop A", "Exposed by a net from Q2 to Q4"]
-  tab.click("Strike out: A net went from Q2 to Q4, Feb 27")
+  tab.click("Strike out: {green_net}")
   tab.click("Strike it out")
   expect tab.texts(css(".chain strong")) == ["Lined seahorses, Feb 11"]
 }
 
 test "a net that was struck out and then logged again can be struck out from the chain" {
   tab = open_tab("/")
-  strike_out(tab, "A net went from Q2 to Q4, Feb 27")
-  fill_in_net(tab, "Q2 (now Hermit crabs)", "Q4 (now Lined seahorses)", "2027-02-27")
-  tab.click("Log the net")
+  strike_out(tab, green_net)
+  log_net(tab, "Q2 (now Hermit crabs)", "Q4 (now Lined seahorses)", "2027-02-27")
   open_sheet(tab, "Lined seahorses")
   expect tab.texts(css(".chain button")) == ["Strike out"]
 }
 
 test "a recovery starts the clock from the last sick day" {
   tab = open_tab("/")
-  open_sheet(tab, "Clownfish")
-  tab.click("Log a recovery")
-  tab.type("Last sick day", "2027-02-21")
+  fill_in_recovery(tab, "Clownfish", date: "2027-02-21")
   expect tab.is_visible("They aren't logged as sick on that day.")
   tab.type("Last sick day", "2027-02-23")
   expect previewed(tab) == [
@@ -50,8 +47,7 @@ test "a recovery starts the clock from the last sick day" {
 
 test "an earlier illness that comes to light can be given its own recovery" {
   tab = open_tab("/")
-  open_sheet(tab, "Clownfish")
-  tab.click("Log a recovery")
+  fill_in_recovery(tab, "Clownfish")
   tab.click("Log the recovery")
   tab.click("They fell sick")
   tab.type("Sick since", "2027-02-17")
@@ -66,8 +62,7 @@ test "an earlier illness that comes to light can be given its own recovery" {
 
 test "a group that's lost leaves the board, and those that it exposed still serve their days" {
   tab = open_tab("/")
-  open_sheet(tab, "Clownfish")
-  tab.click("Lost or sent away")
+  fill_in_loss(tab, "Clownfish")
   expect previewed(tab) == ["Clownfish: Waits for recovery → Gone: Off the board"]
   tab.click("Take them off the board")
   tab.click("Close")
@@ -77,8 +72,7 @@ test "a group that's lost leaves the board, and those that it exposed still serv
 
 test "a move that comes to light after a group was lost can be logged, and is traced" {
   tab = open_tab("/")
-  open_sheet(tab, "Clownfish")
-  tab.click("Lost or sent away")
+  fill_in_loss(tab, "Clownfish")
   tab.click("Take them off the board")
   tab.click("Move to a tank")
   expect tab.texts(css("dialog .alert")) == ["They left the room for good on Mar 1."]
@@ -94,22 +88,12 @@ test "late news of a move or an illness can be logged for a group, wherever it i
   set_time_limit(120s)
   tab = open_tab("/")
   tab.click("Clear Bat stars")
-  fill_in_net(tab, "Q1", "Q8", "2027-02-23")
-  tab.click("Log the net")
-  open_sheet(tab, "Moon jellies")
-  tab.click("Lost or sent away")
-  tab.click("Take them off the board")
-  tab.click("Close")
+  recall_frags(tab)
+  lose(tab, "Moon jellies")
 
   // They're waiting, observed, cleared, recalled and lost.
   for name in ["Turban snails", "Hermit crabs", "Bat stars", "Staghorn frags", "Moon jellies"] {
-    if name == "Moon jellies" {
-      tab.click("Timeline")
-      tab.click(css(".lane[data-name='{name}'] button"))
-    } else {
-      open_sheet(tab, name)
-    }
-
+    if name == "Moon jellies" { open_lane(tab, name) } else { open_sheet(tab, name) }
     tab.click("Move to a tank")
     tab.type("Moved on", "2027-02-28")
     tab.click("Q3")
@@ -125,11 +109,8 @@ test "late news of a move or an illness can be logged for a group, wherever it i
 
 test "a loss can't be dated before an illness, which would then never end" {
   tab = open_tab("/")
-  fill_in_illness(tab, "Moon jellies (arrived Feb 13)", "2027-02-27")
-  tab.click("Report and trace")
-  open_sheet(tab, "Moon jellies")
-  tab.click("Lost or sent away")
-  tab.type("Left on", "2027-02-25")
+  report_illness(tab, "Moon jellies (arrived Feb 13)", "2027-02-27")
+  fill_in_loss(tab, "Moon jellies", date: "2027-02-25")
   expect tab.is_disabled("Take them off the board")
   expect tab.texts(css("dialog .alert")) == ["The logbook has them here after that, on Feb 27."]
 }
@@ -137,9 +118,7 @@ test "a loss can't be dated before an illness, which would then never end" {
 test "a loss can't be restored once the group has moved since, even on the same day" {
   for _, (date, day) in [("2027-02-20", "Feb 20"), ("2027-03-01", "Mar 1")] {
     tab = open_tab("/", browser: date)
-    open_sheet(tab, "Bat stars")
-    tab.click("Lost or sent away")
-    tab.type("Left on", date)
+    fill_in_loss(tab, "Bat stars", date: date)
     tab.click("Take them off the board")
     tab.click("Strike out: Bat stars lost or sent away, {day}")
     tab.click("Strike it out")
@@ -154,11 +133,8 @@ test "a loss can't be restored once the group has moved since, even on the same 
 
 test "a group that another tab has logged as lost today can't be put back in a tank" {
   (one, other) = (open_tab("/"), open_tab("/"))
-  open_sheet(one, "Clownfish")
-  one.click("Move to a tank")
-  one.click("Q8")
-  open_sheet(other, "Clownfish")
-  other.click("Lost or sent away")
+  fill_in_move(one, "Clownfish", "Q8")
+  fill_in_loss(other, "Clownfish")
   other.click("Take them off the board")
   expect one.texts(css("dialog .alert")) == ["They left the room for good on Mar 1."]
   expect one.is_disabled("Choose a tank")
@@ -166,8 +142,7 @@ test "a group that another tab has logged as lost today can't be put back in a t
 
 test "lengthening a cleared group's quarantine recalls it" {
   tab = open_tab("/")
-  open_sheet(tab, "Staghorn frags")
-  tab.click("Edit")
+  press_on_sheet(tab, "Staghorn frags", "Edit")
   expect tab.value("How many") == "24"
   tab.type("Arrived on", "2027-02-04")
   tab.click("Save")
@@ -183,7 +158,6 @@ test "lengthening a cleared group's quarantine recalls it" {
 
 test "a group that was never logged can be removed" {
   tab = open_tab("/")
-  open_sheet(tab, "Day octopus")
-  tab.click("Remove")
+  press_on_sheet(tab, "Day octopus", "Remove")
   expect column(tab, "arrival") == ["Turban snails"] and tab.count(css("dialog")) == 0
 }

@@ -1,20 +1,40 @@
 // Steps and questions that the page tests share. In those, today is Monday, March 1, 2027, and the
 // page opens on the sample room.
+//
+// A step that begins with `fill_in` leaves its form open, for a test to read or to save. The others
+// that use a form save it, and close any sheet that they opened.
 import json
-import test_tabs { BrowserTab, css, open_blank_tab, wait }
+import test_tabs { BrowserTab, css, open_blank_tab, open_tab, wait }
 import ./rules/room { Days, Room }
 import ./rules/sample
 import ./store { Saved }
 
 pub const march_1 = 20_878
 
-// Opens the page in a browser that has this room saved.
-pub fn open_room(room: Room, days_later: Int = 0) -> BrowserTab {
+pub const stars = "Bat stars"
+pub const jellies = "Moon jellies"
+pub const frags = "Staghorn frags"
+
+// Two of the sample's tanks, as a form lists them.
+pub const hospital = "Hospital (now Clownfish)"
+pub const q6 = "Q6 (now Moon jellies)"
+
+// One of the sample's lines, as the Logbook's buttons name it.
+pub const green_net = "A net went from Q2 to Q4, Feb 27"
+
+// Opening the page
+
+// Opens the page in a browser that has this text where its room should be.
+pub fn open_stored(text: Str, days_later: Int = 0) -> BrowserTab {
   tab = open_blank_tab()
   wait(24h * days_later)
-  tab.store(:local, "quarantine", json.encode(Saved { room }))
+  set_stored(tab, text)
   tab.visit("/")
   tab
+}
+
+pub fn open_room(room: Room, days_later: Int = 0) -> BrowserTab {
+  open_stored(json.encode(Saved { room }), days_later: days_later)
 }
 
 // The sample room of March 1, opened on this day of March.
@@ -34,6 +54,219 @@ pub fn open_sample_with(suspect_days: Days) -> BrowserTab {
   open_room(room)
 }
 
+// Closes this tab, and opens another in its browser once the days have passed.
+pub fn reopen(tab: BrowserTab, days_later: Int) -> BrowserTab {
+  tab.close()
+  wait(24h * days_later)
+  open_tab("/")
+}
+
+// What the browser keeps
+
+pub fn stored(tab: BrowserTab) -> Text? { tab.stored(:local, store.key) }
+
+// The page takes this for another tab's save, unless it's frozen and doesn't hear of it.
+pub fn set_stored(tab: BrowserTab, text: Str?, is_heard: Bool = true) {
+  tab.store(:local, store.key, text, is_heard: is_heard)
+}
+
+pub fn save_copy(tab: BrowserTab) -> Text {
+  pick_from_more(tab, "Save a copy")
+  tab.downloads().last()?.text() else panic("nothing was downloaded")
+}
+
+pub fn fill_in_copy(tab: BrowserTab, contents: Str) {
+  pick_from_more(tab, "Open a saved copy")
+  tab.add_file("room.json", "application/json", contents.bytes)
+  tab.type("File", "room.json")
+}
+
+// Getting around
+
+pub fn pick_from_more(tab: BrowserTab, item: Str) {
+  tab.click("More")
+  tab.click(item)
+}
+
+pub fn pick_for_tank(tab: BrowserTab, tank: Str, item: Str) {
+  tab.click("Tank {tank}")
+  tab.click(item)
+}
+
+pub fn open_sheet(tab: BrowserTab, group: Str) { tab.click(css(".stage h3 button", text: group)) }
+
+pub fn press_on_sheet(tab: BrowserTab, group: Str, button: Str) {
+  open_sheet(tab, group)
+  tab.click(button)
+}
+
+// Goes to the Timeline, and presses a name there. That's the only way to a lost group's sheet.
+pub fn open_lane(tab: BrowserTab, name: Str) {
+  tab.click("Timeline")
+  tab.click(css(".lane[data-name='{name}'] button"))
+}
+
+// The part of a group's card that it's dragged by.
+pub fn portrait_of(group: Str) -> Text { css(".stage [aria-label='{group}'] .portrait") }
+
+pub fn drag_to_stage(tab: BrowserTab, group: Str, stage: Str) {
+  tab.drag(portrait_of(group), css("[data-stage={stage}] .cards"))
+}
+
+pub fn drag_to_tank(tab: BrowserTab, group: Str, tank: Str) {
+  tab.drag(portrait_of(group), css("[data-name={tank}]"))
+}
+
+// Logging what happened to a group. With no date, the form keeps the one that it starts with.
+
+pub fn fill_in_move(tab: BrowserTab, group: Str, tank: Str, date: Str? = none) {
+  press_on_sheet(tab, group, "Move to a tank")
+  if date is some(typed) { tab.type("Moved on", typed) }
+  tab.click(tank)
+}
+
+pub fn put_in_tank(tab: BrowserTab, group: Str, tank: Str, date: Str? = none) {
+  fill_in_move(tab, group, tank, date: date)
+  tab.click("Put them in {tank}")
+  tab.click("Close")
+}
+
+pub fn fill_in_illness(tab: BrowserTab, group: Str, date: Str) {
+  tab.click("Report illness")
+  tab.type("Group", group)
+  tab.type("Sick since", date)
+}
+
+pub fn report_illness(tab: BrowserTab, group: Str, date: Str) {
+  fill_in_illness(tab, group, date)
+  tab.click("Report and trace")
+}
+
+pub fn fill_in_recovery(tab: BrowserTab, group: Str, date: Str? = none) {
+  press_on_sheet(tab, group, "Log a recovery")
+  if date is some(typed) { tab.type("Last sick day", typed) }
+}
+
+pub fn fill_in_clearance(tab: BrowserTab, group: Str, date: Str? = none) {
+  press_on_sheet(tab, group, "Log an earlier clearance")
+  if date is some(typed) { tab.type("Cleared on", typed) }
+}
+
+pub fn save_clearance(tab: BrowserTab) {
+  tab.click("Log the clearance")
+  tab.click("Close")
+}
+
+pub fn log_clearance(tab: BrowserTab, group: Str, date: Str? = none) {
+  fill_in_clearance(tab, group, date: date)
+  save_clearance(tab)
+}
+
+pub fn fill_in_loss(tab: BrowserTab, group: Str, date: Str? = none) {
+  press_on_sheet(tab, group, "Lost or sent away")
+  if date is some(typed) { tab.type("Left on", typed) }
+}
+
+pub fn lose(tab: BrowserTab, group: Str) {
+  fill_in_loss(tab, group)
+  tab.click("Take them off the board")
+  tab.click("Close")
+}
+
+// Logging what happened to the tanks
+
+pub fn fill_in_net(tab: BrowserTab, from: Str, to: Str, date: Str) {
+  tab.click("Borrowed net")
+  tab.type("Used first in", from)
+  tab.type("Then used in", to)
+  tab.type("Borrowed on", date)
+}
+
+pub fn log_net(tab: BrowserTab, from: Str, to: Str, date: Str) {
+  fill_in_net(tab, from, to, date)
+  tab.click("Log the net")
+}
+
+// Q8 is empty when it gets Hospital's net, and then lends one to the Bat stars.
+pub fn log_nets_through_q8(tab: BrowserTab) {
+  log_net(tab, hospital, "Q8", "2027-02-26")
+  log_net(tab, "Q8", "Q7 (now Bat stars)", "2027-02-28")
+}
+
+// The Staghorn frags had a net from the sick Clownfish two days before they were cleared.
+pub fn recall_frags(tab: BrowserTab) { log_net(tab, "Q1", "Q8", "2027-02-23") }
+
+pub fn fill_in_plumbing(tab: BrowserTab, tank: Str, water: Str, date: Str? = none) {
+  pick_for_tank(tab, tank, "Change its water loop")
+  tab.type("Water", water)
+  if date is some(typed) { tab.type("Since", typed) }
+}
+
+pub fn plumb(tab: BrowserTab, tank: Str, water: Str, date: Str? = none) {
+  fill_in_plumbing(tab, tank, water, date: date)
+  tab.click("Log the change")
+}
+
+// This starts from a tank's menu, which suggests that tank's water.
+pub fn fill_in_disinfection(tab: BrowserTab, tank: Str, date: Str = "2027-03-01") {
+  pick_for_tank(tab, tank, "Disinfect its water")
+  tab.type("Disinfected on", date)
+}
+
+pub fn disinfect(tab: BrowserTab, tank: Str, date: Str = "2027-03-01") {
+  fill_in_disinfection(tab, tank, date: date)
+  tab.click("Log the disinfection")
+}
+
+// Correcting and editing. `line` is what the line reads, with its day.
+
+pub fn fill_in_correction(tab: BrowserTab, verb: Str, line: Str) {
+  tab.click("Logbook")
+  tab.click("{verb}: {line}")
+}
+
+// This goes back to the board afterward.
+pub fn strike_out(tab: BrowserTab, line: Str) {
+  fill_in_correction(tab, "Strike out", line)
+  tab.click("Strike it out")
+  tab.click("Board")
+}
+
+pub fn fill_in_days(tab: BrowserTab, group: Str, days: Int) {
+  press_on_sheet(tab, group, "Edit")
+  tab.type("Days of quarantine", "{days}")
+}
+
+pub fn set_days(tab: BrowserTab, group: Str, days: Int) {
+  fill_in_days(tab, group, days)
+  tab.click("Save")
+  tab.click("Close")
+}
+
+pub fn fill_in_suspect_days(tab: BrowserTab, days: Int) {
+  pick_from_more(tab, "How long water stays suspect")
+  tab.type("Days that water stays suspect", "{days}")
+}
+
+pub fn set_suspect_days(tab: BrowserTab, days: Int) {
+  fill_in_suspect_days(tab, days)
+  tab.click("Save")
+}
+
+pub fn add_group(tab: BrowserTab, name: Str) {
+  tab.click("New arrival")
+  tab.type("Name", name)
+  tab.click("Add group")
+}
+
+pub fn add_tank(tab: BrowserTab, name: Str) {
+  tab.click("Add tank")
+  tab.type("Name", name)
+  tab.click("Add it")
+}
+
+// Reading the page
+
 pub fn column(tab: BrowserTab, stage: Str) -> List<Text> {
   tab.texts(css("[data-stage={stage}] h3"))
 }
@@ -41,6 +274,19 @@ pub fn column(tab: BrowserTab, stage: Str) -> List<Text> {
 // A part of a group's card, such as its "reason" or its "outlook".
 pub fn on_card(tab: BrowserTab, group: Str, part: Str) -> Text {
   tab.texts(css(".stage [aria-label='{group}'] .{part}")).join(" ")
+}
+
+// What the rack says on a tank's glass.
+pub fn on_tank(tab: BrowserTab, tank: Str) -> List<Text> {
+  tab.texts(css(".tank[data-name='{tank}'] :is(.flag, .clean-day)"))
+}
+
+// What a tank's own dialog says about when it will be clean.
+pub fn water_outlook(tab: BrowserTab, tank: Str) -> Text {
+  pick_for_tank(tab, tank, "Why it's suspect")
+  outlook = tab.texts(css("dialog .outlook")).join("")
+  tab.click("Close")
+  outlook
 }
 
 // Each row of an open form's preview, as "name: outlook: cost".
@@ -51,79 +297,8 @@ pub fn previewed(tab: BrowserTab) -> List<Text> {
   List.filled_by(names.size, at => "{names[at]}: {outlooks[at]}: {costs[at]}")
 }
 
-pub fn fill_in_net(tab: BrowserTab, from: Str, to: Str, date: Str) {
-  tab.click("Borrowed net")
-  tab.type("Used first in", from)
-  tab.type("Then used in", to)
-  tab.type("Borrowed on", date)
-}
-
-pub fn fill_in_illness(tab: BrowserTab, group: Str, date: Str) {
-  tab.click("Report illness")
-  tab.type("Group", group)
-  tab.type("Sick since", date)
-}
-
-pub fn drag_to_stage(tab: BrowserTab, group: Str, stage: Str) {
-  tab.drag(css(".stage [aria-label='{group}'] .portrait"), css("[data-stage={stage}] .cards"))
-}
-
-pub fn last_toast(tab: BrowserTab) -> Text { tab.texts(css(".toast")).last() else "" }
-
-// Strikes out the line that reads like this, and goes back to the board.
-pub fn strike_out(tab: BrowserTab, line: Str) {
-  tab.click("Logbook")
-  tab.click("Strike out: {line}")
-  tab.click("Strike it out")
-  tab.click("Board")
-}
-
-pub fn open_sheet(tab: BrowserTab, group: Str) { tab.click(css(".stage h3 button", text: group)) }
-
-// What the rack says on a tank's glass.
-pub fn on_tank(tab: BrowserTab, tank: Str) -> List<Text> {
-  tab.texts(css(".tank[data-name='{tank}'] :is(.flag, .clean-day)"))
-}
-
-// What a tank's own dialog says about when it will be clean.
-pub fn water_outlook(tab: BrowserTab, tank: Str) -> Text {
-  tab.click("Tank {tank}")
-  tab.click("Why it's suspect")
-  outlook = tab.texts(css("dialog .outlook")).join("")
-  tab.click("Close")
-  outlook
-}
-
-pub fn lose(tab: BrowserTab, group: Str) {
-  open_sheet(tab, group)
-  tab.click("Lost or sent away")
-  tab.click("Take them off the board")
-  tab.click("Close")
-}
-
-pub fn put_in_tank(tab: BrowserTab, group: Str, tank: Str) {
-  open_sheet(tab, group)
-  tab.click("Move to a tank")
-  tab.click(tank)
-  tab.click("Put them in {tank}")
-  tab.click("Close")
-}
-
-pub fn log_net(tab: BrowserTab, from: Str, to: Str, date: Str) {
-  fill_in_net(tab, from, to, date)
-  tab.click("Log the net")
-}
-
-pub fn fill_in_plumbing(tab: BrowserTab, tank: Str, water: Str) {
-  tab.click("Tank {tank}")
-  tab.click("Change its water loop")
-  tab.type("Water", water)
-}
-
-pub fn plumb(tab: BrowserTab, tank: Str, water: Str) {
-  fill_in_plumbing(tab, tank, water)
-  tab.click("Log the change")
-}
+// Each water that an open form's preview lists.
+pub fn previewed_water(tab: BrowserTab) -> List<Text> { tab.texts(css(".effects .water-change")) }
 
 // Each step of the chain that's showing, as "who and when: how".
 pub fn chain(tab: BrowserTab) -> List<Text> {
@@ -131,23 +306,7 @@ pub fn chain(tab: BrowserTab) -> List<Text> {
   List.filled_by(names.size, at => "{names[at]}: {causes[at]}")
 }
 
-// Each water that an open form's preview lists.
-pub fn previewed_water(tab: BrowserTab) -> List<Text> { tab.texts(css(".effects .water-change")) }
+// What happened, for each line that the Logbook is showing.
+pub fn logbook_lines(tab: BrowserTab) -> List<Text> { tab.texts(css("tbody td:nth-child(3)")) }
 
-// This starts from a tank's menu, which suggests that tank's water.
-pub fn fill_in_disinfection(tab: BrowserTab, tank: Str, date: Str = "2027-03-01") {
-  tab.click("Tank {tank}")
-  tab.click("Disinfect its water")
-  tab.type("Disinfected on", date)
-}
-
-pub fn disinfect(tab: BrowserTab, tank: Str, date: Str = "2027-03-01") {
-  fill_in_disinfection(tab, tank, date: date)
-  tab.click("Log the disinfection")
-}
-
-// Q8 is empty when it gets Hospital's net, and then lends one to the Bat stars.
-pub fn log_nets_through_q8(tab: BrowserTab) {
-  log_net(tab, "Hospital (now Clownfish)", "Q8", "2027-02-26")
-  log_net(tab, "Q8", "Q7 (now Bat stars)", "2027-02-28")
-}
+pub fn last_toast(tab: BrowserTab) -> Text { tab.texts(css(".toast")).last() else "" }

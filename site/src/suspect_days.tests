@@ -1,25 +1,15 @@
-import test_tabs { BrowserTab, css, open_blank_tab, open_tab }
-import ./steps { log_nets_through_q8, on_card, on_tank, previewed, previewed_water }
+import test_tabs { css, open_tab }
+import ./steps { fill_in_copy, fill_in_suspect_days, log_nets_through_q8, on_card, on_tank, open_stored, pick_from_more, previewed, previewed_water, save_copy, set_stored, set_suspect_days, stored }
+import ./store
 
 with test_tabs
 
 const field = "Days that water stays suspect"
 
-fn open_form(tab: BrowserTab) {
-  tab.click("More")
-  tab.click("How long water stays suspect")
-}
-
-fn save_days(tab: BrowserTab, days: Int) {
-  open_form(tab)
-  tab.type(field, "{days}")
-  tab.click("Save")
-}
-
 test "the form shows whose clock and which water a number would change" {
   tab = open_tab("/")
   log_nets_through_q8(tab)
-  open_form(tab)
+  pick_from_more(tab, "How long water stays suspect")
   expect tab.value(field) == "21"
   tab.type(field, "3")
   expect tab.is_visible("No clock would change.")
@@ -41,7 +31,7 @@ test "the form shows whose clock and which water a number would change" {
 
 test "only a number from 1 to 365 can be saved" {
   tab = open_tab("/")
-  open_form(tab)
+  pick_from_more(tab, "How long water stays suspect")
   for typed in ["0", "366", "", "-1", "2.5"] {
     tab.type(field, typed)
     expect tab.texts(css("dialog .alert")) == ["Water stays suspect for 1 to 365 days."]
@@ -56,18 +46,13 @@ test "only a number from 1 to 365 can be saved" {
 
 test "the number is kept through a reload and in a saved copy, and writes no line" {
   (one, other) = (open_tab("/"), open_tab("/", browser: "other"))
-  save_days(one, 2)
+  set_suspect_days(one, 2)
   one.reload()
-  one.click("More")
-  one.click("Save a copy")
-  other.click("More")
-  other.click("Open a saved copy")
-  other.add_file("room.json", "application/json", one.downloads()[0].body)
-  other.type("File", "room.json")
+  fill_in_copy(other, save_copy(one))
   expect other.is_visible("It has 8 groups, 9 tanks and 16 lines in its logbook.")
   other.click("Replace this room")
   for tab in [one, other] {
-    open_form(tab)
+    pick_from_more(tab, "How long water stays suspect")
     expect tab.value(field) == "2"
   }
 }
@@ -75,29 +60,24 @@ test "the number is kept through a reload and in a saved copy, and writes no lin
 test "a number that another tab has changed isn't overwritten, even if its save was missed" {
   is_heard = each(true, false)
   (one, other) = (open_tab("/"), open_tab("/", browser: "other"))
-  save_days(other, 5)
-  open_form(one)
-  one.type(field, "30")
-  one.store(:local, "quarantine", other.stored(:local, "quarantine"), is_heard: is_heard)
+  set_suspect_days(other, 5)
+  fill_in_suspect_days(one, 30)
+  set_stored(one, stored(other), is_heard: is_heard)
   if not is_heard { one.click("Save") }
   expect one.texts(css("dialog .alert"))
     == ["Another tab has changed this number. Cancel to see how it stands now."]
-  expect one.stored(:local, "quarantine") == other.stored(:local, "quarantine")
+  expect stored(one) == stored(other)
 }
 
 test "a room that was saved before water was tracked opens with 21 days, and is judged by them" {
-  tab = open_blank_tab()
-  tab.store(
-    :local,
-    "quarantine",
-    """
-      \{"room":\{"groups":[\{"id":1,"details":\{"name":"Gobies","kind":"fish","count":3,"arrived":20870,"days":21}}],
-      "tanks":[\{"id":2,"name":"Q1"}],"next_id":3,"lines":[
-      \{"entry":\{"day":20870,"event":\{"moved":[1,2]}}},
-      \{"entry":\{"day":20872,"event":\{"fell_sick":1}}},
-      \{"entry":\{"day":20873,"event":\{"gone":1}}}]}}
-      """,
-  )
-  tab.visit("/")
+  // It's under the key that every version has used.
+  expect store.key == "quarantine"
+  tab = open_stored("""
+    \{"room":\{"groups":[\{"id":1,"details":\{"name":"Gobies","kind":"fish","count":3,"arrived":20870,"days":21}}],
+    "tanks":[\{"id":2,"name":"Q1"}],"next_id":3,"lines":[
+    \{"entry":\{"day":20870,"event":\{"moved":[1,2]}}},
+    \{"entry":\{"day":20872,"event":\{"fell_sick":1}}},
+    \{"entry":\{"day":20873,"event":\{"gone":1}}}]}}
+    """)
   expect tab.count(css(".alert")) == 0 and on_tank(tab, "Q1") == ["Suspect", "Clean Mar 17"]
 }

@@ -1,11 +1,10 @@
-import test_tabs { css, open_tab, wait }
+import test_tabs { css, open_tab }
 import ./steps {
-  chain, log_net, lose, on_card, on_tank, open_sheet, plumb, put_in_tank, water_outlook,
+  chain, log_net, log_nets_through_q8, lose, on_card, on_tank, open_sample_with, open_sheet,
+  pick_for_tank, plumb, put_in_tank, q6, reopen, water_outlook,
 }
 
 with test_tabs
-
-const q6 = "Q6 (now Moon jellies)"
 
 test "the tank where the sick died is suspect, and exposes the next group to go into it" {
   tab = open_tab("/")
@@ -29,9 +28,7 @@ test "a net from suspect water exposes a group until the day that the water is c
   set_time_limit(120s)
   tab = open_tab("/")
   lose(tab, "Clownfish")
-  tab.close()
-  wait(24h * 21)
-  later = open_tab("/")
+  later = reopen(tab, 21)
   expect on_tank(later, "Hospital") == []
   log_net(later, "Hospital", q6, "2027-03-22")
   expect on_card(later, "Moon jellies", "outlook") == "Ready to clear"
@@ -47,13 +44,11 @@ test "a suspect tank shows the chain that made it so, and a net in it can be str
   tab.click("Tank Q8")
   expect not tab.is_visible("Why it's suspect")
   tab.press("escape")
-  log_net(tab, "Hospital (now Clownfish)", "Q8", "2027-02-26")
-  log_net(tab, "Q8", "Q7 (now Bat stars)", "2027-02-28")
+  log_nets_through_q8(tab)
   expect on_card(tab, "Bat stars", "badge") == "Exposed"
   expect on_card(tab, "Bat stars", "outlook") == "Ready Mar 21"
   expect on_tank(tab, "Q8") == ["Suspect", "Clean Mar 19"]
-  tab.click("Tank Q7")
-  tab.click("Why it's suspect")
+  pick_for_tank(tab, "Q7", "Why it's suspect")
   expect chain(tab) == [
     "Clownfish, Feb 22: Sick that day",
     "Water in Q8, Feb 26: Made suspect by a net from Hospital to Q8",
@@ -80,8 +75,7 @@ test "a join is one step of a chain, which names the water that was suspect firs
   plumb(tab, "Q8", "Loop C")
   plumb(tab, "Hospital", "Loop C (now Q8)")
   for tank in ["Q8", "Hospital"] {
-    tab.click("Tank {tank}")
-    tab.click("Why it's suspect")
+    pick_for_tank(tab, tank, "Why it's suspect")
     expect chain(tab).last()
       == if tank == "Q8" {
         "Water in Loop C, Mar 1: Joined to suspect water in Hospital"
@@ -98,8 +92,7 @@ test "a tank that leaves a loop keeps its count, and changes no clock" {
   before = tab.texts(css(".stage"))
   plumb(tab, "Q1", "Its own water")
   expect tab.texts(css(".stage")) == before and on_tank(tab, "Q1") == ["Suspect", "Clean Mar 17"]
-  tab.click("Tank Q1")
-  tab.click("Why it's suspect")
+  pick_for_tank(tab, "Q1", "Why it's suspect")
   expect chain(tab).last() == "Water in Loop A, Feb 24: Made suspect by Clownfish, who were on it"
   expect tab.is_visible("Q1 kept that count when its plumbing changed.")
 }
@@ -110,9 +103,7 @@ test "a net or a move within a loop restarts nothing" {
   log_net(tab, "Q2 (now Hermit crabs)", "Q3", "2027-03-01")
   put_in_tank(tab, "Hermit crabs", "Q3")
   expect on_card(tab, "Hermit crabs", "outlook") == "Ready Mar 17"
-  tab.close()
-  wait(24h * 16)
-  later = open_tab("/")
+  later = reopen(tab, 16)
   expect ["Q1", "Q2", "Q3"].all(tank => on_tank(later, tank) == [])
   later.click("Clear Hermit crabs")
   expect on_card(later, "Hermit crabs", "reason") == "Cleared Mar 17"
@@ -140,7 +131,7 @@ test "a carrier that joins others on suspect water is told of that water" {
 
 test "a suspect tank's flag and its clean day can be read whole on a phone, with a year too" {
   (days, clean_day) = each((21, "Clean Mar 22"), (365, "Clean Feb 29, 2028"))
-  tab = steps.open_sample_with(days)
+  tab = open_sample_with(days)
   tab.resize(375, 700)
   lose(tab, "Clownfish")
   expect on_tank(tab, "Hospital") == ["Suspect", clean_day]

@@ -1,6 +1,6 @@
 import test_tabs { BrowserTab, css, open_tab }
-import ./rules/room { Room }
-import ./steps { on_card, previewed }
+import ./rules/room { Details, Room }
+import ./steps { add_tank, fill_in_plumbing, march_1, on_card, open_room, pick_for_tank, previewed, q6 }
 
 with test_tabs
 
@@ -23,10 +23,7 @@ test "the rack shows each loop, who's in each tank, and which water is suspect" 
 
 test "a tank that turns out to have been on the sick loop has its clock restarted" {
   tab = open_tab("/")
-  tab.click("Tank Q6")
-  tab.click("Change its water loop")
-  tab.type("Water", "Loop A (now Q1, Q2, Q3)")
-  tab.type("Since", "2027-02-10")
+  fill_in_plumbing(tab, "Q6", "Loop A (now Q1, Q2, Q3)", date: "2027-02-10")
   expect previewed(tab) == ["Moon jellies: Ready Mar 6 → Ready Mar 17: +11 days"]
   tab.click("Log the change")
   expect tanks_on(tab, "a") == ["Q1", "Q2", "Q3", "Q6"]
@@ -35,7 +32,7 @@ test "a tank that turns out to have been on the sick loop has its clock restarte
 
   // Taking it off again before anyone was sick leaves only the day that the newcomers came.
   tab.click("Shared water")
-  tab.type("Tank", "Q6 (now Moon jellies)")
+  tab.type("Tank", q6)
   tab.type("Water", "Its own water")
   tab.type("Since", "2027-02-21")
   tab.click("Log the change")
@@ -44,18 +41,14 @@ test "a tank that turns out to have been on the sick loop has its clock restarte
 
 test "a tank can be added, renamed and removed, but can't take another's name" {
   tab = open_tab("/")
-  tab.click("Add tank")
-  tab.type("Name", " q1 ")
-  tab.click("Add it")
+  add_tank(tab, " q1 ")
   expect tab.is_visible("There's already a tank called Q1.")
   tab.type("Name", "Q9")
   tab.click("Add it")
-  tab.click("Tank Q9")
-  tab.click("Rename")
+  pick_for_tank(tab, "Q9", "Rename")
   tab.type("Name", "Tub")
   tab.click("Save")
-  tab.click("Tank Tub")
-  tab.click("Remove")
+  pick_for_tank(tab, "Tub", "Remove")
   expect tab.count(css(".tank")) == 9
   tab.click("Tank Q1")
   expect tab.is_visible("Rename") and not tab.is_visible("Remove")
@@ -65,15 +58,9 @@ test "a tank can be added, renamed and removed, but can't take another's name" {
 fn expect_whole_names(names: [Str], width: Int) {
   var made = Room()
   for name in names { made.add_tank(name) }
-  made.add_group(room.Details {
-    name: "Gobies",
-    kind: :fish,
-    count: 3,
-    arrived: steps.march_1,
-    days: 21,
-  })
+  made.add_group(Details { name: "Gobies", kind: :fish, count: 3, arrived: march_1, days: 21 })
 
-  tab = steps.open_room(made)
+  tab = open_room(made)
   tab.resize(width, 800)
   expect tab.texts(css(".tank-name")) == names.map(name => Text(name))
   expect not tab.overflows_horizontally(css("html"))

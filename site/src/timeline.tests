@@ -1,5 +1,5 @@
 import test_tabs { BrowserTab, css, open_tab }
-import ./steps
+import ./steps { chain, log_net, log_nets_through_q8, lose, put_in_tank }
 
 with test_tabs
 
@@ -47,11 +47,7 @@ test "earlier weeks can be paged back to" {
   tab = open_tab("/")
   tab.click("Timeline")
   expect tab.texts(css(".panel h2")) == ["Feb 2 to Mar 25"] and tab.is_disabled("Earlier")
-  tab.click("Borrowed net")
-  tab.type("Used first in", "Q1")
-  tab.type("Then used in", "Q3")
-  tab.type("Borrowed on", "2027-01-20")
-  tab.click("Log the net")
+  log_net(tab, "Q1", "Q3", "2027-01-20")
   tab.click("Earlier")
   expect tab.texts(css(".panel h2")) == ["Jan 5 to Feb 25"]
   expect count_marks(tab, "Clownfish", "sick") == 4 and tab.count(css(".arrow")) == 2
@@ -59,9 +55,9 @@ test "earlier weeks can be paged back to" {
 
 test "the arrows lead back through suspect water to the sick group" {
   tab = open_tab("/")
-  steps.log_nets_through_q8(tab)
-  steps.lose(tab, "Clownfish")
-  steps.put_in_tank(tab, "Day octopus", "Hospital")
+  log_nets_through_q8(tab)
+  lose(tab, "Clownfish")
+  put_in_tank(tab, "Day octopus", "Hospital")
   tab.click("Timeline")
   expect tab.texts(css(".lane strong"))[7..] == ["Water in Hospital", "Water in Q8"]
   for label in [
@@ -76,5 +72,5 @@ test "the arrows lead back through suspect water to the sick group" {
   expect tab.count(css(".arrow")) == 3 + 4
   expect ["exposed", "suspect"].map(mark => count_marks(tab, "Water in Q8", mark)) == [1, 20]
   tab.click(css(".lane[data-name='Water in Q8'] button"))
-  expect steps.chain(tab).size == 2
+  expect chain(tab).size == 2
 }

@@ -1,5 +1,5 @@
 import test_tabs { BrowserTab, css, open_tab }
-import ./steps { column, fill_in_net, on_card, open_sheet }
+import ./steps { column, fill_in_copy, fill_in_net, log_net, on_card, pick_for_tank, pick_from_more, press_on_sheet, previewed, q6, save_copy, set_stored, stored }
 
 with test_tabs
 
@@ -19,8 +19,7 @@ test "a change can be undone and made again, by button or by key" {
 test "Undo can't erase what another tab has logged" {
   (one, other) = (open_tab("/"), open_tab("/"))
   one.click("Clear Bat stars")
-  fill_in_net(other, "Q1", "Q7", "2027-02-23")
-  other.click("Log the net")
+  log_net(other, "Q1", "Q7", "2027-02-23")
   expect on_card(one, "Bat stars", "badge") == "Recalled"
   expect one.is_disabled("Undo")
 }
@@ -28,11 +27,11 @@ test "Undo can't erase what another tab has logged" {
 // Another tab logs a net that exposes the moon jellies, while this one is frozen and hears nothing.
 fn miss_a_net(sleeper: BrowserTab) {
   other = open_tab("/", browser: "other")
-  other.store(:local, "quarantine", sleeper.stored(:local, "quarantine"))
-  fill_in_net(other, "Q1", "Q6 (now Moon jellies)", "2027-02-23")
+  set_stored(other, stored(sleeper))
+  fill_in_net(other, "Q1", q6, "2027-02-23")
   other.type("Note (optional)", "Logged elsewhere")
   other.click("Log the net")
-  sleeper.store(:local, "quarantine", other.stored(:local, "quarantine"), is_heard: false)
+  set_stored(sleeper, stored(other), is_heard: false)
 }
 
 test "Undo can't erase what was logged while this tab was frozen" {
@@ -47,9 +46,7 @@ test "Undo can't erase what was logged while this tab was frozen" {
 test "a copy that's saved from a frozen tab has what was logged meanwhile" {
   tab = open_tab("/")
   miss_a_net(tab)
-  tab.click("More")
-  tab.click("Save a copy")
-  expect tab.downloads()[0].text().contains("Logged elsewhere")
+  expect save_copy(tab).contains("Logged elsewhere")
 }
 
 test "a frozen tab shows what was logged meanwhile when it's looked at again" {
@@ -73,13 +70,8 @@ type Command = undo | redo | empty_room | sample_room | open_file | clear
 test "no command in a frozen tab loses another's line, unless Undo brings it back" {
   command = each(Command.undo, :redo, :empty_room, :sample_room, :open_file, :clear)
   tab = open_tab("/")
-  tab.click("More")
-  tab.click("Save a copy")
-  tab.add_file("room.json", "application/json", tab.downloads()[0].body)
-  for _ in 0..2 {
-    fill_in_net(tab, "Q1", "Q3", "2027-03-01")
-    tab.click("Log the net")
-  }
+  old_copy = save_copy(tab)
+  for _ in 0..2 { log_net(tab, "Q1", "Q3", "2027-03-01") }
 
   tab.click("Undo")
   miss_a_net(tab)
@@ -88,30 +80,29 @@ test "no command in a frozen tab loses another's line, unless Undo brings it bac
     :redo => tab.click("Redo")
     :clear => tab.click("Clear Bat stars")
     :empty_room | :sample_room => {
-      tab.click("More")
-      tab.click(if command is :empty_room { "Start an empty room" } else { "Load the sample room" })
+      pick_from_more(
+        tab,
+        if command is :empty_room { "Start an empty room" } else { "Load the sample room" },
+      )
       tab.click("Replace it")
       tab.click("Undo")
     }
     :open_file => {
-      tab.click("More")
-      tab.click("Open a saved copy")
-      tab.type("File", "room.json")
+      fill_in_copy(tab, old_copy)
       tab.click("Replace this room")
       tab.click("Undo")
     }
   }
 
-  expect tab.stored(:local, "quarantine") is some(saved) and saved.contains("Logged elsewhere")
+  expect stored(tab) is some(saved) and saved.contains("Logged elsewhere")
 }
 
 test "a form that's open follows what another tab logs, and neither entry is lost" {
   (one, other) = (open_tab("/"), open_tab("/"))
-  fill_in_net(one, "Q6 (now Moon jellies)", "Q7 (now Bat stars)", "2027-02-28")
+  fill_in_net(one, q6, "Q7 (now Bat stars)", "2027-02-28")
   expect one.is_visible("No clock would change.")
-  fill_in_net(other, "Q1", "Q6 (now Moon jellies)", "2027-02-23")
-  other.click("Log the net")
-  expect steps.previewed(one) == ["Bat stars: Ready to clear → Ready Mar 21: +20 days"]
+  log_net(other, "Q1", q6, "2027-02-23")
+  expect previewed(one) == ["Bat stars: Ready to clear → Ready Mar 21: +20 days"]
   one.click("Log the net")
   expect on_card(other, "Moon jellies", "outlook") == "Ready Mar 16"
   expect on_card(other, "Bat stars", "outlook") == "Ready Mar 21"
@@ -119,10 +110,7 @@ test "a form that's open follows what another tab logs, and neither entry is los
 
 test "an open form doesn't put back the days that another tab has changed" {
   (one, other) = (open_tab("/"), open_tab("/"))
-  for tab in [one, other] {
-    open_sheet(tab, "Bat stars")
-    tab.click("Edit")
-  }
+  for tab in [one, other] { press_on_sheet(tab, "Bat stars", "Edit") }
 
   other.type("Days of quarantine", "40")
   other.click("Save")
@@ -136,10 +124,8 @@ test "an open form doesn't put back the days that another tab has changed" {
 test "renaming a tank that another tab has removed doesn't seem to work" {
   (one, other) = (open_tab("/"), open_tab("/"))
   one.click("start your own")
-  one.click("Tank Q1")
-  one.click("Rename")
-  other.click("Tank Q1")
-  other.click("Remove")
+  pick_for_tank(one, "Q1", "Rename")
+  pick_for_tank(other, "Q1", "Remove")
   one.type("Name", "Tub")
   one.click("Save")
   expect one.texts(css("dialog .alert"))

@@ -1,18 +1,12 @@
 import random
-import test_tabs { BrowserTab, css, open_blank_tab, open_tab }
-import ./steps { column }
+import test_tabs { BrowserTab, css, open_tab }
+import ./steps { column, green_net, open_stored, set_stored, strike_out }
+import ./store
 
 with test_tabs
 
 const broken = `{"room":{"groups":[{"id":1`
 const save_text = "Save the unread text"
-
-fn open_with(text: Str) -> BrowserTab {
-  tab = open_blank_tab()
-  tab.store(:local, "quarantine", text)
-  tab.visit("/")
-  tab
-}
 
 fn is_warned(tab: BrowserTab) -> Bool {
   tab.texts(css("main .alert")).any(it => it.contains("can't be read"))
@@ -29,7 +23,7 @@ fn dismiss(tab: BrowserTab) {
 }
 
 test "an unreadable room is warned of, and can be saved, until that's dismissed and confirmed" {
-  tab = open_with(broken)
+  tab = open_stored(broken)
   tab.click("Clear Bat stars")
   tab.reload()
   expect is_warned(tab) and saved_by(tab, save_text) == broken
@@ -49,7 +43,7 @@ test "whatever the text, and whatever is done meanwhile, only dismissing loses i
   text = ["", " \n", "null", broken, "\u{feff}\"é🦀\r\n\t"][seed % 5]
   var dice = random.new(u64(seed)), taken: List<Step> = copy Step.all
   dice.shuffle(edit taken)
-  tab = open_with(text)
+  tab = open_stored(text)
   for step in taken {
     match step {
       :clear => if tab.is_visible("Clear Bat stars") { tab.click("Clear Bat stars") }
@@ -74,7 +68,7 @@ test "whatever the text, and whatever is done meanwhile, only dismissing loses i
 test "a text that's too large for storage to hold twice isn't lost" {
   set_time_limit(120s)
   large = "{broken} é\r\n".repeat(100_000)
-  tab = open_with(large)
+  tab = open_stored(large)
 
   // Asking about the layout moves this test to Chromium, whose storage has a real limit.
   tab.resize(360, 740)
@@ -89,28 +83,28 @@ test "a text that's too large for storage to hold twice isn't lost" {
 }
 
 test "a second unreadable room doesn't take the place of the first" {
-  tab = open_with(broken)
+  tab = open_stored(broken)
   tab.click("Clear Bat stars")
-  tab.store(:local, "quarantine", "damaged again", is_heard: each(true, false))
-  steps.strike_out(tab, "A net went from Q2 to Q4, Feb 27")
+  set_stored(tab, "damaged again", is_heard: each(true, false))
+  strike_out(tab, green_net)
   tab.reload()
   expect saved_by(tab, "Save unread text 1") == broken
   expect saved_by(tab, "Save unread text 2") == "damaged again"
   dismiss(tab)
-  expect tab.stored_keys(:local) == ["quarantine"]
+  expect tab.stored_keys(:local) == [store.key]
 }
 
 test "dismissing erases only the text that was on offer when the question was asked" {
-  tab = open_with(broken)
+  tab = open_stored(broken)
   tab.click("Clear Bat stars")
   tab.click("Dismiss the warning")
-  tab.store(:local, "quarantine", "damaged again")
+  set_stored(tab, "damaged again")
   tab.click("Dismiss it")
   expect saved_by(tab, save_text) == "damaged again"
 }
 
 test "every tab has the warning until one dismisses it" {
-  one = open_with(broken)
+  one = open_stored(broken)
   other = open_tab("/")
   other.click("Clear Bat stars")
   expect is_warned(one) and is_warned(other)

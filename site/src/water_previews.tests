@@ -1,12 +1,7 @@
 import test_tabs { css, open_tab }
-import ./steps {
-  fill_in_illness, fill_in_net, fill_in_plumbing, log_net, lose, on_card, on_tank, open_sheet,
-  previewed, previewed_water,
-}
+import ./steps { add_tank, fill_in_correction, fill_in_days, fill_in_illness, fill_in_move, fill_in_net, fill_in_plumbing, hospital, log_net, lose, on_card, on_tank, previewed, previewed_water, put_in_tank }
 
 with test_tabs
-
-const hospital = "Hospital (now Clownfish)"
 
 test "an empty tank that's suspect shows an illness risk, and ranks after the clean ones" {
   tab = open_tab("/")
@@ -22,9 +17,7 @@ test "an empty tank that's suspect shows an illness risk, and ranks after the cl
 
 test "a move that only turns water suspect says so, but is no risk and adds no days" {
   tab = open_tab("/")
-  open_sheet(tab, "Hermit crabs")
-  tab.click("Move to a tank")
-  tab.click("Q8")
+  fill_in_move(tab, "Hermit crabs", "Q8")
   expect tab.texts(css(".picked .cost")) == ["No delay"]
   expect tab.texts(css(".picked .water-change")) == ["Q8: Clean → Suspect, clean Mar 22"]
   tab.click("Q3")
@@ -39,8 +32,7 @@ test "a net into an empty tank lists its water, and so does striking it out" {
   expect previewed_water(tab) == ["Q8: Clean → Suspect, clean Mar 19"]
   tab.click("Log the net")
   log_net(tab, "Q8", "Q7 (now Bat stars)", "2027-02-28")
-  tab.click("Logbook")
-  tab.click("Strike out: A net went from Hospital to Q8, Feb 26")
+  fill_in_correction(tab, "Strike out", "A net went from Hospital to Q8, Feb 26")
   expect previewed(tab) == ["Bat stars: Ready Mar 21 → Ready to clear: 20 days sooner"]
   expect previewed_water(tab) == ["Q7: Suspect → Clean", "Q8: Suspect → Clean"]
 }
@@ -63,18 +55,14 @@ test "an illness and an edit list the water that they change" {
   fill_in_illness(tab, "Moon jellies (arrived Feb 13)", "2027-03-01")
   expect previewed_water(tab) == ["Q6: Clean → Suspect, clean Mar 22"]
   tab.click("Cancel")
-  steps.put_in_tank(tab, "Hermit crabs", "Q8")
-  open_sheet(tab, "Hermit crabs")
-  tab.click("Edit")
-  tab.type("Days of quarantine", "5")
+  put_in_tank(tab, "Hermit crabs", "Q8")
+  fill_in_days(tab, "Hermit crabs", 5)
   expect previewed_water(tab) == ["Q8: Suspect → Clean"]
 }
 
 test "a chain of nets through empty tanks recalls a group that was cleared" {
   tab = open_tab("/")
-  tab.click("Add tank")
-  tab.type("Name", "Q9")
-  tab.click("Add it")
+  add_tank(tab, "Q9")
   log_net(tab, "Q1", "Q9", "2027-02-22")
   fill_in_net(tab, "Q9", "Q8", "2027-02-24")
   expect previewed(tab) == ["Staghorn frags: Cleared → Waits for a tank: Recalled"]

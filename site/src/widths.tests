@@ -2,7 +2,7 @@
 import test_tabs { BrowserTab, css, open_tab }
 import ./rules/logbook { Entry }
 import ./rules/room { Details, Room }
-import ./steps { march_1 }
+import ./steps { march_1, open_room, press_on_sheet }
 
 with test_tabs
 
@@ -29,8 +29,7 @@ test "each of the sample's cards keeps its name and its buttons inside its edges
 
 test "a word of a name isn't broken" {
   tab = open_tab("/")
-  steps.open_sheet(tab, "Staghorn frags")
-  tab.click("Edit")
+  press_on_sheet(tab, "Staghorn frags", "Edit")
   tab.type("Name", "Staghorn")
   tab.click("Save")
   tab.click("Close")
@@ -62,7 +61,7 @@ fn room_with_every_card() -> Room {
 
 test "at any width, every kind of card fits, and no word of a name is broken" {
   set_time_limit(120s)
-  tab = steps.open_room(room_with_every_card())
+  tab = open_room(room_with_every_card())
   expect tab.texts(css(".stage .next button")) == ["Choose a tank", "Clear", "Choose a tank"]
   one_line = tab.bounding_boxes(css(".stage h3")).map(it => it.height)
 
