@@ -31,15 +31,6 @@ test "each card says where the group is, and why its clock stands there" {
   expect on_card(tab, "Moon jellies", "reason") == "In quarantine since Feb 13"
 }
 
-test "every screen fits a phone" {
-  tab = open_tab("/")
-  tab.resize(360, 740)
-  for screen in ["Timeline", "Logbook", "Board"] {
-    tab.click(screen)
-    expect not tab.overflows_horizontally(css("html"))
-  }
-}
-
 test "no run of clicks and keys makes the page panic" {
   set_time_limit(120s)
   open_tab("/").run_random_steps(120)

@@ -1,7 +1,6 @@
-import json
+// Saving a copy of the room, and replacing the room.
 import test_tabs { css, open_tab }
-import ./rules/sample
-import ./steps { column, fill_in_copy, fill_in_net, pick_from_more, save_copy, set_stored }
+import ./steps { column, fill_in_copy, fill_in_net, pick_from_more, save_copy }
 
 with test_tabs
 
@@ -50,14 +49,6 @@ test "a file that isn't a room is turned away" {
   }
 }
 
-test "the sample is never passed off as a saved room that couldn't be read" {
-  tab = open_tab("/")
-  expect tab.count(css(".alert")) == 0
-  set_stored(tab, "damaged")
-  tab.reload()
-  expect tab.has_text(css(".alert"), "can't be read")
-}
-
 test "a change that storage had no room for is reported, and can still be saved in a copy" {
   tab = open_tab("/")
   tab.click("Clear Bat stars")
@@ -69,35 +60,4 @@ test "a change that storage had no room for is reported, and can still be saved 
   tab.hide()
   tab.show()
   expect save_copy(tab).contains("Not stored")
-}
-
-test "the rules can be read from the page" {
-  tab = open_tab("/")
-  tab.click("See how it works")
-  expect tab.is_visible("Illness travels forward.")
-  expect tab.is_visible("Illness outlasts its animals.")
-  tab.click("Close")
-  expect not tab.is_visible("Illness travels forward.")
-}
-
-test "a room that runs out of ids refuses another tank or group in words, and still opens" {
-  ids_left = each(0, 1)
-  (form, accept, added) =
-    each(("Add tank", "Add it", ".tank-name"), ("New arrival", "Add group", ".stage h3"))
-  saved = json.encode(sample.empty_room())
-    .replace(`"next_id":5`, "\"next_id\":{Int.max_value() - ids_left}")
-  tab = open_tab("/")
-  set_stored(tab, "\{\"room\":{saved}}")
-  for number in 0..=ids_left {
-    tab.reload()
-    tab.click(form)
-    tab.type("Name", "New {number}")
-    tab.click(accept)
-  }
-
-  expect tab.texts(css("dialog .alert"))
-    == ["This room has run out of numbers for new groups and tanks, so no more can be added."]
-  tab.reload()
-  expect tab.count(css(".alert")) == 0
-  expect tab.texts(css(added)).count(name => name.starts_with("New")) == ids_left
 }

@@ -1,21 +1,11 @@
+// Striking a line out, and restoring it.
 import test_tabs { BrowserTab, css, open_tab }
-import ./steps { column, fill_in_correction, green_net, logbook_lines, on_card, previewed, recall_frags, report_illness, strike_out }
+import ./steps {
+  column, fill_in_correction, frags_net, green_net, on_card, previewed, recall_frags,
+  report_illness, strike_out,
+}
 
 with test_tabs
-
-test "the logbook lists what happened, with the newest first" {
-  tab = open_tab("/")
-  tab.click("Logbook")
-  expect tab.count(css("tbody tr")) == 16
-  expect logbook_lines(tab)[..4] == [
-    "A net went from Q2 to Q4",
-    "Staghorn frags cleared for the research tanks",
-    "Clownfish went into Hospital",
-    "Clownfish fell sick",
-  ]
-  expect tab.texts(css("tbody tr:first-child td"))
-    == ["Feb 27, 2027", "Net", "A net went from Q2 to Q4", "The small green net", "Strike out"]
-}
 
 test "striking out a net gives back the days that it cost, and restoring it takes them again" {
   tab = open_tab("/")
@@ -40,7 +30,7 @@ test "a board whose mistake was struck out reads the same as one that never had 
   recall_frags(mistaken)
   for tab in [mistaken, careful] { carry_on(tab) }
   expect mistaken.texts(css(".stage")) != careful.texts(css(".stage"))
-  strike_out(mistaken, "A net went from Q1 to Q8, Feb 23")
+  strike_out(mistaken, frags_net)
   expect mistaken.texts(css(".stage")) == careful.texts(css(".stage"))
   expect column(mistaken, "cleared") == ["Bat stars", "Staghorn frags"]
 }

@@ -1,5 +1,4 @@
-// The keyboard stays in a form's field until the person moves it. In these tests, today is
-// March 16.
+// The shortcuts, and that the keyboard stays in a form's field until the person moves it.
 import random
 import test_tabs { BrowserTab, css, open_tab }
 import ./steps { drag_to_tank, fill_in_move, hospital, log_net, lose, on_card, open_sample_on }
@@ -8,7 +7,14 @@ with test_tabs
 
 const octopus = "Day octopus"
 
-// Drags the octopus into Q8, and clicks the day in the form's date.
+test "a letter opens its form, and is just a letter once it's there" {
+  tab = open_tab("/")
+  tab.press("a")
+  tab.press("n")
+  expect tab.value("Name") == "n"
+}
+
+// On March 16, drags the octopus into Q8, and clicks the day in the form's date.
 fn begin_move() -> BrowserTab {
   tab = open_sample_on(16)
   drag_to_tank(tab, octopus, "Q8")

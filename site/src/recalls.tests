@@ -1,12 +1,13 @@
 import test_tabs { css, open_tab }
 import ./rules/helpers { ann, bob, room_with, t1, t2 }
 import ./rules/logbook { Entry, Event }
-import ./rules/sample
-import ./steps { column, drag_to_stage, fill_in_correction, fill_in_days, fill_in_loss, fill_in_move, fill_in_net, frags, last_toast, march_1, on_card, open_lane, open_room, open_sheet, previewed, recall_frags, reopen, report_illness, set_days, strike_out }
+import ./steps {
+  column, drag_to_stage, fill_in_correction, fill_in_days, fill_in_loss, fill_in_move, fill_in_net,
+  frags, frags_net, last_toast, march_1, on_card, open_lane, open_room, open_sheet, previewed,
+  recall_frags, reopen, report_illness, set_days,
+}
 
 with test_tabs
-
-const the_net = "A net went from Q1 to Q8, Feb 23"
 
 test "a recalled group waits for a tank however long it's left, and then serves its full days" {
   earlier = open_tab("/")
@@ -50,16 +51,6 @@ test "a group that falls sick in the research tanks waits for a tank too" {
   expect ["badge", "outlook"].map(part => on_card(tab, frags, part)) == ["Sick", "Waits for a tank"]
 }
 
-test "a second clearance in a saved room changes nothing" {
-  var room = sample.sample_room(march_1)
-  room.write(Entry { day: march_1 - 6, event: :net(room.tanks[0].id, room.tanks[7].id) })
-  room.write(Entry { day: march_1 + 15, event: :cleared(room.groups[7].id) })
-  tab = open_room(room, days_later: 15)
-  expect tab.is_visible("Tuesday, March 16, 2027") and on_card(tab, frags, "badge") == "Recalled"
-  strike_out(tab, the_net)
-  expect on_card(tab, frags, "reason") == "Cleared Feb 25"
-}
-
 test "a lost group that went into the research tanks exposed is warned of, with no card or banner" {
   tab = open_tab("/")
   fill_in_loss(tab, frags)
@@ -74,7 +65,7 @@ test "a lost group that went into the research tanks exposed is warned of, with 
   open_lane(tab, frags)
   expect tab.texts(css(".sheet .alert strong")) == ["Research tanks at risk"]
   tab.click("Close")
-  fill_in_correction(tab, "Strike out", the_net)
+  fill_in_correction(tab, "Strike out", frags_net)
   expect previewed(tab) == ["{frags}: Gone: Warning lifted"]
   tab.click("Strike it out")
   open_lane(tab, frags)

@@ -19,8 +19,10 @@ pub const frags = "Staghorn frags"
 pub const hospital = "Hospital (now Clownfish)"
 pub const q6 = "Q6 (now Moon jellies)"
 
-// One of the sample's lines, as the Logbook's buttons name it.
+// Two lines, as the Logbook's buttons name them. The sample has the first, and `recall_frags` logs
+// the second.
 pub const green_net = "A net went from Q2 to Q4, Feb 27"
+pub const frags_net = "A net went from Q1 to Q8, Feb 23"
 
 // Opening the page
 

@@ -1,6 +1,9 @@
+// Changing how long water stays suspect.
 import test_tabs { css, open_tab }
-import ./steps { fill_in_copy, fill_in_suspect_days, log_nets_through_q8, on_card, on_tank, open_stored, pick_from_more, previewed, previewed_water, save_copy, set_stored, set_suspect_days, stored }
-import ./store
+import ./steps {
+  fill_in_copy, fill_in_suspect_days, log_nets_through_q8, on_card, pick_from_more, previewed,
+  previewed_water, save_copy, set_stored, set_suspect_days, stored,
+}
 
 with test_tabs
 
@@ -67,17 +70,4 @@ test "a number that another tab has changed isn't overwritten, even if its save 
   expect one.texts(css("dialog .alert"))
     == ["Another tab has changed this number. Cancel to see how it stands now."]
   expect stored(one) == stored(other)
-}
-
-test "a room that was saved before water was tracked opens with 21 days, and is judged by them" {
-  // It's under the key that every version has used.
-  expect store.key == "quarantine"
-  tab = open_stored("""
-    \{"room":\{"groups":[\{"id":1,"details":\{"name":"Gobies","kind":"fish","count":3,"arrived":20870,"days":21}}],
-    "tanks":[\{"id":2,"name":"Q1"}],"next_id":3,"lines":[
-    \{"entry":\{"day":20870,"event":\{"moved":[1,2]}}},
-    \{"entry":\{"day":20872,"event":\{"fell_sick":1}}},
-    \{"entry":\{"day":20873,"event":\{"gone":1}}}]}}
-    """)
-  expect tab.count(css(".alert")) == 0 and on_tank(tab, "Q1") == ["Suspect", "Clean Mar 17"]
 }

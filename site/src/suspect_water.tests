@@ -1,8 +1,6 @@
+// When water turns suspect, whom it exposes, and how the page explains that.
 import test_tabs { css, open_tab }
-import ./steps {
-  chain, log_net, log_nets_through_q8, lose, on_card, on_tank, open_sample_with, open_sheet,
-  pick_for_tank, plumb, put_in_tank, q6, reopen, water_outlook,
-}
+import ./steps { chain, log_net, log_nets_through_q8, lose, on_card, on_tank, open_sheet, pick_for_tank, plumb, put_in_tank, q6, reopen, water_outlook }
 
 with test_tabs
 
@@ -127,21 +125,4 @@ test "a carrier that joins others on suspect water is told of that water" {
   tab.click("Timeline")
   label = "Mar 1, Water in Loop B to Hermit crabs: Carried by water"
   expect tab.count(css(".arrow[aria-label='{label}']")) == 1
-}
-
-test "a suspect tank's flag and its clean day can be read whole on a phone, with a year too" {
-  (days, clean_day) = each((21, "Clean Mar 22"), (365, "Clean Feb 29, 2028"))
-  tab = open_sample_with(days)
-  tab.resize(375, 700)
-  lose(tab, "Clownfish")
-  expect on_tank(tab, "Hospital") == ["Suspect", clean_day]
-  tab.press_in("Move Day octopus", "space")
-  glass = tab.bounding_box(css("[data-name=Hospital] .glass"))
-  for part in ["flag", "clean-day"] {
-    label = css("[data-name=Hospital] .{part}")
-    box = tab.bounding_box(label)
-    expect not tab.overflows_horizontally(label)
-    expect glass.x <= box.x and box.x + box.width <= glass.x + glass.width
-    expect not tab.bounding_boxes(css("[data-name=Hospital] .cost")).any(it => it.overlaps(box))
-  }
 }

@@ -131,10 +131,3 @@ test "renaming a tank that another tab has removed doesn't seem to work" {
   expect one.texts(css("dialog .alert"))
     == ["Another tab has changed or removed this tank. Cancel to see how it stands now."]
 }
-
-test "a letter opens its form, and is just a letter once it's there" {
-  tab = open_tab("/")
-  tab.press("a")
-  tab.press("n")
-  expect tab.value("Name") == "n"
-}

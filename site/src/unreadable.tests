@@ -1,3 +1,4 @@
+// What becomes of a saved room that can't be read, in one tab or in several.
 import random
 import test_tabs { BrowserTab, css, open_tab }
 import ./steps { column, green_net, open_stored, set_stored, strike_out }
@@ -20,6 +21,14 @@ fn saved_by(tab: BrowserTab, button: Str) -> Text? {
 fn dismiss(tab: BrowserTab) {
   tab.click("Dismiss the warning")
   tab.click("Dismiss it")
+}
+
+test "the sample is never passed off as a saved room that couldn't be read" {
+  tab = open_tab("/")
+  expect tab.count(css(".alert")) == 0
+  set_stored(tab, "damaged")
+  tab.reload()
+  expect tab.has_text(css(".alert"), "can't be read")
 }
 
 test "an unreadable room is warned of, and can be saved, until that's dismissed and confirmed" {

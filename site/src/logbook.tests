@@ -1,4 +1,4 @@
-// The order of the Logbook's lines.
+// What the Logbook lists, and in which order.
 import random
 import test_tabs { BrowserTab, css, open_tab }
 import ./rules/helpers { ann, room_with, t1, t2 }
@@ -7,6 +7,20 @@ import ./rules/room { Room }
 import ./steps { logbook_lines, march_1, open_room, put_in_tank }
 
 with test_tabs
+
+test "the logbook lists what happened, with the newest first" {
+  tab = open_tab("/")
+  tab.click("Logbook")
+  expect tab.count(css("tbody tr")) == 16
+  expect logbook_lines(tab)[..4] == [
+    "A net went from Q2 to Q4",
+    "Staghorn frags cleared for the research tanks",
+    "Clownfish went into Hospital",
+    "Clownfish fell sick",
+  ]
+  expect tab.texts(css("tbody tr:first-child td"))
+    == ["Feb 27, 2027", "Net", "A net went from Q2 to Q4", "The small green net", "Strike out"]
+}
 
 test "sorted oldest first, a day's lines come in the order that they were logged" {
   tab = open_tab("/")
