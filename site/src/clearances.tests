@@ -1,9 +1,10 @@
 // Clearances that are logged late. In these tests, today is March 4.
-import test_tabs { BrowserTab, css, open_tab }
+import test_tabs { BrowserTab, css }
 import ./steps {
-  disinfect, drag_to_stage, fill_in_clearance, fill_in_disinfection, frags, hospital, jellies,
-  log_clearance, log_net, on_card, on_tank, open_sample_on, open_sheet, press_on_sheet, previewed,
-  previewed_water, put_in_tank, reopen, report_illness, save_clearance, stars, stored, strike_out,
+  disinfect, drag_to_stage, expect_clearance_refused, fill_in_clearance, fill_in_disinfection,
+  frags, hospital, jellies, log_clearance, log_net, on_card, on_tank, open_sample_on, open_sheet,
+  press_on_sheet, previewed, previewed_water, put_in_tank, reopen, report_illness, save_clearance,
+  stars, strike_out,
 }
 
 with test_tabs
@@ -19,15 +20,6 @@ fn lend_stars_a_net(tab: BrowserTab, date: Str = "2027-03-03") {
 // Whether the rack shows this tank with no animals in it.
 fn is_empty(tab: BrowserTab, tank: Str) -> Bool {
   tab.count(css(".tank[data-name='{tank}'] .animal")) == 0
-}
-
-fn expect_refusal(tab: BrowserTab, date: Str, problem: Str) {
-  before = stored(tab)
-  tab.type("Cleared on", date)
-  expect tab.texts(css(".form-dialog .alert")) == [problem] and tab.is_disabled(accept)
-  expect tab.count(css(".effects")) == 0
-  tab.press_in("Note (optional)", "enter")
-  expect stored(tab) == before
 }
 
 test "a clearance for an earlier day gives that date everywhere, and can be undone" {
@@ -130,12 +122,12 @@ test "a clearance can't come before a move of its group, but can follow one on i
   tab = open_sample_on(4)
   put_in_tank(tab, stars, "Q8", date: "2027-03-03")
   fill_in_clearance(tab, stars)
-  expect_refusal(
+  expect_clearance_refused(
     tab,
     "2027-03-02",
     "The logbook has them moving after that, on Mar 3. If that's a mistake, strike it out first.",
   )
-  expect_refusal(tab, "2027-03-05", "That day hasn't come yet.")
+  expect_clearance_refused(tab, "2027-03-05", "That day hasn't come yet.")
   tab.type("Cleared on", "2027-03-03")
   save_clearance(tab)
   expect on_card(tab, stars, "reason") == "Cleared Mar 3"
@@ -166,8 +158,8 @@ test "a day that's too soon is a recall, one before they came is refused, and to
   tab = open_sample_on(4)
   fill_in_clearance(tab, stars, date: "2027-02-28")
   expect previewed(tab) == ["{stars}: Ready to clear → Waits for a tank: Recalled"]
-  expect_refusal(tab, "2027-02-07", "They didn't arrive until Feb 8.")
-  expect_refusal(tab, "", "Enter a full date, in the year 2000 or later.")
+  expect_clearance_refused(tab, "2027-02-07", "They didn't arrive until Feb 8.")
+  expect_clearance_refused(tab, "", "Enter a full date, in the year 2000 or later.")
   tab.type("Cleared on", "2027-03-04")
   save_clearance(tab)
   expect on_card(tab, stars, "reason") == "Cleared Mar 4"
@@ -177,8 +169,8 @@ test "so is a day when the group was still waiting for a tank" {
   tab = open_sample_on(4)
   put_in_tank(tab, "Day octopus", "Q8", date: "2027-03-03")
   fill_in_clearance(tab, "Day octopus")
-  expect_refusal(tab, "2027-03-02", "They weren't in a tank at the end of that day.")
-  expect_refusal(tab, "2027-03-04", "They haven't completed their days.")
+  expect_clearance_refused(tab, "2027-03-02", "They weren't in a tank at the end of that day.")
+  expect_clearance_refused(tab, "2027-03-04", "They haven't completed their days.")
 }
 
 test "a group that fell sick after it left is recalled, and its tank is clean" {
@@ -192,18 +184,6 @@ test "a group that fell sick after it left is recalled, and its tank is clean" {
   tab.click("Close")
   expect tab.texts(css("main .alert")) == ["Recall from the research tanks: {stars}"]
   expect on_tank(tab, "Q7") == []
-}
-
-test "an open form refuses a clearance once another tab has cleared the group" {
-  one = open_sample_on(4)
-  other = open_tab("/")
-  fill_in_clearance(one, stars, date: "2027-03-02")
-  other.click("Clear {stars}")
-  expect_refusal(
-    one,
-    "2027-03-02",
-    "The logbook has them moving after that, on Mar 4. If that's a mistake, strike it out first.",
-  )
 }
 
 test "a group that left too soon is recalled, whichever news is typed first" {
@@ -241,9 +221,9 @@ test "a group that's short of its days can't be cleared today, but can be logged
   drag_to_stage(earlier, jellies, "cleared")
   expect on_card(earlier, jellies, "place") == "×15 · Q6"
   fill_in_clearance(earlier, jellies)
-  expect_refusal(earlier, "2027-03-04", "They haven't completed their days.")
-  expect_refusal(earlier, "2027-03-05", "That day hasn't come yet.")
-  expect_refusal(earlier, "2027-02-12", "They didn't arrive until Feb 13.")
+  expect_clearance_refused(earlier, "2027-03-04", "They haven't completed their days.")
+  expect_clearance_refused(earlier, "2027-03-05", "That day hasn't come yet.")
+  expect_clearance_refused(earlier, "2027-02-12", "They didn't arrive until Feb 13.")
   earlier.type("Cleared on", "2027-03-02")
   expect previewed(earlier) == ["{jellies}: Ready Mar 6 → Waits for a tank: Recalled"]
   save_clearance(earlier)

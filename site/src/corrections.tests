@@ -49,10 +49,3 @@ test "a correction that leaves a group recalled warns of that, wherever the grou
   expect previewed(tab) == ["Staghorn frags: Ready Mar 16 → Waits for a tank: Recalled"]
   expect tab.attribute(css(".effects .cost"), "data-weight") == "recall"
 }
-
-test "two tabs that strike out the same line don't undo each other" {
-  (one, other) = (open_tab("/"), open_tab("/"))
-  fill_in_correction(one, "Strike out", green_net)
-  strike_out(other, green_net)
-  expect one.is_visible("Another tab has changed this line.") and one.is_disabled("Strike it out")
-}

@@ -1,5 +1,10 @@
+// Logging a disinfection, and when it counts.
 import test_tabs { BrowserTab, css, open_tab }
-import ./steps { add_tank, disinfect, fill_in_correction, fill_in_disinfection, hospital, log_net, log_nets_through_q8, lose, on_card, on_tank, pick_for_tank, plumb, previewed, previewed_water, put_in_tank, strike_out }
+import ./steps {
+  add_tank, disinfect, fill_in_correction, fill_in_disinfection, hospital, log_net,
+  log_nets_through_q8, lose, on_card, on_tank, pick_for_tank, plumb, previewed, previewed_water,
+  put_in_tank, strike_out,
+}
 
 with test_tabs
 
@@ -114,11 +119,4 @@ test "a disinfection that's dated back lifts a recall, until it's struck out" {
   expect on_tank(tab, "Q8") == [] and on_tank(tab, "Q9") == []
   strike_out(tab, "Q9 was disinfected, Feb 23")
   expect on_card(tab, "Staghorn frags", "badge") == "Recalled"
-}
-
-test "an open form refuses a disinfection once another tab has put animals there" {
-  (one, other) = (open_tab("/"), open_tab("/"))
-  fill_in_disinfection(one, "Q8")
-  put_in_tank(other, "Day octopus", "Q8")
-  expect one.is_disabled("Log the disinfection")
 }

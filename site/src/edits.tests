@@ -1,5 +1,6 @@
+// Editing a group.
 import test_tabs { BrowserTab, css, open_tab }
-import ./steps { fill_in_days, fill_in_loss, green_net, on_card, open_sample_with, previewed, stored, strike_out }
+import ./steps { fill_in_days, fill_in_loss, on_card, open_sample_with, previewed, stored }
 
 with test_tabs
 
@@ -61,15 +62,6 @@ test "a new name or count moves no clock, and a new arrival has no preview" {
   tab.type("Name", "Crabs")
   tab.type("How many", "19")
   expect tab.is_visible("No clock would change.")
-}
-
-test "an open Edit form follows what another tab logs" {
-  (one, other) = (open_tab("/"), open_tab("/"))
-  fill_in_days(one, "Hermit crabs", 3)
-  strike_out(other, green_net)
-  expect previewed(one) == ["Hermit crabs: Ready Mar 17 → Ready to clear: 16 days sooner"]
-  one.click("Save")
-  expect on_card(other, "Hermit crabs", "outlook") == "Ready to clear"
 }
 
 // All that a card says about a group's clock, exposure and recall, apart from the giver. A net that

@@ -1,11 +1,7 @@
 import test_tabs { css, open_tab }
 import ./rules/helpers { ann, bob, room_with, t1, t2 }
 import ./rules/logbook { Entry, Event }
-import ./steps {
-  column, drag_to_stage, fill_in_correction, fill_in_days, fill_in_loss, fill_in_move, fill_in_net,
-  frags, frags_net, last_toast, march_1, on_card, open_lane, open_room, open_sheet, previewed,
-  recall_frags, reopen, report_illness, set_days,
-}
+import ./steps { column, drag_to_stage, fill_in_correction, fill_in_days, fill_in_loss, fill_in_move, fill_in_net, frags, frags_net, last_toast, march_1, on_card, open_lane, open_room, open_sheet, previewed, recall_frags, reopen, report_illness, set_days }
 
 with test_tabs
 

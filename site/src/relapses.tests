@@ -4,10 +4,7 @@ import test_tabs { BrowserTab, css, open_tab }
 import ./rules/helpers { ann, bob, room_with }
 import ./rules/logbook { Entry, Event }
 import ./rules/room { Room }
-import ./steps {
-  fill_in_illness, fill_in_recovery, jellies, march_1, on_card, open_room, report_illness,
-  strike_out,
-}
+import ./steps { fill_in_illness, fill_in_recovery, jellies, march_1, on_card, open_room, report_illness, strike_out }
 
 with test_tabs
 

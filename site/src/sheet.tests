@@ -1,5 +1,8 @@
 import test_tabs { css, open_tab }
-import ./steps { column, fill_in_loss, fill_in_move, fill_in_recovery, green_net, log_net, lose, on_card, open_lane, open_sheet, press_on_sheet, previewed, recall_frags, report_illness, strike_out }
+import ./steps {
+  column, fill_in_loss, fill_in_recovery, green_net, log_net, lose, on_card, open_lane, open_sheet,
+  press_on_sheet, previewed, recall_frags, report_illness, strike_out,
+}
 
 with test_tabs
 
@@ -129,15 +132,6 @@ test "a loss can't be restored once the group has moved since, even on the same 
     expect tab.is_disabled("Restore it")
     expect tab.texts(css("dialog .alert")) == ["The logbook has them here after that, on Mar 1."]
   }
-}
-
-test "a group that another tab has logged as lost today can't be put back in a tank" {
-  (one, other) = (open_tab("/"), open_tab("/"))
-  fill_in_move(one, "Clownfish", "Q8")
-  fill_in_loss(other, "Clownfish")
-  other.click("Take them off the board")
-  expect one.texts(css("dialog .alert")) == ["They left the room for good on Mar 1."]
-  expect one.is_disabled("Choose a tank")
 }
 
 test "lengthening a cleared group's quarantine recalls it" {

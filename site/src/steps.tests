@@ -164,6 +164,16 @@ pub fn log_clearance(tab: BrowserTab, group: Str, date: Str? = none) {
   save_clearance(tab)
 }
 
+// The open form says why it refuses this date, previews nothing, and can't be saved even by a key.
+pub fn expect_clearance_refused(tab: BrowserTab, date: Str, problem: Str) {
+  before = stored(tab)
+  tab.type("Cleared on", date)
+  expect tab.texts(css(".form-dialog .alert")) == [problem] and tab.is_disabled("Log the clearance")
+  expect tab.count(css(".effects")) == 0
+  tab.press_in("Note (optional)", "enter")
+  expect stored(tab) == before
+}
+
 pub fn fill_in_loss(tab: BrowserTab, group: Str, date: Str? = none) {
   press_on_sheet(tab, group, "Lost or sent away")
   if date is some(typed) { tab.type("Left on", typed) }

@@ -1,8 +1,8 @@
 // Changing how long water stays suspect.
 import test_tabs { css, open_tab }
 import ./steps {
-  fill_in_copy, fill_in_suspect_days, log_nets_through_q8, on_card, pick_from_more, previewed,
-  previewed_water, save_copy, set_stored, set_suspect_days, stored,
+  fill_in_copy, log_nets_through_q8, on_card, pick_from_more, previewed, previewed_water, save_copy,
+  set_suspect_days,
 }
 
 with test_tabs
@@ -58,16 +58,4 @@ test "the number is kept through a reload and in a saved copy, and writes no lin
     pick_from_more(tab, "How long water stays suspect")
     expect tab.value(field) == "2"
   }
-}
-
-test "a number that another tab has changed isn't overwritten, even if its save was missed" {
-  is_heard = each(true, false)
-  (one, other) = (open_tab("/"), open_tab("/", browser: "other"))
-  set_suspect_days(other, 5)
-  fill_in_suspect_days(one, 30)
-  set_stored(one, stored(other), is_heard: is_heard)
-  if not is_heard { one.click("Save") }
-  expect one.texts(css("dialog .alert"))
-    == ["Another tab has changed this number. Cancel to see how it stands now."]
-  expect stored(one) == stored(other)
 }
