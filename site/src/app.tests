@@ -1,5 +1,6 @@
-import test_tabs { css, open_tab }
-import ./steps { column, on_card }
+// The board as it first opens, and as it stands up to time and to random use.
+import test_tabs { css, open_tab, wait }
+import ./steps { column, log_net, on_card }
 
 with test_tabs
 
@@ -29,6 +30,20 @@ test "each card says where the group is, and why its clock stands there" {
 
   // The jellies borrowed the seahorses' net too, but before the seahorses were exposed.
   expect on_card(tab, "Moon jellies", "reason") == "In quarantine since Feb 13"
+}
+
+test "a board that's left open counts the days" {
+  set_time_limit(120s)
+  tab = open_tab("/")
+  log_net(tab, "Q1", "Q3", "2027-03-01")
+  wait(24h * 4)
+  expect on_card(tab, "Moon jellies", "tally") == "20 of 21 days"
+  expect on_card(tab, "Bat stars", "tally") == "21 of 21 days"
+  expect not tab.is_visible("Clear Moon jellies")
+  wait(24h)
+  tab.click("Clear Moon jellies")
+  expect on_card(tab, "Moon jellies", "reason") == "Cleared Mar 6"
+  expect on_card(tab, "Clownfish", "tally") == "0 of 21 days"
 }
 
 test "no run of clicks and keys makes the page panic" {

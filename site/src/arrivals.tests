@@ -1,3 +1,4 @@
+// Adding a group, and removing one that was never logged.
 import test_tabs { css, open_tab }
 import ./steps { add_group, column, on_card, press_on_sheet }
 
@@ -63,4 +64,10 @@ test "however a group is added or edited, no two read alike when an illness is r
   tab.click("Report illness")
   labels = tab.texts(css("dialog option")).map(label => label.lower_ascii())
   expect labels.size > 8 and Set.of(labels).size == labels.size
+}
+
+test "a group that was never logged can be removed" {
+  tab = open_tab("/")
+  press_on_sheet(tab, "Day octopus", "Remove")
+  expect column(tab, "arrival") == ["Turban snails"] and tab.count(css("dialog")) == 0
 }

@@ -1,10 +1,10 @@
-// Clearances that are logged late. In these tests, today is March 4.
-import test_tabs { BrowserTab, css }
+// Clearing a group, today or for an earlier day. In most of these tests, today is March 4.
+import test_tabs { BrowserTab, css, open_tab, wait }
 import ./steps {
-  disinfect, drag_to_stage, expect_clearance_refused, fill_in_clearance, fill_in_disinfection,
-  frags, hospital, jellies, log_clearance, log_net, on_card, on_tank, open_sample_on, open_sheet,
-  press_on_sheet, previewed, previewed_water, put_in_tank, reopen, report_illness, save_clearance,
-  stars, strike_out,
+  column, disinfect, drag_to_stage, expect_clearance_refused, fill_in_clearance,
+  fill_in_disinfection, frags, hospital, jellies, log_clearance, log_net, on_card, on_tank,
+  open_sample_on, open_sheet, press_on_sheet, previewed, previewed_water, put_in_tank, reopen,
+  report_illness, save_clearance, set_days, stars, strike_out,
 }
 
 with test_tabs
@@ -235,4 +235,18 @@ test "a group that's short of its days can't be cleared today, but can be logged
   expect on_card(tab, jellies, "badge") == "Recalled"
   strike_out(tab, "{jellies} cleared for the research tanks, Mar 2")
   expect on_card(tab, jellies, "place") == "×15 · Q6"
+}
+
+test "a double click on Clear doesn't clear the next card too" {
+  tab = open_tab("/")
+  set_days(tab, "Moon jellies", 14)
+  tab.resize(1360, 900)
+  tab.point_at("Clear Bat stars", 20.0, 10.0)
+  for _ in 0..2 {
+    tab.pointer_down()
+    tab.pointer_up()
+    wait(150ms)
+  }
+
+  expect column(tab, "cleared") == ["Bat stars", "Staghorn frags"]
 }

@@ -1,6 +1,8 @@
 // Editing a group.
 import test_tabs { BrowserTab, css, open_tab }
-import ./steps { fill_in_days, fill_in_loss, on_card, open_sample_with, previewed, stored }
+import ./steps {
+  fill_in_days, fill_in_loss, on_card, open_sample_with, press_on_sheet, previewed, stored,
+}
 
 with test_tabs
 
@@ -93,4 +95,20 @@ test "whichever group is edited, the form lists just the cards that change, as t
 
   tab.click("Logbook")
   expect tab.count(css("tbody tr")) == 16
+}
+
+test "lengthening a cleared group's quarantine recalls it" {
+  tab = open_tab("/")
+  press_on_sheet(tab, "Staghorn frags", "Edit")
+  expect tab.value("How many") == "24"
+  tab.type("Arrived on", "2027-02-04")
+  tab.click("Save")
+  expect tab.is_visible("The logbook has them in the room before that day.")
+  tab.type("Arrived on", "2027-02-03")
+  tab.type("Days of quarantine", "23")
+  tab.click("Save")
+  tab.click("Close")
+  expect on_card(tab, "Staghorn frags", "badge") == "Recalled"
+  expect on_card(tab, "Staghorn frags", "outlook") == "Waits for a tank"
+  expect on_card(tab, "Staghorn frags", "next") == "Choose a tank"
 }

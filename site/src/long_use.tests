@@ -2,7 +2,10 @@
 import test_tabs { css }
 import ./rules/logbook { Entry, Loop }
 import ./rules/room { Details, Room }
-import ./steps { chain, column, fill_in_days, fill_in_illness, fill_in_suspect_days, log_clearance, logbook_lines, march_1, on_card, open_room, pick_for_tank, press_on_sheet, previewed_water, report_illness }
+import ./steps {
+  chain, column, fill_in_days, fill_in_illness, fill_in_suspect_days, log_clearance, logbook_lines,
+  march_1, on_card, open_room, pick_for_tank, press_on_sheet, previewed_water, report_illness,
+}
 
 with test_tabs
 

@@ -1,9 +1,23 @@
+// Groups that turn out to have gone to the research tanks too soon, whether they're living or lost.
 import test_tabs { css, open_tab }
 import ./rules/helpers { ann, bob, room_with, t1, t2 }
 import ./rules/logbook { Entry, Event }
-import ./steps { column, drag_to_stage, fill_in_correction, fill_in_days, fill_in_loss, fill_in_move, fill_in_net, frags, frags_net, last_toast, march_1, on_card, open_lane, open_room, open_sheet, previewed, recall_frags, reopen, report_illness, set_days }
+import ./steps {
+  column, drag_to_stage, fill_in_correction, fill_in_days, fill_in_loss, fill_in_move, fill_in_net,
+  frags, frags_net, last_toast, march_1, on_card, open_lane, open_room, open_sheet, previewed,
+  recall_frags, reopen, report_illness, set_days,
+}
 
 with test_tabs
+
+test "a contact that comes to light recalls a group that was cleared" {
+  tab = open_tab("/")
+  fill_in_net(tab, "Q1", "Q8", "2027-02-23")
+  expect previewed(tab) == ["Staghorn frags: Cleared → Waits for a tank: Recalled"]
+  tab.click("Log the net")
+  expect column(tab, "cleared") == []
+  expect on_card(tab, "Staghorn frags", "badge") == "Recalled"
+}
 
 test "a recalled group waits for a tank however long it's left, and then serves its full days" {
   earlier = open_tab("/")

@@ -1,3 +1,4 @@
+// A group that leaves its tankmates, and comes back to them that day.
 import test_tabs { BrowserTab, css }
 import ./rules/logbook { Entry }
 import ./rules/room { Details }

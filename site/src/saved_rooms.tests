@@ -4,7 +4,9 @@ import json
 import test_tabs { css, open_tab }
 import ./rules/logbook { Entry }
 import ./rules/sample
-import ./steps { frags, frags_net, march_1, on_card, on_tank, open_room, open_stored, set_stored, strike_out }
+import ./steps {
+  frags, frags_net, march_1, on_card, on_tank, open_room, open_stored, set_stored, strike_out,
+}
 import ./store
 
 with test_tabs

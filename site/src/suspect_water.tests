@@ -1,6 +1,9 @@
 // When water turns suspect, whom it exposes, and how the page explains that.
 import test_tabs { css, open_tab }
-import ./steps { chain, log_net, log_nets_through_q8, lose, on_card, on_tank, open_sheet, pick_for_tank, plumb, put_in_tank, q6, reopen, water_outlook }
+import ./steps {
+  chain, log_net, log_nets_through_q8, lose, on_card, on_tank, open_sheet, pick_for_tank, plumb,
+  put_in_tank, q6, reopen, water_outlook,
+}
 
 with test_tabs
 

@@ -1,3 +1,4 @@
+// The Timeline's lanes, arrows and pages.
 import test_tabs { BrowserTab, css, open_tab }
 import ./steps { chain, log_net, log_nets_through_q8, lose, put_in_tank }
 

@@ -1,5 +1,10 @@
+// What a preview says about suspect water.
 import test_tabs { css, open_tab }
-import ./steps { add_tank, fill_in_correction, fill_in_days, fill_in_illness, fill_in_move, fill_in_net, fill_in_plumbing, hospital, log_net, lose, on_card, on_tank, previewed, previewed_water, put_in_tank }
+import ./steps {
+  add_tank, fill_in_correction, fill_in_days, fill_in_illness, fill_in_move, fill_in_net,
+  fill_in_plumbing, hospital, log_net, lose, on_card, on_tank, previewed, previewed_water,
+  put_in_tank,
+}
 
 with test_tabs
 

@@ -1,14 +1,86 @@
-// Where a card is let go decides what's written. The Bat stars are in Q7, and are ready to clear.
+// Moving a card by mouse, touch or keys.
 import json
 import random
-import test_tabs { BrowserTab, css, wait }
+import test_tabs { BrowserTab, css, open_tab, wait }
 import ./rules/sample
-import ./steps { last_toast, march_1, on_card, open_sample_on, portrait_of, set_stored, stars, stored }
+import ./steps {
+  column, drag_to_stage, drag_to_tank, last_toast, march_1, on_card, open_sample_on, portrait_of,
+  set_stored, stars, stored,
+}
 import ./store { Saved }
 
 with test_tabs
 
 const cleared = "[data-stage=cleared]"
+
+test "while a card is held each tank shows its cost, and dropping it there picks that tank" {
+  tab = open_tab("/")
+  tab.resize(1360, 900)
+  tab.press_in("Move Moon jellies", "space")
+  expect tab.texts(css(".forecast .cost:first-child"))
+    == ["+5 days", "+5 days", "+5 days", "+2 days", "+2 days", "+21 days", "No delay", "No delay"]
+  expect tab.count(css("[data-name=Q6] .forecast")) == 0
+  tab.press("escape")
+  expect tab.count(css(".forecast")) == 0
+
+  drag_to_tank(tab, "Moon jellies", "Q8")
+  tab.click("Put them in Q8")
+  expect on_card(tab, "Moon jellies", "place") == "×15 · Q8"
+  expect on_card(tab, "Moon jellies", "outlook") == "Ready Mar 6"
+}
+
+test "a drag to Observation asks for a tank, and changes nothing if that's canceled" {
+  tab = open_tab("/")
+  drag_to_stage(tab, "Day octopus", "observation")
+  expect tab.is_visible("Choose a tank for Day octopus")
+  tab.click("Cancel")
+  expect column(tab, "arrival") == ["Day octopus", "Turban snails"]
+}
+
+test "only a group that has completed its days can be dragged to Cleared" {
+  tab = open_tab("/")
+  for _, (group, answer) in [
+    ("Moon jellies", "Moon jellies can't be cleared until Mar 6, in 5 days."),
+    ("Clownfish", "Clownfish can't be cleared while they're sick."),
+    ("Day octopus", "Day octopus can't be cleared before being observed in a tank."),
+    ("Bat stars", "Bat stars cleared for the research tanks."),
+  ] {
+    drag_to_stage(tab, group, "cleared")
+    expect last_toast(tab).contains(answer)
+    wait(10s)
+  }
+
+  expect column(tab, "cleared").sorted() == ["Bat stars", "Staghorn frags"]
+}
+
+test "a group can't be dragged back to Arrival" {
+  tab = open_tab("/")
+  drag_to_stage(tab, "Moon jellies", "arrival")
+  expect last_toast(tab).contains("strike it out") and column(tab, "arrival").size == 2
+}
+
+test "the keys put cards in order, and Escape calls a move off" {
+  tab = open_tab("/")
+  for last in ["escape", "space"] {
+    expect column(tab, "arrival") == ["Day octopus", "Turban snails"]
+    tab.press_in("Move Day octopus", "space")
+    tab.press("down")
+    tab.press(last)
+  }
+
+  tab.reload()
+  expect column(tab, "arrival") == ["Turban snails", "Day octopus"]
+}
+
+test "the keys can carry a card past the stages and into a tank" {
+  tab = open_tab("/")
+  tab.press_in("Move Day octopus", "space")
+  for _ in 0..3 { tab.press("right") }
+  tab.press("space")
+  expect tab.is_visible("Put them in Q1") and tab.is_focused("Q1")
+}
+
+// Where a card is let go decides what's written. The Bat stars are in Q7, and are ready to clear.
 
 // The window is tall enough that a drag never scrolls it.
 fn open_at(width: Int) -> BrowserTab {

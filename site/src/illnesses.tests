@@ -1,14 +1,77 @@
-// Illnesses that are reported for a day before a recovery.
+// Illnesses and recoveries.
 import random
 import test_tabs { BrowserTab, css, open_tab }
 import ./rules/helpers { ann, bob, room_with }
 import ./rules/logbook { Entry, Event }
 import ./rules/room { Room }
-import ./steps { fill_in_illness, fill_in_recovery, jellies, march_1, on_card, open_room, report_illness, strike_out }
+import ./steps {
+  fill_in_illness, fill_in_recovery, jellies, march_1, on_card, open_room, previewed,
+  report_illness, strike_out,
+}
 
 with test_tabs
 
 const jellies_option = "Moon jellies (arrived Feb 13)"
+
+test "an illness that's dated back is followed along nets that were harmless until then" {
+  tab = open_tab("/")
+  fill_in_illness(tab, "Lined seahorses (arrived Feb 11)", "2027-02-20")
+  expect previewed(tab) == [
+    "Moon jellies: Ready Mar 6 → Ready Mar 13: +7 days",
+    "Lined seahorses: Ready Mar 20 → Waits for recovery: +2 days or more",
+  ]
+  tab.type("Sick since", "2027-02-21")
+  expect previewed(tab).size == 1
+  tab.click("Report and trace")
+  expect on_card(tab, "Lined seahorses", "badge") == "Sick"
+  expect on_card(tab, "Moon jellies", "outlook") == "Ready Mar 6"
+}
+
+test "a group that's put in with the sick is held" {
+  tab = open_tab("/")
+  tab.click("Choose a tank for Day octopus")
+  tab.click("Hospital")
+  tab.click("Put them in Hospital")
+  expect on_card(tab, "Day octopus", "badge") == "On hold"
+  expect on_card(tab, "Day octopus", "outlook") == "Waits for clean water"
+}
+
+test "a recovery starts the clock from the last sick day" {
+  tab = open_tab("/")
+  fill_in_recovery(tab, "Clownfish", date: "2027-02-21")
+  expect tab.is_visible("They aren't logged as sick on that day.")
+  tab.type("Last sick day", "2027-02-23")
+  expect previewed(tab) == [
+    "Hermit crabs: Ready Mar 17 → Ready Mar 16: 1 day sooner",
+    "Clownfish: Waits for recovery → Ready Mar 16: 6 days sooner",
+  ]
+  tab.type("Note (optional)", "Copper worked")
+  tab.click("Log the recovery")
+  expect tab.texts(css(".history li span")) == [
+    "Clownfish went into Q1, Feb 16",
+    "Clownfish fell sick, Feb 22",
+    "Clownfish recovered, Feb 23",
+    "Clownfish went into Hospital, Feb 24",
+  ]
+  expect tab.is_visible("Copper worked")
+  tab.click("Close")
+  expect on_card(tab, "Clownfish", "reason") == "Restarted Feb 23, their last sick day"
+}
+
+test "an earlier illness that comes to light can be given its own recovery" {
+  tab = open_tab("/")
+  fill_in_recovery(tab, "Clownfish")
+  tab.click("Log the recovery")
+  tab.click("They fell sick")
+  tab.type("Sick since", "2027-02-17")
+  tab.click("Report and trace")
+  tab.click("Log a recovery")
+  tab.type("Last sick day", "2027-02-18")
+  tab.click("Log the recovery")
+  tab.click("Close")
+  tab.click("Timeline")
+  expect tab.count(css("[data-name=Clownfish] [data-mark=sick]")) == 2 + 8
+}
 
 // The jellies were sick from Feb 20 to Feb 21.
 fn open_after_recovery() -> BrowserTab {

@@ -1,5 +1,6 @@
+// Logging a borrowed net.
 import test_tabs { css, open_tab }
-import ./steps { column, fill_in_illness, fill_in_net, hospital, on_card, previewed, q6 }
+import ./steps { fill_in_net, hospital, on_card, previewed, q6 }
 
 with test_tabs
 
@@ -21,29 +22,6 @@ test "a net that went the other way, or before the sick group was there, changes
   tab.click("Cancel")
   fill_in_net(tab, hospital, q6, "2027-02-23")
   expect tab.is_visible("No clock would change.")
-}
-
-test "an illness that's dated back is followed along nets that were harmless until then" {
-  tab = open_tab("/")
-  fill_in_illness(tab, "Lined seahorses (arrived Feb 11)", "2027-02-20")
-  expect previewed(tab) == [
-    "Moon jellies: Ready Mar 6 → Ready Mar 13: +7 days",
-    "Lined seahorses: Ready Mar 20 → Waits for recovery: +2 days or more",
-  ]
-  tab.type("Sick since", "2027-02-21")
-  expect previewed(tab).size == 1
-  tab.click("Report and trace")
-  expect on_card(tab, "Lined seahorses", "badge") == "Sick"
-  expect on_card(tab, "Moon jellies", "outlook") == "Ready Mar 6"
-}
-
-test "a contact that comes to light recalls a group that was cleared" {
-  tab = open_tab("/")
-  fill_in_net(tab, "Q1", "Q8", "2027-02-23")
-  expect previewed(tab) == ["Staghorn frags: Cleared → Waits for a tank: Recalled"]
-  tab.click("Log the net")
-  expect column(tab, "cleared") == []
-  expect on_card(tab, "Staghorn frags", "badge") == "Recalled"
 }
 
 test "a form says what's wrong with it, and can't be sent until that's mended" {
