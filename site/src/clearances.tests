@@ -250,3 +250,13 @@ test "a double click on Clear doesn't clear the next card too" {
 
   expect column(tab, "cleared") == ["Bat stars", "Staghorn frags"]
 }
+
+test "a cleared group's card is put away after 30 days, but is still counted and can be shown" {
+  earlier = open_sample_on(27)
+  expect column(earlier, "cleared") == [frags] and not earlier.is_visible("Show 1 cleared earlier")
+
+  tab = reopen(earlier, 1)
+  expect column(tab, "cleared") == [] and tab.texts(css("[data-stage=cleared] .count")) == ["1"]
+  tab.click("Show 1 cleared earlier")
+  expect column(tab, "cleared") == [frags] and tab.is_visible("Hide 1 cleared earlier")
+}

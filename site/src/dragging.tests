@@ -4,7 +4,7 @@ import random
 import test_tabs { BrowserTab, css, open_tab, wait }
 import ./rules/sample
 import ./steps {
-  column, drag_to_stage, drag_to_tank, last_toast, march_1, on_card, open_sample_on, portrait_of,
+  column, drag_to_stage, drag_to_tank, march_1, newest_toast, on_card, open_sample_on, portrait_of,
   set_stored, stars, stored,
 }
 import ./store { Saved }
@@ -46,7 +46,7 @@ test "only a group that has completed its days can be dragged to Cleared" {
     ("Bat stars", "Bat stars cleared for the research tanks."),
   ] {
     drag_to_stage(tab, group, "cleared")
-    expect last_toast(tab).contains(answer)
+    expect newest_toast(tab).contains(answer)
     wait(10s)
   }
 
@@ -56,7 +56,7 @@ test "only a group that has completed its days can be dragged to Cleared" {
 test "a group can't be dragged back to Arrival" {
   tab = open_tab("/")
   drag_to_stage(tab, "Moon jellies", "arrival")
-  expect last_toast(tab).contains("strike it out") and column(tab, "arrival").size == 2
+  expect newest_toast(tab).contains("strike it out") and column(tab, "arrival").size == 2
 }
 
 test "the keys put cards in order, and Escape calls a move off" {
@@ -109,7 +109,7 @@ test "a ready card that just misses a tank stays where it was" {
   tab = open_at(width)
   drag_stars_to(tab, target, x, 20.0)
   expect on_card(tab, stars, "place") == "×8 · Q7" and tab.count(css("dialog")) == 0
-  expect last_toast(tab).contains("Nothing was moved.")
+  expect newest_toast(tab).contains("Nothing was moved.")
   tab.click("Logbook")
   expect tab.count(css("tbody tr")) == 16
 }

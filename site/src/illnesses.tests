@@ -5,8 +5,8 @@ import ./rules/helpers { ann, bob, room_with }
 import ./rules/logbook { Entry, Event }
 import ./rules/room { Room }
 import ./steps {
-  fill_in_illness, fill_in_recovery, jellies, march_1, on_card, open_room, previewed,
-  report_illness, strike_out,
+  drag_to_stage, fill_in_illness, fill_in_move, fill_in_recovery, jellies, march_1, newest_toast,
+  on_card, open_room, previewed, put_in_tank, report_illness, strike_out,
 }
 
 with test_tabs
@@ -34,6 +34,19 @@ test "a group that's put in with the sick is held" {
   tab.click("Put them in Hospital")
   expect on_card(tab, "Day octopus", "badge") == "On hold"
   expect on_card(tab, "Day octopus", "outlook") == "Waits for clean water"
+}
+
+test "so is one that the sick are put in with, and it can't be cleared" {
+  tab = open_tab("/")
+  put_in_tank(tab, "Day octopus", "Q8")
+  fill_in_move(tab, "Clownfish", "Q8")
+  expect tab.texts(css(".picked .cost")) == ["Held", "Illness risk"]
+  tab.click("Put them in Q8")
+  tab.click("Close")
+  drag_to_stage(tab, "Day octopus", "cleared")
+  expect on_card(tab, "Day octopus", "badge") == "On hold"
+  expect newest_toast(tab)
+    .contains("Day octopus can't be cleared while they share water with a sick group.")
 }
 
 test "a recovery starts the clock from the last sick day" {

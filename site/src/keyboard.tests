@@ -14,6 +14,19 @@ test "a letter opens its form, and is just a letter once it's there" {
   expect tab.value("Name") == "n"
 }
 
+test "I, N and W open the forms for an illness, a net and shared water" {
+  tab = open_tab("/")
+  for _, (key, title) in [
+    ("i", "Report an illness"),
+    ("n", "Log a borrowed net"),
+    ("w", "Log shared water"),
+  ] {
+    tab.press(key)
+    expect tab.texts(css("dialog h2")) == [title]
+    tab.click("Cancel")
+  }
+}
+
 // On March 16, drags the octopus into Q8, and clicks the day in the form's date.
 fn begin_move() -> BrowserTab {
   tab = open_sample_on(16)

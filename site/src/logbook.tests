@@ -1,6 +1,6 @@
 // What the Logbook lists, and in which order.
 import random
-import test_tabs { BrowserTab, css, open_tab }
+import test_tabs { BrowserTab, css, open_tab, wait }
 import ./rules/helpers { ann, room_with, t1, t2 }
 import ./rules/logbook { Entry, Event }
 import ./rules/room { Room }
@@ -65,4 +65,12 @@ test "oldest first is the order in which lines count, and newest first is its ex
     if is_phone { tab.type("Sort by", sort) } else { tab.click("Day") }
     expect notes_on_both_pages(tab) == expected
   }
+}
+
+test "a search for a full date finds just that day's lines" {
+  tab = open_tab("/")
+  tab.click("Logbook")
+  tab.type(css(".logbook input[type=search]"), "2027-02-16")
+  wait(1s)
+  expect logbook_lines(tab) == ["Hermit crabs went into Q2", "Clownfish went into Q1"]
 }

@@ -1,6 +1,7 @@
 // Logging a borrowed net.
 import test_tabs { css, open_tab }
-import ./steps { fill_in_net, hospital, on_card, previewed, q6 }
+import ./rules/sample
+import ./steps { fill_in_net, hospital, march_1, on_card, pick_for_tank, previewed, q6 }
 
 with test_tabs
 
@@ -42,4 +43,13 @@ test "a form says what's wrong with it, and can't be sent until that's mended" {
 
   tab.click("Borrowed net")
   expect tab.value("Used first in") == "" and tab.value("Borrowed on") == "2027-03-01"
+}
+
+test "a tank's menu opens the form with that tank as the lender, and no borrower" {
+  tab = open_tab("/")
+  pick_for_tank(tab, "Q6", "Log a net that it lent")
+  expect tab.texts(css("dialog h2")) == ["Log a borrowed net"]
+  lender = sample.sample_room(march_1).tanks.first_where(tank => tank.name == "Q6")?.id
+  expect tab.value("Used first in") == lender.map(id => "{Int(id)}")
+  expect tab.value("Then used in") == ""
 }

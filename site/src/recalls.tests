@@ -4,7 +4,7 @@ import ./rules/helpers { ann, bob, room_with, t1, t2 }
 import ./rules/logbook { Entry, Event }
 import ./steps {
   column, drag_to_stage, fill_in_correction, fill_in_days, fill_in_loss, fill_in_move, fill_in_net,
-  frags, frags_net, last_toast, march_1, on_card, open_lane, open_room, open_sheet, previewed,
+  frags, frags_net, march_1, newest_toast, on_card, open_lane, open_room, open_sheet, previewed,
   recall_frags, reopen, report_illness, set_days,
 }
 
@@ -30,7 +30,7 @@ test "a recalled group waits for a tank however long it's left, and then serves 
     == ["Recalled", "0 of 21 days", "Waits for a tank"]
   expect tab.is_visible("Clear Bat stars") and not tab.is_visible("Clear {frags}")
   drag_to_stage(tab, frags, "cleared")
-  expect last_toast(tab).contains("{frags} can't be cleared until they've come back to a tank")
+  expect newest_toast(tab).contains("{frags} can't be cleared until they've come back to a tank")
   expect column(tab, "cleared") == []
   expect tab.texts(css("main .alert")) == ["Recall from the research tanks: {frags}"]
   tab.click("Choose a tank for {frags}")
@@ -161,4 +161,24 @@ test "whatever set its clock, a group that left too soon is only told of an expo
   tab.click("Take them off the board")
   expect tab.texts(css(".sheet .alert strong")) == ["Research tanks at risk"]
   expect tab.has_text(css(".sheet .alert"), "exposure") == was_exposed
+}
+
+test "the sheet's warning is worded for an exposure or for too few days, living or lost" {
+  (was_exposed, living, lost) = each(
+    (
+      true,
+      "They were cleared on Feb 25, but have an exposure that they hadn't served by then",
+      "have an exposure that they hadn't served by then",
+    ),
+    (false, "Left Feb 25, after 22 of 30 days", "hadn't completed their days by then"),
+  )
+  tab = open_tab("/")
+  if was_exposed { recall_frags(tab) } else { set_days(tab, frags, 30) }
+  fill_in_loss(tab, frags)
+  expect tab.texts(css(".sheet .alert"))
+    == ["{living}. Bring them back, and check the research tanks."]
+  tab.click("Take them off the board")
+  expect tab.texts(css(".sheet .alert")) == [
+    "Research tanks at risk. They went there before they were lost, and {lost}. Check the research tanks.",
+  ]
 }

@@ -321,4 +321,4 @@ pub fn chain(tab: BrowserTab) -> List<Text> {
 // What happened, for each line that the Logbook is showing.
 pub fn logbook_lines(tab: BrowserTab) -> List<Text> { tab.texts(css("tbody td:nth-child(3)")) }
 
-pub fn last_toast(tab: BrowserTab) -> Text { tab.texts(css(".toast")).last() else "" }
+pub fn newest_toast(tab: BrowserTab) -> Text { tab.texts(css(".toast")).first() else "" }

@@ -1,6 +1,6 @@
 // Choosing a tank for a group, and what each choice is said to cost.
 import test_tabs { css, open_tab }
-import ./steps { fill_in_move, on_card, press_on_sheet }
+import ./steps { add_group, fill_in_move, frags, lose, on_card, pick_for_tank, press_on_sheet }
 
 with test_tabs
 
@@ -72,9 +72,26 @@ test "a move that would recall the group that's moved says so" {
   expect tab.texts(css(".picked .cost")) == ["No delay", "Recall"]
 }
 
+test "so does one that would expose it too, whether it's living or lost" {
+  tab = open_tab("/")
+  fill_in_move(tab, frags, "Q1", date: "2027-02-23")
+  expect tab.texts(css(".picked .own")) == ["{frags}: Waits for a tank, exposed and recalled"]
+  lose(open_tab("/"), frags)
+  expect tab.texts(css(".picked .own")) == ["{frags}: Gone, and exposed (Research tanks at risk)"]
+}
+
 test "moving a sick group shows that the delay would go on for as long as it's sick" {
   tab = open_tab("/")
   press_on_sheet(tab, "Clownfish", "Move to a tank")
   expect tab.texts(css(".choice strong"))[..2] == ["Q8", "Q5"]
   expect tab.texts(css(".choice .cost"))[..3] == ["No delay", "+2 days or more", "Illness risk"]
+}
+
+test "in a room with no tanks, the form says to add one" {
+  tab = open_tab("/")
+  tab.click("start your own")
+  for tank in ["Q1", "Q2", "Q3", "Q4"] { pick_for_tank(tab, tank, "Remove") }
+  add_group(tab, "Gobies")
+  tab.click("Choose a tank for Gobies")
+  expect tab.is_visible("There's no tank for them to move to. Add one to the room first.")
 }

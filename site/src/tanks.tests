@@ -53,3 +53,10 @@ test "a tank can be added, renamed and removed, but can't take another's name" {
   tab.click("Tank Q1")
   expect tab.is_visible("Rename") and not tab.is_visible("Remove")
 }
+
+test "a tank needs a name" {
+  tab = open_tab("/")
+  add_tank(tab, " ")
+  expect tab.texts(css("dialog .alert")) == ["Give the tank a name."]
+  expect tab.count(css(".tank")) == 9
+}

@@ -1,6 +1,9 @@
 // The Timeline's lanes, arrows and pages.
-import test_tabs { BrowserTab, css, open_tab }
-import ./steps { chain, log_net, log_nets_through_q8, lose, put_in_tank }
+import test_tabs { BrowserTab, css, open_tab, role }
+import ./steps {
+  chain, disinfect, log_net, log_nets_through_q8, lose, on_card, open_lane, put_in_tank, set_days,
+  stars,
+}
 
 with test_tabs
 
@@ -54,6 +57,20 @@ test "earlier weeks can be paged back to" {
   expect count_marks(tab, "Clownfish", "sick") == 4 and tab.count(css(".arrow")) == 2
 }
 
+test "later weeks can be paged to as far as the last ready day, and Today comes back" {
+  tab = open_tab("/")
+  tab.click("Timeline")
+  expect tab.texts(css(".panel h2")) == ["Feb 2 to Mar 25"] and tab.is_disabled("Later")
+  tab.click("Board")
+  set_days(tab, stars, 60)
+  tab.click("Timeline")
+  tab.click("Later")
+  expect tab.texts(css(".panel h2")) == ["Mar 2 to Apr 22"] and tab.is_disabled("Later")
+  expect tab.attribute(css("[data-name='{stars}'] [data-mark=ready]"), "data-tip") == "Apr 9: Ready"
+  tab.click(role(:button, "Today"))
+  expect tab.texts(css(".panel h2")) == ["Feb 2 to Mar 25"]
+}
+
 test "the arrows lead back through suspect water to the sick group" {
   tab = open_tab("/")
   log_nets_through_q8(tab)
@@ -74,4 +91,17 @@ test "the arrows lead back through suspect water to the sick group" {
   expect ["exposed", "suspect"].map(mark => count_marks(tab, "Water in Q8", mark)) == [1, 20]
   tab.click(css(".lane[data-name='Water in Q8'] button"))
   expect chain(tab).size == 2
+}
+
+test "water that has been disinfected keeps its lane, and the exposure that it gave" {
+  tab = open_tab("/")
+  log_nets_through_q8(tab)
+  disinfect(tab, "Q8")
+  expect on_card(tab, stars, "outlook") == "Ready Mar 21"
+  open_lane(tab, "Water in Q8")
+  expect tab.texts(css("dialog .outlook")) == ["It's clean."]
+  tab.click("Close")
+  lane = ".lane[data-name='Water in Q8']"
+  expect tab.texts(css("{lane} .name small")) == ["Clean now"]
+  expect tab.attribute(css("{lane} [data-mark=disinfected]"), "data-tip") == "Mar 1: Disinfected"
 }
