@@ -8,40 +8,12 @@ import ./facts
 import ./illness { Spell }
 import ./lateness
 import ./logbook { Day, Entry, GroupId, Line }
-import ./record { Record }
+import ./promises/rule_1_forward
 import ./relays
 import ./room { Group, Room }
 import ./scenes { Net, Time }
 import ./tracing { Exposure }
 import ./origins
-
-// Whatever was caught came from a group or a tank that had been exposed to illness no later, by a
-// contact that the room's scenes show. This is spelled out, so as not to lean on the tracer's own
-// tests.
-pub proof fn exposure_only_goes_forward(record: Record, at: Size) {
-  require at < record.exposures.size
-
-  spec caught = record.exposures[at]
-  claim if caught.cause is :caught(contact, source) {
-    giver = record.exposures[source]
-    source < at
-      and giver.cause is :sick | :caught(_, _)
-      and (giver.time.day, giver.time.turn) <= (caught.time.day, caught.time.turn)
-      and (contact.from, contact.to, contact.time) == (giver.host, caught.host, caught.time)
-      and any scene in record.scenes { contacts.is_shown_in(scene, contact) }
-  }
-}
-
-// Nobody is exposed to an illness before some group has fallen sick, however long the chain is.
-pub proof fn illness_starts_with_the_sick(record: Record, at: Size) {
-  require at < record.exposures.size and record.exposures[at].is_illness()
-  decreases at
-  claim any spell in record.spells { spell.from <= record.exposures[at].time.day }
-
-  if record.exposures[at].cause is :caught(_, source) {
-    illness_starts_with_the_sick(record, source)
-  }
-}
 
 // A group that's sick today is never shown as cleared, and can't be cleared.
 pub proof fn the_sick_stay_in(board: Board, status: Status, spell: Spell) {
@@ -166,7 +138,7 @@ pub proof fn every_exposure_is_served(room: Room, board: Board, status: Status, 
       is_listed
     }
   } by {
-    chains.every_chain_is_followed(room, board, route.first_day, route.chain)
+    rule_1_forward.every_chain_is_followed(room, board, route.first_day, route.chain)
   }
 
   // Whichever kind it was, the record lists it, and a clock runs from the latest that's listed.
@@ -215,13 +187,13 @@ pub proof fn every_clock_has_a_reason(room: Room, board: Board, status: Status) 
       prove relays.is_relay(record.history, route.chain)
     }
     :caught(contact, _) => {
-      chains.only_chains_are_followed(room, board, at)
+      rule_1_forward.only_chains_are_followed(room, board, at)
       evidence.contacts_are_as_logged(record, contact)
 
       // The chain is found by following each exposure back to its giver's.
       spec route = Route {
-        first_day: chains.first_day_behind(record.exposures, at),
-        chain: chains.chain_behind(record.exposures, at),
+        first_day: rule_1_forward.first_day_behind(record.exposures, at),
+        chain: rule_1_forward.chain_behind(record.exposures, at),
       }
 
       // That's the route which `is_restarted` asks for.
@@ -334,7 +306,7 @@ pub proof fn a_logged_net_is_served(
       Contact { ..by_net, via: :same_water(water) }
     }
 
-    chains.giver_is_known(room, board, contact)
+    rule_1_forward.giver_is_known(room, board, contact)
     spec route = Route { first_day: time.day, chain: [contact] }
     prove chains.is_chain(board.record.history, room, route.first_day, route.chain)
   }

@@ -6,6 +6,7 @@ import ./evidence
 import ./facts
 import ./logbook { Day, Entry, GroupId, TankId }
 import ./promises
+import ./promises/rule_1_forward
 import ./record { Record }
 import ./room { Room }
 import ./scenes { Net, Time }
@@ -44,7 +45,7 @@ pub proof fn suspect_water_stays_suspect(
   require is_reached(board.record.history, room, tank, since, route)
   claim is_counted_from(room, board, tank, since)
 
-  chains.every_chain_is_followed(room, board, route.first_day, route.chain)
+  rule_1_forward.every_chain_is_followed(room, board, route.first_day, route.chain)
   if board.record.exposures.first_where(it => it.host == :tank(tank) and it.time == since)
       is some(given) {
     evidence.cleanings_are_as_logged(board.record, given, Time.end_of(board.today()))
@@ -75,11 +76,11 @@ pub proof fn suspect_water_has_a_reason(room: Room, board: Board, tank: TankId) 
 
   // A tank is never sick, and has no clock to restart.
   prove latest.cause is :caught(_, _)
-  chains.only_chains_are_followed(room, board, at)
+  rule_1_forward.only_chains_are_followed(room, board, at)
   evidence.cleanings_are_as_logged(record, latest, Time.end_of(record.today))
   spec route = Route {
-    first_day: chains.first_day_behind(record.exposures, at),
-    chain: chains.chain_behind(record.exposures, at),
+    first_day: rule_1_forward.first_day_behind(record.exposures, at),
+    chain: rule_1_forward.chain_behind(record.exposures, at),
   }
 
   prove is_reached(history, room, tank, latest.time, route)
