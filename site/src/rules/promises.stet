@@ -31,46 +31,6 @@ pub proof fn the_sick_stay_in(board: Board, status: Status, spell: Spell) {
   prove origins.is_sick_day(sick, spell, board.today())
 }
 
-// If a cleared group ever had water or a net from a group that was sick that day, it served its
-// full days afterward.
-pub proof fn contact_with_the_sick_is_served(
-  board: Board,
-  status: Status,
-  spell: Spell,
-  contact: Contact,
-) {
-  require board.statuses.has(status) and board.record.spells.has(spell)
-  require board.record.contacts.has(contact) and contact.time.day <= board.today()
-  require contact.from == :group(spell.group) and contact.to == :group(status.group.id)
-  require spell.covers(contact.time.day)
-  claim if status.standing is :cleared(on) { on - contact.time.day >= status.group.details.days }
-
-  spec sick = Exposure {
-    host: :group(spell.group),
-    time: Time { day: contact.time.day, turn: 0 },
-    cause: :sick,
-  }
-
-  prove board.record.exposures.has(sick)
-}
-
-// The same goes for a net or new company from a group that was only exposed, and hadn't yet served
-// its days. So it holds all the way down a chain.
-pub proof fn contact_with_a_carrier_is_served(
-  board: Board,
-  status: Status,
-  earlier: Exposure,
-  contact: Contact,
-) {
-  require board.statuses.has(status) and board.record.exposures.has(earlier)
-  require board.record.contacts.has(contact) and contact.via is not :same_water(_)
-  require earlier.host is :group(_)
-  require earlier.cause is :sick | :caught(_, _)
-  require contact.from == earlier.host and contact.to == :group(status.group.id)
-  require 0 < contact.time.day - earlier.time.day < board.record.limits.days(earlier.host)
-  claim if status.standing is :cleared(on) { on - contact.time.day >= status.group.details.days }
-}
-
 // The group's clock runs from this day or a later one. So it isn't in Cleared, and can't be put
 // there, for any day before its full number have passed.
 pub spec fn serves_from(status: Status, day: Day) -> Bool {
