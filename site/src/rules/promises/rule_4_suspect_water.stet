@@ -1,16 +1,18 @@
-// What's promised of suspect water, in the logbook's own terms. Nothing here is run.
-import ./board { Board, Status }
-import ./chains { Route }
-import ./contacts { Contact }
-import ./evidence
-import ./facts
-import ./logbook { Day, Entry, GroupId, TankId }
-import ./promises
-import ./promises/rule_1_forward
-import ./record { Record }
-import ./room { Room }
-import ./scenes { Net, Time }
-import ./tracing { Exposure }
+// Rule 4: a suspect tank only turns clean when its full days are up, or by a disinfection while no
+// animals were on its water. `suspect_water_stays_suspect` is the claim to trust, and
+// `suspect_water_has_a_reason` is its converse.
+import ../board { Board, Status }
+import ../chains { Route }
+import ../contacts { Contact }
+import ../evidence
+import ../facts
+import ../logbook { Entry, GroupId, TankId }
+import ../record { Record }
+import ../room { Room }
+import ../scenes { Time }
+import ../tracing { Exposure }
+import ./rule_1_forward
+import ./rule_2_full_days
 
 // A chain of logged contacts from a sick group reached this tank at this time.
 spec fn is_reached(history: [Entry], room: Room, tank: TankId, time: Time, route: Route) -> Bool {
@@ -134,13 +136,13 @@ pub proof fn coming_onto_suspect_water_is_served(
   require facts.water_of(before, id) != facts.water_in(before, tank)
   require facts.water_of(after, id) == facts.water_in(after, tank)
 
-  claim promises.serves_from(status, time.day)
+  claim rule_2_full_days.serves_from(status, time.day)
 
   spec via = contacts.Via.meeting(facts.water_in(after, tank))
   spec meeting = Contact { time, from: :tank(tank), to: :group(id), via }
   spec longer = Route { ..route, chain: route.chain + [meeting] }
   prove chains.is_chain(history, room, longer.first_day, longer.chain)
-  promises.every_exposure_is_served(room, board, status, time.day)
+  rule_2_full_days.every_exposure_is_served(room, board, status, time.day)
 }
 
 // The tanks of one water are all clean, or all have the same clean day.
