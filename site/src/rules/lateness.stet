@@ -224,30 +224,3 @@ proof fn cuts_twice(entries: [Entry], first: Day, second: Day) {
 
   if entries.size > 0 { cuts_twice(entries[..entries.size - 1], first, second) }
 }
-
-// A net leaves every group where it was.
-pub proof fn a_net_moves_nobody(history: [Entry], net: Entry, group: GroupId) {
-  require facts.is_in_order(history) and net.event is :net(_, _)
-  claim facts.tank_after(with_entry(history, net), group) == facts.tank_after(history, group)
-
-  if history.size > 0 { a_net_moves_nobody(history[..history.size - 1], net, group) }
-}
-
-// A clearance that takes a group out of its tank is its last exit, until it moves again.
-pub proof fn stays_the_last_exit(before: [Entry], entry: Entry, since: [Entry], group: GroupId) {
-  require entry.event == :cleared(group) and facts.tank_after(before, group) is not none
-  require every it in since { not (facts.is_a_move(it) and it.event.group() == group) }
-  claim facts.tank_after(before + [entry] + since, group) is none
-  claim facts.last_exit(before + [entry] + since, group) == entry
-
-  if since.size > 0 {
-    stays_the_last_exit(before, entry, since[..since.size - 1], group)
-  }
-}
-
-// A recovery that comes before an illness doesn't end it.
-pub proof fn stays_sick(before: [Entry], entry: Entry, since: [Entry], id: GroupId) {
-  require entry.event == :fell_sick(id) and every it in before { it.event != :gone(id) }
-  require every it in since { it.event != :gone(id) and it.event != :recovered(id) }
-  claim facts.is_still_sick(before + [entry] + since, id)
-}

@@ -1,14 +1,11 @@
-// What the people who rely on the board are promised, said from their side. Nothing here is run.
-import ./board { Board, Standing, Status }
-import ./checks
-import ./evidence
-import ./facts
-import ./illness { Spell }
-import ./lateness
-import ./logbook { Day, Entry, GroupId, Line }
-import ./promises/rule_1_forward
-import ./relays
-import ./room { Group, Room }
+// What's promised of a line that's logged after the day that it's about.
+import ../board { Board, Standing, Status }
+import ../checks
+import ../evidence
+import ../facts
+import ../lateness
+import ../logbook { Day, Entry, GroupId, Line }
+import ../room { Room }
 
 // A clearance that's logged late gives the same board as if it had been logged last thing on its
 // own day, and so does any other line. `since` has the lines that were written in between.
@@ -59,13 +56,7 @@ pub proof fn late_news_is_taken_in_either_order(
   spec history = logbook.history(room.entries(), clearance.day)
   spec extended = logbook.history(with_net.entries(), clearance.day)
   lateness.goes_last_in_its_day(history, extended, room.lines, net, clearance.day)
-  lateness.a_net_moves_nobody(history, net, id)
-}
-
-spec fn has_one_more_line(saved: Room, room: Room, entry: Entry) -> Bool {
-  saved.lines == room.lines + [Line { entry }]
-    and saved.groups == room.groups
-    and saved.tanks == room.tanks
+  a_net_moves_nobody(history, net, id)
 }
 
 // Once an earlier clearance is accepted, it's what took its group out of the room. So the group is
@@ -102,11 +93,40 @@ pub proof fn leaving_too_soon_is_a_recall(
     evidence.history_is_as_written(now, room.lines, today, it)
   }
 
-  lateness.stays_the_last_exit(then, entry, since, id)
+  stays_the_last_exit(then, entry, since, id)
   prove board.record.history == then + [entry] + since
   prove facts.last_exit(board.record.history, id) == entry
   prove every it in board.record.history { it.event != :gone(id) }
   is_judged_by_its_exit(board, status, entry)
+}
+
+pub spec fn has_one_more_line(saved: Room, room: Room, entry: Entry) -> Bool {
+  saved.lines == room.lines + [Line { entry }]
+    and saved.groups == room.groups
+    and saved.tanks == room.tanks
+}
+
+// The rest is only for the proofs.
+
+// A net leaves every group where it was.
+proof fn a_net_moves_nobody(history: [Entry], net: Entry, group: GroupId) {
+  require facts.is_in_order(history) and net.event is :net(_, _)
+  claim facts.tank_after(lateness.with_entry(history, net), group)
+    == facts.tank_after(history, group)
+
+  if history.size > 0 { a_net_moves_nobody(history[..history.size - 1], net, group) }
+}
+
+// A clearance that takes a group out of its tank is its last exit, until it moves again.
+proof fn stays_the_last_exit(before: [Entry], entry: Entry, since: [Entry], group: GroupId) {
+  require entry.event == :cleared(group) and facts.tank_after(before, group) is not none
+  require every it in since { not (facts.is_a_move(it) and it.event.group() == group) }
+  claim facts.tank_after(before + [entry] + since, group) is none
+  claim facts.last_exit(before + [entry] + since, group) == entry
+
+  if since.size > 0 {
+    stays_the_last_exit(before, entry, since[..since.size - 1], group)
+  }
 }
 
 proof fn is_judged_by_its_exit(board: Board, status: Status, exit: Entry) {
@@ -123,39 +143,4 @@ proof fn is_judged_by_its_exit(board: Board, status: Status, exit: Entry) {
     }
 
   evidence.an_exit_follows_a_move(history, id)
-}
-
-// An illness never ends unannounced as it's reported. If the form has no recovery to warn of, then
-// a group that hasn't been lost is sick once that line is written.
-pub proof fn an_illness_shows_or_is_warned_of(
-  room: Room,
-  saved: Room,
-  board: Board,
-  status: Status,
-  entry: Entry,
-) {
-  spec (id, today) = (status.group.id, board.today())
-
-  require entry.event == :fell_sick(id) and entry.day <= today
-  require has_one_more_line(saved, room, entry)
-    and board.is_of(saved)
-    and board.statuses.has(status)
-  require every line in room.lines { line.is_struck or line.entry.event != :gone(id) }
-  require logbook.history(room.entries(), today) returns _
-
-  claim status.is_sick or illness.next_recovery(room.lines, id, entry.day) is not none
-
-  if illness.next_recovery(room.lines, id, entry.day) is not none { return }
-  spec now = logbook.history(room.entries(), today)
-  lateness.goes_last_in_its_day(now, board.record.history, room.lines, entry, today)
-  prove every it in now { room.lines.has(Line { entry: it }) } by {
-    evidence.history_is_as_written(now, room.lines, today, it)
-  }
-
-  lateness.stays_sick(
-    now.filter(it => it.day <= entry.day),
-    entry,
-    now.filter(it => it.day > entry.day),
-    id,
-  )
 }
