@@ -1,6 +1,6 @@
 // Rule 2: no group is cleared until it has completed its full number of days since its latest
-// exposure. `every_exposure_is_served` is the claim to trust, and the others follow from it.
-// clocks.stet has the converse, that nobody waits for nothing.
+// exposure. `every_exposure_is_served` is the claim to trust, and `days_are_served_in_a_tank` adds
+// where they're served. clocks.stet has the converse, that nobody waits for nothing.
 import ../board { Board, Status }
 import ../chains { Route }
 import ../contacts { Contact }
