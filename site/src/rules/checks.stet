@@ -1,5 +1,5 @@
 // Which entries make sense. The board copes with any logbook, so these are here to catch slips.
-import ./board { Board, Standing }
+import ./clearances
 import ./facts
 import ./logbook { Day, Entry, Event, GroupId, Line, Loop }
 import ./room { Room }
@@ -91,22 +91,18 @@ pub fn refusal(room: Room, entry: Entry, today: Day) -> Refusal? {
   claim if result is none { room.knows(entry.event) and entry.day <= today }
 
   // An entry is refused for these reasons, and for no others.
-  claim if logbook.history(room.entries(), entry.day) returns history {
-    if entry.event is not :cleared(_) or entry.day != today {
-      (result is none) == (is_timely(room, entry, today) and is_news(room, history, entry))
-    }
-  }
-
-  claim if entry.event is :cleared(id) and entry.day == today {
-    if Board(room, today) returns board {
-      (result is none) == (is_timely(room, entry, today) and is_due(board, id, today))
-    }
+  claim if entry.event is :cleared(id) {
+    (result is none)
+      == (is_timely(room, entry, today) and clearances.refusal(room, id, entry.day, today) is none)
+  } else if logbook.history(room.entries(), entry.day) returns history {
+    (result is none) == (is_timely(room, entry, today) and is_news(room, history, entry))
   }
 
   if not room.knows(entry.event) { return :not_in_the_room }
   if entry.day > today { return :in_the_future }
   if stay_refusal(room, room.lines.size, entry, today) is some(reason) { return reason }
-  event_refusal(room, entry, today)
+  if entry.event is :cleared(id) { return clearances.refusal(room, id, entry.day, today) }
+  news_refusal(room, entry)
 }
 
 // The entry's day has come, and all that it names was there then.
@@ -136,8 +132,7 @@ pub spec fn is_news(room: Room, history: [Entry], entry: Entry) -> Bool {
     :recovered(group) => facts.is_still_sick(history, group)
     :disinfected(water) => facts.has_no_animals(history, water)
       and if water is :in_tank(tank) { facts.loop_after(history, tank) is none }
-    :cleared(group) =>
-      facts.tank_after(history, group) is not none and stays_put_after(room, group, entry.day)
+    :cleared(_) => true  // clearances.stet has all of a clearance's rule.
     :gone(group) => every line in room.lines {
       if not line.is_struck and line.entry.event.group() == group { line.entry.day <= entry.day }
     }
@@ -147,25 +142,6 @@ pub spec fn is_news(room: Room, history: [Entry], entry: Entry) -> Bool {
 spec fn is_standing(room: Room, day: Day, event: Event) -> Bool {
   any line in room.lines {
     not line.is_struck and line.entry.day == day and line.entry.event == event
-  }
-}
-
-// The group is in a tank, and by this day it has had its full number since its clock began.
-pub spec fn is_due(board: Board, id: GroupId, day: Day) -> Bool {
-  any status in board.statuses {
-    status.group.id == id
-      and status.standing is :observed(_)
-      and status.start is some(start)
-      and day - start >= status.group.details.days
-  }
-}
-
-// No line that stands moves the group on a later day, whether to a tank or out of the room.
-pub spec fn stays_put_after(room: Room, id: GroupId, day: Day) -> Bool {
-  every line in room.lines {
-    if not line.is_struck and line.entry.event.group() == id and facts.is_a_move(line.entry) {
-      line.entry.day <= day
-    }
   }
 }
 
@@ -201,7 +177,8 @@ fn date_refusal(room: Room, id: GroupId, day: Day, today: Day) -> Refusal? {
   :after_leaving(left.day)
 }
 
-fn event_refusal(room: Room, entry: Entry, today: Day) -> Refusal? {
+// Why the entry adds nothing to what had happened by the end of its day.
+fn news_refusal(room: Room, entry: Entry) -> Refusal? {
   history = logbook.history(room.entries(), entry.day)
   layout = scenes.layout_after(history)
   spells = illness.spells_in(history)
@@ -211,41 +188,10 @@ fn event_refusal(room: Room, entry: Entry, today: Day) -> Refusal? {
     :net(from, to) if from == to => :same_tank
     :fell_sick(group) if illness.is_still_sick(spells, group) => :already_sick
     :recovered(group) if not illness.is_still_sick(spells, group) => :not_sick
-    :cleared(group) if not layout.tanks.has(group) => :not_in_a_tank
-    :cleared(group) => clearance_refusal(room, group, entry.day, today)
     :disinfected(:in_tank(tank)) if layout.loops.get(tank) is some(shared) => :on_a_loop(shared)
     :disinfected(water) if layout.has_animals(water) => :has_animals
     else => none
   }
-}
-
-// Today's clearance lets a group go, so it needs the days complete. An earlier one only says that
-// the group went, and if that was too soon then the board recalls it.
-fn clearance_refusal(room: Room, group: GroupId, day: Day, today: Day) -> Refusal? {
-  claim if day < today {
-    (result is none) == stays_put_after(room, group, day)
-  } else {
-    if Board(room, day) returns board { (result is none) == is_due(board, group, day) }
-  }
-
-  if day < today {
-    last = try last_move_of(room, group)
-    return if last > day { :moved_since(last) } else { none }
-  }
-
-  if Board(room, day).status(group) is some(status) and status.can_be_cleared(day) { return none }
-  :not_ready
-}
-
-fn last_move_of(room: Room, group: GroupId) -> Day? {
-  claim every day: Day {
-    stays_put_after(room, group, day) == ((result else day) <= day)
-  }
-
-  room.entries()
-    .filter(entry => entry.event is :moved(who, _) | :cleared(who) | :gone(who) and who == group)
-    .map(entry => entry.day)
-    .max()
 }
 
 fn has_loss(lines: [Line], group: GroupId, day: Day) -> Bool {

@@ -1,4 +1,5 @@
 import random
+import ./board { Board }
 import ./helpers { ann, bob, day, room_with, t1, t2, t3 }
 import ./model { Story, When, event_for, last_day, long_story, outlook_of }
 import ./preview

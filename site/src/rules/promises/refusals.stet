@@ -1,6 +1,8 @@
-// Which lines are turned away, and which never are. checks.stet says just when each is refused.
+// Which lines are turned away, and which never are. checks.stet and clearances.stet say just when
+// each is refused.
 import ../board { Board, Status }
 import ../checks
+import ../clearances
 import ../facts
 import ../logbook { Day, Entry }
 import ../room { Group, Room }
@@ -45,7 +47,7 @@ pub proof fn a_due_clearance_is_written(room: Room, board: Board, status: Status
   }
 
   require today == board.today()
-    or (today > board.today() and checks.stays_put_after(room, status.group.id, board.today()))
+    or (today > board.today() and clearances.stays_put_after(room, status.group.id, board.today()))
 
   claim checks.refusal(room, Entry { day: board.today(), event: :cleared(status.group.id) }, today)
     is none
@@ -73,7 +75,7 @@ pub proof fn bad_news_is_written(room: Room, entry: Entry, today: Day) {
   claim if entry.event is :cleared(id)
       and entry.day < today
       and checks.is_here(room, id, entry.day)
-      and checks.stays_put_after(room, id, entry.day) {
+      and clearances.stays_put_after(room, id, entry.day) {
     if logbook.history(room.entries(), entry.day) returns history {
       checks.refusal(room, entry, today) is none or facts.tank_after(history, id) is none
     }
