@@ -152,7 +152,8 @@ fn stay_refusal(room: Room, position: Size, entry: Entry, today: Day) -> Refusal
   match entry.event {
     :moved(_, _) if has_loss(room.lines[..position], id, entry.day) => :after_leaving(entry.day)
     :gone(_) if last_day_of(room, id) is some(last) and last > entry.day => :before_last_line(last)
-    :gone(_) if has_move(room.lines[position..], id, entry.day) => :before_last_line(entry.day)
+    :gone(_) if has_move_to_a_tank(room.lines[position..], id, entry.day) =>
+      :before_last_line(entry.day)
     else => none
   }
 }
@@ -200,7 +201,7 @@ fn has_loss(lines: [Line], group: GroupId, day: Day) -> Bool {
   )
 }
 
-fn has_move(lines: [Line], group: GroupId, day: Day) -> Bool {
+fn has_move_to_a_tank(lines: [Line], group: GroupId, day: Day) -> Bool {
   lines.any(line => {
     not line.is_struck
       and line.entry.day == day

@@ -49,10 +49,10 @@ spec fn is_due(board: Board, id: GroupId, day: Day) -> Bool {
 }
 
 // No line that isn't struck out changes the group's place on a later day, whether to a tank or out
-// of the room.
+// of the room. Those are the lines about a group that begin a turn.
 pub spec fn stays_put_after(room: Room, id: GroupId, day: Day) -> Bool {
   every line in room.lines {
-    if not line.is_struck and line.entry.event.group() == id and facts.is_a_move(line.entry) {
+    if not line.is_struck and line.entry.event.group() == id and facts.begins_a_turn(line.entry) {
       line.entry.day <= day
     }
   }

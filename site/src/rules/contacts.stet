@@ -6,7 +6,7 @@ pub type Via =
   | new_water(Water)  // Two groups were apart when the day began, or one has left the room since.
   | same_water(Water)
   | stay(Water)     // From a group to each tank of the water that it's on.
-  | meeting(Water)  // A tank and another host were apart until the move that began this turn.
+  | meeting(Water)  // A tank and another host were apart until the line that began this turn.
   | net(Net)
 
 // A contact has a direction. Shared water gives one each way, and a stay or a net gives just one.

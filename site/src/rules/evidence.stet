@@ -102,51 +102,51 @@ pub proof fn history_is_as_written(history: [Entry], lines: [Line], through: Day
 // A group that's in a tank when a day begins came into the room at some time before that.
 pub proof fn has_an_entrance(history: [Entry], group: GroupId, day: Int) {
   require facts.is_in_order(history)
-  require facts.tank_after(facts.moves_before(history, day), group) is not none
+  require facts.tank_after(facts.turns_before(history, day), group) is not none
   decreases max(day, 0)
   claim any time: Time { time.day < day and facts.has_entered(history, time, group) }
 
   spec eve = day - 1
   days_in_turn(history, eve)
-  if facts.tank_after(facts.moves_before(history, eve), group) is not none {
+  if facts.tank_after(facts.turns_before(history, eve), group) is not none {
     has_an_entrance(history, group, eve)
-  } else if facts.moves_on(history, eve).last() is some(entry) {
-    spec time = Time { day: entry.day, turn: facts.moves_on(history, eve).size }
+  } else if facts.turns_on(history, eve).last() is some(entry) {
+    spec time = Time { day: entry.day, turn: facts.turns_on(history, eve).size }
     prove facts.has_entered(history, time, group)
   }
 }
 
 pub proof fn days_in_turn(history: [Entry], day: Int) {
   require facts.is_in_order(history)
-  claim facts.moves_before(history, day + 1)
-    == facts.moves_before(history, day) + facts.moves_on(history, day)
+  claim facts.turns_before(history, day + 1)
+    == facts.turns_before(history, day) + facts.turns_on(history, day)
 
   if history.size > 0 { days_in_turn(history[..history.size - 1], day) }
 }
 
-// Only the moves say where a group is.
-pub proof fn moves_place_groups(history: [Entry], group: GroupId, day: Int) {
+// Only the lines that begin turns say where a group is.
+pub proof fn turns_place_groups(history: [Entry], group: GroupId, day: Int) {
   require every entry in history { entry.day < day }
-  claim facts.tank_after(facts.moves_before(history, day), group)
+  claim facts.tank_after(facts.turns_before(history, day), group)
     == facts.tank_after(history, group)
 
-  if history.size > 0 { moves_place_groups(history[..history.size - 1], group, day) }
+  if history.size > 0 { turns_place_groups(history[..history.size - 1], group, day) }
 }
 
 // And only they say which water it's on.
-pub proof fn moves_give_water(history: [Entry], group: GroupId, day: Int) {
+pub proof fn turns_give_water(history: [Entry], group: GroupId, day: Int) {
   require every entry in history { entry.day < day }
-  claim facts.water_of(facts.moves_before(history, day), group) == facts.water_of(history, group)
+  claim facts.water_of(facts.turns_before(history, day), group) == facts.water_of(history, group)
 
-  moves_place_groups(history, group, day)
-  if facts.tank_after(history, group) is some(tank) { moves_place_tanks(history, tank, day) }
+  turns_place_groups(history, group, day)
+  if facts.tank_after(history, group) is some(tank) { turns_place_tanks(history, tank, day) }
 }
 
-pub proof fn moves_place_tanks(history: [Entry], tank: TankId, day: Int) {
+pub proof fn turns_place_tanks(history: [Entry], tank: TankId, day: Int) {
   require every entry in history { entry.day < day }
-  claim facts.loop_after(facts.moves_before(history, day), tank) == facts.loop_after(history, tank)
+  claim facts.loop_after(facts.turns_before(history, day), tank) == facts.loop_after(history, tank)
 
-  if history.size > 0 { moves_place_tanks(history[..history.size - 1], tank, day) }
+  if history.size > 0 { turns_place_tanks(history[..history.size - 1], tank, day) }
 }
 
 // A group that has left a tank was once moved into one.

@@ -58,36 +58,36 @@ pub spec fn is_netted(history: [Entry], day: Day, net: Net) -> Bool {
   is_written(history, day, :net(net.from, net.to))
 }
 
-// A move is any line that takes a group or a tank to other water, or a group out of the room. A
-// disinfection takes its place among them.
-pub spec fn is_a_move(entry: Entry) -> Bool {
+// A turn is begun by any line that takes a group or a tank to other water, or a group out of the
+// room, and by a disinfection. Below, a turn is given as the line that began it.
+pub spec fn begins_a_turn(entry: Entry) -> Bool {
   entry.event is :moved(_, _) | :cleared(_) | :gone(_) | :plumbed(_, _) | :disinfected(_)
 }
 
-pub spec fn moves_before(history: [Entry], day: Int) -> [Entry] {
-  history.filter(entry => entry.day < day).filter(entry => is_a_move(entry))
+pub spec fn turns_before(history: [Entry], day: Int) -> [Entry] {
+  history.filter(entry => entry.day < day).filter(entry => begins_a_turn(entry))
 }
 
-pub spec fn moves_on(history: [Entry], day: Int) -> [Entry] {
-  history.filter(entry => entry.day == day).filter(entry => is_a_move(entry))
+pub spec fn turns_on(history: [Entry], day: Int) -> [Entry] {
+  history.filter(entry => entry.day == day).filter(entry => begins_a_turn(entry))
 }
 
-// Every day has a turn 0, and one more turn for each of its moves.
+// Every day has a turn 0, and one more for each line that begins one.
 pub spec fn is_a_turn(history: [Entry], time: Time) -> Bool {
-  time.turn <= moves_on(history, time.day).size
+  time.turn <= turns_on(history, time.day).size
 }
 
 // A group is in the tank that it was last moved to, unless it has left the room since.
-pub spec fn tank_after(moves: [Entry], group: GroupId) -> TankId? {
+pub spec fn tank_after(entries: [Entry], group: GroupId) -> TankId? {
   claim if result is some(tank) {
-    any entry in moves { entry.event == :moved(group, tank) }
+    any entry in entries { entry.event == :moved(group, tank) }
   }
 
-  last = moves.last() else return none
+  last = entries.last() else return none
   match last.event {
     :moved(who, tank) if who == group => tank
     :cleared(who) | :gone(who) if who == group => none
-    else => tank_after(moves[..moves.size - 1], group)
+    else => tank_after(entries[..entries.size - 1], group)
   }
 }
 
@@ -100,16 +100,16 @@ pub spec fn last_exit(history: [Entry], group: GroupId) -> Entry? {
 }
 
 // A tank is on the loop that it was last plumbed to.
-pub spec fn loop_after(moves: [Entry], tank: TankId) -> Loop? {
-  last = moves.last() else return none
+pub spec fn loop_after(entries: [Entry], tank: TankId) -> Loop? {
+  last = entries.last() else return none
   match last.event {
     :plumbed(which, to) if which == tank => to
-    else => loop_after(moves[..moves.size - 1], tank)
+    else => loop_after(entries[..entries.size - 1], tank)
   }
 }
 
-pub spec fn has_left(moves: [Entry], group: GroupId) -> Bool {
-  any entry in moves {
+pub spec fn has_left(entries: [Entry], group: GroupId) -> Bool {
+  any entry in entries {
     entry.event == :cleared(group) or entry.event == :gone(group)
   }
 }
@@ -120,54 +120,54 @@ pub spec fn is_eventful(history: [Entry], day: Day) -> Bool {
     or any group: GroupId { is_sick_on(history, group, day) }
 }
 
-pub spec fn water_in(moves: [Entry], tank: TankId) -> Water {
-  if loop_after(moves, tank) is some(shared) { :on_loop(shared) } else { :in_tank(tank) }
+pub spec fn water_in(entries: [Entry], tank: TankId) -> Water {
+  if loop_after(entries, tank) is some(shared) { :on_loop(shared) } else { :in_tank(tank) }
 }
 
-pub spec fn water_of(moves: [Entry], group: GroupId) -> Water? {
-  water_in(moves, try tank_after(moves, group))
+pub spec fn water_of(entries: [Entry], group: GroupId) -> Water? {
+  water_in(entries, try tank_after(entries, group))
 }
 
-pub spec fn water_at(moves: [Entry], host: Host) -> Water? {
+pub spec fn water_at(entries: [Entry], host: Host) -> Water? {
   match host {
-    :group(id) => water_of(moves, id)
-    :tank(id) => water_in(moves, id)
+    :group(id) => water_of(entries, id)
+    :tank(id) => water_in(entries, id)
   }
 }
 
-pub spec fn share_water(moves: [Entry], one: GroupId, other: GroupId) -> Bool {
-  water_of(moves, one) is not none and water_of(moves, one) == water_of(moves, other)
+pub spec fn share_water(entries: [Entry], one: GroupId, other: GroupId) -> Bool {
+  water_of(entries, one) is not none and water_of(entries, one) == water_of(entries, other)
 }
 
-// The moves of the days before this time, and those of its own day up to its turn.
-pub spec fn moves_by(history: [Entry], time: Time) -> [Entry] {
-  moves_before(history, time.day) + moves_on(history, time.day)[..time.turn]
+// The turns of the days before this time, and those of its own day up to this one.
+pub spec fn turns_by(history: [Entry], time: Time) -> [Entry] {
+  turns_before(history, time.day) + turns_on(history, time.day)[..time.turn]
 }
 
-// The same, without the move that began this turn.
-pub spec fn moves_until(history: [Entry], time: Time) -> [Entry] {
-  moves_before(history, time.day) + moves_on(history, time.day)[..max(time.turn - 1, 0)]
+// The same, without the line that began this turn.
+pub spec fn turns_until(history: [Entry], time: Time) -> [Entry] {
+  turns_before(history, time.day) + turns_on(history, time.day)[..max(time.turn - 1, 0)]
 }
 
 // The water that's logged as disinfected by the line which began this turn.
 pub spec fn disinfected_at(history: [Entry], time: Time) -> Water? {
-  if moves_on(history, time.day).get(time.turn - 1)?.event is some(:disinfected(water)) {
+  if turns_on(history, time.day).get(time.turn - 1)?.event is some(:disinfected(water)) {
     water
   } else {
     none
   }
 }
 
-pub spec fn has_no_animals(moves: [Entry], water: Water) -> Bool {
-  every group: GroupId { water_of(moves, group) != water }
+pub spec fn has_no_animals(entries: [Entry], water: Water) -> Bool {
+  every group: GroupId { water_of(entries, group) != water }
 }
 
 // All of the tank's water was disinfected at this time, while no animals were on it.
 pub spec fn is_cleaned_at(history: [Entry], tank: TankId, time: Time) -> Bool {
   disinfected_at(history, time) is some(water)
     and is_a_turn(history, time)
-    and water_in(moves_by(history, time), tank) == water
-    and has_no_animals(moves_by(history, time), water)
+    and water_in(turns_by(history, time), tank) == water
+    and has_no_animals(turns_by(history, time), water)
 }
 
 // A net counts for its whole day, so what it brings at a disinfection's own turn comes after it.
@@ -181,18 +181,18 @@ pub spec fn is_cleaned_between(history: [Entry], tank: TankId, since: Time, unti
 
 // The group was in a tank when the day began, and hasn't left the room since.
 pub spec fn has_stayed(history: [Entry], time: Time, group: GroupId) -> Bool {
-  tank_after(moves_before(history, time.day), group) is not none
-    and not has_left(moves_on(history, time.day)[..time.turn], group)
+  tank_after(turns_before(history, time.day), group) is not none
+    and not has_left(turns_on(history, time.day)[..time.turn], group)
 }
 
 pub spec fn has_entered(history: [Entry], time: Time, group: GroupId) -> Bool {
   is_a_turn(history, time)
-    and tank_after(moves_by(history, time), group) is not none
+    and tank_after(turns_by(history, time), group) is not none
     and not has_stayed(history, time, group)
 }
 
 spec fn are_old_company(history: [Entry], time: Time, one: GroupId, other: GroupId) -> Bool {
-  share_water(moves_before(history, time.day), one, other)
+  share_water(turns_before(history, time.day), one, other)
     and has_stayed(history, time, one)
     and has_stayed(history, time, other)
 }
@@ -202,8 +202,8 @@ spec fn are_old_company(history: [Entry], time: Time, one: GroupId, other: Group
 pub spec fn is_contact(history: [Entry], contact: Contact) -> Bool {
   Contact { time, from, to, via } = contact
   if from == to or not is_a_turn(history, time) { return false }
-  moves = moves_by(history, time)
-  (source, target) = (water_at(moves, from), water_at(moves, to))
+  entries = turns_by(history, time)
+  (source, target) = (water_at(entries, from), water_at(entries, to))
   match via {
     :new_water(water) => source == water
       and target == water
@@ -217,10 +217,10 @@ pub spec fn is_contact(history: [Entry], contact: Contact) -> Bool {
     :meeting(water) => source == water
       and target == water
       and (from is :tank(_) or to is :tank(_))
-      and water_at(moves_until(history, time), from) != water_at(moves_until(history, time), to)
+      and water_at(turns_until(history, time), from) != water_at(turns_until(history, time), to)
     :net(net) => is_netted(history, time.day, net)
-      and source == water_in(moves, net.from)
-      and target == water_in(moves, net.to)
+      and source == water_in(entries, net.from)
+      and target == water_in(entries, net.to)
       and source != target
       and (from is :group(_) or from == :tank(net.from))
   }

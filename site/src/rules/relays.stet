@@ -87,16 +87,16 @@ pub proof fn tankmate_keeps_up(
 ) {
   require facts.is_in_order(record.history) and record.exposures.has(given)
   require given.host == :group(id) and mate != id and given.time.day < day <= record.today + 1
-  require facts.share_water(facts.moves_before(record.history, day), id, mate)
+  require facts.share_water(facts.turns_before(record.history, day), id, mate)
   decreases day
   claim any it in record.exposures { it.host == :group(mate) and it.time.day >= given.time.day }
 
   spec eve = Day(day - 1)
-  if given.time.day < eve and facts.share_water(facts.moves_before(record.history, eve), id, mate) {
+  if given.time.day < eve and facts.share_water(facts.turns_before(record.history, eve), id, mate) {
     tankmate_keeps_up(record, given, id, mate, eve)
   } else {
     evidence.days_in_turn(record.history, eve)
-    spec dusk = Time { day: eve, turn: facts.moves_on(record.history, eve).size }
+    spec dusk = Time { day: eve, turn: facts.turns_on(record.history, eve).size }
     evidence.exposures_are_in_scenes(record, given)
     sharing_restarts(record, given, id, mate, dusk)
   }
@@ -105,12 +105,12 @@ pub proof fn tankmate_keeps_up(
 proof fn sharing_restarts(record: Record, given: Exposure, id: GroupId, mate: GroupId, time: Time) {
   require record.exposures.has(given) and given.host == :group(id) and mate != id
   require time.day <= record.today and facts.is_a_turn(record.history, time)
-  require facts.share_water(facts.moves_by(record.history, time), id, mate)
+  require facts.share_water(facts.turns_by(record.history, time), id, mate)
   require (given.time.day == time.day and given.time.turn <= time.turn)
-    or not facts.share_water(facts.moves_before(record.history, time.day), id, mate)
+    or not facts.share_water(facts.turns_before(record.history, time.day), id, mate)
   claim any it in record.exposures { it.host == :group(mate) and it.time == time }
 
-  water = facts.water_of(facts.moves_by(record.history, time), mate) else return
+  water = facts.water_of(facts.turns_by(record.history, time), mate) else return
   spec as_new = Contact { time, from: given.host, to: :group(mate), via: :new_water(water) }
   spec as_old = Contact { ..as_new, via: :same_water(water) }
   if facts.is_contact(record.history, as_new) {

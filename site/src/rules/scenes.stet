@@ -58,9 +58,9 @@ pub fn Layout.has_animals(self, water: Water) -> Bool {
 }
 
 // Every group and every tank is where these lines last put it.
-pub spec fn Layout.follows(self, moves: [Entry]) -> Bool {
-  (every group: GroupId { @tanks.get(group) == facts.tank_after(moves, group) })
-    and every tank: TankId { @loops.get(tank) == facts.loop_after(moves, tank) }
+pub spec fn Layout.follows(self, entries: [Entry]) -> Bool {
+  (every group: GroupId { @tanks.get(group) == facts.tank_after(entries, group) })
+    and every tank: TankId { @loops.get(tank) == facts.loop_after(entries, tank) }
 }
 
 // Returns false for an event that doesn't begin a turn.
@@ -97,7 +97,7 @@ pub fn layout_on(entries: [Entry], day: Day) -> Layout {
 
 pub data Net { from: TankId, to: TankId }
 
-// The room during one turn. `before` is the room until the move that began it. `opening` is the
+// The room during one turn. `before` is the room until the line that began it. `opening` is the
 // room as that day began, without the groups that have left it since, so that one which comes
 // straight back is a newcomer. Nobody writes down the hour when they borrow a net, so a day's nets
 // are in every one of its scenes.
@@ -113,10 +113,10 @@ pub data Scene {
 // The scene has the room and the nets just as the logbook has them at its time.
 pub spec fn Scene.is_true_to(self, history: [Entry]) -> Bool {
   if not facts.is_a_turn(history, @time) { return false }
-  earlier = facts.moves_before(history, @time.day)
-  so_far = facts.moves_on(history, @time.day)[..@time.turn]
+  earlier = facts.turns_before(history, @time.day)
+  so_far = facts.turns_on(history, @time.day)[..@time.turn]
   @layout.follows(earlier + so_far)
-    and @before.follows(facts.moves_until(history, @time))
+    and @before.follows(facts.turns_until(history, @time))
     and @disinfected == facts.disinfected_at(history, @time)
     and is_opening(@opening, earlier, so_far)
     and every net: Net { @nets.has(net) == facts.is_netted(history, @time.day, net) }
@@ -162,7 +162,7 @@ pub fn replay(history: [Entry], spells: [Spell], today: Day) -> List<Scene> {
   var scenes = List<Scene>(), layout = Layout {}
   first = history.first() else return scenes
   for day in first.day..today + 1 {
-    invariant layout.follows(facts.moves_before(history, day))
+    invariant layout.follows(facts.turns_before(history, day))
 
     invariant every time: Time {
       if time.day < day and is_played(history, time) {
@@ -206,8 +206,8 @@ proof fn one_day_of(history: [Entry], day: Day, start: Int, end: Int) {
   }
 
   claim history.filter(entry => entry.day == day) == history[start..end]
-  claim facts.moves_before(history, day + 1)
-    == facts.moves_before(history, day) + facts.moves_on(history, day)
+  claim facts.turns_before(history, day + 1)
+    == facts.turns_before(history, day) + facts.turns_on(history, day)
 }
 
 // `entries` are the lines of this day. The whole history is only here for the claims.
@@ -218,9 +218,9 @@ fn play_day(
   history: ProofOnly<List<Entry>>,
 ) -> List<Scene> {
   proved require entries == history.filter(entry => entry.day == day)
-  proved require layout.follows(facts.moves_before(history, day))
-  claim layout.follows(facts.moves_before(history, day) + facts.moves_on(history, day))
-  claim result.size == facts.moves_on(history, day).size + 1
+  proved require layout.follows(facts.turns_before(history, day))
+  claim layout.follows(facts.turns_before(history, day) + facts.turns_on(history, day))
+  claim result.size == facts.turns_on(history, day).size + 1
   claim every turn, scene in result {
     scene.time.day == day and scene.time.turn == turn and scene.is_true_to(history)
   }
@@ -231,11 +231,11 @@ fn play_day(
   var scenes: List<Scene> = [
     Scene { time: Time { day, turn: 0 }, layout, before: layout, opening, nets, disinfected: none },
   ]
-  spec earlier = facts.moves_before(history, day)
+  spec earlier = facts.turns_before(history, day)
   for at, entry in entries {
-    invariant scenes.size == entries[..at].filter(it => facts.is_a_move(it)).size + 1
-    invariant layout.follows(earlier + entries[..at].filter(it => facts.is_a_move(it)))
-    invariant is_opening(opening, earlier, entries[..at].filter(it => facts.is_a_move(it)))
+    invariant scenes.size == entries[..at].filter(it => facts.begins_a_turn(it)).size + 1
+    invariant layout.follows(earlier + entries[..at].filter(it => facts.begins_a_turn(it)))
+    invariant is_opening(opening, earlier, entries[..at].filter(it => facts.begins_a_turn(it)))
     invariant every turn, scene in scenes {
       scene.time.day == day and scene.time.turn == turn and scene.is_true_to(history)
     }
@@ -243,9 +243,9 @@ fn play_day(
     if entry.event is :cleared(_) | :gone(_) { opening.apply(entry.event) }
     before = copy layout
     if layout.apply(entry.event) {
-      prove facts.moves_on(history, day)[..scenes.size]
-          == entries[..at + 1].filter(it => facts.is_a_move(it)) by {
-        filter_join(entries[..at + 1], entries[at + 1..], it => facts.is_a_move(it))
+      prove facts.turns_on(history, day)[..scenes.size]
+          == entries[..at + 1].filter(it => facts.begins_a_turn(it)) by {
+        filter_join(entries[..at + 1], entries[at + 1..], it => facts.begins_a_turn(it))
       }
 
       time = Time { day, turn: scenes.size }

@@ -61,7 +61,7 @@ pub proof fn a_group_in_a_tank_has_a_clock(room: Room, board: Board, status: Sta
   spec (history, id) = (board.record.history, status.group.id)
   prove every entry in history { entry.day <= board.today() }
 
-  evidence.moves_place_groups(history, id, board.today() + 1)
+  evidence.turns_place_groups(history, id, board.today() + 1)
   evidence.has_an_entrance(history, id, board.today() + 1)
   prove every time: Time {
     if time.day <= board.today() and facts.has_entered(history, time, id) {
@@ -96,8 +96,8 @@ proof fn clock_is_no_older(room: Room, board: Board, id: GroupId, mate: GroupId)
   ) else return
 
   // To share water now is to share it as tomorrow begins.
-  evidence.moves_give_water(record.history, id, record.today + 1)
-  evidence.moves_give_water(record.history, mate, record.today + 1)
+  evidence.turns_give_water(record.history, id, record.today + 1)
+  evidence.turns_give_water(record.history, mate, record.today + 1)
   evidence.exposures_are_in_scenes(record, given)
   relays.tankmate_keeps_up(record, given, id, mate, record.today + 1)
 }

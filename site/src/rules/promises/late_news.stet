@@ -120,7 +120,7 @@ proof fn a_net_moves_nobody(history: [Entry], net: Entry, group: GroupId) {
 // A clearance that takes a group out of its tank is its last exit, until it moves again.
 proof fn stays_the_last_exit(before: [Entry], entry: Entry, since: [Entry], group: GroupId) {
   require entry.event == :cleared(group) and facts.tank_after(before, group) is not none
-  require every it in since { not (facts.is_a_move(it) and it.event.group() == group) }
+  require every it in since { not (facts.begins_a_turn(it) and it.event.group() == group) }
   claim facts.tank_after(before + [entry] + since, group) is none
   claim facts.last_exit(before + [entry] + since, group) == entry
 

@@ -154,8 +154,8 @@ pub proof fn giver_is_known(room: Room, board: Board, contact: Contact) {
   require contact.from is :group(_)
   claim room.groups.any(group => contact.from == :group(group.id))
 
-  spec moves = facts.moves_by(board.record.history, contact.time)
-  if moves.first_where(it => it.event is :moved(who, _) and contact.from == :group(who))
+  spec entries = facts.turns_by(board.record.history, contact.time)
+  if entries.first_where(it => it.event is :moved(who, _) and contact.from == :group(who))
       is some(entry) {
     prove board.record.history.has(entry)
     evidence.history_is_as_written(board.record.history, room.lines, board.today(), entry)

@@ -149,11 +149,11 @@ pub proof fn a_logged_net_is_served(
   require time.day == line.entry.day and facts.is_a_turn(board.record.history, time)
   require facts.is_sick_on(board.record.history, sick, time.day)
 
-  spec moves = facts.moves_by(board.record.history, time)
+  spec entries = facts.turns_by(board.record.history, time)
 
   require line.entry.event is :net(from, to)
-    and facts.tank_after(moves, sick) == from
-    and facts.tank_after(moves, status.group.id) == to
+    and facts.tank_after(entries, sick) == from
+    and facts.tank_after(entries, status.group.id) == to
 
   claim serves_from(status, time.day)
 
@@ -161,7 +161,7 @@ pub proof fn a_logged_net_is_served(
   evidence.history_is_as_written(board.record.history, room.lines, board.today(), line.entry)
   if sick != status.group.id {
     // A net within one water carries nothing, but then the two groups share that water.
-    spec water = facts.water_in(moves, to)
+    spec water = facts.water_in(entries, to)
     spec by_net = Contact {
       time,
       from: :group(sick),
@@ -170,7 +170,7 @@ pub proof fn a_logged_net_is_served(
     }
 
     spec as_new = Contact { ..by_net, via: :new_water(water) }
-    spec contact = if facts.water_in(moves, from) != water {
+    spec contact = if facts.water_in(entries, from) != water {
       by_net
     } else if facts.is_contact(board.record.history, as_new) {
       as_new

@@ -103,9 +103,9 @@ pub proof fn the_sick_leave_their_water_suspect(
 
   require facts.is_a_turn(history, time) and facts.is_sick_on(history, sick, time.day)
 
-  spec water = facts.water_in(facts.moves_by(history, time), tank)
+  spec water = facts.water_in(facts.turns_by(history, time), tank)
 
-  require facts.water_of(facts.moves_by(history, time), sick) == water
+  require facts.water_of(facts.turns_by(history, time), sick) == water
 
   claim is_counted_from(room, board, tank, time)
 
@@ -131,7 +131,7 @@ pub proof fn coming_onto_suspect_water_is_served(
   require is_reached(history, room, tank, since, route) and since != time
   require facts.is_a_turn(history, time) and chains.stays_suspect(history, room, tank, since, time)
 
-  spec (before, after) = (facts.moves_until(history, time), facts.moves_by(history, time))
+  spec (before, after) = (facts.turns_until(history, time), facts.turns_by(history, time))
 
   require facts.water_of(before, id) != facts.water_in(before, tank)
   require facts.water_of(after, id) == facts.water_in(after, tank)
@@ -170,9 +170,9 @@ proof fn count_is_no_older(room: Room, board: Board, tank: TankId, mate: TankId)
   }) else return
 
   // To share water now is to share it at today's last turn.
-  spec dusk = Time { day: record.today, turn: facts.moves_on(record.history, record.today).size }
-  evidence.moves_place_tanks(record.history, tank, record.today + 1)
-  evidence.moves_place_tanks(record.history, mate, record.today + 1)
+  spec dusk = Time { day: record.today, turn: facts.turns_on(record.history, record.today).size }
+  evidence.turns_place_tanks(record.history, tank, record.today + 1)
+  evidence.turns_place_tanks(record.history, mate, record.today + 1)
   evidence.days_in_turn(record.history, record.today)
   evidence.exposures_are_in_scenes(record, given)
   evidence.cleanings_are_as_logged(record, given, Time.end_of(record.today))
@@ -228,10 +228,10 @@ pub proof fn tank_keeps_up(
   spec previous = if time.turn > 0 {
     Time { day: time.day, turn: time.turn - 1 }
   } else {
-    Time { day: time.day - 1, turn: facts.moves_on(record.history, time.day - 1).size }
+    Time { day: time.day - 1, turn: facts.turns_on(record.history, time.day - 1).size }
   }
 
-  prove facts.moves_by(record.history, previous) == facts.moves_until(record.history, time)
+  prove facts.turns_by(record.history, previous) == facts.turns_until(record.history, time)
   if are_one_water(record.history, tank, mate, previous) {
     tank_keeps_up(record, given, tank, mate, previous)
     if record.exposures.first_where(it => has_kept_up(record, given, it, mate, previous))
@@ -242,7 +242,7 @@ pub proof fn tank_keeps_up(
       evidence.cleanings_are_as_logged(record, own, time)
     }
   } else {
-    spec water = facts.water_in(facts.moves_by(record.history, time), tank)
+    spec water = facts.water_in(facts.turns_by(record.history, time), tank)
     spec join = Contact { time, from: :tank(tank), to: :tank(mate), via: :meeting(water) }
     evidence.contacts_are_as_logged(record, join)
     evidence.cleanings_are_as_logged(record, given, time)
@@ -252,8 +252,8 @@ pub proof fn tank_keeps_up(
 }
 
 spec fn are_one_water(history: [Entry], tank: TankId, mate: TankId, time: Time) -> Bool {
-  moves = facts.moves_by(history, time)
-  facts.water_in(moves, tank) == facts.water_in(moves, mate)
+  entries = facts.turns_by(history, time)
+  facts.water_in(entries, tank) == facts.water_in(entries, mate)
 }
 
 // What reaches one tank reaches its mate by the same way, or else by their being joined just then.
