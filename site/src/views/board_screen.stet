@@ -5,11 +5,12 @@ import extra/sortable
 import widgets/toasts
 import ../calendar
 import ../moves
-import ../rules/board { Stage, Status }
-import ../rules/logbook { GroupId, TankId }
+import ../rules/board { Status }
+import ../rules/logbook { GroupId }
 import ../rules/preview
 import ../store
 import ./columns { Columns }
+import ./drop_targets { Target }
 import ./rack { Rack }
 
 // A group that was cleared longer ago than this is kept out of the way until it's asked for.
@@ -25,10 +26,7 @@ pub view BoardScreen() {
   // The columns shrink when a card leaves the longest, but Cleared mustn't slip from under it.
   var least_height = 0.0
 
-  // Each tank is an empty list, after the stages' lists, so that a card can be dropped in it too.
-  live lists = Stage.all.map(
-    stage => store.board.column(stage).filter(it => @shows_all or not is_old(it))
-  ) + store.room.tanks.map(_ => List<Status>())
+  live lists = drop_targets.all.map(target => cards_in(target, @shows_all))
   live dragging = sortable.board(
     @lists,
     status => Int(status.group.id),
@@ -71,6 +69,12 @@ pub view BoardScreen() {
   </div>
 }
 
+// A tank's list is always empty, and is only there for a card to be dropped in.
+fn cards_in(target: Target, shows_all: Bool) -> List<Status> {
+  :stage(stage) = target else return []
+  store.board.column(stage).filter(it => shows_all or not is_old(it))
+}
+
 fn is_old(status: Status) -> Bool {
   status.standing is :cleared(on) and calendar.today - on > recent_days
 }
@@ -85,20 +89,13 @@ view Recalls() {
   }
 }
 
-pub fn list_of_tank(id: TankId) -> Size? {
-  Stage.all.size + try store.room.tanks.find_where(tank => tank.id == id)
-}
-
 fn drop(move: sortable.Move<Int>, pointer: Pointer) {
   id = GroupId(move.id)
-  if Stage.all.get(move.to.list) is some(stage) {
-    if stage is :cleared and move.from.list != move.to.list and misses_cleared(pointer) {
-      return toasts.show("Nothing was moved. Let go over a tank or a column.")
-    }
-
-    moves.drop_in_stage(id, stage, move.before.map(other => GroupId(other)))
-  } else {
-    moves.drop_in_tank(id, store.room.tanks[move.to.list - Stage.all.size].id)
+  match drop_targets.all[move.to.list] {
+    :stage(:cleared) if move.from.list != move.to.list and misses_cleared(pointer) =>
+      toasts.show("Nothing was moved. Let go over a tank or a column.")
+    :stage(stage) => moves.drop_in_stage(id, stage, move.before.map(other => GroupId(other)))
+    :tank(tank) => moves.drop_in_tank(id, tank)
   }
 }
 

@@ -3,6 +3,7 @@ import extra/sortable
 import ../rules/board { Stage, Status }
 import ../store
 import ./card { Card }
+import ./drop_targets
 
 table hint(stage: Stage, is_empty: Bool) -> Str {
   :arrival     | true  => "Press New arrival when animals come in."
@@ -14,7 +15,8 @@ table hint(stage: Stage, is_empty: Bool) -> Str {
 // `children` goes at the foot of the last column, which is at least `cleared_height` pixels high.
 pub view Columns(dragging: sortable.board<Status, Int>, cleared_height: F64, children: view()) {
   <div class="stages">
-    for at, stage in Stage.all key stage {
+    for stage in Stage.all {
+      index = drop_targets.number_of(:stage(stage)) else panic("every stage is a target")
       count = store.board.column(stage).size
       <section
         class="stage"
@@ -23,7 +25,7 @@ pub view Columns(dragging: sortable.board<Status, Int>, cleared_height: F64, chi
       >
         <h2>{stage.label} " " <span class="count">"{count}"</span></h2>
         <p class="hint">{hint(stage, count == 0)}</p>
-        <sortable.Column class="cards" board={dragging} index={at} label={stage.label}>
+        <sortable.Column class="cards" board={dragging} index={index} label={stage.label}>
           view row(status) { <Card status={status}/> }
         </sortable.Column>
         if stage is :cleared { children() }

@@ -12,9 +12,9 @@ import ../rules/room { Tank }
 import ../rules/shelves
 import ../store
 import ../words
-import ./board_screen
 import ./card { Portrait }
 import ./creature { Creature }
+import ./drop_targets
 import ./effects { ChoiceCost }
 
 // While a card is held, `choices` has what each tank would cost.
@@ -49,7 +49,7 @@ view Forecast(choice: Choice) {
 }
 
 view DropZone(tank: Tank, dragging: sortable.board<Status, Int>) {
-  index = board_screen.list_of_tank(tank.id) else return
+  index = drop_targets.number_of(:tank(tank.id)) else return
 
   <sortable.Column class="landing" board={dragging} index={index} label="Into {tank.name}">
     view row(status) { <Portrait kind={status.group.details.kind}/> }
