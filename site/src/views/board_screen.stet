@@ -1,6 +1,5 @@
 // The rack and the three stages, between which a card can be dragged.
 import locale
-import page
 import extra/sortable
 import widgets/toasts
 import ../calendar
@@ -11,28 +10,23 @@ import ../rules/preview
 import ../store
 import ./columns { Columns }
 import ./drop_targets { Target }
+import ./near_miss
 import ./rack { Rack }
 
 // A group that was cleared longer ago than this is kept out of the way until it's asked for.
 const recent_days = 30
 
-// The mouse or finger that's holding a card, with its place in the window once it has moved.
-type Pointer = unused | pressed | moved(id: Int, x: F64, y: F64)
-
 pub view BoardScreen() {
   var shows_all = false
-  var pointer = Pointer.unused
-
-  // The columns shrink when a card leaves the longest, but Cleared mustn't slip from under it.
-  var least_height = 0.0
 
   live lists = drop_targets.all.map(target => cards_in(target, @shows_all))
   live dragging = sortable.board(
     @lists,
     status => Int(status.group.id),
     status => status.group.details.name,
-    on.move: drop(value, @pointer),
+    on.move: drop(value, @guard),
   )
+  live guard = near_miss.guard(@dragging.is_pressed)
   live held = @dragging.planned.map(move => GroupId(move.id))
   live choices = if @held is some(id) {
     preview.tank_choices(store.room, store.board, id, calendar.today)
@@ -42,31 +36,17 @@ pub view BoardScreen() {
 
   live old_count = store.board.statuses.count(it => is_old(it))
 
-  task follow_presses {
-    restart on @dragging.is_pressed
-
-    @pointer = if @dragging.is_pressed { :pressed } else { :unused }
-    @least_height = if @dragging.is_pressed { cleared_box().height } else { 0.0 }
-  }
-
-  fn follow_move(event: PointerEvent) {
-    is_another_finger = @pointer is :moved(id, _, _) and id != event.id
-    if @dragging.is_pressed and not is_another_finger {
-      @pointer = :moved(event.id, event.client_x, event.client_y)
-    }
-  }
-
-  <div class="stack" on.pointermove={follow_move(event)}>
+  <near_miss.Guarded class="stack" watcher={@guard}>
     <Recalls/>
     <Rack dragging={@dragging} choices={@choices}/>
-    <Columns dragging={@dragging} cleared_height={@least_height}>
+    <Columns dragging={@dragging}>
       if @old_count > 0 {
         <button class="small ghost" on.click={@shows_all = not @shows_all}>
           "{if @shows_all { "Hide" } else { "Show" }} {@old_count} cleared earlier"
         </button>
       }
     </Columns>
-  </div>
+  </near_miss.Guarded>
 }
 
 // A tank's list is always empty, and is only there for a card to be dropped in.
@@ -89,24 +69,12 @@ view Recalls() {
   }
 }
 
-fn drop(move: sortable.Move<Int>, pointer: Pointer) {
+fn drop(move: sortable.Move<Int>, guard: near_miss.guard) {
   id = GroupId(move.id)
   match drop_targets.all[move.to.list] {
-    :stage(:cleared) if move.from.list != move.to.list and misses_cleared(pointer) =>
+    :stage(:cleared) if move.from.list != move.to.list and guard.misses_cleared() =>
       toasts.show("Nothing was moved. Let go over a tank or a column.")
     :stage(stage) => moves.drop_in_stage(id, stage, move.before.map(other => GroupId(other)))
     :tank(tank) => moves.drop_in_tank(id, tank)
   }
-}
-
-// A dragged card goes to the nearest list, however far off that is. Only Cleared has no form to
-// stop a slip.
-fn misses_cleared(pointer: Pointer) -> Bool {
-  :moved(_, x, y) = pointer else return pointer is :pressed
-  box = cleared_box()
-  not (box.x <= x <= box.x + box.width and box.y <= y <= box.y + box.height)
-}
-
-fn cleared_box() -> page.Rect {
-  page.rect("[data-stage=cleared]") else panic("the board has a Cleared column")
 }

@@ -6,10 +6,11 @@
 }
 
 .stage {
+  --stage-padding: 0.85rem;
   display: flex;
   flex-direction: column;
   gap: 0.6rem;
-  padding: 0.85rem;
+  padding: var(--stage-padding);
   border-radius: 1rem;
   background: var(--well);
 }
@@ -27,15 +28,6 @@ h2 { margin: 0 0.25rem; font-size: 0.95rem }
   margin: 0;
   padding: 0;
 }
-
-/* Cleared's list reaches out, so that it's the nearest to a card anywhere over the column. It stops
-   short of the top, so that just above that, a stacked Observation's list is the nearer. */
-[data-stage="cleared"] .cards {
-  box-sizing: content-box;
-  margin: -2.25rem -0.85rem -0.85rem;
-  padding: 2.25rem 0.85rem 0.85rem;
-}
-[data-stage="cleared"] > :is(h2, .hint) { position: relative }
 
 .cards > :global(li) {
   display: flex;

@@ -12,17 +12,13 @@ table hint(stage: Stage, is_empty: Bool) -> Str {
   :cleared     | _     => "Drag here when the days are done."
 }
 
-// `children` goes at the foot of the last column, which is at least `cleared_height` pixels high.
-pub view Columns(dragging: sortable.board<Status, Int>, cleared_height: F64, children: view()) {
+// `children` goes at the foot of the last column.
+pub view Columns(dragging: sortable.board<Status, Int>, children: view()) {
   <div class="stages">
     for stage in Stage.all {
       index = drop_targets.number_of(:stage(stage)) else panic("every stage is a target")
       count = store.board.column(stage).size
-      <section
-        class="stage"
-        data-stage={stage.name}
-        style.min-height="{if stage is :cleared { cleared_height } else { 0.0 }}px"
-      >
+      <section class="stage" data-stage={stage.name}>
         <h2>{stage.label} " " <span class="count">"{count}"</span></h2>
         <p class="hint">{hint(stage, count == 0)}</p>
         <sortable.Column class="cards" board={dragging} index={index} label={stage.label}>
