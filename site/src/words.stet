@@ -5,7 +5,7 @@ import ./rules/checks { Refusal }
 import ./rules/contacts { Contact, Via }
 import ./rules/logbook { Day, Entry, Event, GroupId, Loop, TankId, Water }
 import ./rules/preview { Choice, Effect, TankEffect }
-import ./rules/reasons
+import ./rules/reasons { ShortStay, Warning }
 import ./rules/scenes { Host, Layout }
 import ./rules/tracing { Cause, Exposure }
 import ./store
@@ -74,41 +74,28 @@ pub fn contents(layout: Layout, id: TankId) -> Text {
 
 // One line on why a group stands where it does.
 pub fn reason(status: Status) -> Text {
-  id = status.group.id
-  if store.board.record.spells.first_where(it => it.group == id and it.until is none)
-      is some(spell) {
-    return "Sick since {calendar.short(spell.from)}"
-  }
-
-  match status.standing {
-    :waiting => "Arrived {calendar.short(status.group.details.arrived)}"
+  it = reasons.reason(store.board.record, status) else return ""
+  match it {
+    :sick(since) => "Sick since {calendar.short(since)}"
+    :arrived(on) => "Arrived {calendar.short(on)}"
     :cleared(on) => "Cleared {calendar.short(on)}"
     :gone(on) => "Left {calendar.short(on)}"
-    :recalled(on) if entry_day(status) is some(since) =>
-      "Left {calendar.short(on)}, after {on - since} of {days(status.group.details.days)}"
-    :observed(_) | :recalled(_) =>
-      reasons.latest_cause(store.board.record, id).map(it => restart(it)) else ""
+    :left_too_soon(stay) => short_stay(stay)
+    :clock(from) => restart(from)
   }
 }
 
-// The day that a group went into a tank, if its clock runs from that and not from an exposure.
-fn entry_day(status: Status) -> Day? {
-  latest = try reasons.latest_cause(store.board.record, status.group.id)
-  if latest.cause is :entered { latest.time.day } else { none }
-}
-
-// `on` is the day that they were cleared.
-pub fn why_recalled(status: Status, on: Day) -> Text {
-  if entry_day(status) is not none { return reason(status) }
-  "They were cleared on {calendar.short(on)}, but have an exposure that they hadn't served by then"
-}
-
-pub fn why_at_risk(status: Status) -> Text {
-  if entry_day(status) is not none {
-    "They went there before they were lost, and hadn't completed their days by then"
-  } else {
-    "They went there before they were lost, and have an exposure that they hadn't served by then"
+pub fn warning(it: Warning) -> Text {
+  match it {
+    :recalled_for_days(stay) => "{short_stay(stay)}. Bring them back, and check the research tanks."
+    :recalled_for_exposure(on) => "They were cleared on {calendar.short(on)}, but have an exposure that they hadn't served by then. Bring them back, and check the research tanks."
+    :lost_short_of_days => "They went there before they were lost, and hadn't completed their days by then. Check the research tanks."
+    :lost_with_exposure => "They went there before they were lost, and have an exposure that they hadn't served by then. Check the research tanks."
   }
+}
+
+fn short_stay(stay: ShortStay) -> Text {
+  "Left {calendar.short(stay.left)}, after {stay.served} of {days(stay.days)}"
 }
 
 fn restart(exposure: Exposure) -> Text {

@@ -41,17 +41,13 @@ pub view GroupSheet() {
         <Icon name={icons.x}/>
       </button>
     </header>
-    if status.standing is :recalled(on) {
+    if reasons.warning(store.board.record, status) is some(warning) {
       <p class="alert danger">
-        "{words.why_recalled(status, on)}. Bring them back, and check the research tanks."
-      </p>
-    }
-    if status.has_left_a_risk {
-      <p class="alert danger">
-        <span>
-          <strong>{words.at_risk}</strong>
-          ". {words.why_at_risk(status)}. Check the research tanks."
-        </span>
+        if status.has_left_a_risk {
+          <span><strong>{words.at_risk}</strong> ". {words.warning(warning)}"</span>
+        } else {
+          {words.warning(warning)}
+        }
       </p>
     }
     if status.is_in_quarantine() { <Clock status={status}/> }
