@@ -4,7 +4,7 @@ import ./rules/board { Status }
 import ./rules/checks { Refusal }
 import ./rules/contacts { Contact, Via }
 import ./rules/logbook { Day, Entry, Event, GroupId, Loop, TankId, Water }
-import ./rules/preview { Choice, Effect, TankEffect }
+import ./rules/preview { Choice, Effect, Recall, TankEffect }
 import ./rules/reasons { ShortStay, Warning }
 import ./rules/scenes { Host, Layout }
 import ./rules/tracing { Cause, Exposure }
@@ -188,8 +188,8 @@ pub fn water_changes(changes: [TankEffect]) -> List<Text> {
 
 // What a change costs one group, in a word or two.
 pub fn cost(effect: Effect) -> Text {
-  if effect.leaves_a_risk() { return at_risk }
-  if effect.brings_recall() { return "Recalled" }
+  if effect.recall() is some(:lost) { return at_risk }
+  if effect.recall() is some(:living) { return "Recalled" }
   match (effect.before.standing, effect.after.standing) {
     (:recalled(_), :cleared(_)) => "Cleared again"
     (_, :gone(_)) if effect.before.has_left_a_risk and not effect.after.has_left_a_risk =>
@@ -208,16 +208,16 @@ pub fn own_effect(choice: Choice) -> Text {
     outlook(effect.after)
   }
 
-  if effect.leaves_a_risk() {
-    return "{next}{if choice.exposes_mover() { ", and exposed" } else { "" }} ({at_risk})"
-  }
+  next + harm(choice.exposes_mover(), effect.recall())
+}
 
-  match (choice.exposes_mover(), effect.brings_recall()) {
-    (true, true) => "{next}, exposed and recalled"
-    (true, false) => "{next}, and exposed"
-    (false, true) => "{next}, and recalled"
-    (false, false) => next
-  }
+table harm(is_exposed: Bool, recall: Recall?) -> Text {
+  false | none          => ""
+  true  | none          => ", and exposed"
+  false | some(:living) => ", and recalled"
+  true  | some(:living) => ", exposed and recalled"
+  false | some(:lost)   => " ({at_risk})"
+  true  | some(:lost)   => ", and exposed ({at_risk})"
 }
 
 pub fn why_not_cleared(status: Status) -> Text {

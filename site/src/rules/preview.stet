@@ -27,7 +27,15 @@ pub fn Effect.brings_recall(self) -> Bool {
   (@after.standing is :recalled(_) and @before.standing is not :recalled(_)) or @leaves_a_risk()
 }
 
-pub fn Effect.leaves_a_risk(self) -> Bool { @after.has_left_a_risk and not @before.has_left_a_risk }
+fn Effect.leaves_a_risk(self) -> Bool { @after.has_left_a_risk and not @before.has_left_a_risk }
+
+// Whether the group that a change would recall is there to be brought back.
+pub type Recall = living | lost
+
+pub fn Effect.recall(self) -> Recall? {
+  if @leaves_a_risk() { return :lost }
+  if @brings_recall() { :living } else { none }
+}
 
 // A tank whose clean day would change, with the water that it would be on. A tank that's clean has
 // no such day.
