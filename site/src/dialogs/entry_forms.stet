@@ -98,7 +98,18 @@ pub view IllnessForm(suggested: GroupId?) {
     event={@group.map(id => Event.fell_sick(id))}
   >
     <GroupField group={edit @group}/>
+    view caution(entry) { <RecoveryWarning entry={entry}/> }
   </EntryForm>
+}
+
+// The page can't know whether an illness from before a recovery is the old one or a new one.
+view RecoveryWarning(entry: Entry) {
+  group = entry.event.group() else return
+  day = calendar.short(illness.next_recovery(store.room.lines, group, entry.day) else return)
+
+  <p class="alert warning" role="alert">
+    "Their recovery of {day} ends this illness. If it's a new one, report it from {day} on."
+  </p>
 }
 
 pub view RecoveryForm(group: GroupId) {
@@ -133,7 +144,8 @@ pub view LossForm(group: GroupId) {
 }
 
 // `event` is none until the fields that are passed as children have been filled in. The date
-// starts at `days_ago` before today.
+// starts at `days_ago` before today. `caution` is anything more that a form has to say of its
+// entry, whether or not that's refused.
 view EntryForm(
   title: Str,
   intro: Str,
@@ -141,6 +153,7 @@ view EntryForm(
   date_label: Str,
   event: Event?,
   days_ago: Int = 0,
+  caution: view(Entry),
   children: view(),
 ) {
   var date: time.Date? = calendar.date_of(calendar.today - days_ago)
@@ -165,9 +178,7 @@ view EntryForm(
       <label>"Note (optional)" <input value={edit @note}/></label>
     </div>
     <Problem text={@problem}/>
-    if warning_about(@entry) is some(warning) {
-      <p class="alert warning" role="alert">{warning}</p>
-    }
+    if @entry is some(entry) { caution(entry) }
     if @effects is some(effects) { <Effects preview={effects}/> }
     <Buttons accept={accept} is_ready={@effects is not none}/>
   </FormDialog>
@@ -180,14 +191,6 @@ fn draft(event: Event?, date: time.Date?) -> Entry? {
 fn problem_with(entry: Entry?, date: time.Date?) -> Text? {
   if calendar.day_of(date) is none { return parts.no_date }
   words.refusal(try checks.refusal(store.room, try entry, calendar.today))
-}
-
-// The page can't know whether an illness from before a recovery is the old one or a new one.
-fn warning_about(drafted: Entry?) -> Text? {
-  entry = try drafted
-  :fell_sick(group) = entry.event else return none
-  day = calendar.short(try illness.next_recovery(store.room.lines, group, entry.day))
-  "Their recovery of {day} ends this illness. If it's a new one, report it from {day} on."
 }
 
 // The entry is checked again as it's written, since another tab may have changed the room.
