@@ -103,6 +103,14 @@ html, body { background: var(--page) }
 .panel > p, .stack > p { margin: 0 }
 del { color: var(--muted-foreground) }
 
+/* A list under a heading, in a sheet or a dialog. Each row may have a picture, and a button. */
+.listing { padding-top: 1rem; border-top: 1px solid var(--border) }
+.listing h3 { margin: 0 0 0.6rem; font-size: 0.9rem }
+.listing :is(ol, ul) { display: grid; gap: 0.5rem; margin: 0; padding: 0 }
+.listing li { display: flex; align-items: center; gap: 0.75rem; margin: 0 }
+.listing li > div { display: grid; flex: 1; min-width: 0; line-height: 1.35; overflow-wrap: anywhere }
+.listing small { color: var(--muted-foreground); font-size: 0.8125rem }
+
 main { position: relative }
 [role="tablist"] { margin-bottom: 0.9rem }
 

@@ -2,7 +2,7 @@
 import widgets/toasts
 import ./calendar
 import ./dialogs/dialogs
-import ./dialogs/entry_forms
+import ./logging
 import ./rules/board { Stage }
 import ./rules/logbook { Entry, GroupId, TankId }
 import ./store
@@ -42,5 +42,5 @@ pub fn clear(id: GroupId) {
     return toasts.show(words.why_not_cleared(status), kind: :warning)
   }
 
-  entry_forms.save(Entry { day: calendar.today, event: :cleared(id) })
+  logging.save(Entry { day: calendar.today, event: :cleared(id) })
 }

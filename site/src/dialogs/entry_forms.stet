@@ -1,8 +1,8 @@
 // The forms that write one line in the logbook. Each shows what the line would do before it's
 // saved.
 import time
-import widgets/toasts
 import ../calendar
+import ../logging
 import ../rules/checks
 import ../rules/illness
 import ../rules/logbook { Entry, Event, GroupId, Loop, TankId, Water }
@@ -10,7 +10,6 @@ import ../rules/preview
 import ../store
 import ../views/effects { Effects }
 import ../words
-import ./dialogs
 import ./parts { Buttons, DateField, FormDialog, GroupField, Problem, TankField }
 
 pub view NetForm(suggested: TankId?) {
@@ -170,7 +169,7 @@ view EntryForm(
   <FormDialog
     title={title}
     intro={intro}
-    on.submit={if @entry is some(entry) { save(Entry { ..entry, note: @note.trim() }) }}
+    on.submit={if @entry is some(entry) { logging.save(Entry { ..entry, note: @note.trim() }) }}
   >
     <div class="fields">
       children()
@@ -191,11 +190,4 @@ fn draft(event: Event?, date: time.Date?) -> Entry? {
 fn problem_with(entry: Entry?, date: time.Date?) -> Text? {
   if calendar.day_of(date) is none { return parts.no_date }
   words.refusal(try checks.refusal(store.room, try entry, calendar.today))
-}
-
-// The entry is checked again as it's written, since another tab may have changed the room.
-pub fn save(entry: Entry) {
-  store.write(entry) catch refusal { return toasts.show(words.refusal(refusal), kind: :error) }
-  dialogs.close()
-  toasts.show("{words.event(entry.event)}.", kind: :success)
 }

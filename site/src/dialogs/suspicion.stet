@@ -4,7 +4,7 @@ import ../calendar
 import ../rules/logbook { TankId }
 import ../rules/reasons
 import ../store
-import ../views/group_sheet { Chain }
+import ../views/chain { Chain }
 import ../words
 import ./dialogs
 

@@ -1,6 +1,7 @@
 // Lays out every tank that a group could go into, with what each would cost the animals there.
 import time
 import ../calendar
+import ../logging
 import ../rules/checks
 import ../rules/logbook { Entry, GroupId, TankId }
 import ../rules/preview { Choice }
@@ -8,7 +9,6 @@ import ../rules/scenes
 import ../store
 import ../views/effects
 import ../words
-import ./entry_forms
 import ./parts { Buttons, DateField, FormDialog, Problem }
 
 pub view TankChooser(group: GroupId, suggested: TankId?) {
@@ -33,7 +33,7 @@ pub view TankChooser(group: GroupId, suggested: TankId?) {
   fn submit() {
     day = calendar.day_of(@date) else return
     tank = @choice?.tank.id else return
-    entry_forms.save(Entry { day, event: :moved(group, tank) })
+    logging.save(Entry { day, event: :moved(group, tank) })
   }
 
   <FormDialog

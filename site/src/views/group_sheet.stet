@@ -7,11 +7,11 @@ import ../moves
 import ../rules/board { Status }
 import ../rules/logbook { GroupId, Line }
 import ../rules/reasons
-import ../rules/tracing { Exposure }
 import ../store
 import ../words
-import ./card { Badge, Clock, Portrait, WaterPortrait }
-import ./log_table { CorrectButton }
+import ./card { Badge, Clock, Portrait }
+import ./chain { Chain }
+import ./correct_button { CorrectButton }
 
 var inspected: GroupId? = none
 
@@ -94,44 +94,11 @@ view Actions(status: Status) {
 
 fn remove(id: GroupId) { store.change(room => room.remove_group(id)) }
 
-// The children are its heading.
-pub view Chain(last: Exposure, children: view()) {
-  <section>
-    <h3>children()</h3>
-    <ol class="chain">
-      for at, step in reasons.steps_to(store.board.record, last) key at {
-        <li>
-          if step.host is :tank(_) { <WaterPortrait/> }
-          if step.host is :group(id) and store.room.group(id) is some(group) {
-            <Portrait kind={group.details.kind}/>
-          }
-          <div>
-            <strong>"{words.exposed(step)}, {calendar.short(step.time.day)}"</strong>
-            <small>{words.cause(step.cause)}</small>
-          </div>
-          if net_line(step) is some(position) { <CorrectButton position={position}/> }
-        </li>
-      }
-    </ol>
-  </section>
-}
-
-// Where the net that brought this exposure is in the logbook.
-fn net_line(step: Exposure) -> Size? {
-  :caught(contact, _) = step.cause else return none
-  :net(net) = contact.via else return none
-  store.room.lines.find_where(line => {
-    not line.is_struck
-      and line.entry.day == step.time.day
-      and line.entry.event == :net(net.from, net.to)
-  })
-}
-
 view History(id: GroupId) {
   live positions = lines_about(store.room.lines, id)
 
   if @positions.is_empty() { return }
-  <section>
+  <section class="listing">
     <h3>"In the logbook"</h3>
     <ul class="history">
       for position in @positions {

@@ -4,11 +4,11 @@ import locale
 import time
 import extra/data_table { DataTable, Query, Sort }
 import ../calendar
-import ../dialogs/dialogs
 import ../rules/logbook { Event, Line }
 import ../rules/reasons
 import ../store
 import ../words
+import ./correct_button { CorrectButton }
 
 data Row {
   position: Size,
@@ -86,18 +86,4 @@ pub view LogTable() {
       }
     </DataTable>
   </section>
-}
-
-pub view CorrectButton(position: Size) {
-  line = store.room.lines.get(position) else return
-  verb = if line.is_struck { "Restore" } else { "Strike out" }
-
-  <button
-    type="button"
-    class="small ghost"
-    aria-label="{verb}: {words.dated(line.entry)}"
-    on.click={dialogs.open(:correct(position, line))}
-  >
-    {verb}
-  </button>
 }
