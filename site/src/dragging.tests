@@ -13,7 +13,7 @@ with test_tabs
 
 const cleared = "[data-stage=cleared]"
 
-test "while a card is held each tank shows its cost, and dropping it there picks that tank" {
+test "while a card is lifted each tank shows its cost, and dropping it there picks that tank" {
   tab = open_tab("/")
   tab.resize(1360, 900)
   tab.press_in("Move Moon jellies", "space")

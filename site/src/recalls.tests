@@ -50,7 +50,7 @@ test "a recalled group has no ready day and no day that counts, on its sheet or 
   tab.click("Timeline")
   lane = ".lane[data-name='{frags}']"
   expect tab.texts(css("{lane} .name small")) == ["Waits for a tank"]
-  expect ["lost", "counted", "remaining", "ready"].map(
+  expect ["uncounted", "counted", "remaining", "ready"].map(
     it => tab.count(css("{lane} [data-mark={it}]"))
   ) == [24, 0, 0, 0]
 }

@@ -23,7 +23,7 @@ test "the timeline shows each group's days, and the contacts between them" {
   expect tab.texts(css(".lane strong")) == [
     "Staghorn frags", "Bat stars", "Lined seahorses", "Moon jellies", "Hermit crabs", "Clownfish",
   ]
-  expect ["lost", "exposed", "counted", "remaining"].map(
+  expect ["uncounted", "exposed", "counted", "remaining"].map(
     mark => count_marks(tab, "Hermit crabs", mark)
   ) == [5, 3, 5, 15]
   expect tab.attribute(css("[data-name='Hermit crabs'] [data-mark=ready]"), "data-tip")

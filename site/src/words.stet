@@ -89,8 +89,8 @@ pub fn warning(it: Warning) -> Text {
   match it {
     :recalled_for_days(stay) => "{short_stay(stay)}. Bring them back, and check the research tanks."
     :recalled_for_exposure(on) => "They were cleared on {calendar.short(on)}, but have an exposure that they hadn't served by then. Bring them back, and check the research tanks."
-    :lost_short_of_days => "They went there before they were lost, and hadn't completed their days by then. Check the research tanks."
-    :lost_with_exposure => "They went there before they were lost, and have an exposure that they hadn't served by then. Check the research tanks."
+    :gone_short_of_days => "They went there before they were lost, and hadn't completed their days by then. Check the research tanks."
+    :gone_with_exposure => "They went there before they were lost, and have an exposure that they hadn't served by then. Check the research tanks."
   }
 }
 
@@ -188,7 +188,7 @@ pub fn water_changes(changes: [TankEffect]) -> List<Text> {
 
 // What a change costs one group, in a word or two.
 pub fn cost(effect: Effect) -> Text {
-  if effect.recall() is some(:lost) { return at_risk }
+  if effect.recall() is some(:gone) { return at_risk }
   if effect.recall() is some(:living) { return "Recalled" }
   match (effect.before.standing, effect.after.standing) {
     (:recalled(_), :cleared(_)) => "Cleared again"
@@ -216,8 +216,8 @@ table harm(is_exposed: Bool, recall: Recall?) -> Text {
   true  | none          => ", and exposed"
   false | some(:living) => ", and recalled"
   true  | some(:living) => ", exposed and recalled"
-  false | some(:lost)   => " ({at_risk})"
-  true  | some(:lost)   => ", and exposed ({at_risk})"
+  false | some(:gone)   => " ({at_risk})"
+  true  | some(:gone)   => ", and exposed ({at_risk})"
 }
 
 pub fn why_not_cleared(status: Status) -> Text {

@@ -11,7 +11,7 @@ import ./dialogs
 pub view Suspicion(tank: TankId) {
   live water = store.board.layout.water_in(tank)
   live title = words.host(:tank(tank))
-  live is_held = store.board.statuses.any(
+  live has_sick_group = store.board.statuses.any(
     it => it.is_sick and store.board.layout.water_of(it.group.id) == @water
   )
 
@@ -22,8 +22,7 @@ pub view Suspicion(tank: TankId) {
         <p class="outlook">
           match store.board.clean_day(tank) {
             none => "It's clean."
-            some(day)
-              if @is_held => "Suspect. {words.clean_on(day)} at the earliest, since a sick group restarts its count each day."
+            some(day) if @has_sick_group => "Suspect. {words.clean_on(day)} at the earliest, since a sick group restarts its count each day."
             some(
               day
             ) => "Suspect. {words.clean_on(day)}, or once it's disinfected with no animals on it."

@@ -12,6 +12,7 @@ pub table Stage | label: Str {
   cleared       | "Cleared"
 }
 
+// Where a group is.
 pub type Standing =
   | waiting  // They have no tank yet.
   | observed(tank: TankId)
@@ -25,7 +26,7 @@ pub data Status {
   start: Day?,         // The day that the clock runs from.
   last_illness: Day?,  // The latest day on which they were sick, or were exposed to an illness.
   is_sick: Bool,
-  is_held: Bool,  // They share water with a sick group, so their clock restarts every day.
+  is_held: Bool,  // They're on hold: they share water with a sick group, which restarts them daily.
   // They're lost, and would otherwise stand recalled, so the research tanks are at risk.
   has_left_a_risk: Bool,
 }
@@ -121,7 +122,7 @@ spec fn is_placed(standing: Standing, id: GroupId, history: [Entry]) -> Bool {
     }
 }
 
-// The board was worked out from this room's groups, and from the lines that stand in its logbook.
+// The board was worked out from this room's groups, and from the unstruck lines in its logbook.
 pub spec fn Board.is_of(self, room: Room) -> Bool {
   facts.is_history_of(@record.history, room.lines, @record.today)
     and @record.limits.groups == room.groups

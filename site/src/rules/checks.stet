@@ -23,8 +23,8 @@ pub type Refusal =
   | on_a_loop(Loop)
   | has_animals
 
-// A loss is the end of a group. No line that stands has it here on a later day, or puts it back in
-// a tank later that day. Room can't claim this, or a saved room that broke it couldn't be read.
+// A loss is the end of a group. No unstruck line has it here on a later day, or puts it back in a
+// tank later that day. Room can't claim this, or a saved room that broke it couldn't be read.
 spec fn stops_at_each_loss(lines: [Line]) -> Bool {
   every lost_at, loss in lines {
     every at, line in lines {
@@ -125,7 +125,7 @@ pub spec fn is_here(room: Room, id: GroupId, day: Day) -> Bool {
 pub spec fn is_news(room: Room, history: [Entry], entry: Entry) -> Bool {
   match entry.event {
     :moved(group, tank) =>
-      facts.tank_after(history, group) != tank and not is_standing(room, entry.day, :gone(group))
+      facts.tank_after(history, group) != tank and not has_unstruck_line(room, entry.day, :gone(group))
     :plumbed(tank, to) => facts.loop_after(history, tank) != to
     :net(from, to) => from != to
     :fell_sick(group) => not facts.is_still_sick(history, group)
@@ -139,13 +139,13 @@ pub spec fn is_news(room: Room, history: [Entry], entry: Entry) -> Bool {
   }
 }
 
-spec fn is_standing(room: Room, day: Day, event: Event) -> Bool {
+spec fn has_unstruck_line(room: Room, day: Day, event: Event) -> Bool {
   any line in room.lines {
     not line.is_struck and line.entry.day == day and line.entry.event == event
   }
 }
 
-// Why the entry can't stand at this position in the logbook, between its group's arrival and loss.
+// Why the entry can't go at this position in the logbook, between its group's arrival and loss.
 fn stay_refusal(room: Room, position: Size, entry: Entry, today: Day) -> Refusal? {
   id = try entry.event.group()
   if date_refusal(room, id, entry.day, today) is some(reason) { return reason }
@@ -161,7 +161,7 @@ fn stay_refusal(room: Room, position: Size, entry: Entry, today: Day) -> Refusal
 // Why a group can't be put in any tank on this day.
 pub fn move_refusal(room: Room, id: GroupId, day: Day, today: Day) -> Refusal? {
   claim (result is none)
-    == (day <= today and is_here(room, id, day) and not is_standing(room, day, :gone(id)))
+    == (day <= today and is_here(room, id, day) and not has_unstruck_line(room, day, :gone(id)))
 
   if date_refusal(room, id, day, today) is some(reason) { return reason }
   if has_loss(room.lines, id, day) { :after_leaving(day) } else { none }

@@ -93,7 +93,7 @@ pub proof fn exposures_are_in_scenes(record: Record, it: Exposure) {
   }
 }
 
-// A line is in the history just if it stands and its day has come.
+// A line is in the history just if it isn't struck out and its day has come.
 pub proof fn history_is_as_written(history: [Entry], lines: [Line], through: Day, entry: Entry) {
   require facts.is_history_of(history, lines, through)
   claim history.has(entry) == (entry.day <= through and lines.has(Line { entry, is_struck: false }))

@@ -7,9 +7,9 @@ import ./scenes { Host, Net, Time }
 // A history has the lines up to a day that aren't struck out. The days are in order, and the lines
 // of each are in the order that they were written.
 pub spec fn is_history_of(history: [Entry], lines: [Line], through: Day) -> Bool {
-  standing = lines.filter(line => not line.is_struck).map(line => line.entry)
+  unstruck = lines.filter(line => not line.is_struck).map(line => line.entry)
   is_in_order(history)
-    and keeps_ties(history, standing.filter(entry => entry.day <= through), (a, b) => a.day < b.day)
+    and keeps_ties(history, unstruck.filter(entry => entry.day <= through), (a, b) => a.day < b.day)
 }
 
 pub spec fn is_in_order(history: [Entry]) -> Bool {

@@ -88,7 +88,7 @@ pub fn next_recovery(lines: [Line], group: GroupId, since: Day) -> Day? {
     }
   }
 
-  logbook.standing(lines)
+  logbook.unstruck(lines)
     .filter(entry => entry.event == :recovered(group) and entry.day > since)
     .map(entry => entry.day)
     .min()

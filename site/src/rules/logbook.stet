@@ -25,7 +25,7 @@ pub type Water = in_tank(TankId) | on_loop(Loop)
 pub type Event =
   | moved(group: GroupId, tank: TankId)
   | cleared(group: GroupId)           // They left for the research tanks.
-  | gone(group: GroupId)              // They died, or were sent away.
+  | gone(group: GroupId)              // They were lost: they died, or were sent away.
   | plumbed(tank: TankId, to: Loop?)  // A tank that's on no loop has its own water.
   | net(from: TankId, to: TankId)
   | fell_sick(group: GroupId)
@@ -56,7 +56,7 @@ pub fn Event.tanks(self) -> List<TankId> {
 }
 
 // The entries that haven't been struck out, in the order that they were written.
-pub fn standing(lines: [Line]) -> List<Entry> {
+pub fn unstruck(lines: [Line]) -> List<Entry> {
   lines.filter(line => not line.is_struck).map(line => line.entry)
 }
 

@@ -30,10 +30,10 @@ pub fn Effect.brings_recall(self) -> Bool {
 fn Effect.leaves_a_risk(self) -> Bool { @after.has_left_a_risk and not @before.has_left_a_risk }
 
 // Whether the group that a change would recall is there to be brought back.
-pub type Recall = living | lost
+pub type Recall = living | gone
 
 pub fn Effect.recall(self) -> Recall? {
-  if @leaves_a_risk() { return :lost }
+  if @leaves_a_risk() { return :gone }
   if @brings_recall() { :living } else { none }
 }
 

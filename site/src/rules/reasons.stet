@@ -71,8 +71,8 @@ pub data ShortStay { left: Day, served: Int, days: Days }
 pub type Warning =
   | recalled_for_days(ShortStay)
   | recalled_for_exposure(cleared_on: Day)
-  | lost_short_of_days
-  | lost_with_exposure
+  | gone_short_of_days
+  | gone_with_exposure
 
 // A group is only short of days if its clock runs from the day that it went into a tank.
 pub fn warning(record: Record, status: Status) -> Warning? {
@@ -81,8 +81,8 @@ pub fn warning(record: Record, status: Status) -> Warning? {
     (:recalled(left), some(entered)) =>
       :recalled_for_days(ShortStay { left, served: left - entered, days: status.group.details.days })
     (:recalled(on), none) => :recalled_for_exposure(on)
-    (_, some(_)) => :lost_short_of_days
-    (_, none) => :lost_with_exposure
+    (_, some(_)) => :gone_short_of_days
+    (_, none) => :gone_with_exposure
   }
 }
 
@@ -172,8 +172,8 @@ pub fn steps_to(record: Record, last: Exposure) -> List<Exposure> {
   })
 }
 
-// Whether this line is a disinfection that stands but cleans nothing, because the logbook now shows
-// animals on that water, or that tank on a loop.
+// Whether this line is a disinfection that isn't struck out but cleans nothing, because the logbook
+// now shows animals on that water, or that tank on a loop.
 pub fn is_void(record: Record, lines: [Line], position: Size) -> Bool {
   Line { entry, is_struck } = lines[position]
   :disinfected(water) = entry.event else return false

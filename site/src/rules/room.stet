@@ -66,7 +66,7 @@ pub fn Room.group(self, id: GroupId) -> Group? { @groups.first_where(group => gr
 
 pub fn Room.tank(self, id: TankId) -> Tank? { @tanks.first_where(tank => tank.id == id) }
 
-pub fn Room.entries(self) -> List<Entry> { logbook.standing(@lines) }
+pub fn Room.entries(self) -> List<Entry> { logbook.unstruck(@lines) }
 
 pub fn Room.knows(self, event: Event) -> Bool { is_known(event, @groups, @tanks) }
 

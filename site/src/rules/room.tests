@@ -1,7 +1,7 @@
 import ./helpers { ann, bob, cat, day, room_with, t1, t2, t3 }
 import ./model { long_story }
 
-test "a struck line stays in the logbook, but doesn't stand until it's restored" {
+test "a struck line stays in the logbook, but doesn't count until it's restored" {
   var room = room_with([(0, :moved(ann, t1)), (1, :net(t1, t2))])
   room.set_struck(0, true)
   expect room.lines.size == 2

@@ -12,7 +12,7 @@ import ./tracing { Exposure }
 pub table Mark | label: Str {
   started      | "Clock started"
   counted      | "Counts"
-  lost         | "No longer counts"
+  uncounted    | "No longer counts"
   exposed      | "Exposed"
   sick         | "Sick"
   remaining    | "Still to serve"
@@ -126,10 +126,10 @@ fn past_mark(status: Status, standing: board.Standing, exposures: [Exposure], da
   }
 
   if not is_serving { return none }
-  if status.standing is :recalled(_) or day < (try status.start) { :lost } else { :counted }
+  if status.standing is :recalled(_) or day < (try status.start) { :uncounted } else { :counted }
 }
 
-// Nothing can be foreseen for a group whose clock is being held at 0.
+// Nothing can be foreseen for a group whose clock restarts every day.
 fn future_mark(status: Status, day: Int) -> Mark? {
   if not status.is_in_quarantine() or status.is_sick or status.is_held { return none }
   ready = try status.ready_day()

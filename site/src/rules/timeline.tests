@@ -5,7 +5,7 @@ table letter(mark: Mark?) -> Str {
   none               => " "
   some(:started)     => "["
   some(:counted)     => "#"
-  some(:lost)        => "-"
+  some(:uncounted)   => "-"
   some(:exposed)     => "e"
   some(:sick)        => "S"
   some(:remaining)   => "."

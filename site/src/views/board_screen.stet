@@ -27,8 +27,8 @@ pub view BoardScreen() {
     on.move: drop(value, @guard),
   )
   live guard = near_miss.guard(@dragging.is_pressed)
-  live held = @dragging.planned.map(move => GroupId(move.id))
-  live choices = if @held is some(id) {
+  live lifted = @dragging.planned.map(move => GroupId(move.id))
+  live choices = if @lifted is some(id) {
     preview.tank_choices(store.room, store.board, id, calendar.today)
   } else {
     []

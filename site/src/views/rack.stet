@@ -17,7 +17,7 @@ import ./creature { Creature }
 import ./drop_targets
 import ./effects { ChoiceCost }
 
-// While a card is held, `choices` has what each tank would cost.
+// While a card is lifted, `choices` has what each tank would cost.
 pub view Rack(dragging: sortable.board<Status, Int>, choices: [Choice]) {
   <section class="rack dark" aria-label="Tanks">
     for shelf in shelves.arrange(store.room.tanks, store.board.layout) key shelf.supply {

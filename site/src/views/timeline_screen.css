@@ -67,7 +67,7 @@ small { color: var(--muted-foreground); font-size: 0.75rem }
 
 [data-mark="started"] { background: light-dark(#12465c, #cdeefa) }
 [data-mark="counted"] { background: var(--tone-mark) }
-[data-mark="lost"] {
+[data-mark="uncounted"] {
   background: repeating-linear-gradient(135deg, light-dark(#a9bcc3, #4b616b) 0 2px, light-dark(#e4ecef, #22343c) 0 5px);
 }
 [data-mark="exposed"] { background: #eda01f }
