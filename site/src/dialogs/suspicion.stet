@@ -22,7 +22,8 @@ pub view Suspicion(tank: TankId) {
         <p class="outlook">
           match store.board.clean_day(tank) {
             none => "It's clean."
-            some(day) if @has_sick_group => "Suspect. {words.clean_on(day)} at the earliest, since a sick group restarts its count each day."
+            some(day)
+              if @has_sick_group => "Suspect. {words.clean_on(day)} at the earliest, since a sick group restarts its count each day."
             some(
               day
             ) => "Suspect. {words.clean_on(day)}, or once it's disinfected with no animals on it."

@@ -125,8 +125,8 @@ spec fn is_placed(standing: Standing, id: GroupId, history: [Entry]) -> Bool {
 // The board was worked out from this room's groups, and from the unstruck lines in its logbook.
 pub spec fn Board.is_of(self, room: Room) -> Bool {
   facts.is_history_of(@record.history, room.lines, @record.today)
-    and @record.limits.groups == room.groups
-    and @record.limits.suspect_days == room.suspect_days
+    and @record.context.groups == room.groups
+    and @record.context.suspect_days == room.suspect_days
     and @statuses.map(status => status.group) == room.groups
 }
 

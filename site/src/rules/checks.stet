@@ -124,8 +124,8 @@ pub spec fn is_here(room: Room, id: GroupId, day: Day) -> Bool {
 // for clean water, since bad news comes late, but it has to be of a whole water with no animals.
 pub spec fn is_news(room: Room, history: [Entry], entry: Entry) -> Bool {
   match entry.event {
-    :moved(group, tank) =>
-      facts.tank_after(history, group) != tank and not has_unstruck_line(room, entry.day, :gone(group))
+    :moved(group, tank) => facts.tank_after(history, group) != tank
+      and not has_unstruck_line(room, entry.day, :gone(group))
     :plumbed(tank, to) => facts.loop_after(history, tank) != to
     :net(from, to) => from != to
     :fell_sick(group) => not facts.is_still_sick(history, group)

@@ -4,7 +4,7 @@ import ./contacts { Contact }
 import ./facts
 import ./logbook { Day, Entry, GroupId, Line, TankId }
 import ./record { Record }
-import ./scenes { Cleaning, Scene, Time }
+import ./scenes { CountedDisinfection, Scene, Time }
 import ./tracing { Exposure }
 
 // The contacts are just those that the logbook gives, on every day when anything happened.
@@ -29,22 +29,22 @@ proof fn scene_shows(scene: Scene, history: [Entry], contact: Contact) {
 }
 
 // A tank's exposure is taken to be over just if the logbook has a disinfection that counts since.
-pub proof fn cleanings_are_as_logged(record: Record, given: Exposure, by: Time) {
+pub proof fn disinfections_are_as_logged(record: Record, given: Exposure, by: Time) {
   require by.day <= record.today
-  claim record.limits.has_cleaned(given, by)
+  claim record.context.has_cleaned(given, by)
     == (given.host is :tank(tank)
       and facts.is_cleaned_between(record.history, tank, given.time, by))
 
-  prove every it: Cleaning {
-    record.limits.cleanings.has(it)
+  prove every it: CountedDisinfection {
+    record.context.disinfections.has(it)
       == (facts.is_cleaned_at(record.history, it.tank, it.time) and it.time.day <= record.today)
   } by {
-    cleaning_is_as_logged(record, it)
+    disinfection_is_as_logged(record, it)
   }
 }
 
-proof fn cleaning_is_as_logged(record: Record, it: Cleaning) {
-  claim record.limits.cleanings.has(it)
+proof fn disinfection_is_as_logged(record: Record, it: CountedDisinfection) {
+  claim record.context.disinfections.has(it)
     == (facts.is_cleaned_at(record.history, it.tank, it.time) and it.time.day <= record.today)
 
   prove every scene in record.scenes {

@@ -78,8 +78,11 @@ pub type Warning =
 pub fn warning(record: Record, status: Status) -> Warning? {
   if status.standing is not :recalled(_) and not status.has_left_a_risk { return none }
   match (status.standing, entry_day(record, status.group.id)) {
-    (:recalled(left), some(entered)) =>
-      :recalled_for_days(ShortStay { left, served: left - entered, days: status.group.details.days })
+    (:recalled(left), some(entered)) => :recalled_for_days(ShortStay {
+      left,
+      served: left - entered,
+      days: status.group.details.days,
+    })
     (:recalled(on), none) => :recalled_for_exposure(on)
     (_, some(_)) => :gone_short_of_days
     (_, none) => :gone_with_exposure
@@ -111,7 +114,7 @@ pub fn retold(record: Record, exposure: Exposure, contacts: [Contact]) -> Exposu
         and contact.to == exposure.host
         and contact.time == exposure.time
         and record.exposures.find_where(
-          it => it.host == contact.from and record.limits.lets_through(contact, it)
+          it => it.host == contact.from and record.context.lets_through(contact, it)
         ) is some(source) {
       return Exposure { ..exposure, cause: :caught(contact, source) }
     }
@@ -122,7 +125,7 @@ pub fn retold(record: Record, exposure: Exposure, contacts: [Contact]) -> Exposu
 
 // The exposure that a suspect tank's count runs from. Of several on that day, it's the first found.
 pub fn suspicion(record: Record, tank: TankId) -> Exposure? {
-  start = (try record.clean_day(tank, record.today)) - record.limits.suspect_days
+  start = (try record.clean_day(tank, record.today)) - record.context.suspect_days
   record.exposures.first_where(
     it => it.time.day == start and record.is_kept_suspect(tank, record.today, it)
   )

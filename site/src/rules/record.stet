@@ -6,13 +6,13 @@ import ./logbook { Day, Entry, GroupId, TankId }
 import ./origins
 import ./rejoining
 import ./room { Days, Group }
-import ./scenes { Cleaning, Host, Scene, Time }
-import ./tracing { Exposure, Limits }
+import ./scenes { CountedDisinfection, Host, Scene, Time }
+import ./tracing { Exposure, Context }
 
 pub type Record {
   pub readonly today: Day,
   pub readonly history: ProofOnly<List<Entry>>,  // What all the rest was worked out from.
-  pub readonly limits: Limits,
+  pub readonly context: Context,
   pub readonly spells: List<Spell>,
   pub readonly scenes: List<Scene>,
   pub readonly contacts: List<Contact>,
@@ -44,9 +44,9 @@ pub type Record {
   claim every contact: Contact {
     @contacts.has(contact) == any scene in @scenes { contacts.is_shown_in(scene, contact) }
   }
-  // So are the cleanings.
-  claim every it: Cleaning {
-    @limits.cleanings.has(it)
+  // So are the disinfections that count.
+  claim every it: CountedDisinfection {
+    @context.disinfections.has(it)
       == any scene in @scenes { it.time == scene.time and scene.cleans(it.tank) }
   }
   // The exposures that weren't passed on are just the sick days, entrances and mixings.
@@ -55,9 +55,9 @@ pub type Record {
       == origins.is_origin(it, @spells, @scenes, @contacts, @today)
   }
   // Exposure only travels forward in time, along recorded contacts.
-  claim every at in 0..@exposures.size { tracing.is_explained(@exposures, at, @contacts, @limits) }
+  claim every at in 0..@exposures.size { tracing.is_explained(@exposures, at, @contacts, @context) }
   // And it travels along every contact that could carry it.
-  claim every it in @exposures { tracing.is_followed(@exposures, it, @contacts, @limits) }
+  claim every it in @exposures { tracing.is_followed(@exposures, it, @contacts, @context) }
   // The same goes for a restart that's handed on between tankmates.
   claim every at in 0..@exposures.size { rejoining.is_explained(@exposures, at, @contacts) }
   claim every it in @exposures { rejoining.is_followed(@exposures, it, @contacts) }
@@ -65,18 +65,23 @@ pub type Record {
 pub fn Record.new(groups: [Group], suspect_days: Days, history: [Entry], today: Day) -> Record {
   proved require facts.is_in_order(history)
   claim result.today == today and result.history == history
-  claim result.limits.groups == groups and result.limits.suspect_days == suspect_days
+  claim result.context.groups == groups and result.context.suspect_days == suspect_days
 
   spells = illness.spells_in(history)
   played = scenes.replay(history, spells, today)
   found = played.flat_map(scene => contacts.contacts_in(scene))
   restarts = rejoining.spread(origins.find(spells, played, found, today), found)
-  limits = Limits { groups, suspect_days, cleanings: played.flat_map(scene => scene.cleanings()) }
-  exposures = tracing.trace(restarts, found, limits)
+  context = Context {
+    groups,
+    suspect_days,
+    disinfections: played.flat_map(scene => scene.counted_disinfections()),
+  }
+
+  exposures = tracing.trace(restarts, found, context)
   Record {
     today,
     history: proof_only(history),
-    limits,
+    context,
     spells,
     scenes: played,
     contacts: found,
@@ -110,9 +115,9 @@ pub fn Record.latest_illness(self, group: GroupId) -> Day? {
 
 // Whether this exposure has the tank suspect as that day ends.
 pub fn Record.is_kept_suspect(self, tank: TankId, day: Day, it: Exposure) -> Bool {
-  it.time.day <= day < it.time.day + @limits.suspect_days
+  it.time.day <= day < it.time.day + @context.suspect_days
     and it.host == :tank(tank)
-    and not @limits.has_cleaned(it, Time.end_of(day))
+    and not @context.has_cleaned(it, Time.end_of(day))
 }
 
 // The day on which a tank will be clean, going by all that had happened when this day ended. It's
@@ -120,13 +125,13 @@ pub fn Record.is_kept_suspect(self, tank: TankId, day: Day, it: Exposure) -> Boo
 pub fn Record.clean_day(self, tank: TankId, day: Day) -> Int? {
   claim every it in @exposures {
     if @is_kept_suspect(tank, day, it) {
-      result is some(clean) and it.time.day + @limits.suspect_days <= clean
+      result is some(clean) and it.time.day + @context.suspect_days <= clean
     }
   }
 
   claim if result is some(clean) {
     any it in @exposures {
-      @is_kept_suspect(tank, day, it) and it.time.day + @limits.suspect_days == clean
+      @is_kept_suspect(tank, day, it) and it.time.day + @context.suspect_days == clean
     }
   }
 
@@ -134,7 +139,7 @@ pub fn Record.clean_day(self, tank: TankId, day: Day) -> Int? {
     .filter(it => @is_kept_suspect(tank, day, it))
     .map(it => it.time.day)
     .max()
-  start + @limits.suspect_days
+  start + @context.suspect_days
 }
 
 // Every contact and exposure is at a time that has a scene.

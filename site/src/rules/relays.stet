@@ -126,6 +126,6 @@ proof fn sharing_restarts(record: Record, given: Exposure, id: GroupId, mate: Gr
 
     // So its restart is either handed on, or passed on as an illness.
     prove rejoining.hands_on(as_old, given)
-      or tracing.carries(as_old, given, record.limits.days(given.host))
+      or tracing.carries(as_old, given, record.context.days(given.host))
   }
 }

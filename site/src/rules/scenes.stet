@@ -122,19 +122,19 @@ pub spec fn Scene.is_true_to(self, history: [Entry]) -> Bool {
     and every net: Net { @nets.has(net) == facts.is_netted(history, @time.day, net) }
 }
 
-// A disinfection that counted made this tank clean at this time.
-pub data Cleaning { tank: TankId, time: Time }
+// A disinfection that counted, once for each tank that it made clean.
+pub data CountedDisinfection { tank: TankId, time: Time }
 
 pub spec fn Scene.cleans(self, tank: TankId) -> Bool {
   @disinfected == @layout.water_in(tank) and not @layout.has_animals(@layout.water_in(tank))
 }
 
-pub fn Scene.cleanings(self) -> List<Cleaning> {
-  claim every it: Cleaning { result.has(it) == (it.time == @time and @cleans(it.tank)) }
+pub fn Scene.counted_disinfections(self) -> List<CountedDisinfection> {
+  claim every it: CountedDisinfection { result.has(it) == (it.time == @time and @cleans(it.tank)) }
 
   water = @disinfected else return []
   if @layout.has_animals(water) { return [] }
-  @layout.tanks_on(water).map(tank => Cleaning { tank, time: @time })
+  @layout.tanks_on(water).map(tank => CountedDisinfection { tank, time: @time })
 }
 
 spec fn is_opening(opening: Layout, earlier: [Entry], so_far: [Entry]) -> Bool {

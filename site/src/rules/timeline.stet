@@ -87,7 +87,7 @@ fn water_lane(record: Record, tank: TankId, first: Int, last: Int) -> Lane {
 fn water_mark(record: Record, tank: TankId, day: Int) -> Mark? {
   clean_day = record.clean_day(tank, try Day.of(min(day, record.today)))
   if clean_day is none
-      and record.limits.cleanings.any(it => it.tank == tank and it.time.day == day) {
+      and record.context.disinfections.any(it => it.tank == tank and it.time.day == day) {
     return :disinfected
   }
 
@@ -188,10 +188,10 @@ fn has_idle_net(scene: Scene, contact: Contact) -> Bool {
 }
 
 fn has_carried(record: Record, contact: Contact) -> Bool {
-  days = record.limits.days(contact.from)
+  days = record.context.days(contact.from)
   record.exposures_of(contact.from).any(exposure => {
     tracing.carries(contact, exposure, days)
-      and not record.limits.has_cleaned(exposure, contact.time)
+      and not record.context.has_cleaned(exposure, contact.time)
   })
 }
 

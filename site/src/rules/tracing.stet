@@ -1,7 +1,7 @@
 // Follows an illness from host to host, forward in time.
 import ./contacts { Contact }
 import ./room { Days, Group }
-import ./scenes { Cleaning, Host, Time }
+import ./scenes { CountedDisinfection, Host, Time }
 
 pub type Cause =
   | entered         // They went into a quarantine tank from outside.
@@ -12,20 +12,25 @@ pub type Cause =
   // They shared water again with a tankmate whose clock had restarted that day.
   | rejoined(contact: Contact, source: Size)
 
-// Whatever its cause, an exposure restarts a group's clock, or a tank's count. Only an illness
-// travels onward.
+// Whatever its cause, an exposure restarts a group's clock, or a tank's count. An illness travels
+// onward by the contacts that are followed here. A restart from new company is handed on too, but
+// only to tankmates on its own day, which rejoining.stet follows.
 pub data Exposure { host: Host, time: Time, cause: Cause }
 
 pub fn Exposure.is_illness(self) -> Bool { @cause is :sick | :caught(_, _) }
 
 pub fn Exposure.is_from_company(self) -> Bool { @cause is :mixed(_) | :rejoined(_, _) }
 
-// What ends an exposure.
-pub data Limits { groups: List<Group>, suspect_days: Days, cleanings: List<Cleaning> }
+// What the tracer needs to know of the room, to tell when an exposure has ended.
+pub data Context {
+  groups: List<Group>,  // Each has its own number of days.
+  suspect_days: Days,
+  disinfections: List<CountedDisinfection>,
+}
 
 // An exposed group counts as a carrier for as long as its quarantine lasts, and water for as long
 // as it's suspect.
-pub fn Limits.days(self, host: Host) -> Days {
+pub fn Context.days(self, host: Host) -> Days {
   claim if host is :tank(_) { result == @suspect_days }
   claim if @groups.any(group => host == :group(group.id)) {
     any group in @groups { host == :group(group.id) and group.details.days == result }
@@ -36,17 +41,17 @@ pub fn Limits.days(self, host: Host) -> Days {
 }
 
 // Whether this exposure is of a tank that had been cleaned again by that time.
-pub fn Limits.has_cleaned(self, exposure: Exposure, by: Time) -> Bool {
+pub fn Context.has_cleaned(self, exposure: Exposure, by: Time) -> Bool {
   :tank(tank) = exposure.host else return false
-  @cleanings.any(
+  @disinfections.any(
     it => it.tank == tank
       and not it.time.is_no_later_than(exposure.time)
       and it.time.is_no_later_than(by)
   )
 }
 
-// The contact carries this exposure, within both of its limits.
-pub fn Limits.lets_through(self, contact: Contact, exposure: Exposure) -> Bool {
+// The contact carries this exposure, before its days are up or its tank is disinfected.
+pub fn Context.lets_through(self, contact: Contact, exposure: Exposure) -> Bool {
   carries(contact, exposure, @days(exposure.host)) and not @has_cleaned(exposure, contact.time)
 }
 
@@ -76,7 +81,7 @@ pub spec fn is_explained(
   exposures: [Exposure],
   at: Int,
   contacts: [Contact],
-  limits: Limits,
+  context: Context,
 ) -> Bool {
   exposure = exposures[at]
   :caught(contact, source) = exposure.cause else return true
@@ -84,7 +89,7 @@ pub spec fn is_explained(
     and contact.to == exposure.host
     and contact.time == exposure.time
     and source < at
-    and limits.lets_through(contact, exposures[source])
+    and context.lets_through(contact, exposures[source])
 }
 
 // Every contact that could carry this exposure onward has been followed.
@@ -92,22 +97,22 @@ pub spec fn is_followed(
   exposures: [Exposure],
   from: Exposure,
   contacts: [Contact],
-  limits: Limits,
+  context: Context,
 ) -> Bool {
   every contact in contacts {
-    if limits.lets_through(contact, from) { has_reached(exposures, contact) }
+    if context.lets_through(contact, from) { has_reached(exposures, contact) }
   }
 }
 
 // Adds all that's caught to the exposures that need no tracing. The search is breadth first, and
 // only turns to a tank when every group so far has been followed. So each is explained by a short
 // chain, which only leads through water if it has to.
-pub fn trace(origins: [Exposure], contacts: [Contact], limits: Limits) -> List<Exposure> {
+pub fn trace(origins: [Exposure], contacts: [Contact], context: Context) -> List<Exposure> {
   proved require every origin in origins { origin.cause is not :caught(_, _) }
   claim origins.is_prefix_of(result)
   claim every at in origins.size..result.size { result[at].cause is :caught(_, _) }
-  claim every at in 0..result.size { is_explained(result, at, contacts, limits) }
-  claim every exposure in result { is_followed(result, exposure, contacts, limits) }
+  claim every at in 0..result.size { is_explained(result, at, contacts, context) }
+  claim every exposure in result { is_followed(result, exposure, contacts, context) }
 
   // Years of contacts are too many to search again for each exposure.
   given = contacts.group_by(contact => contact.from)
@@ -118,7 +123,7 @@ pub fn trace(origins: [Exposure], contacts: [Contact], limits: Limits) -> List<E
     // nothing has been missed.
     invariant next_tank <= next_group <= found.size and every at in 0..next_group {
       if at < next_tank or found[at].host is :group(_) {
-        is_followed(found, found[at], contacts, limits)
+        is_followed(found, found[at], contacts, context)
       }
     }
 
@@ -128,7 +133,7 @@ pub fn trace(origins: [Exposure], contacts: [Contact], limits: Limits) -> List<E
     next = if is_for_groups { next_group } else { next_tank }
     if (found[next].host is :group(_)) == is_for_groups
         and given.get(found[next].host) is some(own) {
-      follow(edit found, edit reached, next, own, limits)
+      follow(edit found, edit reached, next, own, context)
     }
 
     if is_for_groups { next_group += 1 } else { next_tank += 1 }
@@ -152,23 +157,23 @@ fn follow(
   edit reached: Set<(Host, Time)>,
   source: Size,
   contacts: [Contact],
-  limits: Limits,
+  context: Context,
 ) {
   proved require source < found.size and is_index_of(reached, found)
   claim (old found).is_prefix_of(found) and is_index_of(reached, found)
   claim every at in old found.size..found.size {
-    found[at].cause is :caught(_, _) and is_explained(found, at, contacts, limits)
+    found[at].cause is :caught(_, _) and is_explained(found, at, contacts, context)
   }
 
-  claim is_followed(found, found[source], contacts, limits)
+  claim is_followed(found, found[source], contacts, context)
 
   exposure = copy found[source]
   if not exposure.is_illness() { return }
-  days = limits.days(exposure.host)
+  days = context.days(exposure.host)
   for contact in contacts {
     if carries(contact, exposure, days)
         and not reached.has((contact.to, contact.time))
-        and not limits.has_cleaned(exposure, contact.time) {
+        and not context.has_cleaned(exposure, contact.time) {
       reached.add((contact.to, contact.time))
       found.push(Exposure { host: contact.to, time: contact.time, cause: :caught(contact, source) })
     }

@@ -10,10 +10,10 @@ fn net(time: Time, from: GroupId, to: GroupId) -> Contact {
 
 // What's traced if Ann is sick on day 5, and every quarantine is ten days long.
 fn traced(contacts: [Contact], cause: Cause = :sick) -> List<Exposure> {
-  trace([Exposure { host: :group(ann), time: at(5), cause }], contacts, Limits {
+  trace([Exposure { host: :group(ann), time: at(5), cause }], contacts, Context {
     groups: room_with([]).groups,
     suspect_days: 21,
-    cleanings: [],
+    disinfections: [],
   })
 }
 

@@ -32,7 +32,7 @@ pub proof fn only_chains_are_followed(room: Room, board: Board, at: Size) {
   :caught(contact, source) = caught.cause else return
   spec given = board.record.exposures[source]
   evidence.contacts_are_as_logged(board.record, contact)
-  evidence.cleanings_are_as_logged(board.record, given, contact.time)
+  evidence.disinfections_are_as_logged(board.record, given, contact.time)
   if contact.from is :group(_) { giver_is_known(room, board, contact) }
   prove chains.passes_on(board.record.history, room, given.time, contact)
   if given.cause is :sick and given.host is :group(sick) {
@@ -122,8 +122,8 @@ proof fn link_is_followed(room: Room, board: Board, given: Exposure, contact: Co
   prove facts.is_eventful(board.record.history, contact.time.day)
 
   evidence.contacts_are_as_logged(board.record, contact)
-  evidence.cleanings_are_as_logged(board.record, given, contact.time)
-  prove tracing.carries(contact, given, board.record.limits.days(given.host))
+  evidence.disinfections_are_as_logged(board.record, given, contact.time)
+  prove tracing.carries(contact, given, board.record.context.days(given.host))
 }
 
 // The chain that the record gives for an exposure, and the sick day that it leads back to.

@@ -50,7 +50,7 @@ pub proof fn suspect_water_stays_suspect(
   rule_1_forward.every_chain_is_followed(room, board, route.first_day, route.chain)
   if board.record.exposures.first_where(it => it.host == :tank(tank) and it.time == since)
       is some(given) {
-    evidence.cleanings_are_as_logged(board.record, given, Time.end_of(board.today()))
+    evidence.disinfections_are_as_logged(board.record, given, Time.end_of(board.today()))
   }
 }
 
@@ -79,7 +79,7 @@ pub proof fn suspect_water_has_a_reason(room: Room, board: Board, tank: TankId) 
   // A tank is never sick, and has no clock to restart.
   prove latest.cause is :caught(_, _)
   rule_1_forward.only_chains_are_followed(room, board, at)
-  evidence.cleanings_are_as_logged(record, latest, Time.end_of(record.today))
+  evidence.disinfections_are_as_logged(record, latest, Time.end_of(record.today))
   spec route = Route {
     first_day: rule_1_forward.first_day_behind(record.exposures, at),
     chain: rule_1_forward.chain_behind(record.exposures, at),
@@ -175,11 +175,11 @@ proof fn count_is_no_older(room: Room, board: Board, tank: TankId, mate: TankId)
   evidence.turns_place_tanks(record.history, mate, record.today + 1)
   evidence.days_in_turn(record.history, record.today)
   evidence.exposures_are_in_scenes(record, given)
-  evidence.cleanings_are_as_logged(record, given, Time.end_of(record.today))
+  evidence.disinfections_are_as_logged(record, given, Time.end_of(record.today))
   tank_keeps_up(record, given, tank, mate, dusk)
   if record.exposures.first_where(it => has_kept_up(record, given, it, mate, dusk)) is some(own) {
-    evidence.cleanings_are_as_logged(record, own, dusk)
-    evidence.cleanings_are_as_logged(record, own, Time.end_of(record.today))
+    evidence.disinfections_are_as_logged(record, own, dusk)
+    evidence.disinfections_are_as_logged(record, own, Time.end_of(record.today))
     prove record.is_kept_suspect(mate, record.today, own)
   }
 }
@@ -195,7 +195,7 @@ spec fn has_kept_up(
   own.host == :tank(mate)
     and given.time.is_no_later_than(own.time)
     and own.time.is_no_later_than(time)
-    and not record.limits.has_cleaned(own, time)
+    and not record.context.has_cleaned(own, time)
 }
 
 // Whichever tank shares a suspect tank's water has been suspect since that one was. The two were
@@ -212,7 +212,7 @@ pub proof fn tank_keeps_up(
   require given.host == :tank(tank) and mate != tank
   require facts.is_a_turn(record.history, time) and time.day <= record.today
   require given.time.is_no_later_than(time)
-    and time.day < given.time.day + record.limits.suspect_days
+    and time.day < given.time.day + record.context.suspect_days
   require not facts.is_cleaned_between(record.history, tank, given.time, time)
   require are_one_water(record.history, tank, mate, time)
   decreases (time.day, time.turn)
@@ -238,15 +238,15 @@ pub proof fn tank_keeps_up(
         is some(own) {
       // A disinfection that cleaned the mate just now would have cleaned this tank too.
       prove not facts.is_cleaned_at(record.history, tank, time)
-      evidence.cleanings_are_as_logged(record, own, previous)
-      evidence.cleanings_are_as_logged(record, own, time)
+      evidence.disinfections_are_as_logged(record, own, previous)
+      evidence.disinfections_are_as_logged(record, own, time)
     }
   } else {
     spec water = facts.water_in(facts.turns_by(record.history, time), tank)
     spec join = Contact { time, from: :tank(tank), to: :tank(mate), via: :meeting(water) }
     evidence.contacts_are_as_logged(record, join)
-    evidence.cleanings_are_as_logged(record, given, time)
-    prove record.contacts.has(join) and record.limits.lets_through(join, given)
+    evidence.disinfections_are_as_logged(record, given, time)
+    prove record.contacts.has(join) and record.context.lets_through(join, given)
     prove tracing.has_reached(record.exposures, join)
   }
 }
@@ -268,13 +268,13 @@ proof fn whole_water_is_reached(record: Record, given: Exposure, tank: TankId, m
   spec alike = Contact { ..contact, to: :tank(mate) }
   if facts.is_contact(record.history, alike) {
     evidence.contacts_are_as_logged(record, alike)
-    prove record.limits.lets_through(alike, record.exposures[source])
+    prove record.context.lets_through(alike, record.exposures[source])
     prove tracing.has_reached(record.exposures, alike)
   } else {
     spec join = Contact { ..alike, from: :tank(tank) }
     prove facts.is_contact(record.history, join)
     evidence.contacts_are_as_logged(record, join)
-    prove record.limits.lets_through(join, given)
+    prove record.context.lets_through(join, given)
     prove tracing.has_reached(record.exposures, join)
   }
 }
