@@ -7,6 +7,7 @@ import ./rules/logbook { Day, Entry, Event, GroupId, Loop, TankId, Water }
 import ./rules/preview { Choice, Effect, Recall, TankEffect }
 import ./rules/reasons { ShortStay, Warning }
 import ./rules/scenes { Host, Layout }
+import ./rules/telling
 import ./rules/tracing { Cause, Exposure }
 import ./store
 
@@ -113,7 +114,7 @@ fn restart(exposure: Exposure) -> Text {
 
 fn giver(contact: Contact) -> Text {
   if contact.from is :group(id) { return group(id) }
-  source = reasons.source_water(store.board.record, contact) else return "suspect water"
+  source = telling.source_water(store.board.record, contact) else return "suspect water"
   "suspect water in {water(source)}"
 }
 
@@ -121,12 +122,12 @@ fn giver(contact: Contact) -> Text {
 fn is_plain_water(contact: Contact) -> Bool {
   contact.from is :tank(_)
     and contact.via is :meeting(shared)
-    and reasons.source_water(store.board.record, contact) == shared
+    and telling.source_water(store.board.record, contact) == shared
 }
 
 // Who or what was exposed at one step of a chain.
 pub fn exposed(step: Exposure) -> Text {
-  if step.host is :tank(_) and reasons.water_of(store.board.record, step) is some(it) {
+  if step.host is :tank(_) and telling.water_of(store.board.record, step) is some(it) {
     "Water in {water(it)}"
   } else {
     host(step.host)

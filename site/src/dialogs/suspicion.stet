@@ -2,7 +2,8 @@
 import widgets/dialog
 import ../calendar
 import ../rules/logbook { TankId }
-import ../rules/reasons
+import ../rules/telling
+import ../rules/water_reasons
 import ../store
 import ../views/chain { Chain }
 import ../words
@@ -30,9 +31,9 @@ pub view Suspicion(tank: TankId) {
           }
         </p>
       </hgroup>
-      if reasons.suspicion(store.board.record, tank) is some(cause) {
+      if water_reasons.latest_cause(store.board.record, tank) is some(cause) {
         <Chain last={cause}>"Why its count runs from {calendar.short(cause.time.day)}"</Chain>
-        if reasons.water_of(store.board.record, cause) is some(then) and then != @water {
+        if telling.water_of(store.board.record, cause) is some(then) and then != @water {
           <p class="muted">"{words.tank(tank)} kept that count when its plumbing changed."</p>
         }
       }

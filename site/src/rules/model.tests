@@ -5,8 +5,8 @@ import random
 import ./board { Board, Standing, Status }
 import ./helpers { day, room_with }
 import ./logbook { Entry, Event, GroupId, Line, Loop, TankId }
-import ./reasons
 import ./room { Details, Room }
+import ./water_reasons
 
 pub const last_day = 12
 const longest_quarantine = 7
@@ -380,7 +380,7 @@ fn voids_in(room: Room, shown: Board) -> List<Bool> {
       not is_struck and entry.day <= shown.today() and entry.event is :disinfected(_)
     })
     .sorted_by(at => room.lines[at].entry.day)
-    .map(at => reasons.is_void(shown.record, room.lines, at))
+    .map(at => water_reasons.is_void_disinfection(shown.record, room.lines, at))
 }
 
 fn expect_agreement(story: Story) {

@@ -1,9 +1,9 @@
 // Why a group stands where it does, for the page to put into words.
 import ./board { Status }
-import ./contacts { Contact }
-import ./logbook { Day, GroupId, Line, TankId, Water }
+import ./logbook { Day, GroupId }
 import ./record { Record }
 import ./room { Days }
+import ./telling
 import ./tracing { Exposure }
 
 // What most needs to be known about a group, with the most urgent first.
@@ -100,93 +100,16 @@ pub fn latest_cause(record: Record, group: GroupId) -> Exposure? {
   day = try record.latest_exposure(group)
   record.exposures
     .filter(it => it.host == :group(group) and it.time.day == day)
-    .map(it => retold(record, it, record.contacts))
+    .map(it => telling.retold(record, it, record.contacts))
     .min_by(it => rank(record, it))
-}
-
-// The record lists one way in which a group caught an illness at each time. If that's only an echo,
-// and suspect water exposed the group too by one of these contacts, then the water is what's told.
-pub fn retold(record: Record, exposure: Exposure, contacts: [Contact]) -> Exposure {
-  :caught(listed, _) = exposure.cause else return exposure
-  if listed.via is :net(_) or not is_echo(record, exposure) { return exposure }
-  for contact in contacts {
-    if contact.from is :tank(_)
-        and contact.to == exposure.host
-        and contact.time == exposure.time
-        and record.exposures.find_where(
-          it => it.host == contact.from and record.context.lets_through(contact, it)
-        ) is some(source) {
-      return Exposure { ..exposure, cause: :caught(contact, source) }
-    }
-  }
-
-  exposure
-}
-
-// The exposure that a suspect tank's count runs from. Of several on that day, it's the first found.
-pub fn suspicion(record: Record, tank: TankId) -> Exposure? {
-  start = (try record.clean_day(tank, record.today)) - record.context.suspect_days
-  record.exposures.first_where(
-    it => it.time.day == start and record.is_kept_suspect(tank, record.today, it)
-  )
 }
 
 fn rank(record: Record, exposure: Exposure) -> Int {
   match exposure.cause {
     :sick => 0
-    :caught(_, _) => if is_echo(record, exposure) { 4 } else { 1 }
+    :caught(_, _) => if telling.is_echo(record, exposure) { 4 } else { 1 }
     :entered => 2
     :mixed(_) => 3
     :rejoined(_, _) => 5
   }
-}
-
-// Shared water hands an exposure straight back to the group that brought it. That's no news, unless
-// it came back by way of suspect water.
-pub fn is_echo(record: Record, exposure: Exposure) -> Bool {
-  chain = tracing.chain_to(record.exposures, exposure)
-  since_water = chain[chain.find_last_where(step => step.host is :tank(_)) else 0..]
-  since_water.count(step => step.host == exposure.host) > 1
-}
-
-// The water that a contact came from. Two waters that have just been joined are still told apart.
-pub fn source_water(record: Record, contact: Contact) -> Water? {
-  scene = try record.scene_at(contact.time)
-  if contact.via is :meeting(_) {
-    scene.before.water_at(contact.from)
-  } else {
-    scene.layout.water_at(contact.from)
-  }
-}
-
-// The water that was exposed, or that the group was on.
-pub fn water_of(record: Record, exposure: Exposure) -> Water? {
-  (try record.scene_at(exposure.time)).layout.water_at(exposure.host)
-}
-
-// The chain that led to an exposure. When two waters are joined, the tanks of each expose those of
-// the other, which is shown as one step.
-pub fn steps_to(record: Record, last: Exposure) -> List<Exposure> {
-  tracing.chain_to(record.exposures, last).filter(step => {
-    :caught(contact, source) = step.cause else return true
-    not (contact.via is :meeting(_)
-      and contact.from is :tank(_)
-      and record.exposures[source].time == step.time)
-  })
-}
-
-// Whether this line is a disinfection that isn't struck out but cleans nothing, because the logbook
-// now shows animals on that water, or that tank on a loop.
-pub fn is_void(record: Record, lines: [Line], position: Size) -> Bool {
-  Line { entry, is_struck } = lines[position]
-  :disinfected(water) = entry.event else return false
-  if is_struck { return false }
-
-  // The same water may be disinfected more than once in a day.
-  earlier = lines[..position].count(
-    it => not it.is_struck and it.entry.day == entry.day and it.entry.event == entry.event
-  )
-  own = record.scenes.filter(it => it.time.day == entry.day and it.disinfected == water)
-  scene = own.get(earlier) else return false
-  scene.layout.has_animals(water) or (water is :in_tank(tank) and scene.layout.loops.has(tank))
 }

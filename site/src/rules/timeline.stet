@@ -3,9 +3,9 @@
 import ./board { Board, Status }
 import ./contacts { Contact }
 import ./logbook { Day, Entry, TankId, Water }
-import ./reasons
 import ./record { Record }
 import ./scenes { Host, Scene }
+import ./telling
 import ./tracing { Exposure }
 
 // What one day was for one group or tank.
@@ -54,7 +54,7 @@ fn water_links(record: Record, first: Int, last: Int) -> List<Contact> {
   var links = Set<Contact>()
   for exposure in record.exposures {
     candidates = from_water.get((exposure.host, exposure.time)) else continue
-    var cause = reasons.retold(record, exposure, candidates).cause
+    var cause = telling.retold(record, exposure, candidates).cause
     while cause is :caught(contact, source)
         and (contact.from is :tank(_) or contact.to is :tank(_)) {
       if first <= contact.time.day <= last { links.add(contact) }
@@ -199,7 +199,7 @@ fn has_carried(record: Record, contact: Contact) -> Bool {
 // arrow.
 fn water_that_began(record: Record, exposure: Exposure) -> Contact? {
   :caught(contact, _) = exposure.cause else return none
-  if contact.via is :net(_) | :stay(_) | :meeting(_) or reasons.is_echo(record, exposure) {
+  if contact.via is :net(_) | :stay(_) | :meeting(_) or telling.is_echo(record, exposure) {
     return none
   }
 

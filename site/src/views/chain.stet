@@ -1,6 +1,6 @@
 // The steps by which a group or a tank came to be exposed.
 import ../calendar
-import ../rules/reasons
+import ../rules/telling
 import ../rules/tracing { Exposure }
 import ../store
 import ../words
@@ -12,7 +12,7 @@ pub view Chain(last: Exposure, children: view()) {
   <section class="listing">
     <h3>children()</h3>
     <ol class="chain">
-      for at, step in reasons.steps_to(store.board.record, last) key at {
+      for at, step in telling.steps_to(store.board.record, last) key at {
         <li>
           if step.host is :tank(_) { <WaterPortrait/> }
           if step.host is :group(id) and store.room.group(id) is some(group) {

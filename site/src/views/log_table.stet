@@ -5,7 +5,7 @@ import time
 import extra/data_table { DataTable, Query, Sort }
 import ../calendar
 import ../rules/logbook { Event, Line }
-import ../rules/reasons
+import ../rules/water_reasons
 import ../store
 import ../words
 import ./correct_button { CorrectButton }
@@ -38,7 +38,7 @@ fn row_of(position: Size, line: Line) -> Row {
     what: words.event(line.entry.event),
     note: line.entry.note,
     is_struck: line.is_struck,
-    is_void: reasons.is_void(store.board.record, store.room.lines, position),
+    is_void: water_reasons.is_void_disinfection(store.board.record, store.room.lines, position),
   }
 }
 
