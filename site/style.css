@@ -108,7 +108,13 @@ del { color: var(--muted-foreground) }
 .listing h3 { margin: 0 0 0.6rem; font-size: 0.9rem }
 .listing :is(ol, ul) { display: grid; gap: 0.5rem; margin: 0; padding: 0 }
 .listing li { display: flex; align-items: center; gap: 0.75rem; margin: 0 }
-.listing li > div { display: grid; flex: 1; min-width: 0; line-height: 1.35; overflow-wrap: anywhere }
+.listing li > div {
+  display: grid;
+  flex: 1;
+  min-width: 0;
+  line-height: 1.35;
+  overflow-wrap: anywhere;
+}
 .listing small { color: var(--muted-foreground); font-size: 0.8125rem }
 
 main { position: relative }
