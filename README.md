@@ -1,13 +1,181 @@
 # Aquarium Quarantine Board
 
-A board that moves sea creatures toward release from quarantine, and restarts the right clocks when
-tanks turn out to have shared water or nets. It runs in the browser with no server, and keeps its
-room there. It's written in Stet, whose pages are experimental.
+This board is for the technician of an aquarium room, where new animals have to spend a set time
+apart before they join the research tanks. You log where each group goes, which tanks share water,
+which nets are borrowed and who falls sick. The board follows those contacts forward in time,
+restarts the clocks of the groups that were exposed, and tells you when each can be cleared. Before
+you put a group in a tank, it shows how much that would delay the animals already there.
 
-    stet run --watch    # serves it at http://127.0.0.1:8080, with Node 22.15 or later
-    stet test           # some tests need Chromium
-    stet prove
-    stet release        # writes the site to site/dist
+## Running it
+
+The board is a web page with no server, and it keeps your room in your browser. It's written in
+Stet, whose pages are experimental. Run this in the project's folder, with Node 22.15 or later, and
+then open http://127.0.0.1:8080.
+
+    stet run --watch
+
+To put it on a web host, run `stet release`, which writes the site to site/dist.
+
+## A first try
+
+A first visit opens on a sample room, a week into an outbreak. The Clownfish are sick, and are in
+the tank called Hospital. The sample is dated back from the day that it's loaded, so these steps go
+the same way on any day. If you've used the page before, save a copy of your room from the ⋯ menu,
+and then choose "Load the sample room" there.
+
+1. **Give a new group a tank.** Press "Choose a tank" on the Day octopus's card. Q8 is empty, so it
+   comes first, with "No delay". Q6 reads "+16 days", because new company would restart the Moon
+   jellies. Pick Q8, and press "Put them in Q8". The octopus now reads "0 of 21 days".
+2. **Log a contact.** The Moon jellies read "16 of 21 days". Press "Borrowed net", and say that it
+   was used first in Hospital and then in Q6, leaving the date as today. The form shows that this
+   costs the jellies "+16 days". Press "Log the net". They're now Exposed, and read "0 of 21 days".
+3. **Correct a mistake.** Open the Logbook, press "Strike out" on that net's line, and then press
+   "Strike it out". Back on the Board, the jellies read "16 of 21 days" again.
+4. **Clear a group.** The Bat stars read "21 of 21 days". Press "Clear" on their card, and they move
+   to the Cleared column.
+
+When you're ready for your own animals, choose "Start an empty room" from the ⋯ menu.
+
+## Using it
+
+- **Lift a card,** and every tank shows how much that choice would delay the animals already there.
+  Drop it in a tank to start its clock, and in Cleared when its days are done. The keys work too,
+  and so do the buttons.
+- **Log shared water, a borrowed net or an illness,** dated back to when it happened. Each form
+  shows whose clock and which water would change before you save it.
+- **Press a group's name** for its sheet, which has the chain of contacts that set its clock. From
+  there you can edit the group, or log a move, a recovery or a loss. If it's in a tank but left
+  while nobody was at the board, you can log an earlier clearance.
+- **Open a tank's menu** to see why its water is suspect, or to log a disinfection.
+- **Open the Timeline** to see every group's days, with arrows for how an illness traveled. Water
+  that has exposed a group gets its own lane, in the weeks when the illness went through it.
+- **Open the Logbook** to strike out a mistake. To mend a date, strike the line out and log it
+  again.
+- **Use the ⋯ menu** to set how long water stays suspect, to save a copy to a file, or to open one.
+
+## The rules
+
+These four always hold.
+
+1. Exposure only travels forward in time, along recorded contacts.
+2. No group is cleared until it has completed its full number of days since its latest exposure.
+3. Striking out a mistaken contact gives the same board as if it had never been entered.
+4. A suspect tank only turns clean when its full days are up, or by a disinfection while no animals
+   were on its water.
+
+Rules 1 and 3 hold for water as they do for groups, and no exposure of either is missed.
+
+The brief leaves the rest open, so the rules below were decided here. A veterinarian should read
+them before anyone relies on the board. In them, *a water* is a loop with all its tanks, or a tank
+on its own.
+
+### Clocks
+
+- Each group has its own number of days, which is 21 unless it's changed. The day of an exposure is
+  day 0, so a group that's exposed on March 1 can be cleared on March 22, at any hour.
+- A clock starts when its group enters a tank from outside the room, even if it only left that day.
+- When two groups begin to share a water, both start again, even if nobody is sick. Two that began
+  the day on the same water, and have stayed in the room, aren't new to each other.
+- A group whose clock has restarted that day restarts everyone on the water that it rejoins, and
+  they do the same in turn. That alone is no illness risk. A visit to empty water restarts nobody.
+
+### Illness and nets
+
+- A sick group exposes itself and everyone on its water, on each day that it's sick.
+- An exposed group is a *carrier* for its own number of days, and passes that on by any net or new
+  company. It doesn't go on exposing the tankmates that it already has, or none of them could ever
+  be cleared.
+- A net goes one way, from all the water of one tank to all the water of the other. It carries
+  nothing while its two tanks share water.
+- Nothing is traced inside the research tanks.
+
+### Suspect water
+
+- Empty or not, a water turns suspect when a group on it is sick or is exposed, when a carrier comes
+  to share it, or when a net comes from other water that's suspect or has a carrier. It also does
+  when it's joined to suspect water, which starts one count for both.
+- That day is its day 0. It's clean on day 21, or on the room's own number, from 1 to 365.
+- A tank that leaves a loop keeps the loop's count. A loop with no tanks carries nothing, so the
+  first tank to go onto one keeps its own count too.
+- A group is exposed when it comes onto water that's already suspect, even water that it left that
+  day, or when its water is joined to such water or gets a net from it.
+- Suspect water doesn't go on exposing the groups that stay on it, and they can be cleared. A
+  carrier that moves to clean, empty water keeps its clock, and a move within one loop exposes
+  nobody.
+
+### Disinfection
+
+- A disinfection cleans a whole water, and undoes no earlier exposure. It's refused for one tank of
+  a loop, for water with animals on it, and for a future day.
+- If another line or a correction shows animals there, or that tank on a loop, the disinfection
+  cleans nothing and the Logbook marks it "Doesn't count". No line is refused for its sake, and a
+  struck one can always be restored.
+
+### The order of a day
+
+- A day's moves, clearances, losses, changes of loop and disinfections count in the order that they
+  were logged. So a line that's logged late gives the same board as if it had been logged last thing
+  on its own day, and a newcomer that's logged first has met that day's leaver.
+- A net counts for its whole day, so it can carry illness in or out on the day of a disinfection.
+- Sorted oldest first, the Logbook has each day's lines in the order that they were logged. Newest
+  first is the exact reverse.
+
+### Clearances
+
+- A group has to be in a tank as the day of its clearance ends.
+- A clearance for today needs the days complete, whether it's made by a button, a drag or the form.
+  The buttons and a drag are always for today, and have no form.
+- A clearance for an earlier day doesn't need the days complete. It's refused if the group has a
+  move, another clearance or a loss on a later day, unless that's struck out. What reached the tank
+  since doesn't count against the group.
+- A dragged card is only cleared if you let go over the Cleared column, heading included. Anywhere
+  else, nothing is logged without a form.
+- A cleared group's card is put away after 30 days. The column still counts it, and can show it.
+
+### Recalls
+
+- A cleared group is recalled to Observation if its days weren't complete when it left, or if it has
+  fallen sick since. That's so whether the clearance or the bad news was logged first, so late news
+  of a net and a clearance gives the same board in either order. Correcting the mistake behind a
+  recall lifts it.
+- A group is judged by the clearance that took it out of its tank. A later one with no move between
+  changes nothing.
+- A recalled group reads "Waits for a tank", even if it's sick, and can't be cleared. Its bar reads
+  0 days, since its clock starts again when it enters a tank.
+- If its clock ran from the day that it went into a tank, its card and its sheet say how far it got,
+  as in "Left Feb 25, after 22 of 30 days". Otherwise the card names what restarted it.
+
+### Losses
+
+- A loss ends a group's story. No line, new or restored, may have the group here on a later day, or
+  put it back in a tank later that day. To log a move on that day, strike the loss out first.
+- A lost group has no card, but its name is still on the Timeline. If it would otherwise stand
+  recalled, there's no banner, but its sheet says "Research tanks at risk".
+
+### Previews and choosing a tank
+
+- Tanks are ranked by illness, then recalls, then delay.
+- A tank's delay adds up the days that the other groups would lose. A move that's dated back can
+  also give days back to some, and those are listed but aren't taken off.
+- A recall is shown beside the delay. A recalled group's wait counts as its full days, as if it came
+  back today.
+- A change that leaves a lost group's sheet with "Research tanks at risk" says so in its preview,
+  and that includes the loss of a recalled group. It ranks as a recall, and adds no days.
+- Suspect water is an illness risk to a group that would come onto it, even one that's sick or has
+  been exposed since. Only turning water suspect is no risk, and adds no days.
+
+### Forms, edits and saved rooms
+
+- In every form, the keyboard stays in its field until you move it.
+- Two tanks can't have the same name, and nor can two groups that arrived on the same day.
+- An edit writes no line in the logbook. Editing a group's days also changes how long it's a
+  carrier. So that form, like the one for the days that water stays suspect, shows whose clock,
+  exposure or recall would change.
+- An edit is refused if another tab has changed that group, tank or number since the form opened.
+- A room that was saved without the days that water stays suspect opens with 21. One that was edited
+  by hand so that it has no ids left still opens, but refuses additions.
+- If the browser's room can't be read, a warning offers to save its text to a file, exactly as it
+  was. The warning stays until you dismiss it and confirm, which erases that text.
 
 ## Limits
 
@@ -32,113 +200,9 @@ room there. It's written in Stet, whose pages are experimental.
   warns of that and gives the day. Report a new illness from that day on.
 - A browser that's killed can lose its last saves. Only a saved copy covers that.
 
-## Using it
-
-A first visit opens on a sample room, a week into an outbreak.
-
-- **Lift a card,** and every tank shows how much that choice would delay the animals already there.
-  Drop it in a tank to start its clock, and in Cleared when its days are done. It's only cleared if
-  you let go over that column, heading included, and anywhere else nothing is logged without a form.
-  The keys work too, and so do the buttons.
-- **Log shared water, a borrowed net or an illness,** dated back to when it happened. Each form
-  shows whose clock and which water would change before you save it. In every form, the keyboard
-  stays in its field until you move it.
-- **Press a group's name** for its sheet, which has the chain of contacts that set its clock, and
-  logs a recovery or a loss. The **Timeline** draws every group's days, with arrows for how an
-  illness traveled.
-- **Log an earlier clearance** from the sheet of a group that's in a tank, if it left while nobody
-  was at the board. If that was too soon, the preview shows a recall. The Clear buttons and dragging
-  to Cleared are for today, and have no form.
-- **A tank's menu** says why its water is suspect, and logs a disinfection. Water that has exposed a
-  group gets its own lane on the Timeline, in the weeks when the illness went through it.
-- **Strike out a mistake** in the **Logbook**. To mend a date, strike the line out and log it again.
-  Oldest first, a day's lines are in the order that they were logged, and newest first is the exact
-  reverse. A group that's lost has no card, but its name is still on the Timeline.
-- The ⋯ menu sets how long water stays suspect, saves a copy to a file, opens one, and starts an
-  empty room.
-- If the browser's room can't be read, a warning offers to save its text to a file, exactly as it
-  was. The warning stays until you dismiss it and confirm, which erases that text.
-
-## The rules
-
-1. Exposure only travels forward in time, along recorded contacts.
-2. No group is cleared until it has completed its full number of days since its latest exposure.
-3. Striking out a mistaken contact gives the same board as if it had never been entered.
-4. A suspect tank only turns clean when its full days are up, or by a disinfection while no animals
-   were on its water.
-
-Rules 1 and 3 hold for water as they do for groups, and no exposure of either is missed.
-
-The brief leaves the rest open, so these were decided here. A veterinarian should read them before
-anyone relies on the board.
-
-- Each group has its own number of days, which is 21 unless it's changed. The day of an exposure is
-  day 0, so a group that's exposed on March 1 can be cleared on March 22, at any hour.
-- A clock starts when its group enters a tank from outside the room, even if it only left that day.
-  When two groups begin to share a tank or a loop, both start again, even if nobody is sick. Two
-  that began the day on the same water, and have stayed in the room, aren't new to each other.
-- A group whose clock has restarted that day restarts everyone on the water that it rejoins, and
-  they do the same in turn. That alone is no illness risk. A visit to empty water restarts nobody.
-- A sick group exposes itself and everyone on its water, on each day that it's sick. An exposed
-  group is a carrier for its own number of days, and passes that on by any net or new company. It
-  doesn't go on exposing the tankmates that it already has, or none of them could ever be cleared.
-- A net goes one way, from all the water of one tank to all the water of the other. It counts for
-  its whole day, while the moves of a day count in the order that they were logged. It carries
-  nothing while its two tanks share water.
-- A water is a loop with all its tanks, or a tank on its own. Empty or not, it turns suspect when a
-  group on it is sick or is exposed, when a carrier comes to share it, when a net comes from other
-  water that's suspect or has a carrier, and when it's joined to suspect water, which starts one
-  count for both. That day is its day 0. It's clean on day 21, or on the room's own number, from 1
-  to 365.
-- A tank that leaves a loop keeps the loop's count. A loop with no tanks carries nothing, so the
-  first tank to go onto one keeps its own count too.
-- A group is exposed when it comes onto water that's already suspect, even water that it left that
-  day, or when its water is joined to such water or gets a net from it. Suspect water doesn't go on
-  exposing the groups that stay on it, and they can be cleared. A carrier that moves to clean, empty
-  water keeps its clock, and a move within one loop exposes nobody.
-- A disinfection cleans a whole loop, or a tank on its own water, and undoes no earlier exposure. It
-  takes its place among its day's moves, so a net can still carry illness in or out on that day.
-  It's refused for one tank of a loop, for water with animals on it, and for a future day.
-- If another line or a correction shows animals there, or that tank on a loop, the disinfection
-  cleans nothing and the Logbook marks it "Doesn't count". No line is refused for its sake, and a
-  struck one can always be restored.
-- A clearance can be logged for an earlier day, and gives the same board as if it had been logged
-  last thing on that day. The group has to have been in a tank as that day ended. What reached the
-  tank since doesn't count against it. If its days weren't complete, or it has fallen sick since,
-  the clearance is accepted and the group is recalled. So late news of a net and a clearance gives
-  the same board in either order.
-- An earlier clearance is refused if the group has a move on a later day that isn't struck out.
-  Another clearance or a loss is a move too. One for today needs the days complete, whether it's
-  made by a button, a drag or the form.
-- Nothing is traced inside the research tanks.
-- If late news shows that a group was cleared too soon, or it falls sick afterward, it's recalled to
-  Observation. It reads "Waits for a tank", even if it's sick, and can't be cleared. Its clock
-  starts when it enters a tank, and a preview counts its wait as its full days, as if it came back
-  today.
-- If a recalled group's clock ran from the day that it went into a tank, its card and its sheet say
-  how far it got, as in "Left Feb 25, after 22 of 30 days". Otherwise the card names what restarted
-  it.
-- A group is judged by the clearance that took it out of its tank. A later one with no move between
-  changes nothing. Correcting the mistake behind a recall lifts it.
-- A lost group that would otherwise stand recalled has no card or banner, but its sheet says
-  "Research tanks at risk". So does the preview of a change that brings this about, including the
-  loss of a recalled group. That ranks as a recall, and adds no days.
-- A tank's delay adds up the days that the other groups would lose. A move that's dated back can
-  also give days back to some, and those are listed but aren't taken off. It can recall a group
-  too, which is shown beside the delay. Tanks are ranked by illness, then recalls, then delay.
-- Suspect water is an illness risk to a group that would come onto it, even one that's sick or has
-  been exposed since. Only turning water suspect is no risk, and adds no days.
-- A loss ends a group's story. No line, new or restored, may have the group here on a later day, or
-  put it back in a tank later that day. To log a move on that day, strike the loss out first.
-- A room that was edited by hand so that it has no ids left still opens, but refuses additions.
-- Two tanks can't have the same name, and nor can two groups that arrived on the same day.
-- Editing a group's days also changes how long it's a carrier, so the Edit form shows whose clock,
-  exposure or recall would change. An edit writes no line in the logbook.
-- The days that water stays suspect are edited in the same way. A room that was saved without that
-  number opens with 21.
-- An edit is refused if another tab has changed that group, tank or number since the form opened.
-
 ## What's proved
+
+A proof covers every possible room, where a test only covers the rooms that it tries.
 
 Only the groups, the tanks, the logbook and the days that water stays suspect are saved. Each board
 is worked out afresh from them, by the code in site/src/rules. The proofs run from the lines of the
@@ -184,7 +248,8 @@ Below, a *chain* is a run of logged contacts that leads from a sick group to a g
   recovery on a later day that isn't struck out. The day that's found for the form's warning is that
   of the first such recovery, and none is found if there's none.
 - **Refusals.** A refused line changes nothing. A net between two of the room's tanks is never
-  refused for a day that has come. checks.stet says just when each other line is refused.
+  refused for a day that has come. checks.stet and clearances.stet say just when each other line is
+  refused.
 - **The logbook.** A line can always be struck out, and is never erased or rewritten. Every new or
   restored line is checked, and none can have a group here on a day after its loss. Undo, Redo,
   opening a copy and starting over replace the whole room without those checks, but the four rules
@@ -202,10 +267,11 @@ Below, a *chain* is a run of logged contacts that leads from a sick group to a g
 - **Dismissing** an unread room only erases it after a yes. That nothing else loses it is only
   tested.
 
-Most of these are stated in promises.stet and water_promises.stet. They take three files as given,
-so read those against the rules above. facts.stet says who was in which water, who was sick, what a
-contact is, and which disinfections count. chains.stet says when a contact passes an illness on, and
-relays.stet when a group restarts a tankmate. None of those definitions calls the code that it judges.
+Most of these are stated in site/src/rules/promises, and the rest beside the code that they judge.
+They take three files as given, so read those against the rules above. facts.stet says who was in
+which water, who was sick, what a contact is, and which disinfections count. chains.stet says when a
+contact passes an illness on, and relays.stet when a group restarts a tankmate. None of those
+definitions calls the code that it judges.
 
 ## What's only tested
 
@@ -221,7 +287,8 @@ relays.stet when a group restarts a tankmate. None of those definitions calls th
 - After generated runs of writing, striking out and restoring, each living group's illness or
   recovery can be logged, a due clearance is accepted, and no lost group is sick.
 - Which lines can be restored, which reason a refusal gives, the chain that's picked for a group or
-  a tank, the other badges and the timeline are compared with answers worked out by hand.
+  a tank, the other badges, the reason on a card, which warning a sheet gives, and the timeline are
+  compared with answers worked out by hand.
 - Page tests cover what's drawn and said, which groups a form lists, that it saves what it
   previewed, today's date, names, dragging, Undo, files, unreadable rooms, full storage, two tabs at
   once, a tab that missed a save, and a phone's width. They're all that checks that the keyboard
@@ -236,7 +303,24 @@ With three busy years in the logbook (220 groups and 12 tanks), comparing the ta
 seconds, or 1 with long illnesses on two large loops. That grows with the logbook and the tanks: it
 took 10 to 13 seconds with 961 groups and 36 tanks.
 
-## Stet's parts
+## Working on it
+
+`stet test` runs the tests, some of which need Chromium, and `stet prove` checks the proofs. The
+code is in site/src.
+
+| Where | What's there |
+|-|-|
+| rules/ | These files work the board out from the logbook, and decide what the page has to say. |
+| rules/promises/ | Each of the four rules has a file of claims, and so do clocks, refusals, late news and warnings. |
+| words.stet | This puts what the rules decide into sentences. |
+| views/, dialogs/ | These draw the screens and the forms. |
+| store.stet | This keeps the room in the browser. |
+| *.tests | Each file tests the page on one subject, and steps.tests has the steps that they share. |
+
+facts.stet, chains.stet, relays.stet, the other spec functions and model.tests check the code by
+saying it a second way. Never merge them with the code that they check.
+
+### Stet's parts
 
 It uses the look, icons, sortable, data_table, undo, dialog, toasts, tabs, menus, tooltips and
 shortcuts. Three that might have fitted were left out:

@@ -2,7 +2,8 @@
 // page opens on the sample room.
 //
 // A step that begins with `fill_in` leaves its form open, for a test to read or to save. The others
-// that use a form save it, and close any sheet that they opened.
+// that use a form save it, and close any sheet that they opened. Where a date is optional, leaving it
+// out keeps the one that the form starts with.
 import json
 import test_tabs { BrowserTab, css, open_blank_tab, open_tab, wait }
 import ./rules/room { Days, Room }
@@ -119,7 +120,7 @@ pub fn drag_to_tank(tab: BrowserTab, group: Str, tank: Str) {
   tab.drag(portrait_of(group), css("[data-name={tank}]"))
 }
 
-// Logging what happened to a group. With no date, the form keeps the one that it starts with.
+// Logging what happened to a group
 
 pub fn fill_in_move(tab: BrowserTab, group: Str, tank: Str, date: Str? = none) {
   press_on_sheet(tab, group, "Move to a tank")
@@ -187,11 +188,11 @@ pub fn lose(tab: BrowserTab, group: Str) {
 
 // Logging what happened to the tanks
 
-pub fn fill_in_net(tab: BrowserTab, from: Str, to: Str, date: Str) {
+pub fn fill_in_net(tab: BrowserTab, from: Str, to: Str, date: Str? = none) {
   tab.click("Borrowed net")
   tab.type("Used first in", from)
   tab.type("Then used in", to)
-  tab.type("Borrowed on", date)
+  if date is some(typed) { tab.type("Borrowed on", typed) }
 }
 
 pub fn log_net(tab: BrowserTab, from: Str, to: Str, date: Str) {
