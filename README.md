@@ -179,26 +179,52 @@ on its own.
 
 ## Limits
 
+### What the board doesn't warn of
+
+- Once a group is back in a tank, nothing warns that it had gone to the research tanks too soon.
+- A lost group's warning is easy to miss, since after the preview it's only on that group's sheet.
+- If a cleared group's only move is struck out, it goes back to Arrival and isn't recalled.
+- A carrier with more days than its water can leave that water on a day when it counts as clean.
 - Water stays suspect for one number of days, whatever the illness. Changing that number judges the
   room's whole past again.
-- A day's moves, changes of loop and disinfections count in the order that they were logged. So a
-  disinfection that's logged after that day's newcomer is refused, even if it was done first. Strike
-  the move out, and log the two again in their order.
-- A move is of one group. If two carriers go to the same clean tank, the second comes onto water
-  that the first has made suspect, so both start again.
 - Nobody is infectious before their first sick day. The form asks for the earliest day that they
   could have been.
-- The chain for a group or a tank shows one way that it was exposed, where there may be several. So
-  striking out a net in it may only bring up another chain.
-- An earlier version of the page can't read a room that has a disinfection in it.
-- A clearance comes after the moves that are already logged for its day. So if a newcomer took the
-  tank that day and was logged first, the two have met, and the group that left is recalled. Strike
-  the move out, and log it again after the clearance.
-- A group that left today before its days were complete can't be logged as cleared until tomorrow.
+
+### What's awkward to log
+
+- If a newcomer took a tank on the day of a late clearance and was logged first, the group that left
+  is recalled. A disinfection that's logged after that day's newcomer is refused, even if it was
+  done first. In either case, strike the move out, and log the two again in their order.
+- A move that's logged late for the day of a clearance counts as a return from the research tanks.
+- Mending a date puts the new line last in its day, which can end an illness or reopen one.
 - The page can't know whether an illness that's dated before a recovery is the old one or a new one.
   It's accepted, and the first later recovery ends it, so the group may not show as Sick. The form
   warns of that and gives the day. Report a new illness from that day on.
+- A group that left today before its days were complete can't be logged as cleared until tomorrow.
+- A move is of one group. If two carriers go to the same clean tank, the second comes onto water
+  that the first has made suspect, so both start again.
+
+### What the page shows
+
+- A form's preview doesn't say in words that a group would be exposed. Only "Choose a tank" does.
+- The chain for a group or a tank shows one way that it was exposed, where there may be several. So
+  striking out a net in it may only bring up another chain.
+- The Timeline can leave out a net from suspect water, if the group that got it was also sick or
+  exposed in another way that day.
+- A water's lane on the Timeline is named by today's plumbing, and not by that of the days drawn.
+- Two groups with one name read alike in the Logbook and in previews.
+- Searching the Logbook for "Feb 27" finds every line of February 2027. To find one day, type it as
+  "2027-02-27".
+- A gap may open in Cleared during a near miss, though letting go outside that column logs nothing.
+
+### The browser and the device
+
+- Comparing the tanks freezes a large room. With three busy years in the logbook (220 groups and 12
+  tanks), it took about 0.4 seconds, or 1 with long illnesses on two large loops. With 961 groups
+  and 36 tanks, it took 10 to 13.
 - A browser that's killed can lose its last saves. Only a saved copy covers that.
+- A device whose clock has reset to before 2000 gets a blank page. The saved room is kept.
+- An earlier version of the page can't read a room that has a disinfection in it.
 
 ## What's proved
 
@@ -298,10 +324,6 @@ definitions calls the code that it judges.
 
 A room that's read from storage or a file is checked as it's read, for ids that repeat or are
 missing. That's a check at run time.
-
-With three busy years in the logbook (220 groups and 12 tanks), comparing the tanks took about 0.4
-seconds, or 1 with long illnesses on two large loops. That grows with the logbook and the tanks: it
-took 10 to 13 seconds with 961 groups and 36 tanks.
 
 ## Working on it
 
