@@ -2,8 +2,8 @@
 // page opens on the sample room.
 //
 // A step that begins with `fill_in` leaves its form open, for a test to read or to save. The others
-// that use a form save it, and close any sheet that they opened. Where a date is optional, leaving it
-// out keeps the one that the form starts with.
+// that use a form save it, and close any sheet that they opened. Where a date is optional, leaving
+// it out keeps the one that the form starts with.
 import json
 import test_tabs { BrowserTab, css, open_blank_tab, open_tab, wait }
 import ./rules/room { Days, Room }

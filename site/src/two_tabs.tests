@@ -1,4 +1,5 @@
 // Two tabs on one room, which may each have a form open, or be frozen and miss the other's save.
+// What another tab does to the keyboard, or to an unreadable room, is filed under those subjects.
 import test_tabs { BrowserTab, css, open_tab }
 import ./steps {
   expect_clearance_refused, fill_in_clearance, fill_in_copy, fill_in_correction, fill_in_days,
